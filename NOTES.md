@@ -1,0 +1,23 @@
+# Notes
+
+## Open questions
+SPEC.md is silent on these. Each has the answer that the package gives today.
+
+- **What does a hole outside every boundary do?** It holds back the outline, as if the whole tree
+  were a boundary with no temporary content.
+- **What if a group's child isn't a boundary?** It is treated as a boundary with no temporary
+  content. So even a finished child waits its turn, and a hole in a child never holds back what is
+  around the group.
+- **When has a group's child appeared?** When it is revealed, even if boundaries deeper inside it
+  still show their temporary content. A child that is itself a group has appeared when all of its
+  children have.
+- **Can temporary content have holes?** No. It is there to be shown at once, so its type has none.
+
+## Rules that must always hold
+1. A message never refers to a place that the receiver hasn't been given yet.
+2. No boundary is revealed while it has an uncovered hole.
+3. Whatever order the holes are filled in, the receiver ends with the same complete tree.
+4. A child of an ordered group never appears before an earlier child, and the children of an
+   all-together group appear in the same message.
+5. Nothing is held back once those rules let it appear, and nothing is sent twice.
+6. A fill or a message that is refused changes nothing.
