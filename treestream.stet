@@ -2,6 +2,8 @@
 
 pub module
 
+import ./core/message
+import ./core/receiver
 import ./core/tree
 
 // A finished tree: a value and its children.
@@ -12,3 +14,13 @@ pub type Tree<T: Owned> = tree.Tree<T>
 
 // Returns the names of all the holes, from left to right, so that their work can be started.
 pub fn holes_in<T: Owned>(trees: [Tree<T>]) -> List<Text> { tree.holes_in(trees) }
+
+// What a sender tells a receiver: some fill-ins, each of which has the pieces for one place.
+pub type Message<T: Owned> = message.Message<T>
+pub type FillIn<T: Owned> = message.FillIn<T>
+pub type Piece<T: Owned> = message.Piece<T>
+pub type Place = message.Place
+
+// Keeps a copy of a sender's tree, by applying its messages.
+pub type Receiver<T: Owned> = receiver.Receiver<T>
+pub type MessageError = receiver.MessageError

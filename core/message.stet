@@ -1,0 +1,22 @@
+// What a sender tells a receiver.
+
+import ./tree { Node }
+
+// Numbers a spot in the receiver's tree. Places are numbered in the order that their placeholders
+// are sent, so a number can't be given twice, and a place can't end up inside itself.
+pub type Place = Size
+
+// The place of the whole tree, which a receiver has from the start. Its fill-in is the outline.
+pub const root: Place = 0
+
+// A part of the tree that can be shown now. It has no holes.
+pub type Piece<T: Owned> =
+  | node(value: T, children: List<Piece<T>>)
+  // Gives the receiver a new place, which shows `fallback` until a later message fills it in.
+  | placeholder(place: Place, fallback: List<Node<T>>)
+
+// Replaces a placeholder with any number of pieces.
+pub data FillIn<T: Owned> { place: Place, content: List<Piece<T>> }
+
+// Fill-ins that are to be shown all at once. Messages are numbered from 0, which has the outline.
+pub data Message<T: Owned> { number: Size, fill_ins: List<FillIn<T>> }
