@@ -4,6 +4,7 @@ pub module
 
 import ./core/message
 import ./core/receiver
+import ./core/sender
 import ./core/tree
 
 // A finished tree: a value and its children.
@@ -14,6 +15,10 @@ pub type Tree<T: Owned> = tree.Tree<T>
 
 // Returns the names of all the holes, from left to right, so that their work can be started.
 pub fn holes_in<T: Owned>(trees: [Tree<T>]) -> List<Text> { tree.holes_in(trees) }
+
+// Takes a tree and the fills for its holes, and makes the messages that reveal it.
+pub type Sender<T: Owned> = sender.Sender<T>
+pub type HoleError = sender.HoleError
 
 // What a sender tells a receiver: some fill-ins, each of which has the pieces for one place.
 pub type Message<T: Owned> = message.Message<T>

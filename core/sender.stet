@@ -1,0 +1,157 @@
+// Holds the parts of a tree that haven't been sent, and turns them into messages when they're due.
+
+import ./message { FillIn, Message, Piece, Place, root }
+import ./schedule { GateId, HoleId, Schedule, root_hole }
+import ./tree { Node, Tree, holes_in }
+
+pub type Sender<T: Owned> {
+  schedule: Schedule,
+  // Every name that has been used. A filled hole stays, so that its name can't be used again.
+  holes: Map<Text, HoleId>,
+  // What holes were filled with, and what goes in the places that the receiver awaits. Content
+  // moves out of these as it's sent.
+  fills: Map<HoleId, List<Held<T>>>,
+  awaited: Map<Place, List<Held<T>>>,
+  next_number: Size,
+}
+
+// A tree whose holes and boundaries have been entered in the schedule.
+type Held<T: Owned> =
+  | node(value: T, children: List<Held<T>>)
+  | hole(HoleId)
+  | boundary(gate: GateId, fallback: List<Node<T>>, content: List<Held<T>>)
+
+// Why a tree or a fill was refused. Each case has the hole's name.
+pub type HoleError =
+  | unknown_hole(Text)
+  | already_filled(Text)
+  // Another hole has or had this name. If names could be reused, a repeated fill would land in the
+  // wrong hole, and the order of the fills could decide which tree arrives.
+  | duplicate_name(Text)
+
+pub HoleError is Shown {
+  fn text(self) -> Text {
+    match self {
+      :unknown_hole(name) => "there is no hole named \"{name}\""
+      :already_filled(name) => "the hole \"{name}\" is already filled"
+      :duplicate_name(name) => "two holes are named \"{name}\""
+    }
+  }
+}
+
+// Starts on a tree, which can have any number of roots. Its outline comes from `flush`, once no
+// hole is left uncovered.
+pub fn Sender.new(take trees: List<Tree<T>>) -> Sender<T> fails HoleError {
+  var sender = Sender<T> {
+    schedule: Schedule.new(),
+    holes: Map(),
+    fills: Map(),
+    awaited: Map(),
+    next_number: 0,
+  }
+
+  sender.awaited[root] = [:hole(root_hole)]
+  sender.fill_hole(root_hole, trees)
+  sender
+}
+
+// Replaces a hole with any number of trees, which may have further holes. If it fails, nothing has
+// changed.
+pub fn Sender.fill(edit self, name: Str, take trees: List<Tree<T>>) fails HoleError {
+  hole = @holes.get(name) else fail :unknown_hole(name)
+  if @schedule.is_filled(hole) { fail :already_filled(name) }
+  @fill_hole(hole, trees)
+}
+
+// Returns one message with everything that can now be revealed, or none if nothing can.
+pub fn Sender.flush(edit self) -> Message<T>? {
+  due = @schedule.take_due()
+  if due.is_empty() { return none }
+
+  var fill_ins = List<FillIn<T>>()
+  for place in due {
+    held = @awaited.swap_remove(place) else panic("a place is due only once")
+    fill_ins.push(FillIn { place, content: @release(held) })
+  }
+
+  number = @next_number
+  @next_number += 1
+  Message { number, fill_ins }
+}
+
+// Whether every hole has been filled, and `flush` has returned the last message.
+pub fn Sender.is_complete(self) -> Bool { @awaited.is_empty() }
+
+// Returns the names of the holes that are still to be filled, oldest first.
+pub fn Sender.unfilled_holes(self) -> List<Text> {
+  @holes.filter_map((name, hole) => if @schedule.is_filled(hole) { none } else { name })
+}
+
+fn Sender.fill_hole(edit self, hole: HoleId, take trees: List<Tree<T>>) fails HoleError {
+  @check_names(trees)
+  @fills[hole] = @hold_all(trees, @schedule.gate_of(hole))
+
+  // This comes last, so that the gate can't open before the new holes are counted.
+  @schedule.fill(hole)
+}
+
+fn Sender.check_names(self, trees: [Tree<T>]) fails HoleError {
+  var new_names = Set<Text>()
+  for name in holes_in(trees) {
+    if @holes.has(name) or not new_names.add(name) { fail :duplicate_name(name) }
+  }
+}
+
+fn Sender.hold_all(edit self, take trees: List<Tree<T>>, gate: GateId) -> List<Held<T>> {
+  var held = List<Held<T>>()
+  for tree in take trees { held.push(@hold(tree, gate)) }
+  held
+}
+
+// Enters a tree's holes and boundaries in the schedule. `gate` is that of the boundary around it.
+fn Sender.hold(edit self, take tree: Tree<T>, gate: GateId) -> Held<T> {
+  match take tree {
+    :leaf(value) => :node(value, [])
+    :node(value, children) => :node(value, @hold_all(children, gate))
+    :hole(name) => {
+      hole = @schedule.add_hole(gate)
+      @holes[name] = hole
+      :hole(hole)
+    }
+    :boundary(fallback, content) => {
+      inner = @schedule.add_gate(gate)
+      :boundary(inner, fallback, @hold_all(content, inner))
+    }
+  }
+}
+
+// Turns what was behind an open gate into pieces. A boundary in it becomes a placeholder if its own
+// gate is closed, and otherwise is sent as just its content.
+fn Sender.release(edit self, take held: List<Held<T>>) -> List<Piece<T>> {
+  // Only nodes recurse, since a list that grows by a fill at a time nests a hole for each fill.
+  var pieces = List<Piece<T>>(), stack = List<Held<T>>()
+  push_reversed(edit stack, held)
+  while stack.pop() is some(next) {
+    match take next {
+      :node(value, children) => pieces.push(:node(value, @release(children)))
+      :hole(hole) => {
+        fill = @fills.swap_remove(hole) else panic("an open gate's holes are filled")
+        push_reversed(edit stack, fill)
+      }
+      :boundary(gate, fallback, content) => if @schedule.is_open(gate) {
+        push_reversed(edit stack, content)
+      } else {
+        place = @schedule.add_place(gate)
+        @awaited[place] = content
+        pieces.push(:placeholder(place, fallback))
+      }
+    }
+  }
+
+  pieces
+}
+
+// Adds items to a stack, so that the first of them is on top.
+fn push_reversed<Item: Owned>(edit stack: List<Item>, take items: List<Item>) {
+  while items.pop() is some(item) { stack.push(item) }
+}

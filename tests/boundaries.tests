@@ -1,0 +1,71 @@
+import treestream { FillIn, Message, Node, Sender }
+import ./helpers { Link, slow, waiting }
+
+test "the outline comes first, and then a fill-in for each boundary" {
+  var sender = Sender<Text>.new([:node("page", [slow("a")])])
+  expect sender.flush() == Message<Text> {
+    number: 0,
+    fill_ins: [
+      FillIn { place: 0, content: [:node("page", [:placeholder(1, [Node { value: "wait" }])])] },
+    ],
+  }
+
+  expect sender.flush() is none
+
+  sender.fill("a", [:leaf("a")])
+  expect not sender.is_complete()
+  expect sender.flush()
+    == Message<Text> { number: 1, fill_ins: [FillIn { place: 1, content: [:node("a", [])] }] }
+  expect sender.is_complete() and sender.flush() is none
+}
+
+test "an empty tree still has an outline" {
+  var link = Link.new([])
+  expect link.shown() == "" and link.receiver.is_complete()
+}
+
+test "a hole outside every boundary holds back the outline" {
+  var link = Link.new([:node("page", [:hole("title"), slow("a"), slow("b")])])
+  expect link.finish("a") == ""
+  expect link.finish("title") == "page(title a wait)"
+}
+
+test "a fill's uncovered hole holds its boundary back, and a covered one doesn't" {
+  var link = Link.new([slow("post")])
+  expect link.fill("post", [:node("post", [:hole("author"), slow("replies")])]) == "wait"
+  expect link.sender.unfilled_holes() == ["author", "replies"]
+  expect link.finish("author") == "post(author wait)"
+  expect link.fill("replies", []) == "post(author)" and link.receiver.is_complete()
+}
+
+test "an inner boundary that's ready first is sent with the outer one, and without its fallback" {
+  var sender = Sender<Text>.new([waiting([:hole("outer"), slow("inner")])])
+  _ = sender.flush()
+  sender.fill("inner", [:leaf("inner")])
+  expect sender.flush() is none
+
+  sender.fill("outer", [])
+  expect sender.flush()?.fill_ins == [FillIn { place: 1, content: [:node("inner", [])] }]
+}
+
+test "fills between two flushes share a message" {
+  var link = Link.new([slow("a"), slow("b"), slow("c")])
+  expect link.shown() == "wait wait wait"
+  link.sender.fill("c", [:leaf("c")])
+  expect link.finish("a") == "a wait c" and link.receiver.next_number == 2
+}
+
+test "a fill that's refused changes nothing" {
+  var link = Link.new([slow("a"), slow("b"), slow("c")])
+  expect link.finish("a") == "a wait wait"
+  expect link.finish("z") fails :unknown_hole("z")
+  expect link.sender.fill("a", []) fails :already_filled("a")
+  expect link.sender.fill("b", [:hole("new"), slow("a")]) fails :duplicate_name("a")
+  expect link.sender.fill("b", [:hole("new"), slow("b")]) fails :duplicate_name("b")
+  expect link.sender.fill("b", [:hole("new"), slow("c")]) fails :duplicate_name("c")
+  expect link.sender.fill("b", [:hole("new"), slow("new")]) fails :duplicate_name("new")
+  expect link.sender.unfilled_holes() == ["b", "c"] and link.sender.flush() is none
+  expect link.fill("b", [:leaf("b"), slow("new")]) == "a b wait wait"
+}
+
+expect Sender<Text>.new([:hole("a"), slow("a")]) fails :duplicate_name("a")
