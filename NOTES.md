@@ -11,6 +11,9 @@ SPEC.md is silent on these. Each has the answer that the package gives today.
 - **When has a group's child appeared?** When it is revealed, even if boundaries deeper inside it
   still show their temporary content. A child that is itself a group has appeared when all of its
   children have.
+- **What if a group's child is a hole?** The trees that fill it become children of the group, so a
+  list can grow a page at a time and still keep its order. Their temporary content isn't shown
+  before the hole's turn, which in an all-together group means never.
 - **Can temporary content have holes?** No. It is there to be shown at once, so its type has none.
 
 ## Rules that must always hold

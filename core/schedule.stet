@@ -1,7 +1,8 @@
 // Decides when each place can be filled in. It knows nothing of the content.
 //
 // Every boundary is behind a gate. A gate opens once its holes are filled and the one gate that it
-// comes after is open. For a boundary, that's the gate of the boundary around it.
+// comes after is open. For a boundary, that's the gate of the boundary around it. The children of
+// an ordered group have a chain of gates, and those of an all-together group share one.
 
 import ./message { Place, root }
 
@@ -10,13 +11,13 @@ pub type HoleId = Size
 
 // The whole tree starts as this hole, behind this gate.
 pub const root_hole: HoleId = 0
-const root_gate: GateId = 0
+pub const root_gate: GateId = 0
 
 type Gate {
   after: GateId?,
   unfilled_count: Size = 0,
   is_open: Bool = false,
-  // The gates that come after this one, and the places that are due when it opens.
+  // The gates that come after this one or once did, and the places that are due when it opens.
   followers: List<GateId> = [],
   places: List<Place> = [],
 }
@@ -36,13 +37,21 @@ pub fn Schedule.new() -> Schedule {
 
 pub fn Schedule.is_open(self, gate: GateId) -> Bool { @gates[gate].is_open }
 pub fn Schedule.is_filled(self, hole: HoleId) -> Bool { @holes[hole].is_filled }
-pub fn Schedule.gate_of(self, hole: HoleId) -> GateId { @holes[hole].gate }
 
 // Adds a gate that can't open before `after`, which is still closed.
 pub fn Schedule.add_gate(edit self, after: GateId) -> GateId {
   gate = @gates.size
   @gates.push(Gate { after })
   @gates[after].followers.push(gate)
+  gate
+}
+
+// Adds a gate between `end` and the gate that it comes after, which is still closed.
+pub fn Schedule.insert_gate(edit self, end: GateId) -> GateId {
+  after = @gates[end].after else panic("nothing comes before the root")
+  gate = @add_gate(after)
+  @gates[gate].followers.push(end)
+  @gates[end].after = gate
   gate
 }
 
@@ -66,16 +75,21 @@ pub fn Schedule.fill(edit self, hole: HoleId) {
   first = @holes[hole].gate
   @holes[hole].is_filled = true
   @gates[first].unfilled_count -= 1
-  if @gates[first].after is some(after) and not @gates[after].is_open { return }
 
   var reached: List<GateId> = [first]
   while reached.pop() is some(id) {
+    if not can_open(@gates, id) { continue }
     edit gate = @gates[id]
-    if gate.unfilled_count > 0 { continue }
     gate.is_open = true
     @due.extend(gate.places)
     reached.extend(gate.followers)
   }
+}
+
+fn can_open(gates: [Gate], id: GateId) -> Bool {
+  gate = gates[id]
+  if gate.after is some(after) and not gates[after].is_open { return false }
+  not gate.is_open and gate.unfilled_count == 0
 }
 
 // Returns the places whose gates have opened since the last call.

@@ -22,3 +22,15 @@ test "a gate waits for the one that it comes after, and then opens with it" {
   schedule.fill(slow)
   expect schedule.is_open(outer) and schedule.is_open(inner)
 }
+
+test "a gate that's inserted holds back the one after it" {
+  var schedule = Schedule.new()
+  end = schedule.add_gate(root_gate)
+  hole = schedule.add_hole(schedule.insert_gate(end))
+  place = schedule.add_place(end)
+  schedule.fill(root_hole)
+  expect schedule.take_due() == [root]
+
+  schedule.fill(hole)
+  expect schedule.take_due() == [place]
+}

@@ -1,13 +1,13 @@
 // Holds the parts of a tree that haven't been sent, and turns them into messages when they're due.
 
 import ./message { FillIn, Message, Piece, Place, root }
-import ./schedule { GateId, HoleId, Schedule, root_hole }
+import ./schedule { GateId, HoleId, Schedule, root_gate, root_hole }
 import ./tree { Node, Tree, holes_in }
 
 pub type Sender<T: Owned> {
   schedule: Schedule,
   // Every name that has been used. A filled hole stays, so that its name can't be used again.
-  holes: Map<Text, HoleId>,
+  holes: Map<Text, Hole>,
   // What holes were filled with, and what goes in the places that the receiver awaits. Content
   // moves out of these as it's sent.
   fills: Map<HoleId, List<Held<T>>>,
@@ -15,11 +15,24 @@ pub type Sender<T: Owned> {
   next_number: Size,
 }
 
+// A hole, and the spot where the trees that fill it will stand.
+type Hole { id: HoleId, spot: Spot }
+
+// Where a tree stands, which decides what it waits for.
+type Spot =
+  // In the content of the boundary that has this gate.
+  | inside(GateId)
+  // Among an ordered group's children, whose chain of gates grows just before `end`.
+  | in_order(end: GateId)
+  // Among the children that share this gate.
+  | together(GateId)
+
 // A tree whose holes and boundaries have been entered in the schedule.
 type Held<T: Owned> =
   | node(value: T, children: List<Held<T>>)
   | hole(HoleId)
   | boundary(gate: GateId, fallback: List<Node<T>>, content: List<Held<T>>)
+  | group(List<Held<T>>)
 
 // Why a tree or a fill was refused. Each case has the hole's name.
 pub type HoleError =
@@ -51,7 +64,7 @@ pub fn Sender.new(take trees: List<Tree<T>>) -> Sender<T> fails HoleError {
   }
 
   sender.awaited[root] = [:hole(root_hole)]
-  sender.fill_hole(root_hole, trees)
+  sender.fill_hole(Hole { id: root_hole, spot: :inside(root_gate) }, trees)
   sender
 }
 
@@ -59,7 +72,7 @@ pub fn Sender.new(take trees: List<Tree<T>>) -> Sender<T> fails HoleError {
 // changed.
 pub fn Sender.fill(edit self, name: Str, take trees: List<Tree<T>>) fails HoleError {
   hole = @holes.get(name) else fail :unknown_hole(name)
-  if @schedule.is_filled(hole) { fail :already_filled(name) }
+  if @schedule.is_filled(hole.id) { fail :already_filled(name) }
   @fill_hole(hole, trees)
 }
 
@@ -84,15 +97,15 @@ pub fn Sender.is_complete(self) -> Bool { @awaited.is_empty() }
 
 // Returns the names of the holes that are still to be filled, oldest first.
 pub fn Sender.unfilled_holes(self) -> List<Text> {
-  @holes.filter_map((name, hole) => if @schedule.is_filled(hole) { none } else { name })
+  @holes.filter_map((name, hole) => if @schedule.is_filled(hole.id) { none } else { name })
 }
 
-fn Sender.fill_hole(edit self, hole: HoleId, take trees: List<Tree<T>>) fails HoleError {
+fn Sender.fill_hole(edit self, hole: Hole, take trees: List<Tree<T>>) fails HoleError {
   @check_names(trees)
-  @fills[hole] = @hold_all(trees, @schedule.gate_of(hole))
+  @fills[hole.id] = @hold_all(trees, hole.spot)
 
   // This comes last, so that the gate can't open before the new holes are counted.
-  @schedule.fill(hole)
+  @schedule.fill(hole.id)
 }
 
 fn Sender.check_names(self, trees: [Tree<T>]) fails HoleError {
@@ -102,27 +115,45 @@ fn Sender.check_names(self, trees: [Tree<T>]) fails HoleError {
   }
 }
 
-fn Sender.hold_all(edit self, take trees: List<Tree<T>>, gate: GateId) -> List<Held<T>> {
+fn Sender.hold_all(edit self, take trees: List<Tree<T>>, spot: Spot) -> List<Held<T>> {
   var held = List<Held<T>>()
-  for tree in take trees { held.push(@hold(tree, gate)) }
+  for tree in take trees { held.push(@hold(tree, spot)) }
   held
 }
 
-// Enters a tree's holes and boundaries in the schedule. `gate` is that of the boundary around it.
-fn Sender.hold(edit self, take tree: Tree<T>, gate: GateId) -> Held<T> {
+// Enters a tree's holes, boundaries and groups in the schedule.
+fn Sender.hold(edit self, take tree: Tree<T>, spot: Spot) -> Held<T> {
+  gate = match spot {
+    :inside(outer) => if tree.covers_holes() { @schedule.add_gate(outer) } else { outer }
+    :in_order(end) => @schedule.insert_gate(end)
+    :together(shared) => shared
+  }
+
   match take tree {
-    :leaf(value) => :node(value, [])
-    :node(value, children) => :node(value, @hold_all(children, gate))
+    :leaf(value) => spot.wrap(gate, Held.node(value, []))
+    :node(value, children) => spot.wrap(gate, Held.node(value, @hold_all(children, :inside(gate))))
     :hole(name) => {
-      hole = @schedule.add_hole(gate)
-      @holes[name] = hole
-      :hole(hole)
+      id = @schedule.add_hole(gate)
+
+      // In an ordered group, the fill's trees get a chain of their own, between the hole's gate and
+      // the next child's.
+      fill_spot = if spot is :in_order(end) { :in_order(@schedule.insert_gate(end)) } else { spot }
+      @holes[name] = Hole { id, spot: fill_spot }
+      spot.wrap(gate, Held<T>.hole(id))
     }
-    :boundary(fallback, content) => {
-      inner = @schedule.add_gate(gate)
-      :boundary(inner, fallback, @hold_all(content, inner))
+    :boundary(fallback, content) => :boundary(gate, fallback, @hold_all(content, :inside(gate)))
+    :together(children) => :group(@hold_all(children, :together(gate)))
+
+    // Children that appear all at once are in order too.
+    :in_order(children) => {
+      :group(@hold_all(children, if spot is :together(_) { spot } else { :in_order(gate) }))
     }
   }
+}
+
+// A node or a hole that's a group's child gets a boundary, with no temporary content.
+fn Spot.wrap<T: Owned>(self, gate: GateId, take held: Held<T>) -> Held<T> {
+  if self is :inside(_) { held } else { :boundary(gate, [], [held]) }
 }
 
 // Turns what was behind an open gate into pieces. A boundary in it becomes a placeholder if its own
@@ -134,6 +165,7 @@ fn Sender.release(edit self, take held: List<Held<T>>) -> List<Piece<T>> {
   while stack.pop() is some(next) {
     match take next {
       :node(value, children) => pieces.push(:node(value, @release(children)))
+      :group(children) => push_reversed(edit stack, children)
       :hole(hole) => {
         fill = @fills.swap_remove(hole) else panic("an open gate's holes are filled")
         push_reversed(edit stack, fill)

@@ -14,6 +14,18 @@ pub type Tree<T: Owned> =
   // Shows `fallback` for as long as `content` has an uncovered hole. A hole is covered if it's
   // inside a further boundary or group.
   | boundary(fallback: List<Node<T>>, content: List<Tree<T>>)
+  // A group in which no child appears before an earlier one.
+  | in_order(List<Tree<T>>)
+  // A group whose children all appear at once.
+  | together(List<Tree<T>>)
+
+// Whether what's around this tree can be shown without waiting for the holes inside it.
+internal fn Tree.covers_holes(self) -> Bool {
+  match self {
+    :boundary(_, _) | :in_order(_) | :together(_) => true
+    :leaf(_) | :node(_, _) | :hole(_) => false
+  }
+}
 
 // Returns the names of all the holes, covered or not, from left to right.
 pub fn holes_in<T: Owned>(trees: [Tree<T>]) -> List<Text> {
@@ -26,7 +38,7 @@ fn Tree.list_holes(self, edit names: List<Text>) {
   match self {
     :leaf(_) => {}
     :hole(name) => names.push(name)
-    :node(_, children) | :boundary(_, children) => {
+    :node(_, children) | :boundary(_, children) | :in_order(children) | :together(children) => {
       for child in children { child.list_holes(edit names) }
     }
   }
