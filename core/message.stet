@@ -1,5 +1,6 @@
 // What a sender tells a receiver.
 
+import json { Json }
 import ./tree { Node }
 
 // Numbers a spot in the receiver's tree. Places are numbered in the order that their placeholders
@@ -20,3 +21,5 @@ pub data FillIn<T: Owned> { place: Place, content: List<Piece<T>> }
 
 // Fill-ins that are to be shown all at once. Messages are numbered from 0, which has the outline.
 pub data Message<T: Owned> { number: Size, fill_ins: List<FillIn<T>> }
+
+pub Message<T: Json + Owned> is Json
