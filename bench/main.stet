@@ -1,0 +1,36 @@
+// Times large trees of the shapes that would expose work that grows faster than the tree.
+import treestream { Node, Receiver, Sender, Tree }
+
+const hole_count = 1_000_000
+
+fn slow(n: Int) -> Tree<Int> { :boundary([Node { value: -1 }], [:hole("{n}")]) }
+
+// Fills the holes in the given order, delivering each message as soon as there is one.
+fn measure(title: Str, take page: Tree<Int>, order: [Int], fill: fn(Int) -> List<Tree<Int>>) {
+  start = Clock.monotonic()
+  var sender = Sender<Int>.new([page]), receiver = Receiver<Int>.new()
+  if sender.flush() is some(message) { receiver.apply(message) }
+  for n in order {
+    sender.fill("{n}", fill(n))
+    if sender.flush() is some(message) { receiver.apply(message) }
+  }
+
+  view = receiver.view()
+  elapsed = Clock.monotonic() - start
+  if view.map(node => node.value) != order.sorted() { panic("the wrong tree arrived") }
+  Console.print("{title}: {receiver.next_number} messages in {elapsed.ms()} ms")
+}
+
+fn main() {
+  forward = List.filled_by(hole_count, n => Int(n))
+  backward = forward.reversed()
+  measure("one boundary", :boundary([], forward.map(n => Tree<Int>.hole("{n}"))), forward, n => [
+    :leaf(n),
+  ])
+  measure("together", :together(forward.map(slow)), forward, n => [:leaf(n)])
+  measure("in order", :in_order(forward.map(slow)), forward, n => [:leaf(n)])
+  measure("in order, last first", :in_order(forward.map(slow)), backward, n => [:leaf(n)])
+  measure("a growing list", :in_order([:hole("0")]), forward, n => {
+    if n + 1 < hole_count { [:leaf(n), :hole("{n + 1}")] } else { [:leaf(n)] }
+  })
+}
