@@ -24,7 +24,22 @@ type Gate {
 
 type Hole { gate: GateId, is_filled: Bool = false }
 
-pub type Schedule { gates: List<Gate>, holes: List<Hole>, place_count: Size, due: List<Place> }
+pub type Schedule {
+  gates: List<Gate>,
+  holes: List<Hole>,
+  pub readonly place_count: Size,
+  due: List<Place>,
+  ranking: ProofOnly<Ranking>,
+}
+  // A gate is open exactly when it has no unfilled hole and the gate before it is open.
+  claim is_linked(@gates)
+  claim every hole in @holes { hole.gate < @gates.size }
+  claim every id, gate in @gates {
+    gate.unfilled_count == @holes.count(hole => hole.gate == id and not hole.is_filled)
+  }
+  claim every gate in @gates { gate.is_open == is_clear(@gates, gate) }
+  // No gates wait for each other in a circle.
+  claim is_ranked(@gates, @ranking.ranks)
 
 pub fn Schedule.new() -> Schedule {
   Schedule {
@@ -32,17 +47,21 @@ pub fn Schedule.new() -> Schedule {
     holes: [Hole { gate: root_gate }],
     place_count: 1,
     due: [],
+    ranking: proof_only(Ranking { ranks: [0] }),
   }
 }
 
 pub fn Schedule.is_open(self, gate: GateId) -> Bool { @gates[gate].is_open }
 pub fn Schedule.is_filled(self, hole: HoleId) -> Bool { @holes[hole].is_filled }
 
-// Adds a gate that can't open before `after`, which is still closed.
+// Adds a gate that can't open before `after`.
 pub fn Schedule.add_gate(edit self, after: GateId) -> GateId {
+  require after < @gates.size and not @is_open(after)
+
   gate = @gates.size
   @gates.push(Gate { after })
   @gates[after].followers.push(gate)
+  @ranking = proof_only(Ranking { ranks: @ranking.ranks + [@ranking.ranks[after] + 1] })
   gate
 }
 
@@ -52,32 +71,53 @@ pub fn Schedule.insert_gate(edit self, end: GateId) -> GateId {
   gate = @add_gate(after)
   @gates[gate].followers.push(end)
   @gates[end].after = gate
+
+  // Doubling the ranks makes room for one in between.
+  spec doubled = @ranking.ranks.map(rank => 2 * rank)
+  @ranking = proof_only(Ranking { ranks: doubled.with_item_at(gate, doubled[after] + 1) })
   gate
 }
 
-// Adds a hole that keeps a closed gate closed.
+// Adds a hole that keeps a gate closed.
 pub fn Schedule.add_hole(edit self, gate: GateId) -> HoleId {
+  require gate < @gates.size and not @is_open(gate)
+
   @holes.push(Hole { gate })
   @gates[gate].unfilled_count += 1
   @holes.size - 1
 }
 
-// Numbers a new place, which will be due when a closed gate opens.
+// Numbers a new place, which will be due when a gate opens.
 pub fn Schedule.add_place(edit self, gate: GateId) -> Place {
+  require gate < @gates.size and not @is_open(gate)
+
   place = @place_count
   @place_count += 1
   @gates[gate].places.push(place)
   place
 }
 
-// Marks an unfilled hole as filled, and opens every gate that was only waiting for that.
+// Marks a hole as filled, and opens every gate that was only waiting for that.
 pub fn Schedule.fill(edit self, hole: HoleId) {
+  require hole < @holes.size and not @is_filled(hole)
+
   first = @holes[hole].gate
   @holes[hole].is_filled = true
   @gates[first].unfilled_count -= 1
+  spec before = @gates
 
   var reached: List<GateId> = [first]
   while reached.pop() is some(id) {
+    decreases (@gates.count(gate => not gate.is_open), reached.size)
+    invariant only_opened(before, @gates)
+    invariant every other, gate in @gates {
+      if gate.is_open {
+        is_clear(@gates, gate)
+      } else {
+        not is_clear(@gates, gate) or reached.has(other)
+      }
+    }
+
     if not can_open(@gates, id) { continue }
     edit gate = @gates[id]
     gate.is_open = true
@@ -94,3 +134,46 @@ fn can_open(gates: [Gate], id: GateId) -> Bool {
 
 // Returns the places whose gates have opened since the last call.
 pub fn Schedule.take_due(edit self) -> List<Place> { replace(edit @due, []) }
+
+// Each gate is among the followers of the one that it comes after.
+spec fn is_linked(gates: [Gate]) -> Bool {
+  every id, gate in gates {
+    if gate.after is some(after) { after < gates.size and gates[after].followers.has(id) }
+  }
+}
+
+spec data Ranking { ranks: List<Int> }
+
+// Each gate has a higher rank than the one that it comes after.
+spec fn is_ranked(gates: [Gate], ranks: [Int]) -> Bool {
+  ranks.size == gates.size and every id, gate in gates {
+    ranks[id] >= 0
+      and if gate.after is some(after) { after < gates.size and ranks[after] < ranks[id] }
+  }
+}
+
+pub spec fn Schedule.is_all_filled(self) -> Bool {
+  every hole in @holes { hole.is_filled }
+}
+
+// Once every hole is filled, no gate is left closed.
+pub proof fn opens_at_last(schedule: Schedule, id: GateId) {
+  require id < schedule.gates.size and schedule.is_all_filled()
+  claim schedule.gates[id].is_open
+  decreases schedule.ranking.ranks[id]
+
+  if schedule.gates[id].after is some(after) { opens_at_last(schedule, after) }
+}
+
+// Nothing holds this gate back.
+spec fn is_clear(gates: [Gate], gate: Gate) -> Bool {
+  gate.unfilled_count == 0
+    and if gate.after is some(after) { after < gates.size and gates[after].is_open }
+}
+
+// The only difference is that some gates have opened.
+spec fn only_opened(before: [Gate], now: [Gate]) -> Bool {
+  now.size == before.size and every id, gate in before {
+    identical(now[id], Gate { ..gate, is_open: gate.is_open or now[id].is_open })
+  }
+}
