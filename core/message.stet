@@ -23,3 +23,32 @@ pub data FillIn<T: Owned> { place: Place, content: List<Piece<T>> }
 pub data Message<T: Owned> { number: Size, fill_ins: List<FillIn<T>> }
 
 pub Message<T: Json + Owned> is Json
+
+// The claims of the sender and the receiver describe a message in these terms.
+
+// The places that a message fills in.
+pub spec fn targets<T: Owned>(fill_ins: [FillIn<T>]) -> [Place] {
+  fill_ins.map(fill_in => fill_in.place)
+}
+
+// The places that a message gives to the receiver, from left to right.
+pub spec fn new_places<T: Owned>(fill_ins: [FillIn<T>]) -> [Place] {
+  fill_ins.flat_map(fill_in => placeholders(fill_in.content))
+}
+
+pub spec fn placeholders<T: Owned>(pieces: [Piece<T>]) -> [Place] {
+  pieces.flat_map(piece => match piece {
+    :node(_, children) => placeholders(children)
+    :placeholder(place, _) => [place]
+  })
+}
+
+pub spec fn counts_up(places: [Place], first: Int) -> Bool {
+  every i, place in places { place == first + i }
+}
+
+pub spec fn are_distinct(places: [Place]) -> Bool {
+  every j in 0..places.size {
+    every i in 0..j { places[i] != places[j] }
+  }
+}

@@ -1,6 +1,8 @@
 // Keeps a copy of a sender's tree, by applying its messages. It doesn't trust them.
 
-import ./message { FillIn, Message, Piece, Place, root }
+import ./message {
+  FillIn, Message, Piece, Place, are_distinct, counts_up, new_places, placeholders, root, targets,
+}
 import ./tree { Node }
 
 pub type Receiver<T: Owned> {
@@ -10,6 +12,7 @@ pub type Receiver<T: Owned> {
   // The number of the message that has to be applied next.
   pub readonly next_number: Size,
 }
+  claim @awaited_count == @contents.count(content => content is none)
 
 // Why a message was refused.
 pub type MessageError =
@@ -32,23 +35,58 @@ pub MessageError is Shown {
 }
 
 pub fn Receiver.new() -> Receiver<T> {
+  claim result.next_number == 0 and result.place_count() == 1 and result.awaits(root)
+
   Receiver { contents: [none], awaited_count: 1, next_number: 0 }
 }
 
 // Whether the whole tree has arrived, so that no temporary content is left.
-pub fn Receiver.is_complete(self) -> Bool { @awaited_count == 0 }
+pub fn Receiver.is_complete(self) -> Bool {
+  claim result == every place in 0..@place_count() { not @awaits(place) }
+
+  @awaited_count == 0
+}
 
 // Applies all of a message, or else fails and changes nothing.
 pub fn Receiver.apply(edit self, take message: Message<T>) fails MessageError {
+  claim succeeds == (old self).accepts(old message)
+  claim if fails { identical(self, old self) }
+  claim if succeeds {
+    @next_number == old @next_number + 1
+      and @place_count() == (old self).place_count() + new_places((old message).fill_ins).size
+      and every place in 0..@place_count() {
+        @awaits(place)
+          == (place >= (old self).place_count()
+            or ((old self).awaits(place) and not targets((old message).fill_ins).has(place)))
+      }
+  }
+
   Message { number, fill_ins } = take message
   if number != @next_number { fail :out_of_sequence(expected: @next_number, found: number) }
   @check_targets(fill_ins)
   var place_count = @contents.size
-  for fill_in in fill_ins { place_count = check_numbering(fill_in.content, place_count) }
+  for at, fill_in in fill_ins {
+    invariant place_count == @contents.size + new_places(fill_ins[..at]).size
+    invariant counts_up(new_places(fill_ins[..at]), @contents.size)
+
+    prove new_places(fill_ins)
+      == new_places(fill_ins[..at]) + placeholders(fill_in.content) + new_places(fill_ins[at + 1..])
+    place_count = check_numbering(fill_in.content, place_count)
+  }
 
   @awaited_count += place_count - @contents.size
   @contents.append(List.filled_by(place_count - @contents.size, _ => none))
-  for fill_in in take fill_ins {
+  spec before = @contents
+  spec filled = targets(fill_ins)
+  for at, fill_in in take fill_ins {
+    invariant @awaited_count == @contents.count(content => content is none)
+    invariant @contents.size == before.size
+    invariant every place in 0..before.size {
+      (@contents[place] is none) == (before[place] is none and not filled[..at].has(place))
+    }
+
+    prove fill_in.place == filled[at] and not filled[..at].has(filled[at])
+    prove @contents[fill_in.place] is none
     @contents[fill_in.place] = take fill_in.content
     @awaited_count -= 1
   }
@@ -58,18 +96,27 @@ pub fn Receiver.apply(edit self, take message: Message<T>) fails MessageError {
 
 // Fails unless each fill-in is for a different place that's still awaited.
 fn Receiver.check_targets(self, fill_ins: [FillIn<T>]) fails MessageError {
-  var targets = Set<Place>()
+  claim succeeds
+    == (are_distinct(targets(fill_ins)) and every place in targets(fill_ins) { @awaits(place) })
+
+  var seen = Set<Place>()
   for fill_in in fill_ins {
     place = fill_in.place
     if place >= @contents.size { fail :unknown_place(place) }
-    if @contents[place] is not none or not targets.add(place) { fail :already_filled(place) }
+    if @contents[place] is not none or not seen.add(place) { fail :already_filled(place) }
   }
 }
 
 // Fails unless the placeholders count up from `first`. Returns the number after the last of them.
 fn check_numbering<T: Owned>(pieces: [Piece<T>], first: Place) -> Place fails MessageError {
+  claim succeeds == counts_up(placeholders(pieces), first)
+  claim if succeeds { result == first + placeholders(pieces).size }
+
   var next = first
-  for piece in pieces {
+  for at, piece in pieces {
+    invariant next == first + placeholders(pieces[..at]).size
+    invariant counts_up(placeholders(pieces[..at]), first)
+
     match piece {
       :node(_, children) => next = check_numbering(children, next)
       :placeholder(place, _) => {
@@ -112,4 +159,21 @@ pub fn Receiver.view<T: Owned + Copy>(self) -> List<Node<T>> {
   }
 
   siblings
+}
+
+// The claims above are written in these terms.
+
+// The receiver has been given every place below this number.
+pub spec fn Receiver.place_count(self) -> Int { @contents.size }
+
+// The place has been given, and hasn't been filled in.
+pub spec fn Receiver.awaits(self, place: Int) -> Bool {
+  0 <= place < @contents.size and @contents[place] is none
+}
+
+pub spec fn Receiver.accepts(self, message: Message<T>) -> Bool {
+  message.number == @next_number
+    and are_distinct(targets(message.fill_ins))
+    and counts_up(new_places(message.fill_ins), @place_count())
+    and every place in targets(message.fill_ins) { @awaits(place) }
 }
