@@ -4,7 +4,7 @@
 // comes after is open. For a boundary, that's the gate of the boundary around it. The children of
 // an ordered group have a chain of gates, and those of an all-together group share one.
 
-import ./message { Place, root }
+import ./message { Place, are_distinct, root }
 
 pub type GateId = Size
 pub type HoleId = Size
@@ -30,6 +30,7 @@ pub type Schedule {
   pub readonly place_count: Size,
   due: List<Place>,
   ranking: ProofOnly<Ranking>,
+  place_gates: ProofOnly<List<GateId>>,
 }
   // A gate is open exactly when it has no unfilled hole and the gate before it is open.
   claim is_linked(@gates)
@@ -40,14 +41,20 @@ pub type Schedule {
   claim every gate in @gates { gate.is_open == is_clear(@gates, gate) }
   // No gates wait for each other in a circle.
   claim is_ranked(@gates, @ranking.ranks)
+  // Each place is listed once, by its own gate, and can't be due until that's open.
+  claim @place_gates.size == @place_count and lists_places(@gates, @place_gates)
+  claim are_due(@due, @gates, @place_gates)
 
 pub fn Schedule.new() -> Schedule {
+  claim result.place_count == 1 and result.is_pending(root)
+
   Schedule {
     gates: [Gate { after: none, unfilled_count: 1, places: [root] }],
     holes: [Hole { gate: root_gate }],
     place_count: 1,
     due: [],
     ranking: proof_only(Ranking { ranks: [0] }),
+    place_gates: proof_only([root_gate]),
   }
 }
 
@@ -57,6 +64,7 @@ pub fn Schedule.is_filled(self, hole: HoleId) -> Bool { @holes[hole].is_filled }
 // Adds a gate that can't open before `after`.
 pub fn Schedule.add_gate(edit self, after: GateId) -> GateId {
   require after < @gates.size and not @is_open(after)
+  claim @has_places_of(old self)
 
   gate = @gates.size
   @gates.push(Gate { after })
@@ -67,6 +75,8 @@ pub fn Schedule.add_gate(edit self, after: GateId) -> GateId {
 
 // Adds a gate between `end` and the gate that it comes after, which is still closed.
 pub fn Schedule.insert_gate(edit self, end: GateId) -> GateId {
+  claim @has_places_of(old self)
+
   after = @gates[end].after else panic("nothing comes before the root")
   gate = @add_gate(after)
   @gates[gate].followers.push(end)
@@ -81,6 +91,7 @@ pub fn Schedule.insert_gate(edit self, end: GateId) -> GateId {
 // Adds a hole that keeps a gate closed.
 pub fn Schedule.add_hole(edit self, gate: GateId) -> HoleId {
   require gate < @gates.size and not @is_open(gate)
+  claim @has_places_of(old self)
 
   @holes.push(Hole { gate })
   @gates[gate].unfilled_count += 1
@@ -90,16 +101,22 @@ pub fn Schedule.add_hole(edit self, gate: GateId) -> HoleId {
 // Numbers a new place, which will be due when a gate opens.
 pub fn Schedule.add_place(edit self, gate: GateId) -> Place {
   require gate < @gates.size and not @is_open(gate)
+  claim result == old @place_count and @place_count == result + 1
+  claim every other: Place {
+    @is_pending(other) == (other == result or (old self).is_pending(other))
+  }
 
   place = @place_count
   @place_count += 1
   @gates[gate].places.push(place)
+  @place_gates = proof_only(@place_gates + [gate])
   place
 }
 
 // Marks a hole as filled, and opens every gate that was only waiting for that.
 pub fn Schedule.fill(edit self, hole: HoleId) {
   require hole < @holes.size and not @is_filled(hole)
+  claim @has_places_of(old self)
 
   first = @holes[hole].gate
   @holes[hole].is_filled = true
@@ -110,6 +127,11 @@ pub fn Schedule.fill(edit self, hole: HoleId) {
   while reached.pop() is some(id) {
     decreases (@gates.count(gate => not gate.is_open), reached.size)
     invariant only_opened(before, @gates)
+    invariant are_due(@due, @gates, @place_gates)
+    invariant every place, gate in @place_gates {
+      (not @gates[gate].is_open or @due.has(place)) == (old self).is_pending(place)
+    }
+
     invariant every other, gate in @gates {
       if gate.is_open {
         is_clear(@gates, gate)
@@ -133,7 +155,50 @@ fn can_open(gates: [Gate], id: GateId) -> Bool {
 }
 
 // Returns the places whose gates have opened since the last call.
-pub fn Schedule.take_due(edit self) -> List<Place> { replace(edit @due, []) }
+pub fn Schedule.take_due(edit self) -> List<Place> {
+  claim are_distinct(result) and every place in result { (old self).is_pending(place) }
+  claim every place: Place {
+    @is_pending(place) == ((old self).is_pending(place) and not result.has(place))
+  }
+
+  claim if @is_all_filled() {
+    every place: Place { not @is_pending(place) }
+  }
+
+  prove every id in 0..@gates.size {
+    if @is_all_filled() { @is_open(id) }
+  } by {
+    opens_at_last(self, id)
+  }
+
+  replace(edit @due, [])
+}
+
+// The place has been numbered, and `take_due` hasn't returned it yet.
+pub spec fn Schedule.is_pending(self, place: Place) -> Bool {
+  place < @place_count and (not @gates[@place_gates[place]].is_open or @due.has(place))
+}
+
+pub spec fn Schedule.has_places_of(self, other: Schedule) -> Bool {
+  @place_count == other.place_count
+    and every place: Place { @is_pending(place) == other.is_pending(place) }
+}
+
+spec fn lists_places(gates: [Gate], place_gates: [GateId]) -> Bool {
+  (every place, id in place_gates { id < gates.size and gates[id].places.has(place) })
+    and every id, gate in gates {
+      are_distinct(gate.places)
+        and every place in gate.places { place < place_gates.size and place_gates[place] == id }
+    }
+}
+
+spec fn are_due(places: [Place], gates: [Gate], place_gates: [GateId]) -> Bool {
+  are_distinct(places) and every place in places {
+    place < place_gates.size
+      and place_gates[place] < gates.size
+      and gates[place_gates[place]].is_open
+  }
+}
 
 // Each gate is among the followers of the one that it comes after.
 spec fn is_linked(gates: [Gate]) -> Bool {
@@ -157,9 +222,9 @@ pub spec fn Schedule.is_all_filled(self) -> Bool {
 }
 
 // Once every hole is filled, no gate is left closed.
-pub proof fn opens_at_last(schedule: Schedule, id: GateId) {
-  require id < schedule.gates.size and schedule.is_all_filled()
-  claim schedule.gates[id].is_open
+proof fn opens_at_last(schedule: Schedule, id: GateId) {
+  require id < schedule.gates.size
+  claim if schedule.is_all_filled() { schedule.is_open(id) }
   decreases schedule.ranking.ranks[id]
 
   if schedule.gates[id].after is some(after) { opens_at_last(schedule, after) }

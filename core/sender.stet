@@ -1,6 +1,8 @@
 // Holds the parts of a tree that haven't been sent, and turns them into messages when they're due.
 
-import ./message { FillIn, Message, Piece, Place, root }
+import ./message {
+  FillIn, Message, Piece, Place, are_distinct, counts_up, new_places, placeholders, root, targets,
+}
 import ./schedule { GateId, HoleId, Schedule, root_gate, root_hole }
 import ./tree { Node, Tree, holes_in }
 
@@ -12,8 +14,9 @@ pub type Sender<T: Owned> {
   // moves out of these as it's sent.
   fills: Map<HoleId, List<Held<T>>>,
   awaited: Map<Place, List<Held<T>>>,
-  next_number: Size,
+  pub readonly next_number: Size,
 }
+  claim every place: Place { @awaited.has(place) == @schedule.is_pending(place) }
 
 // A hole, and the spot where the trees that fill it will stand.
 type Hole { id: HoleId, spot: Spot }
@@ -55,15 +58,20 @@ pub HoleError is Shown {
 // Starts on a tree, which can have any number of roots. Its outline comes from `flush`, once no
 // hole is left uncovered.
 pub fn Sender.new(take trees: List<Tree<T>>) -> Sender<T> fails HoleError {
+  claim if succeeds {
+    result.next_number == 0 and result.place_count() == 1 and result.awaits(root)
+  }
+
+  var awaited = Map<Place, List<Held<T>>>()
+  awaited[root] = [:hole(root_hole)]
   var sender = Sender<T> {
     schedule: Schedule.new(),
     holes: Map(),
     fills: Map(),
-    awaited: Map(),
+    awaited,
     next_number: 0,
   }
 
-  sender.awaited[root] = [:hole(root_hole)]
   sender.fill_hole(Hole { id: root_hole, spot: :inside(root_gate) }, trees)
   sender
 }
@@ -71,6 +79,9 @@ pub fn Sender.new(take trees: List<Tree<T>>) -> Sender<T> fails HoleError {
 // Replaces a hole with any number of trees, which may have further holes. If it fails, nothing has
 // changed.
 pub fn Sender.fill(edit self, name: Str, take trees: List<Tree<T>>) fails HoleError {
+  claim if fails { identical(self, old self) }
+  claim @has_sent_as_much_as(old self)
+
   hole = @holes.get(name) else fail :unknown_hole(name)
   if @schedule.is_filled(hole.id) { fail :already_filled(name) }
   @fill_hole(hole, trees)
@@ -78,13 +89,32 @@ pub fn Sender.fill(edit self, name: Str, take trees: List<Tree<T>>) fails HoleEr
 
 // Returns one message with everything that can now be revealed, or none if nothing can.
 pub fn Sender.flush(edit self) -> Message<T>? {
+  claim if result is some(message) {
+    @has_just_sent(message, old self)
+  } else {
+    @has_sent_as_much_as(old self)
+  }
+
   due = @schedule.take_due()
   if due.is_empty() { return none }
 
+  var contents = List<List<Held<T>>>()
+  for at, place in due {
+    invariant contents.size == at
+    invariant every other: Place {
+      @awaited.has(other) == ((old @awaited).has(other) and not due[..at].has(other))
+    }
+
+    contents.push(@awaited.swap_remove(place) else panic("a place is due only once"))
+  }
+
+  spec before = self
   var fill_ins = List<FillIn<T>>()
-  for place in due {
-    held = @awaited.swap_remove(place) else panic("a place is due only once")
-    fill_ins.push(FillIn { place, content: @release(held) })
+  for at, held in take contents {
+    invariant targets(fill_ins) == due[..at]
+    invariant @has_given(new_places(fill_ins), before)
+
+    fill_ins.push(FillIn { place: due[at], content: @release(held) })
   }
 
   number = @next_number
@@ -101,6 +131,9 @@ pub fn Sender.unfilled_holes(self) -> List<Text> {
 }
 
 fn Sender.fill_hole(edit self, hole: Hole, take trees: List<Tree<T>>) fails HoleError {
+  claim if fails { identical(self, old self) }
+  claim @has_sent_as_much_as(old self)
+
   @check_names(trees)
   @fills[hole.id] = @hold_all(trees, hole.spot)
 
@@ -116,13 +149,24 @@ fn Sender.check_names(self, trees: [Tree<T>]) fails HoleError {
 }
 
 fn Sender.hold_all(edit self, take trees: List<Tree<T>>, spot: Spot) -> List<Held<T>> {
+  claim @has_sent_as_much_as(old self)
+
   var held = List<Held<T>>()
-  for tree in take trees { held.push(@hold(tree, spot)) }
+  for tree in take trees {
+    invariant @has_sent_as_much_as(old self)
+
+    // allow(deep-input): it goes only as deep as the tree that the caller built.
+    held.push(@hold(tree, spot))
+  }
+
   held
 }
 
 // Enters a tree's holes, boundaries and groups in the schedule.
 fn Sender.hold(edit self, take tree: Tree<T>, spot: Spot) -> Held<T> {
+  claim @has_sent_as_much_as(old self)
+  claim terminates
+
   gate = match spot {
     :inside(outer) => if tree.covers_holes() { @schedule.add_gate(outer) } else { outer }
     :in_order(end) => @schedule.insert_gate(end)
@@ -159,11 +203,16 @@ fn Spot.wrap<T: Owned>(self, gate: GateId, take held: Held<T>) -> Held<T> {
 // Turns what was behind an open gate into pieces. A boundary in it becomes a placeholder if its own
 // gate is closed, and otherwise is sent as just its content.
 fn Sender.release(edit self, take held: List<Held<T>>) -> List<Piece<T>> {
+  claim @has_given(placeholders(result), old self)
+
   // Only nodes recurse, since a list that grows by a fill at a time nests a hole for each fill.
   var pieces = List<Piece<T>>(), stack = List<Held<T>>()
   push_reversed(edit stack, held)
   while stack.pop() is some(next) {
+    invariant @has_given(placeholders(pieces), old self)
+
     match take next {
+      // allow(may-not-terminate): each call uses up one of the nodes that are held.
       :node(value, children) => pieces.push(:node(value, @release(children)))
       :group(children) => push_reversed(edit stack, children)
       :hole(hole) => {
@@ -186,4 +235,40 @@ fn Sender.release(edit self, take held: List<Held<T>>) -> List<Piece<T>> {
 // Adds items to a stack, so that the first of them is on top.
 fn push_reversed<Item: Owned>(edit stack: List<Item>, take items: List<Item>) {
   while items.pop() is some(item) { stack.push(item) }
+}
+
+// The claims above are written in these terms.
+
+// Every place below this number is the root, or has been given in a message.
+pub spec fn Sender.place_count(self) -> Int { @schedule.place_count }
+
+// The place has been given, and its fill-in hasn't been sent.
+pub spec fn Sender.awaits(self, place: Place) -> Bool { @awaited.has(place) }
+
+pub spec fn Sender.has_sent_as_much_as(self, before: Sender<T>) -> Bool { @has_given([], before) }
+
+// The message fills in only places that were given before it and still awaited, each of them once.
+pub spec fn Sender.has_just_sent(self, message: Message<T>, before: Sender<T>) -> Bool {
+  filled = targets(message.fill_ins)
+  given = new_places(message.fill_ins)
+  message.number == before.next_number
+    and @next_number == before.next_number + 1
+    and are_distinct(filled)
+    and (every place in filled { place < before.place_count() and before.awaits(place) })
+    and counts_up(given, before.place_count())
+    and @place_count() == before.place_count() + given.size
+    and every place in 0..@place_count() {
+      @awaits(place)
+        == (place >= before.place_count() or (before.awaits(place) and not filled.has(place)))
+    }
+}
+
+// These are the places that have been numbered since `before`, and nothing else has been sent.
+spec fn Sender.has_given(self, places: [Place], before: Sender<T>) -> Bool {
+  @next_number == before.next_number
+    and counts_up(places, before.place_count())
+    and @place_count() == before.place_count() + places.size
+    and every place in 0..@place_count() {
+      @awaits(place) == (place >= before.place_count() or before.awaits(place))
+    }
 }
