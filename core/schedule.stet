@@ -30,7 +30,7 @@ pub type Schedule {
   pub readonly place_count: Size,
   due: List<Place>,
   ranking: ProofOnly<Ranking>,
-  place_gates: ProofOnly<List<GateId>>,
+  pub readonly place_gates: ProofOnly<List<GateId>>,
 }
   // A gate is open exactly when it has no unfilled hole and the gate before it is open.
   claim is_linked(@gates)
@@ -174,6 +174,9 @@ pub fn Schedule.take_due(edit self) -> List<Place> {
   replace(edit @due, [])
 }
 
+// The gate that each hole holds back, by its id.
+pub spec fn Schedule.hole_gates(self) -> [GateId] { @holes.map(hole => hole.gate) }
+
 // The place has been numbered, and `take_due` hasn't returned it yet.
 pub spec fn Schedule.is_pending(self, place: Place) -> Bool {
   place < @place_count and (not @gates[@place_gates[place]].is_open or @due.has(place))
@@ -221,6 +224,12 @@ pub spec fn Schedule.is_all_filled(self) -> Bool {
   every hole in @holes { hole.is_filled }
 }
 
+pub proof fn open_gates_have_no_holes(schedule: Schedule) {
+  claim every hole, gate in schedule.hole_gates() {
+    if schedule.is_open(gate) { schedule.is_filled(hole) }
+  }
+}
+
 // Once every hole is filled, no gate is left closed.
 proof fn opens_at_last(schedule: Schedule, id: GateId) {
   require id < schedule.gates.size
@@ -241,4 +250,10 @@ spec fn only_opened(before: [Gate], now: [Gate]) -> Bool {
   now.size == before.size and every id, gate in before {
     identical(now[id], Gate { ..gate, is_open: gate.is_open or now[id].is_open })
   }
+}
+
+pub spec fn Schedule.has_holes_of(self, other: Schedule) -> Bool {
+  identical(@holes, other.holes)
+    and @gates.size == other.gates.size
+    and every id, gate in @gates { gate.is_open == other.gates[id].is_open }
 }

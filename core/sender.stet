@@ -3,7 +3,7 @@
 import ./message {
   FillIn, Message, Piece, Place, are_distinct, counts_up, new_places, placeholders, root, targets,
 }
-import ./schedule { GateId, HoleId, Schedule, root_gate, root_hole }
+import ./schedule { GateId, HoleId, Schedule, open_gates_have_no_holes, root_gate, root_hole }
 import ./tree { Node, Tree, holes_in }
 
 pub type Sender<T: Owned> {
@@ -17,6 +17,16 @@ pub type Sender<T: Owned> {
   pub readonly next_number: Size,
 }
   claim every place: Place { @awaited.has(place) == @schedule.is_pending(place) }
+  // Every hole holds back the gate of the nearest boundary around it.
+  claim every place, content in @awaited {
+    @schedule.place_gates.get(place) is some(gate)
+      and are_behind(content, gate, @schedule.hole_gates())
+  }
+  claim every hole, fill in @fills {
+    @schedule.hole_gates().get(hole) is some(gate)
+      and are_behind(fill, gate, @schedule.hole_gates())
+  }
+  claim every _, hole in @holes { hole.is_entered(@schedule.hole_gates()) }
 
 // A hole, and the spot where the trees that fill it will stand.
 type Hole { id: HoleId, spot: Spot }
@@ -101,6 +111,11 @@ pub fn Sender.flush(edit self) -> Message<T>? {
   var contents = List<List<Held<T>>>()
   for at, place in due {
     invariant contents.size == at
+    invariant every i in 0..at { identical((old @awaited).get(due[i]), some(contents[i])) }
+    invariant every other, content in @awaited {
+      identical((old @awaited).get(other), some(content))
+    }
+
     invariant every other: Place {
       @awaited.has(other) == ((old @awaited).has(other) and not due[..at].has(other))
     }
@@ -109,10 +124,16 @@ pub fn Sender.flush(edit self) -> Message<T>? {
   }
 
   spec before = self
+  proof open_gates_have_no_holes(@schedule)
+  prove every content in contents {
+    every item in content { item.is_ready(@schedule) }
+  }
+
   var fill_ins = List<FillIn<T>>()
   for at, held in take contents {
     invariant targets(fill_ins) == due[..at]
     invariant @has_given(new_places(fill_ins), before)
+    invariant @schedule.has_holes_of(before.schedule)
 
     fill_ins.push(FillIn { place: due[at], content: @release(held) })
   }
@@ -131,6 +152,7 @@ pub fn Sender.unfilled_holes(self) -> List<Text> {
 }
 
 fn Sender.fill_hole(edit self, hole: Hole, take trees: List<Tree<T>>) fails HoleError {
+  proved require hole.is_entered(@schedule.hole_gates())
   claim if fails { identical(self, old self) }
   claim @has_sent_as_much_as(old self)
 
@@ -150,10 +172,14 @@ fn Sender.check_names(self, trees: [Tree<T>]) fails HoleError {
 
 fn Sender.hold_all(edit self, take trees: List<Tree<T>>, spot: Spot) -> List<Held<T>> {
   claim @has_sent_as_much_as(old self)
+  claim (old @schedule).hole_gates().is_prefix_of(@schedule.hole_gates())
+  claim every item in result { item.fits(spot, @schedule.hole_gates()) }
 
   var held = List<Held<T>>()
   for tree in take trees {
     invariant @has_sent_as_much_as(old self)
+    invariant (old @schedule).hole_gates().is_prefix_of(@schedule.hole_gates())
+    invariant every item in held { item.fits(spot, @schedule.hole_gates()) }
 
     // allow(deep-input): it goes only as deep as the tree that the caller built.
     held.push(@hold(tree, spot))
@@ -165,6 +191,8 @@ fn Sender.hold_all(edit self, take trees: List<Tree<T>>, spot: Spot) -> List<Hel
 // Enters a tree's holes, boundaries and groups in the schedule.
 fn Sender.hold(edit self, take tree: Tree<T>, spot: Spot) -> Held<T> {
   claim @has_sent_as_much_as(old self)
+  claim (old @schedule).hole_gates().is_prefix_of(@schedule.hole_gates())
+  claim result.fits(spot, @schedule.hole_gates())
   claim terminates
 
   gate = match spot {
@@ -203,22 +231,24 @@ fn Spot.wrap<T: Owned>(self, gate: GateId, take held: Held<T>) -> Held<T> {
 // Turns what was behind an open gate into pieces. A boundary in it becomes a placeholder if its own
 // gate is closed, and otherwise is sent as just its content.
 fn Sender.release(edit self, take held: List<Held<T>>) -> List<Piece<T>> {
+  proved require every item in held { item.is_ready(@schedule) }
   claim @has_given(placeholders(result), old self)
+  claim @schedule.has_holes_of(old @schedule)
 
   // Only nodes recurse, since a list that grows by a fill at a time nests a hole for each fill.
   var pieces = List<Piece<T>>(), stack = List<Held<T>>()
   push_reversed(edit stack, held)
   while stack.pop() is some(next) {
     invariant @has_given(placeholders(pieces), old self)
+    invariant @schedule.has_holes_of(old @schedule)
+    invariant every item in stack { item.is_ready(old @schedule) }
 
+    proof open_gates_have_no_holes(@schedule)
     match take next {
       // allow(may-not-terminate): each call uses up one of the nodes that are held.
       :node(value, children) => pieces.push(:node(value, @release(children)))
       :group(children) => push_reversed(edit stack, children)
-      :hole(hole) => {
-        fill = @fills.swap_remove(hole) else panic("an open gate's holes are filled")
-        push_reversed(edit stack, fill)
-      }
+      :hole(hole) => push_reversed(edit stack, @take_fill(hole))
       :boundary(gate, fallback, content) => if @schedule.is_open(gate) {
         push_reversed(edit stack, content)
       } else {
@@ -232,9 +262,19 @@ fn Sender.release(edit self, take held: List<Held<T>>) -> List<Piece<T>> {
   pieces
 }
 
+fn Sender.take_fill(edit self, hole: HoleId) -> List<Held<T>> {
+  // No boundary is revealed while it has an uncovered hole.
+  proved require hole < @schedule.hole_gates().size and @schedule.is_filled(hole)
+
+  @fills.swap_remove(hole) else panic("a fill is kept until it's sent, which is only once")
+}
+
 // Adds items to a stack, so that the first of them is on top.
 fn push_reversed<Item: Owned>(edit stack: List<Item>, take items: List<Item>) {
-  while items.pop() is some(item) { stack.push(item) }
+  claim identical(stack, old stack + (old items).reversed())
+
+  items.reverse()
+  stack.append(items)
 }
 
 // The claims above are written in these terms.
@@ -271,4 +311,54 @@ spec fn Sender.has_given(self, places: [Place], before: Sender<T>) -> Bool {
     and every place in 0..@place_count() {
       @awaits(place) == (place >= before.place_count() or before.awaits(place))
     }
+}
+
+// The holes that aren't inside any of this tree's boundaries.
+spec fn Held.uncovered(self) -> [HoleId] {
+  match self {
+    :node(_, children) | :group(children) => children.flat_map(child => child.uncovered())
+    :hole(hole) => [hole]
+    :boundary(_, _, _) => []
+  }
+}
+
+// Each boundary in this tree has a gate that its uncovered holes hold back.
+spec fn is_gated<T: Owned>(held: Held<T>, hole_gates: [GateId]) -> Bool {
+  match held {
+    :node(_, children) | :group(children) => every child in children { is_gated(child, hole_gates) }
+    :hole(_) => true
+    :boundary(gate, _, content) => every item in content {
+      is_gated(item, hole_gates) and item.holds_back(gate, hole_gates)
+    }
+  }
+}
+
+spec fn Held.holds_back(self, gate: GateId, hole_gates: [GateId]) -> Bool {
+  every hole in @uncovered() { hole < hole_gates.size and hole_gates[hole] == gate }
+}
+
+spec fn are_behind<T: Owned>(content: [Held<T>], gate: GateId, hole_gates: [GateId]) -> Bool {
+  every item in content {
+    is_gated(item, hole_gates) and item.holds_back(gate, hole_gates)
+  }
+}
+
+spec fn Held.fits(self, spot: Spot, hole_gates: [GateId]) -> Bool {
+  is_gated(self, hole_gates)
+    and if spot is :inside(gate) { @holds_back(gate, hole_gates) } else { @uncovered().size == 0 }
+}
+
+spec fn Held.is_ready(self, schedule: Schedule) -> Bool {
+  is_gated(self, schedule.hole_gates()) and every hole in @uncovered() {
+    hole < schedule.hole_gates().size and schedule.is_open(schedule.hole_gates()[hole])
+  }
+}
+
+spec fn Hole.is_entered(self, hole_gates: [GateId]) -> Bool {
+  @id < hole_gates.size and if @spot is :inside(gate) { hole_gates[@id] == gate }
+}
+
+proof fn stays_gated<T: Owned>(held: Held<T>, before: [GateId], now: [GateId]) {
+  about is_gated(held, before), is_gated(held, now)
+  claim if is_gated(held, before) and before.is_prefix_of(now) { is_gated(held, now) }
 }
