@@ -24,11 +24,15 @@ fn deliver(edit sender: Sender<Text>, edit receiver: Receiver<Text>) fails Messa
   proved require are_in_step(sender, receiver)
   claim succeeds and are_in_step(sender, receiver)
 
+  // Once the last hole is filled, the receiver is left waiting for nothing.
+  claim if sender.unfilled_holes().is_empty() { receiver.is_complete() }
+
   if sender.flush() is some(message) { receiver.apply(message) }
 }
 
 spec fn are_in_step(sender: Sender<Text>, receiver: Receiver<Text>) -> Bool {
-  sender.next_number == receiver.next_number
+  sender.is_started()
+    and sender.next_number == receiver.next_number
     and sender.place_count() == receiver.place_count()
     and every place in 0..sender.place_count() { sender.awaits(place) == receiver.awaits(place) }
 }

@@ -47,8 +47,8 @@ pub spec fn counts_up(places: [Place], first: Int) -> Bool {
   every i, place in places { place == first + i }
 }
 
-pub spec fn are_distinct(places: [Place]) -> Bool {
-  every j in 0..places.size {
-    every i in 0..j { places[i] != places[j] }
+pub spec fn are_distinct<Item: Exact + Equal>(items: [Item]) -> Bool {
+  every j in 0..items.size {
+    every i in 0..j { items[i] != items[j] }
   }
 }

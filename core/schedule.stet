@@ -162,7 +162,7 @@ pub fn Schedule.take_due(edit self) -> List<Place> {
   }
 
   claim if @is_all_filled() {
-    every place: Place { not @is_pending(place) }
+    @is_all_open() and every place: Place { not @is_pending(place) }
   }
 
   prove every id in 0..@gates.size {
@@ -172,6 +172,12 @@ pub fn Schedule.take_due(edit self) -> List<Place> {
   }
 
   replace(edit @due, [])
+}
+
+pub spec fn Schedule.gate_count(self) -> Int { @gates.size }
+
+pub spec fn Schedule.is_all_open(self) -> Bool {
+  every gate in @gates { gate.is_open }
 }
 
 // The gate that each hole holds back, by its id.

@@ -4,7 +4,7 @@ import ./message {
   FillIn, Message, Piece, Place, are_distinct, counts_up, new_places, placeholders, root, targets,
 }
 import ./schedule { GateId, HoleId, Schedule, open_gates_have_no_holes, root_gate, root_hole }
-import ./tree { Node, Tree, holes_in }
+import ./tree { Node, Tree, hole_names, holes_in }
 
 pub type Sender<T: Owned> {
   schedule: Schedule,
@@ -27,6 +27,12 @@ pub type Sender<T: Owned> {
       and are_behind(fill, gate, @schedule.hole_gates())
   }
   claim every _, hole in @holes { hole.is_entered(@schedule.hole_gates()) }
+  // Every hole but the root has a name.
+  claim @holes.size + 1 == @schedule.hole_gates().size
+  claim every i, entry in @holes.entry_list() { entry.value.id == i + 1 }
+  claim every pub method {
+    if (old self).is_started() { @is_started() }
+  }
 
 // A hole, and the spot where the trees that fill it will stand.
 type Hole { id: HoleId, spot: Spot }
@@ -72,6 +78,9 @@ pub fn Sender.new(take trees: List<Tree<T>>) -> Sender<T> fails HoleError {
     result.next_number == 0 and result.place_count() == 1 and result.awaits(root)
   }
 
+  claim if succeeds { result.is_started() }
+  claim succeeds == are_distinct(hole_names(old trees))
+
   var awaited = Map<Place, List<Held<T>>>()
   awaited[root] = [:hole(root_hole)]
   var sender = Sender<T> {
@@ -91,6 +100,8 @@ pub fn Sender.new(take trees: List<Tree<T>>) -> Sender<T> fails HoleError {
 pub fn Sender.fill(edit self, name: Str, take trees: List<Tree<T>>) fails HoleError {
   claim if fails { identical(self, old self) }
   claim @has_sent_as_much_as(old self)
+  claim succeeds
+    == ((old self).is_unfilled(name) and are_distinct((old @holes).keys() + hole_names(old trees)))
 
   hole = @holes.get(name) else fail :unknown_hole(name)
   if @schedule.is_filled(hole.id) { fail :already_filled(name) }
@@ -105,7 +116,10 @@ pub fn Sender.flush(edit self) -> Message<T>? {
     @has_sent_as_much_as(old self)
   }
 
+  claim if @is_started() and @unfilled_holes().is_empty() { @is_complete() }
+
   due = @schedule.take_due()
+  proof names_cover_holes(old self)
   if due.is_empty() { return none }
 
   var contents = List<List<Held<T>>>()
@@ -134,12 +148,22 @@ pub fn Sender.flush(edit self) -> Message<T>? {
     invariant targets(fill_ins) == due[..at]
     invariant @has_given(new_places(fill_ins), before)
     invariant @schedule.has_holes_of(before.schedule)
+    invariant if before.schedule.is_all_open() { @place_count() == before.place_count() }
 
     fill_ins.push(FillIn { place: due[at], content: @release(held) })
   }
 
   number = @next_number
   @next_number += 1
+  proof names_cover_holes(self)
+  prove @schedule.is_all_filled() == (old @schedule).is_all_filled()
+  prove if @schedule.is_all_filled() { before.schedule.is_all_open() }
+  prove if @schedule.is_all_filled() {
+    every place: Place { not @awaits(place) }
+  }
+
+  prove @awaited.is_empty() or @awaits(@awaited.keys()[0])
+  prove if @schedule.is_all_filled() { @awaited.is_empty() }
   Message { number, fill_ins }
 }
 
@@ -148,6 +172,9 @@ pub fn Sender.is_complete(self) -> Bool { @awaited.is_empty() }
 
 // Returns the names of the holes that are still to be filled, oldest first.
 pub fn Sender.unfilled_holes(self) -> List<Text> {
+  claim result.is_empty()
+    == every entry in @holes.entry_list() { @schedule.is_filled(entry.value.id) }
+
   @holes.filter_map((name, hole) => if @schedule.is_filled(hole.id) { none } else { name })
 }
 
@@ -155,6 +182,8 @@ fn Sender.fill_hole(edit self, hole: Hole, take trees: List<Tree<T>>) fails Hole
   proved require hole.is_entered(@schedule.hole_gates())
   claim if fails { identical(self, old self) }
   claim @has_sent_as_much_as(old self)
+  claim succeeds == are_distinct((old @holes).keys() + hole_names(old trees))
+  claim if succeeds and (hole.id == root_hole or (old self).is_started()) { @is_started() }
 
   @check_names(trees)
   @fills[hole.id] = @hold_all(trees, hole.spot)
@@ -164,22 +193,29 @@ fn Sender.fill_hole(edit self, hole: Hole, take trees: List<Tree<T>>) fails Hole
 }
 
 fn Sender.check_names(self, trees: [Tree<T>]) fails HoleError {
+  claim succeeds == are_distinct(@holes.keys() + hole_names(trees))
+
   var new_names = Set<Text>()
-  for name in holes_in(trees) {
+  for at, name in holes_in(trees) {
+    invariant new_names.keys() == hole_names(trees)[..at]
+    invariant are_distinct(@holes.keys() + new_names.keys())
+
     if @holes.has(name) or not new_names.add(name) { fail :duplicate_name(name) }
   }
 }
 
 fn Sender.hold_all(edit self, take trees: List<Tree<T>>, spot: Spot) -> List<Held<T>> {
-  claim @has_sent_as_much_as(old self)
-  claim (old @schedule).hole_gates().is_prefix_of(@schedule.hole_gates())
+  proved require are_distinct(@holes.keys() + hole_names(trees))
+  claim @has_added(hole_names(old trees), old self)
   claim every item in result { item.fits(spot, @schedule.hole_gates()) }
 
   var held = List<Held<T>>()
-  for tree in take trees {
-    invariant @has_sent_as_much_as(old self)
-    invariant (old @schedule).hole_gates().is_prefix_of(@schedule.hole_gates())
+  for at, tree in take trees {
+    invariant @has_added(hole_names((old trees)[..at]), old self)
     invariant every item in held { item.fits(spot, @schedule.hole_gates()) }
+
+    prove hole_names(old trees)
+      == hole_names((old trees)[..at]) + tree.names() + hole_names((old trees)[at + 1..])
 
     // allow(deep-input): it goes only as deep as the tree that the caller built.
     held.push(@hold(tree, spot))
@@ -190,8 +226,8 @@ fn Sender.hold_all(edit self, take trees: List<Tree<T>>, spot: Spot) -> List<Hel
 
 // Enters a tree's holes, boundaries and groups in the schedule.
 fn Sender.hold(edit self, take tree: Tree<T>, spot: Spot) -> Held<T> {
-  claim @has_sent_as_much_as(old self)
-  claim (old @schedule).hole_gates().is_prefix_of(@schedule.hole_gates())
+  proved require are_distinct(@holes.keys() + tree.names())
+  claim @has_added((old tree).names(), old self)
   claim result.fits(spot, @schedule.hole_gates())
   claim terminates
 
@@ -233,7 +269,8 @@ fn Spot.wrap<T: Owned>(self, gate: GateId, take held: Held<T>) -> Held<T> {
 fn Sender.release(edit self, take held: List<Held<T>>) -> List<Piece<T>> {
   proved require every item in held { item.is_ready(@schedule) }
   claim @has_given(placeholders(result), old self)
-  claim @schedule.has_holes_of(old @schedule)
+  claim @schedule.has_holes_of(old @schedule) and identical(@holes, old @holes)
+  claim if (old @schedule).is_all_open() { @place_count() == (old self).place_count() }
 
   // Only nodes recurse, since a list that grows by a fill at a time nests a hole for each fill.
   var pieces = List<Piece<T>>(), stack = List<Held<T>>()
@@ -241,9 +278,11 @@ fn Sender.release(edit self, take held: List<Held<T>>) -> List<Piece<T>> {
   while stack.pop() is some(next) {
     invariant @has_given(placeholders(pieces), old self)
     invariant @schedule.has_holes_of(old @schedule)
+    invariant if (old @schedule).is_all_open() { @place_count() == (old self).place_count() }
     invariant every item in stack { item.is_ready(old @schedule) }
 
     proof open_gates_have_no_holes(@schedule)
+    proof parts_are_ready(next, old @schedule)
     match take next {
       // allow(may-not-terminate): each call uses up one of the nodes that are held.
       :node(value, children) => pieces.push(:node(value, @release(children)))
@@ -265,6 +304,7 @@ fn Sender.release(edit self, take held: List<Held<T>>) -> List<Piece<T>> {
 fn Sender.take_fill(edit self, hole: HoleId) -> List<Held<T>> {
   // No boundary is revealed while it has an uncovered hole.
   proved require hole < @schedule.hole_gates().size and @schedule.is_filled(hole)
+  claim are_behind(result, @schedule.hole_gates()[hole], @schedule.hole_gates())
 
   @fills.swap_remove(hole) else panic("a fill is kept until it's sent, which is only once")
 }
@@ -311,6 +351,21 @@ spec fn Sender.has_given(self, places: [Place], before: Sender<T>) -> Bool {
     and every place in 0..@place_count() {
       @awaits(place) == (place >= before.place_count() or before.awaits(place))
     }
+}
+
+// The root has its tree, as it does from the moment that `new` returns.
+pub spec fn Sender.is_started(self) -> Bool { @schedule.is_filled(root_hole) }
+
+pub spec fn Sender.is_unfilled(self, name: Str) -> Bool {
+  @holes.get(name) is some(hole) and not @schedule.is_filled(hole.id)
+}
+
+// These are the holes that have been added since `before`, and nothing has been sent.
+spec fn Sender.has_added(self, names: [Text], before: Sender<T>) -> Bool {
+  @holes.keys() == before.holes.keys() + names
+    and before.schedule.hole_gates().is_prefix_of(@schedule.hole_gates())
+    and @is_started() == before.is_started()
+    and @has_sent_as_much_as(before)
 }
 
 // The holes that aren't inside any of this tree's boundaries.
@@ -361,4 +416,25 @@ spec fn Hole.is_entered(self, hole_gates: [GateId]) -> Bool {
 proof fn stays_gated<T: Owned>(held: Held<T>, before: [GateId], now: [GateId]) {
   about is_gated(held, before), is_gated(held, now)
   claim if is_gated(held, before) and before.is_prefix_of(now) { is_gated(held, now) }
+}
+
+proof fn parts_are_ready<T: Owned>(held: Held<T>, schedule: Schedule) {
+  require held.is_ready(schedule)
+  claim match held {
+    :node(_, parts) | :group(parts) => every part in parts { part.is_ready(schedule) }
+    :boundary(gate, _, parts) => every part in parts {
+      if gate < schedule.gate_count() and schedule.is_open(gate) { part.is_ready(schedule) }
+    }
+    :hole(_) => true
+  }
+}
+
+proof fn names_cover_holes<T: Owned>(sender: Sender<T>) {
+  claim if sender.is_started() and sender.unfilled_holes().is_empty() {
+    sender.schedule.is_all_filled()
+  }
+
+  prove every id in 1..sender.schedule.hole_gates().size {
+    sender.holes.entry_list()[id - 1].value.id == id
+  }
 }

@@ -29,17 +29,44 @@ internal fn Tree.covers_holes(self) -> Bool {
 
 // Returns the names of all the holes, covered or not, from left to right.
 pub fn holes_in<T: Owned>(trees: [Tree<T>]) -> List<Text> {
+  claim result == hole_names(trees)
+
   var names = List<Text>()
-  for tree in trees { tree.list_holes(edit names) }
+  for at, tree in trees {
+    invariant names == hole_names(trees[..at])
+
+    tree.list_holes(edit names)
+  }
+
   names
 }
 
 fn Tree.list_holes(self, edit names: List<Text>) {
+  claim names == old names + @names()
+
   match self {
     :leaf(_) => {}
     :hole(name) => names.push(name)
     :node(_, children) | :boundary(_, children) | :in_order(children) | :together(children) => {
-      for child in children { child.list_holes(edit names) }
+      for at, child in children {
+        invariant names == old names + hole_names(children[..at])
+
+        child.list_holes(edit names)
+      }
+    }
+  }
+}
+
+pub spec fn hole_names<T: Owned>(trees: [Tree<T>]) -> [Text] {
+  trees.flat_map(tree => tree.names())
+}
+
+internal spec fn Tree.names(self) -> [Text] {
+  match self {
+    :leaf(_) => []
+    :hole(name) => [name]
+    :node(_, children) | :boundary(_, children) | :in_order(children) | :together(children) => {
+      children.flat_map(child => child.names())
     }
   }
 }
