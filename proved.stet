@@ -11,6 +11,7 @@ pub fn send(take page: List<Tree<Text>>, steps: [Step]) fails MessageError {
   var sender = Sender.new(page) catch _ { return }
   var receiver = Receiver<Text>.new()
   for step in steps {
+    // Both ends always agree on which places have been given, and which are awaited.
     invariant are_in_step(sender, receiver)
 
     match step {

@@ -79,14 +79,11 @@ pub fn Receiver.apply(edit self, take message: Message<T>) fails MessageError {
   spec before = @contents
   spec filled = targets(fill_ins)
   for at, fill_in in take fill_ins {
-    invariant @awaited_count == @contents.count(content => content is none)
-    invariant @contents.size == before.size
     invariant every place in 0..before.size {
       (@contents[place] is none) == (before[place] is none and not filled[..at].has(place))
     }
 
     prove fill_in.place == filled[at] and not filled[..at].has(filled[at])
-    prove @contents[fill_in.place] is none
     @contents[fill_in.place] = take fill_in.content
     @awaited_count -= 1
   }

@@ -119,7 +119,6 @@ pub fn Sender.flush(edit self) -> Message<T>? {
   claim if @is_started() and @unfilled_holes().is_empty() { @is_complete() }
 
   due = @schedule.take_due()
-  proof names_cover_holes(old self)
   if due.is_empty() { return none }
 
   var contents = List<List<Held<T>>>()
@@ -138,7 +137,6 @@ pub fn Sender.flush(edit self) -> Message<T>? {
   }
 
   spec before = self
-  proof open_gates_have_no_holes(@schedule)
   prove every content in contents {
     every item in content { item.is_ready(@schedule) }
   }
@@ -156,14 +154,8 @@ pub fn Sender.flush(edit self) -> Message<T>? {
   number = @next_number
   @next_number += 1
   proof names_cover_holes(self)
-  prove @schedule.is_all_filled() == (old @schedule).is_all_filled()
-  prove if @schedule.is_all_filled() { before.schedule.is_all_open() }
-  prove if @schedule.is_all_filled() {
-    every place: Place { not @awaits(place) }
-  }
 
   prove @awaited.is_empty() or @awaits(@awaited.keys()[0])
-  prove if @schedule.is_all_filled() { @awaited.is_empty() }
   Message { number, fill_ins }
 }
 

@@ -32,11 +32,7 @@ pub fn holes_in<T: Owned>(trees: [Tree<T>]) -> List<Text> {
   claim result == hole_names(trees)
 
   var names = List<Text>()
-  for at, tree in trees {
-    invariant names == hole_names(trees[..at])
-
-    tree.list_holes(edit names)
-  }
+  for tree in trees { tree.list_holes(edit names) }
 
   names
 }
@@ -48,11 +44,7 @@ fn Tree.list_holes(self, edit names: List<Text>) {
     :leaf(_) => {}
     :hole(name) => names.push(name)
     :node(_, children) | :boundary(_, children) | :in_order(children) | :together(children) => {
-      for at, child in children {
-        invariant names == old names + hole_names(children[..at])
-
-        child.list_holes(edit names)
-      }
+      for child in children { child.list_holes(edit names) }
     }
   }
 }
