@@ -4,6 +4,8 @@
 // comes after is open. For a boundary, that's the gate of the boundary around it. The children of
 // an ordered group have a chain of gates, and those of an all-together group share one.
 
+part proofs/schedule
+
 import ./message { Place, are_distinct, root }
 
 pub type GateId = Size
@@ -174,6 +176,8 @@ pub fn Schedule.take_due(edit self) -> List<Place> {
   replace(edit @due, [])
 }
 
+// The claims here and in the sender are written in these terms.
+
 pub spec fn Schedule.gate_count(self) -> Int { @gates.size }
 
 pub spec fn Schedule.is_all_open(self) -> Bool {
@@ -193,71 +197,11 @@ pub spec fn Schedule.has_places_of(self, other: Schedule) -> Bool {
     and every place: Place { @is_pending(place) == other.is_pending(place) }
 }
 
-spec fn lists_places(gates: [Gate], place_gates: [GateId]) -> Bool {
-  (every place, id in place_gates { id < gates.size and gates[id].places.has(place) })
-    and every id, gate in gates {
-      are_distinct(gate.places)
-        and every place in gate.places { place < place_gates.size and place_gates[place] == id }
-    }
-}
-
-spec fn are_due(places: [Place], gates: [Gate], place_gates: [GateId]) -> Bool {
-  are_distinct(places) and every place in places {
-    place < place_gates.size
-      and place_gates[place] < gates.size
-      and gates[place_gates[place]].is_open
-  }
-}
-
-// Each gate is among the followers of the one that it comes after.
-spec fn is_linked(gates: [Gate]) -> Bool {
-  every id, gate in gates {
-    if gate.after is some(after) { after < gates.size and gates[after].followers.has(id) }
-  }
-}
-
-spec data Ranking { ranks: List<Int> }
-
-// Each gate has a higher rank than the one that it comes after.
-spec fn is_ranked(gates: [Gate], ranks: [Int]) -> Bool {
-  ranks.size == gates.size and every id, gate in gates {
-    ranks[id] >= 0
-      and if gate.after is some(after) { after < gates.size and ranks[after] < ranks[id] }
-  }
-}
-
 pub spec fn Schedule.is_all_filled(self) -> Bool {
   every hole in @holes { hole.is_filled }
 }
 
-pub proof fn open_gates_have_no_holes(schedule: Schedule) {
-  claim every hole, gate in schedule.hole_gates() {
-    if schedule.is_open(gate) { schedule.is_filled(hole) }
-  }
-}
-
-// Once every hole is filled, no gate is left closed.
-proof fn opens_at_last(schedule: Schedule, id: GateId) {
-  require id < schedule.gates.size
-  claim if schedule.is_all_filled() { schedule.is_open(id) }
-  decreases schedule.ranking.ranks[id]
-
-  if schedule.gates[id].after is some(after) { opens_at_last(schedule, after) }
-}
-
-// Nothing holds this gate back.
-spec fn is_clear(gates: [Gate], gate: Gate) -> Bool {
-  gate.unfilled_count == 0
-    and if gate.after is some(after) { after < gates.size and gates[after].is_open }
-}
-
-// The only difference is that some gates have opened.
-spec fn only_opened(before: [Gate], now: [Gate]) -> Bool {
-  now.size == before.size and every id, gate in before {
-    identical(now[id], Gate { ..gate, is_open: gate.is_open or now[id].is_open })
-  }
-}
-
+// The same holes are filled, and so the same gates are open.
 pub spec fn Schedule.has_holes_of(self, other: Schedule) -> Bool {
   identical(@holes, other.holes)
     and @gates.size == other.gates.size

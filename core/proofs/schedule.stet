@@ -1,0 +1,64 @@
+// The schedule's lemmas, and the terms that only its own claims use.
+
+part of schedule
+
+spec fn lists_places(gates: [Gate], place_gates: [GateId]) -> Bool {
+  (every place, id in place_gates { id < gates.size and gates[id].places.has(place) })
+    and every id, gate in gates {
+      are_distinct(gate.places)
+        and every place in gate.places { place < place_gates.size and place_gates[place] == id }
+    }
+}
+
+spec fn are_due(places: [Place], gates: [Gate], place_gates: [GateId]) -> Bool {
+  are_distinct(places) and every place in places {
+    place < place_gates.size
+      and place_gates[place] < gates.size
+      and gates[place_gates[place]].is_open
+  }
+}
+
+// Each gate is among the followers of the one that it comes after.
+spec fn is_linked(gates: [Gate]) -> Bool {
+  every id, gate in gates {
+    if gate.after is some(after) { after < gates.size and gates[after].followers.has(id) }
+  }
+}
+
+spec data Ranking { ranks: List<Int> }
+
+// Each gate has a higher rank than the one that it comes after.
+spec fn is_ranked(gates: [Gate], ranks: [Int]) -> Bool {
+  ranks.size == gates.size and every id, gate in gates {
+    ranks[id] >= 0
+      and if gate.after is some(after) { after < gates.size and ranks[after] < ranks[id] }
+  }
+}
+
+pub proof fn open_gates_have_no_holes(schedule: Schedule) {
+  claim every hole, gate in schedule.hole_gates() {
+    if schedule.is_open(gate) { schedule.is_filled(hole) }
+  }
+}
+
+// Once every hole is filled, no gate is left closed.
+proof fn opens_at_last(schedule: Schedule, id: GateId) {
+  require id < schedule.gates.size
+  claim if schedule.is_all_filled() { schedule.is_open(id) }
+  decreases schedule.ranking.ranks[id]
+
+  if schedule.gates[id].after is some(after) { opens_at_last(schedule, after) }
+}
+
+// Nothing holds this gate back.
+spec fn is_clear(gates: [Gate], gate: Gate) -> Bool {
+  gate.unfilled_count == 0
+    and if gate.after is some(after) { after < gates.size and gates[after].is_open }
+}
+
+// The only difference is that some gates have opened.
+spec fn only_opened(before: [Gate], now: [Gate]) -> Bool {
+  now.size == before.size and every id, gate in before {
+    identical(now[id], Gate { ..gate, is_open: gate.is_open or now[id].is_open })
+  }
+}
