@@ -1,4 +1,4 @@
-import treestream { FillIn, Message, Node, Sender }
+import treestream { FillIn, Message, Node, Receiver, Sender, Tree }
 import ./helpers { Link, slow, waiting }
 
 test "the outline comes first, and then a fill-in for each boundary" {
@@ -69,3 +69,12 @@ test "a fill that's refused changes nothing" {
 }
 
 expect Sender<Text>.new([:hole("a"), slow("a")]) fails :duplicate_name("a")
+
+test "a tree that's 50,000 levels deep goes in one message" {
+  var tree: Tree<Text> = :hole("bottom")
+  for _ in 0..50_000 { tree = :node("reply", [tree]) }
+  var sender = Sender.new([tree]), receiver = Receiver<Text>.new()
+  sender.fill("bottom", [])
+  receiver.apply(sender.flush() else panic("no hole is left"))
+  expect receiver.is_complete()
+}
