@@ -24,3 +24,10 @@ SPEC.md is silent on these. Each has the answer that the package gives today.
    all-together group appear in the same message.
 5. Nothing is held back once those rules let it appear, and nothing is sent twice.
 6. A fill or a message that is refused changes nothing.
+
+## Other rules
+- What a receiver shows after a flush depends on which holes are filled, and not on their order.
+- "In order" allows a tie: children that are ready at the same time come in one message. So an
+  ordered group inside an all-together group appears all at once.
+- An empty tree still has an outline, so that its receiver learns that it's complete.
+- A message doesn't name its sender. Keeping two streams apart is the caller's job.

@@ -1,3 +1,109 @@
 # treestream
-A Stet package that sends a tree before its slowest branches are ready: an outline first, and then
-fill-ins.
+A Stet package for sending a page or a report before its slowest parts are ready. You build a tree
+with holes, and fill them as your work finishes. A `Sender` turns that into an early outline and
+later fill-ins, and a `Receiver` applies them to its own copy of the tree. The values in the tree
+are of any type that you choose. The package does no I/O, so carrying the messages is up to you.
+
+Add it to a project with `stet add DIR you/treestream`, where DIR is this folder.
+
+```stet
+import you/treestream { Node, Receiver, Sender }
+
+fn main() {
+  var receiver = Receiver<Text>.new()
+  var sender = Sender<Text>.new([
+    :leaf("Sales:"),
+    :in_order([
+      :boundary([Node { value: "(north)" }], [:hole("north")]),
+      :boundary([Node { value: "(south)" }], [:hole("south")]),
+    ]),
+  ])
+
+  deliver(edit sender, edit receiver)  // Sales: (north) (south)
+
+  sender.fill("south", [:leaf("70")])
+  deliver(edit sender, edit receiver)  // Nothing is sent, since north comes first.
+
+  sender.fill("north", [:leaf("12")])
+  deliver(edit sender, edit receiver)  // Sales: 12 70
+}
+
+fn deliver(edit sender: Sender<Text>, edit receiver: Receiver<Text>) {
+  message = sender.flush() else return
+  receiver.apply(message)
+  Console.print(receiver.view().map(node => node.value).join(" "))
+}
+```
+
+demo/main.stet sends a page as JSON while its queries run in tasks. Build it with
+`stet build demo/main.stet -o tmp/demo`, and run tmp/demo.
+
+## Trees
+| A `Tree<T>` | What it is |
+|-|-|
+| `:leaf(value)`, `:node(value, children)` | Content. |
+| `:hole(name)` | Any number of trees that come later, and may have further holes. A sender accepts each name only once, even after its hole is filled. |
+| `:boundary(fallback, content)` | Shows `fallback` until `content` has no uncovered hole. The fallback is made of `Node`s, which are finished trees. |
+| `:in_order(children)` | A group in which no child appears before an earlier one. |
+| `:together(children)` | A group whose children appear in the same message. |
+
+A hole is *covered* if it's inside a further boundary or group. One that nothing covers holds back
+the outline. Boundaries and groups leave no trace in the complete tree.
+
+A group's child can be any tree:
+- A boundary shows its fallback until it's ready and its turn has come.
+- A leaf or a node shows nothing until then. Boundaries deeper inside a child don't hold the group
+  back.
+- A group counts as one child, which has appeared when all of its own children have.
+- A hole's trees become children of the group. To stream a list of unknown length, start with
+  `:in_order([:hole("page 1"), footer])`, and fill each page's hole with its rows and the next hole.
+
+## Calls
+| Call | What it does |
+|-|-|
+| `Sender.new(trees)` | Starts on a tree. It fails if two holes have the same name. |
+| `sender.fill(name, trees)` | Fills a hole. It fails if the hole is unknown or filled, or a new hole's name is taken. |
+| `sender.flush()` | Returns one message with all that can now be revealed, or none. Call it after `new`, and after each fill or batch of fills. |
+| `holes_in(trees)` | Names the holes in some trees, so that you can start their work. |
+| `sender.unfilled_holes()` | Names the holes that are left. If a hole's work fails or runs out of time, fill it with a notice or with `[]`. |
+| `receiver.apply(message)` | Applies a message. It fails if that's repeated, out of order, or doesn't fit the receiver's tree. |
+| `receiver.view()` | Copies out the whole tree as it should be shown now. It's empty until the outline arrives. |
+| `sender.is_complete()`, `receiver.is_complete()` | Says whether the last message has been flushed, or applied. If a connection closes before that, the stream was cut short. |
+
+## Messages
+Deliver one sender's messages to a receiver once each, and in order. If `T` is `Json`, write them
+with `json.encode_deep(message)`, and read them with `json.decode<Message<T>>(line)`. Here is a page
+with one boundary:
+
+```json
+{"number":0,"fill_ins":[{"place":0,"content":[{"node":["page",[{"placeholder":[1,[{"value":"wait","children":[]}]]}]]}]}]}
+{"number":1,"fill_ins":[{"place":1,"content":[{"node":["done",[]]}]}]}
+```
+
+Place 0 is the whole tree. Every other fill-in replaces a placeholder from an earlier message, so a
+client can patch its screen from `message.fill_ins` and never call `view`. A boundary that can be
+revealed along with its surroundings is sent without its fallback.
+
+## Size
+Time and memory grow in step with the tree. Sending and receiving a million holes takes about a
+second (bench/main.stet). A message in JSON can nest about 250 nodes deep, and a deeper one fails
+with `TooDeep`. Otherwise only the stack limits how deep one fill or message can be, and running out
+of it is a panic. A native program has room for 50,000 levels.
+
+## What's proved, and what's tested
+Proved, for any tree and any fills in any order:
+- A message refers only to places that the receiver was given earlier, and fills each in only once.
+  A receiver accepts every message from its sender (proved.stet).
+- A boundary's content is only sent once its uncovered holes, and those in their fills, are filled.
+  That's about the tree as the sender stores it. That it stores yours faithfully is only tested.
+- Once the last hole is filled, one more flush leaves the receiver with no place to wait for.
+- A fill or a message is refused only for the reasons in the table, and then changes nothing.
+
+The proofs are checked for trees of Text, and are about calls that return. That the sender's own
+run-time checks never panic is only tested.
+
+Also only tested: that the right content arrives in the right spot, and so that **every order of
+fills gives the same complete tree**; that groups keep their order or appear together; that nothing
+is held back longer than it has to be; that neither end says it's complete too soon; and the JSON.
+The main test compares the receiver with a plain model after every fill, in every order for 1,000
+trees of up to five holes, and in random orders for larger trees.
