@@ -19,6 +19,25 @@ test "the outline comes first, and then a fill-in for each boundary" {
   expect sender.is_complete() and sender.flush() is none
 }
 
+test "temporary content is shown whole, and in its own order" {
+  cells: List<Node<Text>> = [
+    Node { value: "x" },
+    Node { value: "y", children: [Node { value: "z" }] },
+  ]
+  fallback: List<Node<Text>> = [Node { value: "head" }, Node { value: "row", children: cells }]
+  table: Tree<Text> = :boundary(fallback, [:hole("a")])
+  middle = each(table, :in_order([table]), :together([table]))
+  var link = Link.new([:node("page", [:leaf("top"), middle, :leaf("end")])])
+  expect link.shown() == "page(top head row(x y(z)) end)"
+  expect link.finish("a") == "page(top a end)"
+}
+
+test "a boundary can have no temporary content" {
+  var link = Link.new([:leaf("top"), :boundary([], [:hole("a")]), :leaf("end")])
+  expect link.shown() == "top end" and not link.receiver.is_complete()
+  expect link.finish("a") == "top a end"
+}
+
 test "an empty tree still has an outline" {
   var link = Link.new([])
   expect link.shown() == "" and link.receiver.is_complete()

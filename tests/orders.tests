@@ -34,10 +34,20 @@ fn Generator.tree(edit self, depth: Int) -> Tree<Text> {
     }
     0..=2 => :leaf(value)
     3 => :node(value, @trees(depth - 1))
-    4 | 5 => :boundary([Node { value: "wait {value}" }], @trees(depth - 1))
+    4 | 5 => :boundary(@fallback(2), @trees(depth - 1))
     6 | 7 => :in_order(@trees(depth - 1))
     else => :together(@trees(depth - 1))
   }
+}
+
+// Temporary content of up to three nodes, each of which may have children.
+fn Generator.fallback(edit self, depth: Int) -> List<Node<Text>> {
+  count = if depth == 0 { 0 } else { @rng.below(4) }
+  List.filled_by(count, _ => {
+    @value_count += 1
+    value = "wait {@value_count}"
+    Node { value, children: @fallback(depth - 1) }
+  })
 }
 
 type Run { sender: Sender<Text>, receiver: Receiver<Text>, model: Model, unfilled: List<Text> }
