@@ -1,6 +1,8 @@
-// Sends random trees, and compares the receiver with the model after every message.
+// Sends random trees, and compares the receiver with the model after every message. The messages
+// travel as JSON, one to a line, as a server would send them.
+import json
 import random
-import treestream { Node, Receiver, Sender, Tree, holes_in }
+import treestream { Message, Node, Receiver, Sender, Tree, holes_in }
 import ./model { Model }
 
 // A page, and what each of its holes will be filled with.
@@ -23,10 +25,16 @@ fn Generator.trees(edit self, depth: Int) -> List<Tree<Text>> {
   List.filled_by(count, _ => @tree(depth))
 }
 
-// Every value is different, so that one in the wrong place is noticed.
-fn Generator.tree(edit self, depth: Int) -> Tree<Text> {
+const endings: List<Text> = ["", "", "", " \"quoted\"", "\n", "\\", " é🌳"]
+
+// Every value is different, so that one in the wrong place is noticed. Some need escapes in JSON.
+fn Generator.value(edit self) -> Text {
   @value_count += 1
-  value = "{@value_count}"
+  "{@value_count}{endings[@rng.below(endings.size)]}"
+}
+
+fn Generator.tree(edit self, depth: Int) -> Tree<Text> {
+  value = @value()
   match @rng.below(if depth == 0 { 3 } else { 9 }) {
     0 | 1 if @hole_count < @max_holes => {
       @hole_count += 1
@@ -44,8 +52,7 @@ fn Generator.tree(edit self, depth: Int) -> Tree<Text> {
 fn Generator.fallback(edit self, depth: Int) -> List<Node<Text>> {
   count = if depth == 0 { 0 } else { @rng.below(4) }
   List.filled_by(count, _ => {
-    @value_count += 1
-    value = "wait {@value_count}"
+    value = "wait {@value()}"
     Node { value, children: @fallback(depth - 1) }
   })
 }
@@ -70,7 +77,13 @@ fn Run.fill(edit self, script: Script, choice: Int) {
 }
 
 fn Run.deliver(edit self, script: Script) {
-  if @sender.flush() is some(message) { @receiver.apply(message) }
+  if @sender.flush() is some(message) {
+    line = json.encode_deep(message)
+    arrived = json.decode<Message<Text>>(line)
+    expect arrived == message and not line.contains("\n")
+    @receiver.apply(arrived)
+  }
+
   expect @sender.flush() is none
   expect @receiver.view() == @model.view(script.page)
   expect @sender.is_complete() == @unfilled.is_empty()

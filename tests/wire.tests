@@ -1,5 +1,5 @@
 import json { Json }
-import treestream { Message, Node, Receiver, Sender }
+import treestream { Message, Node, Receiver, Sender, Tree }
 import ./helpers { slow }
 
 // A receiver in another language depends on this shape.
@@ -9,6 +9,28 @@ test "a message is written as JSON" {
   expect json.encode_deep(outline)
     == `{"number":0,"fill_ins":[{"place":0,"content":[`
       + `{"node":["page",[{"placeholder":[1,[{"value":"wait","children":[]}]]}]]}]}]}`
+}
+
+// The outline of a boundary that's inside this many nodes.
+fn nested_outline(depth: Int) -> Message<Text> {
+  var tree = slow("a")
+  for _ in 0..depth { tree = :node("reply", [tree]) }
+  var sender = Sender.new([tree])
+  sender.flush() else panic("no hole is uncovered")
+}
+
+test "a message is too deep for JSON only past 240 nodes, and one that's written can be read" {
+  for depth in 0..=300 {
+    message = nested_outline(depth)
+    line = json.encode_deep(message) catch _ {
+      expect depth > 240
+      continue
+    }
+
+    expect json.decode<Message<Text>>(line) == message
+  }
+
+  expect json.encode_deep(nested_outline(300)) fails TooDeep { .. }
 }
 
 type Cell = label(Text) | amount(Int)
