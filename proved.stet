@@ -32,8 +32,7 @@ fn deliver(edit sender: Sender<Text>, edit receiver: Receiver<Text>) fails Messa
 }
 
 spec fn are_in_step(sender: Sender<Text>, receiver: Receiver<Text>) -> Bool {
-  sender.is_started()
-    and sender.next_number == receiver.next_number
+  sender.next_number == receiver.next_number
     and sender.place_count() == receiver.place_count()
     and every place in 0..sender.place_count() { sender.awaits(place) == receiver.awaits(place) }
 }

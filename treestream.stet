@@ -2,6 +2,7 @@
 
 pub module
 
+import ./core/layout
 import ./core/message
 import ./core/receiver
 import ./core/sender
@@ -18,7 +19,7 @@ pub fn holes_in<T: Owned>(trees: [Tree<T>]) -> List<Text> { tree.holes_in(trees)
 
 // Takes a tree and the fills for its holes, and makes the messages that reveal it.
 pub type Sender<T: Owned> = sender.Sender<T>
-pub type HoleError = sender.HoleError
+pub type HoleError = layout.HoleError
 
 // What a sender tells a receiver: some fill-ins, each of which has the pieces for one place.
 pub type Message<T: Owned> = message.Message<T>

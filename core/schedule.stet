@@ -6,7 +6,7 @@
 
 part proofs/schedule
 
-import ./message { Place, are_distinct, root }
+import ./message { Place, are_distinct, counts_up, root }
 
 pub type GateId = Size
 pub type HoleId = Size
@@ -49,6 +49,7 @@ pub type Schedule {
 
 pub fn Schedule.new() -> Schedule {
   claim result.place_count == 1 and result.is_pending(root)
+  claim result.hole_gates() == [root_gate]
 
   Schedule {
     gates: [Gate { after: none, unfilled_count: 1, places: [root] }],
@@ -195,6 +196,24 @@ pub spec fn Schedule.is_pending(self, place: Place) -> Bool {
 pub spec fn Schedule.has_places_of(self, other: Schedule) -> Bool {
   @place_count == other.place_count
     and every place: Place { @is_pending(place) == other.is_pending(place) }
+}
+
+// Since `before`, some places that were pending have been filled in, each of them once, and some
+// new ones have been given.
+pub spec fn Schedule.has_just_sent(
+  self,
+  filled: [Place],
+  given: [Place],
+  before: Schedule,
+) -> Bool {
+  are_distinct(filled)
+    and (every place in filled { before.is_pending(place) })
+    and counts_up(given, before.place_count)
+    and @place_count == before.place_count + given.size
+    and every place in 0..@place_count {
+      @is_pending(place)
+        == (place >= before.place_count or (before.is_pending(place) and not filled.has(place)))
+    }
 }
 
 pub spec fn Schedule.is_all_filled(self) -> Bool {

@@ -1,0 +1,225 @@
+// Knows the holes by name, and enters the trees that fill them in the schedule.
+
+part proofs/layout
+
+import ./held { Fill, Held, are_behind, is_gated }
+import ./message { are_distinct }
+import ./schedule { GateId, HoleId, Schedule, root_gate, root_hole }
+import ./tree { Tree, hole_names, holes_in }
+
+pub type Layout<T: Owned> {
+  // Every name that has been used. A filled hole stays, so that its name can't be used again.
+  holes: Map<Text, Hole> = Map(),
+}
+  // Every hole but the root has a name.
+  claim every i, entry in @holes.entry_list() { entry.value.id == i + 1 }
+
+// A hole, and the spot where the trees that fill it will stand.
+type Hole { id: HoleId, spot: Spot }
+
+// Where a tree stands, which decides what it waits for.
+type Spot =
+  // In the content of the boundary that has this gate.
+  | inside(GateId)
+  // Among an ordered group's children, whose chain of gates grows just before `end`.
+  | in_order(end: GateId)
+  // Among the children that share this gate.
+  | together(GateId)
+
+// Why a tree or a fill was refused. Each case has the hole's name.
+pub type HoleError =
+  | unknown_hole(Text)
+  | already_filled(Text)
+  // Another hole has or had this name. If names could be reused, a repeated fill would land in the
+  // wrong hole, and the order of the fills could decide which tree arrives.
+  | duplicate_name(Text)
+
+pub HoleError is Shown {
+  fn text(self) -> Text {
+    match self {
+      :unknown_hole(name) => "there is no hole named \"{name}\""
+      :already_filled(name) => "the hole \"{name}\" is already filled"
+      :duplicate_name(name) => "two holes are named \"{name}\""
+    }
+  }
+}
+
+// Enters the whole tree in a new schedule, as the fill of the root hole.
+pub fn Layout.start(edit schedule: Schedule, take trees: List<Tree<T>>) -> (Layout<T>, Fill<T>)
+    fails HoleError {
+  proved require schedule.hole_gates() == [root_gate]
+  claim succeeds == are_distinct(hole_names(old trees))
+  claim if succeeds {
+    result.0.matches(schedule) and is_entered(result.1, schedule, old schedule)
+  }
+
+  var layout = Layout<T> {}
+  fill = layout.fill_hole(edit schedule, Hole { id: root_hole, spot: :inside(root_gate) }, trees)
+  (layout, fill)
+}
+
+// Enters the trees that fill a hole. If it fails, nothing has changed.
+pub fn Layout.fill(
+  edit self,
+  edit schedule: Schedule,
+  name: Str,
+  take trees: List<Tree<T>>,
+) -> Fill<T> fails HoleError {
+  proved require @matches(schedule)
+  claim succeeds
+    == ((old self).is_unfilled(name, old schedule)
+      and are_distinct((old self).names() + hole_names(old trees)))
+  claim if fails {
+    identical(self, old self) and identical(schedule, old schedule)
+  }
+
+  claim if succeeds {
+    @matches(schedule) and is_entered(result, schedule, old schedule)
+  }
+
+  hole = @holes.get(name) else fail :unknown_hole(name)
+  if schedule.is_filled(hole.id) { fail :already_filled(name) }
+  @fill_hole(edit schedule, hole, trees)
+}
+
+// Returns the names of the holes that are still to be filled, oldest first.
+pub fn Layout.unfilled_holes(self, schedule: Schedule) -> List<Text> {
+  proved require @matches(schedule)
+  claim result.is_empty() == schedule.is_all_filled()
+
+  prove every id in 1..schedule.hole_gates().size { @holes.entry_list()[id - 1].value.id == id }
+  @holes.filter_map((name, hole) => if schedule.is_filled(hole.id) { none } else { name })
+}
+
+fn Layout.fill_hole(
+  edit self,
+  edit schedule: Schedule,
+  hole: Hole,
+  take trees: List<Tree<T>>,
+) -> Fill<T> fails HoleError {
+  proved require @has_holes(schedule.hole_gates()) and hole.is_entered(schedule.hole_gates())
+  proved require hole.id == root_hole or schedule.is_filled(root_hole)
+  claim succeeds == are_distinct((old self).names() + hole_names(old trees))
+  claim if fails {
+    identical(self, old self) and identical(schedule, old schedule)
+  }
+
+  claim if succeeds {
+    @matches(schedule) and is_entered(result, schedule, old schedule)
+  }
+
+  @check_names(trees)
+  content = @hold_all(edit schedule, trees, hole.spot)
+
+  // This comes last, so that the gate can't open before the new holes are counted.
+  schedule.fill(hole.id)
+  Fill { hole: hole.id, content }
+}
+
+fn Layout.check_names(self, trees: [Tree<T>]) fails HoleError {
+  claim succeeds == are_distinct(@names() + hole_names(trees))
+
+  var new_names = Set<Text>()
+  for at, name in holes_in(trees) {
+    invariant new_names.keys() == hole_names(trees)[..at]
+    invariant are_distinct(@names() + new_names.keys())
+
+    if @holes.has(name) or not new_names.add(name) { fail :duplicate_name(name) }
+  }
+}
+
+fn Layout.hold_all(
+  edit self,
+  edit schedule: Schedule,
+  take trees: List<Tree<T>>,
+  spot: Spot,
+) -> List<Held<T>> {
+  proved require @has_holes(schedule.hole_gates()) and are_distinct(@names() + hole_names(trees))
+  claim @has_holes(schedule.hole_gates()) and @names() == (old self).names() + hole_names(old trees)
+  claim has_grown(schedule, old schedule)
+  claim every item in result { fits(item, spot, schedule.hole_gates()) }
+
+  var held = List<Held<T>>()
+  for at, tree in take trees {
+    invariant @has_holes(schedule.hole_gates())
+    invariant @names() == (old self).names() + hole_names((old trees)[..at])
+    invariant has_grown(schedule, old schedule)
+    invariant every item in held { fits(item, spot, schedule.hole_gates()) }
+
+    prove hole_names(old trees)
+      == hole_names((old trees)[..at]) + tree.names() + hole_names((old trees)[at + 1..])
+
+    // allow(deep-input): it goes only as deep as the tree that the caller built.
+    held.push(@hold(edit schedule, tree, spot))
+  }
+
+  held
+}
+
+// Enters a tree's holes, boundaries and groups in the schedule.
+fn Layout.hold(edit self, edit schedule: Schedule, take tree: Tree<T>, spot: Spot) -> Held<T> {
+  proved require @has_holes(schedule.hole_gates()) and are_distinct(@names() + tree.names())
+  claim @has_holes(schedule.hole_gates()) and @names() == (old self).names() + (old tree).names()
+  claim has_grown(schedule, old schedule)
+  claim fits(result, spot, schedule.hole_gates())
+  claim terminates
+
+  gate = match spot {
+    :inside(outer) => if tree.covers_holes() { schedule.add_gate(outer) } else { outer }
+    :in_order(end) => schedule.insert_gate(end)
+    :together(shared) => shared
+  }
+
+  match take tree {
+    :leaf(value) => spot.wrap(gate, Held.node(value, []))
+    :node(value, children) => {
+      spot.wrap(gate, Held.node(value, @hold_all(edit schedule, children, :inside(gate))))
+    }
+    :hole(name) => {
+      id = schedule.add_hole(gate)
+
+      // In an ordered group, the fill's trees get a chain of their own, between the hole's gate and
+      // the next child's.
+      fill_spot = if spot is :in_order(end) { :in_order(schedule.insert_gate(end)) } else { spot }
+      @holes[name] = Hole { id, spot: fill_spot }
+      spot.wrap(gate, Held<T>.hole(id))
+    }
+    :boundary(fallback, content) => {
+      :boundary(gate, fallback, @hold_all(edit schedule, content, :inside(gate)))
+    }
+    :together(children) => :group(@hold_all(edit schedule, children, :together(gate)))
+
+    // Children that appear all at once are in order too.
+    :in_order(children) => {
+      inner: Spot = if spot is :together(_) { spot } else { :in_order(gate) }
+      :group(@hold_all(edit schedule, children, inner))
+    }
+  }
+}
+
+// A node or a hole that's a group's child gets a boundary, with no temporary content.
+fn Spot.wrap<T: Owned>(self, gate: GateId, take held: Held<T>) -> Held<T> {
+  if self is :inside(_) { held } else { :boundary(gate, [], [held]) }
+}
+
+// The claims above are written in these terms.
+
+// The names of all the holes, filled or not, oldest first.
+pub spec fn Layout.names(self) -> [Text] { @holes.keys() }
+
+pub spec fn Layout.is_unfilled(self, name: Str, schedule: Schedule) -> Bool {
+  @holes.get(name) is some(hole) and not schedule.is_filled(hole.id)
+}
+
+// This is the schedule that the layout's trees were entered in.
+pub spec fn Layout.matches(self, schedule: Schedule) -> Bool {
+  @has_holes(schedule.hole_gates()) and schedule.is_filled(root_hole)
+}
+
+// This fill is the only one that has been entered since `before`.
+pub spec fn is_entered<T: Owned>(fill: Fill<T>, schedule: Schedule, before: Schedule) -> Bool {
+  before.hole_gates().is_prefix_of(schedule.hole_gates())
+    and schedule.has_places_of(before)
+    and schedule.hole_gates().get(fill.hole) is some(gate)
+    and are_behind(fill.content, gate, schedule.hole_gates())
+}
