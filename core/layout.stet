@@ -5,12 +5,15 @@ part proofs/layout
 import ./held { Fill, Held, are_behind, is_gated }
 import ./message { are_distinct }
 import ./schedule { GateId, HoleId, Schedule, root_gate, root_hole }
-import ./tree { Tree, hole_names, holes_in }
+import ./tree { Fills, Tree, hole_names, holes_in }
 
 pub type Layout<T: Owned> {
   // Every name that has been used. A filled hole stays, so that its name can't be used again.
   holes: Map<Text, Hole> = Map(),
+  // The fills that have been accepted, as the caller gave them.
+  pub readonly fills: ProofOnly<Fills<T>> = proof_only(SpecMap()),
 }
+  claim every name, _ in @fills { @holes.has(name) }
   // Every hole but the root has a name.
   claim every i, entry in @holes.entry_list() { entry.value.id == i + 1 }
 
@@ -47,13 +50,16 @@ pub HoleError is Shown {
 // Enters the whole tree in a new schedule, as the fill of the root hole.
 pub fn Layout.start(edit schedule: Schedule, take trees: List<Tree<T>>) -> (Layout<T>, Fill<T>)
     fails HoleError {
-  proved require schedule.hole_gates() == [root_gate]
+  proved require schedule.is_new()
   claim succeeds == are_distinct(hole_names(old trees))
   claim if succeeds {
     result.0.matches(schedule) and is_entered(result.1, schedule, old schedule)
   }
 
+  claim never panics except ["deep recursion"]
+
   var layout = Layout<T> {}
+  layout.check_names(trees)
   fill = layout.fill_hole(edit schedule, Hole { id: root_hole, spot: :inside(root_gate) }, trees)
   (layout, fill)
 }
@@ -77,8 +83,12 @@ pub fn Layout.fill(
     @matches(schedule) and is_entered(result, schedule, old schedule)
   }
 
+  claim never panics except ["deep recursion"]
+
   hole = @holes.get(name) else fail :unknown_hole(name)
   if schedule.is_filled(hole.id) { fail :already_filled(name) }
+  @check_names(trees)
+  @fills = proof_only(@fills.with_entry(name, trees))
   @fill_hole(edit schedule, hole, trees)
 }
 
@@ -96,19 +106,14 @@ fn Layout.fill_hole(
   edit schedule: Schedule,
   hole: Hole,
   take trees: List<Tree<T>>,
-) -> Fill<T> fails HoleError {
-  proved require @has_holes(schedule.hole_gates()) and hole.is_entered(schedule.hole_gates())
-  proved require hole.id == root_hole or schedule.is_filled(root_hole)
-  claim succeeds == are_distinct((old self).names() + hole_names(old trees))
-  claim if fails {
-    identical(self, old self) and identical(schedule, old schedule)
-  }
+) -> Fill<T> {
+  proved require @can_hold(hole_names(trees), hole.spot, schedule)
+  proved require hole.is_entered(schedule.hole_gates()) and not schedule.is_filled(hole.id)
+  proved require @has_filled(schedule.filled().with_item_at(hole.id, true))
+  claim @matches(schedule) and is_entered(result, schedule, old schedule)
+  claim identical(@fills, old @fills)
+  claim never panics except ["deep recursion"]
 
-  claim if succeeds {
-    @matches(schedule) and is_entered(result, schedule, old schedule)
-  }
-
-  @check_names(trees)
   content = @hold_all(edit schedule, trees, hole.spot)
 
   // This comes last, so that the gate can't open before the new holes are counted.
@@ -134,16 +139,16 @@ fn Layout.hold_all(
   take trees: List<Tree<T>>,
   spot: Spot,
 ) -> List<Held<T>> {
-  proved require @has_holes(schedule.hole_gates()) and are_distinct(@names() + hole_names(trees))
-  claim @has_holes(schedule.hole_gates()) and @names() == (old self).names() + hole_names(old trees)
-  claim has_grown(schedule, old schedule)
+  proved require @can_hold(hole_names(trees), spot, schedule)
+  claim @has_added(hole_names(old trees), old self) and has_grown(schedule, spot, old schedule)
+  claim @is_free(spot, schedule)
   claim every item in result { fits(item, spot, schedule.hole_gates()) }
+  claim never panics except ["deep recursion"]
 
   var held = List<Held<T>>()
   for at, tree in take trees {
-    invariant @has_holes(schedule.hole_gates())
-    invariant @names() == (old self).names() + hole_names((old trees)[..at])
-    invariant has_grown(schedule, old schedule)
+    invariant @has_added(hole_names((old trees)[..at]), old self)
+    invariant has_grown(schedule, spot, old schedule) and @is_free(spot, schedule)
     invariant every item in held { fits(item, spot, schedule.hole_gates()) }
 
     prove hole_names(old trees)
@@ -158,10 +163,11 @@ fn Layout.hold_all(
 
 // Enters a tree's holes, boundaries and groups in the schedule.
 fn Layout.hold(edit self, edit schedule: Schedule, take tree: Tree<T>, spot: Spot) -> Held<T> {
-  proved require @has_holes(schedule.hole_gates()) and are_distinct(@names() + tree.names())
-  claim @has_holes(schedule.hole_gates()) and @names() == (old self).names() + (old tree).names()
-  claim has_grown(schedule, old schedule)
+  proved require @can_hold(tree.names(), spot, schedule)
+  claim @has_added((old tree).names(), old self) and has_grown(schedule, spot, old schedule)
+  claim @is_free(spot, schedule)
   claim fits(result, spot, schedule.hole_gates())
+  claim never panics except ["deep recursion"]
   claim terminates
 
   gate = match spot {
@@ -213,7 +219,7 @@ pub spec fn Layout.is_unfilled(self, name: Str, schedule: Schedule) -> Bool {
 
 // This is the schedule that the layout's trees were entered in.
 pub spec fn Layout.matches(self, schedule: Schedule) -> Bool {
-  @has_holes(schedule.hole_gates()) and schedule.is_filled(root_hole)
+  @is_wired(schedule.hole_gates(), schedule.links()) and @has_filled(schedule.filled())
 }
 
 // This fill is the only one that has been entered since `before`.

@@ -36,6 +36,9 @@ pub type Schedule {
 }
   // A gate is open exactly when it has no unfilled hole and the gate before it is open.
   claim is_linked(@gates)
+  claim every gate in @gates {
+    every follower in gate.followers { follower < @gates.size }
+  }
   claim every hole in @holes { hole.gate < @gates.size }
   claim every id, gate in @gates {
     gate.unfilled_count == @holes.count(hole => hole.gate == id and not hole.is_filled)
@@ -49,7 +52,7 @@ pub type Schedule {
 
 pub fn Schedule.new() -> Schedule {
   claim result.place_count == 1 and result.is_pending(root)
-  claim result.hole_gates() == [root_gate]
+  claim result.is_new()
 
   Schedule {
     gates: [Gate { after: none, unfilled_count: 1, places: [root] }],
@@ -67,7 +70,8 @@ pub fn Schedule.is_filled(self, hole: HoleId) -> Bool { @holes[hole].is_filled }
 // Adds a gate that can't open before `after`.
 pub fn Schedule.add_gate(edit self, after: GateId) -> GateId {
   require after < @gates.size and not @is_open(after)
-  claim @has_places_of(old self)
+  claim result == (old self).gate_count() and @links() == (old self).links() + [some(after)]
+  claim @has_one_more_gate_than(old self) and @has_places_of(old self)
 
   gate = @gates.size
   @gates.push(Gate { after })
@@ -78,7 +82,11 @@ pub fn Schedule.add_gate(edit self, after: GateId) -> GateId {
 
 // Adds a gate between `end` and the gate that it comes after, which is still closed.
 pub fn Schedule.insert_gate(edit self, end: GateId) -> GateId {
-  claim @has_places_of(old self)
+  proved require @can_insert_before(end)
+  claim result == (old self).gate_count()
+  claim @links() == (old self).links().with_item_at(end, some(result)) + [(old self).links()[end]]
+  claim @has_one_more_gate_than(old self) and @has_places_of(old self)
+  claim never panics
 
   after = @gates[end].after else panic("nothing comes before the root")
   gate = @add_gate(after)
@@ -94,6 +102,9 @@ pub fn Schedule.insert_gate(edit self, end: GateId) -> GateId {
 // Adds a hole that keeps a gate closed.
 pub fn Schedule.add_hole(edit self, gate: GateId) -> HoleId {
   require gate < @gates.size and not @is_open(gate)
+  claim result == (old self).hole_gates().size and @hole_gates() == (old self).hole_gates() + [gate]
+  claim @filled() == (old self).filled() + [false]
+  claim @links() == (old self).links() and @opened() == (old self).opened()
   claim @has_places_of(old self)
 
   @holes.push(Hole { gate })
@@ -105,6 +116,7 @@ pub fn Schedule.add_hole(edit self, gate: GateId) -> HoleId {
 pub fn Schedule.add_place(edit self, gate: GateId) -> Place {
   require gate < @gates.size and not @is_open(gate)
   claim result == old @place_count and @place_count == result + 1
+  claim @has_holes_of(old self)
   claim every other: Place {
     @is_pending(other) == (other == result or (old self).is_pending(other))
   }
@@ -119,7 +131,10 @@ pub fn Schedule.add_place(edit self, gate: GateId) -> Place {
 // Marks a hole as filled, and opens every gate that was only waiting for that.
 pub fn Schedule.fill(edit self, hole: HoleId) {
   require hole < @holes.size and not @is_filled(hole)
+  claim @filled() == (old self).filled().with_item_at(hole, true)
+  claim @links() == (old self).links() and @hole_gates() == (old self).hole_gates()
   claim @has_places_of(old self)
+  claim never panics
 
   first = @holes[hole].gate
   @holes[hole].is_filled = true
@@ -130,6 +145,7 @@ pub fn Schedule.fill(edit self, hole: HoleId) {
   while reached.pop() is some(id) {
     decreases (@gates.count(gate => not gate.is_open), reached.size)
     invariant only_opened(before, @gates)
+    invariant every gate in reached { gate < @gates.size }
     invariant are_due(@due, @gates, @place_gates)
     invariant every place, gate in @place_gates {
       (not @gates[gate].is_open or @due.has(place)) == (old self).is_pending(place)
@@ -188,6 +204,29 @@ pub spec fn Schedule.is_all_open(self) -> Bool {
 // The gate that each hole holds back, by its id.
 pub spec fn Schedule.hole_gates(self) -> [GateId] { @holes.map(hole => hole.gate) }
 
+// Whether each hole is filled, whether each gate is open, and the gate that each one comes after.
+pub spec fn Schedule.filled(self) -> [Bool] { @holes.map(hole => hole.is_filled) }
+pub spec fn Schedule.opened(self) -> [Bool] { @gates.map(gate => gate.is_open) }
+pub spec fn Schedule.links(self) -> [GateId?] { @gates.map(gate => gate.after) }
+
+pub spec fn Schedule.is_closed(self, gate: GateId) -> Bool { @opened().get(gate) == false }
+
+pub spec fn Schedule.can_insert_before(self, end: GateId) -> Bool {
+  @links().get(end) is some(some(after)) and @is_closed(after)
+}
+
+// There's only the root hole, which isn't filled, and its gate.
+pub spec fn Schedule.is_new(self) -> Bool {
+  @hole_gates() == [root_gate] and @filled() == [false] and @links() == [none]
+}
+
+// The new gate is closed, and the holes are the same.
+pub spec fn Schedule.has_one_more_gate_than(self, other: Schedule) -> Bool {
+  @opened() == other.opened() + [false]
+    and @hole_gates() == other.hole_gates()
+    and @filled() == other.filled()
+}
+
 // The place has been numbered, and `take_due` hasn't returned it yet.
 pub spec fn Schedule.is_pending(self, place: Place) -> Bool {
   place < @place_count and (not @gates[@place_gates[place]].is_open or @due.has(place))
@@ -222,7 +261,8 @@ pub spec fn Schedule.is_all_filled(self) -> Bool {
 
 // The same holes are filled, and so the same gates are open.
 pub spec fn Schedule.has_holes_of(self, other: Schedule) -> Bool {
-  identical(@holes, other.holes)
-    and @gates.size == other.gates.size
-    and every id, gate in @gates { gate.is_open == other.gates[id].is_open }
+  @hole_gates() == other.hole_gates()
+    and @filled() == other.filled()
+    and @links() == other.links()
+    and @opened() == other.opened()
 }

@@ -19,6 +19,9 @@ pub type Tree<T: Owned> =
   // A group whose children all appear at once.
   | together(List<Tree<T>>)
 
+// What each hole has been filled with, by its name. Only claims use this.
+pub type Fills<T: Owned> = SpecMap<Text, List<Tree<T>>>
+
 // Whether what's around this tree can be shown without waiting for the holes inside it.
 internal fn Tree.covers_holes(self) -> Bool {
   match self {

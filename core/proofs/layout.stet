@@ -2,20 +2,79 @@
 
 part of layout
 
-spec fn Layout.has_holes(self, hole_gates: [GateId]) -> Bool {
-  @holes.size + 1 == hole_gates.size and every _, hole in @holes { hole.is_entered(hole_gates) }
+// The gate that the trees at this spot hold back.
+spec fn Spot.gate(self) -> GateId {
+  match self {
+    :inside(gate) | :in_order(gate) | :together(gate) => gate
+  }
+}
+
+// The gate that the hole itself holds back. In an ordered group, it's added just before the end of
+// the fill's chain.
+spec fn Hole.gate(self) -> Int {
+  if @spot is :in_order(end) { end - 1 } else { @spot.gate() }
 }
 
 spec fn Hole.is_entered(self, hole_gates: [GateId]) -> Bool {
-  @id < hole_gates.size and if @spot is :inside(gate) { hole_gates[@id] == gate }
+  @id < hole_gates.size and hole_gates[@id] == @gate()
 }
 
-// Only holes and gates have been added since `before`.
-spec fn has_grown(schedule: Schedule, before: Schedule) -> Bool {
-  before.hole_gates().size > 0
-    and before.hole_gates().is_prefix_of(schedule.hole_gates())
-    and schedule.is_filled(root_hole) == before.is_filled(root_hole)
+// Each hole is in the schedule. One in an ordered group has a chain to itself, which is empty until
+// the hole is filled.
+spec fn Layout.is_wired(self, hole_gates: [GateId], links: [GateId?]) -> Bool {
+  @holes.size + 1 == hole_gates.size
+    and (every _, hole in @holes {
+      hole.is_entered(hole_gates) and hole.spot.gate() < links.size
+    })
+    and every name, hole in @holes {
+      if hole.spot is :in_order(end) and not @fills.has(name) {
+        links[end] is some(after)
+          and after == hole.gate()
+          and every other, rival in @holes { other == name or rival.spot != hole.spot }
+      }
+    }
+}
+
+// The root hole is filled, and so are just those that have a fill.
+spec fn Layout.has_filled(self, filled: [Bool]) -> Bool {
+  filled.get(root_hole) == true
+    and every name, hole in @holes { filled.get(hole.id) == @fills.has(name) }
+}
+
+// Trees can still be added at this spot.
+spec fn Layout.is_free(self, spot: Spot, schedule: Schedule) -> Bool {
+  @is_wired(schedule.hole_gates(), schedule.links())
+    and schedule.is_closed(spot.gate())
+    and if spot is :in_order(end) {
+      schedule.can_insert_before(end)
+        and every name, hole in @holes { @fills.has(name) or hole.spot != spot }
+    }
+}
+
+spec fn Layout.can_hold(self, names: [Text], spot: Spot, schedule: Schedule) -> Bool {
+  @is_free(spot, schedule) and are_distinct(@names() + names)
+}
+
+// These are the holes that have been added since `before`, and none has been filled.
+spec fn Layout.has_added(self, names: [Text], before: Layout<T>) -> Bool {
+  @names() == before.names() + names
+    and before.holes.entry_list().is_prefix_of(@holes.entry_list())
+    and identical(@fills, before.fills)
+}
+
+// Only unfilled holes and closed gates have been added since `before`, at this spot.
+spec fn has_grown(schedule: Schedule, spot: Spot, before: Schedule) -> Bool {
+  before.hole_gates().is_prefix_of(schedule.hole_gates())
+    and adds_false(schedule.filled(), before.filled())
+    and adds_false(schedule.opened(), before.opened())
     and schedule.has_places_of(before)
+    and every gate, link in before.links() {
+      spot == :in_order(gate) or schedule.links().get(gate) == some(link)
+    }
+}
+
+spec fn adds_false(now: [Bool], before: [Bool]) -> Bool {
+  before.is_prefix_of(now) and every i in before.size..now.size { not now[i] }
 }
 
 spec fn fits<T: Owned>(held: Held<T>, spot: Spot, hole_gates: [GateId]) -> Bool {
