@@ -25,8 +25,8 @@ fn deliver(edit sender: Sender<Text>, edit receiver: Receiver<Text>) fails Messa
   proved require are_in_step(sender, receiver)
   claim succeeds and are_in_step(sender, receiver)
 
-  // Once the last hole is filled, the receiver is left waiting for nothing.
-  claim if sender.unfilled_holes().is_empty() { receiver.is_complete() }
+  // The receiver is complete once the last hole is filled, and no sooner.
+  claim receiver.is_complete() == sender.unfilled_holes().is_empty()
 
   if sender.flush() is some(message) { receiver.apply(message) }
 }

@@ -2,24 +2,35 @@
 
 part proofs/backlog
 
-import ./held { Fill, Held, are_behind, is_gated }
-import ./message {
-  FillIn, Piece, Place, are_distinct, counts_up, new_places, placeholders, root, targets,
-}
-import ./schedule { HoleId, Schedule, open_gates_have_no_holes, root_hole }
+import ./held { Fill, Held, are_behind, is_gated, mentions }
+import ./message { FillIn, Piece, Place, count_one_more, new_places, placeholders, root, targets }
+import ./schedule { GateId, HoleId, Schedule, open_gates_have_no_holes, root_hole }
 
 // What holes were filled with, and what goes in the places that the receiver awaits. Content moves
 // out of these as it's sent.
 pub type Backlog<T: Owned> { fills: Map<HoleId, List<Held<T>>>, awaited: Map<Place, List<Held<T>>> }
 
 // The whole tree starts as one hole, in the one place that the receiver has.
-pub fn Backlog.new() -> Backlog<T> {
+pub fn Backlog.new(_schedule: Schedule) -> Backlog<T> {
+  proved require _schedule.is_new()
+  claim result.matches(_schedule)
+
   var awaited = Map<Place, List<Held<T>>>()
   awaited[root] = [:hole(root_hole)]
   Backlog { fills: Map(), awaited }
 }
 
-pub fn Backlog.keep(edit self, take fill: Fill<T>) { @fills[fill.hole] = take fill.content }
+pub fn Backlog.keep(
+  edit self,
+  take fill: Fill<T>,
+  _schedule: Schedule,
+  before: ProofOnly<Schedule>,
+) {
+  proved require @matches(before) and fill.is_entered(_schedule, before)
+  claim @matches(_schedule)
+
+  @fills[fill.hole] = take fill.content
+}
 
 // Whether there's no place left to fill in.
 pub fn Backlog.is_empty(self) -> Bool { @awaited.is_empty() }
@@ -30,11 +41,16 @@ pub fn Backlog.take_due(edit self, edit schedule: Schedule) -> List<FillIn<T>> {
   claim @matches(schedule) and schedule.has_holes_of(old schedule)
   claim schedule.has_just_sent(targets(result), new_places(result), old schedule)
   claim if schedule.is_all_filled() { @is_empty() }
+  claim never panics except [count_one_more, "deep recursion"]
 
   due = schedule.take_due()
   var contents = List<List<Held<T>>>()
   for at, place in due {
     invariant contents.size == at
+    invariant every hole: HoleId {
+      @missing(hole, schedule.filled()) == contents.sum(content => mentions(content, hole))
+    }
+
     invariant every i in 0..at { identical((old @awaited).get(due[i]), some(contents[i])) }
     invariant every other, content in @awaited {
       identical((old @awaited).get(other), some(content))
@@ -48,6 +64,7 @@ pub fn Backlog.take_due(edit self, edit schedule: Schedule) -> List<FillIn<T>> {
   }
 
   spec before = schedule
+  spec all = contents
   prove every content in contents {
     every item in content { is_ready(item, schedule) }
   }
@@ -55,7 +72,11 @@ pub fn Backlog.take_due(edit self, edit schedule: Schedule) -> List<FillIn<T>> {
   var fill_ins = List<FillIn<T>>()
   for at, held in take contents {
     invariant targets(fill_ins) == due[..at]
-    invariant @matches(schedule) and schedule.has_holes_of(before)
+    invariant @is_gated_by(schedule) and schedule.has_holes_of(before)
+    invariant every hole: HoleId {
+      @missing(hole, before.filled()) == all[at..].sum(content => mentions(content, hole))
+    }
+
     invariant has_given(schedule, new_places(fill_ins), before)
     invariant if before.is_all_open() { schedule.place_count == before.place_count }
 
@@ -69,8 +90,16 @@ pub fn Backlog.take_due(edit self, edit schedule: Schedule) -> List<FillIn<T>> {
 // Turns what was behind an open gate into pieces. A boundary in it becomes a placeholder if its own
 // gate is closed, and otherwise is sent as just its content.
 fn Backlog.release(edit self, edit schedule: Schedule, take held: List<Held<T>>) -> List<Piece<T>> {
-  proved require @matches(schedule) and every item in held { is_ready(item, schedule) }
-  claim @matches(schedule) and schedule.has_holes_of(old schedule)
+  spec filled = (old schedule).filled()
+
+  proved require @is_gated_by(schedule) and every item in held { is_ready(item, schedule) }
+  proved require every hole: HoleId { @missing(hole, filled) >= mentions(held, hole) }
+  claim @is_gated_by(schedule) and schedule.has_holes_of(old schedule)
+  claim every hole: HoleId {
+    @missing(hole, filled) == (old self).missing(hole, filled) - mentions(old held, hole)
+  }
+
+  claim never panics except [count_one_more, "deep recursion"]
   claim has_given(schedule, placeholders(result), old schedule)
   claim if (old schedule).is_all_open() { schedule.place_count == old schedule.place_count }
 
@@ -78,12 +107,16 @@ fn Backlog.release(edit self, edit schedule: Schedule, take held: List<Held<T>>)
   var pieces = List<Piece<T>>(), stack = List<Held<T>>()
   push_reversed(edit stack, held)
   while stack.pop() is some(next) {
-    invariant @matches(schedule) and schedule.has_holes_of(old schedule)
+    invariant @is_gated_by(schedule) and schedule.has_holes_of(old schedule)
+    invariant every hole: HoleId {
+      @missing(hole, filled) - mentions(stack, hole)
+        == (old self).missing(hole, filled) - mentions(old held, hole)
+    }
+
     invariant has_given(schedule, placeholders(pieces), old schedule)
     invariant if (old schedule).is_all_open() { schedule.place_count == old schedule.place_count }
     invariant every item in stack { is_ready(item, old schedule) }
 
-    proof open_gates_have_no_holes(schedule)
     proof parts_are_ready(next, old schedule)
     match take next {
       // allow(may-not-terminate): each call uses up one of the nodes that are held.
@@ -93,9 +126,7 @@ fn Backlog.release(edit self, edit schedule: Schedule, take held: List<Held<T>>)
       :boundary(gate, fallback, content) => if schedule.is_open(gate) {
         push_reversed(edit stack, content)
       } else {
-        place = schedule.add_place(gate)
-        @awaited[place] = content
-        pieces.push(:placeholder(place, fallback))
+        pieces.push(:placeholder(@put_off(edit schedule, gate, content), fallback))
       }
     }
   }
@@ -103,19 +134,54 @@ fn Backlog.release(edit self, edit schedule: Schedule, take held: List<Held<T>>)
   pieces
 }
 
+// Gives a new place, whose content is kept until a gate opens.
+fn Backlog.put_off(
+  edit self,
+  edit schedule: Schedule,
+  gate: GateId,
+  take content: List<Held<T>>,
+) -> Place {
+  spec filled = (old schedule).filled()
+
+  proved require @is_gated_by(schedule) and schedule.is_closed(gate)
+  proved require are_behind(content, gate, schedule.wiring())
+  claim @is_gated_by(schedule) and schedule.has_holes_of(old schedule)
+  claim has_given(schedule, [result], old schedule)
+  claim every hole: HoleId {
+    @missing(hole, filled) == (old self).missing(hole, filled) - mentions(old content, hole)
+  }
+
+  claim never panics except [count_one_more]
+
+  place = schedule.add_place(gate)
+  @awaited[place] = content
+  place
+}
+
 fn Backlog.take_fill(edit self, _schedule: Schedule, hole: HoleId) -> List<Held<T>> {
+  spec filled = _schedule.filled()
+
   // No boundary is revealed while it has an uncovered hole.
-  proved require hole < _schedule.hole_gates().size and _schedule.is_filled(hole)
-  proved require @matches(_schedule)
-  claim @matches(_schedule)
-  claim are_behind(result, _schedule.hole_gates()[hole], _schedule.hole_gates())
+  proved require filled.get(hole) == true
+  proved require @is_gated_by(_schedule) and @missing(hole, filled) > 0
+  claim @is_gated_by(_schedule)
+  claim are_behind(result, _schedule.hole_gates()[hole], _schedule.wiring())
+  claim every other: HoleId {
+    @missing(other, filled) + Held<T>.hole(hole).count(other)
+      == (old self).missing(other, filled) + mentions(result, other)
+  }
+
+  claim never panics
 
   @fills.swap_remove(hole) else panic("a fill is kept until it's sent, which is only once")
 }
 
 // Adds items to a stack, so that the first of them is on top.
-fn push_reversed<Item: Owned>(edit stack: List<Item>, take items: List<Item>) {
+fn push_reversed<T: Owned>(edit stack: List<Held<T>>, take items: List<Held<T>>) {
   claim identical(stack, old stack + (old items).reversed())
+  claim every hole: HoleId {
+    mentions(stack, hole) == mentions(old stack, hole) + mentions(old items, hole)
+  }
 
   items.reverse()
   stack.append(items)
@@ -123,16 +189,7 @@ fn push_reversed<Item: Owned>(edit stack: List<Item>, take items: List<Item>) {
 
 // The claims above are written in these terms.
 
-// There's content for just the places that are pending, and every hole holds back the gate of the
-// nearest boundary around it.
+// This is the schedule that the content was entered in, and no hole has been lost or repeated.
 pub spec fn Backlog.matches(self, schedule: Schedule) -> Bool {
-  (every place: Place { @awaited.has(place) == schedule.is_pending(place) })
-    and (every place, content in @awaited {
-      schedule.place_gates.get(place) is some(gate)
-        and are_behind(content, gate, schedule.hole_gates())
-    })
-    and every hole, fill in @fills {
-      schedule.hole_gates().get(hole) is some(gate)
-        and are_behind(fill, gate, schedule.hole_gates())
-    }
+  @is_gated_by(schedule) and every hole: HoleId { @missing(hole, schedule.filled()) == 0 }
 }

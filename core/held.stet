@@ -1,6 +1,6 @@
 // The form in which a sender keeps the content that it hasn't sent.
 
-import ./schedule { GateId, HoleId }
+import ./schedule { GateId, HoleId, Schedule, Wiring }
 import ./tree { Node }
 
 // A tree whose holes and boundaries have been entered in the schedule.
@@ -25,27 +25,57 @@ pub spec fn Held.uncovered(self) -> [HoleId] {
 }
 
 // Each boundary in this tree has a gate that its uncovered holes hold back.
-pub spec fn is_gated<T: Owned>(held: Held<T>, hole_gates: [GateId]) -> Bool {
+pub spec fn is_gated<T: Owned>(held: Held<T>, wiring: Wiring) -> Bool {
   match held {
-    :node(_, children) | :group(children) => every child in children { is_gated(child, hole_gates) }
+    :node(_, children) | :group(children) => every child in children { is_gated(child, wiring) }
     :hole(_) => true
-    :boundary(gate, _, content) => every item in content {
-      is_gated(item, hole_gates) and item.holds_back(gate, hole_gates)
-    }
+    :boundary(gate, _, content) => gate < wiring.gate_count
+      and every item in content { is_gated(item, wiring) and item.holds_back(gate, wiring) }
   }
 }
 
-pub spec fn Held.holds_back(self, gate: GateId, hole_gates: [GateId]) -> Bool {
-  every hole in @uncovered() { hole < hole_gates.size and hole_gates[hole] == gate }
+pub spec fn Held.holds_back(self, gate: GateId, wiring: Wiring) -> Bool {
+  every hole in @uncovered() { wiring.hole_gates.get(hole) == gate }
 }
 
-pub spec fn are_behind<T: Owned>(content: [Held<T>], gate: GateId, hole_gates: [GateId]) -> Bool {
-  every item in content {
-    is_gated(item, hole_gates) and item.holds_back(gate, hole_gates)
+pub spec fn are_behind<T: Owned>(content: [Held<T>], gate: GateId, wiring: Wiring) -> Bool {
+  every item in content { is_gated(item, wiring) and item.holds_back(gate, wiring) }
+}
+
+// How many times a hole appears in some trees, covered or not.
+pub spec fn mentions<T: Owned>(content: [Held<T>], hole: HoleId) -> Int {
+  content.sum(item => item.count(hole))
+}
+
+pub spec fn Held.count(self, hole: HoleId) -> Int {
+  claim result >= 0
+
+  match self {
+    :node(_, parts) | :group(parts) | :boundary(_, _, parts) => parts.sum(part => part.count(hole))
+    :hole(other) => if other == hole { 1 } else { 0 }
   }
 }
 
-pub proof fn stays_gated<T: Owned>(held: Held<T>, before: [GateId], now: [GateId]) {
+// These trees have each hole from `first` up to `end` once, and have no others.
+pub spec fn has_holes<T: Owned>(content: [Held<T>], first: Int, end: Int) -> Bool {
+  every hole: HoleId {
+    mentions(content, hole) == if first <= hole < end { 1 } else { 0 }
+  }
+}
+
+// This fill is the only one that has been entered since `before`, and the new holes are in it.
+pub spec fn Fill.is_entered(self, schedule: Schedule, before: Schedule) -> Bool {
+  schedule.wiring().extends(before.wiring())
+    and schedule.has_places_of(before)
+    and before.filled().get(@hole) == false
+    and (every hole, is_filled in schedule.filled() {
+      is_filled == (hole == @hole or before.filled().get(hole) == true)
+    })
+    and has_holes(@content, before.hole_count(), schedule.hole_count())
+    and are_behind(@content, schedule.hole_gates()[@hole], schedule.wiring())
+}
+
+pub proof fn stays_gated<T: Owned>(held: Held<T>, before: Wiring, now: Wiring) {
   about is_gated(held, before), is_gated(held, now)
-  claim if is_gated(held, before) and before.is_prefix_of(now) { is_gated(held, now) }
+  claim if is_gated(held, before) and now.extends(before) { is_gated(held, now) }
 }

@@ -2,9 +2,9 @@
 
 part proofs/layout
 
-import ./held { Fill, Held, are_behind, is_gated }
+import ./held { Fill, Held, has_holes, is_gated }
 import ./message { are_distinct }
-import ./schedule { GateId, HoleId, Schedule, root_gate, root_hole }
+import ./schedule { GateId, HoleId, Schedule, Wiring, root_gate, root_hole }
 import ./tree { Fills, Tree, hole_names, holes_in }
 
 pub type Layout<T: Owned> {
@@ -53,7 +53,10 @@ pub fn Layout.start(edit schedule: Schedule, take trees: List<Tree<T>>) -> (Layo
   proved require schedule.is_new()
   claim succeeds == are_distinct(hole_names(old trees))
   claim if succeeds {
-    result.0.matches(schedule) and is_entered(result.1, schedule, old schedule)
+    result.0.matches(schedule)
+      and result.1.is_entered(schedule, old schedule)
+      and result.0.names() == hole_names(old trees)
+      and result.0.fills.is_empty()
   }
 
   claim never panics except ["deep recursion"]
@@ -73,14 +76,16 @@ pub fn Layout.fill(
 ) -> Fill<T> fails HoleError {
   proved require @matches(schedule)
   claim succeeds
-    == ((old self).is_unfilled(name, old schedule)
-      and are_distinct((old self).names() + hole_names(old trees)))
+    == ((old self).is_unfilled(name) and are_distinct((old self).names() + hole_names(old trees)))
   claim if fails {
     identical(self, old self) and identical(schedule, old schedule)
   }
 
   claim if succeeds {
-    @matches(schedule) and is_entered(result, schedule, old schedule)
+    @matches(schedule)
+      and result.is_entered(schedule, old schedule)
+      and @names() == (old self).names() + hole_names(old trees)
+      and identical(@fills, (old @fills).with_entry(name, old trees))
   }
 
   claim never panics except ["deep recursion"]
@@ -95,6 +100,7 @@ pub fn Layout.fill(
 // Returns the names of the holes that are still to be filled, oldest first.
 pub fn Layout.unfilled_holes(self, schedule: Schedule) -> List<Text> {
   proved require @matches(schedule)
+  claim result == @names().filter(name => not @fills.has(name))
   claim result.is_empty() == schedule.is_all_filled()
 
   prove every id in 1..schedule.hole_gates().size { @holes.entry_list()[id - 1].value.id == id }
@@ -110,8 +116,8 @@ fn Layout.fill_hole(
   proved require @can_hold(hole_names(trees), hole.spot, schedule)
   proved require hole.is_entered(schedule.hole_gates()) and not schedule.is_filled(hole.id)
   proved require @has_filled(schedule.filled().with_item_at(hole.id, true))
-  claim @matches(schedule) and is_entered(result, schedule, old schedule)
-  claim identical(@fills, old @fills)
+  claim @matches(schedule) and result.is_entered(schedule, old schedule)
+  claim @has_added(hole_names(old trees), old self)
   claim never panics except ["deep recursion"]
 
   content = @hold_all(edit schedule, trees, hole.spot)
@@ -142,14 +148,16 @@ fn Layout.hold_all(
   proved require @can_hold(hole_names(trees), spot, schedule)
   claim @has_added(hole_names(old trees), old self) and has_grown(schedule, spot, old schedule)
   claim @is_free(spot, schedule)
-  claim every item in result { fits(item, spot, schedule.hole_gates()) }
+  claim has_holes(result, (old schedule).hole_count(), schedule.hole_count())
+  claim every item in result { fits(item, spot, schedule.wiring()) }
   claim never panics except ["deep recursion"]
 
   var held = List<Held<T>>()
   for at, tree in take trees {
     invariant @has_added(hole_names((old trees)[..at]), old self)
     invariant has_grown(schedule, spot, old schedule) and @is_free(spot, schedule)
-    invariant every item in held { fits(item, spot, schedule.hole_gates()) }
+    invariant has_holes(held, (old schedule).hole_count(), schedule.hole_count())
+    invariant every item in held { fits(item, spot, schedule.wiring()) }
 
     prove hole_names(old trees)
       == hole_names((old trees)[..at]) + tree.names() + hole_names((old trees)[at + 1..])
@@ -166,7 +174,8 @@ fn Layout.hold(edit self, edit schedule: Schedule, take tree: Tree<T>, spot: Spo
   proved require @can_hold(tree.names(), spot, schedule)
   claim @has_added((old tree).names(), old self) and has_grown(schedule, spot, old schedule)
   claim @is_free(spot, schedule)
-  claim fits(result, spot, schedule.hole_gates())
+  claim has_holes([result], (old schedule).hole_count(), schedule.hole_count())
+  claim fits(result, spot, schedule.wiring())
   claim never panics except ["deep recursion"]
   claim terminates
 
@@ -213,19 +222,11 @@ fn Spot.wrap<T: Owned>(self, gate: GateId, take held: Held<T>) -> Held<T> {
 // The names of all the holes, filled or not, oldest first.
 pub spec fn Layout.names(self) -> [Text] { @holes.keys() }
 
-pub spec fn Layout.is_unfilled(self, name: Str, schedule: Schedule) -> Bool {
-  @holes.get(name) is some(hole) and not schedule.is_filled(hole.id)
+pub spec fn Layout.is_unfilled(self, name: Str) -> Bool {
+  @names().has(name) and not @fills.has(name)
 }
 
 // This is the schedule that the layout's trees were entered in.
 pub spec fn Layout.matches(self, schedule: Schedule) -> Bool {
   @is_wired(schedule.hole_gates(), schedule.links()) and @has_filled(schedule.filled())
-}
-
-// This fill is the only one that has been entered since `before`.
-pub spec fn is_entered<T: Owned>(fill: Fill<T>, schedule: Schedule, before: Schedule) -> Bool {
-  before.hole_gates().is_prefix_of(schedule.hole_gates())
-    and schedule.has_places_of(before)
-    and schedule.hole_gates().get(fill.hole) is some(gate)
-    and are_behind(fill.content, gate, schedule.hole_gates())
 }

@@ -24,6 +24,9 @@ pub data Message<T: Owned> { number: Size, fill_ins: List<FillIn<T>> }
 
 pub Message<T: Json + Owned> is Json
 
+// Numbers a message or a place. This overflows at 2^56, which the claims about panics allow.
+pub fn count_one_more(edit count: Size) { count += 1 }
+
 // The claims of the sender and the receiver describe a message in these terms.
 
 // The places that a message fills in.

@@ -6,7 +6,7 @@
 
 part proofs/schedule
 
-import ./message { Place, are_distinct, counts_up, root }
+import ./message { Place, are_distinct, count_one_more, counts_up, root }
 
 pub type GateId = Size
 pub type HoleId = Size
@@ -116,13 +116,13 @@ pub fn Schedule.add_hole(edit self, gate: GateId) -> HoleId {
 pub fn Schedule.add_place(edit self, gate: GateId) -> Place {
   require gate < @gates.size and not @is_open(gate)
   claim result == old @place_count and @place_count == result + 1
-  claim @has_holes_of(old self)
+  claim @place_gates == old @place_gates + [gate] and @has_holes_of(old self)
   claim every other: Place {
     @is_pending(other) == (other == result or (old self).is_pending(other))
   }
 
   place = @place_count
-  @place_count += 1
+  count_one_more(edit @place_count)
   @gates[gate].places.push(place)
   @place_gates = proof_only(@place_gates + [gate])
   place
@@ -196,6 +196,7 @@ pub fn Schedule.take_due(edit self) -> List<Place> {
 // The claims here and in the sender are written in these terms.
 
 pub spec fn Schedule.gate_count(self) -> Int { @gates.size }
+pub spec fn Schedule.hole_count(self) -> Int { @holes.size }
 
 pub spec fn Schedule.is_all_open(self) -> Bool {
   every gate in @gates { gate.is_open }
@@ -203,6 +204,17 @@ pub spec fn Schedule.is_all_open(self) -> Bool {
 
 // The gate that each hole holds back, by its id.
 pub spec fn Schedule.hole_gates(self) -> [GateId] { @holes.map(hole => hole.gate) }
+
+// What a tree needs to know of the schedule that it's entered in. This only ever grows.
+pub spec data Wiring { hole_gates: List<GateId>, gate_count: Int }
+
+pub spec fn Schedule.wiring(self) -> Wiring {
+  Wiring { hole_gates: @hole_gates(), gate_count: @gate_count() }
+}
+
+pub spec fn Wiring.extends(self, before: Wiring) -> Bool {
+  before.hole_gates.is_prefix_of(@hole_gates) and before.gate_count <= @gate_count
+}
 
 // Whether each hole is filled, whether each gate is open, and the gate that each one comes after.
 pub spec fn Schedule.filled(self) -> [Bool] { @holes.map(hole => hole.is_filled) }
@@ -217,7 +229,10 @@ pub spec fn Schedule.can_insert_before(self, end: GateId) -> Bool {
 
 // There's only the root hole, which isn't filled, and its gate.
 pub spec fn Schedule.is_new(self) -> Bool {
-  @hole_gates() == [root_gate] and @filled() == [false] and @links() == [none]
+  @hole_gates() == [root_gate]
+    and @filled() == [false]
+    and @links() == [none]
+    and @place_gates == [root_gate]
 }
 
 // The new gate is closed, and the holes are the same.
@@ -233,7 +248,7 @@ pub spec fn Schedule.is_pending(self, place: Place) -> Bool {
 }
 
 pub spec fn Schedule.has_places_of(self, other: Schedule) -> Bool {
-  @place_count == other.place_count
+  @place_gates == other.place_gates
     and every place: Place { @is_pending(place) == other.is_pending(place) }
 }
 
@@ -249,6 +264,7 @@ pub spec fn Schedule.has_just_sent(
     and (every place in filled { before.is_pending(place) })
     and counts_up(given, before.place_count)
     and @place_count == before.place_count + given.size
+    and before.place_gates.is_prefix_of(@place_gates)
     and every place in 0..@place_count {
       @is_pending(place)
         == (place >= before.place_count or (before.is_pending(place) and not filled.has(place)))

@@ -1,10 +1,10 @@
 // Takes a tree and the fills for its holes, and makes the messages that reveal it.
 
-import ./backlog { Backlog }
+import ./backlog { Backlog, empty_only_when_filled }
 import ./layout { HoleError, Layout }
-import ./message { Message, Place, are_distinct, new_places, root, targets }
+import ./message { Message, Place, are_distinct, count_one_more, new_places, root, targets }
 import ./schedule { Schedule }
-import ./tree { Tree, hole_names }
+import ./tree { Fills, Tree, hole_names }
 
 pub type Sender<T: Owned> {
   schedule: Schedule,
@@ -21,11 +21,17 @@ pub fn Sender.new(take trees: List<Tree<T>>) -> Sender<T> fails HoleError {
     result.next_number == 0 and result.place_count() == 1 and result.awaits(root)
   }
 
-  claim succeeds == are_distinct(hole_names(old trees))
+  claim if succeeds {
+    result.names() == hole_names(old trees) and result.fills().is_empty()
+  }
 
-  var schedule = Schedule.new(), backlog = Backlog<T>.new()
+  claim succeeds == are_distinct(hole_names(old trees))
+  claim never panics except ["deep recursion"]
+
+  var schedule = Schedule.new(), backlog = Backlog<T>.new(schedule)
+  spec before = schedule
   (layout, fill) = Layout.start(edit schedule, trees)
-  backlog.keep(fill)
+  backlog.keep(fill, schedule, proof_only(before))
   Sender { schedule, layout, backlog, next_number: 0 }
 }
 
@@ -36,8 +42,16 @@ pub fn Sender.fill(edit self, name: Str, take trees: List<Tree<T>>) fails HoleEr
   claim @has_sent_as_much_as(old self)
   claim succeeds
     == ((old self).is_unfilled(name) and are_distinct((old self).names() + hole_names(old trees)))
+  claim if succeeds {
+    @names() == (old self).names() + hole_names(old trees)
+      and identical(@fills(), (old self).fills().with_entry(name, old trees))
+  }
 
-  @backlog.keep(@layout.fill(edit @schedule, name, trees))
+  claim never panics except ["deep recursion"]
+
+  spec before = @schedule
+  fill = @layout.fill(edit @schedule, name, trees)
+  @backlog.keep(fill, @schedule, proof_only(before))
 }
 
 // Returns one message with everything that can now be revealed, or none if nothing can.
@@ -48,21 +62,35 @@ pub fn Sender.flush(edit self) -> Message<T>? {
     @has_sent_as_much_as(old self)
   }
 
-  claim if @unfilled_holes().is_empty() { @is_complete() }
+  claim @names() == (old self).names() and identical(@fills(), (old self).fills())
+  claim @is_complete() == @unfilled_holes().is_empty()
+  claim never panics except [count_one_more, "deep recursion"]
 
   fill_ins = @backlog.take_due(edit @schedule)
+  proof empty_only_when_filled(@backlog, @schedule)
   if fill_ins.is_empty() { return none }
 
   number = @next_number
-  @next_number += 1
+  count_one_more(edit @next_number)
   Message { number, fill_ins }
 }
 
 // Whether every hole has been filled, and `flush` has returned the last message.
-pub fn Sender.is_complete(self) -> Bool { @backlog.is_empty() }
+pub fn Sender.is_complete(self) -> Bool {
+  claim result == every place in 0..@place_count() { not @awaits(place) }
+  claim if result { @unfilled_holes().is_empty() }
+
+  proof empty_only_when_filled(@backlog, @schedule)
+  @backlog.is_empty()
+}
 
 // Returns the names of the holes that are still to be filled, oldest first.
-pub fn Sender.unfilled_holes(self) -> List<Text> { @layout.unfilled_holes(@schedule) }
+pub fn Sender.unfilled_holes(self) -> List<Text> {
+  claim result == @names().filter(name => not @fills().has(name))
+  claim never panics
+
+  @layout.unfilled_holes(@schedule)
+}
 
 // The claims above are written in these terms.
 
@@ -86,4 +114,9 @@ pub spec fn Sender.has_just_sent(self, message: Message<T>, before: Sender<T>) -
 // The names of all the holes, filled or not, oldest first.
 pub spec fn Sender.names(self) -> [Text] { @layout.names() }
 
-pub spec fn Sender.is_unfilled(self, name: Str) -> Bool { @layout.is_unfilled(name, @schedule) }
+// The fills that have been accepted, as the caller gave them.
+pub spec fn Sender.fills(self) -> Fills<T> { @layout.fills }
+
+pub spec fn Sender.is_unfilled(self, name: Str) -> Bool {
+  @names().has(name) and not @fills().has(name)
+}

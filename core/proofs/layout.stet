@@ -77,10 +77,10 @@ spec fn adds_false(now: [Bool], before: [Bool]) -> Bool {
   before.is_prefix_of(now) and every i in before.size..now.size { not now[i] }
 }
 
-spec fn fits<T: Owned>(held: Held<T>, spot: Spot, hole_gates: [GateId]) -> Bool {
-  is_gated(held, hole_gates)
+spec fn fits<T: Owned>(held: Held<T>, spot: Spot, wiring: Wiring) -> Bool {
+  is_gated(held, wiring)
     and if spot is :inside(gate) {
-      held.holds_back(gate, hole_gates)
+      held.holds_back(gate, wiring)
     } else {
       held.uncovered().size == 0
     }
