@@ -65,3 +65,14 @@ internal spec fn Tree.names(self) -> [Text] {
     }
   }
 }
+
+internal spec fn Tree.size(self) -> Int {
+  claim result > 0
+
+  match self {
+    :leaf(_) | :hole(_) => 1
+    :node(_, children) | :boundary(_, children) | :in_order(children) | :together(children) => {
+      1 + children.sum(child => child.size())
+    }
+  }
+}

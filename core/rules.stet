@@ -1,0 +1,222 @@
+// What a receiver should show, given a page and the fills so far. The proofs hold the package to
+// this. It's never built, and knows nothing of gates, places, messages or the order of the fills.
+
+import ./tree { Fills, Node, Tree, hole_names }
+
+// A `Node`, with no limit on its size.
+pub spec data Shape<T: Owned> { value: T, children: List<Shape<T>> }
+
+pub spec fn shapes<T: Owned>(nodes: [Node<T>]) -> [Shape<T>] {
+  nodes.map(node => Shape { value: node.value, children: shapes(node.children) })
+}
+
+// A `Tree`, with the fills so far put in its holes.
+pub spec type Draft<T: Owned> =
+  | node(value: T, children: List<Draft<T>>)
+  | hole
+  | filled(List<Draft<T>>)
+  | boundary(fallback: List<Node<T>>, content: List<Draft<T>>)
+  | in_order(List<Draft<T>>)
+  | together(List<Draft<T>>)
+
+pub spec fn drafts<T: Owned>(trees: [Tree<T>], fills: Fills<T>) -> [Draft<T>] {
+  claim result.size == trees.size
+  claim every i, tree in trees { identical(result[i], draft(tree, fills)) }
+  decreases (fills.size(), trees.sum(tree => tree.size()), 1)
+
+  last = trees.last() else return []
+  drafts(trees[..trees.size - 1], fills) + [draft(last, fills)]
+}
+
+pub spec fn draft<T: Owned>(tree: Tree<T>, fills: Fills<T>) -> Draft<T> {
+  decreases (fills.size(), tree.size(), 0)
+
+  match tree {
+    :leaf(value) => :node(value, [])
+    :node(value, children) => :node(value, drafts(children, fills))
+    :hole(name) => draft_of_hole(name, fills)
+    :boundary(fallback, content) => :boundary(fallback, drafts(content, fills))
+    :in_order(children) => :in_order(drafts(children, fills))
+    :together(children) => :together(drafts(children, fills))
+  }
+}
+
+pub spec fn draft_of_hole<T: Owned>(name: Text, fills: Fills<T>) -> Draft<T> {
+  decreases (fills.size(), 0, 0)
+
+  // A fill can't be inside itself. Leaving it out shows that this recursion ends.
+  if fills.get(name) is some(trees) { :filled(drafts(trees, fills.without(name))) } else { :hole }
+}
+
+// The complete tree: the content alone, with no boundaries, groups or temporary content.
+pub spec fn content_of<T: Owned>(trees: [Draft<T>]) -> [Shape<T>] {
+  trees.flat_map(tree => tree.content())
+}
+
+pub spec fn Draft.content(self) -> [Shape<T>] {
+  match self {
+    :node(value, children) => [Shape { value, children: content_of(children) }]
+    :hole => []
+    :filled(parts) | :boundary(_, parts) | :in_order(parts) | :together(parts) => content_of(parts)
+  }
+}
+
+pub spec fn Draft.has_hole(self) -> Bool {
+  match self {
+    :hole => true
+    :node(_, parts)
+        | :filled(parts)
+        | :boundary(_, parts)
+        | :in_order(parts)
+        | :together(parts) => {
+      any part in parts { part.has_hole() }
+    }
+  }
+}
+
+pub spec fn Draft.has_uncovered_hole(self) -> Bool {
+  match self {
+    :hole => true
+    :node(_, parts) | :filled(parts) => any part in parts { part.has_uncovered_hole() }
+    :boundary(_, _) | :in_order(_) | :together(_) => false
+  }
+}
+
+pub spec fn can_reveal<T: Owned>(content: [Draft<T>]) -> Bool {
+  every item in content { not item.has_uncovered_hole() }
+}
+
+// Whether this would appear in full, if it were a group's child and its turn had come.
+pub spec fn Draft.is_ready(self) -> Bool {
+  match self {
+    :hole => false
+    :node(_, content) | :boundary(_, content) => can_reveal(content)
+    :filled(children) | :in_order(children) | :together(children) => {
+      every child in children { child.is_ready() }
+    }
+  }
+}
+
+pub spec fn are_ready<T: Owned>(children: [Draft<T>]) -> Bool {
+  every child in children { child.is_ready() }
+}
+
+// What this shows until it appears.
+pub spec fn Draft.fallback(self) -> [Shape<T>] {
+  match self {
+    :boundary(fallback, _) => shapes(fallback)
+    :in_order(children) | :together(children) => children.flat_map(child => child.fallback())
+    :node(_, _) | :hole | :filled(_) => []
+  }
+}
+
+// A hole that nothing covers holds back the whole page.
+pub spec fn page_view<T: Owned>(page: [Draft<T>]) -> [Shape<T>] {
+  if can_reveal(page) { revealed(page) } else { [] }
+}
+
+pub spec fn revealed<T: Owned>(content: [Draft<T>]) -> [Shape<T>] {
+  content.flat_map(item => item.view(is_in_group: false))
+}
+
+// What this shows in revealed content, or else as a group's child whose turn has come.
+pub spec fn Draft.view(self, is_in_group: Bool) -> [Shape<T>] {
+  match self {
+    :hole => []
+    :node(value, children) => {
+      if is_in_group and not @is_ready() {
+        []
+      } else {
+        [Shape { value, children: revealed(children) }]
+      }
+    }
+    :filled(trees) => if is_in_group { in_turns(trees, trees.size) } else { revealed(trees) }
+    :boundary(_, content) => if @is_ready() { revealed(content) } else { @fallback() }
+    :in_order(children) => in_turns(children, children.size)
+    :together(children) => if @is_ready() { in_turns(children, children.size) } else { @fallback() }
+  }
+}
+
+// What the first `count` of a group's children show. A child's turn comes when all the earlier ones
+// are ready.
+pub spec fn in_turns<T: Owned>(children: [Draft<T>], count: Int) -> [Shape<T>] {
+  if not (0 < count <= children.size) { return [] }
+  last = children[count - 1]
+  in_turns(children, count - 1)
+    + if are_ready(children[..count - 1]) { last.view(is_in_group: true) } else { last.fallback() }
+}
+
+// What follows from these rules.
+
+// With no hole left, nothing is held back, and no temporary content is left.
+pub proof fn no_hole_shows_all<T: Owned>(page: [Draft<T>]) {
+  require every tree in page { not tree.has_hole() }
+  claim page_view(page) == content_of(page)
+
+  prove every tree in page { is_all_shown(tree) } by { finished_is_all_shown(tree) }
+
+  list_is_all_shown(page, page.size)
+}
+
+spec fn is_all_shown<T: Owned>(tree: Draft<T>) -> Bool {
+  tree.is_ready()
+    and not tree.has_uncovered_hole()
+    and tree.view(false) == tree.content()
+    and tree.view(true) == tree.content()
+}
+
+proof fn finished_is_all_shown<T: Owned>(tree: Draft<T>) {
+  require not tree.has_hole()
+  claim is_all_shown(tree)
+
+  if tree is :node(_, parts)
+      | :filled(parts)
+      | :boundary(_, parts)
+      | :in_order(parts)
+      | :together(parts) {
+    prove every part in parts { is_all_shown(part) } by { finished_is_all_shown(part) }
+    list_is_all_shown(parts, parts.size)
+  }
+}
+
+proof fn list_is_all_shown<T: Owned>(trees: [Draft<T>], count: Int) {
+  require 0 <= count <= trees.size and every tree in trees { is_all_shown(tree) }
+  claim revealed(trees[..count]) == content_of(trees[..count])
+  claim in_turns(trees, count) == content_of(trees[..count])
+
+  if count > 0 { list_is_all_shown(trees, count - 1) }
+}
+
+// The order in which the fills were made makes no difference.
+pub proof fn order_is_ignored<T: Owned>(page: [Tree<T>], a: Fills<T>, b: Fills<T>) {
+  require have_same_fills(a, b)
+  claim identical(drafts(page, a), drafts(page, b))
+  decreases a.size()
+
+  prove every name in hole_names(page) { has_same_draft(name, a, b) } by {
+    if a.get(name) is some(trees) { order_is_ignored(trees, a.without(name), b.without(name)) }
+  }
+
+  only_holes_matter(page, a, b)
+}
+
+pub spec fn have_same_fills<T: Owned>(a: Fills<T>, b: Fills<T>) -> Bool {
+  every name: Text { identical(a.get(name), b.get(name)) }
+}
+
+pub spec fn has_same_draft<T: Owned>(name: Text, a: Fills<T>, b: Fills<T>) -> Bool {
+  identical(draft_of_hole(name, a), draft_of_hole(name, b))
+}
+
+pub proof fn only_holes_matter<T: Owned>(trees: [Tree<T>], a: Fills<T>, b: Fills<T>) {
+  require every name in hole_names(trees) { has_same_draft(name, a, b) }
+  claim identical(drafts(trees, a), drafts(trees, b))
+  decreases trees.sum(tree => tree.size())
+
+  prove every tree in trees { identical(draft(tree, a), draft(tree, b)) } by {
+    prove every name in tree.names() { hole_names(trees).has(name) }
+    if tree is :node(_, parts) | :boundary(_, parts) | :in_order(parts) | :together(parts) {
+      only_holes_matter(parts, a, b)
+    }
+  }
+}
