@@ -1,8 +1,13 @@
 // Keeps a copy of a sender's tree, by applying its messages. It doesn't trust them.
 
+part proofs/receiver
+
+import ./future { Future }
 import ./message {
-  FillIn, Message, Piece, Place, are_distinct, counts_up, new_places, placeholders, root, targets,
+  FillIn, Message, Piece, Place, are_distinct, count_one_more, counts_up, new_places, placeholders,
+  root, targets,
 }
+import ./rules { Shape, shapes }
 import ./tree { Node }
 
 pub type Receiver<T: Owned> {
@@ -13,6 +18,10 @@ pub type Receiver<T: Owned> {
   pub readonly next_number: Size,
 }
   claim @awaited_count == @contents.count(content => content is none)
+  claim @contents.size > root
+  claim every content in @contents {
+    if content is some(pieces) { are_given(pieces, @contents.size) }
+  }
 
 // Why a message was refused.
 pub type MessageError =
@@ -61,6 +70,19 @@ pub fn Receiver.apply(edit self, take message: Message<T>) fails MessageError {
       }
   }
 
+  claim never panics except [count_one_more, "deep recursion"]
+
+  // Each fill-in's content is kept for its place, and no other place's content changes.
+  claim if succeeds {
+    (every fill_in in (old message).fill_ins {
+      identical(@content(fill_in.place), some(fill_in.content))
+    })
+      and every place: Place {
+        targets((old message).fill_ins).has(place)
+          or identical(@content(place), (old self).content(place))
+      }
+  }
+
   Message { number, fill_ins } = take message
   if number != @next_number { fail :out_of_sequence(expected: @next_number, found: number) }
   @check_targets(fill_ins)
@@ -78,17 +100,28 @@ pub fn Receiver.apply(edit self, take message: Message<T>) fails MessageError {
   @contents.append(List.filled_by(place_count - @contents.size, _ => none))
   spec before = @contents
   spec filled = targets(fill_ins)
+  spec all = fill_ins
   for at, fill_in in take fill_ins {
     invariant every place in 0..before.size {
       (@contents[place] is none) == (before[place] is none and not filled[..at].has(place))
     }
 
+    invariant every i in 0..at { identical(@contents[filled[i]], some(all[i].content)) }
+    invariant every place in 0..before.size {
+      filled[..at].has(place) or identical(@contents[place], before[place])
+    }
+
+    invariant every content in @contents {
+      if content is some(pieces) { are_given(pieces, @contents.size) }
+    }
+
+    prove every place in placeholders(fill_in.content) { new_places(all).has(place) }
     prove fill_in.place == filled[at] and not filled[..at].has(filled[at])
     @contents[fill_in.place] = take fill_in.content
     @awaited_count -= 1
   }
 
-  @next_number += 1
+  count_one_more(edit @next_number)
 }
 
 // Fails unless each fill-in is for a different place that's still awaited.
@@ -108,6 +141,7 @@ fn Receiver.check_targets(self, fill_ins: [FillIn<T>]) fails MessageError {
 fn check_numbering<T: Owned>(pieces: [Piece<T>], first: Place) -> Place fails MessageError {
   claim succeeds == counts_up(placeholders(pieces), first)
   claim if succeeds { result == first + placeholders(pieces).size }
+  claim never panics except [count_one_more, "deep recursion"]
 
   var next = first
   for at, piece in pieces {
@@ -118,7 +152,7 @@ fn check_numbering<T: Owned>(pieces: [Piece<T>], first: Place) -> Place fails Me
       :node(_, children) => next = check_numbering(children, next)
       :placeholder(place, _) => {
         if place != next { fail :misnumbered_place(place) }
-        next += 1
+        count_one_more(edit next)
       }
     }
   }
@@ -132,20 +166,40 @@ type ViewStep<T: Owned> = show(read Piece<T>) | close(value: T, earlier_siblings
 // Returns a copy of the tree as it should be shown now, with temporary content wherever a fill-in
 // is still to come. It's empty until the outline has arrived.
 pub fn Receiver.view<T: Owned + Copy>(self) -> List<Node<T>> {
+  claim every future: Future<T> {
+    if shows(self, future) { identical(shapes(result), future.of_place(root) else []) }
+  }
+
+  claim never panics
+
   // This doesn't recurse, since every message can nest its content inside the last one's.
   var steps = List<ViewStep<T>>(), siblings = List<Node<T>>()
   if @contents[root] is some(outline) {
-    for piece in reverse outline { steps.push(:show(piece)) }
+    for at, piece in reverse outline {
+      invariant @can_finish(siblings, outline[..at], steps)
+
+      steps.push(:show(piece))
+    }
   }
 
   while steps.pop() is some(step) {
+    invariant @can_finish(siblings, [], steps)
+
     match take step {
       :show(:node(value, children)) => {
         steps.push(:close(value, replace(edit siblings, [])))
-        for child in reverse children { steps.push(:show(child)) }
+        for at, child in reverse children {
+          invariant @can_finish(siblings, children[..at], steps)
+
+          steps.push(:show(child))
+        }
       }
       :show(:placeholder(place, fallback)) => match @contents[place] {
-        some(content) => for piece in reverse content { steps.push(:show(piece)) }
+        some(content) => for at, piece in reverse content {
+          invariant @can_finish(siblings, content[..at], steps)
+
+          steps.push(:show(piece))
+        }
         none => siblings.extend(fallback)
       }
       :close(value, earlier_siblings) => {
@@ -173,4 +227,19 @@ pub spec fn Receiver.accepts(self, message: Message<T>) -> Bool {
     and are_distinct(targets(message.fill_ins))
     and counts_up(new_places(message.fill_ins), @place_count())
     and every place in targets(message.fill_ins) { @awaits(place) }
+}
+
+// What a place has been filled in with, if anything.
+pub spec fn Receiver.content(self, place: Place) -> List<Piece<T>>? {
+  @contents.get(place) else none
+}
+
+// In this future, the places are filled in just as the receiver's are now.
+pub spec fn shows<T: Owned>(receiver: Receiver<T>, future: Future<T>) -> Bool {
+  every place, content in receiver.contents {
+    match content {
+      some(pieces) => identical(future.of_place(place), some(future.of_pieces(pieces)))
+      none => future.of_place(place) is none
+    }
+  }
 }

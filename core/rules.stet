@@ -151,7 +151,7 @@ pub spec fn in_turns<T: Owned>(children: [Draft<T>], count: Int) -> [Shape<T>] {
 // With no hole left, nothing is held back, and no temporary content is left.
 pub proof fn no_hole_shows_all<T: Owned>(page: [Draft<T>]) {
   require every tree in page { not tree.has_hole() }
-  claim page_view(page) == content_of(page)
+  claim identical(page_view(page), content_of(page))
 
   prove every tree in page { is_all_shown(tree) } by { finished_is_all_shown(tree) }
 
@@ -161,8 +161,8 @@ pub proof fn no_hole_shows_all<T: Owned>(page: [Draft<T>]) {
 spec fn is_all_shown<T: Owned>(tree: Draft<T>) -> Bool {
   tree.is_ready()
     and not tree.has_uncovered_hole()
-    and tree.view(false) == tree.content()
-    and tree.view(true) == tree.content()
+    and identical(tree.view(false), tree.content())
+    and identical(tree.view(true), tree.content())
 }
 
 proof fn finished_is_all_shown<T: Owned>(tree: Draft<T>) {
@@ -181,8 +181,8 @@ proof fn finished_is_all_shown<T: Owned>(tree: Draft<T>) {
 
 proof fn list_is_all_shown<T: Owned>(trees: [Draft<T>], count: Int) {
   require 0 <= count <= trees.size and every tree in trees { is_all_shown(tree) }
-  claim revealed(trees[..count]) == content_of(trees[..count])
-  claim in_turns(trees, count) == content_of(trees[..count])
+  claim identical(revealed(trees[..count]), content_of(trees[..count]))
+  claim identical(in_turns(trees, count), content_of(trees[..count]))
 
   if count > 0 { list_is_all_shown(trees, count - 1) }
 }
