@@ -2,13 +2,22 @@
 
 part proofs/backlog
 
+import ./future { Future }
 import ./held { Fill, Held, are_behind, is_gated, mentions }
 import ./message { FillIn, Piece, Place, count_one_more, new_places, placeholders, root, targets }
-import ./schedule { GateId, HoleId, Schedule, open_gates_have_no_holes, root_hole }
+import ./rules { Shape }
+import ./schedule { GateId, HoleId, Schedule, open_gates_have_no_holes, root_gate, root_hole }
 
 // What holes were filled with, and what goes in the places that the receiver awaits. Content moves
 // out of these as it's sent.
-pub type Backlog<T: Owned> { fills: Map<HoleId, List<Held<T>>>, awaited: Map<Place, List<Held<T>>> }
+pub type Backlog<T: Owned> {
+  fills: Map<HoleId, List<Held<T>>>,
+  awaited: Map<Place, List<Held<T>>>,
+  // What each place was given for, even once that's been sent.
+  pub readonly promises: ProofOnly<List<Promise<T>>>,
+}
+
+pub spec data Promise<T: Owned> { gate: GateId, content: List<Held<T>> }
 
 // The whole tree starts as one hole, in the one place that the receiver has.
 pub fn Backlog.new(_schedule: Schedule) -> Backlog<T> {
@@ -17,7 +26,8 @@ pub fn Backlog.new(_schedule: Schedule) -> Backlog<T> {
 
   var awaited = Map<Place, List<Held<T>>>()
   awaited[root] = [:hole(root_hole)]
-  Backlog { fills: Map(), awaited }
+  spec outline = Promise<T> { gate: root_gate, content: [:hole(root_hole)] }
+  Backlog { fills: Map(), awaited, promises: proof_only([outline]) }
 }
 
 pub fn Backlog.keep(
@@ -27,7 +37,13 @@ pub fn Backlog.keep(
   before: ProofOnly<Schedule>,
 ) {
   proved require @matches(before) and fill.is_entered(_schedule, before)
-  claim @matches(_schedule)
+  claim @matches(_schedule) and identical(@promises, old @promises)
+  claim every future: Future<T> {
+    if (old self).has_fills_of(future, before.hole_gates())
+        and future.shows_fill((old fill).hole, (old fill).content, _schedule.hole_gates()) {
+      @has_fills_of(future, _schedule.hole_gates())
+    }
+  }
 
   @fills[fill.hole] = take fill.content
 }
@@ -41,12 +57,21 @@ pub fn Backlog.take_due(edit self, edit schedule: Schedule) -> List<FillIn<T>> {
   claim @matches(schedule) and schedule.has_holes_of(old schedule)
   claim schedule.has_just_sent(targets(result), new_places(result), old schedule)
   claim if schedule.is_all_filled() { @is_empty() }
+  claim @is_later_than(old self) and schedule.has_nothing_due()
+
+  // Each fill-in has just what its place was given for.
+  claim every future: Future<T> {
+    if @foresees(future, old self, old schedule) {
+      every fill_in in result { future.fills_in(fill_in) }
+    }
+  }
+
   claim never panics except [count_one_more, "deep recursion"]
 
   due = schedule.take_due()
   var contents = List<List<Held<T>>>()
   for at, place in due {
-    invariant contents.size == at
+    invariant contents.size == at and @is_later_than(old self)
     invariant every hole: HoleId {
       @missing(hole, schedule.filled()) == contents.sum(content => mentions(content, hole))
     }
@@ -69,12 +94,25 @@ pub fn Backlog.take_due(edit self, edit schedule: Schedule) -> List<FillIn<T>> {
     every item in content { is_ready(item, schedule) }
   }
 
+  prove every i, place in due {
+    @promises.get(place) is some(promise)
+      and identical(promise.content, contents[i])
+      and schedule.opened().get(promise.gate) == true
+  }
+
   var fill_ins = List<FillIn<T>>()
   for at, held in take contents {
     invariant targets(fill_ins) == due[..at]
     invariant @is_gated_by(schedule) and schedule.has_holes_of(before)
     invariant every hole: HoleId {
       @missing(hole, before.filled()) == all[at..].sum(content => mentions(content, hole))
+    }
+
+    invariant @is_later_than(old self) and schedule.has_nothing_due()
+    invariant every future: Future<T> {
+      if @foresees(future, old self, old schedule) {
+        every fill_in in fill_ins { future.fills_in(fill_in) }
+      }
     }
 
     invariant has_given(schedule, new_places(fill_ins), before)
@@ -100,6 +138,13 @@ fn Backlog.release(edit self, edit schedule: Schedule, take held: List<Held<T>>)
   }
 
   claim never panics except [count_one_more, "deep recursion"]
+  claim @is_later_than(old self)
+  claim every future: Future<T> {
+    if @foresees(future, old self, old schedule) {
+      identical(future.of_pieces(result), future.of_content(old held))
+    }
+  }
+
   claim has_given(schedule, placeholders(result), old schedule)
   claim if (old schedule).is_all_open() { schedule.place_count == old schedule.place_count }
 
@@ -113,11 +158,32 @@ fn Backlog.release(edit self, edit schedule: Schedule, take held: List<Held<T>>)
         == (old self).missing(hole, filled) - mentions(old held, hole)
     }
 
+    invariant @is_later_than(old self)
+    invariant every future: Future<T> {
+      if @foresees(future, old self, old schedule) {
+        identical(future.of_pieces(pieces) + of_stack(future, stack), future.of_content(old held))
+      }
+    }
+
     invariant has_given(schedule, placeholders(pieces), old schedule)
     invariant if (old schedule).is_all_open() { schedule.place_count == old schedule.place_count }
-    invariant every item in stack { is_ready(item, old schedule) }
+    invariant every waiting in stack { is_ready(waiting, old schedule) }
 
     proof parts_are_ready(next, old schedule)
+    spec earlier = self
+    spec earlier_schedule = schedule
+    spec done = pieces
+    spec rest = stack
+    spec item = next
+    prove every future: Future<T> {
+      if @foresees(future, old self, old schedule) {
+        identical(
+          future.of_pieces(pieces) + future.of_held(next) + of_stack(future, stack),
+          future.of_content(old held),
+        )
+      }
+    }
+
     match take next {
       // allow(may-not-terminate): each call uses up one of the nodes that are held.
       :node(value, children) => pieces.push(:node(value, @release(edit schedule, children)))
@@ -127,6 +193,22 @@ fn Backlog.release(edit self, edit schedule: Schedule, take held: List<Held<T>>)
         push_reversed(edit stack, content)
       } else {
         pieces.push(:placeholder(@put_off(edit schedule, gate, content), fallback))
+      }
+    }
+
+    prove every future: Future<T> {
+      if @foresees(future, old self, old schedule) {
+        earlier.foresees(future, old self, old schedule)
+          and @foresees(future, earlier, earlier_schedule)
+      }
+    }
+
+    prove every future: Future<T> {
+      if @foresees(future, earlier, earlier_schedule) {
+        identical(
+          future.of_pieces(pieces) + of_stack(future, stack),
+          future.of_pieces(done) + future.of_held(item) + of_stack(future, rest),
+        )
       }
     }
   }
@@ -151,9 +233,12 @@ fn Backlog.put_off(
     @missing(hole, filled) == (old self).missing(hole, filled) - mentions(old content, hole)
   }
 
+  claim @is_later_than(old self)
+  claim identical(@promises, old @promises + [Promise { gate, content: old content }])
   claim never panics except [count_one_more]
 
   place = schedule.add_place(gate)
+  @promises = proof_only(@promises + [Promise { gate, content }])
   @awaited[place] = content
   place
 }
@@ -164,7 +249,8 @@ fn Backlog.take_fill(edit self, _schedule: Schedule, hole: HoleId) -> List<Held<
   // No boundary is revealed while it has an uncovered hole.
   proved require filled.get(hole) == true
   proved require @is_gated_by(_schedule) and @missing(hole, filled) > 0
-  claim @is_gated_by(_schedule)
+  claim @is_gated_by(_schedule) and @is_later_than(old self)
+  claim identical((old @fills).get(hole), some(result))
   claim are_behind(result, _schedule.hole_gates()[hole], _schedule.wiring())
   claim every other: HoleId {
     @missing(other, filled) + Held<T>.hole(hole).count(other)
@@ -183,6 +269,10 @@ fn push_reversed<T: Owned>(edit stack: List<Held<T>>, take items: List<Held<T>>)
     mentions(stack, hole) == mentions(old stack, hole) + mentions(old items, hole)
   }
 
+  claim every future: Future<T> {
+    identical(of_stack(future, stack), future.of_content(old items) + of_stack(future, old stack))
+  }
+
   items.reverse()
   stack.append(items)
 }
@@ -192,4 +282,37 @@ fn push_reversed<T: Owned>(edit stack: List<Held<T>>, take items: List<Held<T>>)
 // This is the schedule that the content was entered in, and no hole has been lost or repeated.
 pub spec fn Backlog.matches(self, schedule: Schedule) -> Bool {
   @is_gated_by(schedule) and every hole: HoleId { @missing(hole, schedule.filled()) == 0 }
+}
+
+// Since `before`, places have only been given, and fills have only been taken out.
+pub spec fn Backlog.is_later_than(self, before: Backlog<T>) -> Bool {
+  before.promises.size <= @promises.size
+    and identical(@promises[..before.promises.size], before.promises)
+    and every hole, fill in @fills { identical(before.fills.get(hole), some(fill)) }
+}
+
+pub spec fn Promise.view(self, future: Future<T>) -> [Shape<T>]? {
+  if future.opens(@gate) { future.of_content(@content) } else { none }
+}
+
+// In this future, each place shows what it was given for, if its gate is open.
+pub spec fn Backlog.has_places_of(self, future: Future<T>) -> Bool {
+  every place, promise in @promises { identical(future.of_place(place), promise.view(future)) }
+}
+
+// In this future, each hole shows the fill that's kept for it, if its gate is open.
+pub spec fn Backlog.has_fills_of(self, future: Future<T>, hole_gates: [GateId]) -> Bool {
+  every hole, content in @fills { future.shows_fill(hole, content, hole_gates) }
+}
+
+// This future agrees with the fills and gates of an earlier time, and with the places given so far.
+pub spec fn Backlog.foresees(
+  self,
+  future: Future<T>,
+  before: Backlog<T>,
+  schedule: Schedule,
+) -> Bool {
+  @has_places_of(future)
+    and before.has_fills_of(future, schedule.hole_gates())
+    and future.keeps_open(schedule.opened())
 }

@@ -180,6 +180,8 @@ pub fn Schedule.take_due(edit self) -> List<Place> {
     @is_pending(place) == ((old self).is_pending(place) and not result.has(place))
   }
 
+  claim @has_nothing_due() and @has_holes_of(old self)
+  claim every place in result { @is_open(@place_gates[place]) }
   claim if @is_all_filled() {
     @is_all_open() and every place: Place { not @is_pending(place) }
   }
@@ -246,6 +248,9 @@ pub spec fn Schedule.has_one_more_gate_than(self, other: Schedule) -> Bool {
 pub spec fn Schedule.is_pending(self, place: Place) -> Bool {
   place < @place_count and (not @gates[@place_gates[place]].is_open or @due.has(place))
 }
+
+// Every place that's pending is behind a closed gate.
+pub spec fn Schedule.has_nothing_due(self) -> Bool { @due.is_empty() }
 
 pub spec fn Schedule.has_places_of(self, other: Schedule) -> Bool {
   @place_gates == other.place_gates

@@ -6,8 +6,11 @@ part of backlog
 // nearest boundary around it.
 spec fn Backlog.is_gated_by(self, schedule: Schedule) -> Bool {
   (every place: Place { @awaited.has(place) == schedule.is_pending(place) })
+    and @promises.map(promise => promise.gate) == schedule.place_gates
     and (every place, content in @awaited {
-      schedule.place_gates.get(place) is some(gate) and are_behind(content, gate, schedule.wiring())
+      @promises.get(place) is some(promise)
+        and identical(promise.content, content)
+        and are_behind(content, promise.gate, schedule.wiring())
     })
     and every hole, fill in @fills {
       schedule.filled().get(hole) == true
@@ -35,6 +38,12 @@ spec fn mentions_in<T: Owned>(contents: Map<Size, List<Held<T>>>, hole: HoleId) 
 // These are the places that have been numbered since `before`, and none has been filled in.
 spec fn has_given(schedule: Schedule, places: [Place], before: Schedule) -> Bool {
   schedule.has_just_sent([], places, before)
+    and if before.has_nothing_due() { schedule.has_nothing_due() }
+}
+
+// What a stack of content shows, from the top down.
+spec fn of_stack<T: Owned>(future: Future<T>, stack: [Held<T>]) -> [Shape<T>] {
+  future.of_content(stack.reversed())
 }
 
 spec fn is_ready<T: Owned>(held: Held<T>, schedule: Schedule) -> Bool {
