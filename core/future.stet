@@ -5,10 +5,12 @@ import ./held { Held }
 import ./message { FillIn, Piece, Place }
 import ./rules { Shape, shapes }
 import ./schedule { GateId, HoleId }
+import ./tree { Fills }
 
 // How things may stand, now or after some more fills. Each part of the package says which futures
 // agree with what it holds.
 pub spec data Future<T: Owned> {
+  fills: Fills<T>,
   // Whether each gate is open.
   opened: List<Bool>,
   // What each hole shows, once its gate is open.

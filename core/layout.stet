@@ -1,9 +1,13 @@
 // Knows the holes by name, and enters the trees that fill them in the schedule.
 
-part proofs/layout
+part proofs/layout, proofs/groups
 
+import ./future { Future }
 import ./held { Fill, Held, has_holes, is_gated }
 import ./message { are_distinct }
+import ./rules {
+  Draft, Shape, are_ready, can_reveal, draft, draft_of_hole, drafts, in_turns, revealed,
+}
 import ./schedule { GateId, HoleId, Schedule, Wiring, root_gate, root_hole }
 import ./tree { Fills, Tree, hole_names, holes_in }
 
@@ -145,11 +149,15 @@ fn Layout.hold_all(
   take trees: List<Tree<T>>,
   spot: Spot,
 ) -> List<Held<T>> {
+  spec before = (old self).stage(old schedule)
+
   proved require @can_hold(hole_names(trees), spot, schedule)
   claim @has_added(hole_names(old trees), old self) and has_grown(schedule, spot, old schedule)
   claim @is_free(spot, schedule)
   claim has_holes(result, (old schedule).hole_count(), schedule.hole_count())
   claim every item in result { fits(item, spot, schedule.wiring()) }
+  claim result.size == (old trees).size
+  claim @stage(schedule).holds_all(before, spot, result, old trees)
   claim never panics except ["deep recursion"]
 
   var held = List<Held<T>>()
@@ -157,13 +165,18 @@ fn Layout.hold_all(
     invariant @has_added(hole_names((old trees)[..at]), old self)
     invariant has_grown(schedule, spot, old schedule) and @is_free(spot, schedule)
     invariant has_holes(held, (old schedule).hole_count(), schedule.hole_count())
-    invariant every item in held { fits(item, spot, schedule.wiring()) }
+    invariant held.size == at and every item in held { fits(item, spot, schedule.wiring()) }
+    invariant @stage(schedule).holds_all(before, spot, held, old trees)
 
     prove hole_names(old trees)
       == hole_names((old trees)[..at]) + tree.names() + hole_names((old trees)[at + 1..])
 
+    spec earlier = @stage(schedule)
+
     // allow(deep-input): it goes only as deep as the tree that the caller built.
-    held.push(@hold(edit schedule, tree, spot))
+    next = @hold(edit schedule, tree, spot)
+    proof holds_one_more(old trees, held, next, spot, before, earlier, @stage(schedule))
+    held.push(next)
   }
 
   held
@@ -176,6 +189,7 @@ fn Layout.hold(edit self, edit schedule: Schedule, take tree: Tree<T>, spot: Spo
   claim @is_free(spot, schedule)
   claim has_holes([result], (old schedule).hole_count(), schedule.hole_count())
   claim fits(result, spot, schedule.wiring())
+  claim @stage(schedule).holds((old self).stage(old schedule), spot, result, old tree)
   claim never panics except ["deep recursion"]
   claim terminates
 
@@ -185,7 +199,8 @@ fn Layout.hold(edit self, edit schedule: Schedule, take tree: Tree<T>, spot: Spo
     :together(shared) => shared
   }
 
-  match take tree {
+  spec gated = @stage(schedule)
+  held = match take tree {
     :leaf(value) => spot.wrap(gate, Held.node(value, []))
     :node(value, children) => {
       spot.wrap(gate, Held.node(value, @hold_all(edit schedule, children, :inside(gate))))
@@ -210,6 +225,18 @@ fn Layout.hold(edit self, edit schedule: Schedule, take tree: Tree<T>, spot: Spo
       :group(@hold_all(edit schedule, children, inner))
     }
   }
+
+  prove fits(held, spot, schedule.wiring()) by { cases old tree }
+  proof holds_by_parts(
+    old tree,
+    held,
+    spot,
+    gate,
+    (old self).stage(old schedule),
+    gated,
+    @stage(schedule),
+  )
+  held
 }
 
 // A node or a hole that's a group's child gets a boundary, with no temporary content.

@@ -43,7 +43,10 @@ spec fn has_given(schedule: Schedule, places: [Place], before: Schedule) -> Bool
 
 // What a stack of content shows, from the top down.
 spec fn of_stack<T: Owned>(future: Future<T>, stack: [Held<T>]) -> [Shape<T>] {
-  future.of_content(stack.reversed())
+  claim identical(result, future.of_content(stack.reversed()))
+
+  top = stack.last() else return []
+  future.of_held(top) + of_stack(future, stack[..stack.size - 1])
 }
 
 spec fn is_ready<T: Owned>(held: Held<T>, schedule: Schedule) -> Bool {

@@ -57,9 +57,11 @@ spec fn Layout.can_hold(self, names: [Text], spot: Spot, schedule: Schedule) -> 
 
 // These are the holes that have been added since `before`, and none has been filled.
 spec fn Layout.has_added(self, names: [Text], before: Layout<T>) -> Bool {
-  @names() == before.names() + names
-    and before.holes.entry_list().is_prefix_of(@holes.entry_list())
-    and identical(@fills, before.fills)
+  @names() == before.names() + names and @has_holes_of(before) and identical(@fills, before.fills)
+}
+
+spec fn Layout.has_holes_of(self, before: Layout<T>) -> Bool {
+  before.holes.entry_list().is_prefix_of(@holes.entry_list())
 }
 
 // Only unfilled holes and closed gates have been added since `before`, at this spot.
@@ -68,9 +70,14 @@ spec fn has_grown(schedule: Schedule, spot: Spot, before: Schedule) -> Bool {
     and adds_false(schedule.filled(), before.filled())
     and adds_false(schedule.opened(), before.opened())
     and schedule.has_places_of(before)
-    and every gate, link in before.links() {
-      spot == :in_order(gate) or schedule.links().get(gate) == some(link)
-    }
+    and keeps_links(schedule.links(), spot, before.links())
+}
+
+// Only the end of this spot's chain comes after another gate than it did.
+spec fn keeps_links(links: [GateId?], spot: Spot, before: [GateId?]) -> Bool {
+  before.size <= links.size and every gate, link in before {
+    (spot is :in_order(end) and end == gate) or links[gate] == link
+  }
 }
 
 spec fn adds_false(now: [Bool], before: [Bool]) -> Bool {

@@ -1,0 +1,406 @@
+// Why the gates that the layout makes keep the rules of boundaries and groups.
+
+part of layout
+
+// The layout's holes and the links between the gates, at one time.
+spec data Stage<T: Owned> { layout: Layout<T>, links: List<GateId?> }
+
+spec fn Layout.stage(self, schedule: Schedule) -> Stage<T> {
+  Stage { layout: self, links: schedule.links() }
+}
+
+spec fn Spot.is_in_group(self) -> Bool { self is not :inside(_) }
+
+// Whether a tree lets its spot's gate open.
+spec fn passes<T: Owned>(tree: Draft<T>, is_in_group: Bool) -> Bool {
+  if is_in_group { tree.is_ready() } else { not tree.has_uncovered_hole() }
+}
+
+// Whether a hole lets a gate open, if this is what it comes to.
+spec fn Hole.lets_open<T: Owned>(self, gate: GateId, tree: Draft<T>) -> Bool {
+  (gate != @gate() or tree is not :hole)
+    and (gate != @spot.gate() or passes(tree, @spot.is_in_group()))
+}
+
+// In this future, none of the holes that are unfilled now holds the gate back.
+spec fn Layout.clears(self, gate: GateId, future: Future<T>) -> Bool {
+  opaque
+
+  every name, hole in @holes {
+    @fills.has(name) or hole.lets_open(gate, draft_of_hole(name, future.fills))
+  }
+}
+
+// In this future, each hole shows its fill.
+spec fn Layout.shows_holes(self, future: Future<T>) -> Bool {
+  every name, hole in @holes {
+    identical(
+      future.of_hole(hole.id),
+      draft_of_hole(name, future.fills).view(hole.spot.is_in_group()),
+    )
+  }
+}
+
+// In this future, the gate that this one comes after is open.
+spec fn Stage.reaches(self, gate: GateId, future: Future<T>) -> Bool {
+  if @links.get(gate) is some(some(after)) { future.opens(after) } else { true }
+}
+
+spec fn Stage.gives_turn(self, spot: Spot, future: Future<T>) -> Bool {
+  if spot is :in_order(end) { @reaches(end, future) } else { future.opens(spot.gate()) }
+}
+
+// In this future, the holes show their fills, and the gates from `first` on open as they're wired.
+spec fn Stage.predicts(self, future: Future<T>, first: Int) -> Bool {
+  @layout.shows_holes(future) and every gate: GateId {
+    if first <= gate < @links.size {
+      future.opens(gate) == (@reaches(gate, future) and @layout.clears(gate, future))
+    }
+  }
+}
+
+// What the rules say of one tree, or of several that stand side by side.
+spec data Outcome<T: Owned> { passes: Bool, view: List<Shape<T>>, fallback: List<Shape<T>> }
+
+spec fn outcome<T: Owned>(tree: Draft<T>, is_in_group: Bool) -> Outcome<T> {
+  Outcome {
+    passes: passes(tree, is_in_group),
+    view: tree.view(is_in_group),
+    fallback: tree.fallback(),
+  }
+}
+
+spec fn outcome_of_first<T: Owned>(count: Int, trees: [Draft<T>], is_in_group: Bool) -> Outcome<T> {
+  first = trees.first_items(count)
+  Outcome {
+    passes: if is_in_group { are_ready(first) } else { can_reveal(first) },
+    view: if is_in_group { in_turns(trees, count) } else { revealed(first) },
+    fallback: first.flat_map(tree => tree.fallback()),
+  }
+}
+
+// Content at this spot shows what it should, before and after its turn has come.
+spec fn Outcome.is_shown(self, shown: [Shape<T>], spot: Spot, is_turn: Bool) -> Bool {
+  if is_turn {
+    (spot is :together(_) and not @passes) or identical(shown, @view)
+  } else {
+    spot is :inside(_) or identical(shown, @fallback)
+  }
+}
+
+// Content has been entered since `before`. It holds back its spot's gate until it passes, and none
+// of the other gates that were there already, and it shows what it should.
+spec fn Stage.keeps_rules(
+  self,
+  before: Stage<T>,
+  spot: Spot,
+  shown: [Shape<T>],
+  wanted: Outcome<T>,
+  future: Future<T>,
+) -> Bool {
+  (every gate: GateId {
+    if gate < before.links.size {
+      @layout.clears(gate, future)
+        == (before.layout.clears(gate, future)
+          and (gate != spot.gate() or spot is :in_order(_) or wanted.passes))
+    }
+  })
+    and if @predicts(future, before.links.size) {
+      is_turn = before.gives_turn(spot, future)
+      wanted.is_shown(shown, spot, is_turn)
+        and if spot is :in_order(end) { @reaches(end, future) == (is_turn and wanted.passes) }
+    }
+}
+
+spec fn Stage.holds(self, before: Stage<T>, spot: Spot, held: Held<T>, tree: Tree<T>) -> Bool {
+  opaque
+
+  every future: Future<T> {
+    wanted = outcome(draft(tree, future.fills), spot.is_in_group())
+    @keeps_rules(before, spot, future.of_held(held), wanted, future)
+  }
+}
+
+// The same, for as many of the trees as have been held.
+spec fn Stage.holds_all(
+  self,
+  before: Stage<T>,
+  spot: Spot,
+  held: [Held<T>],
+  trees: [Tree<T>],
+) -> Bool {
+  opaque
+
+  every future: Future<T> {
+    wanted = outcome_of_first(held.size, drafts(trees, future.fills), spot.is_in_group())
+    @keeps_rules(before, spot, future.of_content(held), wanted, future)
+  }
+}
+
+// Between these two stages, `hold` chose this gate for a tree.
+spec fn is_gate_for<T: Owned>(
+  gate: GateId,
+  covers_holes: Bool,
+  spot: Spot,
+  before: Stage<T>,
+  gated: Stage<T>,
+) -> Bool {
+  count = before.links.size
+  identical(gated.layout, before.layout)
+    and spot.gate() < count
+    and (every _, hole in before.layout.holes { hole.spot.gate() < count })
+    and match spot {
+      :inside(outer) if covers_holes =>
+        gate == count and gated.links == before.links + [some(outer)]
+      :in_order(end) => {
+        gate == count
+          and gated.links == before.links.with_item_at(end, some(gate)) + [before.links[end]]
+      }
+      else => gate == spot.gate() and gated.links == before.links
+    }
+}
+
+spec fn Spot.wraps<T: Owned>(self, gate: GateId, held: Held<T>) -> Held<T>? {
+  if self is :inside(_) { return held }
+  if held is :boundary(own, [], [inner]) and own == gate { inner } else { none }
+}
+
+// Between these two stages, `hold` entered the tree's parts, and put them together.
+spec fn is_made_of_parts<T: Owned>(
+  tree: Tree<T>,
+  held: Held<T>,
+  spot: Spot,
+  gate: GateId,
+  gated: Stage<T>,
+  now: Stage<T>,
+) -> Bool {
+  match tree {
+    :leaf(value) => {
+      identical(now, gated)
+        and spot.wraps(gate, held) is some(:node(own, []))
+        and identical(own, value)
+    }
+    :node(value, parts) => {
+      spot.wraps(gate, held) is some(:node(own, content))
+        and identical(own, value)
+        and has_parts(parts, content, :inside(gate), gated, now)
+    }
+    :hole(name) => {
+      spot.wraps(gate, held) is some(:hole(id)) and has_hole(name, id, spot, gate, gated, now)
+    }
+    :boundary(fallback, parts) => {
+      held is :boundary(own_gate, own, content)
+        and own_gate == gate
+        and identical(own, fallback)
+        and has_parts(parts, content, :inside(gate), gated, now)
+    }
+    :together(parts) =>
+      held is :group(content) and has_parts(parts, content, :together(gate), gated, now)
+    :in_order(parts) => {
+      inner: Spot = if spot is :together(_) { spot } else { :in_order(gate) }
+      held is :group(content) and has_parts(parts, content, inner, gated, now)
+    }
+  }
+}
+
+spec fn has_parts<T: Owned>(
+  parts: [Tree<T>],
+  content: [Held<T>],
+  inner: Spot,
+  gated: Stage<T>,
+  now: Stage<T>,
+) -> Bool {
+  content.size == parts.size
+    and now.holds_all(gated, inner, content, parts)
+    and keeps_links(now.links, inner, gated.links)
+}
+
+spec fn has_hole<T: Owned>(
+  name: Text,
+  id: HoleId,
+  spot: Spot,
+  gate: GateId,
+  gated: Stage<T>,
+  now: Stage<T>,
+) -> Bool {
+  now.layout.holes.entry_list().last() is some(entry)
+    and now.layout.holes.entry_list() == gated.layout.holes.entry_list() + [entry]
+    and identical(now.layout.fills, gated.layout.fills)
+    and not now.layout.fills.has(name)
+    and entry.key == name
+    and entry.value.id == id
+    and if spot is :in_order(end) {
+      entry.value.spot is :in_order(own_end)
+        and own_end == gate + 1
+        and end < gated.links.size
+        and now.links == gated.links.with_item_at(end, some(own_end)) + [some(gate)]
+    } else {
+      entry.value.spot == spot and now.links == gated.links
+    }
+}
+
+proof fn holds_by_parts<T: Owned>(
+  tree: Tree<T>,
+  held: Held<T>,
+  spot: Spot,
+  gate: GateId,
+  before: Stage<T>,
+  gated: Stage<T>,
+  now: Stage<T>,
+) {
+  require is_gate_for(gate, tree.covers_holes(), spot, before, gated)
+  require is_made_of_parts(tree, held, spot, gate, gated, now)
+  claim now.holds(before, spot, held, tree)
+
+  prove every future: Future<T> {
+    wanted = outcome(draft(tree, future.fills), spot.is_in_group())
+    now.keeps_rules(before, spot, future.of_held(held), wanted, future)
+  } by {
+    prove gate < before.links.size or before.layout.clears(gate, future)
+    match tree {
+      :leaf(_) => {}
+      :hole(name) => if spot.wraps(gate, held) is some(:hole(id)) {
+        hole_keeps_rules(name, id, spot, gate, before, gated, now, future)
+      }
+      :node(_, parts) => if spot.wraps(gate, held) is some(:node(_, content)) {
+        parts_keep_rules(parts, content, false, spot, :inside(gate), before, gated, now, future)
+      }
+      :boundary(_, parts) => if held is :boundary(_, _, content) {
+        parts_keep_rules(parts, content, true, spot, :inside(gate), before, gated, now, future)
+      }
+      :together(parts) => if held is :group(content) {
+        parts_keep_rules(parts, content, true, spot, :together(gate), before, gated, now, future)
+      }
+      :in_order(parts) => if held is :group(content) {
+        inner: Spot = if spot is :together(_) { spot } else { :in_order(gate) }
+        parts_keep_rules(parts, content, true, spot, inner, before, gated, now, future)
+      }
+    }
+  }
+}
+
+proof fn hole_keeps_rules<T: Owned>(
+  name: Text,
+  id: HoleId,
+  spot: Spot,
+  gate: GateId,
+  before: Stage<T>,
+  gated: Stage<T>,
+  now: Stage<T>,
+  future: Future<T>,
+) {
+  spec shown = if spot is :inside(_) or future.opens(gate) { future.of_hole(id) } else { [] }
+  spec tree = draft_of_hole(name, future.fills)
+
+  require is_gate_for(gate, false, spot, before, gated)
+    and has_hole(name, id, spot, gate, gated, now)
+
+  claim now.keeps_rules(before, spot, shown, outcome(tree, spot.is_in_group()), future)
+
+  hole = now.layout.holes.entry_list()[gated.layout.holes.size].value
+  prove every other: GateId {
+    now.layout.clears(other, future)
+      == (before.layout.clears(other, future) and hole.lets_open(other, tree))
+  }
+
+  prove every other: GateId {
+    other < before.links.size or before.layout.clears(other, future)
+  }
+
+  prove tree is :hole | :filled(_)
+  if now.predicts(future, before.links.size) {
+    prove identical(future.of_hole(id), tree.view(spot.is_in_group()))
+    if spot is :in_order(end) {
+      prove future.opens(gate) == (before.reaches(end, future) and tree is not :hole)
+      prove future.opens(hole.spot.gate()) == (future.opens(gate) and tree.is_ready())
+    }
+  }
+}
+
+// A tree's parts are behind a gate, which opens when they pass if it's the tree's own.
+proof fn parts_keep_rules<T: Owned>(
+  parts: [Tree<T>],
+  content: [Held<T>],
+  covers_holes: Bool,
+  spot: Spot,
+  inner: Spot,
+  before: Stage<T>,
+  gated: Stage<T>,
+  now: Stage<T>,
+  future: Future<T>,
+) {
+  spec gate = inner.gate()
+  spec is_own = gate == before.links.size
+  spec wanted = outcome_of_first(parts.size, drafts(parts, future.fills), inner.is_in_group())
+
+  require is_gate_for(gate, covers_holes, spot, before, gated)
+  require has_parts(parts, content, inner, gated, now) and (is_own or inner is not :in_order(_))
+
+  claim every other: GateId {
+    if other < before.links.size {
+      now.layout.clears(other, future)
+        == (before.layout.clears(other, future) and (other != gate or wanted.passes))
+    }
+  }
+
+  claim if now.predicts(future, before.links.size) {
+    is_turn = before.gives_turn(spot, future)
+    wanted.is_shown(
+      future.of_content(content),
+      inner,
+      if inner is :in_order(_) { is_turn } else { future.opens(gate) },
+    )
+      and future.opens(gate) == (is_turn and (wanted.passes or not is_own))
+      and if spot is :in_order(end) { now.reaches(end, future) == future.opens(gate) }
+  }
+
+  prove now.keeps_rules(gated, inner, future.of_content(content), wanted, future)
+  prove not is_own or before.layout.clears(gate, future)
+  prove if now.predicts(future, before.links.size) { now.predicts(future, gated.links.size) }
+}
+
+proof fn holds_one_more<T: Owned>(
+  trees: [Tree<T>],
+  held: [Held<T>],
+  next: Held<T>,
+  spot: Spot,
+  before: Stage<T>,
+  earlier: Stage<T>,
+  now: Stage<T>,
+) {
+  require held.size < trees.size and spot.gate() < before.links.size <= earlier.links.size
+  require earlier.holds_all(before, spot, held, trees)
+    and now.holds(earlier, spot, next, trees[held.size])
+  require keeps_links(now.links, spot, earlier.links) and now.layout.has_holes_of(earlier.layout)
+  claim now.holds_all(before, spot, held + [next], trees)
+
+  prove every future: Future<T> {
+    wanted = outcome_of_first(held.size + 1, drafts(trees, future.fills), spot.is_in_group())
+    now.keeps_rules(before, spot, future.of_content(held + [next]), wanted, future)
+  } by {
+    all = drafts(trees, future.fills)
+    first = outcome_of_first(held.size, all, spot.is_in_group())
+    last = outcome(all[held.size], spot.is_in_group())
+    prove earlier.keeps_rules(before, spot, future.of_content(held), first, future)
+    prove now.keeps_rules(earlier, spot, future.of_held(next), last, future)
+    outcome_of_one_more(held.size, all, spot.is_in_group())
+    prove if now.predicts(future, before.links.size) {
+      now.predicts(future, earlier.links.size) and earlier.predicts(future, before.links.size)
+    }
+  }
+}
+
+proof fn outcome_of_one_more<T: Owned>(count: Int, trees: [Draft<T>], is_in_group: Bool) {
+  spec first = outcome_of_first(count, trees, is_in_group)
+  spec last = outcome(trees[count], is_in_group)
+  spec both = outcome_of_first(count + 1, trees, is_in_group)
+
+  require 0 <= count < trees.size
+
+  claim both.passes == (first.passes and last.passes)
+  claim identical(
+    both.view,
+    first.view + if first.passes or not is_in_group { last.view } else { last.fallback },
+  )
+  claim identical(both.fallback, first.fallback + last.fallback)
+}
