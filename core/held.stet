@@ -67,6 +67,7 @@ pub spec fn has_holes<T: Owned>(content: [Held<T>], first: Int, end: Int) -> Boo
 pub spec fn Fill.is_entered(self, schedule: Schedule, before: Schedule) -> Bool {
   schedule.wiring().extends(before.wiring())
     and schedule.has_places_of(before)
+    and schedule.keeps_open(before)
     and before.filled().get(@hole) == false
     and (every hole, is_filled in schedule.filled() {
       is_filled == (hole == @hole or before.filled().get(hole) == true)

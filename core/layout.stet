@@ -1,20 +1,25 @@
 // Knows the holes by name, and enters the trees that fill them in the schedule.
 
-part proofs/layout, proofs/groups
+part proofs/layout, proofs/groups, proofs/fills
 
 import ./future { Future }
 import ./held { Fill, Held, has_holes, is_gated }
 import ./message { are_distinct }
 import ./rules {
-  Draft, Shape, are_ready, can_reveal, draft, draft_of_hole, drafts, in_turns, revealed,
+  Draft, Shape, are_ready, can_reveal, draft, draft_of_hole, drafts, has_same_draft, in_turns,
+  only_holes_matter, revealed,
 }
-import ./schedule { GateId, HoleId, Schedule, Wiring, root_gate, root_hole }
+import ./schedule {
+  GateId, HoleId, Schedule, Wiring, open_gates_have_no_holes, opens_when_clear, root_gate,
+  root_hole,
+}
 import ./tree { Fills, Tree, hole_names, holes_in }
 
 pub type Layout<T: Owned> {
   // Every name that has been used. A filled hole stays, so that its name can't be used again.
   holes: Map<Text, Hole> = Map(),
-  // The fills that have been accepted, as the caller gave them.
+  // The page, and the fills that have been accepted, as the caller gave them.
+  pub readonly page: ProofOnly<List<Tree<T>>>,
   pub readonly fills: ProofOnly<Fills<T>> = proof_only(SpecMap()),
 }
   claim every name, _ in @fills { @holes.has(name) }
@@ -61,13 +66,22 @@ pub fn Layout.start(edit schedule: Schedule, take trees: List<Tree<T>>) -> (Layo
       and result.1.is_entered(schedule, old schedule)
       and result.0.names() == hole_names(old trees)
       and result.0.fills.is_empty()
+      and identical(result.0.page, old trees)
+      and result.1.hole == root_hole
+      and every future: Future<T> {
+        if result.0.allows(future, schedule) {
+          future.shows_fill(root_hole, result.1.content, schedule.hole_gates())
+        }
+      }
   }
 
   claim never panics except ["deep recursion"]
 
-  var layout = Layout<T> {}
+  var layout = Layout<T> { page: proof_only(trees) }
+  spec empty = layout.stage(schedule)
   layout.check_names(trees)
   fill = layout.fill_hole(edit schedule, Hole { id: root_hole, spot: :inside(root_gate) }, trees)
+  proof page_keeps_rules(fill.content, empty, layout.stage(schedule))
   (layout, fill)
 }
 
@@ -90,6 +104,13 @@ pub fn Layout.fill(
       and result.is_entered(schedule, old schedule)
       and @names() == (old self).names() + hole_names(old trees)
       and identical(@fills, (old @fills).with_entry(name, old trees))
+      and identical(@page, old @page)
+      and every future: Future<T> {
+        if @allows(future, schedule) {
+          (old self).allows(future, old schedule)
+            and future.shows_fill(result.hole, result.content, schedule.hole_gates())
+        }
+      }
   }
 
   claim never panics except ["deep recursion"]
@@ -98,7 +119,20 @@ pub fn Layout.fill(
   if schedule.is_filled(hole.id) { fail :already_filled(name) }
   @check_names(trees)
   @fills = proof_only(@fills.with_entry(name, trees))
-  @fill_hole(edit schedule, hole, trees)
+  spec marked = @stage(schedule)
+  fill = @fill_hole(edit schedule, hole, trees)
+  proof fill_keeps_rules(
+    name,
+    hole,
+    old trees,
+    fill.content,
+    (old schedule).hole_gates(),
+    (old self).stage(old schedule),
+    marked,
+    @stage(schedule),
+  )
+  proof stays_nested(name, old trees, old self, self)
+  fill
 }
 
 // Returns the names of the holes that are still to be filled, oldest first.
@@ -120,8 +154,10 @@ fn Layout.fill_hole(
   proved require @can_hold(hole_names(trees), hole.spot, schedule)
   proved require hole.is_entered(schedule.hole_gates()) and not schedule.is_filled(hole.id)
   proved require @has_filled(schedule.filled().with_item_at(hole.id, true))
-  claim @matches(schedule) and result.is_entered(schedule, old schedule)
-  claim @has_added(hole_names(old trees), old self)
+  claim @is_wired(schedule.hole_gates(), schedule.links()) and @has_filled(schedule.filled())
+  claim result.hole == hole.id and result.is_entered(schedule, old schedule)
+  claim @stage(schedule)
+    .has_entered((old self).stage(old schedule), hole.spot, result.content, old trees)
   claim never panics except ["deep recursion"]
 
   content = @hold_all(edit schedule, trees, hole.spot)
@@ -255,5 +291,24 @@ pub spec fn Layout.is_unfilled(self, name: Str) -> Bool {
 
 // This is the schedule that the layout's trees were entered in.
 pub spec fn Layout.matches(self, schedule: Schedule) -> Bool {
-  @is_wired(schedule.hole_gates(), schedule.links()) and @has_filled(schedule.filled())
+  @is_wired(schedule.hole_gates(), schedule.links())
+    and @has_filled(schedule.filled())
+    and @is_nested()
+    and every future: Future<T> {
+      if @allows(future, schedule) {
+        future.opens(root_gate) == can_reveal(drafts(@page, future.fills))
+      }
+    }
+}
+
+// This future has the fills so far and perhaps more, and its gates and holes follow from those.
+pub spec fn Layout.allows(self, future: Future<T>, schedule: Schedule) -> Bool {
+  @stage(schedule).allows(future)
+}
+
+// What each hole shows now, by its id.
+pub spec fn Layout.hole_views(self) -> [[Shape<T>]] {
+  [revealed(drafts(@page, @fills))] + @holes.entry_list().map(entry => {
+    draft_of_hole(entry.key, @fills).view(entry.value.spot.is_in_group())
+  })
 }

@@ -131,7 +131,7 @@ pub fn Schedule.add_place(edit self, gate: GateId) -> Place {
 // Marks a hole as filled, and opens every gate that was only waiting for that.
 pub fn Schedule.fill(edit self, hole: HoleId) {
   require hole < @holes.size and not @is_filled(hole)
-  claim @filled() == (old self).filled().with_item_at(hole, true)
+  claim @filled() == (old self).filled().with_item_at(hole, true) and @keeps_open(old self)
   claim @links() == (old self).links() and @hole_gates() == (old self).hole_gates()
   claim @has_places_of(old self)
   claim never panics
@@ -224,6 +224,10 @@ pub spec fn Schedule.opened(self) -> [Bool] { @gates.map(gate => gate.is_open) }
 pub spec fn Schedule.links(self) -> [GateId?] { @gates.map(gate => gate.after) }
 
 pub spec fn Schedule.is_closed(self, gate: GateId) -> Bool { @opened().get(gate) == false }
+
+pub spec fn Schedule.keeps_open(self, before: Schedule) -> Bool {
+  every gate, is_open in before.opened() { not is_open or @opened().get(gate) == true }
+}
 
 pub spec fn Schedule.can_insert_before(self, end: GateId) -> Bool {
   @links().get(end) is some(some(after)) and @is_closed(after)

@@ -57,7 +57,10 @@ spec fn Layout.can_hold(self, names: [Text], spot: Spot, schedule: Schedule) -> 
 
 // These are the holes that have been added since `before`, and none has been filled.
 spec fn Layout.has_added(self, names: [Text], before: Layout<T>) -> Bool {
-  @names() == before.names() + names and @has_holes_of(before) and identical(@fills, before.fills)
+  @names() == before.names() + names
+    and @has_holes_of(before)
+    and identical(@fills, before.fills)
+    and identical(@page, before.page)
 }
 
 spec fn Layout.has_holes_of(self, before: Layout<T>) -> Bool {

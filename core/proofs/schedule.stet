@@ -41,6 +41,13 @@ pub proof fn open_gates_have_no_holes(schedule: Schedule) {
   }
 }
 
+pub proof fn opens_when_clear(schedule: Schedule, gate: GateId) {
+  require gate < schedule.gate_count()
+  claim schedule.is_open(gate)
+    == ((if schedule.links()[gate] is some(after) { schedule.opened().get(after) == true })
+      and every hole, own in schedule.hole_gates() { own != gate or schedule.is_filled(hole) })
+}
+
 // Once every hole is filled, no gate is left closed.
 proof fn opens_at_last(schedule: Schedule, id: GateId) {
   require id < schedule.gates.size

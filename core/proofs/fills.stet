@@ -1,0 +1,218 @@
+// Why the layout still keeps the rules after each fill, and why the present is a future it allows.
+
+part of layout
+
+// In this future, the holes that are filled now have the same fills.
+spec fn Layout.has_fills_of(self, future: Future<T>) -> Bool {
+  every name, trees in @fills {
+    identical(draft_of_hole(name, future.fills), :filled(drafts(trees, future.fills)))
+  }
+}
+
+spec fn Stage.allows(self, future: Future<T>) -> Bool {
+  opaque
+
+  @predicts(future, 0)
+    and @layout.has_fills_of(future)
+    and identical(future.of_hole(root_hole), revealed(drafts(@layout.page, future.fills)))
+}
+
+// This is what `fill_hole` does, from a stage at which the hole has just been marked as filled.
+spec fn Stage.has_entered(
+  self,
+  marked: Stage<T>,
+  spot: Spot,
+  content: [Held<T>],
+  trees: [Tree<T>],
+) -> Bool {
+  has_parts(trees, content, spot, marked, self)
+    and @layout.has_added(hole_names(trees), marked.layout)
+}
+
+proof fn page_keeps_rules<T: Owned>(content: [Held<T>], empty: Stage<T>, now: Stage<T>) {
+  require empty.layout.holes.is_empty() and empty.links == [none]
+  require now.has_entered(empty, :inside(root_gate), content, empty.layout.page)
+  claim every future: Future<T> {
+    if now.allows(future) {
+      future.opens(root_gate) == can_reveal(drafts(now.layout.page, future.fills))
+        and future.shows_fill(root_hole, content, [root_gate])
+    }
+  } by {
+    page = drafts(now.layout.page, future.fills)
+    prove empty.layout.clears(root_gate, future)
+    prove now.keeps_rules(
+      empty,
+      :inside(root_gate),
+      future.of_content(content),
+      outcome_of_first(page.size, page, false),
+      future,
+    )
+    prove now.predicts(future, 0) and now.predicts(future, 1)
+  }
+}
+
+proof fn fill_keeps_rules<T: Owned>(
+  name: Text,
+  hole: Hole,
+  trees: List<Tree<T>>,
+  content: [Held<T>],
+  hole_gates: [GateId],
+  before: Stage<T>,
+  marked: Stage<T>,
+  now: Stage<T>,
+) {
+  require before.layout.holes.get(name) == hole and not before.layout.fills.has(name)
+  require before.layout.is_wired(hole_gates, before.links)
+  require marked.links == before.links and identical(marked.layout.holes, before.layout.holes)
+  require identical(marked.layout.page, before.layout.page)
+  require identical(marked.layout.fills, before.layout.fills.with_entry(name, trees))
+  require now.has_entered(marked, hole.spot, content, trees)
+  claim every future: Future<T> {
+    if now.allows(future) {
+      before.allows(future) and future.shows_fill(hole.id, content, hole_gates)
+    }
+  } by {
+    parts = drafts(trees, future.fills)
+    tree = draft_of_hole(name, future.fills)
+    wanted = outcome_of_first(parts.size, parts, hole.spot.is_in_group())
+    prove now.predicts(future, 0) and now.layout.has_fills_of(future)
+    prove identical(tree, :filled(parts))
+    prove passes(tree, hole.spot.is_in_group()) == wanted.passes
+    prove identical(tree.view(hole.spot.is_in_group()), wanted.view)
+    prove now.keeps_rules(marked, hole.spot, future.of_content(content), wanted, future)
+    prove now.predicts(future, before.links.size)
+    prove every gate: GateId {
+      before.layout.clears(gate, future)
+        == (marked.layout.clears(gate, future) and hole.lets_open(gate, tree))
+    }
+
+    prove before.layout.shows_holes(future) and before.layout.has_fills_of(future)
+    prove before.predicts(future, 0)
+    prove identical(future.of_hole(hole.id), wanted.view)
+    prove if future.opens(hole_gates[hole.id]) { marked.gives_turn(hole.spot, future) }
+    prove if hole.spot is :together(gate) and future.opens(gate) { wanted.passes }
+  }
+}
+
+// The holes in a fill are newer than the hole that it fills, so no fill is inside itself.
+spec fn Layout.is_nested(self) -> Bool {
+  opaque
+
+  every name, trees in @fills {
+    every inner in hole_names(trees) { @holes.has(inner) and @age(name) < @age(inner) }
+  }
+}
+
+spec fn Layout.age(self, name: Text) -> Int {
+  if @holes.get(name) is some(hole) { hole.id } else { 0 }
+}
+
+proof fn stays_nested<T: Owned>(
+  name: Text,
+  trees: List<Tree<T>>,
+  before: Layout<T>,
+  now: Layout<T>,
+) {
+  require before.is_nested() and before.holes.has(name)
+  require now.has_holes_of(before) and now.names() == before.names() + hole_names(trees)
+  require identical(now.fills, before.fills.with_entry(name, trees))
+  claim now.is_nested()
+
+  prove every other, hole in before.holes { now.holes.get(other) == hole }
+  prove before.age(name) <= before.holes.size
+  prove every i, inner in hole_names(trees) {
+    now.holes.entry_list()[before.holes.size + i].key == inner
+      and now.holes.has(inner)
+      and now.age(inner) > before.holes.size
+  }
+}
+
+// A hole's draft depends only on its own fill, and those of newer holes.
+proof fn older_fills_are_ignored<T: Owned>(layout: Layout<T>, name: Text, some_fills: Fills<T>) {
+  require layout.is_nested()
+  require every other: Text {
+    layout.age(other) < layout.age(name)
+      or identical(some_fills.get(other), layout.fills.get(other))
+  }
+
+  claim has_same_draft(name, some_fills, layout.fills)
+  decreases (layout.holes.size - layout.age(name), 1)
+
+  if layout.fills.get(name) is some(trees) {
+    fill_ignores_itself(layout, name, trees, some_fills)
+    fill_ignores_itself(layout, name, trees, layout.fills)
+  }
+}
+
+proof fn fill_ignores_itself<T: Owned>(
+  layout: Layout<T>,
+  name: Text,
+  trees: [Tree<T>],
+  some_fills: Fills<T>,
+) {
+  require layout.is_nested() and layout.fills.get(name) is some(own) and identical(own, trees)
+  require every other: Text {
+    layout.age(other) < layout.age(name)
+      or identical(some_fills.get(other), layout.fills.get(other))
+  }
+
+  claim identical(drafts(trees, some_fills.without(name)), drafts(trees, layout.fills))
+  decreases (layout.holes.size - layout.age(name), 0)
+
+  prove every inner in hole_names(trees) {
+    has_same_draft(inner, some_fills.without(name), layout.fills)
+  } by {
+    older_fills_are_ignored(layout, inner, some_fills.without(name))
+  }
+
+  only_holes_matter(trees, some_fills.without(name), layout.fills)
+}
+
+pub proof fn present_is_allowed<T: Owned>(
+  layout: Layout<T>,
+  schedule: Schedule,
+  present: Future<T>,
+) {
+  require layout.matches(schedule)
+  require identical(present.fills, layout.fills) and present.opened == schedule.opened()
+  require identical(present.holes, layout.hole_views())
+  claim layout.allows(present, schedule)
+
+  prove layout.has_fills_of(present) by {
+    prove every name, trees in layout.fills {
+      identical(drafts(trees, layout.fills.without(name)), drafts(trees, layout.fills))
+    } by {
+      fill_ignores_itself(layout, name, trees, layout.fills)
+    }
+  }
+
+  prove layout.shows_holes(present)
+  prove every gate: GateId {
+    if gate < schedule.gate_count() {
+      present.opens(gate)
+        == (layout.stage(schedule).reaches(gate, present) and layout.clears(gate, present))
+    }
+  } by {
+    opens_as_predicted(layout, schedule, gate, present)
+  }
+}
+
+proof fn opens_as_predicted<T: Owned>(
+  layout: Layout<T>,
+  schedule: Schedule,
+  gate: GateId,
+  present: Future<T>,
+) {
+  require layout.matches(schedule) and gate < schedule.gate_count()
+  require identical(present.fills, layout.fills) and present.opened == schedule.opened()
+  claim present.opens(gate)
+    == (layout.stage(schedule).reaches(gate, present) and layout.clears(gate, present))
+
+  opens_when_clear(schedule, gate)
+  open_gates_have_no_holes(schedule)
+  prove layout.clears(gate, present) == every name, hole in layout.holes {
+    layout.fills.has(name) or (hole.gate() != gate and hole.spot.gate() != gate)
+  }
+
+  prove every id in 1..schedule.hole_count() { layout.holes.entry_list()[id - 1].value.id == id }
+}
