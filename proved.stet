@@ -1,38 +1,102 @@
-// A law about a sender and a receiver together. This file is only here for its proofs.
-import ./treestream { MessageError, Receiver, Sender, Tree }
+// The laws about a sender and a receiver together. This file is only here for its proofs.
+import ./core/future { Future }
+import ./core/message { are_distinct }
+import ./core/receiver { shows }
+import ./core/rules { drafts, page_view, shapes }
+import ./core/sender { allows, present, present_keeps_rules }
+import ./core/tree { Fills, hole_names }
+import ./treestream { HoleError, MessageError, Node, Place, Receiver, Sender, Tree }
 
 pub type Step = fill(name: Text, trees: List<Tree<Text>>) | deliver
 
-// Whatever the tree, the fills and their order, the receiver accepts every message. So no message
-// refers to a place that the receiver hasn't been given, or that's already filled in.
-pub fn send(take page: List<Tree<Text>>, steps: [Step]) fails MessageError {
-  claim succeeds
+pub data Ending { view: List<Node<Text>>, is_sent: Bool, is_received: Bool }
 
-  var sender = Sender.new(page) catch _ { return }
-  var receiver = Receiver<Text>.new()
-  for step in steps {
-    // Both ends always agree on which places have been given, and which are awaited.
+// Takes any steps in any order, and then delivers what's ready.
+pub fn send(take page: List<Tree<Text>>, steps: [Step]) -> Ending fails HoleError | MessageError {
+  spec made = progress(old page, steps)
+
+  // The receiver accepts every message. So none refers to a place that it hasn't been given, or
+  // that's already filled in.
+  claim succeeds == are_distinct(hole_names(old page))
+
+  // It shows just what the rules say of this page and these fills: no more, and no less.
+  claim if succeeds {
+    shapes(result.view) == page_view(drafts(old page, made.fills))
+  }
+
+  // Both ends are complete once the last hole is filled, and no sooner.
+  claim if succeeds {
+    result.is_sent == made.is_finished() and result.is_received == made.is_finished()
+  }
+
+  var sender = Sender.new(page), receiver = Receiver<Text>.new()
+  for at, step in steps {
     invariant are_in_step(sender, receiver)
+    invariant sender.page() == old page and has_made(sender, progress(old page, steps[..at]))
 
     match step {
       :fill(name, trees) => sender.fill(name, trees) catch _ {}
       :deliver => deliver(edit sender, edit receiver)
     }
   }
+
+  deliver(edit sender, edit receiver)
+  proof present_keeps_rules(sender)
+  prove shows(receiver, present(sender))
+  Ending {
+    view: receiver.view(),
+    is_sent: sender.is_complete(),
+    is_received: receiver.is_complete(),
+  }
 }
 
 fn deliver(edit sender: Sender<Text>, edit receiver: Receiver<Text>) fails MessageError {
   proved require are_in_step(sender, receiver)
-  claim succeeds and are_in_step(sender, receiver)
-
-  // The receiver is complete once the last hole is filled, and no sooner.
-  claim receiver.is_complete() == sender.unfilled_holes().is_empty()
+  claim succeeds and are_in_step(sender, receiver) and sender.is_flushed()
+  claim sender.page() == (old sender).page() and sender.names() == (old sender).names()
+  claim identical(sender.fills(), (old sender).fills())
+  claim sender.is_complete() == sender.unfilled_holes().is_empty()
+  claim receiver.is_complete() == sender.is_complete()
 
   if sender.flush() is some(message) { receiver.apply(message) }
 }
 
+// The names of all the holes so far, and the fills that have been accepted.
+pub spec data Progress { names: List<Text>, fills: Fills<Text> }
+
+// A fill is accepted if its hole is there and unfilled, and its own holes have new names.
+pub spec fn progress(page: [Tree<Text>], steps: [Step]) -> Progress {
+  last = steps.last() else return Progress { names: hole_names(page), fills: SpecMap() }
+  before = progress(page, steps[..steps.size - 1])
+  :fill(name, trees) = last else return before
+  names = before.names + hole_names(trees)
+  if not before.names.has(name) or before.fills.has(name) or not are_distinct(names) {
+    return before
+  }
+
+  Progress { names, fills: before.fills.with_entry(name, trees) }
+}
+
+pub spec fn Progress.is_finished(self) -> Bool {
+  every name in @names { @fills.has(name) }
+}
+
+spec fn has_made(sender: Sender<Text>, made: Progress) -> Bool {
+  sender.names() == made.names and identical(sender.fills(), made.fills)
+}
+
+// Both ends agree on which places have been given, which are awaited, and what's in the rest.
 spec fn are_in_step(sender: Sender<Text>, receiver: Receiver<Text>) -> Bool {
   sender.next_number == receiver.next_number
     and sender.place_count() == receiver.place_count()
-    and every place in 0..sender.place_count() { sender.awaits(place) == receiver.awaits(place) }
+    and (every place in 0..sender.place_count() { sender.awaits(place) == receiver.awaits(place) })
+    and every future: Future<Text> {
+      if allows(sender, future) {
+        every place: Place {
+          if receiver.content(place) is some(pieces) {
+            future.of_place(place) == future.of_pieces(pieces)
+          }
+        }
+      }
+    }
 }

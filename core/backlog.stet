@@ -22,7 +22,7 @@ pub spec data Promise<T: Owned> { gate: GateId, content: List<Held<T>> }
 // The whole tree starts as one hole, in the one place that the receiver has.
 pub fn Backlog.new(_schedule: Schedule) -> Backlog<T> {
   proved require _schedule.is_new()
-  claim result.matches(_schedule)
+  claim result.matches(_schedule) and result.fills.is_empty()
 
   var awaited = Map<Place, List<Held<T>>>()
   awaited[root] = [:hole(root_hole)]

@@ -1,8 +1,12 @@
 // Takes a tree and the fills for its holes, and makes the messages that reveal it.
 
+part proofs/sender
+
 import ./backlog { Backlog, empty_only_when_filled }
-import ./layout { HoleError, Layout }
+import ./future { Future }
+import ./layout { HoleError, Layout, present_is_allowed }
 import ./message { Message, Place, are_distinct, count_one_more, new_places, root, targets }
+import ./rules { drafts, page_view }
 import ./schedule { Schedule }
 import ./tree { Fills, Tree, hole_names }
 
@@ -13,6 +17,10 @@ pub type Sender<T: Owned> {
   pub readonly next_number: Size,
 }
   claim @layout.matches(@schedule) and @backlog.matches(@schedule)
+  // The fills that the backlog keeps are the ones that the layout was given.
+  claim every future: Future<T> {
+    if @layout.allows(future, @schedule) { @backlog.has_fills_of(future, @schedule.hole_gates()) }
+  }
 
 // Starts on a tree, which can have any number of roots. Its outline comes from `flush`, once no
 // hole is left uncovered.
@@ -22,7 +30,9 @@ pub fn Sender.new(take trees: List<Tree<T>>) -> Sender<T> fails HoleError {
   }
 
   claim if succeeds {
-    result.names() == hole_names(old trees) and result.fills().is_empty()
+    identical(result.page(), old trees)
+      and result.names() == hole_names(old trees)
+      and result.fills().is_empty()
   }
 
   claim succeeds == are_distinct(hole_names(old trees))
@@ -39,7 +49,7 @@ pub fn Sender.new(take trees: List<Tree<T>>) -> Sender<T> fails HoleError {
 // changed.
 pub fn Sender.fill(edit self, name: Str, take trees: List<Tree<T>>) fails HoleError {
   claim if fails { identical(self, old self) }
-  claim @has_sent_as_much_as(old self)
+  claim @has_sent_as_much_as(old self) and carries_on(self, old self)
   claim succeeds
     == ((old self).is_unfilled(name) and are_distinct((old self).names() + hole_names(old trees)))
   claim if succeeds {
@@ -63,6 +73,13 @@ pub fn Sender.flush(edit self) -> Message<T>? {
   }
 
   claim @names() == (old self).names() and identical(@fills(), (old self).fills())
+  claim carries_on(self, old self) and @is_flushed()
+  claim every future: Future<T> {
+    if result is some(message) and allows(self, future) {
+      every fill_in in message.fill_ins { future.fills_in(fill_in) }
+    }
+  }
+
   claim @is_complete() == @unfilled_holes().is_empty()
   claim never panics except [count_one_more, "deep recursion"]
 
@@ -114,9 +131,28 @@ pub spec fn Sender.has_just_sent(self, message: Message<T>, before: Sender<T>) -
 // The names of all the holes, filled or not, oldest first.
 pub spec fn Sender.names(self) -> [Text] { @layout.names() }
 
-// The fills that have been accepted, as the caller gave them.
+// Nothing has become due since the last flush.
+pub spec fn Sender.is_flushed(self) -> Bool { @schedule.has_nothing_due() }
+
+// The page, and the fills that have been accepted, as the caller gave them.
+pub spec fn Sender.page(self) -> [Tree<T>] { @layout.page }
 pub spec fn Sender.fills(self) -> Fills<T> { @layout.fills }
 
 pub spec fn Sender.is_unfilled(self, name: Str) -> Bool {
   @names().has(name) and not @fills().has(name)
+}
+
+// This future has the sender's fills and perhaps more, and its places show what they were given
+// for.
+pub spec fn allows<T: Owned>(sender: Sender<T>, future: Future<T>) -> Bool {
+  sender.layout.allows(future, sender.schedule)
+    and future.keeps_open(sender.schedule.opened())
+    and sender.backlog.has_places_of(future)
+}
+
+// Whatever was true of every future before is still true of them.
+pub spec fn carries_on<T: Owned>(sender: Sender<T>, before: Sender<T>) -> Bool {
+  identical(sender.page(), before.page()) and every future: Future<T> {
+    if allows(sender, future) { allows(before, future) }
+  }
 }

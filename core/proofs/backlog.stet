@@ -6,6 +6,10 @@ part of backlog
 // nearest boundary around it.
 spec fn Backlog.is_gated_by(self, schedule: Schedule) -> Bool {
   (every place: Place { @awaited.has(place) == schedule.is_pending(place) })
+    and identical(
+      @promises.first(),
+      some(Promise<T> { gate: root_gate, content: [:hole(root_hole)] }),
+    )
     and @promises.map(promise => promise.gate) == schedule.place_gates
     and (every place, content in @awaited {
       @promises.get(place) is some(promise)
