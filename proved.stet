@@ -1,9 +1,12 @@
 // The laws about a sender and a receiver together. This file is only here for its proofs.
 import ./core/future { Future }
-import ./core/message { are_distinct }
+import ./core/message { are_distinct, count_one_more }
 import ./core/receiver { shows }
-import ./core/rules { drafts, page_view, shapes }
-import ./core/sender { allows, present, present_keeps_rules }
+import ./core/rules {
+  content_of, drafts, has_no_hole, is_among, no_hole_shows_all, only_used_fills_matter, page_view,
+  shapes, shapes_lose_nothing,
+}
+import ./core/sender { allows, last_fill_leaves_no_hole, present, present_keeps_rules }
 import ./core/tree { Fills, hole_names }
 import ./treestream { HoleError, MessageError, Node, Place, Receiver, Sender, Tree }
 
@@ -29,6 +32,9 @@ pub fn send(take page: List<Tree<Text>>, steps: [Step]) -> Ending fails HoleErro
     result.is_sent == made.is_finished() and result.is_received == made.is_finished()
   }
 
+  claim if succeeds and made.is_finished() { has_no_hole(drafts(old page, made.fills)) }
+  claim never panics except [count_one_more, "deep recursion"]
+
   var sender = Sender.new(page), receiver = Receiver<Text>.new()
   for at, step in steps {
     invariant are_in_step(sender, receiver)
@@ -42,11 +48,70 @@ pub fn send(take page: List<Tree<Text>>, steps: [Step]) -> Ending fails HoleErro
 
   deliver(edit sender, edit receiver)
   proof present_keeps_rules(sender)
+  proof if made.is_finished() { last_fill_leaves_no_hole(sender) }
   prove shows(receiver, present(sender))
   Ending {
     view: receiver.view(),
     is_sent: sender.is_complete(),
     is_received: receiver.is_complete(),
+  }
+}
+
+// Whatever order the holes are filled in, the receiver ends with the same complete tree: the page,
+// with each hole's fill in its place.
+pub proof fn ends_with_the_complete_tree(
+  page: List<Tree<Text>>,
+  fills: Fills<Text>,
+  steps: [Step],
+) {
+  require only_use(steps, fills)
+  claim if send(page, steps) returns ending and ending.is_received {
+    shapes(ending.view) == content_of(drafts(page, fills))
+  }
+
+  made = progress(page, steps)
+  accepts_only_what_it_is_given(page, fills, steps)
+  if has_no_hole(drafts(page, made.fills)) {
+    no_hole_shows_all(drafts(page, made.fills))
+    only_used_fills_matter(page, made.fills, fills)
+  }
+}
+
+// The same, in words that take nothing from core/rules.stet.
+pub proof fn any_two_orders_agree(
+  page: List<Tree<Text>>,
+  fills: Fills<Text>,
+  a: [Step],
+  b: [Step],
+) {
+  require only_use(a, fills) and only_use(b, fills)
+  claim if send(page, a) returns one
+      and send(page, b) returns other
+      and one.is_received
+      and other.is_received {
+    one.view == other.view
+  }
+
+  ends_with_the_complete_tree(page, fills, a)
+  ends_with_the_complete_tree(page, fills, b)
+  if send(page, a) returns one and send(page, b) returns other {
+    shapes_lose_nothing(one.view, other.view)
+  }
+}
+
+// The steps may make these fills in any order, repeat them, and deliver at any time.
+pub spec fn only_use(steps: [Step], fills: Fills<Text>) -> Bool {
+  every step in steps {
+    if step is :fill(name, trees) { fills.get(name) == trees }
+  }
+}
+
+proof fn accepts_only_what_it_is_given(page: [Tree<Text>], fills: Fills<Text>, steps: [Step]) {
+  require only_use(steps, fills)
+  claim is_among(progress(page, steps).fills, fills)
+
+  if steps.size > 0 {
+    accepts_only_what_it_is_given(page, fills, steps[..steps.size - 1])
   }
 }
 
@@ -57,6 +122,7 @@ fn deliver(edit sender: Sender<Text>, edit receiver: Receiver<Text>) fails Messa
   claim identical(sender.fills(), (old sender).fills())
   claim sender.is_complete() == sender.unfilled_holes().is_empty()
   claim receiver.is_complete() == sender.is_complete()
+  claim never panics except [count_one_more, "deep recursion"]
 
   if sender.flush() is some(message) { receiver.apply(message) }
 }
@@ -66,6 +132,8 @@ pub spec data Progress { names: List<Text>, fills: Fills<Text> }
 
 // A fill is accepted if its hole is there and unfilled, and its own holes have new names.
 pub spec fn progress(page: [Tree<Text>], steps: [Step]) -> Progress {
+  claim hole_names(page).is_prefix_of(result.names)
+
   last = steps.last() else return Progress { names: hole_names(page), fills: SpecMap() }
   before = progress(page, steps[..steps.size - 1])
   :fill(name, trees) = last else return before

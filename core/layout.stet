@@ -6,8 +6,8 @@ import ./future { Future }
 import ./held { Fill, Held, has_holes, is_gated }
 import ./message { are_distinct }
 import ./rules {
-  Draft, Shape, are_ready, can_reveal, draft, draft_of_hole, drafts, has_same_draft, in_turns,
-  only_holes_matter, revealed,
+  Draft, Shape, are_ready, can_reveal, draft, draft_of_hole, drafts, has_no_hole, has_same_draft,
+  holes_go_by_name, in_turns, only_holes_matter, revealed,
 }
 import ./schedule {
   GateId, HoleId, Schedule, Wiring, open_gates_have_no_holes, opens_when_clear, root_gate,

@@ -1,6 +1,8 @@
 // What a receiver should show, given a page and the fills so far. The proofs hold the package to
 // this. It's never built, and knows nothing of gates, places, messages or the order of the fills.
 
+part proofs/rules
+
 import ./tree { Fills, Node, Tree, hole_names }
 
 // A `Node`, with no limit on its size.
@@ -74,6 +76,10 @@ pub spec fn Draft.has_hole(self) -> Bool {
   }
 }
 
+pub spec fn has_no_hole<T: Owned>(trees: [Draft<T>]) -> Bool {
+  every tree in trees { not tree.has_hole() }
+}
+
 pub spec fn Draft.has_uncovered_hole(self) -> Bool {
   match self {
     :hole => true
@@ -144,79 +150,4 @@ pub spec fn in_turns<T: Owned>(children: [Draft<T>], count: Int) -> [Shape<T>] {
   last = children[count - 1]
   in_turns(children, count - 1)
     + if are_ready(children[..count - 1]) { last.view(is_in_group: true) } else { last.fallback() }
-}
-
-// What follows from these rules.
-
-// With no hole left, nothing is held back, and no temporary content is left.
-pub proof fn no_hole_shows_all<T: Owned>(page: [Draft<T>]) {
-  require every tree in page { not tree.has_hole() }
-  claim identical(page_view(page), content_of(page))
-
-  prove every tree in page { is_all_shown(tree) } by { finished_is_all_shown(tree) }
-
-  list_is_all_shown(page, page.size)
-}
-
-spec fn is_all_shown<T: Owned>(tree: Draft<T>) -> Bool {
-  tree.is_ready()
-    and not tree.has_uncovered_hole()
-    and identical(tree.view(false), tree.content())
-    and identical(tree.view(true), tree.content())
-}
-
-proof fn finished_is_all_shown<T: Owned>(tree: Draft<T>) {
-  require not tree.has_hole()
-  claim is_all_shown(tree)
-
-  if tree is :node(_, parts)
-      | :filled(parts)
-      | :boundary(_, parts)
-      | :in_order(parts)
-      | :together(parts) {
-    prove every part in parts { is_all_shown(part) } by { finished_is_all_shown(part) }
-    list_is_all_shown(parts, parts.size)
-  }
-}
-
-proof fn list_is_all_shown<T: Owned>(trees: [Draft<T>], count: Int) {
-  require 0 <= count <= trees.size and every tree in trees { is_all_shown(tree) }
-  claim identical(revealed(trees[..count]), content_of(trees[..count]))
-  claim identical(in_turns(trees, count), content_of(trees[..count]))
-
-  if count > 0 { list_is_all_shown(trees, count - 1) }
-}
-
-// The order in which the fills were made makes no difference.
-pub proof fn order_is_ignored<T: Owned>(page: [Tree<T>], a: Fills<T>, b: Fills<T>) {
-  require have_same_fills(a, b)
-  claim identical(drafts(page, a), drafts(page, b))
-  decreases a.size()
-
-  prove every name in hole_names(page) { has_same_draft(name, a, b) } by {
-    if a.get(name) is some(trees) { order_is_ignored(trees, a.without(name), b.without(name)) }
-  }
-
-  only_holes_matter(page, a, b)
-}
-
-pub spec fn have_same_fills<T: Owned>(a: Fills<T>, b: Fills<T>) -> Bool {
-  every name: Text { identical(a.get(name), b.get(name)) }
-}
-
-pub spec fn has_same_draft<T: Owned>(name: Text, a: Fills<T>, b: Fills<T>) -> Bool {
-  identical(draft_of_hole(name, a), draft_of_hole(name, b))
-}
-
-pub proof fn only_holes_matter<T: Owned>(trees: [Tree<T>], a: Fills<T>, b: Fills<T>) {
-  require every name in hole_names(trees) { has_same_draft(name, a, b) }
-  claim identical(drafts(trees, a), drafts(trees, b))
-  decreases trees.sum(tree => tree.size())
-
-  prove every tree in trees { identical(draft(tree, a), draft(tree, b)) } by {
-    prove every name in tree.names() { hole_names(trees).has(name) }
-    if tree is :node(_, parts) | :boundary(_, parts) | :in_order(parts) | :together(parts) {
-      only_holes_matter(parts, a, b)
-    }
-  }
 }

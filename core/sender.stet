@@ -4,9 +4,9 @@ part proofs/sender
 
 import ./backlog { Backlog, empty_only_when_filled }
 import ./future { Future }
-import ./layout { HoleError, Layout, present_is_allowed }
+import ./layout { HoleError, Layout, leaves_no_hole, present_is_allowed }
 import ./message { Message, Place, are_distinct, count_one_more, new_places, root, targets }
-import ./rules { drafts, page_view }
+import ./rules { drafts, has_no_hole, page_view }
 import ./schedule { Schedule }
 import ./tree { Fills, Tree, hole_names }
 

@@ -168,6 +168,37 @@ proof fn fill_ignores_itself<T: Owned>(
   only_holes_matter(trees, some_fills.without(name), layout.fills)
 }
 
+// Once every name has a fill, there's no hole left in these trees.
+pub proof fn leaves_no_hole<T: Owned>(layout: Layout<T>, schedule: Schedule, trees: [Tree<T>]) {
+  require layout.matches(schedule) and every name in layout.names() { layout.fills.has(name) }
+  require every name in hole_names(trees) { layout.names().has(name) }
+  claim has_no_hole(drafts(trees, layout.fills))
+
+  prove every name in hole_names(trees) { not draft_of_hole(name, layout.fills).has_hole() } by {
+    hole_is_finished(layout, name)
+  }
+
+  holes_go_by_name(trees, layout.fills)
+}
+
+proof fn hole_is_finished<T: Owned>(layout: Layout<T>, name: Text) {
+  require layout.is_nested() and every other, _ in layout.holes { layout.fills.has(other) }
+  require layout.holes.has(name)
+  claim not draft_of_hole(name, layout.fills).has_hole()
+  decreases layout.holes.size - layout.age(name)
+
+  if layout.fills.get(name) is some(trees) {
+    fill_ignores_itself(layout, name, trees, layout.fills)
+    prove every inner in hole_names(trees) {
+      not draft_of_hole(inner, layout.fills).has_hole()
+    } by {
+      hole_is_finished(layout, inner)
+    }
+
+    holes_go_by_name(trees, layout.fills)
+  }
+}
+
 pub proof fn present_is_allowed<T: Owned>(
   layout: Layout<T>,
   schedule: Schedule,

@@ -1,7 +1,8 @@
-// The future in which nothing more has happened.
+// What the sender's claims about futures say of the present.
 
 part of sender
 
+// The future in which nothing more has happened.
 pub spec fn present<T: Owned>(sender: Sender<T>) -> Future<T> {
   opaque
 
@@ -27,4 +28,12 @@ pub proof fn present_keeps_rules<T: Owned>(sender: Sender<T>) {
 
   present_is_allowed(sender.layout, sender.schedule, now)
   prove sender.backlog.has_places_of(now)
+}
+
+pub proof fn last_fill_leaves_no_hole<T: Owned>(sender: Sender<T>) {
+  require every name in hole_names(sender.page()) { sender.names().has(name) }
+  require every name in sender.names() { sender.fills().has(name) }
+  claim has_no_hole(drafts(sender.page(), sender.fills()))
+
+  leaves_no_hole(sender.layout, sender.schedule, sender.page())
 }

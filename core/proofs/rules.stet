@@ -1,0 +1,112 @@
+// What follows from the rules.
+
+part of rules
+
+// With no hole left, nothing is held back, and no temporary content is left.
+pub proof fn no_hole_shows_all<T: Owned>(page: [Draft<T>]) {
+  require has_no_hole(page)
+  claim identical(page_view(page), content_of(page))
+
+  prove every tree in page { is_all_shown(tree) } by { finished_is_all_shown(tree) }
+
+  list_is_all_shown(page, page.size)
+}
+
+spec fn is_all_shown<T: Owned>(tree: Draft<T>) -> Bool {
+  tree.is_ready()
+    and not tree.has_uncovered_hole()
+    and identical(tree.view(false), tree.content())
+    and identical(tree.view(true), tree.content())
+}
+
+proof fn finished_is_all_shown<T: Owned>(tree: Draft<T>) {
+  require not tree.has_hole()
+  claim is_all_shown(tree)
+
+  if tree is :node(_, parts)
+      | :filled(parts)
+      | :boundary(_, parts)
+      | :in_order(parts)
+      | :together(parts) {
+    prove every part in parts { is_all_shown(part) } by { finished_is_all_shown(part) }
+    list_is_all_shown(parts, parts.size)
+  }
+}
+
+proof fn list_is_all_shown<T: Owned>(trees: [Draft<T>], count: Int) {
+  require 0 <= count <= trees.size and every tree in trees { is_all_shown(tree) }
+  claim identical(revealed(trees[..count]), content_of(trees[..count]))
+  claim identical(in_turns(trees, count), content_of(trees[..count]))
+
+  if count > 0 { list_is_all_shown(trees, count - 1) }
+}
+
+// Once no hole is left, only the fills that were used matter, and not the order they were made in.
+pub proof fn only_used_fills_matter<T: Owned>(trees: [Tree<T>], used: Fills<T>, all: Fills<T>) {
+  require has_no_hole(drafts(trees, used)) and is_among(used, all)
+  claim identical(drafts(trees, used), drafts(trees, all))
+  decreases used.size()
+
+  holes_go_by_name(trees, used)
+  prove every name in hole_names(trees) { has_same_draft(name, used, all) } by {
+    if used.get(name) is some(fill) {
+      only_used_fills_matter(fill, used.without(name), all.without(name))
+    }
+  }
+
+  only_holes_matter(trees, used, all)
+}
+
+pub spec fn is_among<T: Owned>(used: Fills<T>, all: Fills<T>) -> Bool {
+  every name: Text {
+    not used.has(name) or identical(used.get(name), all.get(name))
+  }
+}
+
+pub proof fn holes_go_by_name<T: Owned>(trees: [Tree<T>], fills: Fills<T>) {
+  claim has_no_hole(drafts(trees, fills))
+    == every name in hole_names(trees) { not draft_of_hole(name, fills).has_hole() }
+  decreases trees.sum(tree => tree.size())
+
+  prove every tree in trees {
+    draft(tree, fills).has_hole()
+      == any name in tree.names() { draft_of_hole(name, fills).has_hole() }
+  } by {
+    if tree is :node(_, parts) | :boundary(_, parts) | :in_order(parts) | :together(parts) {
+      holes_go_by_name(parts, fills)
+    }
+  }
+
+  prove every tree in trees {
+    every name in tree.names() { hole_names(trees).has(name) }
+  }
+}
+
+pub spec fn has_same_draft<T: Owned>(name: Text, a: Fills<T>, b: Fills<T>) -> Bool {
+  identical(draft_of_hole(name, a), draft_of_hole(name, b))
+}
+
+pub proof fn only_holes_matter<T: Owned>(trees: [Tree<T>], a: Fills<T>, b: Fills<T>) {
+  require every name in hole_names(trees) { has_same_draft(name, a, b) }
+  claim identical(drafts(trees, a), drafts(trees, b))
+  decreases trees.sum(tree => tree.size())
+
+  prove every tree in trees { identical(draft(tree, a), draft(tree, b)) } by {
+    prove every name in tree.names() { hole_names(trees).has(name) }
+    if tree is :node(_, parts) | :boundary(_, parts) | :in_order(parts) | :together(parts) {
+      only_holes_matter(parts, a, b)
+    }
+  }
+}
+
+pub proof fn shapes_lose_nothing<T: Owned>(a: [Node<T>], b: [Node<T>]) {
+  claim if identical(shapes(a), shapes(b)) { identical(a, b) }
+
+  if identical(shapes(a), shapes(b)) {
+    prove a.size == b.size
+    prove every i in 0..a.size { identical(a[i], b[i]) } by {
+      prove identical(shapes(a)[i], shapes(b)[i])
+      shapes_lose_nothing(a[i].children, b[i].children)
+    }
+  }
+}
