@@ -3,8 +3,10 @@
 part proofs/backlog
 
 import ./future { Future }
-import ./held { Fill, Held, are_behind, is_gated, mentions }
-import ./message { FillIn, Piece, Place, count_one_more, new_places, placeholders, root, targets }
+import ./held { Fill, Held, are_behind, is_gated, mentions, size_of }
+import ./message {
+  FillIn, Piece, Place, are_distinct, count_one_more, new_places, placeholders, root, targets,
+}
 import ./rules { Shape }
 import ./schedule { GateId, HoleId, Schedule, open_gates_have_no_holes, root_gate, root_hole }
 
@@ -54,40 +56,16 @@ pub fn Backlog.is_empty(self) -> Bool { @awaited.is_empty() }
 // Returns a fill-in for each place whose gate has opened.
 pub fn Backlog.take_due(edit self, edit schedule: Schedule) -> List<FillIn<T>> {
   proved require @matches(schedule)
-  claim @matches(schedule) and schedule.has_holes_of(old schedule)
+  claim @matches(schedule) and @is_later_than(old self)
+  claim schedule.has_holes_of(old schedule) and schedule.has_nothing_due()
   claim schedule.has_just_sent(targets(result), new_places(result), old schedule)
   claim if schedule.is_all_filled() { @is_empty() }
-  claim @is_later_than(old self) and schedule.has_nothing_due()
-
-  // Each fill-in has just what its place was given for.
-  claim every future: Future<T> {
-    if @foresees(future, old self, old schedule) {
-      every fill_in in result { future.fills_in(fill_in) }
-    }
-  }
-
+  claim @keeps_promises(result, old self, old schedule)
   claim never panics except [count_one_more, "deep recursion"]
+  claim terminates
 
   due = schedule.take_due()
-  var contents = List<List<Held<T>>>()
-  for at, place in due {
-    invariant contents.size == at and @is_later_than(old self)
-    invariant every hole: HoleId {
-      @missing(hole, schedule.filled()) == contents.sum(content => mentions(content, hole))
-    }
-
-    invariant every i in 0..at { identical((old @awaited).get(due[i]), some(contents[i])) }
-    invariant every other, content in @awaited {
-      identical((old @awaited).get(other), some(content))
-    }
-
-    invariant every other: Place {
-      @awaited.has(other) == ((old @awaited).has(other) and not due[..at].has(other))
-    }
-
-    contents.push(@awaited.swap_remove(place) else panic("a place is due only once"))
-  }
-
+  contents = @take_contents(due)
   spec before = schedule
   spec all = contents
   prove every content in contents {
@@ -102,21 +80,12 @@ pub fn Backlog.take_due(edit self, edit schedule: Schedule) -> List<FillIn<T>> {
 
   var fill_ins = List<FillIn<T>>()
   for at, held in take contents {
-    invariant targets(fill_ins) == due[..at]
-    invariant @is_gated_by(schedule) and schedule.has_holes_of(before)
+    invariant targets(fill_ins) == due[..at] and has_given(schedule, new_places(fill_ins), before)
+    invariant @is_gated_by(schedule) and @is_later_than(old self)
+    invariant @keeps_promises(fill_ins, old self, old schedule)
     invariant every hole: HoleId {
       @missing(hole, before.filled()) == all[at..].sum(content => mentions(content, hole))
     }
-
-    invariant @is_later_than(old self) and schedule.has_nothing_due()
-    invariant every future: Future<T> {
-      if @foresees(future, old self, old schedule) {
-        every fill_in in fill_ins { future.fills_in(fill_in) }
-      }
-    }
-
-    invariant has_given(schedule, new_places(fill_ins), before)
-    invariant if before.is_all_open() { schedule.place_count == before.place_count }
 
     fill_ins.push(FillIn { place: due[at], content: @release(edit schedule, held) })
   }
@@ -125,95 +94,78 @@ pub fn Backlog.take_due(edit self, edit schedule: Schedule) -> List<FillIn<T>> {
   fill_ins
 }
 
-// Turns what was behind an open gate into pieces. A boundary in it becomes a placeholder if its own
-// gate is closed, and otherwise is sent as just its content.
+// Takes out what's kept for each of these places.
+fn Backlog.take_contents(edit self, places: [Place]) -> List<List<Held<T>>> {
+  proved require are_distinct(places) and every place in places { @awaited.has(place) }
+  claim @has_taken(places, result, old self)
+  claim never panics
+
+  var contents = List<List<Held<T>>>()
+  for at, place in places {
+    invariant @has_taken(places[..at], contents, old self)
+
+    contents.push(@awaited.swap_remove(place) else panic("a place is due only once"))
+  }
+
+  contents
+}
+
+// Turns what was behind an open gate into pieces.
 fn Backlog.release(edit self, edit schedule: Schedule, take held: List<Held<T>>) -> List<Piece<T>> {
-  spec filled = (old schedule).filled()
+  spec start = (old self).work(old schedule, [], (old held).reversed())
 
-  proved require @is_gated_by(schedule) and every item in held { is_ready(item, schedule) }
-  proved require every hole: HoleId { @missing(hole, filled) >= mentions(held, hole) }
-  claim @is_gated_by(schedule) and schedule.has_holes_of(old schedule)
-  claim every hole: HoleId {
-    @missing(hole, filled) == (old self).missing(hole, filled) - mentions(old held, hole)
-  }
-
+  proved require @can_release(held, schedule)
+  claim @has_released(result, old held, schedule, old self, old schedule)
   claim never panics except [count_one_more, "deep recursion"]
-  claim @is_later_than(old self)
-  claim every future: Future<T> {
-    if @foresees(future, old self, old schedule) {
-      identical(future.of_pieces(result), future.of_content(old held))
-    }
-  }
-
-  claim has_given(schedule, placeholders(result), old schedule)
-  claim if (old schedule).is_all_open() { schedule.place_count == old schedule.place_count }
+  claim terminates
+  decreases (@weight() + size_of(held), 1)
 
   // Only nodes recurse, since a list that grows by a fill at a time nests a hole for each fill.
   var pieces = List<Piece<T>>(), stack = List<Held<T>>()
   push_reversed(edit stack, held)
   while stack.pop() is some(next) {
-    invariant @is_gated_by(schedule) and schedule.has_holes_of(old schedule)
-    invariant every hole: HoleId {
-      @missing(hole, filled) - mentions(stack, hole)
-        == (old self).missing(hole, filled) - mentions(old held, hole)
-    }
+    decreases @weight() + size_of(stack)
+    invariant @work(schedule, pieces, stack).follows(start) and @can_release(stack, schedule)
 
-    invariant @is_later_than(old self)
-    invariant every future: Future<T> {
-      if @foresees(future, old self, old schedule) {
-        identical(future.of_pieces(pieces) + of_stack(future, stack), future.of_content(old held))
-      }
-    }
+    spec earlier = @work(schedule, pieces, stack + [next])
 
-    invariant has_given(schedule, placeholders(pieces), old schedule)
-    invariant if (old schedule).is_all_open() { schedule.place_count == old schedule.place_count }
-    invariant every waiting in stack { is_ready(waiting, old schedule) }
-
-    proof parts_are_ready(next, old schedule)
-    spec earlier = self
-    spec earlier_schedule = schedule
-    spec done = pieces
-    spec rest = stack
-    spec item = next
-    prove every future: Future<T> {
-      if @foresees(future, old self, old schedule) {
-        identical(
-          future.of_pieces(pieces) + future.of_held(next) + of_stack(future, stack),
-          future.of_content(old held),
-        )
-      }
-    }
-
-    match take next {
-      // allow(may-not-terminate): each call uses up one of the nodes that are held.
-      :node(value, children) => pieces.push(:node(value, @release(edit schedule, children)))
-      :group(children) => push_reversed(edit stack, children)
-      :hole(hole) => push_reversed(edit stack, @take_fill(schedule, hole))
-      :boundary(gate, fallback, content) => if schedule.is_open(gate) {
-        push_reversed(edit stack, content)
-      } else {
-        pieces.push(:placeholder(@put_off(edit schedule, gate, content), fallback))
-      }
-    }
-
-    prove every future: Future<T> {
-      if @foresees(future, old self, old schedule) {
-        earlier.foresees(future, old self, old schedule)
-          and @foresees(future, earlier, earlier_schedule)
-      }
-    }
-
-    prove every future: Future<T> {
-      if @foresees(future, earlier, earlier_schedule) {
-        identical(
-          future.of_pieces(pieces) + of_stack(future, stack),
-          future.of_pieces(done) + future.of_held(item) + of_stack(future, rest),
-        )
-      }
-    }
+    // allow(deep-input): it goes only as deep as the tree that the caller built.
+    @release_next(edit schedule, next, edit pieces, edit stack)
+    proof follows_on(start, earlier, @work(schedule, pieces, stack))
   }
 
   pieces
+}
+
+// Adds a piece for a tree, or else puts its parts on the stack. A boundary becomes a placeholder if
+// its own gate is closed, and otherwise is sent as just its content.
+fn Backlog.release_next(
+  edit self,
+  edit schedule: Schedule,
+  take next: Held<T>,
+  edit pieces: List<Piece<T>>,
+  edit stack: List<Held<T>>,
+) {
+  spec earlier = (old self).work(old schedule, old pieces, old stack + [old next])
+
+  proved require @can_release(stack + [next], schedule)
+  claim @work(schedule, pieces, stack).follows(earlier) and @can_release(stack, schedule)
+  claim @weight() + size_of(stack) < (old self).weight() + size_of(earlier.stack)
+  claim never panics except [count_one_more, "deep recursion"]
+  claim terminates
+  decreases (@weight() + next.size(), 0)
+
+  proof parts_are_ready(next, schedule)
+  match take next {
+    :node(value, children) => pieces.push(:node(value, @release(edit schedule, children)))
+    :group(children) => push_reversed(edit stack, children)
+    :hole(hole) => push_reversed(edit stack, @take_fill(schedule, hole))
+    :boundary(gate, fallback, content) => if schedule.is_open(gate) {
+      push_reversed(edit stack, content)
+    } else {
+      pieces.push(:placeholder(@put_off(edit schedule, gate, content), fallback))
+    }
+  }
 }
 
 // Gives a new place, whose content is kept until a gate opens.
@@ -227,13 +179,12 @@ fn Backlog.put_off(
 
   proved require @is_gated_by(schedule) and schedule.is_closed(gate)
   proved require are_behind(content, gate, schedule.wiring())
-  claim @is_gated_by(schedule) and schedule.has_holes_of(old schedule)
-  claim has_given(schedule, [result], old schedule)
+  claim @is_gated_by(schedule) and has_given(schedule, [result], old schedule)
   claim every hole: HoleId {
     @missing(hole, filled) == (old self).missing(hole, filled) - mentions(old content, hole)
   }
 
-  claim @is_later_than(old self)
+  claim identical(@fills, old @fills) and @is_later_than(old self)
   claim identical(@promises, old @promises + [Promise { gate, content: old content }])
   claim never panics except [count_one_more]
 
@@ -251,6 +202,7 @@ fn Backlog.take_fill(edit self, _schedule: Schedule, hole: HoleId) -> List<Held<
   proved require @is_gated_by(_schedule) and @missing(hole, filled) > 0
   claim @is_gated_by(_schedule) and @is_later_than(old self)
   claim identical((old @fills).get(hole), some(result))
+  claim @weight() + size_of(result) == (old self).weight()
   claim are_behind(result, _schedule.hole_gates()[hole], _schedule.wiring())
   claim every other: HoleId {
     @missing(other, filled) + Held<T>.hole(hole).count(other)
@@ -265,6 +217,7 @@ fn Backlog.take_fill(edit self, _schedule: Schedule, hole: HoleId) -> List<Held<
 // Adds items to a stack, so that the first of them is on top.
 fn push_reversed<T: Owned>(edit stack: List<Held<T>>, take items: List<Held<T>>) {
   claim identical(stack, old stack + (old items).reversed())
+  claim size_of(stack) == size_of(old stack) + size_of(old items)
   claim every hole: HoleId {
     mentions(stack, hole) == mentions(old stack, hole) + mentions(old items, hole)
   }
@@ -315,4 +268,18 @@ pub spec fn Backlog.foresees(
   @has_places_of(future)
     and before.has_fills_of(future, schedule.hole_gates())
     and future.keeps_open(schedule.opened())
+}
+
+// Each of these fill-ins has just what its place was given for.
+pub spec fn Backlog.keeps_promises(
+  self,
+  fill_ins: [FillIn<T>],
+  before: Backlog<T>,
+  schedule: Schedule,
+) -> Bool {
+  every future: Future<T> {
+    if @foresees(future, before, schedule) {
+      every fill_in in fill_ins { future.fills_in(fill_in) }
+    }
+  }
 }

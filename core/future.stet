@@ -2,7 +2,7 @@
 // of those steps says what the content will look like at any later time.
 
 import ./held { Held }
-import ./message { FillIn, Piece, Place }
+import ./message { FillIn, Piece }
 import ./rules { Shape, shapes }
 import ./schedule { GateId, HoleId }
 import ./tree { Fills }
@@ -21,7 +21,7 @@ pub spec data Future<T: Owned> {
 
 pub spec fn Future.opens(self, gate: GateId) -> Bool { @opened.get(gate) == true }
 pub spec fn Future.of_hole(self, hole: HoleId) -> [Shape<T>] { @holes.get(hole) else [] }
-pub spec fn Future.of_place(self, place: Place) -> [Shape<T>]? { @places.get(place) else none }
+pub spec fn Future.of_place(self, place: Int) -> [Shape<T>]? { @places.get(place) else none }
 
 pub spec fn Future.of_pieces(self, pieces: [Piece<T>]) -> [Shape<T>] {
   pieces.flat_map(piece => @of_piece(piece))

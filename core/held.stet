@@ -56,6 +56,21 @@ pub spec fn Held.count(self, hole: HoleId) -> Int {
   }
 }
 
+pub spec fn size_of<T: Owned>(content: [Held<T>]) -> Int {
+  claim result >= 0
+
+  content.sum(item => item.size())
+}
+
+pub spec fn Held.size(self) -> Int {
+  claim result > 0
+
+  match self {
+    :node(_, parts) | :group(parts) | :boundary(_, _, parts) => 1 + parts.sum(part => part.size())
+    :hole(_) => 1
+  }
+}
+
 // These trees have each hole from `first` up to `end` once, and have no others.
 pub spec fn has_holes<T: Owned>(content: [Held<T>], first: Int, end: Int) -> Bool {
   every hole: HoleId {

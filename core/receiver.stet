@@ -71,6 +71,7 @@ pub fn Receiver.apply(edit self, take message: Message<T>) fails MessageError {
   }
 
   claim never panics except [count_one_more, "deep recursion"]
+  claim terminates
 
   // Each fill-in's content is kept for its place, and no other place's content changes.
   claim if succeeds {

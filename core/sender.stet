@@ -37,6 +37,7 @@ pub fn Sender.new(take trees: List<Tree<T>>) -> Sender<T> fails HoleError {
 
   claim succeeds == are_distinct(hole_names(old trees))
   claim never panics except ["deep recursion"]
+  claim terminates
 
   var schedule = Schedule.new(), backlog = Backlog<T>.new(schedule)
   spec before = schedule
@@ -58,6 +59,7 @@ pub fn Sender.fill(edit self, name: Str, take trees: List<Tree<T>>) fails HoleEr
   }
 
   claim never panics except ["deep recursion"]
+  claim terminates
 
   spec before = @schedule
   fill = @layout.fill(edit @schedule, name, trees)
@@ -82,6 +84,7 @@ pub fn Sender.flush(edit self) -> Message<T>? {
 
   claim @is_complete() == @unfilled_holes().is_empty()
   claim never panics except [count_one_more, "deep recursion"]
+  claim terminates
 
   fill_ins = @backlog.take_due(edit @schedule)
   proof empty_only_when_filled(@backlog, @schedule)

@@ -42,7 +42,116 @@ spec fn mentions_in<T: Owned>(contents: Map<Size, List<Held<T>>>, hole: HoleId) 
 // These are the places that have been numbered since `before`, and none has been filled in.
 spec fn has_given(schedule: Schedule, places: [Place], before: Schedule) -> Bool {
   schedule.has_just_sent([], places, before)
-    and if before.has_nothing_due() { schedule.has_nothing_due() }
+    and schedule.has_holes_of(before)
+    and (if before.has_nothing_due() { schedule.has_nothing_due() })
+    and if before.is_all_open() { places.size == 0 }
+}
+
+// These contents have been taken out for these places since `before`, and nothing else has changed.
+spec fn Backlog.has_taken(
+  self,
+  places: [Place],
+  contents: [List<Held<T>>],
+  before: Backlog<T>,
+) -> Bool {
+  contents.size == places.size
+    and identical(self, Backlog { ..before, awaited: @awaited })
+    and (every i, place in places { identical(before.awaited.get(place), some(contents[i])) })
+    and (every place, content in @awaited { identical(before.awaited.get(place), some(content)) })
+    and (every place: Place {
+      @awaited.has(place) == (before.awaited.has(place) and not places.has(place))
+    })
+    and every hole: HoleId {
+      mentions_in(before.awaited, hole)
+        == mentions_in(@awaited, hole) + contents.sum(content => mentions(content, hole))
+    }
+}
+
+// The size of all the fills that are kept, which shows that releasing them comes to an end.
+spec fn Backlog.weight(self) -> Int {
+  claim result >= 0
+
+  @fills.entry_list().sum(entry => size_of(entry.value))
+}
+
+// This content has been taken out of the backlog, from behind an open gate.
+spec fn Backlog.can_release(self, content: [Held<T>], schedule: Schedule) -> Bool {
+  @is_gated_by(schedule)
+    and (every item in content { is_ready(item, schedule) })
+    and every hole: HoleId { @missing(hole, schedule.filled()) >= mentions(content, hole) }
+}
+
+// Since `before`, this content has been turned into these pieces.
+spec fn Backlog.has_released(
+  self,
+  pieces: [Piece<T>],
+  content: [Held<T>],
+  schedule: Schedule,
+  before: Backlog<T>,
+  earlier: Schedule,
+) -> Bool {
+  @is_gated_by(schedule)
+    and @is_later_than(before)
+    and @weight() <= before.weight()
+    and has_given(schedule, placeholders(pieces), earlier)
+    and (every hole: HoleId {
+      @missing(hole, earlier.filled())
+        == before.missing(hole, earlier.filled()) - mentions(content, hole)
+    })
+    and every future: Future<T> {
+      if @foresees(future, before, earlier) {
+        identical(future.of_pieces(pieces), future.of_content(content))
+      }
+    }
+}
+
+// How far `release` has got.
+spec data Work<T: Owned> {
+  backlog: Backlog<T>,
+  schedule: Schedule,
+  pieces: List<Piece<T>>,
+  stack: List<Held<T>>,
+}
+
+spec fn Backlog.work(self, schedule: Schedule, pieces: [Piece<T>], stack: [Held<T>]) -> Work<T> {
+  Work { backlog: self, schedule, pieces, stack }
+}
+
+spec fn Work.view(self, future: Future<T>) -> [Shape<T>] {
+  future.of_pieces(@pieces) + of_stack(future, @stack)
+}
+
+// Since `before`, content has only moved from the fills to the stack, and from there to the pieces
+// or to new places.
+spec fn Work.follows(self, before: Work<T>) -> Bool {
+  filled = before.schedule.filled()
+  given = placeholders(before.pieces)
+  @backlog.is_later_than(before.backlog)
+    and @backlog.weight() <= before.backlog.weight()
+    and @backlog.weight() + size_of(@stack) <= before.backlog.weight() + size_of(before.stack)
+    and given.is_prefix_of(placeholders(@pieces))
+    and has_given(@schedule, placeholders(@pieces)[given.size..], before.schedule)
+    and (every hole: HoleId {
+      @backlog.missing(hole, filled) - mentions(@stack, hole)
+        == before.backlog.missing(hole, filled) - mentions(before.stack, hole)
+    })
+    and every future: Future<T> {
+      if @backlog.foresees(future, before.backlog, before.schedule) {
+        identical(@view(future), before.view(future))
+      }
+    }
+}
+
+proof fn follows_on<T: Owned>(start: Work<T>, earlier: Work<T>, now: Work<T>) {
+  require earlier.follows(start) and now.follows(earlier)
+  claim now.follows(start)
+
+  prove every future: Future<T> {
+    if now.backlog.foresees(future, start.backlog, start.schedule) {
+      earlier.backlog.foresees(future, start.backlog, start.schedule)
+        and now.backlog.foresees(future, earlier.backlog, earlier.schedule)
+    }
+  }
 }
 
 // What a stack of content shows, from the top down.
@@ -62,9 +171,8 @@ spec fn is_ready<T: Owned>(held: Held<T>, schedule: Schedule) -> Bool {
 proof fn parts_are_ready<T: Owned>(held: Held<T>, schedule: Schedule) {
   require is_ready(held, schedule)
   claim match held {
-    :node(_, parts) | :group(parts) | :boundary(_, _, parts) => every hole: HoleId {
-      held.count(hole) == mentions(parts, hole)
-    }
+    :node(_, parts) | :group(parts) | :boundary(_, _, parts) => held.size() == 1 + size_of(parts)
+      and every hole: HoleId { held.count(hole) == mentions(parts, hole) }
     :hole(hole) => held.count(hole) == 1 and schedule.filled().get(hole) == true
   } by {
     open_gates_have_no_holes(schedule)
