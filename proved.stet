@@ -12,7 +12,7 @@ import ./treestream { HoleError, MessageError, Node, Place, Receiver, Sender, Tr
 
 pub type Step = fill(name: Text, trees: List<Tree<Text>>) | deliver
 
-pub data Ending { view: List<Node<Text>>, is_sent: Bool, is_received: Bool }
+pub data Ending { view: List<Node<Text>>, unfilled: List<Text>, is_sent: Bool, is_received: Bool }
 
 // Takes any steps in any order, and then delivers what's ready.
 pub fn send(take page: List<Tree<Text>>, steps: [Step]) -> Ending fails HoleError | MessageError {
@@ -25,6 +25,10 @@ pub fn send(take page: List<Tree<Text>>, steps: [Step]) -> Ending fails HoleErro
   // It shows just what the rules say of this page and these fills: no more, and no less.
   claim if succeeds {
     shapes(result.view) == page_view(drafts(old page, made.fills))
+  }
+
+  claim if succeeds {
+    result.unfilled == made.names.filter(name => not made.fills.has(name))
   }
 
   // Both ends are complete once the last hole is filled, and no sooner.
@@ -52,6 +56,7 @@ pub fn send(take page: List<Tree<Text>>, steps: [Step]) -> Ending fails HoleErro
   prove shows(receiver, present(sender))
   Ending {
     view: receiver.view(),
+    unfilled: sender.unfilled_holes(),
     is_sent: sender.is_complete(),
     is_received: receiver.is_complete(),
   }

@@ -80,4 +80,7 @@ test "messages can nest a tree deeper than the stack" {
   expect levels == depth + 1
 }
 
+expect "{MessageError.unknown_place(3)}" == "place 3 hasn't been given yet"
+expect "{MessageError.already_filled(3)}" == "place 3 is filled in twice"
+expect "{MessageError.misnumbered_place(3)}" == "new place 3 doesn't have the next unused number"
 expect "{MessageError.out_of_sequence(1, 3)}" == "expected message 1, but got message 3"

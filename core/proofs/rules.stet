@@ -2,6 +2,47 @@
 
 part of rules
 
+// A boundary with an uncovered hole shows only its temporary content, wherever it stands.
+pub proof fn boundary_waits<T: Owned>(tree: Draft<T>, is_in_group: Bool) {
+  claim if tree is :boundary(fallback, content)
+      and any item in content { item.has_uncovered_hole() } {
+    identical(tree.view(is_in_group), shapes(fallback))
+  }
+}
+
+// While one of an ordered group's children isn't ready, none of the later ones appears.
+pub proof fn later_children_wait<T: Owned>(children: [Draft<T>], late: Int, count: Int) {
+  require 0 <= late < count <= children.size and not children[late].is_ready()
+  claim identical(
+    in_turns(children, count),
+    in_turns(children, late + 1) + children[late + 1..count].flat_map(child => child.fallback()),
+  )
+
+  if count > late + 1 { later_children_wait(children, late, count - 1) }
+}
+
+// Either every child of an all-together group appears, or none does.
+pub proof fn all_or_none_appear<T: Owned>(children: [Draft<T>], is_in_group: Bool) {
+  claim identical(
+    Draft.together(children).view(is_in_group),
+    if are_ready(children) {
+      children.flat_map(child => child.view(true))
+    } else {
+      children.flat_map(child => child.fallback())
+    },
+  )
+
+  if are_ready(children) { ready_children_appear(children, children.size) }
+}
+
+// No child of a group is held back if it and all the earlier ones are ready.
+pub proof fn ready_children_appear<T: Owned>(children: [Draft<T>], count: Int) {
+  require 0 <= count <= children.size and are_ready(children[..count])
+  claim identical(in_turns(children, count), children[..count].flat_map(child => child.view(true)))
+
+  if count > 0 { ready_children_appear(children, count - 1) }
+}
+
 // With no hole left, nothing is held back, and no temporary content is left.
 pub proof fn no_hole_shows_all<T: Owned>(page: [Draft<T>]) {
   require has_no_hole(page)
