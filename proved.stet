@@ -38,6 +38,7 @@ pub fn send(take page: List<Tree<Text>>, steps: [Step]) -> Ending fails HoleErro
 
   claim if succeeds and made.is_finished() { has_no_hole(drafts(old page, made.fills)) }
   claim never panics except [count_one_more, "deep recursion"]
+  claim terminates
 
   var sender = Sender.new(page), receiver = Receiver<Text>.new()
   for at, step in steps {

@@ -19,9 +19,7 @@ pub type Receiver<T: Owned> {
 }
   claim @awaited_count == @contents.count(content => content is none)
   claim @contents.size > root
-  claim every content in @contents {
-    if content is some(pieces) { are_given(pieces, @contents.size) }
-  }
+  claim are_nested(@contents)
 
 // Why a message was refused.
 pub type MessageError =
@@ -112,9 +110,7 @@ pub fn Receiver.apply(edit self, take message: Message<T>) fails MessageError {
       filled[..at].has(place) or identical(@contents[place], before[place])
     }
 
-    invariant every content in @contents {
-      if content is some(pieces) { are_given(pieces, @contents.size) }
-    }
+    invariant are_nested(@contents)
 
     prove every place in placeholders(fill_in.content) { new_places(all).has(place) }
     prove fill_in.place == filled[at] and not filled[..at].has(filled[at])
@@ -172,6 +168,9 @@ pub fn Receiver.view<T: Owned + Copy>(self) -> List<Node<T>> {
   }
 
   claim never panics
+  claim terminates
+
+  spec costs = costs_from(0, @contents)
 
   // This doesn't recurse, since every message can nest its content inside the last one's.
   var steps = List<ViewStep<T>>(), siblings = List<Node<T>>()
@@ -184,13 +183,16 @@ pub fn Receiver.view<T: Owned + Copy>(self) -> List<Node<T>> {
   }
 
   while steps.pop() is some(step) {
+    decreases work_left(steps, costs)
     invariant @can_finish(siblings, [], steps)
 
+    spec left = work_left(steps, costs)
     match take step {
       :show(:node(value, children)) => {
         steps.push(:close(value, replace(edit siblings, [])))
         for at, child in reverse children {
           invariant @can_finish(siblings, children[..at], steps)
+          invariant work_left(steps, costs) == left + 1 + cost_of(children[at..], costs)
 
           steps.push(:show(child))
         }
@@ -198,6 +200,7 @@ pub fn Receiver.view<T: Owned + Copy>(self) -> List<Node<T>> {
       :show(:placeholder(place, fallback)) => match @contents[place] {
         some(content) => for at, piece in reverse content {
           invariant @can_finish(siblings, content[..at], steps)
+          invariant work_left(steps, costs) == left + cost_of(content[at..], costs)
 
           steps.push(:show(piece))
         }
