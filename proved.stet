@@ -27,6 +27,7 @@ pub fn send(take page: List<Tree<Text>>, steps: [Step]) -> Ending fails HoleErro
     shapes(result.view) == page_view(drafts(old page, made.fills))
   }
 
+  // The sender knows which holes are left.
   claim if succeeds {
     result.unfilled == made.names.filter(name => not made.fills.has(name))
   }
@@ -42,6 +43,7 @@ pub fn send(take page: List<Tree<Text>>, steps: [Step]) -> Ending fails HoleErro
 
   var sender = Sender.new(page), receiver = Receiver<Text>.new()
   for at, step in steps {
+    // Both ends agree at every step, and not only at the last.
     invariant are_in_step(sender, receiver)
     invariant sender.page() == old page and has_made(sender, progress(old page, steps[..at]))
 
@@ -52,6 +54,8 @@ pub fn send(take page: List<Tree<Text>>, steps: [Step]) -> Ending fails HoleErro
   }
 
   deliver(edit sender, edit receiver)
+
+  // The ends agree about every future that the sender allows, and the present is one of those.
   proof present_keeps_rules(sender)
   proof if made.is_finished() { last_fill_leaves_no_hole(sender) }
   prove shows(receiver, present(sender))
@@ -98,7 +102,10 @@ pub proof fn any_two_orders_agree(
     one.view == other.view
   }
 
+  // One run ends with the complete tree.
   ends_with_the_complete_tree(page, fills, a)
+
+  // So does the other.
   ends_with_the_complete_tree(page, fills, b)
   if send(page, a) returns one and send(page, b) returns other {
     shapes_lose_nothing(one.view, other.view)

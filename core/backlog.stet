@@ -32,6 +32,7 @@ pub fn Backlog.new(_schedule: Schedule) -> Backlog<T> {
   Backlog { fills: Map(), awaited, promises: proof_only([outline]) }
 }
 
+// Keeps a fill that has just been entered. The two schedules are only here for the claims.
 pub fn Backlog.keep(
   edit self,
   take fill: Fill<T>,

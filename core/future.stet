@@ -10,6 +10,7 @@ import ./tree { Fills }
 // How things may stand, now or after some more fills. Each part of the package says which futures
 // agree with what it holds.
 pub spec data Future<T: Owned> {
+  // The caller's fills, up to then.
   fills: Fills<T>,
   // Whether each gate is open.
   opened: List<Bool>,

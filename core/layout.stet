@@ -139,9 +139,8 @@ pub fn Layout.fill(
 pub fn Layout.unfilled_holes(self, schedule: Schedule) -> List<Text> {
   proved require @matches(schedule)
   claim result == @names().filter(name => not @fills.has(name))
-  claim result.is_empty() == schedule.is_all_filled()
+  claim result.is_empty() == schedule.is_all_filled() by { every_id_has_a_name(self) }
 
-  prove every id in 1..schedule.hole_gates().size { @holes.entry_list()[id - 1].value.id == id }
   @holes.filter_map((name, hole) => if schedule.is_filled(hole.id) { none } else { name })
 }
 

@@ -146,10 +146,6 @@ pub fn Schedule.fill(edit self, hole: HoleId) {
     decreases (@gates.count(gate => not gate.is_open), reached.size)
     invariant only_opened(before, @gates)
     invariant every gate in reached { gate < @gates.size }
-    invariant are_due(@due, @gates, @place_gates)
-    invariant every place, gate in @place_gates {
-      (not @gates[gate].is_open or @due.has(place)) == (old self).is_pending(place)
-    }
 
     invariant every other, gate in @gates {
       if gate.is_open {

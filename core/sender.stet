@@ -87,6 +87,8 @@ pub fn Sender.flush(edit self) -> Message<T>? {
   claim terminates
 
   fill_ins = @backlog.take_due(edit @schedule)
+
+  // While a hole is unfilled, some place is still waiting for it.
   proof empty_only_when_filled(@backlog, @schedule)
   if fill_ins.is_empty() { return none }
 

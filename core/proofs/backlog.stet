@@ -207,7 +207,4 @@ proof fn was_sent<T: Owned>(backlog: Backlog<T>, schedule: Schedule, hole: HoleI
   prove every other, fill in backlog.fills { mentions(fill, hole) == 0 } by {
     if other < hole { was_sent(backlog, schedule, other) }
   }
-
-  prove mentions_in(backlog.fills, hole) == 0
-  prove backlog.missing(hole, schedule.filled()) == 0
 }

@@ -39,7 +39,6 @@ proof fn page_keeps_rules<T: Owned>(content: [Held<T>], empty: Stage<T>, now: St
     }
   } by {
     page = drafts(now.layout.page, future.fills)
-    prove empty.layout.clears(root_gate, future)
     prove now.keeps_rules(
       empty,
       :inside(root_gate),
@@ -47,10 +46,11 @@ proof fn page_keeps_rules<T: Owned>(content: [Held<T>], empty: Stage<T>, now: St
       outcome_of_first(page.size, page, false),
       future,
     )
-    prove now.predicts(future, 0) and now.predicts(future, 1)
   }
 }
 
+// A fill's trees take over from its hole in holding back the gates. So a future that's allowed
+// after the fill was allowed before it, and there the hole shows the held content.
 proof fn fill_keeps_rules<T: Owned>(
   name: Text,
   hole: Hole,
@@ -217,7 +217,6 @@ pub proof fn present_is_allowed<T: Owned>(
     }
   }
 
-  prove layout.shows_holes(present)
   prove every gate: GateId {
     if gate < schedule.gate_count() {
       present.opens(gate)
@@ -241,9 +240,5 @@ proof fn opens_as_predicted<T: Owned>(
 
   opens_when_clear(schedule, gate)
   open_gates_have_no_holes(schedule)
-  prove layout.clears(gate, present) == every name, hole in layout.holes {
-    layout.fills.has(name) or (hole.gate() != gate and hole.spot.gate() != gate)
-  }
-
-  prove every id in 1..schedule.hole_count() { layout.holes.entry_list()[id - 1].value.id == id }
+  every_id_has_a_name(layout)
 }

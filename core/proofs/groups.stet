@@ -112,6 +112,7 @@ spec fn Stage.keeps_rules(
     }
 }
 
+// That's so of this tree, in every future.
 spec fn Stage.holds(self, before: Stage<T>, spot: Spot, held: Held<T>, tree: Tree<T>) -> Bool {
   opaque
 
@@ -160,6 +161,7 @@ spec fn is_gate_for<T: Owned>(
     }
 }
 
+// Undoes `wrap`.
 spec fn Spot.wraps<T: Owned>(self, gate: GateId, held: Held<T>) -> Held<T>? {
   if self is :inside(_) { return held }
   if held is :boundary(own, [], [inner]) and own == gate { inner } else { none }
@@ -215,6 +217,7 @@ spec fn has_parts<T: Owned>(
     and keeps_links(now.links, inner, gated.links)
 }
 
+// Between these two stages, `hold` added this hole.
 spec fn has_hole<T: Owned>(
   name: Text,
   id: HoleId,
@@ -239,6 +242,7 @@ spec fn has_hole<T: Owned>(
     }
 }
 
+// A tree keeps the rules if its parts do.
 proof fn holds_by_parts<T: Owned>(
   tree: Tree<T>,
   held: Held<T>,
@@ -302,19 +306,6 @@ proof fn hole_keeps_rules<T: Owned>(
     now.layout.clears(other, future)
       == (before.layout.clears(other, future) and hole.lets_open(other, tree))
   }
-
-  prove every other: GateId {
-    other < before.links.size or before.layout.clears(other, future)
-  }
-
-  prove tree is :hole | :filled(_)
-  if now.predicts(future, before.links.size) {
-    prove identical(future.of_hole(id), tree.view(spot.is_in_group()))
-    if spot is :in_order(end) {
-      prove future.opens(gate) == (before.reaches(end, future) and tree is not :hole)
-      prove future.opens(hole.spot.gate()) == (future.opens(gate) and tree.is_ready())
-    }
-  }
 }
 
 // A tree's parts are behind a gate, which opens when they pass if it's the tree's own.
@@ -353,10 +344,6 @@ proof fn parts_keep_rules<T: Owned>(
       and future.opens(gate) == (is_turn and (wanted.passes or not is_own))
       and if spot is :in_order(end) { now.reaches(end, future) == future.opens(gate) }
   }
-
-  prove now.keeps_rules(gated, inner, future.of_content(content), wanted, future)
-  prove not is_own or before.layout.clears(gate, future)
-  prove if now.predicts(future, before.links.size) { now.predicts(future, gated.links.size) }
 }
 
 proof fn holds_one_more<T: Owned>(
@@ -379,10 +366,6 @@ proof fn holds_one_more<T: Owned>(
     now.keeps_rules(before, spot, future.of_content(held + [next]), wanted, future)
   } by {
     all = drafts(trees, future.fills)
-    first = outcome_of_first(held.size, all, spot.is_in_group())
-    last = outcome(all[held.size], spot.is_in_group())
-    prove earlier.keeps_rules(before, spot, future.of_content(held), first, future)
-    prove now.keeps_rules(earlier, spot, future.of_held(next), last, future)
     outcome_of_one_more(held.size, all, spot.is_in_group())
     prove if now.predicts(future, before.links.size) {
       now.predicts(future, earlier.links.size) and earlier.predicts(future, before.links.size)

@@ -95,3 +95,7 @@ spec fn fits<T: Owned>(held: Held<T>, spot: Spot, wiring: Wiring) -> Bool {
       held.uncovered().size == 0
     }
 }
+
+proof fn every_id_has_a_name<T: Owned>(layout: Layout<T>) {
+  claim every id in 1..=layout.holes.size { layout.holes.entry_list()[id - 1].value.id == id }
+}

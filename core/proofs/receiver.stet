@@ -102,7 +102,6 @@ proof fn only_placeholders_cost<T: Owned>(pieces: [Piece<T>], a: [Int], b: [Int]
   claim cost_of(pieces, a) == cost_of(pieces, b)
 
   prove every piece in pieces { piece_cost(piece, a) == piece_cost(piece, b) } by {
-    prove every place in placeholders([piece]) { placeholders(pieces).has(place) }
     if piece is :node(_, children) { only_placeholders_cost(children, a, b) }
   }
 }

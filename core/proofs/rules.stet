@@ -117,10 +117,6 @@ pub proof fn holes_go_by_name<T: Owned>(trees: [Tree<T>], fills: Fills<T>) {
       holes_go_by_name(parts, fills)
     }
   }
-
-  prove every tree in trees {
-    every name in tree.names() { hole_names(trees).has(name) }
-  }
 }
 
 pub spec fn has_same_draft<T: Owned>(name: Text, a: Fills<T>, b: Fills<T>) -> Bool {
@@ -133,7 +129,6 @@ pub proof fn only_holes_matter<T: Owned>(trees: [Tree<T>], a: Fills<T>, b: Fills
   decreases trees.sum(tree => tree.size())
 
   prove every tree in trees { identical(draft(tree, a), draft(tree, b)) } by {
-    prove every name in tree.names() { hole_names(trees).has(name) }
     if tree is :node(_, parts) | :boundary(_, parts) | :in_order(parts) | :together(parts) {
       only_holes_matter(parts, a, b)
     }
@@ -144,9 +139,7 @@ pub proof fn shapes_lose_nothing<T: Owned>(a: [Node<T>], b: [Node<T>]) {
   claim if identical(shapes(a), shapes(b)) { identical(a, b) }
 
   if identical(shapes(a), shapes(b)) {
-    prove a.size == b.size
     prove every i in 0..a.size { identical(a[i], b[i]) } by {
-      prove identical(shapes(a)[i], shapes(b)[i])
       shapes_lose_nothing(a[i].children, b[i].children)
     }
   }
