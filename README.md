@@ -87,23 +87,37 @@ revealed along with its surroundings is sent without its fallback.
 ## Size
 Time and memory grow in step with the tree. Sending and receiving a million holes takes about a
 second (bench/main.stet). A message in JSON can nest about 250 nodes deep, and a deeper one fails
-with `TooDeep`. Otherwise only the stack limits how deep one fill or message can be, and running out
-of it is a panic. A native program has room for 50,000 levels.
+with `TooDeep`. Nested fills that become due together share a message, so a deeper tree may get
+through in one order of fills and not in another. Otherwise only the stack limits how deep one fill
+or message can be, and running out of it is a panic. A native program has room for 50,000 levels.
 
 ## What's proved, and what's tested
-Proved, for any tree and any fills in any order:
+Proved, for any page, and any fills and deliveries in any order (proved.stet):
 - A message refers only to places that the receiver was given earlier, and fills each in only once.
-  A receiver accepts every message from its sender (proved.stet).
-- A boundary's content is only sent once its uncovered holes, and those in their fills, are filled.
-  That's about the tree as the sender stores it. That it stores yours faithfully is only tested.
-- Once the last hole is filled, one more flush leaves the receiver with no place to wait for.
+  A receiver accepts every message from its sender.
+- After each delivery, `view` returns just what the rules under Trees say of your page and your
+  fills so far, with every value and fallback in its spot. So no boundary is revealed while it has
+  an uncovered hole, groups keep their order or appear together, and nothing is held back longer
+  than it has to be.
+- **Every order of fills ends in the same complete tree,** which is the page with each fill in its
+  hole's place.
+- Both ends are complete after the first delivery that finds every hole filled, and no sooner.
+  `unfilled_holes` names just the holes that are left.
 - A fill or a message is refused only for the reasons in the table, and then changes nothing.
+- Every call ends, and none panics, even if a receiver is given messages that no sender made. The
+  exceptions are running out of stack or memory, and numbering 2^56 messages or places.
 
-The proofs are checked for trees of Text, and are about calls that return. That the sender's own
-run-time checks never panic is only tested.
+Where the proofs stop:
+- They're checked for trees of Text. The package never looks inside a value.
+- They take the rules under Trees as core/rules.stet words them, so that's the file to review. The
+  claim that two orders end in the same tree doesn't depend on that wording.
+- They hand each message straight to the receiver, so they say nothing of JSON or a network.
 
-Also only tested: that the right content arrives in the right spot, and so that **every order of
-fills gives the same complete tree**; that groups keep their order or appear together; that nothing
-is held back longer than it has to be; that neither end says it's complete too soon; and the JSON.
-The main test compares the receiver with a plain model after every fill, in every order for 1,000
-trees of up to five holes, and in random orders for larger trees.
+Only tested:
+- That messages survive JSON, and how they look in it.
+- That `flush` returns none when there's nothing new, and sends no fallback that isn't needed.
+- Which error a refusal gives, and the sizes and times above.
+
+The main test sends drawn trees through JSON, and compares the receiver with a plain model after
+every fill, in every order for 1,000 trees of up to five holes, and in random orders for larger
+trees. That model shares no code with core/rules.stet, so a slip in just one of them is caught.
