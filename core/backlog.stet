@@ -225,6 +225,8 @@ fn push_reversed<T: Owned>(edit stack: List<Held<T>>, take items: List<Held<T>>)
 
   claim every future: Future<T> {
     identical(of_stack(future, stack), future.of_content(old items) + of_stack(future, old stack))
+  } by {
+    stacks_up(future, old stack, old items)
   }
 
   items.reverse()

@@ -156,10 +156,22 @@ proof fn follows_on<T: Owned>(start: Work<T>, earlier: Work<T>, now: Work<T>) {
 
 // What a stack of content shows, from the top down.
 spec fn of_stack<T: Owned>(future: Future<T>, stack: [Held<T>]) -> [Shape<T>] {
-  claim identical(result, future.of_content(stack.reversed()))
-
   top = stack.last() else return []
   future.of_held(top) + of_stack(future, stack[..stack.size - 1])
+}
+
+proof fn stacks_up<T: Owned>(future: Future<T>, stack: [Held<T>], items: [Held<T>]) {
+  claim identical(
+    of_stack(future, stack + items.reversed()),
+    future.of_content(items) + of_stack(future, stack),
+  )
+  decreases items.size
+
+  if items.first() is some(top) {
+    stacks_up(future, stack, items[1..])
+    prove identical(stack + items.reversed(), stack + items[1..].reversed() + [top])
+    prove identical(future.of_content(items), future.of_held(top) + future.of_content(items[1..]))
+  }
 }
 
 spec fn is_ready<T: Owned>(held: Held<T>, schedule: Schedule) -> Bool {
