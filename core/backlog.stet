@@ -22,7 +22,7 @@ pub type Backlog<T: Owned> {
 pub spec data Promise<T: Owned> { gate: GateId, content: List<Held<T>> }
 
 // The whole tree starts as one hole, in the one place that the receiver has.
-pub fn Backlog.new(_schedule: Schedule) -> Backlog<T> {
+internal fn Backlog.new(_schedule: Schedule) -> Backlog<T> {
   proved require _schedule.is_new()
   claim result.matches(_schedule) and result.fills.is_empty()
 
@@ -33,7 +33,7 @@ pub fn Backlog.new(_schedule: Schedule) -> Backlog<T> {
 }
 
 // Keeps a fill that has just been entered. The two schedules are only here for the claims.
-pub fn Backlog.keep(
+internal fn Backlog.keep(
   edit self,
   take fill: Fill<T>,
   _schedule: Schedule,
@@ -52,10 +52,10 @@ pub fn Backlog.keep(
 }
 
 // Whether there's no place left to fill in.
-pub fn Backlog.is_empty(self) -> Bool { @awaited.is_empty() }
+internal fn Backlog.is_empty(self) -> Bool { @awaited.is_empty() }
 
 // Returns a fill-in for each place whose gate has opened.
-pub fn Backlog.take_due(edit self, edit schedule: Schedule) -> List<FillIn<T>> {
+internal fn Backlog.take_due(edit self, edit schedule: Schedule) -> List<FillIn<T>> {
   proved require @matches(schedule)
   claim @matches(schedule) and @is_later_than(old self)
   claim schedule.has_holes_of(old schedule) and schedule.has_nothing_due()

@@ -1,4 +1,7 @@
 // Knows the holes by name, and enters the trees that fill them in the schedule.
+//
+// Its functions are internal, as are the backlog's and the schedule's. A `proved require` on a pub
+// function would have to be proved again by every program that imports the package.
 
 part proofs/layout, proofs/groups, proofs/fills
 
@@ -57,7 +60,7 @@ pub HoleError is Shown {
 }
 
 // Enters the whole tree in a new schedule, as the fill of the root hole.
-pub fn Layout.start(edit schedule: Schedule, take trees: List<Tree<T>>) -> (Layout<T>, Fill<T>)
+internal fn Layout.start(edit schedule: Schedule, take trees: List<Tree<T>>) -> (Layout<T>, Fill<T>)
     fails HoleError {
   proved require schedule.is_new()
   claim succeeds == are_distinct(hole_names(old trees))
@@ -86,7 +89,7 @@ pub fn Layout.start(edit schedule: Schedule, take trees: List<Tree<T>>) -> (Layo
 }
 
 // Enters the trees that fill a hole. If it fails, nothing has changed.
-pub fn Layout.fill(
+internal fn Layout.fill(
   edit self,
   edit schedule: Schedule,
   name: Str,
@@ -136,7 +139,7 @@ pub fn Layout.fill(
 }
 
 // Returns the names of the holes that are still to be filled, oldest first.
-pub fn Layout.unfilled_holes(self, schedule: Schedule) -> List<Text> {
+internal fn Layout.unfilled_holes(self, schedule: Schedule) -> List<Text> {
   proved require @matches(schedule)
   claim result == @names().filter(name => not @fills.has(name))
   claim result.is_empty() == schedule.is_all_filled() by { every_id_has_a_name(self) }

@@ -50,7 +50,7 @@ pub type Schedule {
   claim @place_gates.size == @place_count and lists_places(@gates, @place_gates)
   claim are_due(@due, @gates, @place_gates)
 
-pub fn Schedule.new() -> Schedule {
+internal fn Schedule.new() -> Schedule {
   claim result.place_count == 1 and result.is_pending(root)
   claim result.is_new()
 
@@ -64,11 +64,11 @@ pub fn Schedule.new() -> Schedule {
   }
 }
 
-pub fn Schedule.is_open(self, gate: GateId) -> Bool { @gates[gate].is_open }
-pub fn Schedule.is_filled(self, hole: HoleId) -> Bool { @holes[hole].is_filled }
+internal fn Schedule.is_open(self, gate: GateId) -> Bool { @gates[gate].is_open }
+internal fn Schedule.is_filled(self, hole: HoleId) -> Bool { @holes[hole].is_filled }
 
 // Adds a gate that can't open before `after`.
-pub fn Schedule.add_gate(edit self, after: GateId) -> GateId {
+internal fn Schedule.add_gate(edit self, after: GateId) -> GateId {
   require after < @gates.size and not @is_open(after)
   claim result == (old self).gate_count() and @links() == (old self).links() + [some(after)]
   claim @has_one_more_gate_than(old self) and @has_places_of(old self)
@@ -81,7 +81,7 @@ pub fn Schedule.add_gate(edit self, after: GateId) -> GateId {
 }
 
 // Adds a gate between `end` and the gate that it comes after, which is still closed.
-pub fn Schedule.insert_gate(edit self, end: GateId) -> GateId {
+internal fn Schedule.insert_gate(edit self, end: GateId) -> GateId {
   proved require @can_insert_before(end)
   claim result == (old self).gate_count()
   claim @links() == (old self).links().with_item_at(end, some(result)) + [(old self).links()[end]]
@@ -100,7 +100,7 @@ pub fn Schedule.insert_gate(edit self, end: GateId) -> GateId {
 }
 
 // Adds a hole that keeps a gate closed.
-pub fn Schedule.add_hole(edit self, gate: GateId) -> HoleId {
+internal fn Schedule.add_hole(edit self, gate: GateId) -> HoleId {
   require gate < @gates.size and not @is_open(gate)
   claim result == (old self).hole_gates().size and @hole_gates() == (old self).hole_gates() + [gate]
   claim @filled() == (old self).filled() + [false]
@@ -113,7 +113,7 @@ pub fn Schedule.add_hole(edit self, gate: GateId) -> HoleId {
 }
 
 // Numbers a new place, which will be due when a gate opens.
-pub fn Schedule.add_place(edit self, gate: GateId) -> Place {
+internal fn Schedule.add_place(edit self, gate: GateId) -> Place {
   require gate < @gates.size and not @is_open(gate)
   claim result == old @place_count and @place_count == result + 1
   claim @place_gates == old @place_gates + [gate] and @has_holes_of(old self)
@@ -129,7 +129,7 @@ pub fn Schedule.add_place(edit self, gate: GateId) -> Place {
 }
 
 // Marks a hole as filled, and opens every gate that was only waiting for that.
-pub fn Schedule.fill(edit self, hole: HoleId) {
+internal fn Schedule.fill(edit self, hole: HoleId) {
   require hole < @holes.size and not @is_filled(hole)
   claim @filled() == (old self).filled().with_item_at(hole, true) and @keeps_open(old self)
   claim @links() == (old self).links() and @hole_gates() == (old self).hole_gates()
@@ -170,7 +170,7 @@ fn can_open(gates: [Gate], id: GateId) -> Bool {
 }
 
 // Returns the places whose gates have opened since the last call.
-pub fn Schedule.take_due(edit self) -> List<Place> {
+internal fn Schedule.take_due(edit self) -> List<Place> {
   claim are_distinct(result) and every place in result { (old self).is_pending(place) }
   claim every place: Place {
     @is_pending(place) == ((old self).is_pending(place) and not result.has(place))
