@@ -80,6 +80,15 @@ test "messages can nest a tree deeper than the stack" {
   expect levels == depth + 1
 }
 
+test "so can a single message" {
+  var piece = placeholder(1)
+  for _ in 0..2_000_000 { piece = :node("", [piece]) }
+  var receiver = Receiver<Text>.new()
+  receiver.apply(Message { number: 0, fill_ins: [FillIn { place: root, content: [piece] }] })
+  receiver.apply(message(1, [(1, [])]))
+  expect receiver.is_complete()
+}
+
 expect "{MessageError.unknown_place(3)}" == "place 3 hasn't been given yet"
 expect "{MessageError.already_filled(3)}" == "place 3 is filled in twice"
 expect "{MessageError.misnumbered_place(3)}" == "new place 3 doesn't have the next unused number"
