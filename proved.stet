@@ -135,7 +135,7 @@ fn deliver(edit sender: Sender<Text>, edit receiver: Receiver<Text>) fails Messa
   claim identical(sender.fills(), (old sender).fills())
   claim sender.is_complete() == sender.unfilled_holes().is_empty()
   claim receiver.is_complete() == sender.is_complete()
-  claim never panics except [count_one_more, "deep recursion"]
+  claim never panics except [count_one_more]
 
   if sender.flush() is some(message) { receiver.apply(message) }
 }

@@ -62,7 +62,7 @@ internal fn Backlog.take_due(edit self, edit schedule: Schedule) -> List<FillIn<
   claim schedule.has_just_sent(targets(result), new_places(result), old schedule)
   claim if schedule.is_all_filled() { @is_empty() }
   claim @keeps_promises(result, old self, old schedule)
-  claim never panics except [count_one_more, "deep recursion"]
+  claim never panics except [count_one_more]
   claim terminates
 
   due = schedule.take_due()
@@ -117,7 +117,7 @@ fn Backlog.release(edit self, edit schedule: Schedule, take held: List<Held<T>>)
 
   proved require @can_release(held, schedule)
   claim @has_released(result, old held, schedule, old self, old schedule)
-  claim never panics except [count_one_more, "deep recursion"]
+  claim never panics except [count_one_more]
   claim terminates
   decreases (@weight() + size_of(held), 1)
 
@@ -152,7 +152,7 @@ fn Backlog.release_next(
   proved require @can_release(stack + [next], schedule)
   claim @work(schedule, pieces, stack).follows(earlier) and @can_release(stack, schedule)
   claim @weight() + size_of(stack) < (old self).weight() + size_of(earlier.stack)
-  claim never panics except [count_one_more, "deep recursion"]
+  claim never panics except [count_one_more]
   claim terminates
   decreases (@weight() + next.size(), 0)
 

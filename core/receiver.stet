@@ -68,7 +68,7 @@ pub fn Receiver.apply(edit self, take message: Message<T>) fails MessageError {
       }
   }
 
-  claim never panics except [count_one_more, "deep recursion"]
+  claim never panics except [count_one_more]
   claim terminates
 
   // Each fill-in's content is kept for its place, and no other place's content changes.
@@ -138,7 +138,7 @@ fn Receiver.check_targets(self, fill_ins: [FillIn<T>]) fails MessageError {
 fn check_numbering<T: Owned>(pieces: [Piece<T>], first: Place) -> Place fails MessageError {
   claim succeeds == counts_up(placeholders(pieces), first)
   claim if succeeds { result == first + placeholders(pieces).size }
-  claim never panics except [count_one_more, "deep recursion"]
+  claim never panics except [count_one_more]
 
   var next = first
   for at, piece in pieces {

@@ -83,7 +83,9 @@ pub fn Sender.flush(edit self) -> Message<T>? {
   }
 
   claim @is_complete() == @unfilled_holes().is_empty()
-  claim never panics except [count_one_more, "deep recursion"]
+
+  // The order of the fills decides how deep a message is, so no depth may use up the stack.
+  claim never panics except [count_one_more]
   claim terminates
 
   fill_ins = @backlog.take_due(edit @schedule)
