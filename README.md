@@ -88,8 +88,11 @@ revealed along with its surroundings is sent without its fallback.
 Time and memory grow in step with the tree. Sending and receiving a million holes takes about a
 second (bench/main.stet). A message in JSON can nest about 250 nodes deep, and a deeper one fails
 with `TooDeep`. Nested fills that become due together share a message, so a deeper tree may get
-through in one order of fills and not in another. Otherwise only the stack limits how deep one fill
-or message can be, and running out of it is a panic. A native program has room for 50,000 levels.
+through in one order of fills and not in another.
+
+The stack limits how deep the trees given to one call of `new`, `fill` or `holes_in` can be, and
+running out of it is a panic. A native program has room for 50,000 levels of Text, and fewer of
+larger values. A tree that's built from several fills can be of any depth.
 
 ## What's proved, and what's tested
 Proved, for any page, and any fills and deliveries in any order (proved.stet):
@@ -105,7 +108,8 @@ Proved, for any page, and any fills and deliveries in any order (proved.stet):
   `unfilled_holes` names just the holes that are left.
 - A fill or a message is refused only for the reasons in the table, and then changes nothing.
 - Every call ends, and none panics, even if a receiver is given messages that no sender made. The
-  exceptions are running out of stack or memory, and numbering 2^56 messages or places.
+  exceptions are one page or fill that's too deep for the stack, running out of memory, and
+  numbering 2^56 messages or places.
 
 Where the proofs stop:
 - They're checked for trees of Text. The package never looks inside a value.

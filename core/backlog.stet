@@ -111,60 +111,71 @@ fn Backlog.take_contents(edit self, places: [Place]) -> List<List<Held<T>>> {
   contents
 }
 
+// Pieces that are partly built: the ones so far at the innermost level, and the steps that are
+// left.
+type Builder<T: Owned> { siblings: List<Piece<T>> = [], steps: List<Step<T>> = [] }
+type Step<T: Owned> = send(Held<T>) | close(value: T, earlier_siblings: List<Piece<T>>)
+
 // Turns what was behind an open gate into pieces.
 fn Backlog.release(edit self, edit schedule: Schedule, take held: List<Held<T>>) -> List<Piece<T>> {
-  spec start = (old self).work(old schedule, [], (old held).reversed())
-
   proved require @can_release(held, schedule)
   claim @has_released(result, old held, schedule, old self, old schedule)
   claim never panics except [count_one_more]
   claim terminates
-  decreases (@weight() + size_of(held), 1)
 
-  // Only nodes recurse, since a list that grows by a fill at a time nests a hole for each fill.
-  var pieces = List<Piece<T>>(), stack = List<Held<T>>()
-  push_reversed(edit stack, held)
-  while stack.pop() is some(next) {
-    decreases @weight() + size_of(stack)
-    invariant @work(schedule, pieces, stack).follows(start) and @can_release(stack, schedule)
+  // This doesn't recurse, since every fill can nest its content inside the last one's.
+  var builder = Builder<T> {}
+  builder.push_sends(held)
+  spec start = @work(schedule, builder)
+  while not builder.steps.is_empty() {
+    decreases 2 * @weight() + cost_of(builder.steps)
+    invariant @work(schedule, builder).follows(start)
+      and @can_release(unsent(builder.steps), schedule)
 
-    spec earlier = @work(schedule, pieces, stack + [next])
-
-    // allow(deep-input): it goes only as deep as the tree that the caller built.
-    @release_next(edit schedule, next, edit pieces, edit stack)
-    proof follows_on(start, earlier, @work(schedule, pieces, stack))
+    spec earlier = @work(schedule, builder)
+    @take_step(edit schedule, edit builder)
+    proof follows_on(start, earlier, @work(schedule, builder))
   }
 
-  pieces
+  take builder.siblings
 }
 
-// Adds a piece for a tree, or else puts its parts on the stack. A boundary becomes a placeholder if
-// its own gate is closed, and otherwise is sent as just its content.
-fn Backlog.release_next(
-  edit self,
-  edit schedule: Schedule,
-  take next: Held<T>,
-  edit pieces: List<Piece<T>>,
-  edit stack: List<Held<T>>,
-) {
-  spec earlier = (old self).work(old schedule, old pieces, old stack + [old next])
+// Adds a piece, or else adds the steps for a tree's parts. A boundary becomes a placeholder if its
+// own gate is closed, and otherwise is sent as just its content.
+fn Backlog.take_step(edit self, edit schedule: Schedule, edit builder: Builder<T>) {
+  spec earlier = (old self).work(old schedule, old builder)
 
-  proved require @can_release(stack + [next], schedule)
-  claim @work(schedule, pieces, stack).follows(earlier) and @can_release(stack, schedule)
-  claim @weight() + size_of(stack) < (old self).weight() + size_of(earlier.stack)
+  proved require not builder.steps.is_empty() and @can_release(unsent(builder.steps), schedule)
+  claim @work(schedule, builder).follows(earlier) and @can_release(unsent(builder.steps), schedule)
+  claim 2 * @weight() + cost_of(builder.steps)
+    < 2 * (old self).weight() + cost_of((old builder).steps)
   claim never panics except [count_one_more]
-  claim terminates
-  decreases (@weight() + next.size(), 0)
 
-  proof parts_are_ready(next, schedule)
-  match take next {
-    :node(value, children) => pieces.push(:node(value, @release(edit schedule, children)))
-    :group(children) => push_reversed(edit stack, children)
-    :hole(hole) => push_reversed(edit stack, @take_fill(schedule, hole))
-    :boundary(gate, fallback, content) => if schedule.is_open(gate) {
-      push_reversed(edit stack, content)
+  step = builder.steps.pop() else panic("a step is left")
+  prove identical((old builder).steps, builder.steps + [step])
+  prove every future: Future<T> {
+    identical(
+      (old builder).view(future),
+      finish(step.after(future.of_pieces(builder.siblings), future), builder.steps, future),
+    )
+  }
+
+  proof if step is :send(held) { parts_are_ready(held, schedule) }
+  match take step {
+    :send(:node(value, children)) => {
+      builder.steps.push(:close(value, replace(edit builder.siblings, [])))
+      builder.push_sends(children)
+    }
+    :send(:group(children)) => builder.push_sends(children)
+    :send(:hole(hole)) => builder.push_sends(@take_fill(schedule, hole))
+    :send(:boundary(gate, fallback, content)) => if schedule.is_open(gate) {
+      builder.push_sends(content)
     } else {
-      pieces.push(:placeholder(@put_off(edit schedule, gate, content), fallback))
+      builder.siblings.push(:placeholder(@put_off(edit schedule, gate, content), fallback))
+    }
+    :close(value, earlier_siblings) => {
+      children = replace(edit builder.siblings, earlier_siblings)
+      builder.siblings.push(:node(value, children))
     }
   }
 }
@@ -215,22 +226,34 @@ fn Backlog.take_fill(edit self, _schedule: Schedule, hole: HoleId) -> List<Held<
   @fills.swap_remove(hole) else panic("a fill is kept until it's sent, which is only once")
 }
 
-// Adds items to a stack, so that the first of them is on top.
-fn push_reversed<T: Owned>(edit stack: List<Held<T>>, take items: List<Held<T>>) {
-  claim identical(stack, old stack + (old items).reversed())
-  claim size_of(stack) == size_of(old stack) + size_of(old items)
+// Adds a step to send each item, so that the first of them is taken next.
+fn Builder.push_sends(edit self, take items: List<Held<T>>) {
+  claim identical(@siblings, old @siblings) and set_aside(@steps) == set_aside(old @steps)
+  claim identical(unsent(@steps), unsent(old @steps) + (old items).reversed())
+  claim cost_of(@steps) == cost_of(old @steps) + 2 * size_of(old items)
   claim every hole: HoleId {
-    mentions(stack, hole) == mentions(old stack, hole) + mentions(old items, hole)
+    mentions(unsent(@steps), hole) == mentions(unsent(old @steps), hole) + mentions(old items, hole)
   }
 
   claim every future: Future<T> {
-    identical(of_stack(future, stack), future.of_content(old items) + of_stack(future, old stack))
+    identical(
+      @view(future),
+      finish(future.of_pieces(@siblings) + future.of_content(old items), old @steps, future),
+    )
   } by {
-    stacks_up(future, old stack, old items)
+    sends_show(future.of_pieces(@siblings), old @steps, old items, future)
   }
 
-  items.reverse()
-  stack.append(items)
+  claim terminates
+
+  proof sends_add_up(@steps, items)
+  while items.pop() is some(item) {
+    decreases items.size
+    invariant items.size <= (old items).size and identical(items, (old items)[..items.size])
+    invariant identical(@steps, old @steps + sends((old items)[items.size..]))
+
+    @steps.push(:send(item))
+  }
 }
 
 // The claims above are written in these terms.

@@ -46,6 +46,15 @@ pub spec fn placeholders<T: Owned>(pieces: [Piece<T>]) -> [Place] {
   })
 }
 
+internal spec fn Piece.size(self) -> Int {
+  claim result > 0
+
+  match self {
+    :node(_, children) => 1 + children.sum(child => child.size())
+    :placeholder(_, _) => 1
+  }
+}
+
 pub spec fn counts_up(places: [Place], first: Int) -> Bool {
   every i, place in places { place == first + i }
 }

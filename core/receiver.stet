@@ -134,21 +134,32 @@ fn Receiver.check_targets(self, fill_ins: [FillIn<T>]) fails MessageError {
   }
 }
 
+// Siblings whose placeholders are still to be checked.
+type Unchecked<T: Owned> { pieces: [Piece<T>] }
+
 // Fails unless the placeholders count up from `first`. Returns the number after the last of them.
 fn check_numbering<T: Owned>(pieces: [Piece<T>], first: Place) -> Place fails MessageError {
   claim succeeds == counts_up(placeholders(pieces), first)
   claim if succeeds { result == first + placeholders(pieces).size }
   claim never panics except [count_one_more]
 
-  var next = first
-  for at, piece in pieces {
-    invariant next == first + placeholders(pieces[..at]).size
-    invariant counts_up(placeholders(pieces[..at]), first)
+  // This doesn't recurse, since a message can be of any depth.
+  var next = first, stack: List<Unchecked<T>> = [Unchecked { pieces }]
+  spec var seen: [Place] = []
+  while stack.pop() is some(top) {
+    decreases left_to_check(stack)
+    invariant placeholders(pieces) == seen + placeholders_on(stack)
+    invariant next == first + seen.size and counts_up(seen, first)
 
+    piece = top.pieces.first() else continue
+    proof first_comes_first(top.pieces)
+    stack.push(Unchecked { pieces: top.pieces[1..] })
     match piece {
-      :node(_, children) => next = check_numbering(children, next)
+      :node(_, children) => stack.push(Unchecked { pieces: children })
       :placeholder(place, _) => {
+        prove placeholders(pieces).get(seen.size) == place
         if place != next { fail :misnumbered_place(place) }
+        spec seen += [place]
         count_one_more(edit next)
       }
     }

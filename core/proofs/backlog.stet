@@ -92,7 +92,6 @@ spec fn Backlog.has_released(
 ) -> Bool {
   @is_gated_by(schedule)
     and @is_later_than(before)
-    and @weight() <= before.weight()
     and has_given(schedule, placeholders(pieces), earlier)
     and (every hole: HoleId {
       @missing(hole, earlier.filled())
@@ -106,38 +105,34 @@ spec fn Backlog.has_released(
 }
 
 // How far `release` has got.
-spec data Work<T: Owned> {
-  backlog: Backlog<T>,
-  schedule: Schedule,
-  pieces: List<Piece<T>>,
-  stack: List<Held<T>>,
+spec data Work<T: Owned> { backlog: Backlog<T>, schedule: Schedule, builder: Builder<T> }
+
+spec fn Backlog.work(self, schedule: Schedule, builder: Builder<T>) -> Work<T> {
+  Work { backlog: self, schedule, builder }
 }
 
-spec fn Backlog.work(self, schedule: Schedule, pieces: [Piece<T>], stack: [Held<T>]) -> Work<T> {
-  Work { backlog: self, schedule, pieces, stack }
+// What the pieces will show, once they're built.
+spec fn Builder.view(self, future: Future<T>) -> [Shape<T>] {
+  finish(future.of_pieces(@siblings), @steps, future)
 }
 
-spec fn Work.view(self, future: Future<T>) -> [Shape<T>] {
-  future.of_pieces(@pieces) + of_stack(future, @stack)
-}
+// The places that have been given so far, from left to right.
+spec fn Work.given(self) -> [Place] { set_aside(@builder.steps) + placeholders(@builder.siblings) }
 
-// Since `before`, content has only moved from the fills to the stack, and from there to the pieces
+// Since `before`, content has only moved from the fills to the steps, and from there to the pieces
 // or to new places.
 spec fn Work.follows(self, before: Work<T>) -> Bool {
   filled = before.schedule.filled()
-  given = placeholders(before.pieces)
   @backlog.is_later_than(before.backlog)
-    and @backlog.weight() <= before.backlog.weight()
-    and @backlog.weight() + size_of(@stack) <= before.backlog.weight() + size_of(before.stack)
-    and given.is_prefix_of(placeholders(@pieces))
-    and has_given(@schedule, placeholders(@pieces)[given.size..], before.schedule)
+    and before.given().is_prefix_of(@given())
+    and has_given(@schedule, @given()[before.given().size..], before.schedule)
     and (every hole: HoleId {
-      @backlog.missing(hole, filled) - mentions(@stack, hole)
-        == before.backlog.missing(hole, filled) - mentions(before.stack, hole)
+      @backlog.missing(hole, filled) - mentions(unsent(@builder.steps), hole)
+        == before.backlog.missing(hole, filled) - mentions(unsent(before.builder.steps), hole)
     })
     and every future: Future<T> {
       if @backlog.foresees(future, before.backlog, before.schedule) {
-        identical(@view(future), before.view(future))
+        identical(@builder.view(future), before.builder.view(future))
       }
     }
 }
@@ -154,22 +149,67 @@ proof fn follows_on<T: Owned>(start: Work<T>, earlier: Work<T>, now: Work<T>) {
   }
 }
 
-// What a stack of content shows, from the top down.
-spec fn of_stack<T: Owned>(future: Future<T>, stack: [Held<T>]) -> [Shape<T>] {
-  top = stack.last() else return []
-  future.of_held(top) + of_stack(future, stack[..stack.size - 1])
+// The content that these steps will send.
+spec fn unsent<T: Owned>(steps: [Step<T>]) -> [Held<T>] {
+  steps.flat_map(step => if step is :send(held) { [held] } else { [] })
 }
 
-proof fn stacks_up<T: Owned>(future: Future<T>, stack: [Held<T>], items: [Held<T>]) {
+// The places in the pieces that these steps will put back.
+spec fn set_aside<T: Owned>(steps: [Step<T>]) -> [Place] {
+  steps.flat_map(step => if step is :close(_, earlier) { placeholders(earlier) } else { [] })
+}
+
+// Leaving fills aside, it takes at most this many steps to finish these ones.
+spec fn cost_of<T: Owned>(steps: [Step<T>]) -> Int {
+  claim result >= 0
+
+  steps.sum(step => if step is :send(held) { 2 * held.size() } else { 1 })
+}
+
+// What the siblings will show, once these steps have been taken, starting with the last.
+spec fn finish<T: Owned>(siblings: [Shape<T>], steps: [Step<T>], future: Future<T>) -> [Shape<T>] {
+  step = steps.last() else return siblings
+  finish(step.after(siblings, future), steps[..steps.size - 1], future)
+}
+
+// What the siblings show after this step.
+spec fn Step.after(self, siblings: [Shape<T>], future: Future<T>) -> [Shape<T>] {
+  match self {
+    :send(held) => siblings + future.of_held(held)
+    :close(value, earlier) => future.of_pieces(earlier) + [Shape { value, children: siblings }]
+  }
+}
+
+// The steps that send these items, starting with the last step.
+spec fn sends<T: Owned>(items: [Held<T>]) -> [Step<T>] {
+  first = items.first() else return []
+  sends(items[1..]) + [:send(first)]
+}
+
+// What it does to add the steps that send some items.
+proof fn sends_add_up<T: Owned>(steps: [Step<T>], items: [Held<T>]) {
+  claim identical(unsent(steps + sends(items)), unsent(steps) + items.reversed())
+  claim set_aside(steps + sends(items)) == set_aside(steps)
+  claim cost_of(steps + sends(items)) == cost_of(steps) + 2 * size_of(items)
+  decreases items.size
+
+  if items.size > 0 { sends_add_up(steps, items[1..]) }
+}
+
+proof fn sends_show<T: Owned>(
+  siblings: [Shape<T>],
+  steps: [Step<T>],
+  items: [Held<T>],
+  future: Future<T>,
+) {
   claim identical(
-    of_stack(future, stack + items.reversed()),
-    future.of_content(items) + of_stack(future, stack),
+    finish(siblings, steps + sends(items), future),
+    finish(siblings + future.of_content(items), steps, future),
   )
   decreases items.size
 
   if items.first() is some(top) {
-    stacks_up(future, stack, items[1..])
-    prove identical(stack + items.reversed(), stack + items[1..].reversed() + [top])
+    sends_show(siblings + future.of_held(top), steps, items[1..], future)
     prove identical(future.of_content(items), future.of_held(top) + future.of_content(items[1..]))
   }
 }

@@ -15,6 +15,28 @@ spec fn are_nested<T: Owned>(contents: [List<Piece<T>>?]) -> Bool {
   }
 }
 
+// The places in a stack of pieces, from the top down.
+spec fn placeholders_on<T: Owned>(stack: [Unchecked<T>]) -> [Place] {
+  top = stack.last() else return []
+  placeholders(top.pieces) + placeholders_on(stack[..stack.size - 1])
+}
+
+// How many steps it takes to check a stack of pieces, at most.
+spec fn left_to_check<T: Owned>(stack: [Unchecked<T>]) -> Int {
+  claim result >= 0
+
+  stack.sum(item => 1 + 2 * item.pieces.sum(piece => piece.size()))
+}
+
+proof fn first_comes_first<T: Owned>(pieces: [Piece<T>]) {
+  require pieces.size > 0
+  claim placeholders(pieces) == placeholders([pieces[0]]) + placeholders(pieces[1..])
+  claim pieces.sum(piece => piece.size())
+    == pieces[0].size() + pieces[1..].sum(piece => piece.size())
+
+  prove identical(pieces, [pieces[0]] + pieces[1..])
+}
+
 // The view comes out right if these pieces are shown next, and then the steps are taken.
 spec fn Receiver.can_finish(
   self,
