@@ -1,6 +1,8 @@
 // Fills that become due together share a message, so the order of the fills decides how deep a
 // message is. That mustn't decide whether the tree arrives.
-import treestream { Node, Receiver, Sender, Tree }
+import json
+import treestream { Message, Node, Receiver, Sender }
+import ./helpers { slow, written }
 
 // A value of 512 bytes, so that a recursion would run out of stack on a tree that's quick to test.
 data Reply { cells: [Int; 64] }
@@ -35,4 +37,26 @@ test "a thread that's deeper than the stack arrives, whether its post comes firs
   }
 
   expect level.is_empty()
+}
+
+fn deliver_as_json(edit sender: Sender<Text>, edit receiver: Receiver<Text>) {
+  message = sender.flush() else return
+  receiver.apply(json.decode<Message<Text>>(json.encode_deep(message)))
+}
+
+test "a thread of 300 replies arrives as JSON, whether its post comes first or last" {
+  is_post_last = each(false, true)
+  var sender = Sender<Text>.new([:in_order([slow("post"), slow("0")])])
+  var receiver = Receiver<Text>.new()
+  if not is_post_last { sender.fill("post", [:leaf("post")]) }
+  for n in 0..300 {
+    sender.fill("{n}", [:node("reply", [slow("{n + 1}")])])
+    deliver_as_json(edit sender, edit receiver)
+  }
+
+  sender.fill("300", [:leaf("end")])
+  if is_post_last { sender.fill("post", [:leaf("post")]) }
+  deliver_as_json(edit sender, edit receiver)
+  expect receiver.is_complete()
+  expect written(receiver.view()) == "post {"reply(".repeat(300)}end{")".repeat(300)}"
 }
