@@ -8,10 +8,17 @@ import ./model { Model }
 // A page, and what each of its holes will be filled with.
 type Script { page: List<Tree<Text>>, fills: Map<Text, List<Tree<Text>>> }
 
-type Generator { rng: random.Rng, max_holes: Int, hole_count: Int = 0, value_count: Int = 0 }
+type Generator {
+  rng: random.Rng,
+  max_holes: Int,
+  // Some trees, and some nodes of temporary content, go inside a chain of up to this many nodes.
+  max_chain: Int,
+  hole_count: Int = 0,
+  value_count: Int = 0,
+}
 
-fn random_script(seed: u32, max_holes: Int) -> Script {
-  var generator = Generator { rng: random.new(seed), max_holes }
+fn random_script(seed: u32, max_holes: Int, max_chain: Int = 0) -> Script {
+  var generator = Generator { rng: random.new(seed), max_holes, max_chain }
   var script = Script { page: [generator.tree(4), generator.tree(3)], fills: Map() }
   while script.fills.size < generator.hole_count {
     script.fills.put("hole {script.fills.size + 1}", generator.trees(2))
@@ -22,7 +29,15 @@ fn random_script(seed: u32, max_holes: Int) -> Script {
 
 fn Generator.trees(edit self, depth: Int) -> List<Tree<Text>> {
   count = @rng.below(4)
-  List.filled_by(count, _ => @tree(depth))
+  List.filled_by(count, _ => {
+    var tree = @tree(depth)
+    for _ in 0..@chain_length() { tree = :node(@value(), [tree]) }
+    tree
+  })
+}
+
+fn Generator.chain_length(edit self) -> Int {
+  if @max_chain > 0 and @rng.below(8) == 0 { @rng.below(@max_chain + 1) } else { 0 }
 }
 
 const endings: List<Text> = ["", "", "", " \"quoted\"", "\n", "\\", " é🌳"]
@@ -53,7 +68,9 @@ fn Generator.fallback(edit self, depth: Int) -> List<Node<Text>> {
   count = if depth == 0 { 0 } else { @rng.below(4) }
   List.filled_by(count, _ => {
     value = "wait {@value()}"
-    Node { value, children: @fallback(depth - 1) }
+    var node = Node { value, children: @fallback(depth - 1) }
+    for _ in 0..@chain_length() { node = Node { value: @value(), children: [node] } }
+    node
   })
 }
 
@@ -113,7 +130,14 @@ test "so does a random order of many holes, with some fills sharing a message" (
   seed: u32,
   order: u32,
 ) {
-  script = random_script(seed, 80)
+  try_random_order(random_script(seed, 80), order)
+}
+
+test "so does a random order in a tree that's deeper than JSON can nest" (seed: u32, order: u32) {
+  try_random_order(random_script(seed, 8, max_chain: 300), order)
+}
+
+fn try_random_order(script: Script, order: u32) {
   var run = Run.new(script), rng = random.new(order)
   while not run.unfilled.is_empty() {
     if rng.below(3) > 0 { run.deliver(script) }
