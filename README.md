@@ -84,11 +84,19 @@ Place 0 is the whole tree. Every other fill-in replaces a placeholder from an ea
 client can patch its screen from `message.fill_ins` and never call `view`. A boundary that can be
 revealed along with its surroundings is sent without its fallback.
 
+Nested fills that become due together share a fill-in, so one can be as deep as the whole tree.
+JSON's readers limit nesting, so content over 100 levels deep is written as a flat list, in which
+each node comes just after its children and says how many it has. `json.decode` reads both forms,
+and a client in another language has to as well. The first line's content would be:
+
+```json
+{"flat":[{"placeholder":[1,[{"value":"wait","child_count":0}]]},{"node":["page",1]}]}
+```
+
 ## Size
 Time and memory grow in step with the tree. Sending and receiving a million holes takes about a
-second (bench/main.stet). A message in JSON can nest about 250 nodes deep, and a deeper one fails
-with `TooDeep`. Nested fills that become due together share a message, so a deeper tree may get
-through in one order of fills and not in another.
+second (bench/main.stet). Over JSON, one value can nest 140 levels deep, and a deeper one may fail
+with `TooDeep`.
 
 The stack limits how deep the trees given to one call of `new`, `fill` or `holes_in` can be, and
 running out of it is a panic. A native program has room for 50,000 levels of Text, and fewer of

@@ -2,6 +2,7 @@
 
 import json { Json }
 import ./tree { Node }
+import ./wire { WrittenFillIn, from_written, to_written }
 
 // Numbers a spot in the receiver's tree. Places are numbered in the order that their placeholders
 // are sent, so a number can't be given twice, and a place can't end up inside itself.
@@ -19,10 +20,18 @@ pub type Piece<T: Owned> =
 // Replaces a placeholder with any number of pieces.
 pub data FillIn<T: Owned> { place: Place, content: List<Piece<T>> }
 
+pub FillIn<T: Owned + Copy> is StandIn {
+  fn stand_in(self) -> WrittenFillIn<T> { to_written(self) }
+
+  rejection = "has a node with fewer children than it counts"
+
+  fn from_stand_in(take written: WrittenFillIn<T>) -> FillIn<T>? { from_written(written) }
+}
+
 // Fill-ins that are to be shown all at once. Messages are numbered from 0, which has the outline.
 pub data Message<T: Owned> { number: Size, fill_ins: List<FillIn<T>> }
 
-pub Message<T: Json + Owned> is Json
+pub Message<T: Json + Owned + Copy> is Json
 
 // Numbers a message or a place. This overflows at 2^56, which the claims about panics allow.
 pub fn count_one_more(edit count: Size) { count += 1 }

@@ -11,26 +11,78 @@ test "a message is written as JSON" {
       + `{"node":["page",[{"placeholder":[1,[{"value":"wait","children":[]}]]}]]}]}]}`
 }
 
-// The outline of a boundary that's inside this many nodes.
-fn nested_outline(depth: Int) -> Message<Text> {
-  var tree = slow("a")
-  for _ in 0..depth { tree = :node("reply", [tree]) }
-  var sender = Sender.new([tree])
+// The outline of a tree that's inside this many nodes.
+fn nested_outline<T: Owned + Copy>(depth: Int, value: T, take inner: List<Tree<T>>) -> Message<T> {
+  var trees = inner
+  for _ in 0..depth { trees = [:node(value, trees)] }
+  var sender = Sender.new(trees)
   sender.flush() else panic("no hole is uncovered")
 }
 
-test "a message is too deep for JSON only past 240 nodes, and one that's written can be read" {
+fn outline_text(content: Str) -> Text {
+  `{"number":0,"fill_ins":[{"place":0,"content":` + content + "}]}"
+}
+
+test "content over 100 levels deep is written as a flat list, with each node after its children" {
+  fallback: List<Node<Text>> = [Node { value: "f", children: [Node { value: "g" }] }]
+  inner: List<Tree<Text>> = [:node("p", [:leaf("a"), :boundary(fallback, [:hole("b")])])]
+  expect not json.encode_deep(nested_outline<Text>(96, "r", inner)).contains("flat")
+  expect json.encode_deep(nested_outline<Text>(97, "r", inner)) == outline_text(
+    `{"flat":[{"node":["a",0]},`
+      + `{"placeholder":[1,[{"value":"g","child_count":0},{"value":"f","child_count":1}]]},`
+      + `{"node":["p",2]}`
+      + `,{"node":["r",1]}`.repeat(97)
+      + "]}"
+  )
+}
+
+test "a message of any depth can be written, and read back" {
   for depth in 0..=300 {
-    message = nested_outline(depth)
+    message = nested_outline<Text>(depth, "reply", [slow("a")])
+    expect json.decode<Message<Text>>(json.encode_deep(message)) == message
+  }
+}
+
+data Quote is Json { text: Node<Int> }
+
+test "a value is too deep for JSON only past 140 levels, and one that's written can be read" {
+  depth = each(0, 99, 100, 300)
+  var text = Node<Int> { value: 1 }
+  for levels in 1..=300 {
+    message =
+      nested_outline<Quote>(depth, Quote { text: Node { value: 0 } }, [:leaf(Quote { text })])
+    text = Node { value: levels + 1, children: [text] }
     line = json.encode_deep(message) catch _ {
-      expect depth > 240
+      expect levels > 140
       continue
     }
 
-    expect json.decode<Message<Text>>(line) == message
+    expect json.decode<Message<Quote>>(line) == message
   }
 
-  expect json.encode_deep(nested_outline(300)) fails TooDeep { .. }
+  expect json.encode_deep(nested_outline(1, Quote { text }, [])) fails TooDeep { .. }
+}
+
+test "content is read in either form, whatever its depth" {
+  depth = each(0, 1, 240)
+  nested = `[{"node":["r",`.repeat(depth) + "[]" + "]}]".repeat(depth)
+  flat =
+    `{"flat":[` + List.filled_by(depth, n => `{"node":["r",` + "{min(n, 1)}]}").join(",") + "]}"
+  expect json.decode<Message<Text>>(outline_text(each(nested, flat)))
+    == nested_outline<Text>(depth, "r", [])
+}
+
+test "a flat list whose node counts children that aren't there is refused" {
+  content = each(
+    `{"flat":[{"node":["a",0]},{"node":["b",2]}]}`,
+    `{"flat":[{"node":["a",0]},{"placeholder":[1,[{"value":"f","child_count":1}]]}]}`,
+  )
+  _ = json.decode<Message<Text>>(outline_text(content)) catch e {
+    expect "{e}" == `"fill_ins[0]": has a node with fewer children than it counts`
+    return
+  }
+
+  expect false
 }
 
 type Cell = label(Text) | amount(Int)
