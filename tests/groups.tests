@@ -73,3 +73,17 @@ test "a long list can pile up behind a slow first child" {
   expect link.fill("{count}", []) == "wait"
   expect link.finish("first") == "first" + " row".repeat(count)
 }
+
+test "a long list can be filled by asking which hole is left" {
+  count = 200_000
+  var link = Link.new([:in_order([:hole("0")])]), page = 0
+  while link.sender.unfilled_holes().first() is some(name) {
+    page += 1
+    link.sender.fill(
+      name,
+      if page < count { [:leaf("row"), :hole("{page}")] } else { [:leaf("end")] },
+    )
+  }
+
+  expect link.shown() == "row ".repeat(count - 1) + "end"
+}
