@@ -21,6 +21,22 @@ fn measure(title: Str, take page: Tree<Int>, order: [Int], fill: fn(Int) -> List
   Console.print("{title}: {receiver.next_number} messages in {elapsed.ms()} ms")
 }
 
+// Makes every call but `view` after each fill, while only a few holes are ever left. So no call may
+// slow down as the filled ones pile up, even behind an old hole that's still unfilled.
+fn measure_every_call() {
+  start = Clock.monotonic()
+  var sender = Sender<Int>.new([slow(-1), :in_order([:hole("0")])]), receiver = Receiver<Int>.new()
+  for n in 0..hole_count {
+    sender.fill("{n}", [:leaf(n), :hole("{n + 1}")])
+    receiver.apply(sender.flush() else panic("a row is held back"))
+    if sender.unfilled_holes() != ["-1", "{n + 1}"] { panic("the wrong holes are left") }
+    if sender.is_complete() or receiver.is_complete() { panic("it's complete too soon") }
+  }
+
+  elapsed = Clock.monotonic() - start
+  Console.print("every call after each fill: {receiver.next_number} messages in {elapsed.ms()} ms")
+}
+
 fn main() {
   forward = List.filled_by(hole_count, n => Int(n))
   backward = forward.reversed()
@@ -33,4 +49,6 @@ fn main() {
   measure("a growing list", :in_order([:hole("0")]), forward, n => {
     if n + 1 < hole_count { [:leaf(n), :hole("{n + 1}")] } else { [:leaf(n)] }
   })
+
+  measure_every_call()
 }
