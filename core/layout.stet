@@ -144,7 +144,9 @@ internal fn Layout.unfilled_holes(self, schedule: Schedule) -> List<Text> {
   claim result == @names().filter(name => not @fills.has(name))
   claim result.is_empty() == schedule.is_all_filled() by { every_id_has_a_name(self) }
 
-  @holes.filter_map((name, hole) => if schedule.is_filled(hole.id) { none } else { name })
+  ids = schedule.unfilled_holes()
+  proof names_the_unfilled(@names(), @fills, ids)
+  ids.map(id => @holes.key_at(id - 1))
 }
 
 fn Layout.fill_hole(

@@ -29,6 +29,8 @@ type Hole { gate: GateId, is_filled: Bool = false }
 pub type Schedule {
   gates: List<Gate>,
   holes: List<Hole>,
+  // So that listing these doesn't take longer as the filled ones pile up.
+  unfilled: Set<HoleId>,
   pub readonly place_count: Size,
   due: List<Place>,
   ranking: ProofOnly<Ranking>,
@@ -40,6 +42,8 @@ pub type Schedule {
     every follower in gate.followers { follower < @gates.size }
   }
   claim every hole in @holes { hole.gate < @gates.size }
+  claim every id in @unfilled { id < @holes.size }
+  claim every id, hole in @holes { @unfilled.has(id) != hole.is_filled }
   claim every id, gate in @gates {
     gate.unfilled_count == @holes.count(hole => hole.gate == id and not hole.is_filled)
   }
@@ -57,6 +61,7 @@ internal fn Schedule.new() -> Schedule {
   Schedule {
     gates: [Gate { after: none, unfilled_count: 1, places: [root] }],
     holes: [Hole { gate: root_gate }],
+    unfilled: Set.of([root_hole]),
     place_count: 1,
     due: [],
     ranking: proof_only(Ranking { ranks: [0] }),
@@ -66,6 +71,16 @@ internal fn Schedule.new() -> Schedule {
 
 internal fn Schedule.is_open(self, gate: GateId) -> Bool { @gates[gate].is_open }
 internal fn Schedule.is_filled(self, hole: HoleId) -> Bool { @holes[hole].is_filled }
+
+// Returns the holes that are still to be filled, oldest first.
+internal fn Schedule.unfilled_holes(self) -> List<HoleId> {
+  claim every id: HoleId { result.has(id) == (@filled().get(id) == false) }
+  claim every j in 0..result.size {
+    every i in 0..j { result[i] < result[j] }
+  }
+
+  @unfilled.keys().sorted()
+}
 
 // Adds a gate that can't open before `after`.
 internal fn Schedule.add_gate(edit self, after: GateId) -> GateId {
@@ -107,9 +122,11 @@ internal fn Schedule.add_hole(edit self, gate: GateId) -> HoleId {
   claim @links() == (old self).links() and @opened() == (old self).opened()
   claim @has_places_of(old self)
 
+  hole = @holes.size
   @holes.push(Hole { gate })
+  @unfilled.add(hole)
   @gates[gate].unfilled_count += 1
-  @holes.size - 1
+  hole
 }
 
 // Numbers a new place, which will be due when a gate opens.
@@ -138,6 +155,7 @@ internal fn Schedule.fill(edit self, hole: HoleId) {
 
   first = @holes[hole].gate
   @holes[hole].is_filled = true
+  @unfilled.swap_remove(hole)
   @gates[first].unfilled_count -= 1
   spec before = @gates
 

@@ -99,3 +99,20 @@ spec fn fits<T: Owned>(held: Held<T>, spot: Spot, wiring: Wiring) -> Bool {
 proof fn every_id_has_a_name<T: Owned>(layout: Layout<T>) {
   claim every id in 1..=layout.holes.size { layout.holes.entry_list()[id - 1].value.id == id }
 }
+
+// If these are the ids of the names that have no fill, in order, then they pick out just those.
+proof fn names_the_unfilled<T: Owned>(names: [Text], fills: Fills<T>, ids: [HoleId]) {
+  require every id in ids { 1 <= id <= names.size }
+  require every i, name in names { ids.any(id => id == i + 1) == not fills.has(name) }
+  require every j in 0..ids.size {
+    every i in 0..j { ids[i] < ids[j] }
+  }
+
+  claim ids.map(id => names.get(id - 1) else "") == names.filter(name => not fills.has(name))
+  decreases names.size
+
+  if names.size > 0 {
+    earlier = if ids.last() is some(id) and id == names.size { ids[..ids.size - 1] } else { ids }
+    names_the_unfilled(names[..names.size - 1], fills, earlier)
+  }
+}
