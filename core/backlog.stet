@@ -249,7 +249,6 @@ fn Builder.push_sends(edit self, take items: List<Held<T>>) {
   proof sends_add_up(@steps, items)
   while items.pop() is some(item) {
     decreases items.size
-    invariant items.size <= (old items).size and identical(items, (old items)[..items.size])
     invariant identical(@steps, old @steps + sends((old items)[items.size..]))
 
     @steps.push(:send(item))

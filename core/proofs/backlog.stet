@@ -210,7 +210,6 @@ proof fn sends_show<T: Owned>(
 
   if items.first() is some(top) {
     sends_show(siblings + future.of_held(top), steps, items[1..], future)
-    prove identical(future.of_content(items), future.of_held(top) + future.of_content(items[1..]))
   }
 }
 

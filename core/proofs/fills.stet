@@ -37,15 +37,6 @@ proof fn page_keeps_rules<T: Owned>(content: [Held<T>], empty: Stage<T>, now: St
       future.opens(root_gate) == can_reveal(drafts(now.layout.page, future.fills))
         and future.shows_fill(root_hole, content, [root_gate])
     }
-  } by {
-    page = drafts(now.layout.page, future.fills)
-    prove now.keeps_rules(
-      empty,
-      :inside(root_gate),
-      future.of_content(content),
-      outcome_of_first(page.size, page, false),
-      future,
-    )
   }
 }
 

@@ -367,9 +367,6 @@ proof fn holds_one_more<T: Owned>(
   } by {
     all = drafts(trees, future.fills)
     outcome_of_one_more(held.size, all, spot.is_in_group())
-    prove if now.predicts(future, before.links.size) {
-      now.predicts(future, earlier.links.size) and earlier.predicts(future, before.links.size)
-    }
   }
 }
 

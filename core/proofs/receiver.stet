@@ -33,8 +33,6 @@ proof fn first_comes_first<T: Owned>(pieces: [Piece<T>]) {
   claim placeholders(pieces) == placeholders([pieces[0]]) + placeholders(pieces[1..])
   claim pieces.sum(piece => piece.size())
     == pieces[0].size() + pieces[1..].sum(piece => piece.size())
-
-  prove identical(pieces, [pieces[0]] + pieces[1..])
 }
 
 // The view comes out right if these pieces are shown next, and then the steps are taken.
