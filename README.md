@@ -50,12 +50,17 @@ demo/main.stet sends a page as JSON while its queries run in tasks. Build it wit
 A hole is *covered* if it's inside a further boundary or group. One that nothing covers holds back
 the outline. Boundaries and groups leave no trace in the complete tree.
 
+So a boundary doesn't wait for a group inside it. `:boundary(spinner, [:together([:hole("a"),
+:hole("b")])])` is revealed at once, and shows nothing until both holes are filled. To show the
+spinner, leave the group out, or put a boundary around each of its children.
+
 A group's child can be any tree:
 - A boundary shows its fallback until it's ready and its turn has come.
 - A leaf or a node shows nothing until then. Boundaries deeper inside a child don't hold the group
   back.
 - A group counts as one child, which has appeared when all of its own children have.
-- A hole's trees become children of the group. To stream a list of unknown length, start with
+- A hole's trees become children of the group, but show no fallbacks before the hole's turn, and so
+  never do in `:together`. To stream a list of unknown length, start with
   `:in_order([:hole("page 1"), footer])`, and fill each page's hole with its rows and the next hole.
 
 ## Calls
@@ -71,9 +76,10 @@ A group's child can be any tree:
 | `sender.is_complete()`, `receiver.is_complete()` | Says whether the last message has been flushed, or applied. If a connection closes before that, the stream was cut short. |
 
 ## Messages
-Deliver one sender's messages to a receiver once each, and in order. If `T` is `Json`, write them
-with `json.encode_deep(message)`, and read them with `json.decode<Message<T>>(line)`. Here is a page
-with one boundary:
+Deliver one sender's messages to a receiver once each, and in order. A receiver can't tell senders
+apart, so give each new sender a new receiver. If `T` is `Json` and `Copy`, write messages with
+`json.encode_deep(message)`, and read them with `json.decode<Message<T>>(line)`. Here is a page with
+one boundary:
 
 ```json
 {"number":0,"fill_ins":[{"place":0,"content":[{"node":["page",[{"placeholder":[1,[{"value":"wait","children":[]}]]}]]}]}]}
@@ -95,8 +101,9 @@ and a client in another language has to as well. The first line's content would 
 
 ## Size
 Time and memory grow in step with the tree. Sending and receiving a million holes takes about a
-second (bench/main.stet). Over JSON, one value can nest 140 levels deep, and a deeper one may fail
-with `TooDeep`.
+second and a half (bench/main.stet). Each call of `view` copies the whole tree, so on a long stream,
+patch from the fill-ins instead. Over JSON, one value can nest 140 levels deep, and a deeper one may
+fail with `TooDeep`.
 
 The stack limits how deep the trees given to one call of `new`, `fill` or `holes_in` can be, and
 running out of it is a panic. A native program has room for 50,000 levels of Text, and fewer of
@@ -116,7 +123,7 @@ Proved, for any page, and any fills and deliveries in any order (proved.stet):
   `unfilled_holes` names just the holes that are left.
 - A fill or a message is refused only for the reasons in the table, and then changes nothing.
 - Every call ends, and none panics, even if a receiver is given messages that no sender made. The
-  exceptions are one page or fill that's too deep for the stack, running out of memory, and
+  exceptions are running out of stack in `new`, `fill` or `holes_in`, running out of memory, and
   numbering 2^56 messages or places.
 
 Where the proofs stop:
@@ -126,10 +133,11 @@ Where the proofs stop:
 - They hand each message straight to the receiver, so they say nothing of JSON or a network.
 
 Only tested:
-- That messages survive JSON, and how they look in it.
+- That messages survive JSON, in the nested form and the flat one, and how they look in it.
 - That `flush` returns none when there's nothing new, and sends no fallback that isn't needed.
 - Which error a refusal gives, and the sizes and times above.
 
 The main test sends drawn trees through JSON, and compares the receiver with a plain model after
-every fill, in every order for 1,000 trees of up to five holes, and in random orders for larger
-trees. That model shares no code with core/rules.stet, so a slip in just one of them is caught.
+every fill, in every order for 1,000 trees of up to five holes, and in random orders for larger and
+deeper ones. That model shares no code with core/rules.stet, so a slip in just one of them is
+caught.
