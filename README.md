@@ -51,8 +51,8 @@ A hole is *covered* if it's inside a further boundary or group. One that nothing
 the outline. Boundaries and groups leave no trace in the complete tree.
 
 So a boundary doesn't wait for a group inside it. `:boundary(spinner, [:together([:hole("a"),
-:hole("b")])])` is revealed at once, and shows nothing until both holes are filled. To show the
-spinner, leave the group out, or put a boundary around each of its children.
+:hole("b")])])` is revealed at once, and shows nothing until both holes are filled. To show a
+spinner, leave the group out, or give each of its children a boundary that has one.
 
 A group's child can be any tree:
 - A boundary shows its fallback until it's ready and its turn has come.
