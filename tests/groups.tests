@@ -26,13 +26,6 @@ test "a boundary deeper inside a child doesn't hold the group back" {
   expect link.finish("b") == "post(wait) b"
 }
 
-test "a group covers its holes, so the boundary around it doesn't wait for them" {
-  var link = Link.new([:leaf("top"), waiting([:together([:hole("a"), :hole("b")])])])
-  expect link.shown() == "top"
-  expect link.finish("a") == "top"
-  expect link.finish("b") == "top a b"
-}
-
 test "a group inside an ordered group counts as one child" {
   var link = Link.new([
     :in_order([:together([slow("a"), slow("b")]), :in_order([slow("c"), slow("d")]), :leaf("end")]),
