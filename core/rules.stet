@@ -80,16 +80,36 @@ pub spec fn has_no_hole<T: Owned>(trees: [Draft<T>]) -> Bool {
   every tree in trees { not tree.has_hole() }
 }
 
-pub spec fn Draft.has_uncovered_hole(self) -> Bool {
+// The kind of group that a tree is a child of.
+pub spec type Grouping = ungrouped | in_order | together
+
+// An ordered group that's a child of an all-together group appears all at once.
+pub spec fn Grouping.within_ordered_group(self) -> Grouping {
+  if self is :together { :together } else { :in_order }
+}
+
+// Only a boundary covers a hole, or an ordered group that has it in any child but the first.
+pub spec fn Draft.has_uncovered_hole(self, grouping: Grouping) -> Bool {
   match self {
     :hole => true
-    :node(_, parts) | :filled(parts) => any part in parts { part.has_uncovered_hole() }
-    :boundary(_, _) | :in_order(_) | :together(_) => false
+    :boundary(_, _) => false
+    :node(_, children) => have_uncovered_hole(children, :ungrouped)
+    :filled(trees) => have_uncovered_hole(trees, grouping)
+    :in_order(children) => have_uncovered_hole(children, grouping.within_ordered_group())
+    :together(children) => have_uncovered_hole(children, :together)
+  }
+}
+
+pub spec fn have_uncovered_hole<T: Owned>(trees: [Draft<T>], grouping: Grouping) -> Bool {
+  if grouping is :in_order {
+    trees.size > 0 and trees[0].has_uncovered_hole(grouping)
+  } else {
+    any tree in trees { tree.has_uncovered_hole(grouping) }
   }
 }
 
 pub spec fn can_reveal<T: Owned>(content: [Draft<T>]) -> Bool {
-  every item in content { not item.has_uncovered_hole() }
+  not have_uncovered_hole(content, :ungrouped)
 }
 
 // Whether this would appear in full, if it were a group's child and its turn had come.

@@ -26,7 +26,28 @@ fn Model.has_uncovered_hole(self, trees: [Tree<Text>]) -> Bool {
   trees.any(tree => match tree {
     :node(_, children) => @has_uncovered_hole(children)
     :hole(name) => not @fills.has(name) or @has_uncovered_hole(@fills[name])
-    :leaf(_) | :boundary(_, _) | :in_order(_) | :together(_) => false
+    :in_order(children) => @has_uncovered_hole(@first_child(children))
+    :together(children) => @has_uncovered_hole(@all_children(children))
+    :leaf(_) | :boundary(_, _) => false
+  })
+}
+
+// An ordered group's first child, if it has one, looking into fills and further ordered groups.
+fn Model.first_child(self, children: [Tree<Text>]) -> List<Tree<Text>> {
+  first = children.first() else return []
+  match first {
+    :hole(name) if @fills.has(name) => @first_child(@fills[name])
+    :in_order(inner) => @first_child(inner)
+    else => [first]
+  }
+}
+
+// An all-together group's children, with each fill and ordered group replaced by its trees.
+fn Model.all_children(self, children: [Tree<Text>]) -> List<Tree<Text>> {
+  children.flat_map(child => match child {
+    :hole(name) if @fills.has(name) => @all_children(@fills[name])
+    :in_order(inner) => @all_children(inner)
+    else => [child]
   })
 }
 

@@ -13,7 +13,7 @@ spec fn Spot.is_in_group(self) -> Bool { self is not :inside(_) }
 
 // Whether a tree lets its spot's gate open.
 spec fn passes<T: Owned>(tree: Draft<T>, is_in_group: Bool) -> Bool {
-  if is_in_group { tree.is_ready() } else { not tree.has_uncovered_hole() }
+  if is_in_group { tree.is_ready() } else { not tree.has_uncovered_hole(:ungrouped) }
 }
 
 // Whether a hole lets a gate open, if this is what it comes to.

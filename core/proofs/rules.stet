@@ -5,9 +5,63 @@ part of rules
 // A boundary with an uncovered hole shows only its temporary content, wherever it stands.
 pub proof fn boundary_waits<T: Owned>(tree: Draft<T>, is_in_group: Bool) {
   claim if tree is :boundary(fallback, content)
-      and any item in content { item.has_uncovered_hole() } {
+      and any item in content { item.has_uncovered_hole(:ungrouped) } {
     identical(tree.view(is_in_group), shapes(fallback))
   }
+}
+
+// A fallback never gives way to a blank that the caller didn't ask for. This doesn't mention
+// covering, so it checks that rule.
+pub proof fn no_blank_is_revealed<T: Owned>(tree: Draft<T>, is_in_group: Bool) {
+  claim if tree is :boundary(fallback, content) {
+    identical(tree.view(is_in_group), shapes(fallback))
+      or (identical(tree.view(is_in_group), revealed(content))
+        and every item in content { item.may_be_blank() or item.view(false).size > 0 })
+  }
+
+  if tree is :boundary(_, content) and can_reveal(content) {
+    prove every item in content { item.may_be_blank() or item.view(false).size > 0 } by {
+      shows_something(item, :ungrouped)
+    }
+  }
+}
+
+// Outside its nodes, this has an empty group or fill, or a boundary, whose fallback may not show.
+pub spec fn Draft.may_be_blank(self) -> Bool {
+  match self {
+    :node(_, _) | :hole => false
+    :boundary(_, _) => true
+    :filled(parts) | :in_order(parts) | :together(parts) => {
+      parts.size == 0 or any part in parts { part.may_be_blank() }
+    }
+  }
+}
+
+proof fn shows_something<T: Owned>(tree: Draft<T>, grouping: Grouping) {
+  require not tree.may_be_blank() and not tree.has_uncovered_hole(grouping)
+  claim tree.view(grouping is not :ungrouped).size > 0
+  claim if grouping is :together { tree.is_ready() }
+
+  if tree is :filled(parts) | :in_order(parts) | :together(parts) {
+    inner: Grouping = match tree {
+      :in_order(_) => grouping.within_ordered_group()
+      :together(_) => :together
+      else => grouping
+    }
+
+    shows_something(parts[0], inner)
+    first_child_is_shown(parts, parts.size)
+    if inner is :together {
+      prove every part in parts { part.is_ready() } by { shows_something(part, inner) }
+    }
+  }
+}
+
+proof fn first_child_is_shown<T: Owned>(children: [Draft<T>], count: Int) {
+  require 0 < count <= children.size
+  claim in_turns(children, count).size >= children[0].view(true).size
+
+  if count > 1 { first_child_is_shown(children, count - 1) }
 }
 
 // While one of an ordered group's children isn't ready, none of the later ones appears.
@@ -55,7 +109,7 @@ pub proof fn no_hole_shows_all<T: Owned>(page: [Draft<T>]) {
 
 spec fn is_all_shown<T: Owned>(tree: Draft<T>) -> Bool {
   tree.is_ready()
-    and not tree.has_uncovered_hole()
+    and (every grouping: Grouping { not tree.has_uncovered_hole(grouping) })
     and identical(tree.view(false), tree.content())
     and identical(tree.view(true), tree.content())
 }
