@@ -1,16 +1,21 @@
 // Knows the holes by name, and enters the trees that fill them in the schedule.
 //
+// An uncovered hole in a group holds back what's around the group, which may be the child of
+// another group, and so on. Each of those gates comes after the next one out, so the hole only has
+// to hold back the outermost, however deep it is. That gate is called `outer` here. It's none where
+// a hole would hold back just the nearest gate.
+//
 // Its functions are internal, as are the backlog's and the schedule's. A `proved require` on a pub
 // function would have to be proved again by every program that imports the package.
 
-part proofs/layout, proofs/groups, proofs/fills
+part proofs/layout, proofs/groups, proofs/outer, proofs/fills
 
 import ./future { Future }
-import ./held { Fill, Held, has_holes, is_gated }
+import ./held { Fill, Held, are_behind, has_holes, is_gated }
 import ./message { are_distinct }
 import ./rules {
-  Draft, Shape, are_ready, can_reveal, draft, draft_of_hole, drafts, has_no_hole, has_same_draft,
-  holes_go_by_name, in_turns, only_holes_matter, revealed,
+  Draft, Grouping, Shape, are_ready, can_reveal, draft, draft_of_hole, drafts, has_no_hole,
+  has_same_draft, have_uncovered_hole, holes_go_by_name, in_turns, only_holes_matter, revealed,
 }
 import ./schedule {
   GateId, HoleId, Schedule, Wiring, open_gates_have_no_holes, opens_when_clear, root_gate,
@@ -30,7 +35,7 @@ pub type Layout<T: Owned> {
   claim every i, entry in @holes.entry_list() { entry.value.id == i + 1 }
 
 // A hole, and the spot where the trees that fill it will stand.
-type Hole { id: HoleId, spot: Spot }
+type Hole { id: HoleId, spot: Spot, outer: GateId? = none }
 
 // Where a tree stands, which decides what it waits for.
 type Spot =
@@ -155,16 +160,17 @@ fn Layout.fill_hole(
   hole: Hole,
   take trees: List<Tree<T>>,
 ) -> Fill<T> {
-  proved require @can_hold(hole_names(trees), hole.spot, schedule)
+  proved require @can_hold(hole_names(trees), hole.spot, hole.outer, schedule)
   proved require hole.is_entered(schedule.hole_gates()) and not schedule.is_filled(hole.id)
   proved require @has_filled(schedule.filled().with_item_at(hole.id, true))
   claim @is_wired(schedule.hole_gates(), schedule.links()) and @has_filled(schedule.filled())
+  claim @has_outer_gates(schedule.outer_gates())
   claim result.hole == hole.id and result.is_entered(schedule, old schedule)
   claim @stage(schedule)
-    .has_entered((old self).stage(old schedule), hole.spot, result.content, old trees)
+    .has_entered((old self).stage(old schedule), hole.spot, hole.outer, result.content, old trees)
   claim never panics except ["deep recursion"]
 
-  content = @hold_all(edit schedule, trees, hole.spot)
+  content = @hold_all(edit schedule, trees, hole.spot, hole.outer)
 
   // This comes last, so that the gate can't open before the new holes are counted.
   schedule.fill(hole.id)
@@ -188,16 +194,17 @@ fn Layout.hold_all(
   edit schedule: Schedule,
   take trees: List<Tree<T>>,
   spot: Spot,
+  outer: GateId?,
 ) -> List<Held<T>> {
   spec before = (old self).stage(old schedule)
 
-  proved require @can_hold(hole_names(trees), spot, schedule)
+  proved require @can_hold(hole_names(trees), spot, outer, schedule)
   claim @has_added(hole_names(old trees), old self) and has_grown(schedule, spot, old schedule)
   claim @is_free(spot, schedule)
   claim has_holes(result, (old schedule).hole_count(), schedule.hole_count())
   claim every item in result { fits(item, spot, schedule.wiring()) }
   claim result.size == (old trees).size
-  claim @stage(schedule).holds_all(before, spot, result, old trees)
+  claim @stage(schedule).holds_all(before, spot, outer, result, old trees)
   claim never panics except ["deep recursion"]
 
   var held = List<Held<T>>()
@@ -206,16 +213,19 @@ fn Layout.hold_all(
     invariant has_grown(schedule, spot, old schedule) and @is_free(spot, schedule)
     invariant has_holes(held, (old schedule).hole_count(), schedule.hole_count())
     invariant held.size == at and every item in held { fits(item, spot, schedule.wiring()) }
-    invariant @stage(schedule).holds_all(before, spot, held, old trees)
+    invariant @stage(schedule).holds_all(before, spot, outer, held, old trees)
 
     prove hole_names(old trees)
       == hole_names((old trees)[..at]) + tree.names() + hole_names((old trees)[at + 1..])
 
     spec earlier = @stage(schedule)
 
+    // An ordered group covers the holes in every child but its first.
+    next_outer = if spot is :in_order(_) and at > 0 { none } else { outer }
+
     // allow(deep-input): it goes only as deep as the tree that the caller built.
-    next = @hold(edit schedule, tree, spot)
-    proof holds_one_more(old trees, held, next, spot, before, earlier, @stage(schedule))
+    next = @hold(edit schedule, tree, spot, next_outer)
+    proof holds_one_more(old trees, held, next, spot, outer, before, earlier, @stage(schedule))
     held.push(next)
   }
 
@@ -223,18 +233,24 @@ fn Layout.hold_all(
 }
 
 // Enters a tree's holes, boundaries and groups in the schedule.
-fn Layout.hold(edit self, edit schedule: Schedule, take tree: Tree<T>, spot: Spot) -> Held<T> {
-  proved require @can_hold(tree.names(), spot, schedule)
+fn Layout.hold(
+  edit self,
+  edit schedule: Schedule,
+  take tree: Tree<T>,
+  spot: Spot,
+  outer: GateId?,
+) -> Held<T> {
+  proved require @can_hold(tree.names(), spot, outer, schedule)
   claim @has_added((old tree).names(), old self) and has_grown(schedule, spot, old schedule)
   claim @is_free(spot, schedule)
   claim has_holes([result], (old schedule).hole_count(), schedule.hole_count())
   claim fits(result, spot, schedule.wiring())
-  claim @stage(schedule).holds((old self).stage(old schedule), spot, result, old tree)
+  claim @stage(schedule).holds((old self).stage(old schedule), spot, outer, result, old tree)
   claim never panics except ["deep recursion"]
   claim terminates
 
   gate = match spot {
-    :inside(outer) => if tree.covers_holes() { schedule.add_gate(outer) } else { outer }
+    :inside(around) => if tree.is_boundary_or_group() { schedule.add_gate(around) } else { around }
     :in_order(end) => schedule.insert_gate(end)
     :together(shared) => shared
   }
@@ -243,26 +259,30 @@ fn Layout.hold(edit self, edit schedule: Schedule, take tree: Tree<T>, spot: Spo
   held = match take tree {
     :leaf(value) => spot.wrap(gate, Held.node(value, []))
     :node(value, children) => {
-      spot.wrap(gate, Held.node(value, @hold_all(edit schedule, children, :inside(gate))))
+      content = @hold_all(edit schedule, children, :inside(gate), outer)
+      prove are_behind([Held.node(value, content)], gate, schedule.wiring())
+      spot.wrap(gate, Held.node(value, content))
     }
     :hole(name) => {
-      id = schedule.add_hole(gate)
+      id = schedule.add_hole(gate, outer)
 
       // In an ordered group, the fill's trees get a chain of their own, between the hole's gate and
       // the next child's.
       fill_spot = if spot is :in_order(end) { :in_order(schedule.insert_gate(end)) } else { spot }
-      @holes[name] = Hole { id, spot: fill_spot }
+      @holes[name] = Hole { id, spot: fill_spot, outer }
       spot.wrap(gate, Held<T>.hole(id))
     }
     :boundary(fallback, content) => {
-      :boundary(gate, fallback, @hold_all(edit schedule, content, :inside(gate)))
+      :boundary(gate, fallback, @hold_all(edit schedule, content, :inside(gate), none))
     }
-    :together(children) => :group(@hold_all(edit schedule, children, :together(gate)))
+    :together(children) => {
+      :group(@hold_all(edit schedule, children, :together(gate), spot.outside_group(outer)))
+    }
 
     // Children that appear all at once are in order too.
     :in_order(children) => {
       inner: Spot = if spot is :together(_) { spot } else { :in_order(gate) }
-      :group(@hold_all(edit schedule, children, inner))
+      :group(@hold_all(edit schedule, children, inner, spot.outside_group(outer)))
     }
   }
 
@@ -271,12 +291,18 @@ fn Layout.hold(edit self, edit schedule: Schedule, take tree: Tree<T>, spot: Spo
     old tree,
     held,
     spot,
+    outer,
     gate,
     (old self).stage(old schedule),
     gated,
     @stage(schedule),
   )
   held
+}
+
+// The outer gate for the children of a group that stands at this spot.
+fn Spot.outside_group(self, outer: GateId?) -> GateId? {
+  if self is :inside(around) { outer else around } else { outer }
 }
 
 // A node or a hole that's a group's child gets a boundary, with no temporary content.
@@ -297,6 +323,8 @@ pub spec fn Layout.is_unfilled(self, name: Str) -> Bool {
 pub spec fn Layout.matches(self, schedule: Schedule) -> Bool {
   @is_wired(schedule.hole_gates(), schedule.links())
     and @has_filled(schedule.filled())
+    and @has_outer_gates(schedule.outer_gates())
+    and @stage(schedule).is_ordered()
     and @is_nested()
     and every future: Future<T> {
       if @allows(future, schedule) {

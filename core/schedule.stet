@@ -3,6 +3,9 @@
 // Every boundary is behind a gate. A gate opens once its holes are filled and the one gate that it
 // comes after is open. For a boundary, that's the gate of the boundary around it. The children of
 // an ordered group have a chain of gates, and those of an all-together group share one.
+//
+// A hole holds back the nearest gate around it. If it's in a group that doesn't cover it, it holds
+// back an outer gate too.
 
 part proofs/schedule
 
@@ -24,7 +27,7 @@ type Gate {
   places: List<Place> = [],
 }
 
-type Hole { gate: GateId, is_filled: Bool = false }
+type Hole { gate: GateId, outer: GateId? = none, is_filled: Bool = false }
 
 pub type Schedule {
   gates: List<Gate>,
@@ -42,10 +45,15 @@ pub type Schedule {
     every follower in gate.followers { follower < @gates.size }
   }
   claim every hole in @holes { hole.gate < @gates.size }
+  claim every hole in @holes {
+    if hole.outer is some(outer) { outer < @gates.size }
+  }
   claim every id in @unfilled { id < @holes.size }
   claim every id, hole in @holes { @unfilled.has(id) != hole.is_filled }
   claim every id, gate in @gates {
-    gate.unfilled_count == @holes.count(hole => hole.gate == id and not hole.is_filled)
+    gate.unfilled_count
+      == @holes.count(hole => hole.gate == id and not hole.is_filled)
+        + @holes.count(hole => hole.outer == id and not hole.is_filled)
   }
   claim every gate in @gates { gate.is_open == is_clear(@gates, gate) }
   // No gates wait for each other in a circle.
@@ -114,18 +122,21 @@ internal fn Schedule.insert_gate(edit self, end: GateId) -> GateId {
   gate
 }
 
-// Adds a hole that keeps a gate closed.
-internal fn Schedule.add_hole(edit self, gate: GateId) -> HoleId {
+// Adds a hole that keeps a gate closed, and perhaps an outer one.
+internal fn Schedule.add_hole(edit self, gate: GateId, outer: GateId? = none) -> HoleId {
   require gate < @gates.size and not @is_open(gate)
+  require if outer is some(id) { id < @gates.size and not @is_open(id) }
   claim result == (old self).hole_gates().size and @hole_gates() == (old self).hole_gates() + [gate]
   claim @filled() == (old self).filled() + [false]
+  claim @outer_gates() == (old self).outer_gates() + [outer]
   claim @links() == (old self).links() and @opened() == (old self).opened()
   claim @has_places_of(old self)
 
   hole = @holes.size
-  @holes.push(Hole { gate })
+  @holes.push(Hole { gate, outer })
   @unfilled.add(hole)
   @gates[gate].unfilled_count += 1
+  if outer is some(id) { @gates[id].unfilled_count += 1 }
   hole
 }
 
@@ -150,16 +161,21 @@ internal fn Schedule.fill(edit self, hole: HoleId) {
   require hole < @holes.size and not @is_filled(hole)
   claim @filled() == (old self).filled().with_item_at(hole, true) and @keeps_open(old self)
   claim @links() == (old self).links() and @hole_gates() == (old self).hole_gates()
-  claim @has_places_of(old self)
+  claim @outer_gates() == (old self).outer_gates() and @has_places_of(old self)
   claim never panics
 
   first = @holes[hole].gate
   @holes[hole].is_filled = true
   @unfilled.swap_remove(hole)
   @gates[first].unfilled_count -= 1
-  spec before = @gates
 
   var reached: List<GateId> = [first]
+  if @holes[hole].outer is some(outer) {
+    @gates[outer].unfilled_count -= 1
+    reached.push(outer)
+  }
+
+  spec before = @gates
   while reached.pop() is some(id) {
     decreases (@gates.count(gate => not gate.is_open), reached.size)
     invariant only_opened(before, @gates)
@@ -218,8 +234,9 @@ pub spec fn Schedule.is_all_open(self) -> Bool {
   every gate in @gates { gate.is_open }
 }
 
-// The gate that each hole holds back, by its id.
+// The gates that each hole holds back, by its id.
 pub spec fn Schedule.hole_gates(self) -> [GateId] { @holes.map(hole => hole.gate) }
+pub spec fn Schedule.outer_gates(self) -> [GateId?] { @holes.map(hole => hole.outer) }
 
 // What a tree needs to know of the schedule that it's entered in. This only ever grows.
 pub spec data Wiring { hole_gates: List<GateId>, gate_count: Int }
@@ -250,6 +267,7 @@ pub spec fn Schedule.can_insert_before(self, end: GateId) -> Bool {
 // There's only the root hole, which isn't filled, and its gate.
 pub spec fn Schedule.is_new(self) -> Bool {
   @hole_gates() == [root_gate]
+    and @outer_gates() == [none]
     and @filled() == [false]
     and @links() == [none]
     and @place_gates == [root_gate]
@@ -259,6 +277,7 @@ pub spec fn Schedule.is_new(self) -> Bool {
 pub spec fn Schedule.has_one_more_gate_than(self, other: Schedule) -> Bool {
   @opened() == other.opened() + [false]
     and @hole_gates() == other.hole_gates()
+    and @outer_gates() == other.outer_gates()
     and @filled() == other.filled()
 }
 
@@ -301,6 +320,7 @@ pub spec fn Schedule.is_all_filled(self) -> Bool {
 // The same holes are filled, and so the same gates are open.
 pub spec fn Schedule.has_holes_of(self, other: Schedule) -> Bool {
   @hole_gates() == other.hole_gates()
+    and @outer_gates() == other.outer_gates()
     and @filled() == other.filled()
     and @links() == other.links()
     and @opened() == other.opened()

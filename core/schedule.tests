@@ -34,3 +34,15 @@ test "a gate that's inserted holds back the one after it" {
   schedule.fill(hole)
   expect schedule.take_due() == [place]
 }
+
+test "a hole with an outer gate holds back both gates, which then open together" {
+  var schedule = Schedule.new()
+  outer = schedule.add_gate(root_gate)
+  inner = schedule.add_gate(schedule.add_gate(outer))
+  hole = schedule.add_hole(inner, outer)
+  schedule.fill(root_hole)
+  expect schedule.is_open(root_gate) and not schedule.is_open(outer)
+
+  schedule.fill(hole)
+  expect schedule.is_open(outer) and schedule.is_open(inner)
+}

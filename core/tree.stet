@@ -12,18 +12,18 @@ pub type Tree<T: Owned> =
   // Stands for any number of trees, which are supplied later under this name.
   | hole(name: Text)
   // Shows `fallback` for as long as `content` has an uncovered hole. A hole is covered if it's
-  // inside a further boundary or group.
+  // inside a further boundary, or in or under any child of an ordered group but the first.
   | boundary(fallback: List<Node<T>>, content: List<Tree<T>>)
   // A group in which no child appears before an earlier one.
   | in_order(List<Tree<T>>)
-  // A group whose children all appear at once.
+  // A group whose children all appear at once. It covers no holes, and nor does an ordered group
+  // that's its child.
   | together(List<Tree<T>>)
 
 // What each hole has been filled with, by its name. Only claims use this.
 pub type Fills<T: Owned> = SpecMap<Text, List<Tree<T>>>
 
-// Whether what's around this tree can be shown without waiting for the holes inside it.
-internal fn Tree.covers_holes(self) -> Bool {
+internal fn Tree.is_boundary_or_group(self) -> Bool {
   match self {
     :boundary(_, _) | :in_order(_) | :together(_) => true
     :leaf(_) | :node(_, _) | :hole(_) => false

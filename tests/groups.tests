@@ -60,7 +60,7 @@ test "the trees that fill a hole in an ordered group take their turns before the
 
 test "the trees that fill a hole in an all-together group hold it back" {
   var link = Link.new([:together([slow("a"), :hole("more")])])
-  expect link.finish("a") == "wait"
+  expect link.finish("a") == ""
   expect link.fill("more", [slow("b"), :leaf("c")]) == "wait"
   expect link.finish("b") == "a b c" and link.receiver.next_number == 2
 }

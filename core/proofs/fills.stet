@@ -22,16 +22,18 @@ spec fn Stage.has_entered(
   self,
   marked: Stage<T>,
   spot: Spot,
+  outer: GateId?,
   content: [Held<T>],
   trees: [Tree<T>],
 ) -> Bool {
-  has_parts(trees, content, spot, marked, self)
+  has_parts(trees, content, spot, outer, marked, self)
     and @layout.has_added(hole_names(trees), marked.layout)
 }
 
 proof fn page_keeps_rules<T: Owned>(content: [Held<T>], empty: Stage<T>, now: Stage<T>) {
   require empty.layout.holes.is_empty() and empty.links == [none]
-  require now.has_entered(empty, :inside(root_gate), content, empty.layout.page)
+  require now.has_entered(empty, :inside(root_gate), none, content, empty.layout.page)
+  claim now.is_ordered()
   claim every future: Future<T> {
     if now.allows(future) {
       future.opens(root_gate) == can_reveal(drafts(now.layout.page, future.fills))
@@ -53,11 +55,12 @@ proof fn fill_keeps_rules<T: Owned>(
   now: Stage<T>,
 ) {
   require before.layout.holes.get(name) == hole and not before.layout.fills.has(name)
-  require before.layout.is_wired(hole_gates, before.links)
+  require before.layout.is_wired(hole_gates, before.links) and before.is_ordered()
   require marked.links == before.links and identical(marked.layout.holes, before.layout.holes)
   require identical(marked.layout.page, before.layout.page)
   require identical(marked.layout.fills, before.layout.fills.with_entry(name, trees))
-  require now.has_entered(marked, hole.spot, content, trees)
+  require now.has_entered(marked, hole.spot, hole.outer, content, trees)
+  claim now.is_ordered()
   claim every future: Future<T> {
     if now.allows(future) {
       before.allows(future) and future.shows_fill(hole.id, content, hole_gates)
@@ -65,23 +68,31 @@ proof fn fill_keeps_rules<T: Owned>(
   } by {
     parts = drafts(trees, future.fills)
     tree = draft_of_hole(name, future.fills)
-    wanted = outcome_of_first(parts.size, parts, hole.spot.is_in_group())
+    wanted = outcome_of_first(parts.size, parts, hole.spot)
     prove now.predicts(future, 0) and now.layout.has_fills_of(future)
     prove identical(tree, :filled(parts))
     prove passes(tree, hole.spot.is_in_group()) == wanted.passes
+    prove tree.has_uncovered_hole(hole.spot.grouping()) == wanted.has_uncovered_hole
     prove identical(tree.view(hole.spot.is_in_group()), wanted.view)
-    prove now.keeps_rules(marked, hole.spot, future.of_content(content), wanted, future)
+    prove now.keeps_rules(marked, hole.spot, hole.outer, future.of_content(content), wanted, future)
     prove now.predicts(future, before.links.size)
     prove every gate: GateId {
       before.layout.clears(gate, future)
         == (marked.layout.clears(gate, future) and hole.lets_open(gate, tree))
     }
 
+    prove now.follows_links(future) and before.follows_links(future)
+    prove before.waits_for(hole.gate(), hole.outer, future)
+    prove before.waits_for(hole.spot.gate(), hole.outer, future)
+    prove if wanted.holds_back(hole.outer) {
+      not before.reaches(hole.gate(), future) and not before.reaches(hole.spot.gate(), future)
+    }
+
     prove before.layout.shows_holes(future) and before.layout.has_fills_of(future)
     prove before.predicts(future, 0)
     prove identical(future.of_hole(hole.id), wanted.view)
     prove if future.opens(hole_gates[hole.id]) { marked.gives_turn(hole.spot, future) }
-    prove if hole.spot is :together(gate) and future.opens(gate) { wanted.passes }
+    prove if hole.spot is :together(gate) | :inside(gate) and future.opens(gate) { wanted.passes }
   }
 }
 

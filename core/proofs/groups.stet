@@ -11,6 +11,14 @@ spec fn Layout.stage(self, schedule: Schedule) -> Stage<T> {
 
 spec fn Spot.is_in_group(self) -> Bool { self is not :inside(_) }
 
+spec fn Spot.grouping(self) -> Grouping {
+  match self {
+    :inside(_) => :ungrouped
+    :in_order(_) => :in_order
+    :together(_) => :together
+  }
+}
+
 // Whether a tree lets its spot's gate open.
 spec fn passes<T: Owned>(tree: Draft<T>, is_in_group: Bool) -> Bool {
   if is_in_group { tree.is_ready() } else { not tree.has_uncovered_hole(:ungrouped) }
@@ -20,6 +28,7 @@ spec fn passes<T: Owned>(tree: Draft<T>, is_in_group: Bool) -> Bool {
 spec fn Hole.lets_open<T: Owned>(self, gate: GateId, tree: Draft<T>) -> Bool {
   (gate != @gate() or tree is not :hole)
     and (gate != @spot.gate() or passes(tree, @spot.is_in_group()))
+    and (@outer != gate or not tree.has_uncovered_hole(@spot.grouping()))
 }
 
 // In this future, none of the holes that are unfilled now holds the gate back.
@@ -42,7 +51,7 @@ spec fn Layout.shows_holes(self, future: Future<T>) -> Bool {
 }
 
 // In this future, the gate that this one comes after is open.
-spec fn Stage.reaches(self, gate: GateId, future: Future<T>) -> Bool {
+spec fn Stage.reaches(self, gate: Int, future: Future<T>) -> Bool {
   if @links.get(gate) is some(some(after)) { future.opens(after) } else { true }
 }
 
@@ -60,52 +69,82 @@ spec fn Stage.predicts(self, future: Future<T>, first: Int) -> Bool {
 }
 
 // What the rules say of one tree, or of several that stand side by side.
-spec data Outcome<T: Owned> { passes: Bool, view: List<Shape<T>>, fallback: List<Shape<T>> }
+spec data Outcome<T: Owned> {
+  passes: Bool,
+  has_uncovered_hole: Bool,
+  view: List<Shape<T>>,
+  fallback: List<Shape<T>>,
+}
 
-spec fn outcome<T: Owned>(tree: Draft<T>, is_in_group: Bool) -> Outcome<T> {
+spec fn outcome<T: Owned>(tree: Draft<T>, spot: Spot) -> Outcome<T> {
   Outcome {
-    passes: passes(tree, is_in_group),
-    view: tree.view(is_in_group),
+    passes: passes(tree, spot.is_in_group()),
+    has_uncovered_hole: tree.has_uncovered_hole(spot.grouping()),
+    view: tree.view(spot.is_in_group()),
     fallback: tree.fallback(),
   }
 }
 
-spec fn outcome_of_first<T: Owned>(count: Int, trees: [Draft<T>], is_in_group: Bool) -> Outcome<T> {
+spec fn outcome_of_first<T: Owned>(count: Int, trees: [Draft<T>], spot: Spot) -> Outcome<T> {
   first = trees.first_items(count)
   Outcome {
-    passes: if is_in_group { are_ready(first) } else { can_reveal(first) },
-    view: if is_in_group { in_turns(trees, count) } else { revealed(first) },
+    passes: if spot.is_in_group() { are_ready(first) } else { can_reveal(first) },
+    has_uncovered_hole: have_uncovered_hole(first, spot.grouping()),
+    view: if spot.is_in_group() { in_turns(trees, count) } else { revealed(first) },
     fallback: first.flat_map(tree => tree.fallback()),
   }
+}
+
+spec fn Outcome.holds_back(self, outer: GateId?) -> Bool {
+  outer is not none and @has_uncovered_hole
 }
 
 // Content at this spot shows what it should, before and after its turn has come.
 spec fn Outcome.is_shown(self, shown: [Shape<T>], spot: Spot, is_turn: Bool) -> Bool {
   if is_turn {
-    (spot is :together(_) and not @passes) or identical(shown, @view)
+    (spot is not :in_order(_) and not @passes) or identical(shown, @view)
   } else {
     spot is :inside(_) or identical(shown, @fallback)
   }
 }
 
-// Content has been entered since `before`. It holds back its spot's gate until it passes, and none
-// of the other gates that were there already, and it shows what it should.
+// Content has been entered since `before`. It holds back the gate `own` until it passes, the outer
+// gate while it has an uncovered hole, and none of the other gates that were there already. While
+// the outer gate is closed, nothing is said of `own`, which can't open anyway.
+spec fn Stage.holds_gates(
+  self,
+  before: Stage<T>,
+  own: GateId?,
+  outer: GateId?,
+  wanted: Outcome<T>,
+  future: Future<T>,
+) -> Bool {
+  every gate: GateId {
+    if gate < before.links.size {
+      if wanted.holds_back(outer) and outer == gate {
+        not @layout.clears(gate, future)
+      } else if own == gate {
+        wanted.holds_back(outer)
+          or @layout.clears(gate, future) == (before.layout.clears(gate, future) and wanted.passes)
+      } else {
+        @layout.clears(gate, future) == before.layout.clears(gate, future)
+      }
+    }
+  }
+}
+
+// The content holds back the right gates, and shows what it should once the outer gate can open.
 spec fn Stage.keeps_rules(
   self,
   before: Stage<T>,
   spot: Spot,
+  outer: GateId?,
   shown: [Shape<T>],
   wanted: Outcome<T>,
   future: Future<T>,
 ) -> Bool {
-  (every gate: GateId {
-    if gate < before.links.size {
-      @layout.clears(gate, future)
-        == (before.layout.clears(gate, future)
-          and (gate != spot.gate() or spot is :in_order(_) or wanted.passes))
-    }
-  })
-    and if @predicts(future, before.links.size) {
+  @holds_gates(before, if spot is :in_order(_) { none } else { spot.gate() }, outer, wanted, future)
+    and if @predicts(future, before.links.size) and not wanted.holds_back(outer) {
       is_turn = before.gives_turn(spot, future)
       wanted.is_shown(shown, spot, is_turn)
         and if spot is :in_order(end) { @reaches(end, future) == (is_turn and wanted.passes) }
@@ -113,12 +152,19 @@ spec fn Stage.keeps_rules(
 }
 
 // That's so of this tree, in every future.
-spec fn Stage.holds(self, before: Stage<T>, spot: Spot, held: Held<T>, tree: Tree<T>) -> Bool {
+spec fn Stage.holds(
+  self,
+  before: Stage<T>,
+  spot: Spot,
+  outer: GateId?,
+  held: Held<T>,
+  tree: Tree<T>,
+) -> Bool {
   opaque
 
-  every future: Future<T> {
-    wanted = outcome(draft(tree, future.fills), spot.is_in_group())
-    @keeps_rules(before, spot, future.of_held(held), wanted, future)
+  @keeps_order(before, spot.gate(), outer) and every future: Future<T> {
+    wanted = outcome(draft(tree, future.fills), spot)
+    @keeps_rules(before, spot, outer, future.of_held(held), wanted, future)
   }
 }
 
@@ -127,32 +173,37 @@ spec fn Stage.holds_all(
   self,
   before: Stage<T>,
   spot: Spot,
+  outer: GateId?,
   held: [Held<T>],
   trees: [Tree<T>],
 ) -> Bool {
   opaque
 
-  every future: Future<T> {
-    wanted = outcome_of_first(held.size, drafts(trees, future.fills), spot.is_in_group())
-    @keeps_rules(before, spot, future.of_content(held), wanted, future)
+  @keeps_order(before, spot.gate(), outer) and every future: Future<T> {
+    wanted = outcome_of_first(held.size, drafts(trees, future.fills), spot)
+    @keeps_rules(before, spot, outer, future.of_content(held), wanted, future)
   }
 }
 
 // Between these two stages, `hold` chose this gate for a tree.
 spec fn is_gate_for<T: Owned>(
   gate: GateId,
-  covers_holes: Bool,
+  is_boundary_or_group: Bool,
   spot: Spot,
+  outer: GateId?,
   before: Stage<T>,
   gated: Stage<T>,
 ) -> Bool {
   count = before.links.size
   identical(gated.layout, before.layout)
     and spot.gate() < count
-    and (every _, hole in before.layout.holes { hole.spot.gate() < count })
+    and (outer else root_gate) < count
+    and (every _, hole in before.layout.holes {
+      hole.spot.gate() < count and (hole.outer else root_gate) < count
+    })
     and match spot {
-      :inside(outer) if covers_holes =>
-        gate == count and gated.links == before.links + [some(outer)]
+      :inside(around) if is_boundary_or_group =>
+        gate == count and gated.links == before.links + [some(around)]
       :in_order(end) => {
         gate == count
           and gated.links == before.links.with_item_at(end, some(gate)) + [before.links[end]]
@@ -172,6 +223,7 @@ spec fn is_made_of_parts<T: Owned>(
   tree: Tree<T>,
   held: Held<T>,
   spot: Spot,
+  outer: GateId?,
   gate: GateId,
   gated: Stage<T>,
   now: Stage<T>,
@@ -185,22 +237,24 @@ spec fn is_made_of_parts<T: Owned>(
     :node(value, parts) => {
       spot.wraps(gate, held) is some(:node(own, content))
         and identical(own, value)
-        and has_parts(parts, content, :inside(gate), gated, now)
+        and has_parts(parts, content, :inside(gate), outer, gated, now)
     }
     :hole(name) => {
-      spot.wraps(gate, held) is some(:hole(id)) and has_hole(name, id, spot, gate, gated, now)
+      spot.wraps(gate, held) is some(:hole(id))
+        and has_hole(name, id, spot, outer, gate, gated, now)
     }
     :boundary(fallback, parts) => {
       held is :boundary(own_gate, own, content)
         and own_gate == gate
         and identical(own, fallback)
-        and has_parts(parts, content, :inside(gate), gated, now)
+        and has_parts(parts, content, :inside(gate), none, gated, now)
     }
-    :together(parts) =>
-      held is :group(content) and has_parts(parts, content, :together(gate), gated, now)
+    :together(parts) => held is :group(content)
+      and has_parts(parts, content, :together(gate), spot.outside_group(outer), gated, now)
     :in_order(parts) => {
       inner: Spot = if spot is :together(_) { spot } else { :in_order(gate) }
-      held is :group(content) and has_parts(parts, content, inner, gated, now)
+      held is :group(content)
+        and has_parts(parts, content, inner, spot.outside_group(outer), gated, now)
     }
   }
 }
@@ -209,11 +263,12 @@ spec fn has_parts<T: Owned>(
   parts: [Tree<T>],
   content: [Held<T>],
   inner: Spot,
+  outer: GateId?,
   gated: Stage<T>,
   now: Stage<T>,
 ) -> Bool {
   content.size == parts.size
-    and now.holds_all(gated, inner, content, parts)
+    and now.holds_all(gated, inner, outer, content, parts)
     and keeps_links(now.links, inner, gated.links)
 }
 
@@ -222,6 +277,7 @@ spec fn has_hole<T: Owned>(
   name: Text,
   id: HoleId,
   spot: Spot,
+  outer: GateId?,
   gate: GateId,
   gated: Stage<T>,
   now: Stage<T>,
@@ -232,6 +288,7 @@ spec fn has_hole<T: Owned>(
     and not now.layout.fills.has(name)
     and entry.key == name
     and entry.value.id == id
+    and entry.value.outer == outer
     and if spot is :in_order(end) {
       entry.value.spot is :in_order(own_end)
         and own_end == gate + 1
@@ -247,37 +304,73 @@ proof fn holds_by_parts<T: Owned>(
   tree: Tree<T>,
   held: Held<T>,
   spot: Spot,
+  outer: GateId?,
   gate: GateId,
   before: Stage<T>,
   gated: Stage<T>,
   now: Stage<T>,
 ) {
-  require is_gate_for(gate, tree.covers_holes(), spot, before, gated)
-  require is_made_of_parts(tree, held, spot, gate, gated, now)
-  claim now.holds(before, spot, held, tree)
+  require is_gate_for(gate, tree.is_boundary_or_group(), spot, outer, before, gated)
+  require is_made_of_parts(tree, held, spot, outer, gate, gated, now)
+  claim now.holds(before, spot, outer, held, tree)
 
+  keeps_order_by_parts(tree, held, spot, outer, gate, before, gated, now)
   prove every future: Future<T> {
-    wanted = outcome(draft(tree, future.fills), spot.is_in_group())
-    now.keeps_rules(before, spot, future.of_held(held), wanted, future)
+    wanted = outcome(draft(tree, future.fills), spot)
+    now.keeps_rules(before, spot, outer, future.of_held(held), wanted, future)
   } by {
     prove gate < before.links.size or before.layout.clears(gate, future)
+    outside = spot.outside_group(outer)
     match tree {
       :leaf(_) => {}
       :hole(name) => if spot.wraps(gate, held) is some(:hole(id)) {
-        hole_keeps_rules(name, id, spot, gate, before, gated, now, future)
+        hole_keeps_rules(name, id, spot, outer, gate, before, gated, now, future)
       }
       :node(_, parts) => if spot.wraps(gate, held) is some(:node(_, content)) {
-        parts_keep_rules(parts, content, false, spot, :inside(gate), before, gated, now, future)
+        parts_keep_rules(
+          parts,
+          content,
+          false,
+          spot,
+          outer,
+          :inside(gate),
+          before,
+          gated,
+          now,
+          future,
+        )
       }
       :boundary(_, parts) => if held is :boundary(_, _, content) {
-        parts_keep_rules(parts, content, true, spot, :inside(gate), before, gated, now, future)
+        parts_keep_rules(
+          parts,
+          content,
+          true,
+          spot,
+          none,
+          :inside(gate),
+          before,
+          gated,
+          now,
+          future,
+        )
       }
       :together(parts) => if held is :group(content) {
-        parts_keep_rules(parts, content, true, spot, :together(gate), before, gated, now, future)
+        parts_keep_rules(
+          parts,
+          content,
+          true,
+          spot,
+          outside,
+          :together(gate),
+          before,
+          gated,
+          now,
+          future,
+        )
       }
       :in_order(parts) => if held is :group(content) {
         inner: Spot = if spot is :together(_) { spot } else { :in_order(gate) }
-        parts_keep_rules(parts, content, true, spot, inner, before, gated, now, future)
+        parts_keep_rules(parts, content, true, spot, outside, inner, before, gated, now, future)
       }
     }
   }
@@ -287,6 +380,7 @@ proof fn hole_keeps_rules<T: Owned>(
   name: Text,
   id: HoleId,
   spot: Spot,
+  outer: GateId?,
   gate: GateId,
   before: Stage<T>,
   gated: Stage<T>,
@@ -296,10 +390,10 @@ proof fn hole_keeps_rules<T: Owned>(
   spec shown = if spot is :inside(_) or future.opens(gate) { future.of_hole(id) } else { [] }
   spec tree = draft_of_hole(name, future.fills)
 
-  require is_gate_for(gate, false, spot, before, gated)
-    and has_hole(name, id, spot, gate, gated, now)
+  require is_gate_for(gate, false, spot, outer, before, gated)
+    and has_hole(name, id, spot, outer, gate, gated, now)
 
-  claim now.keeps_rules(before, spot, shown, outcome(tree, spot.is_in_group()), future)
+  claim now.keeps_rules(before, spot, outer, shown, outcome(tree, spot), future)
 
   hole = now.layout.holes.entry_list()[gated.layout.holes.size].value
   prove every other: GateId {
@@ -312,8 +406,9 @@ proof fn hole_keeps_rules<T: Owned>(
 proof fn parts_keep_rules<T: Owned>(
   parts: [Tree<T>],
   content: [Held<T>],
-  covers_holes: Bool,
+  is_boundary_or_group: Bool,
   spot: Spot,
+  outer: GateId?,
   inner: Spot,
   before: Stage<T>,
   gated: Stage<T>,
@@ -322,19 +417,14 @@ proof fn parts_keep_rules<T: Owned>(
 ) {
   spec gate = inner.gate()
   spec is_own = gate == before.links.size
-  spec wanted = outcome_of_first(parts.size, drafts(parts, future.fills), inner.is_in_group())
+  spec wanted = outcome_of_first(parts.size, drafts(parts, future.fills), inner)
 
-  require is_gate_for(gate, covers_holes, spot, before, gated)
-  require has_parts(parts, content, inner, gated, now) and (is_own or inner is not :in_order(_))
+  require is_gate_for(gate, is_boundary_or_group, spot, outer, before, gated)
+  require has_parts(parts, content, inner, outer, gated, now)
+    and (is_own or inner is not :in_order(_))
 
-  claim every other: GateId {
-    if other < before.links.size {
-      now.layout.clears(other, future)
-        == (before.layout.clears(other, future) and (other != gate or wanted.passes))
-    }
-  }
-
-  claim if now.predicts(future, before.links.size) {
+  claim now.holds_gates(before, gate, outer, wanted, future)
+  claim if now.predicts(future, before.links.size) and not wanted.holds_back(outer) {
     is_turn = before.gives_turn(spot, future)
     wanted.is_shown(
       future.of_content(content),
@@ -351,36 +441,44 @@ proof fn holds_one_more<T: Owned>(
   held: [Held<T>],
   next: Held<T>,
   spot: Spot,
+  outer: GateId?,
   before: Stage<T>,
   earlier: Stage<T>,
   now: Stage<T>,
 ) {
-  require held.size < trees.size and spot.gate() < before.links.size <= earlier.links.size
-  require earlier.holds_all(before, spot, held, trees)
-    and now.holds(earlier, spot, next, trees[held.size])
-  require keeps_links(now.links, spot, earlier.links) and now.layout.has_holes_of(earlier.layout)
-  claim now.holds_all(before, spot, held + [next], trees)
+  spec next_outer = if spot is :in_order(_) and held.size > 0 { none } else { outer }
 
+  require held.size < trees.size and spot.gate() < before.links.size <= earlier.links.size
+  require earlier.holds_all(before, spot, outer, held, trees)
+    and now.holds(earlier, spot, next_outer, next, trees[held.size])
+  require keeps_links(now.links, spot, earlier.links) and now.layout.has_holes_of(earlier.layout)
+
+  claim now.holds_all(before, spot, outer, held + [next], trees)
+
+  keeps_order_twice(spot.gate(), outer, next_outer, before, earlier, now)
   prove every future: Future<T> {
-    wanted = outcome_of_first(held.size + 1, drafts(trees, future.fills), spot.is_in_group())
-    now.keeps_rules(before, spot, future.of_content(held + [next]), wanted, future)
+    wanted = outcome_of_first(held.size + 1, drafts(trees, future.fills), spot)
+    now.keeps_rules(before, spot, outer, future.of_content(held + [next]), wanted, future)
   } by {
     all = drafts(trees, future.fills)
-    outcome_of_one_more(held.size, all, spot.is_in_group())
+    outcome_of_one_more(held.size, all, spot)
   }
 }
 
-proof fn outcome_of_one_more<T: Owned>(count: Int, trees: [Draft<T>], is_in_group: Bool) {
-  spec first = outcome_of_first(count, trees, is_in_group)
-  spec last = outcome(trees[count], is_in_group)
-  spec both = outcome_of_first(count + 1, trees, is_in_group)
+proof fn outcome_of_one_more<T: Owned>(count: Int, trees: [Draft<T>], spot: Spot) {
+  spec first = outcome_of_first(count, trees, spot)
+  spec last = outcome(trees[count], spot)
+  spec both = outcome_of_first(count + 1, trees, spot)
 
   require 0 <= count < trees.size
 
   claim both.passes == (first.passes and last.passes)
+  claim both.has_uncovered_hole
+    == (first.has_uncovered_hole
+      or (last.has_uncovered_hole and (count == 0 or spot is not :in_order(_))))
   claim identical(
     both.view,
-    first.view + if first.passes or not is_in_group { last.view } else { last.fallback },
+    first.view + if first.passes or not spot.is_in_group() { last.view } else { last.fallback },
   )
   claim identical(both.fallback, first.fallback + last.fallback)
 }

@@ -24,7 +24,9 @@ spec fn Hole.is_entered(self, hole_gates: [GateId]) -> Bool {
 spec fn Layout.is_wired(self, hole_gates: [GateId], links: [GateId?]) -> Bool {
   @holes.size + 1 == hole_gates.size
     and (every _, hole in @holes {
-      hole.is_entered(hole_gates) and hole.spot.gate() < links.size
+      hole.is_entered(hole_gates)
+        and hole.spot.gate() < links.size
+        and (hole.outer else root_gate) < links.size
     })
     and every name, hole in @holes {
       if hole.spot is :in_order(end) and not @fills.has(name) {
@@ -33,6 +35,12 @@ spec fn Layout.is_wired(self, hole_gates: [GateId], links: [GateId?]) -> Bool {
           and every other, rival in @holes { other == name or rival.spot != hole.spot }
       }
     }
+}
+
+spec fn Layout.has_outer_gates(self, outer_gates: [GateId?]) -> Bool {
+  every _, hole in @holes {
+    hole.id < outer_gates.size and outer_gates[hole.id] == hole.outer
+  }
 }
 
 // The root hole is filled, and so are just those that have a fill.
@@ -44,6 +52,7 @@ spec fn Layout.has_filled(self, filled: [Bool]) -> Bool {
 // Trees can still be added at this spot.
 spec fn Layout.is_free(self, spot: Spot, schedule: Schedule) -> Bool {
   @is_wired(schedule.hole_gates(), schedule.links())
+    and @has_outer_gates(schedule.outer_gates())
     and schedule.is_closed(spot.gate())
     and if spot is :in_order(end) {
       schedule.can_insert_before(end)
@@ -51,8 +60,16 @@ spec fn Layout.is_free(self, spot: Spot, schedule: Schedule) -> Bool {
     }
 }
 
-spec fn Layout.can_hold(self, names: [Text], spot: Spot, schedule: Schedule) -> Bool {
-  @is_free(spot, schedule) and are_distinct(@names() + names)
+spec fn Layout.can_hold(
+  self,
+  names: [Text],
+  spot: Spot,
+  outer: GateId?,
+  schedule: Schedule,
+) -> Bool {
+  @is_free(spot, schedule)
+    and are_distinct(@names() + names)
+    and if outer is some(gate) { schedule.is_closed(gate) }
 }
 
 // These are the holes that have been added since `before`, and none has been filled.

@@ -39,13 +39,19 @@ pub proof fn open_gates_have_no_holes(schedule: Schedule) {
   claim every hole, gate in schedule.hole_gates() {
     if schedule.is_open(gate) { schedule.is_filled(hole) }
   }
+
+  claim every hole, outer in schedule.outer_gates() {
+    if outer is some(gate) and schedule.is_open(gate) { schedule.is_filled(hole) }
+  }
 }
 
 pub proof fn opens_when_clear(schedule: Schedule, gate: GateId) {
   require gate < schedule.gate_count()
   claim schedule.is_open(gate)
     == ((if schedule.links()[gate] is some(after) { schedule.opened().get(after) == true })
-      and every hole, own in schedule.hole_gates() { own != gate or schedule.is_filled(hole) })
+      and every hole, own in schedule.hole_gates() {
+        (own != gate and schedule.outer_gates()[hole] != gate) or schedule.is_filled(hole)
+      })
 }
 
 // Once every hole is filled, no gate is left closed.
