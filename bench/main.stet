@@ -50,5 +50,14 @@ fn main() {
     if n + 1 < hole_count { [:leaf(n), :hole("{n + 1}")] } else { [:leaf(n)] }
   })
 
+  // Each hole is uncovered, under one more group than the last.
+  measure("nested all-together groups", :hole("0"), forward, n => {
+    if n + 1 < hole_count { [:together([:leaf(n), :hole("{n + 1}")])] } else { [:leaf(n)] }
+  })
+
+  measure("nested first children", :hole("{hole_count - 1}"), backward, n => {
+    if n > 0 { [:in_order([:hole("{n - 1}"), :leaf(n)])] } else { [:leaf(n)] }
+  })
+
   measure_every_call()
 }

@@ -109,3 +109,18 @@ test "the outline doesn't wait for a group in a boundary with an empty fallback"
   expect link.fill("a", [:leaf("A")]) == "title A"
   expect link.fill("b", [:leaf("B")]) == "title A B"
 }
+
+test "a boundary waits for a hole under 200,000 nodes, each of which is a group's child" {
+  depth = 200_000
+  var link = Link.new([waiting([:hole("0")])])
+  expect link.shown() == "wait"
+  for n in 0..depth {
+    card: Tree<Text> = :node("card", [:hole("{n + 1}")])
+    group: Tree<Text> = if n % 2 == 0 { :together([card]) } else { :in_order([card]) }
+    expect sends_nothing(edit link, "{n}", [group])
+  }
+
+  link.sender.fill("{depth}", [])
+  link.receiver.apply(link.sender.flush() else panic("no hole is left"))
+  expect link.receiver.is_complete()
+}
