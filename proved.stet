@@ -1,10 +1,10 @@
 // The laws about a sender and a receiver together. This file is only here for its proofs.
 import ./core/future { Future }
-import ./core/message { are_distinct, count_one_more }
+import ./core/message { are_distinct, count_one_more, root }
 import ./core/receiver { shows }
 import ./core/rules {
-  content_of, drafts, has_no_hole, is_among, no_hole_shows_all, only_used_fills_matter, page_view,
-  shapes, shapes_lose_nothing,
+  can_reveal, content_of, drafts, has_no_hole, is_among, no_hole_shows_all, only_used_fills_matter,
+  page_view, shapes, shapes_lose_nothing,
 }
 import ./core/sender { allows, last_fill_leaves_no_hole, present, present_keeps_rules }
 import ./core/tree { Fills, hole_names }
@@ -12,7 +12,13 @@ import ./treestream { HoleError, MessageError, Node, Place, Receiver, Sender, Tr
 
 pub type Step = fill(name: Text, trees: List<Tree<Text>>) | deliver
 
-pub data Ending { view: List<Node<Text>>, unfilled: List<Text>, is_sent: Bool, is_received: Bool }
+pub data Ending {
+  view: List<Node<Text>>,
+  unfilled: List<Text>,
+  has_started: Bool,
+  is_sent: Bool,
+  is_received: Bool,
+}
 
 // Takes any steps in any order, and then delivers what's ready.
 pub fn send(take page: List<Tree<Text>>, steps: [Step]) -> Ending fails HoleError | MessageError {
@@ -25,6 +31,11 @@ pub fn send(take page: List<Tree<Text>>, steps: [Step]) -> Ending fails HoleErro
   // It shows just what the rules say of this page and these fills: no more, and no less.
   claim if succeeds {
     shapes(result.view) == page_view(drafts(old page, made.fills))
+  }
+
+  // No message is sent while the page has an uncovered hole, even one that would show nothing.
+  claim if succeeds {
+    result.has_started == can_reveal(drafts(old page, made.fills))
   }
 
   // The sender knows which holes are left.
@@ -44,7 +55,7 @@ pub fn send(take page: List<Tree<Text>>, steps: [Step]) -> Ending fails HoleErro
   var sender = Sender.new(page), receiver = Receiver<Text>.new()
   for at, step in steps {
     // Both ends agree at every step, and not only at the last.
-    invariant are_in_step(sender, receiver)
+    invariant are_in_step(sender, receiver) and sends_outline_first(sender)
     invariant sender.page() == old page and has_made(sender, progress(old page, steps[..at]))
 
     match step {
@@ -62,6 +73,7 @@ pub fn send(take page: List<Tree<Text>>, steps: [Step]) -> Ending fails HoleErro
   Ending {
     view: receiver.view(),
     unfilled: sender.unfilled_holes(),
+    has_started: sender.next_number > 0,
     is_sent: sender.is_complete(),
     is_received: receiver.is_complete(),
   }
@@ -131,6 +143,7 @@ proof fn accepts_only_what_it_is_given(page: [Tree<Text>], fills: Fills<Text>, s
 fn deliver(edit sender: Sender<Text>, edit receiver: Receiver<Text>) fails MessageError {
   proved require are_in_step(sender, receiver)
   claim succeeds and are_in_step(sender, receiver) and sender.is_flushed()
+  claim if sends_outline_first(old sender) { sends_outline_first(sender) }
   claim sender.page() == (old sender).page() and sender.names() == (old sender).names()
   claim identical(sender.fills(), (old sender).fills())
   claim sender.is_complete() == sender.unfilled_holes().is_empty()
@@ -164,6 +177,14 @@ pub spec fn Progress.is_finished(self) -> Bool {
 
 spec fn has_made(sender: Sender<Text>, made: Progress) -> Bool {
   sender.names() == made.names and identical(sender.fills(), made.fills)
+}
+
+spec fn sends_outline_first(sender: Sender<Text>) -> Bool {
+  if sender.next_number == 0 {
+    sender.awaits(root) and sender.place_count() == 1
+  } else {
+    not sender.awaits(root) and sender.place_count() >= 1
+  }
 }
 
 // Both ends agree on which places have been given, which are awaited, and what's in the rest.

@@ -11,6 +11,7 @@ test "two orders end in the same complete tree" {
   expect send(page, steps) == Ending {
     view: [Node { value: "a" }, Node { value: "b" }],
     unfilled: [],
+    has_started: true,
     is_sent: true,
     is_received: true,
   }
@@ -20,6 +21,7 @@ test "a run that leaves a hole isn't complete" {
   expect send(page, [fill("b")]) == Ending {
     view: [Node { value: "wait" }],
     unfilled: ["a"],
+    has_started: true,
     is_sent: false,
     is_received: false,
   }

@@ -69,7 +69,7 @@ pub fn Sender.fill(edit self, name: Str, take trees: List<Tree<T>>) fails HoleEr
 // Returns one message with everything that can now be revealed, or none if nothing can.
 pub fn Sender.flush(edit self) -> Message<T>? {
   claim if result is some(message) {
-    @has_just_sent(message, old self)
+    @has_just_sent(message, old self) and not message.fill_ins.is_empty()
   } else {
     @has_sent_as_much_as(old self)
   }
