@@ -47,21 +47,35 @@ demo/main.stet sends a page as JSON while its queries run in tasks. Build it wit
 | `:in_order(children)` | A group in which no child appears before an earlier one. |
 | `:together(children)` | A group whose children appear in the same message. |
 
-A hole is *covered* if it's inside a further boundary or group. One that nothing covers holds back
-the outline. Boundaries and groups leave no trace in the complete tree.
+Boundaries and groups leave no trace in the complete tree.
 
-So a boundary doesn't wait for a group inside it. `:boundary(spinner, [:together([:hole("a"),
-:hole("b")])])` is revealed at once, and shows nothing until both holes are filled. To show a
-spinner, leave the group out, or give each of its children a boundary that has one.
+Within a boundary's content, a hole is *covered* in just two ways:
+1. It's inside a further boundary, even one whose fallback is empty or isn't shown.
+2. It's in an ordered group, in or under any child but the first. So a list can show its first rows
+   while the rest are on their way.
+
+An all-together group covers nothing, so `:boundary(spinner, [:together([:hole("a"), :hole("b")])])`
+shows its spinner until both holes are filled. An ordered group that's a child of one appears all at
+once, along with any ordered groups among its own children, so those cover nothing either.
+
+If an ordered group's first child is a hole, the first of the trees that fill it takes over as the
+first child. An empty group, or a hole that's filled with no trees, still counts as a first child,
+and leaves nothing to wait for. The reader may then see a blank until the next child comes.
+
+The outline waits as a boundary with no fallback does, so nothing is sent while the page has an
+uncovered hole.
 
 A group's child can be any tree:
 - A boundary shows its fallback until it's ready and its turn has come.
-- A leaf or a node shows nothing until then. Boundaries deeper inside a child don't hold the group
-  back.
+- A leaf or a node waits as a boundary with no fallback does. So the holes that are covered inside
+  it don't hold the group back.
 - A group counts as one child, which has appeared when all of its own children have.
 - A hole's trees become children of the group, but show no fallbacks before the hole's turn, and so
-  never do in `:together`. To stream a list of unknown length, start with
-  `:in_order([:hole("page 1"), footer])`, and fill each page's hole with its rows and the next hole.
+  never do in `:together`.
+
+To stream a list of unknown length, start with
+`:boundary(spinner, [:in_order([:hole("page 1"), footer])])`, and fill each page's hole with its
+rows and the next hole. Without the boundary, the first page would hold back the outline.
 
 ## Calls
 | Call | What it does |
@@ -116,7 +130,12 @@ Proved, for any page, and any fills and deliveries in any order (proved.stet):
 - After each delivery, `view` returns just what the rules under Trees say of your page and your
   fills so far, with every value and fallback in its spot. So no boundary is revealed while it has
   an uncovered hole, groups keep their order or appear together, and nothing is held back longer
-  than it has to be.
+  than it has to be. What's shown depends on which holes are filled, and not on their order.
+- No message is sent while the page has an uncovered hole, and the outline comes with the first
+  flush after that.
+- When a boundary is revealed, each tree at the top of its content shows something, unless it is or
+  has an empty group, a hole that's filled with no trees, or a further boundary
+  (`no_blank_is_revealed`, in core/proofs/rules.stet).
 - **Every order of fills ends in the same complete tree,** which is the page with each fill in its
   hole's place.
 - Both ends are complete after the first delivery that finds every hole filled, and no sooner.
