@@ -59,8 +59,9 @@ proof fn keeps_order_by_parts<T: Owned>(
     :in_order(_) | :together(_) => spot.outside_group(outer)
   }
 
-  prove gated.keeps_order(before, spot.gate(), outer)
   prove now.keeps_order(gated, gate, parts_outer)
+
+  // The tree's gate is its spot's, or is reached no sooner, so it waits for the parts' outer gate.
   prove every future: Future<T> {
     if before.follows_links(future) and before.waits_for(spot.gate(), outer, future) {
       gated.waits_for(gate, parts_outer, future)

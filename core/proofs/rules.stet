@@ -50,18 +50,10 @@ proof fn shows_something<T: Owned>(tree: Draft<T>, grouping: Grouping) {
     }
 
     shows_something(parts[0], inner)
-    first_child_is_shown(parts, parts.size)
     if inner is :together {
       prove every part in parts { part.is_ready() } by { shows_something(part, inner) }
     }
   }
-}
-
-proof fn first_child_is_shown<T: Owned>(children: [Draft<T>], count: Int) {
-  require 0 < count <= children.size
-  claim in_turns(children, count).size >= children[0].view(true).size
-
-  if count > 1 { first_child_is_shown(children, count - 1) }
 }
 
 // While one of an ordered group's children isn't ready, none of the later ones appears.
