@@ -154,6 +154,10 @@ internal fn Layout.unfilled_holes(self, schedule: Schedule) -> List<Text> {
   ids.map(id => @holes.key_at(id - 1))
 }
 
+internal fn Layout.is_wanted(self, schedule: Schedule, name: Str) -> Bool {
+  @holes.get(name) is some(hole) and not schedule.is_filled(hole.id)
+}
+
 fn Layout.fill_hole(
   edit self,
   edit schedule: Schedule,

@@ -8,7 +8,7 @@ import ./layout { HoleError, Layout, leaves_no_hole, present_is_allowed }
 import ./message { Message, Place, are_distinct, count_one_more, new_places, root, targets }
 import ./rules { drafts, has_no_hole, page_view }
 import ./schedule { Schedule }
-import ./tree { Fills, Tree, hole_names }
+import ./tree { Fills, Node, Tree, hole_names, trees_of }
 
 pub type Sender<T: Owned> {
   schedule: Schedule,
@@ -66,6 +66,11 @@ pub fn Sender.fill(edit self, name: Str, take trees: List<Tree<T>>) fails HoleEr
   @backlog.keep(fill, @schedule, proof_only(before))
 }
 
+// Says that a hole's work has failed, so that the stand-in fills it.
+pub fn Sender.fail_hole(edit self, name: Str, take stand_in: List<Node<T>>) fails HoleError {
+  @fill(name, trees_of(stand_in))
+}
+
 // Returns one message with everything that can now be revealed, or none if nothing can.
 pub fn Sender.flush(edit self) -> Message<T>? {
   claim if result is some(message) {
@@ -115,6 +120,9 @@ pub fn Sender.unfilled_holes(self) -> List<Text> {
 
   @layout.unfilled_holes(@schedule)
 }
+
+// Whether `unfilled_holes` would list this name. It takes one lookup.
+pub fn Sender.is_wanted(self, name: Str) -> Bool { @layout.is_wanted(@schedule, name) }
 
 // The claims above are written in these terms.
 

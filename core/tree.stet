@@ -30,6 +30,16 @@ internal fn Tree.is_boundary_or_group(self) -> Bool {
   }
 }
 
+internal fn trees_of<T: Owned>(take nodes: List<Node<T>>) -> List<Tree<T>> {
+  var trees = List<Tree<T>>()
+  for node in take nodes {
+    Node { value, children } = take node
+    trees.push(:node(value, trees_of(children)))
+  }
+
+  trees
+}
+
 // Returns the names of all the holes, covered or not, from left to right.
 pub fn holes_in<T: Owned>(trees: [Tree<T>]) -> List<Text> {
   claim result == hole_names(trees)
