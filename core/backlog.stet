@@ -173,6 +173,17 @@ fn Backlog.take_step(edit self, edit schedule: Schedule, edit builder: Builder<T
     } else {
       builder.siblings.push(:placeholder(@put_off(edit schedule, gate, content), fallback))
     }
+    :send(:section(notice, fallback, content)) => if not schedule.is_open(notice.gate) {
+      // It may yet fail, so the notice is kept with the content.
+      gate = notice.gate
+      place = @put_off(edit schedule, gate, [:section(notice, [], content)])
+      builder.siblings.push(:placeholder(place, fallback))
+    } else if schedule.sections.has_failed(notice.section) {
+      @discard(schedule, content)
+      builder.siblings.append(take notice.pieces)
+    } else {
+      builder.push_sends(content)
+    }
     :close(value, earlier_siblings) => {
       children = replace(edit builder.siblings, earlier_siblings)
       builder.siblings.push(:node(value, children))
@@ -204,6 +215,16 @@ fn Backlog.put_off(
   @promises = proof_only(@promises + [Promise { gate, content }])
   @awaited[place] = content
   place
+}
+
+// Frees a failed section's content, and the fills of all the holes in it.
+fn Backlog.discard(edit self, schedule: Schedule, take content: List<Held<T>>) {
+  while content.pop() is some(held) {
+    content.append(match take held {
+      :node(_, parts) | :group(parts) | :boundary(_, _, parts) | :section(_, _, parts) => parts
+      :hole(hole) => @take_fill(schedule, hole)
+    })
+  }
 }
 
 fn Backlog.take_fill(edit self, _schedule: Schedule, hole: HoleId) -> List<Held<T>> {

@@ -46,6 +46,9 @@ pub spec fn Future.of_held(self, held: Held<T>) -> [Shape<T>] {
     :boundary(gate, fallback, content) => {
       if @opens(gate) { @of_content(content) } else { shapes(fallback) }
     }
+    :section(notice, fallback, content) => {
+      if @opens(notice.gate) { @of_content(content) } else { shapes(fallback) }
+    }
     :group(children) => @of_content(children)
   }
 }

@@ -1,6 +1,8 @@
 // The form in which a sender keeps the content that it hasn't sent.
 
+import ./message { Piece }
 import ./schedule { GateId, HoleId, Schedule, Wiring }
+import ./sections { SectionId }
 import ./tree { Node }
 
 // A tree whose holes and boundaries have been entered in the schedule.
@@ -8,7 +10,12 @@ pub type Held<T: Owned> =
   | node(value: T, children: List<Held<T>>)
   | hole(HoleId)
   | boundary(gate: GateId, fallback: List<Node<T>>, content: List<Held<T>>)
+  // The box keeps this case from making all the others larger.
+  | section(notice: Box<Notice<T>>, fallback: List<Node<T>>, content: List<Held<T>>)
   | group(List<Held<T>>)
+
+// What's sent when a section's gate opens, if it has failed.
+pub data Notice<T: Owned> { section: SectionId, gate: GateId, pieces: List<Piece<T>> }
 
 // What a hole was filled with.
 pub data Fill<T: Owned> { hole: HoleId, content: List<Held<T>> }
@@ -20,7 +27,7 @@ pub spec fn Held.uncovered(self) -> [HoleId] {
   match self {
     :node(_, children) | :group(children) => children.flat_map(child => child.uncovered())
     :hole(hole) => [hole]
-    :boundary(_, _, _) => []
+    :boundary(_, _, _) | :section(_, _, _) => []
   }
 }
 
@@ -31,6 +38,9 @@ pub spec fn is_gated<T: Owned>(held: Held<T>, wiring: Wiring) -> Bool {
     :hole(_) => true
     :boundary(gate, _, content) => gate < wiring.gate_count
       and every item in content { is_gated(item, wiring) and item.holds_back(gate, wiring) }
+    :section(notice, _, content) => notice.gate < wiring.gate_count and every item in content {
+      is_gated(item, wiring) and item.holds_back(notice.gate, wiring)
+    }
   }
 }
 
@@ -51,7 +61,8 @@ pub spec fn Held.count(self, hole: HoleId) -> Int {
   claim result >= 0
 
   match self {
-    :node(_, parts) | :group(parts) | :boundary(_, _, parts) => parts.sum(part => part.count(hole))
+    :node(_, parts) | :group(parts) | :boundary(_, _, parts) | :section(_, _, parts) =>
+      parts.sum(part => part.count(hole))
     :hole(other) => if other == hole { 1 } else { 0 }
   }
 }
@@ -66,7 +77,8 @@ pub spec fn Held.size(self) -> Int {
   claim result > 0
 
   match self {
-    :node(_, parts) | :group(parts) | :boundary(_, _, parts) => 1 + parts.sum(part => part.size())
+    :node(_, parts) | :group(parts) | :boundary(_, _, parts) | :section(_, _, parts) =>
+      1 + parts.sum(part => part.size())
     :hole(_) => 1
   }
 }

@@ -11,8 +11,8 @@
 part proofs/layout, proofs/groups, proofs/outer, proofs/fills
 
 import ./future { Future }
-import ./held { Fill, Held, are_behind, has_holes, is_gated }
-import ./message { are_distinct }
+import ./held { Fill, Held, Notice, are_behind, has_holes, is_gated }
+import ./message { are_distinct, pieces_of }
 import ./rules {
   Draft, Grouping, Shape, are_ready, can_reveal, draft, draft_of_hole, drafts, has_no_hole,
   has_same_draft, have_uncovered_hole, holes_go_by_name, in_turns, only_holes_matter, revealed,
@@ -21,6 +21,7 @@ import ./schedule {
   GateId, HoleId, Schedule, Wiring, open_gates_have_no_holes, opens_when_clear, root_gate,
   root_hole,
 }
+import ./sections { SectionId }
 import ./tree { Fills, Tree, hole_names, holes_in }
 
 pub type Layout<T: Owned> {
@@ -35,7 +36,10 @@ pub type Layout<T: Owned> {
   claim every i, entry in @holes.entry_list() { entry.value.id == i + 1 }
 
 // A hole, and the spot where the trees that fill it will stand.
-type Hole { id: HoleId, spot: Spot, outer: GateId? = none }
+internal type Hole { id: HoleId, spot: Spot, outer: GateId? = none, scope: Scope = Scope {} }
+
+// The nearest section around a tree, and whether a hole in the tree's place is covered there.
+type Scope { section: SectionId? = none, is_covered: Bool = false }
 
 // Where a tree stands, which decides what it waits for.
 type Spot =
@@ -123,8 +127,7 @@ internal fn Layout.fill(
 
   claim never panics except ["deep recursion"]
 
-  hole = @holes.get(name) else fail :unknown_hole(name)
-  if schedule.is_filled(hole.id) { fail :already_filled(name) }
+  hole = @unfilled_hole(schedule, name)
   @check_names(trees)
   @fills = proof_only(@fills.with_entry(name, trees))
   spec marked = @stage(schedule)
@@ -143,6 +146,12 @@ internal fn Layout.fill(
   fill
 }
 
+internal fn Layout.unfilled_hole(self, schedule: Schedule, name: Str) -> Hole fails HoleError {
+  hole = @holes.get(name) else fail :unknown_hole(name)
+  if schedule.is_filled(hole.id) { fail :already_filled(name) }
+  hole
+}
+
 // Returns the names of the holes that are still to be filled, oldest first.
 internal fn Layout.unfilled_holes(self, schedule: Schedule) -> List<Text> {
   proved require @matches(schedule)
@@ -151,7 +160,15 @@ internal fn Layout.unfilled_holes(self, schedule: Schedule) -> List<Text> {
 
   ids = schedule.unfilled_holes()
   proof names_the_unfilled(@names(), @fills, ids)
-  ids.map(id => @holes.key_at(id - 1))
+  ids.map(id => @name_of(id))
+}
+
+internal fn Layout.name_of(self, hole: HoleId) -> Text { @holes.key_at(hole - 1) }
+
+// Returns the section that fails if this hole does.
+internal fn Layout.section_that_needs(self, name: Str) -> SectionId? {
+  scope = (try @holes.get(name)).scope
+  if scope.is_covered { none } else { scope.section }
 }
 
 internal fn Layout.is_wanted(self, schedule: Schedule, name: Str) -> Bool {
@@ -174,7 +191,7 @@ fn Layout.fill_hole(
     .has_entered((old self).stage(old schedule), hole.spot, hole.outer, result.content, old trees)
   claim never panics except ["deep recursion"]
 
-  content = @hold_all(edit schedule, trees, hole.spot, hole.outer)
+  content = @hold_all(edit schedule, trees, hole.spot, hole.outer, hole.scope)
 
   // This comes last, so that the gate can't open before the new holes are counted.
   schedule.fill(hole.id)
@@ -199,6 +216,7 @@ fn Layout.hold_all(
   take trees: List<Tree<T>>,
   spot: Spot,
   outer: GateId?,
+  scope: Scope,
 ) -> List<Held<T>> {
   spec before = (old self).stage(old schedule)
 
@@ -225,10 +243,12 @@ fn Layout.hold_all(
     spec earlier = @stage(schedule)
 
     // An ordered group covers the holes in every child but its first.
-    next_outer = if spot is :in_order(_) and at > 0 { none } else { outer }
+    is_covered = spot is :in_order(_) and at > 0
+    next_outer = if is_covered { none } else { outer }
+    next_scope = if is_covered { scope.covered() } else { scope }
 
     // allow(deep-input): it goes only as deep as the tree that the caller built.
-    next = @hold(edit schedule, tree, spot, next_outer)
+    next = @hold(edit schedule, tree, spot, next_outer, next_scope)
     proof holds_one_more(old trees, held, next, spot, outer, before, earlier, @stage(schedule))
     held.push(next)
   }
@@ -243,6 +263,7 @@ fn Layout.hold(
   take tree: Tree<T>,
   spot: Spot,
   outer: GateId?,
+  scope: Scope,
 ) -> Held<T> {
   proved require @can_hold(tree.names(), spot, outer, schedule)
   claim @has_added((old tree).names(), old self) and has_grown(schedule, spot, old schedule)
@@ -263,30 +284,42 @@ fn Layout.hold(
   held = match take tree {
     :leaf(value) => spot.wrap(gate, Held.node(value, []))
     :node(value, children) => {
-      content = @hold_all(edit schedule, children, :inside(gate), outer)
+      content = @hold_all(edit schedule, children, :inside(gate), outer, scope)
       prove are_behind([Held.node(value, content)], gate, schedule.wiring())
       spot.wrap(gate, Held.node(value, content))
     }
     :hole(name) => {
-      id = schedule.add_hole(gate, outer)
+      id = schedule.add_hole(gate, outer, scope.section)
 
       // In an ordered group, the fill's trees get a chain of their own, between the hole's gate and
       // the next child's.
       fill_spot = if spot is :in_order(end) { :in_order(schedule.insert_gate(end)) } else { spot }
-      @holes[name] = Hole { id, spot: fill_spot, outer }
+      @holes[name] = Hole { id, spot: fill_spot, outer, scope }
       spot.wrap(gate, Held<T>.hole(id))
     }
     :boundary(fallback, content) => {
-      :boundary(gate, fallback, @hold_all(edit schedule, content, :inside(gate), none))
+      :boundary(
+        gate,
+        fallback,
+        @hold_all(edit schedule, content, :inside(gate), none, scope.covered()),
+      )
+    }
+    :section(fallback, notice, content) => {
+      section = schedule.add_section(scope.section)
+      :section(
+        Box.of(Notice { section, gate, pieces: pieces_of(notice) }),
+        fallback,
+        @hold_all(edit schedule, content, :inside(gate), none, Scope { section }),
+      )
     }
     :together(children) => {
-      :group(@hold_all(edit schedule, children, :together(gate), spot.outside_group(outer)))
+      :group(@hold_all(edit schedule, children, :together(gate), spot.outside_group(outer), scope))
     }
 
     // Children that appear all at once are in order too.
     :in_order(children) => {
       inner: Spot = if spot is :together(_) { spot } else { :in_order(gate) }
-      :group(@hold_all(edit schedule, children, inner, spot.outside_group(outer)))
+      :group(@hold_all(edit schedule, children, inner, spot.outside_group(outer), scope))
     }
   }
 
@@ -303,6 +336,8 @@ fn Layout.hold(
   )
   held
 }
+
+fn Scope.covered(self) -> Scope { Scope { ..self, is_covered: true } }
 
 // The outer gate for the children of a group that stands at this spot.
 fn Spot.outside_group(self, outer: GateId?) -> GateId? {

@@ -17,6 +17,16 @@ pub type Piece<T: Owned> =
   // Gives the receiver a new place, which shows `fallback` until a later message fills it in.
   | placeholder(place: Place, fallback: List<Node<T>>)
 
+internal fn pieces_of<T: Owned>(take nodes: List<Node<T>>) -> List<Piece<T>> {
+  var pieces = List<Piece<T>>()
+  for node in take nodes {
+    Node { value, children } = take node
+    pieces.push(:node(value, pieces_of(children)))
+  }
+
+  pieces
+}
+
 // Replaces a placeholder with any number of pieces.
 pub data FillIn<T: Owned> { place: Place, content: List<Piece<T>> }
 

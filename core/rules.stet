@@ -37,7 +37,8 @@ pub spec fn draft<T: Owned>(tree: Tree<T>, fills: Fills<T>) -> Draft<T> {
     :leaf(value) => :node(value, [])
     :node(value, children) => :node(value, drafts(children, fills))
     :hole(name) => draft_of_hole(name, fills)
-    :boundary(fallback, content) => :boundary(fallback, drafts(content, fills))
+    :boundary(fallback, content) | :section(fallback, _, content) =>
+      :boundary(fallback, drafts(content, fills))
     :in_order(children) => :in_order(drafts(children, fills))
     :together(children) => :together(drafts(children, fills))
   }

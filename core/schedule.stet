@@ -10,6 +10,7 @@
 part proofs/schedule
 
 import ./message { Place, are_distinct, count_one_more, counts_up, root }
+import ./sections { SectionId, Sections }
 
 pub type GateId = Size
 pub type HoleId = Size
@@ -36,6 +37,7 @@ pub type Schedule {
   unfilled: Set<HoleId>,
   pub readonly place_count: Size,
   due: List<Place>,
+  pub readonly sections: Sections,
   ranking: ProofOnly<Ranking>,
   pub readonly place_gates: ProofOnly<List<GateId>>,
 }
@@ -72,6 +74,7 @@ internal fn Schedule.new() -> Schedule {
     unfilled: Set.of([root_hole]),
     place_count: 1,
     due: [],
+    sections: Sections.new(),
     ranking: proof_only(Ranking { ranks: [0] }),
     place_gates: proof_only([root_gate]),
   }
@@ -123,7 +126,12 @@ internal fn Schedule.insert_gate(edit self, end: GateId) -> GateId {
 }
 
 // Adds a hole that keeps a gate closed, and perhaps an outer one.
-internal fn Schedule.add_hole(edit self, gate: GateId, outer: GateId? = none) -> HoleId {
+internal fn Schedule.add_hole(
+  edit self,
+  gate: GateId,
+  outer: GateId? = none,
+  section: SectionId? = none,
+) -> HoleId {
   require gate < @gates.size and not @is_open(gate)
   require if outer is some(id) { id < @gates.size and not @is_open(id) }
   claim result == (old self).hole_gates().size and @hole_gates() == (old self).hole_gates() + [gate]
@@ -135,9 +143,20 @@ internal fn Schedule.add_hole(edit self, gate: GateId, outer: GateId? = none) ->
   hole = @holes.size
   @holes.push(Hole { gate, outer })
   @unfilled.add(hole)
+  @sections.add_hole(hole, section)
   @gates[gate].unfilled_count += 1
   if outer is some(id) { @gates[id].unfilled_count += 1 }
   hole
+}
+
+internal fn Schedule.add_section(edit self, around: SectionId?) -> SectionId {
+  @sections.add(around)
+}
+
+// Returns the holes that are lost with the section, oldest first. Those that are unfilled still
+// hold back their gates.
+internal fn Schedule.fail_section(edit self, section: SectionId) -> List<HoleId> {
+  @sections.mark_failed(section)
 }
 
 // Numbers a new place, which will be due when a gate opens.

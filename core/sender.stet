@@ -7,7 +7,7 @@ import ./future { Future }
 import ./layout { HoleError, Layout, leaves_no_hole, present_is_allowed }
 import ./message { Message, Place, are_distinct, count_one_more, new_places, root, targets }
 import ./rules { drafts, has_no_hole, page_view }
-import ./schedule { Schedule }
+import ./schedule { HoleId, Schedule }
 import ./tree { Fills, Node, Tree, hole_names, trees_of }
 
 pub type Sender<T: Owned> {
@@ -66,9 +66,29 @@ pub fn Sender.fill(edit self, name: Str, take trees: List<Tree<T>>) fails HoleEr
   @backlog.keep(fill, @schedule, proof_only(before))
 }
 
-// Says that a hole's work has failed, so that the stand-in fills it.
-pub fn Sender.fail_hole(edit self, name: Str, take stand_in: List<Node<T>>) fails HoleError {
+// Says that a hole's work has failed. If the nearest boundary around it is a section, and it's
+// uncovered there, that fails. Otherwise the stand-in fills the hole. Returns the names of the
+// holes that this drops, oldest first. If it's refused, nothing has changed.
+pub fn Sender.fail_hole(edit self, name: Str, take stand_in: List<Node<T>>) -> List<Text>
+    fails HoleError {
+  _ = @layout.unfilled_hole(@schedule, name)
+  lost: List<HoleId> = match @layout.section_that_needs(name) {
+    some(section) => @schedule.fail_section(section)
+    none => []
+  }
+
   @fill(name, trees_of(stand_in))
+
+  // A dropped hole is filled with nothing, so that it holds nothing back.
+  var names = List<Text>()
+  for hole in lost {
+    if @schedule.is_filled(hole) { continue }
+    other = @layout.name_of(hole)
+    @fill(other, [])
+    names.push(other)
+  }
+
+  names
 }
 
 // Returns one message with everything that can now be revealed, or none if nothing can.

@@ -14,6 +14,8 @@ pub type Tree<T: Owned> =
   // Shows `fallback` for as long as `content` has an uncovered hole. A hole is covered if it's
   // inside a further boundary, or in or under any child of an ordered group but the first.
   | boundary(fallback: List<Node<T>>, content: List<Tree<T>>)
+  // A boundary with a notice, which takes the place of `content` if an uncovered hole in it fails.
+  | section(fallback: List<Node<T>>, notice: List<Node<T>>, content: List<Tree<T>>)
   // A group in which no child appears before an earlier one.
   | in_order(List<Tree<T>>)
   // A group whose children all appear at once. It covers no holes, and nor does an ordered group
@@ -25,7 +27,7 @@ pub type Fills<T: Owned> = SpecMap<Text, List<Tree<T>>>
 
 internal fn Tree.is_boundary_or_group(self) -> Bool {
   match self {
-    :boundary(_, _) | :in_order(_) | :together(_) => true
+    :boundary(_, _) | :section(_, _, _) | :in_order(_) | :together(_) => true
     :leaf(_) | :node(_, _) | :hole(_) => false
   }
 }
@@ -56,7 +58,11 @@ fn Tree.list_holes(self, edit names: List<Text>) {
   match self {
     :leaf(_) => {}
     :hole(name) => names.push(name)
-    :node(_, children) | :boundary(_, children) | :in_order(children) | :together(children) => {
+    :node(_, children)
+        | :boundary(_, children)
+        | :section(_, _, children)
+        | :in_order(children)
+        | :together(children) => {
       for child in children { child.list_holes(edit names) }
     }
   }
@@ -70,7 +76,11 @@ internal spec fn Tree.names(self) -> [Text] {
   match self {
     :leaf(_) => []
     :hole(name) => [name]
-    :node(_, children) | :boundary(_, children) | :in_order(children) | :together(children) => {
+    :node(_, children)
+        | :boundary(_, children)
+        | :section(_, _, children)
+        | :in_order(children)
+        | :together(children) => {
       children.flat_map(child => child.names())
     }
   }
@@ -81,7 +91,11 @@ internal spec fn Tree.size(self) -> Int {
 
   match self {
     :leaf(_) | :hole(_) => 1
-    :node(_, children) | :boundary(_, children) | :in_order(children) | :together(children) => {
+    :node(_, children)
+        | :boundary(_, children)
+        | :section(_, _, children)
+        | :in_order(children)
+        | :together(children) => {
       1 + children.sum(child => child.size())
     }
   }

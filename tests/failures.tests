@@ -4,16 +4,17 @@ import ./helpers { Link, slow, waiting }
 test "a stand-in of any number of trees fills a hole that fails" {
   var link = Link.new([waiting([:hole("a"), :hole("b"), :leaf("end")])])
   cells: List<Node<Text>> = [Node { value: "x" }, Node { value: "y" }]
-  link.sender.fail_hole("a", [Node { value: "row", children: cells }, Node { value: "z" }])
+  expect link.sender.fail_hole("a", [Node { value: "row", children: cells }, Node { value: "z" }])
+    .is_empty()
   expect link.shown() == "wait"
 
-  link.sender.fail_hole("b", [])
+  expect link.sender.fail_hole("b", []).is_empty()
   expect link.shown() == "row(x y) z end" and link.receiver.is_complete()
 }
 
 test "failing an unknown, filled or failed hole is refused, and changes nothing" {
   var link = Link.new([slow("a"), slow("b"), slow("c")])
-  link.sender.fail_hole("a", [Node { value: "?" }])
+  expect link.sender.fail_hole("a", [Node { value: "?" }]).is_empty()
   expect link.finish("b") == "? b wait"
 
   expect link.sender.fail_hole("z", []) fails :unknown_hole("z")

@@ -1,8 +1,11 @@
 // A slow, plain statement of what a receiver should show. It uses nothing of the package's but its
-// types, and knows which holes have been filled, but not in what order.
+// types, and knows which holes have been filled or have failed, but not in what order.
 import treestream { Node, Tree }
 
-pub data Model { fills: Map<Text, List<Tree<Text>>> = Map() }
+pub data Model {
+  fills: Map<Text, List<Tree<Text>>> = Map(),
+  stand_ins: Map<Text, List<Node<Text>>> = Map(),
+}
 
 pub fn Model.view(self, page: [Tree<Text>]) -> List<Node<Text>> {
   if @has_uncovered_hole(page) { [] } else { @show(page) }
@@ -17,19 +20,59 @@ fn Model.complete_one(self, tree: Tree<Text>) -> List<Node<Text>> {
   match tree {
     :leaf(value) => [Node { value }]
     :node(value, children) => [Node { value, children: @complete(children) }]
-    :hole(name) => @complete(@fills[name])
+    :hole(name) => @complete(@answer(name))
+    :section(_, notice, content) => @complete(@content_of(notice, content))
     :boundary(_, children) | :in_order(children) | :together(children) => @complete(children)
   }
 }
 
+// The holes that the tree still waits for.
+pub fn Model.wanted(self, trees: [Tree<Text>]) -> List<Text> {
+  trees.flat_map(tree => @wanted_in(tree))
+}
+
+fn Model.wanted_in(self, tree: Tree<Text>) -> List<Text> {
+  match tree {
+    :leaf(_) => []
+    :hole(name) => if @is_answered(name) { @wanted(@answer(name)) } else { [name] }
+    :section(_, notice, content) => @wanted(@content_of(notice, content))
+    :node(_, parts) | :boundary(_, parts) | :in_order(parts) | :together(parts) => @wanted(parts)
+  }
+}
+
+fn Model.is_answered(self, name: Str) -> Bool { @fills.has(name) or @stand_ins.has(name) }
+
+fn Model.answer(self, name: Str) -> List<Tree<Text>> {
+  if @stand_ins.get(name) is some(nodes) { as_trees(nodes) } else { @fills[name] }
+}
+
+// A failed boundary behaves as if its content were just its notice.
+fn Model.content_of(self, notice: [Node<Text>], content: [Tree<Text>]) -> List<Tree<Text>> {
+  has_failed = @uncovered_holes(content).any(name => @stand_ins.has(name))
+  if has_failed { as_trees(notice) } else { copy content }
+}
+
+fn as_trees(nodes: [Node<Text>]) -> List<Tree<Text>> {
+  nodes.map(node => Tree<Text>.node(node.value, as_trees(node.children)))
+}
+
 fn Model.has_uncovered_hole(self, trees: [Tree<Text>]) -> Bool {
-  trees.any(tree => match tree {
-    :node(_, children) => @has_uncovered_hole(children)
-    :hole(name) => not @fills.has(name) or @has_uncovered_hole(@fills[name])
-    :in_order(children) => @has_uncovered_hole(@first_child(children))
-    :together(children) => @has_uncovered_hole(@all_children(children))
-    :leaf(_) | :boundary(_, _) => false
-  })
+  @uncovered_holes(trees).any(name => not @stand_ins.has(name))
+}
+
+// The uncovered holes that are unfilled or have failed.
+fn Model.uncovered_holes(self, trees: [Tree<Text>]) -> List<Text> {
+  trees.flat_map(tree => @uncovered_in(tree))
+}
+
+fn Model.uncovered_in(self, tree: Tree<Text>) -> List<Text> {
+  match tree {
+    :node(_, children) => @uncovered_holes(children)
+    :hole(name) => if @fills.has(name) { @uncovered_holes(@fills[name]) } else { [name] }
+    :in_order(children) => @uncovered_holes(@first_child(children))
+    :together(children) => @uncovered_holes(@all_children(children))
+    :leaf(_) | :boundary(_, _) | :section(_, _, _) => []
+  }
 }
 
 // An ordered group's first child, if it has one, looking into fills and further ordered groups.
@@ -56,7 +99,8 @@ fn Model.is_ready(self, child: Tree<Text>) -> Bool {
   match child {
     :leaf(_) => true
     :node(_, content) | :boundary(_, content) => not @has_uncovered_hole(content)
-    :hole(name) => @fills.has(name) and @fills[name].all(inner => @is_ready(inner))
+    :section(_, notice, content) => not @has_uncovered_hole(@content_of(notice, content))
+    :hole(name) => @is_answered(name) and @answer(name).all(inner => @is_ready(inner))
     :in_order(children) | :together(children) => children.all(inner => @is_ready(inner))
   }
 }
@@ -70,7 +114,9 @@ fn Model.show_one(self, tree: Tree<Text>) -> List<Node<Text>> {
   match tree {
     :leaf(value) => [Node { value }]
     :node(value, children) => [Node { value, children: @show(children) }]
-    :hole(name) => @show(@fills[name])
+    :hole(name) => @show(@answer(name))
+    :section(fallback, notice, content) =>
+      @show_one(:boundary(fallback, @content_of(notice, content)))
     :in_order(children) => @show_in_order(children)
     :boundary(_, content) | :together(content) => {
       if @is_ready(tree) { @show(content) } else { fallbacks([tree]) }
@@ -94,7 +140,7 @@ fn fallbacks(children: [Tree<Text>]) -> List<Node<Text>> {
   var nodes = List<Node<Text>>()
   for child in children {
     match child {
-      :boundary(fallback, _) => nodes.extend(fallback)
+      :boundary(fallback, _) | :section(fallback, _, _) => nodes.extend(fallback)
       :in_order(inner) | :together(inner) => nodes.append(fallbacks(inner))
       :leaf(_) | :node(_, _) | :hole(_) => {}
     }

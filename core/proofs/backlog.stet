@@ -222,7 +222,8 @@ spec fn is_ready<T: Owned>(held: Held<T>, schedule: Schedule) -> Bool {
 proof fn parts_are_ready<T: Owned>(held: Held<T>, schedule: Schedule) {
   require is_ready(held, schedule)
   claim match held {
-    :node(_, parts) | :group(parts) | :boundary(_, _, parts) => held.size() == 1 + size_of(parts)
+    :node(_, parts) | :group(parts) | :boundary(_, _, parts) | :section(_, _, parts) => held.size()
+        == 1 + size_of(parts)
       and every hole: HoleId { held.count(hole) == mentions(parts, hole) }
     :hole(hole) => held.count(hole) == 1 and schedule.filled().get(hole) == true
   } by {
@@ -233,6 +234,9 @@ proof fn parts_are_ready<T: Owned>(held: Held<T>, schedule: Schedule) {
     :node(_, parts) | :group(parts) => every part in parts { is_ready(part, schedule) }
     :boundary(gate, _, parts) => every part in parts {
       if gate < schedule.gate_count() and schedule.is_open(gate) { is_ready(part, schedule) }
+    }
+    :section(notice, _, parts) => every part in parts {
+      if schedule.opened().get(notice.gate) == true { is_ready(part, schedule) }
     }
     :hole(_) => true
   }

@@ -249,6 +249,12 @@ spec fn is_made_of_parts<T: Owned>(
         and identical(own, fallback)
         and has_parts(parts, content, :inside(gate), none, gated, now)
     }
+    :section(fallback, _, parts) => {
+      held is :section(notice, own, content)
+        and notice.gate == gate
+        and identical(own, fallback)
+        and has_parts(parts, content, :inside(gate), none, gated, now)
+    }
     :together(parts) => held is :group(content)
       and has_parts(parts, content, :together(gate), spot.outside_group(outer), gated, now)
     :in_order(parts) => {
@@ -340,7 +346,8 @@ proof fn holds_by_parts<T: Owned>(
           future,
         )
       }
-      :boundary(_, parts) => if held is :boundary(_, _, content) {
+      :boundary(_, parts) | :section(_, _, parts) => if held is :boundary(_, _, content)
+          | :section(_, _, content) {
         parts_keep_rules(
           parts,
           content,

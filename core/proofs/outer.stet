@@ -55,7 +55,7 @@ proof fn keeps_order_by_parts<T: Owned>(
 
   parts_outer: GateId? = match tree {
     :leaf(_) | :node(_, _) | :hole(_) => outer
-    :boundary(_, _) => none
+    :boundary(_, _) | :section(_, _, _) => none
     :in_order(_) | :together(_) => spot.outside_group(outer)
   }
 
