@@ -50,7 +50,11 @@ type Spot =
   // Among the children that share this gate.
   | together(GateId)
 
-// Why a tree or a fill was refused. Each case has the hole's name.
+// The dropped holes, including those from late fills, which the layout never enters.
+pub type Dropped = Map<Text, LateAnswer>
+pub type LateAnswer = may_come | has_come
+
+// Why a tree, a fill or a failure was refused. Each case has the hole's name.
 pub type HoleError =
   | unknown_hole(Text)
   | already_filled(Text)
@@ -91,7 +95,7 @@ internal fn Layout.start(edit schedule: Schedule, take trees: List<Tree<T>>) -> 
 
   var layout = Layout<T> { page: proof_only(trees) }
   spec empty = layout.stage(schedule)
-  layout.check_names(trees)
+  layout.check_names(trees, Map())
   fill = layout.fill_hole(edit schedule, Hole { id: root_hole, spot: :inside(root_gate) }, trees)
   proof page_keeps_rules(fill.content, empty, layout.stage(schedule))
   (layout, fill)
@@ -103,6 +107,7 @@ internal fn Layout.fill(
   edit schedule: Schedule,
   name: Str,
   take trees: List<Tree<T>>,
+  dropped: Dropped,
 ) -> Fill<T> fails HoleError {
   proved require @matches(schedule)
   claim succeeds
@@ -128,7 +133,7 @@ internal fn Layout.fill(
   claim never panics except ["deep recursion"]
 
   hole = @unfilled_hole(schedule, name)
-  @check_names(trees)
+  @check_names(trees, dropped)
   @fills = proof_only(@fills.with_entry(name, trees))
   spec marked = @stage(schedule)
   fill = @fill_hole(edit schedule, hole, trees)
@@ -198,7 +203,7 @@ fn Layout.fill_hole(
   Fill { hole: hole.id, content }
 }
 
-fn Layout.check_names(self, trees: [Tree<T>]) fails HoleError {
+internal fn Layout.check_names(self, trees: [Tree<T>], dropped: Dropped) fails HoleError {
   claim succeeds == are_distinct(@names() + hole_names(trees))
 
   var new_names = Set<Text>()
@@ -206,7 +211,9 @@ fn Layout.check_names(self, trees: [Tree<T>]) fails HoleError {
     invariant new_names.keys() == hole_names(trees)[..at]
     invariant are_distinct(@names() + new_names.keys())
 
-    if @holes.has(name) or not new_names.add(name) { fail :duplicate_name(name) }
+    if @holes.has(name) or dropped.has(name) or not new_names.add(name) {
+      fail :duplicate_name(name)
+    }
   }
 }
 

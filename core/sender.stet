@@ -4,16 +4,17 @@ part proofs/sender
 
 import ./backlog { Backlog, empty_only_when_filled }
 import ./future { Future }
-import ./layout { HoleError, Layout, leaves_no_hole, present_is_allowed }
+import ./layout { Dropped, HoleError, Layout, leaves_no_hole, present_is_allowed }
 import ./message { Message, Place, are_distinct, count_one_more, new_places, root, targets }
 import ./rules { drafts, has_no_hole, page_view }
 import ./schedule { HoleId, Schedule }
-import ./tree { Fills, Node, Tree, hole_names, trees_of }
+import ./tree { Fills, Node, Tree, hole_names, holes_in, trees_of }
 
 pub type Sender<T: Owned> {
   schedule: Schedule,
   layout: Layout<T>,
   backlog: Backlog<T>,
+  dropped: Dropped = Map(),
   pub readonly next_number: Size,
 }
   claim @layout.matches(@schedule) and @backlog.matches(@schedule)
@@ -47,7 +48,7 @@ pub fn Sender.new(take trees: List<Tree<T>>) -> Sender<T> fails HoleError {
 }
 
 // Replaces a hole with any number of trees, which may have further holes. If it fails, nothing has
-// changed.
+// changed. A dropped hole takes one late answer, which is ignored.
 pub fn Sender.fill(edit self, name: Str, take trees: List<Tree<T>>) fails HoleError {
   claim if fails { identical(self, old self) }
   claim @has_sent_as_much_as(old self) and carries_on(self, old self)
@@ -61,9 +62,18 @@ pub fn Sender.fill(edit self, name: Str, take trees: List<Tree<T>>) fails HoleEr
   claim never panics except ["deep recursion"]
   claim terminates
 
+  if @dropped.has(name) { return @answer_late(name, trees) }
+
   spec before = @schedule
-  fill = @layout.fill(edit @schedule, name, trees)
+  fill = @layout.fill(edit @schedule, name, trees, @dropped)
   @backlog.keep(fill, @schedule, proof_only(before))
+}
+
+fn Sender.answer_late(edit self, name: Str, trees: [Tree<T>]) fails HoleError {
+  if @dropped[name] is :has_come { fail :already_filled(name) }
+  @layout.check_names(trees, @dropped)
+  @dropped[name] = :has_come
+  for inner in holes_in(trees) { @dropped[inner] = :may_come }
 }
 
 // Says that a hole's work has failed. If the nearest boundary around it is a section, and it's
@@ -71,6 +81,11 @@ pub fn Sender.fill(edit self, name: Str, take trees: List<Tree<T>>) fails HoleEr
 // holes that this drops, oldest first. If it's refused, nothing has changed.
 pub fn Sender.fail_hole(edit self, name: Str, take stand_in: List<Node<T>>) -> List<Text>
     fails HoleError {
+  if @dropped.has(name) {
+    @answer_late(name, [])
+    return []
+  }
+
   _ = @layout.unfilled_hole(@schedule, name)
   lost: List<HoleId> = match @layout.section_that_needs(name) {
     some(section) => @schedule.fail_section(section)
@@ -85,6 +100,7 @@ pub fn Sender.fail_hole(edit self, name: Str, take stand_in: List<Node<T>>) -> L
     if @schedule.is_filled(hole) { continue }
     other = @layout.name_of(hole)
     @fill(other, [])
+    @dropped[other] = :may_come
     names.push(other)
   }
 

@@ -21,6 +21,39 @@ test "nothing of a failed section's content is sent, even if it was filled" {
   expect not page.has_sent("B") and not page.has_sent("Buy") and not page.has_sent("?")
 }
 
+test "a dropped hole takes one late answer, whose holes are dropped too" {
+  var page = offer()
+  _ = page.fail_hole("a")
+  expect not ["a", "b", "c"].any(name => page.sender.is_wanted(name))
+
+  expect page.fill("b", [:hole("c")]) fails :duplicate_name("c")
+  page.fill("b", [:hole("d")])
+  expect not page.sender.is_wanted("d") and page.is_complete()
+  page.finish("d")
+  expect page.fail_hole("c").is_empty()
+
+  name = each("a", "b", "c", "d")
+  expect page.sender.fill(name, []) fails :already_filled(_)
+  expect page.sender.fail_hole(name, []) fails :already_filled(_)
+  expect page.fail_hole("z") fails :unknown_hole("z")
+  expect page.sender.flush() is none
+  expect page.sent.size == 2 and page.is_complete()
+}
+
+test "a late fill's names are checked and taken as usual" {
+  var page = Watch.new([section(1, [:hole("a"), :hole("b"), :hole("c")]), plain("z")])
+  _ = page.fail_hole("a")
+  expect page.fill("b", [:hole("d"), :hole("z")]) fails :duplicate_name("z")
+  expect page.fill("b", [:hole("d"), :hole("d")]) fails :duplicate_name("d")
+  expect page.finish("d") fails :unknown_hole("d")
+
+  page.fill("b", [section(2, [:hole("d"), :hole("e")])])
+  expect page.fill(each("c", "z"), [:hole("d")]) fails :duplicate_name("d")
+  expect page.fail_hole("d").is_empty()
+  page.finish("e")
+  expect page.sender.unfilled_holes() == ["z"] and page.shown() == "sorry1 (z)"
+}
+
 test "a failure doesn't spread past a boundary with no notice" {
   var page = offer()
   expect page.fail_hole("c").is_empty() and page.sent.size == 1
@@ -86,6 +119,7 @@ test "of two nested sections that fail, only the outer notice is sent" {
     expect page.fail_hole("a").is_empty()
   } else {
     expect page.fail_hole("a") == ["b", "c"]
+    expect page.fail_hole("b").is_empty()
   }
 
   expect page.shown() == "sorry1" and page.is_complete() and not page.has_sent("sorry2")
