@@ -107,6 +107,28 @@ pub fn Sender.fail_hole(edit self, name: Str, take stand_in: List<Node<T>>) -> L
   names
 }
 
+// Gives up on all the unfilled holes, as if each had failed with this stand-in, so that the next
+// flush is the last. Returns their names, oldest first. They all count as dropped.
+pub fn Sender.give_up<T: Owned + Copy>(edit self, stand_in: [Node<T>]) -> List<Text> {
+  names = @unfilled_holes()
+
+  // Sections fail first, so that the stand-in is copied only to where it will be shown.
+  for name in names {
+    if @layout.section_that_needs(name) is not none { @abandon(name, []) }
+  }
+
+  for name in names { @abandon(name, stand_in) }
+
+  names
+}
+
+// Fails a hole, unless it's already dropped, and leaves it open to a late answer.
+fn Sender.abandon<T: Owned + Copy>(edit self, name: Str, stand_in: [Node<T>]) {
+  if not @is_wanted(name) { return }
+  _ = @fail_hole(name, copy stand_in) catch _ { panic("a hole that's wanted can fail") }
+  @dropped[name] = :may_come
+}
+
 // Returns one message with everything that can now be revealed, or none if nothing can.
 pub fn Sender.flush(edit self) -> Message<T>? {
   claim if result is some(message) {

@@ -1,4 +1,4 @@
-import treestream { Node }
+import treestream { Node, Receiver, Sender }
 import ./helpers { Link, slow, waiting }
 
 test "a stand-in of any number of trees fills a hole that fails" {
@@ -23,4 +23,22 @@ test "failing an unknown, filled or failed hole is refused, and changes nothing"
   expect link.sender.fill("a", []) fails :already_filled("a")
   expect link.sender.flush() is none
   expect ["a", "b", "c", "z"].filter(name => link.sender.is_wanted(name)) == ["c"]
+}
+
+unique type Coupon { code: Int }
+
+test "only giving up needs values that can be copied" {
+  var sender = Sender<Coupon>.new([
+    :hole("a"),
+    :section([], [Node { value: Coupon { code: 1 } }], [:hole("b"), :hole("c")]),
+  ])
+  expect sender.fail_hole("a", [Node { value: Coupon { code: 2 } }]).is_empty()
+  expect sender.fail_hole("b", []) == ["c"] and not sender.is_wanted("c")
+  sender.fill("c", [:leaf(Coupon { code: 3 })])
+
+  var receiver = Receiver<Coupon>.new()
+  message = sender.flush() else panic("the outline is due")
+  expect message.fill_ins[0].content is [:node(a, _), :node(b, _)] and a.code == 2 and b.code == 1
+  receiver.apply(message)
+  expect receiver.is_complete()
 }

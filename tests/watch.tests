@@ -42,6 +42,12 @@ pub fn Watch.fail_hole(edit self, name: Str) -> List<Text> {
   dropped
 }
 
+pub fn Watch.give_up(edit self) -> List<Text> {
+  dropped = @sender.give_up(stand_in)
+  @deliver()
+  dropped
+}
+
 pub fn Watch.shown(self) -> Text { written(@receiver.view()) }
 pub fn Watch.is_complete(self) -> Bool { @sender.is_complete() and @receiver.is_complete() }
 pub fn Watch.has_sent(self, value: Str) -> Bool { @sent.any(line => line.contains("\"{value}\"")) }
