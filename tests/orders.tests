@@ -2,26 +2,38 @@
 // travel as JSON, one to a line, as a server would send them.
 import json
 import random
-import treestream { Message, Node, Receiver, Sender, Tree, holes_in }
+import treestream { Message, Node, Piece, Receiver, Sender, Tree, holes_in }
 import ./model { Model }
 
-// A page, and what each of its holes will be filled with.
-type Script { page: List<Tree<Text>>, fills: Map<Text, List<Tree<Text>>> }
+// A page, and the fill or the stand-in for each of its holes.
+type Script { page: List<Tree<Text>>, answers: Model }
 
 type Generator {
   rng: random.Rng,
   max_holes: Int,
   // Some trees, and some nodes of temporary content, go inside a chain of up to this many nodes.
   max_chain: Int,
+  has_failures: Bool,
   hole_count: Int = 0,
   value_count: Int = 0,
 }
 
-fn random_script(seed: u32, max_holes: Int, max_chain: Int = 0) -> Script {
-  var generator = Generator { rng: random.new(seed), max_holes, max_chain }
-  var script = Script { page: [generator.tree(4), generator.tree(3)], fills: Map() }
-  while script.fills.size < generator.hole_count {
-    script.fills.put("hole {script.fills.size + 1}", generator.trees(2))
+fn random_script(
+  seed: u32,
+  max_holes: Int,
+  max_chain: Int = 0,
+  has_failures: Bool = false,
+) -> Script {
+  var generator = Generator { rng: random.new(seed), max_holes, max_chain, has_failures }
+  first = if has_failures and seed % 2 == 0 { generator.section(3) } else { generator.tree(4) }
+  var script = Script { page: [first, generator.tree(3)], answers: Model {} }, count = 0
+  while count < generator.hole_count {
+    count += 1
+    if has_failures and generator.rng.below(3) == 0 {
+      script.answers.stand_ins.put("hole {count}", generator.finished(2))
+    } else {
+      script.answers.fills.put("hole {count}", generator.trees(2))
+    }
   }
 
   script
@@ -57,24 +69,38 @@ fn Generator.tree(edit self, depth: Int) -> Tree<Text> {
     }
     0..=2 => :leaf(value)
     3 => :node(value, @trees(depth - 1))
-    4 | 5 => :boundary(@fallback(2), @trees(depth - 1))
+    4 | 5 if @has_failures and @rng.below(4) > 0 => @section(depth - 1)
+    4 | 5 => :boundary(@finished(2), @trees(depth - 1))
     6 | 7 => :in_order(@trees(depth - 1))
     else => :together(@trees(depth - 1))
   }
 }
 
-// Temporary content of up to three nodes, each of which may have children.
-fn Generator.fallback(edit self, depth: Int) -> List<Node<Text>> {
+fn Generator.section(edit self, depth: Int) -> Tree<Text> {
+  :section(@finished(2), @finished(2), @trees(depth))
+}
+
+// A fallback, a notice or a stand-in of up to three nodes, each of which may have children.
+fn Generator.finished(edit self, depth: Int) -> List<Node<Text>> {
   count = if depth == 0 { 0 } else { @rng.below(4) }
   List.filled_by(count, _ => {
     value = "wait {@value()}"
-    var node = Node { value, children: @fallback(depth - 1) }
+    var node = Node { value, children: @finished(depth - 1) }
     for _ in 0..@chain_length() { node = Node { value: @value(), children: [node] } }
     node
   })
 }
 
-type Run { sender: Sender<Text>, receiver: Receiver<Text>, model: Model, unfilled: List<Text> }
+type Run {
+  sender: Sender<Text>,
+  receiver: Receiver<Text>,
+  model: Model,
+  unfilled: List<Text>,
+  // The dropped holes that haven't had their late answer.
+  dropped: List<Text> = [],
+  // Every value that has been sent, other than in a fallback.
+  sent: List<Text> = [],
+}
 
 fn Run.new(script: Script) -> Run {
   Run {
@@ -85,12 +111,54 @@ fn Run.new(script: Script) -> Run {
   }
 }
 
+// Gives a hole its answer from the script, and returns the names that the sender drops.
+fn Run.answer(edit self, script: Script, name: Str) -> List<Text> {
+  if script.answers.stand_ins.get(name) is some(stand_in) {
+    return @sender.fail_hole(name, stand_in)
+  }
+
+  @sender.fill(name, script.answers.fills[name])
+  []
+}
+
+fn Script.holes_from(self, name: Str) -> List<Text> {
+  if @answers.fills.get(name) is some(trees) { holes_in(trees) } else { [] }
+}
+
 fn Run.fill(edit self, script: Script, choice: Int) {
   name = @unfilled.remove(choice)
-  @sender.fill(name, script.fills[name])
-  @model.fills[name] = script.fills[name]
-  @unfilled.append(holes_in(script.fills[name]))
+  match script.answers.stand_ins.get(name) {
+    some(stand_in) => @model.stand_ins[name] = stand_in
+    none => @model.fills[name] = script.answers.fills[name]
+  }
+
+  wanted = Set.of(@model.wanted(script.page))
+  dropped = @answer(script, name)
+  expect dropped == @unfilled.filter(other => not wanted.has(other))
+  @dropped.append(dropped)
+  @unfilled = @unfilled.filter(other => wanted.has(other)) + script.holes_from(name)
   expect @sender.unfilled_holes() == @unfilled
+  expect @unfilled.all(other => @sender.is_wanted(other))
+  expect not @sender.is_wanted(name) and not @dropped.any(other => @sender.is_wanted(other))
+}
+
+fn Run.answer_late(edit self, script: Script, choice: Int) {
+  name = @dropped.remove(choice)
+  expect @answer(script, name).is_empty()
+  expect @answer(script, name) fails :already_filled(_)
+  @dropped.append(script.holes_from(name))
+  expect @sender.unfilled_holes() == @unfilled
+}
+
+// Ends a run early, and then gives every late answer.
+fn Run.give_up(take self, script: Script) {
+  stand_in: List<Node<Text>> = [Node { value: "too", children: [Node { value: "slow" }] }]
+  expect @sender.give_up(stand_in) == @unfilled
+  for name in @unfilled { @model.stand_ins[name] = stand_in }
+  @dropped.append(replace(edit @unfilled, []))
+  @deliver(Script { page: script.page, answers: @model })
+  while not @dropped.is_empty() { @answer_late(script, 0) }
+  expect @sender.flush() is none and @sender.is_complete()
 }
 
 fn Run.deliver(edit self, script: Script) {
@@ -98,6 +166,7 @@ fn Run.deliver(edit self, script: Script) {
     line = json.encode_deep(message)
     arrived = json.decode<Message<Text>>(line)
     expect arrived == message and not line.contains("\n")
+    for fill_in in arrived.fill_ins { list_sent(fill_in.content, edit @sent) }
     @receiver.apply(arrived)
   }
 
@@ -106,16 +175,37 @@ fn Run.deliver(edit self, script: Script) {
   expect @sender.is_complete() == @unfilled.is_empty()
   expect @receiver.is_complete() == @unfilled.is_empty()
   if @unfilled.is_empty() {
-    expect @receiver.view() == Model { fills: script.fills }.complete(script.page)
+    expect @receiver.view() == script.answers.complete(script.page)
+
+    // Nothing was sent in vain or taken back, and no fallback is left.
+    var shown = List<Text>()
+    list_shown(@receiver.view(), edit shown)
+    expect @sent.sorted() == shown.sorted()
   }
 }
 
-fn try_every_order(script: Script, take run: Run) {
+fn list_sent(pieces: [Piece<Text>], edit values: List<Text>) {
+  for piece in pieces {
+    :node(value, children) = piece else continue
+    values.push(value)
+    list_sent(children, edit values)
+  }
+}
+
+fn list_shown(nodes: [Node<Text>], edit values: List<Text>) {
+  for node in nodes {
+    values.push(node.value)
+    list_shown(node.children, edit values)
+  }
+}
+
+fn try_every_order(script: Script, take run: Run, gives_up: Bool = false) {
   run.deliver(script)
+  if gives_up { (copy run).give_up(script) }
   for choice in 0..run.unfilled.size {
     var next = copy run
     next.fill(script, choice)
-    try_every_order(script, next)
+    try_every_order(script, next, gives_up)
   }
 }
 
@@ -137,11 +227,26 @@ test "so does a random order in a tree that's deeper than JSON can nest" (seed: 
   try_random_order(random_script(seed, 8, max_chain: 300), order)
 }
 
-fn try_random_order(script: Script, order: u32) {
+test "so does every order of fills and failures, and giving up at any point" {
+  for seed in 0..1000 {
+    script = random_script(u32(seed), 5, has_failures: true)
+    try_every_order(script, Run.new(script), gives_up: true)
+  }
+}
+
+test "so does a random order of many fills, failures and late answers" (seed: u32, order: u32) {
+  try_random_order(random_script(seed, 80, has_failures: true), order, gives_up: true)
+}
+
+fn try_random_order(script: Script, order: u32, gives_up: Bool = false) {
   var run = Run.new(script), rng = random.new(order)
   while not run.unfilled.is_empty() {
     if rng.below(3) > 0 { run.deliver(script) }
+    if gives_up and rng.below(8) == 0 { (copy run).give_up(script) }
     run.fill(script, rng.below(run.unfilled.size))
+    while not run.dropped.is_empty() and rng.below(2) == 0 {
+      run.answer_late(script, rng.below(run.dropped.size))
+    }
   }
 
   run.deliver(script)
