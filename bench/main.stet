@@ -37,6 +37,56 @@ fn measure_every_call() {
   Console.print("every call after each fill: {receiver.next_number} messages in {elapsed.ms()} ms")
 }
 
+fn section(n: Int, take content: List<Tree<Int>>) -> Tree<Int> {
+  :section([Node { value: -1 }], [Node { value: n }], content)
+}
+
+type Link { sender: Sender<Int>, receiver: Receiver<Int> }
+
+fn Link.deliver(edit self) {
+  if @sender.flush() is some(message) { @receiver.apply(message) }
+}
+
+// Starts a million sections, each around a hole of its own and, if they're nested, the next
+// section.
+fn start_sections(is_nested: Bool) -> Link {
+  page: List<Tree<Int>> = if is_nested {
+    [:hole("in 0")]
+  } else {
+    List.filled_by(hole_count, n => section(n, [:hole("{n}")]))
+  }
+
+  var link = Link { sender: Sender.new(page), receiver: Receiver.new() }
+  if is_nested {
+    for n in 0..hole_count {
+      link.sender.fill("in {n}", [section(n, [:hole("{n}"), :hole("in {n + 1}")])])
+    }
+  }
+
+  link.deliver()
+  link
+}
+
+// Fails the given sections one by one, and then gives up on the rest with a large stand-in, which
+// none of them uses.
+fn measure_failures(title: Str, is_nested: Bool, order: [Int]) {
+  start = Clock.monotonic()
+  var link = start_sections(is_nested)
+  for n in order {
+    if not link.sender.is_wanted("{n}") { panic("a hole is dropped too soon") }
+    _ = link.sender.fail_hole("{n}", [])
+    link.deliver()
+  }
+
+  _ = link.sender.give_up(List.filled(10_000, Node { value: -2 }))
+  link.deliver()
+  view = link.receiver.view()
+  elapsed = Clock.monotonic() - start
+  notices = List.filled_by(if is_nested { 1 } else { hole_count }, n => Int(n))
+  if view.map(node => node.value) != notices { panic("the wrong tree arrived") }
+  Console.print("{title}: {link.receiver.next_number} messages in {elapsed.ms()} ms")
+}
+
 fn main() {
   forward = List.filled_by(hole_count, n => Int(n))
   backward = forward.reversed()
@@ -60,4 +110,8 @@ fn main() {
   })
 
   measure_every_call()
+  measure_failures("sections fail side by side", is_nested: false, order: forward)
+  measure_failures("nested sections fail, innermost first", is_nested: true, order: backward)
+  measure_failures("giving up on sections side by side", is_nested: false, order: [])
+  measure_failures("giving up on nested sections", is_nested: true, order: [])
 }

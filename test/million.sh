@@ -1,6 +1,6 @@
 #!/bin/sh
 # Sends a million holes in each of the benchmark's shapes, which panics if the wrong tree arrives.
-# That takes about ten seconds. Work that grew faster than the tree would take hours.
+# That takes about twenty seconds. Work that grew faster than the tree would take hours.
 set -e
 folder=$(mktemp -d)
 trap 'rm -rf "$folder"' EXIT
