@@ -9,33 +9,63 @@ test "queries that run at the same time reveal the page by its rules" {
     Copper kettle
       (loading price)
       (loading stock)
+      (loading delivery)
       Reviews
         (loading top review)
+      (loading similar kettles)
+    --- no longer wanted: date
     --- message 1
     Copper kettle
-      $48
-      3 in stock
+      (loading price)
+      (loading stock)
+      Sorry, we can't quote for delivery.
       Reviews
         (loading top review)
+      (loading similar kettles)
     --- message 2
     Copper kettle
       $48
       3 in stock
+      Sorry, we can't quote for delivery.
+      Reviews
+        (loading top review)
+      (loading similar kettles)
+    --- message 3
+    Copper kettle
+      $48
+      3 in stock
+      Sorry, we can't quote for delivery.
       Reviews
         Ann: Boils fast.
           (loading replies)
         Bo: It whistles.
         Cy: Heavy.
         That's all.
-    --- message 3
+      (loading similar kettles)
+    --- message 4
     Copper kettle
       $48
       3 in stock
+      Sorry, we can't quote for delivery.
       Reviews
         Ann: Boils fast.
           Shop: Thank you!
         Bo: It whistles.
         Cy: Heavy.
         That's all.
+      (loading similar kettles)
+    --- no longer wanted: similar kettles
+    --- message 5
+    Copper kettle
+      $48
+      3 in stock
+      Sorry, we can't quote for delivery.
+      Reviews
+        Ann: Boils fast.
+          Shop: Thank you!
+        Bo: It whistles.
+        Cy: Heavy.
+        That's all.
+      (not available)
     """
 }
