@@ -3,14 +3,20 @@ import ./core/future { Future }
 import ./core/message { are_distinct, count_one_more, root }
 import ./core/receiver { shows }
 import ./core/rules {
-  can_reveal, content_of, drafts, has_no_hole, is_among, no_hole_shows_all, only_used_fills_matter,
-  page_view, shapes, shapes_lose_nothing,
+  can_reveal, content_of, drafts, every_hole_has_a_name, has_no_hole, is_among, no_hole_shows_all,
+  only_used_fills_matter, page_view, shapes, shapes_lose_nothing, wants,
 }
-import ./core/sender { allows, last_fill_leaves_no_hole, present, present_keeps_rules }
-import ./core/tree { Fills, hole_names }
+import ./core/sender {
+  allows, has_answered, present, present_keeps_rules, stands_for, wants_the_unfilled,
+}
+import ./core/tree { Answer, Fills, failure, hole_names, names_are_real }
 import ./treestream { HoleError, MessageError, Node, Place, Receiver, Sender, Tree }
 
-pub type Step = fill(name: Text, trees: List<Tree<Text>>) | deliver
+pub type Step =
+  | fill(name: Text, trees: List<Tree<Text>>)
+  | fail_hole(name: Text, stand_in: List<Node<Text>>)
+  | give_up(stand_in: List<Node<Text>>)
+  | deliver
 
 pub data Ending {
   view: List<Node<Text>>,
@@ -28,7 +34,7 @@ pub fn send(take page: List<Tree<Text>>, steps: [Step]) -> Ending fails HoleErro
   // that's already filled in.
   claim succeeds == are_distinct(hole_names(old page))
 
-  // It shows just what the rules say of this page and these fills: no more, and no less.
+  // It shows just what the rules say of this page and these answers: no more, and no less.
   claim if succeeds {
     shapes(result.view) == page_view(drafts(old page, made.fills))
   }
@@ -40,15 +46,21 @@ pub fn send(take page: List<Tree<Text>>, steps: [Step]) -> Ending fails HoleErro
 
   // The sender knows which holes are left.
   claim if succeeds {
-    result.unfilled == made.names.filter(name => not made.fills.has(name))
+    result.unfilled == made.names.filter(name => made.wants(name))
   }
 
-  // Both ends are complete once the last hole is filled, and no sooner.
+  // Until something fails, every hole is waited for.
+  claim if succeeds and never_fail(steps) {
+    every name: Text { result.unfilled.has(name) == made.unanswered.has(name) }
+  }
+
+  // Both ends are complete once no hole is wanted, and no sooner.
   claim if succeeds {
     result.is_sent == made.is_finished() and result.is_received == made.is_finished()
   }
 
   claim if succeeds and made.is_finished() { has_no_hole(drafts(old page, made.fills)) }
+  claim if succeeds and any step in steps { step is :give_up(_) } { made.is_finished() }
   claim never panics except [count_one_more, "deep recursion"]
   claim terminates
 
@@ -56,19 +68,19 @@ pub fn send(take page: List<Tree<Text>>, steps: [Step]) -> Ending fails HoleErro
   for at, step in steps {
     // Both ends agree at every step, and not only at the last.
     invariant are_in_step(sender, receiver) and sends_outline_first(sender)
-    invariant sender.page() == old page and has_made(sender, progress(old page, steps[..at]))
+    invariant has_made(sender, progress(old page, steps[..at]))
+    invariant if any done in steps[..at] { done is :give_up(_) } { wants_nothing(sender) }
+    invariant if never_fail(steps[..at]) { sender.has_dropped_nothing() }
 
-    match step {
-      :fill(name, trees) => sender.fill(name, trees) catch _ {}
-      :deliver => deliver(edit sender, edit receiver)
-    }
+    take_step(edit sender, edit receiver, step, proof_only(progress(old page, steps[..at])))
   }
 
   deliver(edit sender, edit receiver)
+  proof wants_the_unfilled(sender, made.fills)
+  proof if made.is_finished() { every_hole_has_a_name(old page, made.fills) }
 
   // The ends agree about every future that the sender allows, and the present is one of those.
-  proof present_keeps_rules(sender)
-  proof if made.is_finished() { last_fill_leaves_no_hole(sender) }
+  proof present_keeps_rules(sender, made.fills)
   prove shows(receiver, present(sender))
   Ending {
     view: receiver.view(),
@@ -79,8 +91,8 @@ pub fn send(take page: List<Tree<Text>>, steps: [Step]) -> Ending fails HoleErro
   }
 }
 
-// Whatever order the holes are filled in, the receiver ends with the same complete tree: the page,
-// with each hole's fill in its place.
+// Whatever order the answers come in, the receiver ends with the same complete tree: the page,
+// with each hole's fill or stand-in in its place, and each failed section's notice.
 pub proof fn ends_with_the_complete_tree(
   page: List<Tree<Text>>,
   fills: Fills<Text>,
@@ -124,10 +136,29 @@ pub proof fn any_two_orders_agree(
   }
 }
 
-// The steps may make these fills in any order, repeat them, and deliver at any time.
+// After giving up, and whatever follows, one delivery leaves both ends complete, with no fallback.
+pub proof fn giving_up_ends_the_stream(page: List<Tree<Text>>, steps: [Step]) {
+  spec tree = drafts(page, progress(page, steps).fills)
+
+  require any step in steps { step is :give_up(_) }
+
+  claim if send(page, steps) returns ending {
+    ending.is_sent and ending.is_received and shapes(ending.view) == content_of(tree)
+  }
+
+  if has_no_hole(tree) { no_hole_shows_all(tree) }
+}
+
+// The steps may give these answers in any order, repeat them, leave out those that would be late,
+// and deliver at any time.
 pub spec fn only_use(steps: [Step], fills: Fills<Text>) -> Bool {
   every step in steps {
-    if step is :fill(name, trees) { fills.get(name) == trees }
+    match step {
+      :fill(name, trees) => fills.get(name) == Answer { trees }
+      :fail_hole(name, stand_in) => fills.get(name) == failure(stand_in)
+      :give_up(_) => false
+      :deliver => true
+    }
   }
 }
 
@@ -140,12 +171,65 @@ proof fn accepts_only_what_it_is_given(page: [Tree<Text>], fills: Fills<Text>, s
   }
 }
 
+fn take_step(
+  edit sender: Sender<Text>,
+  edit receiver: Receiver<Text>,
+  step: Step,
+  made: ProofOnly<Progress>,
+) fails MessageError {
+  proved require are_in_step(sender, receiver)
+    and sends_outline_first(sender)
+    and has_made(sender, made)
+  claim succeeds and are_in_step(sender, receiver) and sends_outline_first(sender)
+  claim has_made(sender, made.after(step))
+  claim if never_fail([step]) and (old sender).has_dropped_nothing() {
+    sender.has_dropped_nothing()
+  }
+
+  claim if step is :give_up(_) or wants_nothing(old sender) { wants_nothing(sender) }
+  claim never panics except [count_one_more, "deep recursion"]
+
+  proof wants_the_unfilled(sender, made.fills)
+  match step {
+    :fill(name, trees) => {
+      sender.fill(name, trees) catch _ {}
+      proof answers_alike(name, Answer { trees }, made, old sender, sender)
+    }
+    :fail_hole(name, stand_in) => {
+      _ = sender.fail_hole(name, stand_in) catch _ {}
+      proof answers_alike(name, failure(stand_in), made, old sender, sender)
+    }
+    :give_up(stand_in) => _ = sender.give_up(stand_in)
+    :deliver => deliver(edit sender, edit receiver)
+  }
+}
+
+proof fn answers_alike(
+  name: Text,
+  answer: Answer<Text>,
+  made: Progress,
+  before: Sender<Text>,
+  now: Sender<Text>,
+) {
+  require has_made(before, made) and now.page() == before.page()
+  require if before.can_answer(name) and before.has_room_for(hole_names(answer.trees)) {
+    has_answered(now, name, answer, before)
+  } else {
+    identical(now, before)
+  }
+
+  claim has_made(now, made.after_answer(name, answer))
+
+  names_are_real(answer.trees)
+  wants_the_unfilled(before, made.fills)
+  prove every other in hole_names(answer.trees) { before.is_taken(other) == made.taken.has(other) }
+}
+
 fn deliver(edit sender: Sender<Text>, edit receiver: Receiver<Text>) fails MessageError {
   proved require are_in_step(sender, receiver)
   claim succeeds and are_in_step(sender, receiver) and sender.is_flushed()
   claim if sends_outline_first(old sender) { sends_outline_first(sender) }
-  claim sender.page() == (old sender).page() and sender.names() == (old sender).names()
-  claim identical(sender.fills(), (old sender).fills())
+  claim sender.has_answers_of(old sender)
   claim sender.is_complete() == sender.unfilled_holes().is_empty()
   claim receiver.is_complete() == sender.is_complete()
   claim never panics except [count_one_more]
@@ -153,30 +237,96 @@ fn deliver(edit sender: Sender<Text>, edit receiver: Receiver<Text>) fails Messa
   if sender.flush() is some(message) { receiver.apply(message) }
 }
 
-// The names of all the holes so far, and the fills that have been accepted.
-pub spec data Progress { names: List<Text>, fills: Fills<Text> }
-
-// A fill is accepted if its hole is there and unfilled, and its own holes have new names.
-pub spec fn progress(page: [Tree<Text>], steps: [Step]) -> Progress {
-  claim hole_names(page).is_prefix_of(result.names)
-
-  last = steps.last() else return Progress { names: hole_names(page), fills: SpecMap() }
-  before = progress(page, steps[..steps.size - 1])
-  :fill(name, trees) = last else return before
-  names = before.names + hole_names(trees)
-  if not before.names.has(name) or before.fills.has(name) or not are_distinct(names) {
-    return before
-  }
-
-  Progress { names, fills: before.fills.with_entry(name, trees) }
+// What the steps so far come to. This says what each call means, and knows nothing of the sender.
+pub spec data Progress {
+  page: List<Tree<Text>>,
+  // The holes, oldest first, and their answers. Late answers and their holes are left out.
+  names: List<Text>,
+  fills: Fills<Text>,
+  // Every name that has been used, and those that can still be filled or failed.
+  taken: List<Text>,
+  unanswered: List<Text>,
 }
 
+pub spec fn progress(page: [Tree<Text>], steps: [Step]) -> Progress {
+  claim result.page == page
+
+  names = hole_names(page)
+  last = steps.last()
+    else return Progress { page, names, fills: SpecMap(), taken: names, unanswered: names }
+  progress(page, steps[..steps.size - 1]).after(last)
+}
+
+spec fn Progress.after(self, step: Step) -> Progress {
+  match step {
+    :fill(name, trees) => @after_answer(name, Answer { trees })
+    :fail_hole(name, stand_in) => @after_answer(name, failure(stand_in))
+    :give_up(stand_in) => Progress { ..self, fills: @giving_up(@names, failure(stand_in)) }
+    :deliver => self
+  }
+}
+
+// An answer is accepted if it's the hole's first, and its own holes have new names.
+spec fn Progress.after_answer(self, name: Text, answer: Answer<Text>) -> Progress {
+  inner = hole_names(answer.trees)
+  if not @unanswered.has(name)
+      or not are_distinct(inner)
+      or any other in inner { @taken.has(other) } {
+    return self
+  }
+
+  late = Progress {
+    ..self,
+    taken: @taken + inner,
+    unanswered: @unanswered.filter(other => other != name) + inner,
+  }
+
+  if not @wants(name) { return late }
+  Progress { ..late, names: @names + inner, fills: @fills.with_entry(name, answer) }
+}
+
+// The answers, once each of these holes that's wanted has had this one.
+spec fn Progress.giving_up(self, names: [Text], answer: Answer<Text>) -> Fills<Text> {
+  claim every name: Text {
+    identical(
+      result.get(name),
+      if names.has(name) and @wants(name) { some(answer) } else { @fills.get(name) },
+    )
+  }
+
+  last = names.last() else return @fills
+  earlier = @giving_up(names[..names.size - 1], answer)
+
+  // A proof's text has no limit on its size, but every real name does.
+  if last.size <= Size.max_items() and @wants(last) {
+    earlier.with_entry(last, answer)
+  } else {
+    earlier
+  }
+}
+
+pub spec fn Progress.wants(self, name: Text) -> Bool { wants(drafts(@page, @fills), name) }
+
 pub spec fn Progress.is_finished(self) -> Bool {
-  every name in @names { @fills.has(name) }
+  every name: Text { not @wants(name) }
 }
 
 spec fn has_made(sender: Sender<Text>, made: Progress) -> Bool {
-  sender.names() == made.names and identical(sender.fills(), made.fills)
+  sender.page() == made.page
+    and sender.names() == made.names
+    and stands_for(sender, made.fills)
+    and every name: Text {
+      sender.is_taken(name) == made.taken.has(name)
+        and sender.can_answer(name) == made.unanswered.has(name)
+    }
+}
+
+pub spec fn never_fail(steps: [Step]) -> Bool {
+  every step in steps { step is :fill(_, _) | :deliver }
+}
+
+spec fn wants_nothing(sender: Sender<Text>) -> Bool {
+  every name: Text { not sender.is_unfilled(name) }
 }
 
 spec fn sends_outline_first(sender: Sender<Text>) -> Bool {

@@ -26,3 +26,15 @@ test "a run that leaves a hole isn't complete" {
     is_received: false,
   }
 }
+
+test "runs with a failure end complete, with or without a late answer, and so does giving up" {
+  offer: List<Tree<Text>> = [:section([], [Node { value: "sorry" }], [:hole("a"), :hole("b")])]
+  steps: List<Step> = each(
+    [:fail_hole("a", [])],
+    [:fail_hole("a", []), :deliver, fill("b")],
+    [fill("b"), :deliver, :fail_hole("a", [])],
+    [fill("b"), :give_up([]), fill("a")],
+  )
+  ending = send(offer, steps)
+  expect ending.view == [Node { value: "sorry" }] and ending.is_sent and ending.is_received
+}

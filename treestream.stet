@@ -17,7 +17,7 @@ pub type Tree<T: Owned> = tree.Tree<T>
 // Returns the names of all the holes, from left to right, so that their work can be started.
 pub fn holes_in<T: Owned>(trees: [Tree<T>]) -> List<Text> { tree.holes_in(trees) }
 
-// Takes a tree and the fills for its holes, and makes the messages that reveal it.
+// Takes a tree and the answers for its holes, and makes the messages that reveal it.
 pub type Sender<T: Owned> = sender.Sender<T>
 pub type HoleError = layout.HoleError
 

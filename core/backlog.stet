@@ -3,12 +3,13 @@
 part proofs/backlog
 
 import ./future { Future }
-import ./held { Fill, Held, are_behind, is_gated, mentions, size_of }
+import ./held { Fill, Held, are_behind, are_in, is_gated, mentions, size_of }
 import ./message {
   FillIn, Piece, Place, are_distinct, count_one_more, new_places, placeholders, root, targets,
 }
 import ./rules { Shape }
 import ./schedule { GateId, HoleId, Schedule, open_gates_have_no_holes, root_gate, root_hole }
+import ./sections { SectionId, Sections, is_lost }
 
 // What holes were filled with, and what goes in the places that the receiver awaits. Content moves
 // out of these as it's sent.
@@ -56,7 +57,7 @@ internal fn Backlog.is_empty(self) -> Bool { @awaited.is_empty() }
 
 // Returns a fill-in for each place whose gate has opened.
 internal fn Backlog.take_due(edit self, edit schedule: Schedule) -> List<FillIn<T>> {
-  proved require @matches(schedule)
+  proved require @matches(schedule) and schedule.has_dropped_all()
   claim @matches(schedule) and @is_later_than(old self)
   claim schedule.has_holes_of(old schedule) and schedule.has_nothing_due()
   claim schedule.has_just_sent(targets(result), new_places(result), old schedule)
@@ -219,7 +220,17 @@ fn Backlog.put_off(
 
 // Frees a failed section's content, and the fills of all the holes in it.
 fn Backlog.discard(edit self, schedule: Schedule, take content: List<Held<T>>) {
+  proved require @can_discard(content, schedule)
+  claim @has_discarded(old content, [], schedule, old self)
+  claim never panics
+  claim terminates
+
   while content.pop() is some(held) {
+    decreases @weight() + size_of(content)
+    invariant @can_discard(content, schedule)
+      and @has_discarded(old content, content, schedule, old self)
+
+    proof parts_are_lost(held, schedule)
     content.append(match take held {
       :node(_, parts) | :group(parts) | :boundary(_, _, parts) | :section(_, _, parts) => parts
       :hole(hole) => @take_fill(schedule, hole)
@@ -237,6 +248,10 @@ fn Backlog.take_fill(edit self, _schedule: Schedule, hole: HoleId) -> List<Held<
   claim identical((old @fills).get(hole), some(result))
   claim @weight() + size_of(result) == (old self).weight()
   claim are_behind(result, _schedule.hole_gates()[hole], _schedule.wiring())
+  claim if _schedule.sections.has_lost(:hole(hole)) {
+    every item in result { is_all_lost(item, _schedule.sections) }
+  }
+
   claim every other: HoleId {
     @missing(other, filled) + Held<T>.hole(hole).count(other)
       == (old self).missing(other, filled) + mentions(result, other)
@@ -314,6 +329,7 @@ pub spec fn Backlog.foresees(
   @has_places_of(future)
     and before.has_fills_of(future, schedule.hole_gates())
     and future.keeps_open(schedule.opened())
+    and future.keeps_outcomes(schedule)
 }
 
 // Each of these fill-ins has just what its place was given for.

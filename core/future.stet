@@ -2,10 +2,10 @@
 // of those steps says what the content will look like at any later time.
 
 import ./held { Held }
-import ./message { FillIn, Piece }
+import ./message { FillIn, Piece, placeholders }
 import ./rules { Shape, shapes }
-import ./schedule { GateId, HoleId }
-import ./tree { Fills }
+import ./schedule { GateId, HoleId, Schedule }
+import ./tree { Fills, Node }
 
 // How things may stand, now or after some more fills. Each part of the package says which futures
 // agree with what it holds.
@@ -14,6 +14,8 @@ pub spec data Future<T: Owned> {
   fills: Fills<T>,
   // Whether each gate is open.
   opened: List<Bool>,
+  // Whether each section has failed.
+  failed: List<Bool>,
   // What each hole shows, once its gate is open.
   holes: List<List<Shape<T>>>,
   // What each place shows, or none if it hasn't been filled in.
@@ -21,6 +23,7 @@ pub spec data Future<T: Owned> {
 }
 
 pub spec fn Future.opens(self, gate: GateId) -> Bool { @opened.get(gate) == true }
+pub spec fn Future.has_failed(self, section: Int) -> Bool { @failed.get(section) == true }
 pub spec fn Future.of_hole(self, hole: HoleId) -> [Shape<T>] { @holes.get(hole) else [] }
 pub spec fn Future.of_place(self, place: Int) -> [Shape<T>]? { @places.get(place) else none }
 
@@ -47,7 +50,13 @@ pub spec fn Future.of_held(self, held: Held<T>) -> [Shape<T>] {
       if @opens(gate) { @of_content(content) } else { shapes(fallback) }
     }
     :section(notice, fallback, content) => {
-      if @opens(notice.gate) { @of_content(content) } else { shapes(fallback) }
+      if not @opens(notice.gate) {
+        shapes(fallback)
+      } else if @has_failed(notice.section) {
+        shapes(notice.nodes)
+      } else {
+        @of_content(content)
+      }
     }
     :group(children) => @of_content(children)
   }
@@ -56,6 +65,21 @@ pub spec fn Future.of_held(self, held: Held<T>) -> [Shape<T>] {
 // A gate never closes again.
 pub spec fn Future.keeps_open(self, opened: [Bool]) -> Bool {
   every gate, is_open in opened { not is_open or @opens(gate) }
+}
+
+// Once a section's gate is open, it's too late for it to fail.
+pub spec fn Future.keeps_outcomes(self, schedule: Schedule) -> Bool {
+  every section, gate in schedule.sections.nesting.gates {
+    if schedule.opened().get(gate) == true {
+      @has_failed(section) == (schedule.sections.failed().get(section) == true)
+    }
+  }
+}
+
+// These pieces show these nodes, whatever happens.
+pub spec fn show_just<T: Owned>(pieces: [Piece<T>], nodes: [Node<T>]) -> Bool {
+  placeholders(pieces).size == 0
+    and every future: Future<T> { identical(future.of_pieces(pieces), shapes(nodes)) }
 }
 
 pub spec fn Future.shows_fill(

@@ -1,8 +1,9 @@
 // The form in which a sender keeps the content that it hasn't sent.
 
+import ./future { show_just }
 import ./message { Piece }
 import ./schedule { GateId, HoleId, Schedule, Wiring }
-import ./sections { SectionId }
+import ./sections { Nesting, SectionId }
 import ./tree { Node }
 
 // A tree whose holes and boundaries have been entered in the schedule.
@@ -15,7 +16,12 @@ pub type Held<T: Owned> =
   | group(List<Held<T>>)
 
 // What's sent when a section's gate opens, if it has failed.
-pub data Notice<T: Owned> { section: SectionId, gate: GateId, pieces: List<Piece<T>> }
+pub data Notice<T: Owned> {
+  section: SectionId,
+  gate: GateId,
+  pieces: List<Piece<T>>,
+  nodes: ProofOnly<List<Node<T>>>,
+}
 
 // What a hole was filled with.
 pub data Fill<T: Owned> { hole: HoleId, content: List<Held<T>> }
@@ -38,8 +44,14 @@ pub spec fn is_gated<T: Owned>(held: Held<T>, wiring: Wiring) -> Bool {
     :hole(_) => true
     :boundary(gate, _, content) => gate < wiring.gate_count
       and every item in content { is_gated(item, wiring) and item.holds_back(gate, wiring) }
-    :section(notice, _, content) => notice.gate < wiring.gate_count and every item in content {
-      is_gated(item, wiring) and item.holds_back(notice.gate, wiring)
+    :section(notice, _, content) => {
+      notice.gate < wiring.gate_count
+        and wiring.nesting.gates.get(notice.section) == notice.gate
+        and show_just(notice.pieces, notice.nodes)
+        and are_in(content, notice.section, wiring.nesting)
+        and every item in content {
+          is_gated(item, wiring) and item.holds_back(notice.gate, wiring)
+        }
     }
   }
 }
@@ -50,6 +62,21 @@ pub spec fn Held.holds_back(self, gate: GateId, wiring: Wiring) -> Bool {
 
 pub spec fn are_behind<T: Owned>(content: [Held<T>], gate: GateId, wiring: Wiring) -> Bool {
   every item in content { is_gated(item, wiring) and item.holds_back(gate, wiring) }
+}
+
+// This is the nearest section around each of this tree's outermost holes and sections.
+pub spec fn Held.is_in(self, section: SectionId?, nesting: Nesting) -> Bool {
+  match self {
+    :node(_, parts) | :group(parts) | :boundary(_, _, parts) => {
+      every part in parts { part.is_in(section, nesting) }
+    }
+    :hole(hole) => nesting.holes.get(hole) == some(section)
+    :section(notice, _, _) => nesting.sections.get(notice.section) == some(section)
+  }
+}
+
+pub spec fn are_in<T: Owned>(content: [Held<T>], section: SectionId?, nesting: Nesting) -> Bool {
+  every item in content { item.is_in(section, nesting) }
 }
 
 // How many times a hole appears in some trees, covered or not.
@@ -101,6 +128,12 @@ pub spec fn Fill.is_entered(self, schedule: Schedule, before: Schedule) -> Bool 
     })
     and has_holes(@content, before.hole_count(), schedule.hole_count())
     and are_behind(@content, schedule.hole_gates()[@hole], schedule.wiring())
+    and are_in(@content, schedule.sections.nesting.around(:hole(@hole)), schedule.sections.nesting)
+}
+
+pub proof fn stays_in<T: Owned>(held: Held<T>, section: SectionId?, before: Nesting, now: Nesting) {
+  about held.is_in(section, before), held.is_in(section, now)
+  claim if held.is_in(section, before) and now.extends(before) { held.is_in(section, now) }
 }
 
 pub proof fn stays_gated<T: Owned>(held: Held<T>, before: Wiring, now: Wiring) {

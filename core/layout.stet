@@ -8,21 +8,23 @@
 // Its functions are internal, as are the backlog's and the schedule's. A `proved require` on a pub
 // function would have to be proved again by every program that imports the package.
 
-part proofs/layout, proofs/groups, proofs/outer, proofs/fills
+part proofs/layout, proofs/groups, proofs/outer, proofs/fills, proofs/scopes, proofs/failures
 
 import ./future { Future }
-import ./held { Fill, Held, Notice, are_behind, has_holes, is_gated }
+import ./held { Fill, Held, Notice, are_behind, are_in, has_holes, is_gated }
 import ./message { are_distinct, pieces_of }
 import ./rules {
   Draft, Grouping, Shape, are_ready, can_reveal, draft, draft_of_hole, drafts, has_no_hole,
-  has_same_draft, have_uncovered_hole, holes_go_by_name, in_turns, only_holes_matter, revealed,
+  has_same_draft, have_uncovered_hole, fails_section, failure_stays, finished,
+  have_uncovered_failure, is_stub_of, keeps_failures, only_holes_are_wanted, wants, notice_is_ready,
+  in_turns, only_holes_matter, revealed,
 }
 import ./schedule {
   GateId, HoleId, Schedule, Wiring, open_gates_have_no_holes, opens_when_clear, root_gate,
   root_hole,
 }
-import ./sections { SectionId }
-import ./tree { Fills, Tree, hole_names, holes_in }
+import ./sections { Nesting, SectionId, Sections, is_lost }
+import ./tree { Answer, Fills, Tree, hole_names, holes_in }
 
 pub type Layout<T: Owned> {
   // Every name that has been used. A filled hole stays, so that its name can't be used again.
@@ -30,6 +32,8 @@ pub type Layout<T: Owned> {
   // The page, and the fills that have been accepted, as the caller gave them.
   pub readonly page: ProofOnly<List<Tree<T>>>,
   pub readonly fills: ProofOnly<Fills<T>> = proof_only(SpecMap()),
+  // Each section, by its id.
+  sections: ProofOnly<List<Section<T>>> = proof_only([]),
 }
   claim every name, _ in @fills { @holes.has(name) }
   // Every hole but the root has a name.
@@ -40,6 +44,8 @@ internal type Hole { id: HoleId, spot: Spot, outer: GateId? = none, scope: Scope
 
 // The nearest section around a tree, and whether a hole in the tree's place is covered there.
 type Scope { section: SectionId? = none, is_covered: Bool = false }
+
+spec data Section<T: Owned> { around: SectionId?, content: List<Tree<T>> }
 
 // Where a tree stands, which decides what it waits for.
 type Spot =
@@ -84,6 +90,7 @@ internal fn Layout.start(edit schedule: Schedule, take trees: List<Tree<T>>) -> 
       and result.0.fills.is_empty()
       and identical(result.0.page, old trees)
       and result.1.hole == root_hole
+      and result.0.ledger(schedule.sections).is_settled()
       and every future: Future<T> {
         if result.0.allows(future, schedule) {
           future.shows_fill(root_hole, result.1.content, schedule.hole_gates())
@@ -107,11 +114,14 @@ internal fn Layout.fill(
   edit schedule: Schedule,
   name: Str,
   take trees: List<Tree<T>>,
+  _has_failed: Bool,
   dropped: Dropped,
 ) -> Fill<T> fails HoleError {
+  spec answer = Answer { trees: old trees, has_failed: _has_failed }
+
   proved require @matches(schedule)
   claim succeeds
-    == ((old self).is_unfilled(name) and are_distinct((old self).names() + hole_names(old trees)))
+    == ((old self).is_unfilled(name) and (old self).has_room_for(hole_names(old trees), dropped))
   claim if fails {
     identical(self, old self) and identical(schedule, old schedule)
   }
@@ -119,8 +129,8 @@ internal fn Layout.fill(
   claim if succeeds {
     @matches(schedule)
       and result.is_entered(schedule, old schedule)
-      and @names() == (old self).names() + hole_names(old trees)
-      and identical(@fills, (old @fills).with_entry(name, old trees))
+      and @ledger(schedule.sections)
+        .has_entered(name, answer, (old self).ledger((old schedule).sections))
       and identical(@page, old @page)
       and every future: Future<T> {
         if @allows(future, schedule) {
@@ -134,24 +144,30 @@ internal fn Layout.fill(
 
   hole = @unfilled_hole(schedule, name)
   @check_names(trees, dropped)
-  @fills = proof_only(@fills.with_entry(name, trees))
+  @fills = proof_only(@fills.with_entry(name, answer))
   spec marked = @stage(schedule)
   fill = @fill_hole(edit schedule, hole, trees)
   proof fill_keeps_rules(
     name,
     hole,
-    old trees,
+    answer,
     fill.content,
     (old schedule).hole_gates(),
     (old self).stage(old schedule),
     marked,
     @stage(schedule),
   )
-  proof stays_nested(name, old trees, old self, self)
+  proof stays_nested(name, answer, old self, self)
+  proof enters_in_ledger(name, answer, old self, (old schedule).sections, self, schedule.sections)
+  proof stays_all_placed(name, answer, old self, self)
   fill
 }
 
 internal fn Layout.unfilled_hole(self, schedule: Schedule, name: Str) -> Hole fails HoleError {
+  proved require @matches(schedule)
+  claim succeeds == @is_unfilled(name)
+  claim if succeeds { @holes.get(name) == result }
+
   hole = @holes.get(name) else fail :unknown_hole(name)
   if schedule.is_filled(hole.id) { fail :already_filled(name) }
   hole
@@ -172,11 +188,13 @@ internal fn Layout.name_of(self, hole: HoleId) -> Text { @holes.key_at(hole - 1)
 
 // Returns the section that fails if this hole does.
 internal fn Layout.section_that_needs(self, name: Str) -> SectionId? {
-  scope = (try @holes.get(name)).scope
-  if scope.is_covered { none } else { scope.section }
+  (try @holes.get(name)).scope.needed_by()
 }
 
 internal fn Layout.is_wanted(self, schedule: Schedule, name: Str) -> Bool {
+  proved require @matches(schedule)
+  claim result == @is_unfilled(name)
+
   @holes.get(name) is some(hole) and not schedule.is_filled(hole.id)
 }
 
@@ -188,9 +206,13 @@ fn Layout.fill_hole(
 ) -> Fill<T> {
   proved require @can_hold(hole_names(trees), hole.spot, hole.outer, schedule)
   proved require hole.is_entered(schedule.hole_gates()) and not schedule.is_filled(hole.id)
+  proved require @plan().can_place(hole.scope, hole.spot, hole.outer, schedule.sections.nesting)
+  proved require schedule.sections.nesting.holes.get(hole.id) == some(hole.scope.section)
   proved require @has_filled(schedule.filled().with_item_at(hole.id, true))
   claim @is_wired(schedule.hole_gates(), schedule.links()) and @has_filled(schedule.filled())
   claim @has_outer_gates(schedule.outer_gates())
+  claim @plan().has_grown(hole.scope, schedule.sections, (old self).plan(), (old schedule).sections)
+  claim @plan().places_all(old trees, hole.scope, hole.spot.grouping())
   claim result.hole == hole.id and result.is_entered(schedule, old schedule)
   claim @stage(schedule)
     .has_entered((old self).stage(old schedule), hole.spot, hole.outer, result.content, old trees)
@@ -204,12 +226,12 @@ fn Layout.fill_hole(
 }
 
 internal fn Layout.check_names(self, trees: [Tree<T>], dropped: Dropped) fails HoleError {
-  claim succeeds == are_distinct(@names() + hole_names(trees))
+  claim succeeds == @has_room_for(hole_names(trees), dropped)
 
   var new_names = Set<Text>()
   for at, name in holes_in(trees) {
     invariant new_names.keys() == hole_names(trees)[..at]
-    invariant are_distinct(@names() + new_names.keys())
+    invariant @has_room_for(new_names.keys(), dropped)
 
     if @holes.has(name) or dropped.has(name) or not new_names.add(name) {
       fail :duplicate_name(name)
@@ -228,6 +250,10 @@ fn Layout.hold_all(
   spec before = (old self).stage(old schedule)
 
   proved require @can_hold(hole_names(trees), spot, outer, schedule)
+  proved require @plan().can_place(scope, spot, outer, schedule.sections.nesting)
+  claim @plan().has_grown(scope, schedule.sections, (old self).plan(), (old schedule).sections)
+  claim @plan().places_all(old trees, scope, spot.grouping())
+  claim are_in(result, scope.section, schedule.sections.nesting)
   claim @has_added(hole_names(old trees), old self) and has_grown(schedule, spot, old schedule)
   claim @is_free(spot, schedule)
   claim has_holes(result, (old schedule).hole_count(), schedule.hole_count())
@@ -243,6 +269,10 @@ fn Layout.hold_all(
     invariant has_holes(held, (old schedule).hole_count(), schedule.hole_count())
     invariant held.size == at and every item in held { fits(item, spot, schedule.wiring()) }
     invariant @stage(schedule).holds_all(before, spot, outer, held, old trees)
+    invariant @plan()
+      .has_grown(scope, schedule.sections, (old self).plan(), (old schedule).sections)
+    invariant @plan().places_all((old trees)[..at], scope, spot.grouping())
+    invariant are_in(held, scope.section, schedule.sections.nesting)
 
     prove hole_names(old trees)
       == hole_names((old trees)[..at]) + tree.names() + hole_names((old trees)[at + 1..])
@@ -273,6 +303,10 @@ fn Layout.hold(
   scope: Scope,
 ) -> Held<T> {
   proved require @can_hold(tree.names(), spot, outer, schedule)
+  proved require @plan().can_place(scope, spot, outer, schedule.sections.nesting)
+  claim @plan().has_grown(scope, schedule.sections, (old self).plan(), (old schedule).sections)
+  claim @plan().places(old tree, scope, spot.grouping())
+  claim result.is_in(scope.section, schedule.sections.nesting)
   claim @has_added((old tree).names(), old self) and has_grown(schedule, spot, old schedule)
   claim @is_free(spot, schedule)
   claim has_holes([result], (old schedule).hole_count(), schedule.hole_count())
@@ -287,7 +321,7 @@ fn Layout.hold(
     :together(shared) => shared
   }
 
-  spec gated = @stage(schedule)
+  spec var gated = @stage(schedule)
   held = match take tree {
     :leaf(value) => spot.wrap(gate, Held.node(value, []))
     :node(value, children) => {
@@ -312,9 +346,11 @@ fn Layout.hold(
       )
     }
     :section(fallback, notice, content) => {
-      section = schedule.add_section(scope.section)
+      section = schedule.add_section(scope.section, gate)
+      @sections = proof_only(@sections + [Section { around: scope.section, content }])
+      spec gated = @stage(schedule)
       :section(
-        Box.of(Notice { section, gate, pieces: pieces_of(notice) }),
+        Box.of(Notice { section, gate, nodes: proof_only(notice), pieces: pieces_of(notice) }),
         fallback,
         @hold_all(edit schedule, content, :inside(gate), none, Scope { section }),
       )
@@ -330,6 +366,7 @@ fn Layout.hold(
     }
   }
 
+  prove held.is_in(scope.section, schedule.sections.nesting) by { cases old tree }
   prove fits(held, spot, schedule.wiring()) by { cases old tree }
   proof holds_by_parts(
     old tree,
@@ -342,6 +379,10 @@ fn Layout.hold(
     @stage(schedule),
   )
   held
+}
+
+fn Scope.needed_by(self) -> SectionId? {
+  if @is_covered { none } else { @section }
 }
 
 fn Scope.covered(self) -> Scope { Scope { ..self, is_covered: true } }
@@ -365,6 +406,11 @@ pub spec fn Layout.is_unfilled(self, name: Str) -> Bool {
   @names().has(name) and not @fills.has(name)
 }
 
+// These names are all different, and none is taken.
+pub spec fn Layout.has_room_for(self, names: [Text], dropped: Dropped) -> Bool {
+  are_distinct(@names() + names) and every name in names { not dropped.has(name) }
+}
+
 // This is the schedule that the layout's trees were entered in.
 pub spec fn Layout.matches(self, schedule: Schedule) -> Bool {
   @is_wired(schedule.hole_gates(), schedule.links())
@@ -372,6 +418,8 @@ pub spec fn Layout.matches(self, schedule: Schedule) -> Bool {
     and @has_outer_gates(schedule.outer_gates())
     and @stage(schedule).is_ordered()
     and @is_nested()
+    and @plan().matches(schedule.sections.nesting)
+    and @is_all_placed()
     and every future: Future<T> {
       if @allows(future, schedule) {
         future.opens(root_gate) == can_reveal(drafts(@page, future.fills))

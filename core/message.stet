@@ -1,6 +1,7 @@
 // What a sender tells a receiver.
 
 import json { Json }
+import ./future { show_just }
 import ./tree { Node }
 import ./wire { WrittenFillIn, from_written, to_written }
 
@@ -18,9 +19,17 @@ pub type Piece<T: Owned> =
   | placeholder(place: Place, fallback: List<Node<T>>)
 
 internal fn pieces_of<T: Owned>(take nodes: List<Node<T>>) -> List<Piece<T>> {
+  claim show_just(result, old nodes)
+  claim never panics except ["deep recursion"]
+  claim terminates
+
   var pieces = List<Piece<T>>()
-  for node in take nodes {
+  for at, node in take nodes {
+    invariant show_just(pieces, (old nodes)[..at])
+
     Node { value, children } = take node
+
+    // allow(deep-input): it goes only as deep as the tree that the caller built.
     pieces.push(:node(value, pieces_of(children)))
   }
 

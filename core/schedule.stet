@@ -10,7 +10,7 @@
 part proofs/schedule
 
 import ./message { Place, are_distinct, count_one_more, counts_up, root }
-import ./sections { SectionId, Sections }
+import ./sections { Nesting, SectionId, Sections, is_lost }
 
 pub type GateId = Size
 pub type HoleId = Size
@@ -63,6 +63,7 @@ pub type Schedule {
   // Each place is listed once, by its own gate, and can't be due until that's open.
   claim @place_gates.size == @place_count and lists_places(@gates, @place_gates)
   claim are_due(@due, @gates, @place_gates)
+  claim @sections.nesting.holes.size == @holes.size
 
 internal fn Schedule.new() -> Schedule {
   claim result.place_count == 1 and result.is_pending(root)
@@ -134,6 +135,8 @@ internal fn Schedule.add_hole(
 ) -> HoleId {
   require gate < @gates.size and not @is_open(gate)
   require if outer is some(id) { id < @gates.size and not @is_open(id) }
+  proved require @sections.nesting.has(section)
+  claim @sections.has_added_hole(section, old @sections)
   claim result == (old self).hole_gates().size and @hole_gates() == (old self).hole_gates() + [gate]
   claim @filled() == (old self).filled() + [false]
   claim @outer_gates() == (old self).outer_gates() + [outer]
@@ -149,13 +152,22 @@ internal fn Schedule.add_hole(
   hole
 }
 
-internal fn Schedule.add_section(edit self, around: SectionId?) -> SectionId {
-  @sections.add(around)
+internal fn Schedule.add_section(edit self, around: SectionId?, gate: GateId) -> SectionId {
+  proved require @sections.nesting.has(around)
+  claim result == old @sections.nesting.gates.size
+    and @sections.has_added(around, gate, old @sections)
+  claim @has_gates_of(old self) and @has_places_of(old self)
+
+  @sections.add(around, gate)
 }
 
 // Returns the holes that are lost with the section, oldest first. Those that are unfilled still
 // hold back their gates.
 internal fn Schedule.fail_section(edit self, section: SectionId) -> List<HoleId> {
+  proved require @sections.nesting.has(section)
+  claim @sections.has_just_failed(section, result, old @sections)
+  claim @has_gates_of(old self) and @has_places_of(old self)
+
   @sections.mark_failed(section)
 }
 
@@ -258,14 +270,16 @@ pub spec fn Schedule.hole_gates(self) -> [GateId] { @holes.map(hole => hole.gate
 pub spec fn Schedule.outer_gates(self) -> [GateId?] { @holes.map(hole => hole.outer) }
 
 // What a tree needs to know of the schedule that it's entered in. This only ever grows.
-pub spec data Wiring { hole_gates: List<GateId>, gate_count: Int }
+pub spec data Wiring { hole_gates: List<GateId>, gate_count: Int, nesting: Nesting }
 
 pub spec fn Schedule.wiring(self) -> Wiring {
-  Wiring { hole_gates: @hole_gates(), gate_count: @gate_count() }
+  Wiring { hole_gates: @hole_gates(), gate_count: @gate_count(), nesting: @sections.nesting }
 }
 
 pub spec fn Wiring.extends(self, before: Wiring) -> Bool {
-  before.hole_gates.is_prefix_of(@hole_gates) and before.gate_count <= @gate_count
+  before.hole_gates.is_prefix_of(@hole_gates)
+    and before.gate_count <= @gate_count
+    and @nesting.extends(before.nesting)
 }
 
 // Whether each hole is filled, whether each gate is open, and the gate that each one comes after.
@@ -290,11 +304,13 @@ pub spec fn Schedule.is_new(self) -> Bool {
     and @filled() == [false]
     and @links() == [none]
     and @place_gates == [root_gate]
+    and @sections.is_new()
 }
 
 // The new gate is closed, and the holes are the same.
 pub spec fn Schedule.has_one_more_gate_than(self, other: Schedule) -> Bool {
   @opened() == other.opened() + [false]
+    and identical(@sections, other.sections)
     and @hole_gates() == other.hole_gates()
     and @outer_gates() == other.outer_gates()
     and @filled() == other.filled()
@@ -336,8 +352,19 @@ pub spec fn Schedule.is_all_filled(self) -> Bool {
   every hole in @holes { hole.is_filled }
 }
 
-// The same holes are filled, and so the same gates are open.
+// No hole in a failed section is still unfilled.
+pub spec fn Schedule.has_dropped_all(self) -> Bool {
+  every hole, around in @sections.nesting.holes {
+    if is_lost(@sections.lost(), around) { @filled().get(hole) == true }
+  }
+}
+
 pub spec fn Schedule.has_holes_of(self, other: Schedule) -> Bool {
+  @has_gates_of(other) and identical(@sections, other.sections)
+}
+
+// The same holes are filled, and so the same gates are open.
+pub spec fn Schedule.has_gates_of(self, other: Schedule) -> Bool {
   @hole_gates() == other.hole_gates()
     and @outer_gates() == other.outer_gates()
     and @filled() == other.filled()

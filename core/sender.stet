@@ -1,27 +1,20 @@
-// Takes a tree and the fills for its holes, and makes the messages that reveal it.
+// Takes a tree and the answers for its holes, and makes the messages that reveal it.
 
-part proofs/sender
+part state, proofs/sender
 
 import ./backlog { Backlog, empty_only_when_filled }
 import ./future { Future }
-import ./layout { Dropped, HoleError, Layout, leaves_no_hole, present_is_allowed }
-import ./message { Message, Place, are_distinct, count_one_more, new_places, root, targets }
-import ./rules { drafts, has_no_hole, page_view }
-import ./schedule { HoleId, Schedule }
-import ./tree { Fills, Node, Tree, hole_names, holes_in, trees_of }
-
-pub type Sender<T: Owned> {
-  schedule: Schedule,
-  layout: Layout<T>,
-  backlog: Backlog<T>,
-  dropped: Dropped = Map(),
-  pub readonly next_number: Size,
+import ./layout {
+  Dropped, HoleError, LateAnswer, Layout, Ledger, all_are_dropped, can_still_fail, failure_settles,
+  fill_settles, has_the_given_tree, ids_stand_for_names, present_is_allowed, present_is_settled,
 }
-  claim @layout.matches(@schedule) and @backlog.matches(@schedule)
-  // The fills that the backlog keeps are the ones that the layout was given.
-  claim every future: Future<T> {
-    if @layout.allows(future, @schedule) { @backlog.has_fills_of(future, @schedule.hole_gates()) }
-  }
+import ./message { Message, Place, are_distinct, count_one_more, new_places, root, targets }
+import ./rules { drafts, page_view, wants }
+import ./schedule { HoleId, Schedule }
+import ./tree { Answer, Fills, Node, Tree, failure, hole_names, holes_in, trees_of }
+
+pub type Sender<T: Owned> { state: State<T>, pub readonly next_number: Size }
+  claim @state.ledger().is_settled()
 
 // Starts on a tree, which can have any number of roots. Its outline comes from `flush`, once no
 // hole is left uncovered.
@@ -33,7 +26,12 @@ pub fn Sender.new(take trees: List<Tree<T>>) -> Sender<T> fails HoleError {
   claim if succeeds {
     identical(result.page(), old trees)
       and result.names() == hole_names(old trees)
-      and result.fills().is_empty()
+      and stands_for(result, SpecMap())
+      and result.has_dropped_nothing()
+      and every name: Text {
+        result.is_taken(name) == result.names().has(name)
+          and result.can_answer(name) == result.is_taken(name)
+      }
   }
 
   claim succeeds == are_distinct(hole_names(old trees))
@@ -44,7 +42,7 @@ pub fn Sender.new(take trees: List<Tree<T>>) -> Sender<T> fails HoleError {
   spec before = schedule
   (layout, fill) = Layout.start(edit schedule, trees)
   backlog.keep(fill, schedule, proof_only(before))
-  Sender { schedule, layout, backlog, next_number: 0 }
+  Sender { state: State { schedule, layout, backlog }, next_number: 0 }
 }
 
 // Replaces a hole with any number of trees, which may have further holes. If it fails, nothing has
@@ -52,28 +50,18 @@ pub fn Sender.new(take trees: List<Tree<T>>) -> Sender<T> fails HoleError {
 pub fn Sender.fill(edit self, name: Str, take trees: List<Tree<T>>) fails HoleError {
   claim if fails { identical(self, old self) }
   claim @has_sent_as_much_as(old self) and carries_on(self, old self)
-  claim succeeds
-    == ((old self).is_unfilled(name) and are_distinct((old self).names() + hole_names(old trees)))
+  claim succeeds == ((old self).can_answer(name) and (old self).has_room_for(hole_names(old trees)))
   claim if succeeds {
-    @names() == (old self).names() + hole_names(old trees)
-      and identical(@fills(), (old self).fills().with_entry(name, old trees))
+    has_answered(self, name, Answer { trees: old trees }, old self)
   }
 
+  claim if (old self).has_dropped_nothing() { @has_dropped_nothing() }
   claim never panics except ["deep recursion"]
   claim terminates
 
-  if @dropped.has(name) { return @answer_late(name, trees) }
-
-  spec before = @schedule
-  fill = @layout.fill(edit @schedule, name, trees, @dropped)
-  @backlog.keep(fill, @schedule, proof_only(before))
-}
-
-fn Sender.answer_late(edit self, name: Str, trees: [Tree<T>]) fails HoleError {
-  if @dropped[name] is :has_come { fail :already_filled(name) }
-  @layout.check_names(trees, @dropped)
-  @dropped[name] = :has_come
-  for inner in holes_in(trees) { @dropped[inner] = :may_come }
+  if @state.dropped.has(name) { return @state.answer_late(name, trees) }
+  @state.fill(name, trees)
+  proof fill_settles(name, old trees, (old @state).ledger(), @state.ledger())
 }
 
 // Says that a hole's work has failed. If the nearest boundary around it is a section, and it's
@@ -81,52 +69,57 @@ fn Sender.answer_late(edit self, name: Str, trees: [Tree<T>]) fails HoleError {
 // holes that this drops, oldest first. If it's refused, nothing has changed.
 pub fn Sender.fail_hole(edit self, name: Str, take stand_in: List<Node<T>>) -> List<Text>
     fails HoleError {
-  if @dropped.has(name) {
-    @answer_late(name, [])
+  claim if fails { identical(self, old self) }
+  claim @has_sent_as_much_as(old self) and carries_on(self, old self)
+  claim succeeds == (old self).can_answer(name)
+  claim if succeeds { has_answered(self, name, failure(old stand_in), old self) }
+  claim if succeeds {
+    every other: Text {
+      result.has(other)
+        == (other != name and (old self).is_unfilled(other) and not @is_unfilled(other))
+    }
+  }
+
+  claim never panics except ["deep recursion"]
+  claim terminates
+
+  if @state.dropped.has(name) {
+    @state.answer_late(name, [])
     return []
   }
 
-  _ = @layout.unfilled_hole(@schedule, name)
-  lost: List<HoleId> = match @layout.section_that_needs(name) {
-    some(section) => @schedule.fail_section(section)
-    none => []
-  }
-
-  @fill(name, trees_of(stand_in))
-
-  // A dropped hole is filled with nothing, so that it holds nothing back.
-  var names = List<Text>()
-  for hole in lost {
-    if @schedule.is_filled(hole) { continue }
-    other = @layout.name_of(hole)
-    @fill(other, [])
-    @dropped[other] = :may_come
-    names.push(other)
-  }
-
-  names
+  _ = @state.layout.unfilled_hole(@state.schedule, name)
+  @state.fail_hole(name, stand_in)
 }
 
 // Gives up on all the unfilled holes, as if each had failed with this stand-in, so that the next
 // flush is the last. Returns their names, oldest first. They all count as dropped.
 pub fn Sender.give_up<T: Owned + Copy>(edit self, stand_in: [Node<T>]) -> List<Text> {
+  claim @has_sent_as_much_as(old self) and carries_on(self, old self)
+  claim result == (old self).unfilled_holes() and every name: Text { not @is_unfilled(name) }
+  claim @has_given_up(stand_in, old self)
+  claim never panics except ["deep recursion"]
+  claim terminates
+
   names = @unfilled_holes()
 
   // Sections fail first, so that the stand-in is copied only to where it will be shown.
   for name in names {
-    if @layout.section_that_needs(name) is not none { @abandon(name, []) }
+    invariant @state.ledger().is_settled() and @state.follows(old @state)
+    invariant @state.has_given_up(failure(stand_in), old @state)
+
+    if @state.layout.section_that_needs(name) is not none { @state.abandon(name, []) }
   }
 
-  for name in names { @abandon(name, stand_in) }
+  for at, name in names {
+    invariant @state.ledger().is_settled() and @state.follows(old @state)
+    invariant @state.has_given_up(failure(stand_in), old @state)
+    invariant every done in names[..at] { not @state.layout.is_unfilled(done) }
+
+    @state.abandon(name, stand_in)
+  }
 
   names
-}
-
-// Fails a hole, unless it's already dropped, and leaves it open to a late answer.
-fn Sender.abandon<T: Owned + Copy>(edit self, name: Str, stand_in: [Node<T>]) {
-  if not @is_wanted(name) { return }
-  _ = @fail_hole(name, copy stand_in) catch _ { panic("a hole that's wanted can fail") }
-  @dropped[name] = :may_come
 }
 
 // Returns one message with everything that can now be revealed, or none if nothing can.
@@ -137,7 +130,7 @@ pub fn Sender.flush(edit self) -> Message<T>? {
     @has_sent_as_much_as(old self)
   }
 
-  claim @names() == (old self).names() and identical(@fills(), (old self).fills())
+  claim @has_answers_of(old self)
   claim carries_on(self, old self) and @is_flushed()
   claim every future: Future<T> {
     if result is some(message) and allows(self, future) {
@@ -151,10 +144,11 @@ pub fn Sender.flush(edit self) -> Message<T>? {
   claim never panics except [count_one_more]
   claim terminates
 
-  fill_ins = @backlog.take_due(edit @schedule)
+  proof all_are_dropped(@state.layout, @state.schedule)
+  fill_ins = @state.backlog.take_due(edit @state.schedule)
 
   // While a hole is unfilled, some place is still waiting for it.
-  proof empty_only_when_filled(@backlog, @schedule)
+  proof empty_only_when_filled(@state.backlog, @state.schedule)
   if fill_ins.is_empty() { return none }
 
   number = @next_number
@@ -162,65 +156,105 @@ pub fn Sender.flush(edit self) -> Message<T>? {
   Message { number, fill_ins }
 }
 
-// Whether every hole has been filled, and `flush` has returned the last message.
+// Whether every hole has been filled or dropped, and `flush` has returned the last message.
 pub fn Sender.is_complete(self) -> Bool {
   claim result == every place in 0..@place_count() { not @awaits(place) }
   claim if result { @unfilled_holes().is_empty() }
 
-  proof empty_only_when_filled(@backlog, @schedule)
-  @backlog.is_empty()
+  proof empty_only_when_filled(@state.backlog, @state.schedule)
+  @state.backlog.is_empty()
 }
 
 // Returns the names of the holes that are still to be filled, oldest first.
 pub fn Sender.unfilled_holes(self) -> List<Text> {
-  claim result == @names().filter(name => not @fills().has(name))
+  claim result == @names().filter(name => @is_unfilled(name))
   claim never panics
 
-  @layout.unfilled_holes(@schedule)
+  prove @names().filter(name => @is_unfilled(name))
+    == @names().filter(name => not @state.layout.fills.has(name))
+  @state.layout.unfilled_holes(@state.schedule)
 }
 
 // Whether `unfilled_holes` would list this name. It takes one lookup.
-pub fn Sender.is_wanted(self, name: Str) -> Bool { @layout.is_wanted(@schedule, name) }
+pub fn Sender.is_wanted(self, name: Str) -> Bool {
+  claim result == @is_unfilled(name)
+  claim never panics
+
+  @state.layout.is_wanted(@state.schedule, name)
+}
 
 // The claims above are written in these terms.
 
 // Every place below this number is the root, or has been given in a message.
-pub spec fn Sender.place_count(self) -> Int { @schedule.place_count }
+pub spec fn Sender.place_count(self) -> Int { @state.schedule.place_count }
 
 // The place has been given, and its fill-in hasn't been sent.
-pub spec fn Sender.awaits(self, place: Place) -> Bool { @schedule.is_pending(place) }
+pub spec fn Sender.awaits(self, place: Place) -> Bool { @state.schedule.is_pending(place) }
 
 pub spec fn Sender.has_sent_as_much_as(self, before: Sender<T>) -> Bool {
-  @next_number == before.next_number and @schedule.has_places_of(before.schedule)
+  @next_number == before.next_number and @state.schedule.has_places_of(before.state.schedule)
 }
 
 pub spec fn Sender.has_just_sent(self, message: Message<T>, before: Sender<T>) -> Bool {
   filled = targets(message.fill_ins)
   message.number == before.next_number
     and @next_number == before.next_number + 1
-    and @schedule.has_just_sent(filled, new_places(message.fill_ins), before.schedule)
+    and @state.schedule.has_just_sent(filled, new_places(message.fill_ins), before.state.schedule)
 }
 
-// The names of all the holes, filled or not, oldest first.
-pub spec fn Sender.names(self) -> [Text] { @layout.names() }
+// The names of all the holes, filled or not, oldest first. Those in late fills are left out.
+pub spec fn Sender.names(self) -> [Text] { @state.layout.names() }
 
 // Nothing has become due since the last flush.
-pub spec fn Sender.is_flushed(self) -> Bool { @schedule.has_nothing_due() }
+pub spec fn Sender.is_flushed(self) -> Bool { @state.schedule.has_nothing_due() }
 
-// The page, and the fills that have been accepted, as the caller gave them.
-pub spec fn Sender.page(self) -> [Tree<T>] { @layout.page }
-pub spec fn Sender.fills(self) -> Fills<T> { @layout.fills }
+// The page, as the caller gave it.
+pub spec fn Sender.page(self) -> [Tree<T>] { @state.layout.page }
 
-pub spec fn Sender.is_unfilled(self, name: Str) -> Bool {
-  @names().has(name) and not @fills().has(name)
+// The sender has these fills and failures, apart from what's in the sections that have failed.
+pub spec fn stands_for<T: Owned>(sender: Sender<T>, given: Fills<T>) -> Bool {
+  sender.state.ledger().stands_for(given)
+}
+
+pub spec fn Sender.is_unfilled(self, name: Str) -> Bool { @state.layout.is_unfilled(name) }
+pub spec fn Sender.is_taken(self, name: Str) -> Bool { @state.is_taken(name) }
+pub spec fn Sender.can_answer(self, name: Str) -> Bool { @state.can_answer(name) }
+pub spec fn Sender.has_dropped_nothing(self) -> Bool { @state.dropped.is_empty() }
+
+pub spec fn Sender.has_room_for(self, names: [Text]) -> Bool {
+  are_distinct(names) and every name in names { not @is_taken(name) }
+}
+
+pub spec fn Sender.has_answers_of(self, other: Sender<T>) -> Bool {
+  identical(@state.ledger(), other.state.ledger())
+    and identical(@state.dropped, other.state.dropped)
+}
+
+// Since `before`, a hole has had its answer. If that was late, it has only taken its holes' names.
+pub spec fn has_answered<T: Owned>(
+  sender: Sender<T>,
+  name: Str,
+  answer: Answer<T>,
+  before: Sender<T>,
+) -> Bool {
+  sender.state.has_answered(name, hole_names(answer.trees), before.state)
+    and if before.is_unfilled(name) {
+      sender.names() == before.names() + hole_names(answer.trees) and every given: Fills<T> {
+        if stands_for(before, given) { stands_for(sender, given.with_entry(name, answer)) }
+      }
+    } else {
+      identical(sender.state.ledger(), before.state.ledger())
+    }
+}
+
+pub spec fn Sender.has_given_up(self, stand_in: [Node<T>], before: Sender<T>) -> Bool {
+  @state.has_given_up(failure(stand_in), before.state)
 }
 
 // This future has the sender's fills and perhaps more, and its places show what they were given
 // for.
 pub spec fn allows<T: Owned>(sender: Sender<T>, future: Future<T>) -> Bool {
-  sender.layout.allows(future, sender.schedule)
-    and future.keeps_open(sender.schedule.opened())
-    and sender.backlog.has_places_of(future)
+  sender.state.allows(future)
 }
 
 // Whatever was true of every future before is still true of them.

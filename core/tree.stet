@@ -22,8 +22,9 @@ pub type Tree<T: Owned> =
   // that's its child.
   | together(List<Tree<T>>)
 
-// What each hole has been filled with, by its name. Only claims use this.
-pub type Fills<T: Owned> = SpecMap<Text, List<Tree<T>>>
+// A hole's fill, or else its stand-in, and those of all the holes by name. Only claims use these.
+pub data Answer<T: Owned> { trees: List<Tree<T>>, has_failed: Bool = false }
+pub type Fills<T: Owned> = SpecMap<Text, Answer<T>>
 
 internal fn Tree.is_boundary_or_group(self) -> Bool {
   match self {
@@ -33,9 +34,17 @@ internal fn Tree.is_boundary_or_group(self) -> Bool {
 }
 
 internal fn trees_of<T: Owned>(take nodes: List<Node<T>>) -> List<Tree<T>> {
+  claim identical(result, as_trees(old nodes))
+  claim never panics except ["deep recursion"]
+  claim terminates
+
   var trees = List<Tree<T>>()
-  for node in take nodes {
+  for at, node in take nodes {
+    invariant identical(trees, as_trees((old nodes)[..at]))
+
     Node { value, children } = take node
+
+    // allow(deep-input): it goes only as deep as the tree that the caller built.
     trees.push(:node(value, trees_of(children)))
   }
 
@@ -68,6 +77,16 @@ fn Tree.list_holes(self, edit names: List<Text>) {
   }
 }
 
+pub spec fn failure<T: Owned>(stand_in: [Node<T>]) -> Answer<T> {
+  Answer { trees: as_trees(stand_in), has_failed: true }
+}
+
+pub spec fn as_trees<T: Owned>(nodes: [Node<T>]) -> [Tree<T>] {
+  claim result.size == nodes.size and hole_names(result).size == 0
+
+  nodes.map(node => Tree<T>.node(node.value, as_trees(node.children)))
+}
+
 pub spec fn hole_names<T: Owned>(trees: [Tree<T>]) -> [Text] {
   trees.flat_map(tree => tree.names())
 }
@@ -82,6 +101,24 @@ internal spec fn Tree.names(self) -> [Text] {
         | :in_order(children)
         | :together(children) => {
       children.flat_map(child => child.names())
+    }
+  }
+}
+
+// A proof's text has no limit on its size, but every real name does.
+pub proof fn names_are_real<T: Owned>(trees: [Tree<T>]) {
+  claim every name in hole_names(trees) { name.size <= Size.max_items() }
+  decreases trees.sum(tree => tree.size())
+
+  prove every tree in trees {
+    every name in tree.names() { name.size <= Size.max_items() }
+  } by {
+    if tree is :node(_, parts)
+        | :boundary(_, parts)
+        | :section(_, _, parts)
+        | :in_order(parts)
+        | :together(parts) {
+      names_are_real(parts)
     }
   }
 }

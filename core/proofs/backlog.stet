@@ -19,6 +19,7 @@ spec fn Backlog.is_gated_by(self, schedule: Schedule) -> Bool {
     and every hole, fill in @fills {
       schedule.filled().get(hole) == true
         and are_behind(fill, schedule.hole_gates()[hole], schedule.wiring())
+        and are_in(fill, schedule.sections.nesting.around(:hole(hole)), schedule.sections.nesting)
         and has_only_newer_holes(fill, hole)
     }
 }
@@ -77,8 +78,58 @@ spec fn Backlog.weight(self) -> Int {
 // This content has been taken out of the backlog, from behind an open gate.
 spec fn Backlog.can_release(self, content: [Held<T>], schedule: Schedule) -> Bool {
   @is_gated_by(schedule)
+    and schedule.has_dropped_all()
     and (every item in content { is_ready(item, schedule) })
     and every hole: HoleId { @missing(hole, schedule.filled()) >= mentions(content, hole) }
+}
+
+// This content has been taken out of the backlog, from inside a failed section.
+spec fn Backlog.can_discard(self, content: [Held<T>], schedule: Schedule) -> Bool {
+  @is_gated_by(schedule)
+    and schedule.has_dropped_all()
+    and (every item in content {
+      is_gated(item, schedule.wiring()) and is_all_lost(item, schedule.sections)
+    })
+    and every hole: HoleId { @missing(hole, schedule.filled()) >= mentions(content, hole) }
+}
+
+// Since `before`, this content has been freed, except for what's left.
+spec fn Backlog.has_discarded(
+  self,
+  content: [Held<T>],
+  left: [Held<T>],
+  schedule: Schedule,
+  before: Backlog<T>,
+) -> Bool {
+  @is_gated_by(schedule)
+    and @is_later_than(before)
+    and @weight() <= before.weight()
+    and every hole: HoleId {
+      @missing(hole, schedule.filled()) - mentions(left, hole)
+        == before.missing(hole, schedule.filled()) - mentions(content, hole)
+    }
+}
+
+spec fn is_all_lost<T: Owned>(held: Held<T>, sections: Sections) -> Bool {
+  opaque
+
+  any id: SectionId {
+    is_lost(sections.lost(), id) and held.is_in(id, sections.nesting)
+  }
+}
+
+proof fn parts_are_lost<T: Owned>(held: Held<T>, schedule: Schedule) {
+  require is_gated(held, schedule.wiring()) and is_all_lost(held, schedule.sections)
+  claim match held {
+    :node(_, parts) | :group(parts) | :boundary(_, _, parts) | :section(_, _, parts) => {
+      held.size() == 1 + size_of(parts)
+        and (every hole: HoleId { held.count(hole) == mentions(parts, hole) })
+        and every part in parts {
+          is_gated(part, schedule.wiring()) and is_all_lost(part, schedule.sections)
+        }
+    }
+    :hole(hole) => held.count(hole) == 1 and schedule.sections.has_lost(:hole(hole))
+  }
 }
 
 // Since `before`, this content has been turned into these pieces.
@@ -239,6 +290,11 @@ proof fn parts_are_ready<T: Owned>(held: Held<T>, schedule: Schedule) {
       if schedule.opened().get(notice.gate) == true { is_ready(part, schedule) }
     }
     :hole(_) => true
+  }
+
+  claim if held is :section(notice, _, parts)
+      and schedule.sections.failed().get(notice.section) == true {
+    every part in parts { is_all_lost(part, schedule.sections) }
   }
 }
 

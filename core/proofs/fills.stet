@@ -4,8 +4,11 @@ part of layout
 
 // In this future, the holes that are filled now have the same fills.
 spec fn Layout.has_fills_of(self, future: Future<T>) -> Bool {
-  every name, trees in @fills {
-    identical(draft_of_hole(name, future.fills), :filled(drafts(trees, future.fills)))
+  every name, answer in @fills {
+    identical(
+      draft_of_hole(name, future.fills),
+      :filled(drafts(answer.trees, future.fills), answer.has_failed),
+    )
   }
 }
 
@@ -14,6 +17,7 @@ spec fn Stage.allows(self, future: Future<T>) -> Bool {
 
   @predicts(future, 0)
     and @layout.has_fills_of(future)
+    and @layout.plan().settles(future)
     and identical(future.of_hole(root_hole), revealed(drafts(@layout.page, future.fills)))
 }
 
@@ -47,7 +51,7 @@ proof fn page_keeps_rules<T: Owned>(content: [Held<T>], empty: Stage<T>, now: St
 proof fn fill_keeps_rules<T: Owned>(
   name: Text,
   hole: Hole,
-  trees: List<Tree<T>>,
+  answer: Answer<T>,
   content: [Held<T>],
   hole_gates: [GateId],
   before: Stage<T>,
@@ -56,21 +60,22 @@ proof fn fill_keeps_rules<T: Owned>(
 ) {
   require before.layout.holes.get(name) == hole and not before.layout.fills.has(name)
   require before.layout.is_wired(hole_gates, before.links) and before.is_ordered()
-  require marked.links == before.links and identical(marked.layout.holes, before.layout.holes)
+  require marked.links == before.links and identical(marked.layout.plan(), before.layout.plan())
   require identical(marked.layout.page, before.layout.page)
-  require identical(marked.layout.fills, before.layout.fills.with_entry(name, trees))
-  require now.has_entered(marked, hole.spot, hole.outer, content, trees)
+  require identical(marked.layout.fills, before.layout.fills.with_entry(name, answer))
+  require now.has_entered(marked, hole.spot, hole.outer, content, answer.trees)
   claim now.is_ordered()
   claim every future: Future<T> {
     if now.allows(future) {
       before.allows(future) and future.shows_fill(hole.id, content, hole_gates)
     }
   } by {
-    parts = drafts(trees, future.fills)
+    settled_earlier(before.layout.plan(), now.layout.plan(), future)
+    parts = drafts(answer.trees, future.fills)
     tree = draft_of_hole(name, future.fills)
     wanted = outcome_of_first(parts.size, parts, hole.spot)
     prove now.predicts(future, 0) and now.layout.has_fills_of(future)
-    prove identical(tree, :filled(parts))
+    prove identical(tree, :filled(parts, answer.has_failed))
     prove passes(tree, hole.spot.is_in_group()) == wanted.passes
     prove tree.has_uncovered_hole(hole.spot.grouping()) == wanted.has_uncovered_hole
     prove identical(tree.view(hole.spot.is_in_group()), wanted.view)
@@ -100,8 +105,8 @@ proof fn fill_keeps_rules<T: Owned>(
 spec fn Layout.is_nested(self) -> Bool {
   opaque
 
-  every name, trees in @fills {
-    every inner in hole_names(trees) { @holes.has(inner) and @age(name) < @age(inner) }
+  every name, answer in @fills {
+    every inner in hole_names(answer.trees) { @holes.has(inner) and @age(name) < @age(inner) }
   }
 }
 
@@ -109,20 +114,15 @@ spec fn Layout.age(self, name: Text) -> Int {
   if @holes.get(name) is some(hole) { hole.id } else { 0 }
 }
 
-proof fn stays_nested<T: Owned>(
-  name: Text,
-  trees: List<Tree<T>>,
-  before: Layout<T>,
-  now: Layout<T>,
-) {
+proof fn stays_nested<T: Owned>(name: Text, answer: Answer<T>, before: Layout<T>, now: Layout<T>) {
   require before.is_nested() and before.holes.has(name)
-  require now.has_holes_of(before) and now.names() == before.names() + hole_names(trees)
-  require identical(now.fills, before.fills.with_entry(name, trees))
+  require now.has_holes_of(before) and now.names() == before.names() + hole_names(answer.trees)
+  require identical(now.fills, before.fills.with_entry(name, answer))
   claim now.is_nested()
 
   prove every other, hole in before.holes { now.holes.get(other) == hole }
   prove before.age(name) <= before.holes.size
-  prove every i, inner in hole_names(trees) {
+  prove every i, inner in hole_names(answer.trees) {
     now.holes.entry_list()[before.holes.size + i].key == inner
       and now.holes.has(inner)
       and now.age(inner) > before.holes.size
@@ -140,9 +140,9 @@ proof fn older_fills_are_ignored<T: Owned>(layout: Layout<T>, name: Text, some_f
   claim has_same_draft(name, some_fills, layout.fills)
   decreases (layout.holes.size - layout.age(name), 1)
 
-  if layout.fills.get(name) is some(trees) {
-    fill_ignores_itself(layout, name, trees, some_fills)
-    fill_ignores_itself(layout, name, trees, layout.fills)
+  if layout.fills.get(name) is some(answer) {
+    fill_ignores_itself(layout, name, answer.trees, some_fills)
+    fill_ignores_itself(layout, name, answer.trees, layout.fills)
   }
 }
 
@@ -152,7 +152,7 @@ proof fn fill_ignores_itself<T: Owned>(
   trees: [Tree<T>],
   some_fills: Fills<T>,
 ) {
-  require layout.is_nested() and layout.fills.get(name) is some(own) and identical(own, trees)
+  require layout.is_nested() and layout.fills.get(name) is some(own) and identical(own.trees, trees)
   require every other: Text {
     layout.age(other) < layout.age(name)
       or identical(some_fills.get(other), layout.fills.get(other))
@@ -170,37 +170,6 @@ proof fn fill_ignores_itself<T: Owned>(
   only_holes_matter(trees, some_fills.without(name), layout.fills)
 }
 
-// Once every name has a fill, there's no hole left in these trees.
-pub proof fn leaves_no_hole<T: Owned>(layout: Layout<T>, schedule: Schedule, trees: [Tree<T>]) {
-  require layout.matches(schedule) and every name in layout.names() { layout.fills.has(name) }
-  require every name in hole_names(trees) { layout.names().has(name) }
-  claim has_no_hole(drafts(trees, layout.fills))
-
-  prove every name in hole_names(trees) { not draft_of_hole(name, layout.fills).has_hole() } by {
-    hole_is_finished(layout, name)
-  }
-
-  holes_go_by_name(trees, layout.fills)
-}
-
-proof fn hole_is_finished<T: Owned>(layout: Layout<T>, name: Text) {
-  require layout.is_nested() and every other, _ in layout.holes { layout.fills.has(other) }
-  require layout.holes.has(name)
-  claim not draft_of_hole(name, layout.fills).has_hole()
-  decreases layout.holes.size - layout.age(name)
-
-  if layout.fills.get(name) is some(trees) {
-    fill_ignores_itself(layout, name, trees, layout.fills)
-    prove every inner in hole_names(trees) {
-      not draft_of_hole(inner, layout.fills).has_hole()
-    } by {
-      hole_is_finished(layout, inner)
-    }
-
-    holes_go_by_name(trees, layout.fills)
-  }
-}
-
 pub proof fn present_is_allowed<T: Owned>(
   layout: Layout<T>,
   schedule: Schedule,
@@ -208,14 +177,17 @@ pub proof fn present_is_allowed<T: Owned>(
 ) {
   require layout.matches(schedule)
   require identical(present.fills, layout.fills) and present.opened == schedule.opened()
-  require identical(present.holes, layout.hole_views())
+  require identical(present.holes, layout.hole_views()) and layout.plan().settles(present)
   claim layout.allows(present, schedule)
 
   prove layout.has_fills_of(present) by {
-    prove every name, trees in layout.fills {
-      identical(drafts(trees, layout.fills.without(name)), drafts(trees, layout.fills))
+    prove every name, answer in layout.fills {
+      identical(
+        drafts(answer.trees, layout.fills.without(name)),
+        drafts(answer.trees, layout.fills),
+      )
     } by {
-      fill_ignores_itself(layout, name, trees, layout.fills)
+      fill_ignores_itself(layout, name, answer.trees, layout.fills)
     }
   }
 

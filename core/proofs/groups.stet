@@ -26,17 +26,26 @@ spec fn passes<T: Owned>(tree: Draft<T>, is_in_group: Bool) -> Bool {
 
 // Whether a hole lets a gate open, if this is what it comes to.
 spec fn Hole.lets_open<T: Owned>(self, gate: GateId, tree: Draft<T>) -> Bool {
-  (gate != @gate() or tree is not :hole)
+  (gate != @gate() or tree is not :hole(_))
     and (gate != @spot.gate() or passes(tree, @spot.is_in_group()))
     and (@outer != gate or not tree.has_uncovered_hole(@spot.grouping()))
 }
 
 // In this future, none of the holes that are unfilled now holds the gate back.
 spec fn Layout.clears(self, gate: GateId, future: Future<T>) -> Bool {
+  all_let_open(@holes, @fills, gate, future)
+}
+
+spec fn all_let_open<T: Owned>(
+  holes: Map<Text, Hole>,
+  fills: Fills<T>,
+  gate: GateId,
+  future: Future<T>,
+) -> Bool {
   opaque
 
-  every name, hole in @holes {
-    @fills.has(name) or hole.lets_open(gate, draft_of_hole(name, future.fills))
+  every name, hole in holes {
+    fills.has(name) or hole.lets_open(gate, draft_of_hole(name, future.fills))
   }
 }
 
@@ -48,6 +57,27 @@ spec fn Layout.shows_holes(self, future: Future<T>) -> Bool {
       draft_of_hole(name, future.fills).view(hole.spot.is_in_group()),
     )
   }
+}
+
+// In this future, sections fail as the rules say. One that fails has had its holes dropped, so its
+// gate opens as any boundary's would.
+spec fn Plan.settles(self, future: Future<T>) -> Bool {
+  opaque
+
+  every id: SectionId {
+    if @sections.get(id) is some(section) { section.is_settled(id, future) }
+  }
+}
+
+spec fn Section.is_settled(self, id: SectionId, future: Future<T>) -> Bool {
+  content = drafts(@content, future.fills)
+  future.has_failed(id) == fails_section(content)
+    and if fails_section(content) { can_reveal(content) }
+}
+
+proof fn settled_earlier<T: Owned>(before: Plan<T>, now: Plan<T>, future: Future<T>) {
+  require now.extends(before) and now.settles(future)
+  claim before.settles(future)
 }
 
 // In this future, the gate that this one comes after is open.
@@ -164,7 +194,8 @@ spec fn Stage.holds(
 
   @keeps_order(before, spot.gate(), outer) and every future: Future<T> {
     wanted = outcome(draft(tree, future.fills), spot)
-    @keeps_rules(before, spot, outer, future.of_held(held), wanted, future)
+    not @layout.plan().settles(future)
+      or @keeps_rules(before, spot, outer, future.of_held(held), wanted, future)
   }
 }
 
@@ -181,7 +212,8 @@ spec fn Stage.holds_all(
 
   @keeps_order(before, spot.gate(), outer) and every future: Future<T> {
     wanted = outcome_of_first(held.size, drafts(trees, future.fills), spot)
-    @keeps_rules(before, spot, outer, future.of_content(held), wanted, future)
+    not @layout.plan().settles(future)
+      or @keeps_rules(before, spot, outer, future.of_content(held), wanted, future)
   }
 }
 
@@ -195,7 +227,8 @@ spec fn is_gate_for<T: Owned>(
   gated: Stage<T>,
 ) -> Bool {
   count = before.links.size
-  identical(gated.layout, before.layout)
+  identical(gated.layout.holes, before.layout.holes)
+    and identical(gated.layout.fills, before.layout.fills)
     and spot.gate() < count
     and (outer else root_gate) < count
     and (every _, hole in before.layout.holes {
@@ -249,9 +282,12 @@ spec fn is_made_of_parts<T: Owned>(
         and identical(own, fallback)
         and has_parts(parts, content, :inside(gate), none, gated, now)
     }
-    :section(fallback, _, parts) => {
+    :section(fallback, nodes, parts) => {
       held is :section(notice, own, content)
         and notice.gate == gate
+        and identical(notice.nodes, nodes)
+        and now.layout.sections.get(notice.section) is some(section)
+        and identical(section.content, parts)
         and identical(own, fallback)
         and has_parts(parts, content, :inside(gate), none, gated, now)
     }
@@ -322,9 +358,12 @@ proof fn holds_by_parts<T: Owned>(
 
   keeps_order_by_parts(tree, held, spot, outer, gate, before, gated, now)
   prove every future: Future<T> {
-    wanted = outcome(draft(tree, future.fills), spot)
-    now.keeps_rules(before, spot, outer, future.of_held(held), wanted, future)
+    if now.layout.plan().settles(future) {
+      wanted = outcome(draft(tree, future.fills), spot)
+      now.keeps_rules(before, spot, outer, future.of_held(held), wanted, future)
+    }
   } by {
+    if tree is :section(_, notice, _) { notice_is_ready(notice) }
     prove gate < before.links.size or before.layout.clears(gate, future)
     outside = spot.outside_group(outer)
     match tree {
@@ -430,6 +469,8 @@ proof fn parts_keep_rules<T: Owned>(
   require has_parts(parts, content, inner, outer, gated, now)
     and (is_own or inner is not :in_order(_))
 
+  require now.layout.plan().settles(future)
+
   claim now.holds_gates(before, gate, outer, wanted, future)
   claim if now.predicts(future, before.links.size) and not wanted.holds_back(outer) {
     is_turn = before.gives_turn(spot, future)
@@ -464,9 +505,12 @@ proof fn holds_one_more<T: Owned>(
 
   keeps_order_twice(spot.gate(), outer, next_outer, before, earlier, now)
   prove every future: Future<T> {
-    wanted = outcome_of_first(held.size + 1, drafts(trees, future.fills), spot)
-    now.keeps_rules(before, spot, outer, future.of_content(held + [next]), wanted, future)
+    if now.layout.plan().settles(future) {
+      wanted = outcome_of_first(held.size + 1, drafts(trees, future.fills), spot)
+      now.keeps_rules(before, spot, outer, future.of_content(held + [next]), wanted, future)
+    }
   } by {
+    settled_earlier(earlier.layout.plan(), now.layout.plan(), future)
     all = drafts(trees, future.fills)
     outcome_of_one_more(held.size, all, spot)
   }

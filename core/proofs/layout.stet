@@ -80,9 +80,7 @@ spec fn Layout.has_added(self, names: [Text], before: Layout<T>) -> Bool {
     and identical(@page, before.page)
 }
 
-spec fn Layout.has_holes_of(self, before: Layout<T>) -> Bool {
-  before.holes.entry_list().is_prefix_of(@holes.entry_list())
-}
+spec fn Layout.has_holes_of(self, before: Layout<T>) -> Bool { @plan().extends(before.plan()) }
 
 // Only unfilled holes and closed gates have been added since `before`, at this spot.
 spec fn has_grown(schedule: Schedule, spot: Spot, before: Schedule) -> Bool {

@@ -29,9 +29,9 @@ pub proof fn no_blank_is_revealed<T: Owned>(tree: Draft<T>, is_in_group: Bool) {
 // Outside its nodes, this has an empty group or fill, or a boundary, whose fallback may not show.
 pub spec fn Draft.may_be_blank(self) -> Bool {
   match self {
-    :node(_, _) | :hole => false
+    :node(_, _) | :hole(_) => false
     :boundary(_, _) => true
-    :filled(parts) | :in_order(parts) | :together(parts) => {
+    :filled(parts, _) | :in_order(parts) | :together(parts) => {
       parts.size == 0 or any part in parts { part.may_be_blank() }
     }
   }
@@ -42,7 +42,7 @@ proof fn shows_something<T: Owned>(tree: Draft<T>, grouping: Grouping) {
   claim tree.view(grouping is not :ungrouped).size > 0
   claim if grouping is :together { tree.is_ready() }
 
-  if tree is :filled(parts) | :in_order(parts) | :together(parts) {
+  if tree is :filled(parts, _) | :in_order(parts) | :together(parts) {
     inner: Grouping = match tree {
       :in_order(_) => grouping.within_ordered_group()
       :together(_) => :together
@@ -111,7 +111,7 @@ proof fn finished_is_all_shown<T: Owned>(tree: Draft<T>) {
   claim is_all_shown(tree)
 
   if tree is :node(_, parts)
-      | :filled(parts)
+      | :filled(parts, _)
       | :boundary(_, parts)
       | :in_order(parts)
       | :together(parts) {
@@ -132,36 +132,179 @@ proof fn list_is_all_shown<T: Owned>(trees: [Draft<T>], count: Int) {
 pub proof fn only_used_fills_matter<T: Owned>(trees: [Tree<T>], used: Fills<T>, all: Fills<T>) {
   require has_no_hole(drafts(trees, used)) and is_among(used, all)
   claim identical(drafts(trees, used), drafts(trees, all))
-  decreases used.size()
+  decreases (used.size(), trees.sum(tree => tree.size()))
 
-  holes_go_by_name(trees, used)
-  prove every name in hole_names(trees) { has_same_draft(name, used, all) } by {
-    if used.get(name) is some(fill) {
-      only_used_fills_matter(fill, used.without(name), all.without(name))
+  prove every tree in trees { identical(draft(tree, used), draft(tree, all)) } by {
+    prove not draft(tree, used).has_hole()
+    match tree {
+      :leaf(_) => {}
+      :hole(name) => if used.get(name) is some(answer) {
+        only_used_fills_matter(answer.trees, used.without(name), all.without(name))
+      }
+      :section(_, _, parts) => if fails_section(drafts(parts, used)) {
+        failure_stays(parts, :ungrouped, used, all)
+      } else {
+        only_used_fills_matter(parts, used, all)
+      }
+      :node(_, parts) | :boundary(_, parts) | :in_order(parts) | :together(parts) => {
+        only_used_fills_matter(parts, used, all)
+      }
     }
   }
+}
 
-  only_holes_matter(trees, used, all)
+// `b` has every failure that `a` has, and every fill that could lead to one.
+pub spec fn keeps_failures<T: Owned>(a: Fills<T>, b: Fills<T>) -> Bool {
+  every name: Text {
+    if a.get(name) is some(own) {
+      identical(b.get(name), some(own)) or is_stub_of(own, b.get(name))
+    }
+  }
+}
+
+// This has no trees, and is a failure only if the other is.
+pub spec fn is_stub_of<T: Owned>(stub: Answer<T>, answer: Answer<T>?) -> Bool {
+  stub.trees.size == 0 and if stub.has_failed { answer is some(other) and other.has_failed }
+}
+
+pub proof fn failure_stays<T: Owned>(
+  trees: [Tree<T>],
+  grouping: Grouping,
+  a: Fills<T>,
+  b: Fills<T>,
+) {
+  require keeps_failures(a, b)
+  claim if have_uncovered_failure(drafts(trees, a), grouping) {
+    have_uncovered_failure(drafts(trees, b), grouping)
+  }
+
+  decreases (a.size(), trees.sum(tree => tree.size()))
+
+  prove every tree in trees {
+    if draft(tree, a).has_uncovered_failure(grouping) {
+      draft(tree, b).has_uncovered_failure(grouping)
+    }
+  } by {
+    match tree {
+      :hole(name) => if a.get(name) is some(answer) {
+        failure_stays(answer.trees, grouping, a.without(name), b.without(name))
+      }
+      :node(_, parts) => failure_stays(parts, :ungrouped, a, b)
+      :in_order(parts) => failure_stays(parts, grouping.within_ordered_group(), a, b)
+      :together(parts) => failure_stays(parts, :together, a, b)
+      :leaf(_) | :boundary(_, _) | :section(_, _, _) => {}
+    }
+  }
+}
+
+// A section that fails could never have been revealed before it failed. So none of its content was
+// ever shown, and its notice takes back only its fallback.
+pub proof fn failed_content_was_never_shown<T: Owned>(
+  tree: Tree<T>,
+  earlier: Fills<T>,
+  later: Fills<T>,
+  is_in_group: Bool,
+) {
+  spec shown = draft(tree, earlier).view(is_in_group)
+
+  require is_among(earlier, later)
+
+  claim if tree is :section(fallback, notice, content) and fails_section(drafts(content, later)) {
+    identical(shown, shapes(fallback)) or identical(shown, shapes(notice))
+  }
+
+  if tree is :section(_, notice, content) {
+    failure_was_a_hole(content, :ungrouped, earlier, later)
+    notice_is_ready(notice)
+  }
+}
+
+proof fn failure_was_a_hole<T: Owned>(
+  trees: [Tree<T>],
+  grouping: Grouping,
+  a: Fills<T>,
+  b: Fills<T>,
+) {
+  require is_among(a, b)
+  claim if have_uncovered_failure(drafts(trees, b), grouping) {
+    have_uncovered_failure(drafts(trees, a), grouping)
+      or have_uncovered_hole(drafts(trees, a), grouping)
+  }
+
+  decreases (a.size(), trees.sum(tree => tree.size()))
+
+  prove every tree in trees {
+    if draft(tree, b).has_uncovered_failure(grouping) {
+      draft(tree, a).has_uncovered_failure(grouping) or draft(tree, a).has_uncovered_hole(grouping)
+    }
+  } by {
+    match tree {
+      :hole(name) => if a.get(name) is some(answer) {
+        failure_was_a_hole(answer.trees, grouping, a.without(name), b.without(name))
+      }
+      :node(_, parts) => failure_was_a_hole(parts, :ungrouped, a, b)
+      :in_order(parts) => failure_was_a_hole(parts, grouping.within_ordered_group(), a, b)
+      :together(parts) => failure_was_a_hole(parts, :together, a, b)
+      :leaf(_) | :boundary(_, _) | :section(_, _, _) => {}
+    }
+  }
+}
+
+pub proof fn notice_is_ready<T: Owned>(notice: [Node<T>]) {
+  claim can_reveal(finished(notice)) and has_no_hole(finished(notice))
+  claim identical(revealed(finished(notice)), shapes(notice))
+
+  if notice.last() is some(last) {
+    notice_is_ready(notice[..notice.size - 1])
+    notice_is_ready(last.children)
+  }
+}
+
+pub proof fn every_hole_has_a_name<T: Owned>(trees: [Tree<T>], fills: Fills<T>) {
+  require every name: Text { not wants(drafts(trees, fills), name) }
+  claim has_no_hole(drafts(trees, fills))
+  decreases (fills.size(), trees.sum(tree => tree.size()))
+
+  prove every tree in trees { not draft(tree, fills).has_hole() } by {
+    prove every name: Text { not draft(tree, fills).has_hole_named(name) }
+    match tree {
+      :leaf(_) => {}
+      :hole(name) => {
+        prove not draft(tree, fills).has_hole_named(name)
+        if fills.get(name) is some(answer) {
+          every_hole_has_a_name(answer.trees, fills.without(name))
+        }
+      }
+      :section(_, notice, parts) => if fails_section(drafts(parts, fills)) {
+        notice_is_ready(notice)
+      } else {
+        every_hole_has_a_name(parts, fills)
+      }
+      :node(_, parts) | :boundary(_, parts) | :in_order(parts) | :together(parts) => {
+        every_hole_has_a_name(parts, fills)
+      }
+    }
+  }
+}
+
+pub proof fn only_holes_are_wanted<T: Owned>(trees: [Draft<T>], name: Text) {
+  require has_no_hole(trees)
+  claim not wants(trees, name)
+
+  prove every tree in trees { not tree.has_hole_named(name) } by {
+    if tree is :node(_, parts)
+        | :filled(parts, _)
+        | :boundary(_, parts)
+        | :in_order(parts)
+        | :together(parts) {
+      only_holes_are_wanted(parts, name)
+    }
+  }
 }
 
 pub spec fn is_among<T: Owned>(used: Fills<T>, all: Fills<T>) -> Bool {
   every name: Text {
     not used.has(name) or identical(used.get(name), all.get(name))
-  }
-}
-
-pub proof fn holes_go_by_name<T: Owned>(trees: [Tree<T>], fills: Fills<T>) {
-  claim has_no_hole(drafts(trees, fills))
-    == every name in hole_names(trees) { not draft_of_hole(name, fills).has_hole() }
-  decreases trees.sum(tree => tree.size())
-
-  prove every tree in trees {
-    draft(tree, fills).has_hole()
-      == any name in tree.names() { draft_of_hole(name, fills).has_hole() }
-  } by {
-    if tree is :node(_, parts) | :boundary(_, parts) | :in_order(parts) | :together(parts) {
-      holes_go_by_name(parts, fills)
-    }
   }
 }
 
@@ -175,7 +318,11 @@ pub proof fn only_holes_matter<T: Owned>(trees: [Tree<T>], a: Fills<T>, b: Fills
   decreases trees.sum(tree => tree.size())
 
   prove every tree in trees { identical(draft(tree, a), draft(tree, b)) } by {
-    if tree is :node(_, parts) | :boundary(_, parts) | :in_order(parts) | :together(parts) {
+    if tree is :node(_, parts)
+        | :boundary(_, parts)
+        | :section(_, _, parts)
+        | :in_order(parts)
+        | :together(parts) {
       only_holes_matter(parts, a, b)
     }
   }

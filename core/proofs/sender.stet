@@ -1,39 +1,105 @@
-// What the sender's claims about futures say of the present.
+// The terms that only the state's claims use, and what claims about futures say of the present.
 
 part of sender
+
+spec fn State.ledger(self) -> Ledger<T> { @layout.ledger(@schedule.sections) }
+
+spec fn State.allows(self, future: Future<T>) -> Bool {
+  @layout.allows(future, @schedule)
+    and future.keeps_open(@schedule.opened())
+    and future.keeps_outcomes(@schedule)
+    and @backlog.has_places_of(future)
+}
+
+// Nothing has been sent since `before`, and no new future has been allowed.
+spec fn State.follows(self, before: State<T>) -> Bool {
+  @schedule.has_places_of(before.schedule)
+    and identical(@layout.page, before.layout.page)
+    and every future: Future<T> {
+      if @allows(future) { before.allows(future) }
+    }
+}
+
+spec fn State.is_taken(self, name: Str) -> Bool { @layout.names().has(name) or @dropped.has(name) }
+
+spec fn State.can_answer(self, name: Str) -> Bool {
+  @layout.is_unfilled(name) or @dropped.get(name) is some(:may_come)
+}
+
+// Since `before`, this hole has had its answer, which took these names.
+spec fn State.has_answered(self, name: Str, names: [Text], before: State<T>) -> Bool {
+  every other: Text {
+    @is_taken(other) == (before.is_taken(other) or names.has(other))
+      and @can_answer(other) == ((before.can_answer(other) and other != name) or names.has(other))
+  }
+}
+
+// Just these holes have been dropped since `before`.
+spec fn State.awaits_late(self, names: [Text], before: State<T>) -> Bool {
+  every name: Text {
+    if names.has(name) {
+      @dropped.get(name) is some(:may_come)
+    } else {
+      @dropped.get(name) == before.dropped.get(name)
+    }
+  }
+}
+
+// The only change since `before` is that some holes have been dropped, with this in their place.
+spec fn State.has_given_up(self, answer: Answer<T>, before: State<T>) -> Bool {
+  @layout.names() == before.layout.names()
+    and (every name: Text {
+      @ledger().has_lost(name) or not before.ledger().has_lost(name)
+    })
+    and every name: Text {
+      if before.layout.is_unfilled(name) and not @layout.is_unfilled(name) {
+        @ledger().agrees(name, answer) and @dropped.get(name) is some(:may_come)
+      } else {
+        identical(@layout.fills.get(name), before.layout.fills.get(name))
+          and @dropped.get(name) == before.dropped.get(name)
+      }
+    }
+}
 
 // The future in which nothing more has happened.
 pub spec fn present<T: Owned>(sender: Sender<T>) -> Future<T> {
   opaque
 
   start = Future<T> {
-    fills: sender.fills(),
-    opened: sender.schedule.opened(),
-    holes: sender.layout.hole_views(),
+    fills: sender.state.layout.fills,
+    failed: sender.state.schedule.sections.failed(),
+    opened: sender.state.schedule.opened(),
+    holes: sender.state.layout.hole_views(),
     places: [],
   }
 
-  Future { ..start, places: sender.backlog.promises.map(promise => promise.view(start)) }
+  Future { ..start, places: sender.state.backlog.promises.map(promise => promise.view(start)) }
 }
 
 // The root's place shows what the rules say, and those that a flush left waiting show nothing.
-pub proof fn present_keeps_rules<T: Owned>(sender: Sender<T>) {
+pub proof fn present_keeps_rules<T: Owned>(sender: Sender<T>, given: Fills<T>) {
   spec now = present(sender)
 
+  require stands_for(sender, given)
+
+  claim identical(drafts(sender.page(), now.fills), drafts(sender.page(), given))
   claim allows(sender, now)
-  claim identical(now.of_place(root) else [], page_view(drafts(sender.page(), sender.fills())))
+  claim identical(now.of_place(root) else [], page_view(drafts(sender.page(), given)))
   claim every place: Place {
     if sender.is_flushed() and sender.awaits(place) { now.of_place(place) is none }
   }
 
-  present_is_allowed(sender.layout, sender.schedule, now)
-  prove sender.backlog.has_places_of(now)
+  has_the_given_tree(sender.state.layout, sender.state.schedule, given)
+  present_is_settled(sender.state.layout, sender.state.schedule, now)
+  present_is_allowed(sender.state.layout, sender.state.schedule, now)
+  prove sender.state.backlog.has_places_of(now)
 }
 
-pub proof fn last_fill_leaves_no_hole<T: Owned>(sender: Sender<T>) {
-  require every name in hole_names(sender.page()) { sender.names().has(name) }
-  require every name in sender.names() { sender.fills().has(name) }
-  claim has_no_hole(drafts(sender.page(), sender.fills()))
+pub proof fn wants_the_unfilled<T: Owned>(sender: Sender<T>, given: Fills<T>) {
+  require stands_for(sender, given)
+  claim every name: Text {
+    sender.is_unfilled(name) == wants(drafts(sender.page(), given), name)
+  }
 
-  leaves_no_hole(sender.layout, sender.schedule, sender.page())
+  has_the_given_tree(sender.state.layout, sender.state.schedule, given)
 }

@@ -1,0 +1,161 @@
+// Why each hole's scope says where it stands in the caller's trees.
+
+part of layout
+
+// The holes and sections that have been entered. This only ever grows.
+spec data Plan<T: Owned> { holes: Map<Text, Hole>, sections: List<Section<T>> }
+
+spec fn Layout.plan(self) -> Plan<T> { Plan { holes: @holes, sections: @sections } }
+
+spec fn Plan.extends(self, before: Plan<T>) -> Bool {
+  before.holes.entry_list().is_prefix_of(@holes.entry_list())
+    and before.sections.size <= @sections.size
+    and identical(@sections[..before.sections.size], before.sections)
+}
+
+spec fn Layout.scope_of(self, name: Str) -> Scope { @holes.get(name)?.scope else Scope {} }
+
+// A hole that a section needs holds back that section's gate.
+spec fn Scope.is_wired(self, spot: Spot, outer: GateId?, nesting: Nesting) -> Bool {
+  nesting.has(@section)
+    and if @needed_by() is some(id) { nesting.gates.get(id) == spot.outside_group(outer) }
+}
+
+spec fn Plan.matches(self, nesting: Nesting) -> Bool {
+  opaque
+
+  @sections.size == nesting.sections.size
+    and nesting.holes.get(root_hole) is some(none)
+    and (every id, section in @sections { nesting.sections[id] == section.around })
+    and every _, hole in @holes {
+      nesting.holes.get(hole.id) == some(hole.scope.section)
+        and hole.scope.is_wired(hole.spot, hole.outer, nesting)
+    }
+}
+
+spec fn Plan.can_place(self, scope: Scope, spot: Spot, outer: GateId?, nesting: Nesting) -> Bool {
+  @matches(nesting) and scope.is_wired(spot, outer, nesting)
+}
+
+spec fn Scope.of_child(self, at: Int, grouping: Grouping) -> Scope {
+  if grouping is :in_order and at > 0 { @covered() } else { self }
+}
+
+// This tree's holes and sections were entered with the right scopes, if this one is the tree's own.
+spec fn Plan.places(self, tree: Tree<T>, scope: Scope, grouping: Grouping) -> Bool {
+  decreases (tree.size(), 0)
+
+  match tree {
+    :leaf(_) => true
+    :hole(name) => {
+      @holes.get(name) is some(hole) and hole.scope == scope and hole.spot.grouping() == grouping
+    }
+    :node(_, parts) => @places_all(parts, scope, :ungrouped)
+    :boundary(_, parts) => @places_all(parts, scope.covered(), :ungrouped)
+    :section(_, _, parts) => any id: SectionId { @has_section(id, scope.section, parts) }
+    :in_order(parts) => @places_all(parts, scope, grouping.within_ordered_group())
+    :together(parts) => @places_all(parts, scope, :together)
+  }
+}
+
+spec fn Plan.places_all(self, trees: [Tree<T>], scope: Scope, grouping: Grouping) -> Bool {
+  decreases (trees.sum(tree => tree.size()), 1)
+
+  every at, tree in trees { @places(tree, scope.of_child(at, grouping), grouping) }
+}
+
+spec fn Plan.has_section(self, id: SectionId, around: SectionId?, content: [Tree<T>]) -> Bool {
+  @sections.get(id) is some(section)
+    and section.around == around
+    and identical(section.content, content)
+}
+
+spec fn Plan.places_sections(self, first: Int) -> Bool {
+  opaque
+
+  every id: SectionId {
+    if first <= id < @sections.size {
+      @places_all(@sections[id].content, Scope { section: id }, :ungrouped)
+    }
+  }
+}
+
+// Since `before`, trees have been entered in this scope.
+spec fn Plan.has_grown(
+  self,
+  scope: Scope,
+  sections: Sections,
+  before: Plan<T>,
+  earlier: Sections,
+) -> Bool {
+  @matches(sections.nesting)
+    and @places_sections(before.sections.size)
+    and sections.has_grown(scope.section, earlier)
+}
+
+proof fn stays_placed<T: Owned>(
+  tree: Tree<T>,
+  scope: Scope,
+  grouping: Grouping,
+  before: Plan<T>,
+  now: Plan<T>,
+) {
+  about before.places(tree, scope, grouping), now.places(tree, scope, grouping)
+  claim if before.places(tree, scope, grouping) and now.extends(before) {
+    now.places(tree, scope, grouping)
+  }
+
+  if tree is :node(_, parts) | :boundary(_, parts) | :in_order(parts) | :together(parts) {
+    inner = grouping_in(tree, grouping)
+    own = if tree is :boundary(_, _) { scope.covered() } else { scope }
+    prove every at, part in parts {
+      if before.places_all(parts, own, inner) and now.extends(before) {
+        now.places(part, own.of_child(at, inner), inner)
+      }
+    } by {
+      stays_placed(part, own.of_child(at, inner), inner, before, now)
+    }
+  }
+}
+
+// The grouping of a tree's parts, given the tree's own.
+spec fn grouping_in<T: Owned>(tree: Tree<T>, grouping: Grouping) -> Grouping {
+  match tree {
+    :in_order(_) => grouping.within_ordered_group()
+    :together(_) => :together
+    else => :ungrouped
+  }
+}
+
+// The page, the fills and the sections are all placed, and each hole is in the page or in a fill.
+spec fn Layout.is_all_placed(self) -> Bool {
+  opaque
+
+  @plan().places_all(@page, Scope {}, :ungrouped)
+    and @plan().places_sections(0)
+    and hole_names(@page).is_prefix_of(@names())
+    and (every name, answer in @fills {
+      @holes.get(name) is some(hole)
+        and @plan().places_all(answer.trees, hole.scope, hole.spot.grouping())
+    })
+    and every name in @names() {
+      hole_names(@page).has(name) or any _, answer in @fills { hole_names(answer.trees).has(name) }
+    }
+}
+
+proof fn stays_all_placed<T: Owned>(
+  name: Text,
+  answer: Answer<T>,
+  before: Layout<T>,
+  now: Layout<T>,
+) {
+  require before.is_all_placed() and not before.fills.has(name) and identical(now.page, before.page)
+  require now.has_holes_of(before) and now.names() == before.names() + hole_names(answer.trees)
+  require identical(now.fills, before.fills.with_entry(name, answer))
+  require now.plan().places_sections(before.sections.size)
+  require before.holes.get(name) is some(hole)
+    and now.plan().places_all(answer.trees, hole.scope, hole.spot.grouping())
+  claim now.is_all_placed()
+
+  prove every other, entered in before.holes { now.holes.get(other) == entered }
+}
