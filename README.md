@@ -35,8 +35,8 @@ fn deliver(edit sender: Sender<Text>, edit receiver: Receiver<Text>) {
 }
 ```
 
-demo/main.stet sends a page as JSON while its queries run in tasks. Build it with
-`stet build demo/main.stet -o tmp/demo`, and run tmp/demo.
+demo/main.stet sends a page as JSON while its queries run in tasks. One of them fails, and one
+misses the deadline. Build it with `stet build demo/main.stet -o tmp/demo`, and run tmp/demo.
 
 ## Trees
 | A `Tree<T>` | What it is |
@@ -44,6 +44,7 @@ demo/main.stet sends a page as JSON while its queries run in tasks. Build it wit
 | `:leaf(value)`, `:node(value, children)` | Content. |
 | `:hole(name)` | Any number of trees that come later, and may have further holes. A sender accepts each name only once, even after its hole is filled. |
 | `:boundary(fallback, content)` | Shows `fallback` until `content` has no uncovered hole. The fallback is made of `Node`s, which are finished trees. |
+| `:section(fallback, notice, content)` | A boundary that also has a notice: `Node`s to show if it fails. All that's said of boundaries goes for it too. |
 | `:in_order(children)` | A group in which no child appears before an earlier one. |
 | `:together(children)` | A group whose children appear in the same message. |
 
@@ -77,14 +78,51 @@ To stream a list of unknown length, start with
 `:boundary(spinner, [:in_order([:hole("page 1"), footer])])`, and fill each page's hole with its
 rows and the next hole. Without the boundary, the first page would hold back the outline.
 
+## Failures
+When a hole's work fails, call `fail_hole` with a *stand-in*, which is any number of `Node`s.
+- If the nearest boundary around the hole is a section, and the hole is uncovered there, that
+  section fails. The stand-in isn't used.
+- Otherwise the stand-in fills the hole. A failure never spreads further out.
+
+```stet
+var sender = Sender<Text>.new([
+  :section(
+    fallback: [Node { value: "(offer)" }],
+    notice: [Node { value: "Sorry, no offer today." }],
+    content: [:hole("price"), :hole("stock"), :leaf("Buy now")],
+  ),
+])
+
+dropped = sender.fail_hole("price", [Node { value: "?" }])  // ["stock"]
+```
+
+A failed section behaves as if its content were just its notice, so an empty notice removes it. It's
+ready, but still waits for its surroundings, its turn in an ordered group, and the rest of an
+all-together group. If a section around it fails too, only the outer notice is sent. A section that
+has been revealed can't fail, since all the holes that are left in it are covered.
+
+A failed hole counts as filled. Every other unfilled hole in a failed section is *dropped*, covered
+or not, and `fail_hole` returns their names, so that you can cancel their work. A dropped hole holds
+nothing back and isn't wanted, and both ends can be complete without it.
+
+You don't have to stop late answers. A dropped hole may still be filled or failed once, even after
+the stream is complete, which sends nothing and returns no names. The holes in such a fill are
+dropped too, and their names are checked and taken as usual.
+
+At a deadline, call `give_up` with one stand-in, and then `flush`. The tree ends as if each unfilled
+hole had failed. They all count as dropped, so each may still get one late answer.
+
 ## Calls
 | Call | What it does |
 |-|-|
 | `Sender.new(trees)` | Starts on a tree. It fails if two holes have the same name. |
 | `sender.fill(name, trees)` | Fills a hole. It fails if the hole is unknown or filled, or a new hole's name is taken. |
-| `sender.flush()` | Returns one message with all that can now be revealed, or none. Call it after `new`, and after each fill or batch of fills. |
+| `sender.fail_hole(name, stand_in)` | Says that a hole has failed, and returns the names that this drops, oldest first. It's refused if the hole is unknown or filled. |
+| `sender.give_up(stand_in)` | Gives up on all the unfilled holes, and returns their names, oldest first. It's the sender's only call that needs `T` to be `Copy`. |
+| `sender.flush()` | Returns one message with all that can now be revealed, or none. Call it after `new`, and after each of the three calls above, or a batch of them. |
 | `holes_in(trees)` | Names the holes in some trees, so that you can start their work. |
-| `sender.unfilled_holes()` | Names the holes that are left. If a hole's work fails or runs out of time, fill it with a notice or with `[]`. |
+| `sender.unfilled_holes()` | Names the holes that are left, oldest first, without those that are dropped. |
+| `sender.is_wanted(name)` | Says whether `unfilled_holes` would list a name, in one lookup. |
 | `receiver.apply(message)` | Applies a message. It fails if that's repeated, out of order, or doesn't fit the receiver's tree. |
 | `receiver.view()` | Copies out the whole tree as it should be shown now. It's empty until the outline arrives. |
 | `sender.is_complete()`, `receiver.is_complete()` | Says whether the last message has been flushed, or applied. If a connection closes before that, the stream was cut short. |
@@ -115,48 +153,61 @@ and a client in another language has to as well. The first line's content would 
 
 ## Size
 Time and memory grow in step with the tree. Sending and receiving a million holes takes about a
-second and a half (bench/main.stet). Each call of `view` copies the whole tree, so on a long stream,
-patch from the fill-ins instead. Over JSON, one value can nest 140 levels deep, and a deeper one may
-fail with `TooDeep`.
+second and a half (bench/main.stet), and failing a million sections, side by side or nested, about
+two. A failed section's content is freed when its notice is sent. Each call of `view` copies the
+whole tree, so on a long stream, patch from the fill-ins instead. Over JSON, one value can nest 140
+levels deep, and a deeper one may fail with `TooDeep`.
 
-The stack limits how deep the trees given to one call of `new`, `fill` or `holes_in` can be, and
+The stack limits how deep the trees given to one call can be, including notices and stand-ins, and
 running out of it is a panic. A native program has room for 50,000 levels of Text, and fewer of
 larger values. A tree that's built from several fills can be of any depth.
 
 ## What's proved, and what's tested
-Proved, for any page, and any fills and deliveries in any order (proved.stet):
+Proved, for any page, and any fills, failures, late answers, giving up and deliveries in any order
+(proved.stet):
 - A message refers only to places that the receiver was given earlier, and fills each in only once.
   A receiver accepts every message from its sender.
-- After each delivery, `view` returns just what the rules under Trees say of your page and your
-  fills so far, with every value and fallback in its spot. So no boundary is revealed while it has
-  an uncovered hole, groups keep their order or appear together, and nothing is held back longer
-  than it has to be. What's shown depends on which holes are filled, and not on their order.
+- After each delivery, `view` returns just what the rules under Trees and Failures say of your page
+  and your answers so far, with every value, fallback and notice in its spot. So no boundary is
+  revealed while it has an uncovered hole, groups keep their order or appear together, and nothing
+  is held back longer than it has to be. What's shown depends on which holes are filled or have
+  failed, and not on their order.
+- A section that fails shows only its fallback or its notice, both before and after it fails
+  (`failed_content_was_never_shown`, in core/proofs/rules.stet).
 - No message is sent while the page has an uncovered hole, and the outline comes with the first
   flush after that.
 - When a boundary is revealed, each tree at the top of its content shows something, unless it is or
   has an empty group, a hole that's filled with no trees, or a further boundary
   (`no_blank_is_revealed`, in core/proofs/rules.stet).
-- **Every order of fills ends in the same complete tree,** which is the page with each fill in its
-  hole's place.
-- Both ends are complete after the first delivery that finds every hole filled, and no sooner.
-  `unfilled_holes` names just the holes that are left.
-- A fill or a message is refused only for the reasons in the table, and then changes nothing.
+- **Every order of fills and failures ends in the same complete tree,** whether or not late answers
+  come. That's the page with each fill or stand-in in its hole's place, and each failed section's
+  notice in its own.
+- Both ends are complete after the first delivery that finds every hole filled or dropped, and no
+  sooner. So they are after the delivery that follows `give_up`, and then no fallback is left.
+- `unfilled_holes` and `is_wanted` go by just the holes that are left. `fail_hole` and `give_up`
+  return just the names that they drop (core/sender.stet).
+- A fill, a failure or a message is refused only for the reasons in the table, and then changes
+  nothing.
 - Every call ends, and none panics, even if a receiver is given messages that no sender made. The
-  exceptions are running out of stack in `new`, `fill` or `holes_in`, running out of memory, and
-  numbering 2^56 messages or places.
+  exceptions are running out of stack in `new`, `fill`, `fail_hole`, `give_up` or `holes_in`,
+  running out of memory, and numbering 2^56 messages or places.
 
 Where the proofs stop:
 - They're checked for trees of Text. The package never looks inside a value.
-- They take the rules under Trees as core/rules.stet words them, so that's the file to review. The
-  claim that two orders end in the same tree doesn't depend on that wording.
+- They take the rules as core/rules.stet and `Progress` in proved.stet word them, so review those.
+  The claim that two orders end in the same tree doesn't depend on that wording.
 - They hand each message straight to the receiver, so they say nothing of JSON or a network.
 
 Only tested:
 - That messages survive JSON, in the nested form and the flat one, and how they look in it.
 - That `flush` returns none when there's nothing new, and sends no fallback that isn't needed.
+- That the messages carry each value of the complete tree once, and nothing else but fallbacks. So
+  a failed section's content is never even sent, and nothing else that was shown is taken back.
+- That `fail_hole` lists its names oldest first.
 - Which error a refusal gives, and the sizes and times above.
 
 The main test sends drawn trees through JSON, and compares the receiver with a plain model after
 every fill, in every order for 1,000 trees of up to five holes, and in random orders for larger and
-deeper ones. That model shares no code with core/rules.stet, so a slip in just one of them is
-caught.
+deeper ones. It does the same with sections and failures, giving up along the way, and mixes late
+answers into the random orders. That model shares no code with core/rules.stet, so a slip in just
+one of them is caught.
