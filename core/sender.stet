@@ -112,7 +112,6 @@ pub fn Sender.give_up<T: Owned + Copy>(edit self, stand_in: [Node<T>]) -> List<T
   }
 
   for at, name in names {
-    invariant @state.ledger().is_settled() and @state.follows(old @state)
     invariant @state.has_given_up(failure(stand_in), old @state)
     invariant every done in names[..at] { not @state.layout.is_unfilled(done) }
 
@@ -170,8 +169,6 @@ pub fn Sender.unfilled_holes(self) -> List<Text> {
   claim result == @names().filter(name => @is_unfilled(name))
   claim never panics
 
-  prove @names().filter(name => @is_unfilled(name))
-    == @names().filter(name => not @state.layout.fills.has(name))
   @state.layout.unfilled_holes(@state.schedule)
 }
 

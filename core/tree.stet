@@ -39,9 +39,7 @@ internal fn trees_of<T: Owned>(take nodes: List<Node<T>>) -> List<Tree<T>> {
   claim terminates
 
   var trees = List<Tree<T>>()
-  for at, node in take nodes {
-    invariant identical(trees, as_trees((old nodes)[..at]))
-
+  for node in take nodes {
     Node { value, children } = take node
 
     // allow(deep-input): it goes only as deep as the tree that the caller built.

@@ -202,8 +202,6 @@ pub proof fn ids_stand_for_names<T: Owned>(layout: Layout<T>, schedule: Schedule
       around == layout.scope_of(name).section and schedule.filled()[id] == layout.fills.has(name)
     }
   }
-
-  every_id_has_a_name(layout)
 }
 
 // A section that needs an unfilled hole hasn't been revealed.
@@ -381,7 +379,6 @@ proof fn counts_within_one<T: Owned>(
           ledger.counts_hole(name)
         }
       } by {
-        section_is_placed(ledger, id)
         uncovered_is_needed(ledger, parts, id, :ungrouped, 0)
         counts_within(ledger, parts, Scope { section: id }, :ungrouped, name)
       }
@@ -420,7 +417,6 @@ proof fn fails_by_the_rules<T: Owned>(ledger: Ledger<T>, id: SectionId) {
     can_reveal(drafts(layout.sections[id].content, layout.fills))
   }
 
-  section_is_placed(ledger, id)
   uncovered_is_needed(ledger, layout.sections[id].content, id, :ungrouped, 0)
   prove every name: Text {
     if ledger.blames(name, id) { layout.outcomes()[id] }
@@ -519,7 +515,6 @@ pub proof fn present_is_settled<T: Owned>(
   require identical(present.fills, layout.fills) and present.failed == schedule.sections.failed()
   claim layout.plan().settles(present)
 
-  settled_is_sound(layout, schedule)
   prove every id: SectionId {
     if layout.sections.get(id) is some(section) { section.is_settled(id, present) }
   } by {

@@ -266,7 +266,6 @@ pub proof fn every_hole_has_a_name<T: Owned>(trees: [Tree<T>], fills: Fills<T>) 
   decreases (fills.size(), trees.sum(tree => tree.size()))
 
   prove every tree in trees { not draft(tree, fills).has_hole() } by {
-    prove every name: Text { not draft(tree, fills).has_hole_named(name) }
     match tree {
       :leaf(_) => {}
       :hole(name) => {
