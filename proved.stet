@@ -59,7 +59,7 @@ pub fn send(take page: List<Tree<Text>>, steps: [Step]) -> Ending fails HoleErro
     result.is_sent == made.is_finished() and result.is_received == made.is_finished()
   }
 
-  claim if succeeds and made.is_finished() { has_no_hole(drafts(old page, made.fills)) }
+  claim if succeeds and result.is_received { has_no_hole(drafts(old page, made.fills)) }
   claim if succeeds and any step in steps { step is :give_up(_) } { result.is_sent }
   claim never panics except [count_one_more, "deep recursion"]
   claim terminates
