@@ -1,7 +1,10 @@
 # Notes
 
 ## Open questions
-None.
+- May a limit split an all-together group? Each child of one has its own fill-in, so a strict limit
+  would break rule 4, which the ticket for limits doesn't name. For now the rule wins. A message
+  stops short of a group that doesn't fit, and a group that's first in line goes whole and alone,
+  **even if that's over the limit.**
 
 ## Rules that must always hold
 1. A message never refers to a place that the receiver hasn't been given yet.
@@ -9,19 +12,23 @@ None.
    boundary covers a hole, or an ordered group that has it in or under any child but the first.
    README.md has the details.
 3. Given each hole's fill, or its failure and stand-in, the receiver ends with the same complete
-   tree in every order, whether or not late answers come. What it shows after a flush depends on
-   which holes are filled or have failed, and not on their order.
+   tree in every order, whether or not late answers come. What it shows once all that's due has been
+   flushed depends on which holes are filled or have failed, and not on their order or on limits.
 4. A child of an ordered group never appears before an earlier child, and the children of an
-   all-together group appear in the same message.
-5. Nothing is held back once those rules let it appear, and nothing is sent twice.
+   all-together group appear in the same message, whatever its limit.
+5. Nothing is held back once those rules let it appear, except by a flush's limit. No fill-in is
+   lost or sent twice, and the receiver accepts every message.
 6. A fill, a failure or a message that is refused changes nothing.
 7. Nothing of a failed boundary's content is ever sent, and a failure takes back nothing that was
    shown, except a fallback.
-8. Once what's flushed after giving up is delivered, both ends are complete, and no fallback is
-   left.
+8. Once all that's due after giving up is flushed and delivered, both ends are complete, and no
+   fallback is left. Neither end is complete while a fill-in waits.
+9. A flush with a limit takes its fill-ins from the front of those that a plain flush would list. A
+   limit of 0 changes nothing, and any other returns none only when a plain flush would.
 
 ## Other rules
-- "In order" allows a tie: children that are ready at the same time come in one message.
+- "In order" allows a tie: children that are ready at the same time come in one message, if its
+  limit allows.
 - An ordered group in a node covers its later children, even if the node is a child of an
   all-together group.
 - An empty tree still has an outline, so that its receiver learns that it's complete.
