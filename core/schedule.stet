@@ -36,7 +36,8 @@ pub type Schedule {
   // So that listing these doesn't take longer as the filled ones pile up.
   unfilled: Set<HoleId>,
   pub readonly place_count: Size,
-  due: List<Place>,
+  // The open gates whose places haven't been taken, in the order that they opened.
+  due: Deque<GateId>,
   pub readonly sections: Sections,
   ranking: ProofOnly<Ranking>,
   pub readonly place_gates: ProofOnly<List<GateId>>,
@@ -62,7 +63,7 @@ pub type Schedule {
   claim is_ranked(@gates, @ranking.ranks)
   // Each place is listed once, by its own gate, and can't be due until that's open.
   claim @place_gates.size == @place_count and lists_places(@gates, @place_gates)
-  claim are_due(@due, @gates, @place_gates)
+  claim are_due(@due.items(), @gates)
   claim @sections.nesting.holes.size == @holes.size
 
 internal fn Schedule.new() -> Schedule {
@@ -74,7 +75,7 @@ internal fn Schedule.new() -> Schedule {
     holes: [Hole { gate: root_gate }],
     unfilled: Set.of([root_hole]),
     place_count: 1,
-    due: [],
+    due: Deque(),
     sections: Sections.new(),
     ranking: proof_only(Ranking { ranks: [0] }),
     place_gates: proof_only([root_gate]),
@@ -223,7 +224,7 @@ internal fn Schedule.fill(edit self, hole: HoleId) {
     if not can_open(@gates, id) { continue }
     edit gate = @gates[id]
     gate.is_open = true
-    @due.extend(gate.places)
+    if not gate.places.is_empty() { @due.push_back(id) }
     reached.extend(gate.followers)
   }
 }
@@ -253,7 +254,9 @@ internal fn Schedule.take_due(edit self) -> List<Place> {
     opens_at_last(self, id)
   }
 
-  replace(edit @due, [])
+  var places = List<Place>()
+  while @due.pop_front() is some(gate) { places.extend(@gates[gate].places) }
+  places
 }
 
 // The claims here and in the sender are written in these terms.
@@ -318,7 +321,8 @@ pub spec fn Schedule.has_one_more_gate_than(self, other: Schedule) -> Bool {
 
 // The place has been numbered, and `take_due` hasn't returned it yet.
 pub spec fn Schedule.is_pending(self, place: Place) -> Bool {
-  place < @place_count and (not @gates[@place_gates[place]].is_open or @due.has(place))
+  place < @place_count
+    and (not @gates[@place_gates[place]].is_open or @due.items().has(@place_gates[place]))
 }
 
 // Every place that's pending is behind a closed gate.

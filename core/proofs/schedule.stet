@@ -10,11 +10,9 @@ spec fn lists_places(gates: [Gate], place_gates: [GateId]) -> Bool {
     }
 }
 
-spec fn are_due(places: [Place], gates: [Gate], place_gates: [GateId]) -> Bool {
-  are_distinct(places) and every place in places {
-    place < place_gates.size
-      and place_gates[place] < gates.size
-      and gates[place_gates[place]].is_open
+spec fn are_due(due: [GateId], gates: [Gate]) -> Bool {
+  are_distinct(due) and every id in due {
+    id < gates.size and gates[id].is_open and gates[id].places.size > 0
   }
 }
 
