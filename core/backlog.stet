@@ -55,8 +55,8 @@ internal fn Backlog.keep(
 // Whether there's no place left to fill in.
 internal fn Backlog.is_empty(self) -> Bool { @awaited.is_empty() }
 
-// Returns a fill-in for each place whose gate has opened.
-internal fn Backlog.take_due(edit self, edit schedule: Schedule) -> List<FillIn<T>> {
+// Returns a fill-in for each place whose gate has opened, up to a limit.
+internal fn Backlog.take_due(edit self, edit schedule: Schedule, limit: Size?) -> List<FillIn<T>> {
   proved require @matches(schedule) and schedule.has_dropped_all()
   claim @matches(schedule) and @is_later_than(old self)
   claim schedule.has_holes_of(old schedule) and schedule.has_nothing_due()
@@ -66,7 +66,7 @@ internal fn Backlog.take_due(edit self, edit schedule: Schedule) -> List<FillIn<
   claim never panics except [count_one_more]
   claim terminates
 
-  due = schedule.take_due()
+  due = schedule.take_due(limit)
   contents = @take_contents(due)
   spec before = schedule
   spec all = contents

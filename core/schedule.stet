@@ -235,8 +235,10 @@ fn can_open(gates: [Gate], id: GateId) -> Bool {
   not gate.is_open and gate.unfilled_count == 0
 }
 
-// Returns the places whose gates have opened since the last call.
-internal fn Schedule.take_due(edit self) -> List<Place> {
+// Takes the places that have been due longest, up to a limit. Those that share a gate are the
+// children of an all-together group, so they're taken as one batch. The first batch is always
+// taken, or one that's over the limit would never be sent.
+internal fn Schedule.take_due(edit self, limit: Size? = none) -> List<Place> {
   claim are_distinct(result) and every place in result { (old self).is_pending(place) }
   claim every place: Place {
     @is_pending(place) == ((old self).is_pending(place) and not result.has(place))
@@ -255,7 +257,13 @@ internal fn Schedule.take_due(edit self) -> List<Place> {
   }
 
   var places = List<Place>()
-  while @due.pop_front() is some(gate) { places.extend(@gates[gate].places) }
+  while @due.first() is some(gate) {
+    batch = @gates[gate].places
+    if limit is some(most) and not places.is_empty() and places.size + batch.size > most { break }
+    places.extend(batch)
+    @due.pop_front()
+  }
+
   places
 }
 

@@ -92,8 +92,8 @@ pub fn Sender.fail_hole(edit self, name: Str, take stand_in: List<Node<T>>) -> L
   @state.fail_hole(name, stand_in)
 }
 
-// Gives up on all the unfilled holes, as if each had failed with this stand-in, so that the next
-// flush is the last. Returns their names, oldest first. They all count as dropped.
+// Gives up on all the unfilled holes, as if each had failed with this stand-in, so that all that's
+// left is due. Returns their names, oldest first. They all count as dropped.
 pub fn Sender.give_up<T: Owned + Copy>(edit self, stand_in: [Node<T>]) -> List<Text> {
   claim @has_sent_as_much_as(old self) and carries_on(self, old self)
   claim result == (old self).unfilled_holes() and every name: Text { not @is_unfilled(name) }
@@ -122,7 +122,11 @@ pub fn Sender.give_up<T: Owned + Copy>(edit self, stand_in: [Node<T>]) -> List<T
 }
 
 // Returns one message with everything that can now be revealed, or none if nothing can.
-pub fn Sender.flush(edit self) -> Message<T>? {
+//
+// With a limit, it has at most that many fill-ins, oldest first, and the rest wait. An all-together
+// group is never split, so one that's larger than the limit gets a message of its own. A limit of 0
+// returns none.
+pub fn Sender.flush(edit self, limit: Size? = none) -> Message<T>? {
   claim if result is some(message) {
     @has_just_sent(message, old self) and not message.fill_ins.is_empty()
   } else {
@@ -143,8 +147,9 @@ pub fn Sender.flush(edit self) -> Message<T>? {
   claim never panics except [count_one_more]
   claim terminates
 
+  if limit == 0 { return none }
   proof all_are_dropped(@state.layout, @state.schedule)
-  fill_ins = @state.backlog.take_due(edit @state.schedule)
+  fill_ins = @state.backlog.take_due(edit @state.schedule, limit)
 
   // While a hole is unfilled, some place is still waiting for it.
   proof empty_only_when_filled(@state.backlog, @state.schedule)
