@@ -148,3 +148,52 @@ fn fallbacks(children: [Tree<Text>]) -> List<Node<Text>> {
 
   nodes
 }
+
+// Whether every group keeps its rule, when just these values have been sent. No two values in the
+// tree may be the same.
+pub fn Model.keeps_groups(self, trees: [Tree<Text>], sent: Set<Text>) -> Bool {
+  trees.all(tree => @keeps_group(tree, sent) and @keeps_groups(@parts_of(tree), sent))
+}
+
+fn Model.keeps_group(self, tree: Tree<Text>, sent: Set<Text>) -> Bool {
+  match tree {
+    :together(_) => not @has_begun(tree, sent) or @has_appeared(tree, sent)
+    :in_order(parts) => {
+      children = @all_children(parts)
+      last = children.find_last_where(child => @has_begun(child, sent)) else return true
+      children[..last].all(child => @has_appeared(child, sent))
+    }
+    else => true
+  }
+}
+
+fn Model.has_begun(self, tree: Tree<Text>, sent: Set<Text>) -> Bool {
+  if tree is :leaf(value) | :node(value, _) { return sent.has(value) }
+  @parts_of(tree).any(part => @has_begun(part, sent))
+}
+
+// A group's child has appeared, as far as the values at its top can tell.
+fn Model.has_appeared(self, child: Tree<Text>, sent: Set<Text>) -> Bool {
+  @is_ready(child) and match child {
+    :leaf(value) | :node(value, _) => sent.has(value)
+    :boundary(_, _) | :section(_, _, _) => @has_sent_top(@parts_of(child), sent)
+    else => @parts_of(child).all(part => @has_appeared(part, sent))
+  }
+}
+
+fn Model.has_sent_top(self, content: [Tree<Text>], sent: Set<Text>) -> Bool {
+  content.all(tree => match tree {
+    :leaf(value) | :node(value, _) => sent.has(value)
+    :hole(_) => @has_sent_top(@parts_of(tree), sent)
+    else => true
+  })
+}
+
+fn Model.parts_of(self, tree: Tree<Text>) -> List<Tree<Text>> {
+  match tree {
+    :leaf(_) => []
+    :hole(name) => if @is_answered(name) { @answer(name) } else { [] }
+    :section(_, notice, content) => @content_of(notice, content)
+    :node(_, parts) | :boundary(_, parts) | :in_order(parts) | :together(parts) => parts
+  }
+}

@@ -2,7 +2,7 @@
 // travel as JSON, one to a line, as a server would send them.
 import json
 import random
-import treestream { Message, Node, Piece, Receiver, Sender, Tree, holes_in }
+import treestream { FillIn, Message, Node, Piece, Place, Receiver, Sender, Tree, holes_in }
 import ./model { Model }
 
 // A page, and the fill or the stand-in for each of its holes.
@@ -14,6 +14,7 @@ type Generator {
   // Some trees, and some nodes of temporary content, go inside a chain of up to this many nodes.
   max_chain: Int,
   has_failures: Bool,
+  has_together: Bool,
   hole_count: Int = 0,
   value_count: Int = 0,
 }
@@ -23,8 +24,16 @@ fn random_script(
   max_holes: Int,
   max_chain: Int = 0,
   has_failures: Bool = false,
+  has_together: Bool = true,
 ) -> Script {
-  var generator = Generator { rng: random.new(seed), max_holes, max_chain, has_failures }
+  var generator = Generator {
+    rng: random.new(seed),
+    max_holes,
+    max_chain,
+    has_failures,
+    has_together,
+  }
+
   first = if has_failures and seed % 2 == 0 { generator.section(3) } else { generator.tree(4) }
   var script = Script { page: [first, generator.tree(3)], answers: Model {} }, count = 0
   while count < generator.hole_count {
@@ -71,8 +80,8 @@ fn Generator.tree(edit self, depth: Int) -> Tree<Text> {
     3 => :node(value, @trees(depth - 1))
     4 | 5 if @has_failures and @rng.below(4) > 0 => @section(depth - 1)
     4 | 5 => :boundary(@finished(2), @trees(depth - 1))
-    6 | 7 => :in_order(@trees(depth - 1))
-    else => :together(@trees(depth - 1))
+    8 if @has_together => :together(@trees(depth - 1))
+    else => :in_order(@trees(depth - 1))
   }
 }
 
@@ -100,6 +109,8 @@ type Run {
   dropped: List<Text> = [],
   // Every value that has been sent, other than in a fallback.
   sent: List<Text> = [],
+  // The places that the last flush left waiting.
+  waiting: List<Place> = [],
 }
 
 fn Run.new(script: Script) -> Run {
@@ -162,14 +173,7 @@ fn Run.give_up(take self, script: Script) {
 }
 
 fn Run.deliver(edit self, script: Script) {
-  if @sender.flush() is some(message) {
-    line = json.encode_deep(message)
-    arrived = json.decode<Message<Text>>(line)
-    expect arrived == message and not line.contains("\n")
-    for fill_in in arrived.fill_ins { list_sent(fill_in.content, edit @sent) }
-    @receiver.apply(arrived)
-  }
-
+  if @sender.flush() is some(message) { @receive(message) }
   expect @sender.flush() is none
   expect @receiver.view() == @model.view(script.page)
   expect @sender.is_complete() == @unfilled.is_empty()
@@ -182,6 +186,14 @@ fn Run.deliver(edit self, script: Script) {
     list_shown(@receiver.view(), edit shown)
     expect @sent.sorted() == shown.sorted()
   }
+}
+
+fn Run.receive(edit self, message: Message<Text>) {
+  line = json.encode_deep(message)
+  arrived = json.decode<Message<Text>>(line)
+  expect arrived == message and not line.contains("\n")
+  for fill_in in arrived.fill_ins { list_sent(fill_in.content, edit @sent) }
+  @receiver.apply(arrived)
 }
 
 fn list_sent(pieces: [Piece<Text>], edit values: List<Text>) {
@@ -250,4 +262,85 @@ fn try_random_order(script: Script, order: u32, gives_up: Bool = false) {
   }
 
   run.deliver(script)
+}
+
+// The fill-ins that a flush would return now.
+fn Run.peek(self, limit: Size? = none) -> List<FillIn<Text>> {
+  var sender = copy @sender
+  message = sender.flush(limit) else return []
+  message.fill_ins
+}
+
+// Delivers a flush with a limit, and returns whether there was a message.
+fn Run.deliver_some(edit self, script: Script, limit: Size, has_together: Bool) -> Bool {
+  due = @peek()
+  expect due.map(fill_in => fill_in.place).first_items(@waiting.size) == @waiting
+  first_batch = @peek(1).size
+  message = @sender.flush(limit) else {
+    expect (limit == 0 or due.is_empty()) and @peek() == due
+    return false
+  }
+
+  count = message.fill_ins.size
+  expect limit > 0 and message.fill_ins == due.first_items(count)
+  if has_together {
+    expect count <= limit or count == first_batch
+    expect count == due.size or count + @peek(1).size > limit
+  } else {
+    expect count == min(limit, due.size)
+  }
+
+  @receive(message)
+  @waiting = due[count..].map(fill_in => fill_in.place)
+  expect @model.keeps_groups(script.page, Set.of(@sent))
+  is_last = @unfilled.is_empty() and @waiting.is_empty()
+  expect @sender.is_complete() == is_last and @receiver.is_complete() == is_last
+  true
+}
+
+// Flushes with limits until none is returned, which has to leave a plain flush nothing to do.
+fn Run.drain(edit self, script: Script, edit rng: random.Rng, has_together: Bool) {
+  while @deliver_some(script, 1 + rng.below(3), has_together) {}
+  expect @peek().is_empty()
+  @deliver(script)
+}
+
+fn try_limits(seed: u32, order: u32, has_together: Bool) {
+  script = random_script(seed, 40, has_failures: seed % 3 == 0, has_together: has_together)
+  var run = Run.new(script), rng = random.new(order)
+  while not run.unfilled.is_empty() {
+    match rng.below(24) {
+      0..=5 => _ = run.deliver_some(script, rng.below(3), has_together)
+      6 => run.drain(script, edit rng, has_together)
+      7 if not run.dropped.is_empty() => run.answer_late(script, rng.below(run.dropped.size))
+      8 => {
+        // The stand-in is empty, since the model can't tell copies of a value apart.
+        var ended = copy run
+        for name in ended.sender.give_up([]) { ended.model.stand_ins[name] = [] }
+        ended.unfilled = []
+        ended.drain(Script { page: script.page, answers: ended.model }, edit rng, has_together)
+      }
+      else => run.fill(script, rng.below(run.unfilled.size))
+    }
+  }
+
+  run.drain(script, edit rng, has_together)
+}
+
+test "flushes with limits take from the front, keep the groups' rules, and end as a plain one does" {
+  has_together = each(true, false)
+  for seed in 0..500 { try_limits(u32(seed), u32(seed), has_together) }
+}
+
+test "so do flushes with limits in a drawn tree and order" (seed: u32, order: u32) {
+  try_limits(seed, order, has_together: true)
+}
+
+test "the model notices a group that's split or out of order" {
+  children: List<Tree<Text>> = [:leaf("a"), :boundary([], [:leaf("b")])]
+  (a, b) = (each(true, false), each(true, false))
+  sent = Set<Text>.of([if a { "a" } else { "" }, if b { "b" } else { "" }])
+  model = Model {}
+  expect model.keeps_groups([:together(children)], sent) == (a == b)
+  expect model.keeps_groups([:in_order(children)], sent) == (a or not b)
 }
