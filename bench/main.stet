@@ -87,6 +87,25 @@ fn measure_failures(title: Str, is_nested: Bool, order: [Int]) {
   Console.print("{title}: {link.receiver.next_number} messages in {elapsed.ms()} ms")
 }
 
+// Fills the holes in the given order and gives up on the rest, and only then sends the backlog, one
+// fill-in at a time.
+fn measure_backlog(title: Str, take page: List<Tree<Int>>, order: [Int], message_count: Int) {
+  start = Clock.monotonic()
+  var link = Link { sender: Sender.new(page), receiver: Receiver.new() }
+  link.deliver()
+  for n in order { link.sender.fill("{n}", [:leaf(n)]) }
+  _ = link.sender.give_up([])
+  while not link.sender.is_complete() {
+    link.receiver.apply(link.sender.flush(limit: 1) else panic("a fill-in is lost"))
+  }
+
+  view = link.receiver.view()
+  elapsed = Clock.monotonic() - start
+  if view.map(node => node.value) != order.sorted() { panic("the wrong tree arrived") }
+  if link.receiver.next_number != message_count { panic("the limit wasn't kept") }
+  Console.print("{title}: {link.receiver.next_number} messages in {elapsed.ms()} ms")
+}
+
 fn main() {
   forward = List.filled_by(hole_count, n => Int(n))
   backward = forward.reversed()
@@ -114,4 +133,8 @@ fn main() {
   measure_failures("nested sections fail, innermost first", is_nested: true, order: backward)
   measure_failures("giving up on sections side by side", is_nested: false, order: [])
   measure_failures("giving up on nested sections", is_nested: true, order: [])
+  measure_backlog("a backlog in order", [:in_order(forward.map(slow))], backward, hole_count + 1)
+  measure_backlog("a backlog after giving up", forward.map(slow), [], hole_count + 1)
+  pairs = forward.chunks(2).map(pair => Tree<Int>.together(pair.map(slow)))
+  measure_backlog("a backlog of all-together pairs", pairs, forward, hole_count / 2 + 1)
 }
