@@ -17,6 +17,9 @@ pub type Step =
   | fail_hole(name: Text, stand_in: List<Node<Text>>)
   | give_up(stand_in: List<Node<Text>>)
   | deliver
+  | deliver_some(limit: Size)
+
+pub type Limit = Size where it > 0
 
 pub data Ending {
   view: List<Node<Text>>,
@@ -26,8 +29,10 @@ pub data Ending {
   is_received: Bool,
 }
 
-// Takes any steps in any order, and then delivers what's ready.
-pub fn send(take page: List<Tree<Text>>, steps: [Step]) -> Ending fails HoleError | MessageError {
+// Takes any steps in any order, and then delivers what's ready: by one plain flush, or else by
+// flushing with a limit until none is returned.
+pub fn send(take page: List<Tree<Text>>, steps: [Step], limit: Limit? = none) -> Ending
+    fails HoleError | MessageError {
   spec made = progress(old page, steps)
 
   // The receiver accepts every message. So none refers to a place that it hasn't been given, or
@@ -75,7 +80,11 @@ pub fn send(take page: List<Tree<Text>>, steps: [Step]) -> Ending fails HoleErro
     take_step(edit sender, edit receiver, step, proof_only(progress(old page, steps[..at])))
   }
 
-  deliver(edit sender, edit receiver)
+  match limit {
+    none => _ = deliver(edit sender, edit receiver, none)
+    some(most) => drain(edit sender, edit receiver, most)
+  }
+
   proof wants_the_unfilled(sender, made.fills)
   proof if made.is_finished() { every_hole_has_a_name(old page, made.fills) }
 
@@ -149,6 +158,35 @@ pub proof fn giving_up_ends_the_stream(page: List<Tree<Text>>, steps: [Step]) {
   if has_no_hole(tree) { no_hole_shows_all(tree) }
 }
 
+// Flushing with any limits, until one above 0 returns none, ends just as one plain flush would.
+pub proof fn limits_end_as_a_plain_flush(
+  page: List<Tree<Text>>,
+  steps: List<Step>,
+  with_flushes: List<Step>,
+  last: Limit,
+) {
+  require steps.is_prefix_of(with_flushes)
+  require every step in with_flushes[steps.size..] { step is :deliver_some(_) }
+  claim if send(page, steps) returns plain and send(page, with_flushes, last) returns limited {
+    limited == plain
+  }
+
+  flushes_answer_nothing(page, steps, with_flushes)
+  if send(page, steps) returns plain and send(page, with_flushes, last) returns limited {
+    shapes_lose_nothing(plain.view, limited.view)
+  }
+}
+
+proof fn flushes_answer_nothing(page: [Tree<Text>], steps: [Step], with_flushes: [Step]) {
+  require steps.is_prefix_of(with_flushes)
+  require every step in with_flushes[steps.size..] { step is :deliver_some(_) }
+  claim identical(progress(page, with_flushes), progress(page, steps))
+
+  if with_flushes.size > steps.size {
+    flushes_answer_nothing(page, steps, with_flushes[..with_flushes.size - 1])
+  }
+}
+
 // The steps may give these answers in any order, repeat them, leave out those that would be late,
 // and deliver at any time.
 pub spec fn only_use(steps: [Step], fills: Fills<Text>) -> Bool {
@@ -157,7 +195,7 @@ pub spec fn only_use(steps: [Step], fills: Fills<Text>) -> Bool {
       :fill(name, trees) => fills.get(name) == Answer { trees }
       :fail_hole(name, stand_in) => fills.get(name) == failure(stand_in)
       :give_up(_) => false
-      :deliver => true
+      :deliver | :deliver_some(_) => true
     }
   }
 }
@@ -200,7 +238,8 @@ fn take_step(
       proof answers_alike(name, failure(stand_in), made, old sender, sender)
     }
     :give_up(stand_in) => _ = sender.give_up(stand_in)
-    :deliver => deliver(edit sender, edit receiver)
+    :deliver => _ = deliver(edit sender, edit receiver, none)
+    :deliver_some(limit) => _ = deliver(edit sender, edit receiver, limit)
   }
 }
 
@@ -225,16 +264,39 @@ proof fn answers_alike(
   prove every other in hole_names(answer.trees) { before.is_taken(other) == made.taken.has(other) }
 }
 
-fn deliver(edit sender: Sender<Text>, edit receiver: Receiver<Text>) fails MessageError {
+// Returns whether there was a message.
+fn deliver(edit sender: Sender<Text>, edit receiver: Receiver<Text>, limit: Size?) -> Bool
+    fails MessageError {
   proved require are_in_step(sender, receiver)
-  claim succeeds and are_in_step(sender, receiver) and sender.is_flushed()
+  claim succeeds and are_in_step(sender, receiver)
+  claim if succeeds and result { sender.due().size < (old sender).due().size }
+  claim if succeeds and (limit is none or (limit != 0 and not result)) { is_drained(sender) }
   claim if sends_outline_first(old sender) { sends_outline_first(sender) }
   claim sender.has_answers_of(old sender)
-  claim sender.is_complete() == sender.unfilled_holes().is_empty()
   claim receiver.is_complete() == sender.is_complete()
   claim never panics except [count_one_more]
 
-  if sender.flush() is some(message) { receiver.apply(message) }
+  message = sender.flush(limit) else return false
+  receiver.apply(message)
+  true
+}
+
+fn drain(edit sender: Sender<Text>, edit receiver: Receiver<Text>, limit: Limit)
+    fails MessageError {
+  proved require are_in_step(sender, receiver) and sends_outline_first(sender)
+  claim succeeds and are_in_step(sender, receiver) and sends_outline_first(sender)
+  claim sender.has_answers_of(old sender) and is_drained(sender)
+  claim receiver.is_complete() == sender.is_complete()
+  claim never panics except [count_one_more]
+  claim terminates
+
+  loop {
+    decreases sender.due().size
+    invariant are_in_step(sender, receiver) and sends_outline_first(sender)
+    invariant sender.has_answers_of(old sender)
+
+    if not deliver(edit sender, edit receiver, limit) { return }
+  }
 }
 
 // What the steps so far come to. This says what each call means, and knows nothing of the sender.
@@ -262,7 +324,7 @@ spec fn Progress.after(self, step: Step) -> Progress {
     :fill(name, trees) => @after_answer(name, Answer { trees })
     :fail_hole(name, stand_in) => @after_answer(name, failure(stand_in))
     :give_up(stand_in) => Progress { ..self, fills: @giving_up(@names, failure(stand_in)) }
-    :deliver => self
+    :deliver | :deliver_some(_) => self
   }
 }
 
@@ -322,11 +384,15 @@ spec fn has_made(sender: Sender<Text>, made: Progress) -> Bool {
 }
 
 pub spec fn never_fail(steps: [Step]) -> Bool {
-  every step in steps { step is :fill(_, _) | :deliver }
+  every step in steps { step is :fill(_, _) | :deliver | :deliver_some(_) }
 }
 
 spec fn wants_nothing(sender: Sender<Text>) -> Bool {
   every name: Text { not sender.is_unfilled(name) }
+}
+
+spec fn is_drained(sender: Sender<Text>) -> Bool {
+  sender.is_flushed() and sender.is_complete() == sender.unfilled_holes().is_empty()
 }
 
 spec fn sends_outline_first(sender: Sender<Text>) -> Bool {

@@ -38,3 +38,9 @@ test "runs with a failure end complete, with or without a late answer, and so do
   ending = send(offer, steps)
   expect ending.view == [Node { value: "sorry" }] and ending.is_sent and ending.is_received
 }
+
+test "a run with limits ends complete, as it does with a plain flush" {
+  steps: List<Step> = [:deliver, fill("b"), fill("a")]
+  ending = send(page, steps + [:deliver_some(each(0, 1))], limit: 1)
+  expect ending == send(page, steps) and ending.is_sent and ending.is_received
+}

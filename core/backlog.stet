@@ -8,7 +8,9 @@ import ./message {
   FillIn, Piece, Place, are_distinct, count_one_more, new_places, placeholders, root, targets,
 }
 import ./rules { Shape }
-import ./schedule { GateId, HoleId, Schedule, open_gates_have_no_holes, root_gate, root_hole }
+import ./schedule {
+  GateId, HoleId, Schedule, open_gates_have_no_holes, root_gate, root_hole, takes_front,
+}
 import ./sections { SectionId, Sections, is_lost }
 
 // What holes were filled with, and what goes in the places that the receiver awaits. Content moves
@@ -59,9 +61,10 @@ internal fn Backlog.is_empty(self) -> Bool { @awaited.is_empty() }
 internal fn Backlog.take_due(edit self, edit schedule: Schedule, limit: Size?) -> List<FillIn<T>> {
   proved require @matches(schedule) and schedule.has_dropped_all()
   claim @matches(schedule) and @is_later_than(old self)
-  claim schedule.has_holes_of(old schedule) and schedule.has_nothing_due()
+  claim schedule.has_holes_of(old schedule)
+  claim takes_front(targets(result), schedule.batches(), (old schedule).batches(), limit)
   claim schedule.has_just_sent(targets(result), new_places(result), old schedule)
-  claim if schedule.is_all_filled() { @is_empty() }
+  claim if schedule.is_all_filled() { @is_empty() == schedule.has_nothing_due() }
   claim @keeps_promises(result, old self, old schedule)
   claim never panics except [count_one_more]
   claim terminates
@@ -177,7 +180,18 @@ fn Backlog.take_step(edit self, edit schedule: Schedule, edit builder: Builder<T
     :send(:section(notice, fallback, content)) => if not schedule.is_open(notice.gate) {
       // It may yet fail, so the notice is kept with the content.
       gate = notice.gate
+      spec whole = Held.section(notice, fallback, content)
+      spec kept = Held.section(notice, [], content)
       place = @put_off(edit schedule, gate, [:section(notice, [], content)])
+      prove every future: Future<T> {
+        if @has_places_of(future) {
+          identical(future.of_piece(:placeholder(place, fallback)), future.of_held(whole))
+        }
+      } by {
+        prove identical(@promises[place], Promise { gate, content: [kept] })
+        prove identical(future.of_content([kept]), future.of_held(kept))
+      }
+
       builder.siblings.push(:placeholder(place, fallback))
     } else if schedule.sections.has_failed(notice.section) {
       @discard(schedule, content)

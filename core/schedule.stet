@@ -177,6 +177,7 @@ internal fn Schedule.add_place(edit self, gate: GateId) -> Place {
   require gate < @gates.size and not @is_open(gate)
   claim result == old @place_count and @place_count == result + 1
   claim @place_gates == old @place_gates + [gate] and @has_holes_of(old self)
+  claim @batches() == (old self).batches()
   claim every other: Place {
     @is_pending(other) == (other == result or (old self).is_pending(other))
   }
@@ -244,11 +245,13 @@ internal fn Schedule.take_due(edit self, limit: Size? = none) -> List<Place> {
     @is_pending(place) == ((old self).is_pending(place) and not result.has(place))
   }
 
-  claim @has_nothing_due() and @has_holes_of(old self)
+  claim takes_front(result, @batches(), (old self).batches(), limit) and @has_holes_of(old self)
   claim every place in result { @is_open(@place_gates[place]) }
   claim if @is_all_filled() {
-    @is_all_open() and every place: Place { not @is_pending(place) }
+    @is_all_open() and @has_nothing_due() == every place: Place { not @is_pending(place) }
   }
+
+  claim terminates
 
   prove every id in 0..@gates.size {
     if @is_all_filled() { @is_open(id) }
@@ -258,6 +261,10 @@ internal fn Schedule.take_due(edit self, limit: Size? = none) -> List<Place> {
 
   var places = List<Place>()
   while @due.first() is some(gate) {
+    decreases @due.size
+    invariant @has_taken(places, old self)
+    invariant if limit is some(most) { places.size <= most or @due.size + 1 == old @due.size }
+
     batch = @gates[gate].places
     if limit is some(most) and not places.is_empty() and places.size + batch.size > most { break }
     places.extend(batch)
@@ -333,8 +340,30 @@ pub spec fn Schedule.is_pending(self, place: Place) -> Bool {
     and (not @gates[@place_gates[place]].is_open or @due.items().has(@place_gates[place]))
 }
 
+// The places that are due, oldest first, in batches that share a gate.
+pub spec fn Schedule.batches(self) -> [[Place]] {
+  opaque
+
+  @due.items().map(id => @gates[id].places)
+}
+
 // Every place that's pending is behind a closed gate.
-pub spec fn Schedule.has_nothing_due(self) -> Bool { @due.is_empty() }
+pub spec fn Schedule.has_nothing_due(self) -> Bool { @batches().size == 0 }
+
+// These places are the first of the batches that were due, and the others are left. They're as many
+// whole batches as fit in the limit, or else just the first.
+pub spec fn takes_front(places: [Place], left: [[Place]], due: [[Place]], limit: Size?) -> Bool {
+  count = due.size - left.size
+  count >= 0
+    and places == due[..count].flat_map(batch => batch)
+    and left == due[count..]
+    and (places.size == 0) == (due.size == 0)
+    and match limit {
+      none => left.size == 0
+      some(most) => (places.size <= most or count == 1)
+        and (left.size == 0 or places.size + left[0].size > most)
+    }
+}
 
 pub spec fn Schedule.has_places_of(self, other: Schedule) -> Bool {
   @place_gates == other.place_gates

@@ -10,7 +10,7 @@ import ./layout {
 }
 import ./message { Message, Place, are_distinct, count_one_more, new_places, root, targets }
 import ./rules { drafts, page_view, wants }
-import ./schedule { HoleId, Schedule }
+import ./schedule { HoleId, Schedule, takes_front }
 import ./tree { Answer, Fills, Node, Tree, failure, hole_names, holes_in, trees_of }
 
 pub type Sender<T: Owned> { state: State<T>, pub readonly next_number: Size }
@@ -134,14 +134,25 @@ pub fn Sender.flush(edit self, limit: Size? = none) -> Message<T>? {
   }
 
   claim @has_answers_of(old self)
-  claim carries_on(self, old self) and @is_flushed()
+  claim carries_on(self, old self)
+  claim if limit is none { @is_flushed() }
+  claim (result is none) == (limit == 0 or (old self).is_flushed())
+  claim if limit == 0 { identical(self, old self) }
+  claim if result is some(message) {
+    takes_front(targets(message.fill_ins), @due(), (old self).due(), limit)
+  } else {
+    @due() == (old self).due()
+  }
+
   claim every future: Future<T> {
     if result is some(message) and allows(self, future) {
       every fill_in in message.fill_ins { future.fills_in(fill_in) }
     }
   }
 
-  claim @is_complete() == @unfilled_holes().is_empty()
+  claim if limit != 0 {
+    @is_complete() == (@is_flushed() and @unfilled_holes().is_empty())
+  }
 
   // The order of the fills decides how deep a message is, so no depth may use up the stack.
   claim never panics except [count_one_more]
@@ -207,7 +218,10 @@ pub spec fn Sender.has_just_sent(self, message: Message<T>, before: Sender<T>) -
 // The names of all the holes, filled or not, oldest first. Those in late fills are left out.
 pub spec fn Sender.names(self) -> [Text] { @state.layout.names() }
 
-// Nothing has become due since the last flush.
+// The places that a plain flush would fill in, in its order, in batches that can't be split.
+pub spec fn Sender.due(self) -> [[Place]] { @state.schedule.batches() }
+
+// Nothing is due.
 pub spec fn Sender.is_flushed(self) -> Bool { @state.schedule.has_nothing_due() }
 
 // The page, as the caller gave it.

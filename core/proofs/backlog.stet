@@ -44,7 +44,7 @@ spec fn mentions_in<T: Owned>(contents: Map<Size, List<Held<T>>>, hole: HoleId) 
 spec fn has_given(schedule: Schedule, places: [Place], before: Schedule) -> Bool {
   schedule.has_just_sent([], places, before)
     and schedule.has_holes_of(before)
-    and (if before.has_nothing_due() { schedule.has_nothing_due() })
+    and schedule.batches() == before.batches()
     and if before.is_all_open() { places.size == 0 }
 }
 

@@ -16,6 +16,22 @@ spec fn are_due(due: [GateId], gates: [Gate]) -> Bool {
   }
 }
 
+// The only change since `before` is that some gates have left the front of the queue, and these are
+// their places.
+spec fn Schedule.has_taken(self, places: [Place], before: Schedule) -> Bool {
+  count = before.due.size - @due.size
+  count >= 0
+    and identical(@gates, before.gates)
+    and @due.items() == before.due.items()[count..]
+    and places == before.batches()[..count].flat_map(batch => batch)
+    and (places.size == 0) == (count == 0)
+    and are_distinct(places)
+    and every place: Place {
+      places.has(place)
+        == (place < @place_count and before.due.items()[..count].has(@place_gates[place]))
+    }
+}
+
 // Each gate is among the followers of the one that it comes after.
 spec fn is_linked(gates: [Gate]) -> Bool {
   every id, gate in gates {
