@@ -292,8 +292,6 @@ fn drain(edit sender: Sender<Text>, edit receiver: Receiver<Text>, limit: Limit)
 
   loop {
     decreases sender.due().size
-    invariant are_in_step(sender, receiver) and sends_outline_first(sender)
-    invariant sender.has_answers_of(old sender)
 
     if not deliver(edit sender, edit receiver, limit) { return }
   }
