@@ -112,6 +112,30 @@ dropped too, and their names are checked and taken as usual.
 At a deadline, call `give_up` with one stand-in, and then `flush`. The tree ends as if each unfilled
 hole had failed. They all count as dropped, so each may still get one late answer.
 
+## Limits
+When one slow row holds up thousands, a plain `flush` sends them all in one large message. To send
+such a backlog a little at a time, give `flush` the most fill-ins that you want in a message:
+
+```stet
+while sender.flush(limit: 50) is some(message) { receiver.apply(message) }
+```
+
+It takes them from the front of those that a plain flush would list, so what has been due longest
+goes first. The rest wait for later flushes, limited or plain. A fill-in counts as one whatever its
+size, and is never split. That goes for the outline too, which has all that's ready when it's sent.
+
+A limit of 0 returns none and changes nothing. Any other limit returns none only when a plain flush
+would, and by then the receiver shows just what one plain flush would have left it showing. Messages
+have the same form and numbering, so a receiver needn't know about limits.
+
+You can fill holes, fail them and give up between these flushes. A fill-in that had to wait carries
+all that's ready inside it by the time it's sent. Neither end is complete until the last fill-in has
+gone, even after `give_up`, so keep flushing until you get none.
+
+**An all-together group is never split, so it can take a message over the limit.** Each of its
+children has a fill-in of its own. If they don't all fit, the message ends before them, and if
+they're first in line, they get a message to themselves.
+
 ## Calls
 | Call | What it does |
 |-|-|
@@ -120,6 +144,7 @@ hole had failed. They all count as dropped, so each may still get one late answe
 | `sender.fail_hole(name, stand_in)` | Says that a hole has failed, and returns the names that this drops, oldest first. It's refused if the hole is unknown or filled. |
 | `sender.give_up(stand_in)` | Gives up on all the unfilled holes, and returns their names, oldest first. It's the sender's only call that needs `T` to be `Copy`. |
 | `sender.flush()` | Returns one message with all that can now be revealed, or none. Call it after `new`, and after each of the three calls above, or a batch of them. |
+| `sender.flush(limit: n)` | The same, but with at most `n` fill-ins, or else one all-together group. The rest wait. A negative limit is a panic. |
 | `holes_in(trees)` | Names the holes in some trees, so that you can start their work. |
 | `sender.unfilled_holes()` | Names the holes that are left, oldest first, without those that are dropped. |
 | `sender.is_wanted(name)` | Says whether `unfilled_holes` would list a name, in one lookup. |
@@ -154,24 +179,29 @@ and a client in another language has to as well. The first line's content would 
 ## Size
 Time and memory grow in step with the tree. Sending and receiving a million holes takes about a
 second and a half (bench/main.stet), and failing a million sections, side by side or nested, about
-two. A failed section's content is freed when its notice is sent. Each call of `view` copies the
-whole tree, so on a long stream, patch from the fill-ins instead. Over JSON, one value can nest 140
-levels deep, and a deeper one may fail with `TooDeep`.
+two. A backlog of a million takes no longer when it's sent one fill-in at a time. A failed section's
+content is freed when its notice is sent. Each call of `view` copies the whole tree, so on a long
+stream, patch from the fill-ins instead. Over JSON, one value can nest 140 levels deep, and a deeper
+one may fail with `TooDeep`.
 
 The stack limits how deep the trees given to one call can be, including notices and stand-ins, and
 running out of it is a panic. A native program has room for 50,000 levels of Text, and fewer of
 larger values. A tree that's built from several fills can be of any depth.
 
 ## What's proved, and what's tested
-Proved, for any page, and any fills, failures, late answers, giving up and deliveries in any order
-(proved.stet):
+Proved, for any page, and any fills, failures, late answers, giving up and flushes in any order, with
+any limits (proved.stet). A *delivery* here is one plain flush, or flushes with limits above 0 until
+none is returned.
 - A message refers only to places that the receiver was given earlier, and fills each in only once.
   A receiver accepts every message from its sender.
 - After each delivery, `view` returns just what the rules under Trees and Failures say of your page
-  and your answers so far, with every value, fallback and notice in its spot. So no boundary is
-  revealed while it has an uncovered hole, groups keep their order or appear together, and nothing
-  is held back longer than it has to be. What's shown depends on which holes are filled or have
-  failed, and not on their order.
+  and your answers so far, with every value, fallback and notice in its spot. So at that point no
+  boundary is revealed that has an uncovered hole, groups keep their order or appear together, and
+  nothing is held back. What's shown depends on which holes are filled or have failed, and not on
+  their order. **Any limits end just as one plain flush would.**
+- A flush with a limit fills in the first of the places that a plain flush would, and leaves the
+  rest in order. It takes as many whole batches as fit, or else just the first. A limit of 0 changes
+  nothing, and any other returns none only when a plain flush would (core/sender.stet).
 - A section that fails shows only its fallback or its notice, both before and after it fails
   (`failed_content_was_never_shown`, in core/proofs/rules.stet).
 - No message is sent while the page has an uncovered hole, and the outline comes with the first
@@ -184,6 +214,7 @@ Proved, for any page, and any fills, failures, late answers, giving up and deliv
   notice in its own.
 - Both ends are complete after the first delivery that finds every hole filled or dropped, and no
   sooner. So they are after the delivery that follows `give_up`, and then no fallback is left.
+  Neither is complete while a place awaits its fill-in.
 - `unfilled_holes` and `is_wanted` go by just the holes that are left. `fail_hole` and `give_up`
   return just the names that they drop (core/sender.stet).
 - A fill, a failure or a message is refused only for the reasons in the table, and then changes
@@ -203,11 +234,16 @@ Only tested:
 - That `flush` returns none when there's nothing new, and sends no fallback that isn't needed.
 - That the messages carry each value of the complete tree once, and nothing else but fallbacks. So
   a failed section's content is never even sent, and nothing else that was shown is taken back.
+- That a batch is one fill-in, or else the children of one all-together group, and that what becomes
+  due later goes behind what's waiting.
+- What's shown while a limit leaves fill-ins waiting: that groups keep their rules in each message,
+  and that each fill-in is just what a plain flush would have sent at that time.
 - That `fail_hole` lists its names oldest first.
 - Which error a refusal gives, and the sizes and times above.
 
 The main test sends drawn trees through JSON, and compares the receiver with a plain model after
 every fill, in every order for 1,000 trees of up to five holes, and in random orders for larger and
 deeper ones. It does the same with sections and failures, giving up along the way, and mixes late
-answers into the random orders. That model shares no code with core/rules.stet, so a slip in just
-one of them is caught.
+answers into the random orders. Other runs flush with drawn limits, and compare each message with a
+plain flush of a copy. The model shares no code with core/rules.stet, so a slip in just one of them
+is caught.
