@@ -189,9 +189,9 @@ running out of it is a panic. A native program has room for 50,000 levels of Tex
 larger values. A tree that's built from several fills can be of any depth.
 
 ## What's proved, and what's tested
-Proved, for any page, and any fills, failures, late answers, giving up and flushes in any order, with
-any limits (proved.stet). A *delivery* here is one plain flush, or flushes with limits above 0 until
-none is returned.
+Proved, for any page, and any fills, failures, late answers, giving up and flushes in any order,
+with any limits (proved.stet). A *delivery* here is one plain flush, or flushes with limits above 0
+until none is returned.
 - A message refers only to places that the receiver was given earlier, and fills each in only once.
   A receiver accepts every message from its sender.
 - After each delivery, `view` returns just what the rules under Trees and Failures say of your page
@@ -205,16 +205,16 @@ none is returned.
 - A section that fails shows only its fallback or its notice, both before and after it fails
   (`failed_content_was_never_shown`, in core/proofs/rules.stet).
 - No message is sent while the page has an uncovered hole, and the outline comes with the first
-  flush after that.
+  delivery after that.
 - When a boundary is revealed, each tree at the top of its content shows something, unless it is or
   has an empty group, a hole that's filled with no trees, or a further boundary
   (`no_blank_is_revealed`, in core/proofs/rules.stet).
 - **Every order of fills and failures ends in the same complete tree,** whether or not late answers
   come. That's the page with each fill or stand-in in its hole's place, and each failed section's
   notice in its own.
-- Both ends are complete after the first delivery that finds every hole filled or dropped, and no
-  sooner. So they are after the delivery that follows `give_up`, and then no fallback is left.
-  Neither is complete while a place awaits its fill-in.
+- Both ends are complete after the first delivery that finds every hole filled or dropped, and
+  never while a hole is left or a fill-in waits. So they are after the delivery that follows
+  `give_up`, and then no fallback is left.
 - `unfilled_holes` and `is_wanted` go by just the holes that are left. `fail_hole` and `give_up`
   return just the names that they drop (core/sender.stet).
 - A fill, a failure or a message is refused only for the reasons in the table, and then changes
