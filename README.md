@@ -144,7 +144,7 @@ they're first in line, they get a message to themselves.
 | `sender.fail_hole(name, stand_in)` | Says that a hole has failed, and returns the names that this drops, oldest first. It's refused if the hole is unknown or filled. |
 | `sender.give_up(stand_in)` | Gives up on all the unfilled holes, and returns their names, oldest first. It's the sender's only call that needs `T` to be `Copy`. |
 | `sender.flush()` | Returns one message with all that can now be revealed, or none. Call it after `new`, and after each of the three calls above, or a batch of them. |
-| `sender.flush(limit: n)` | The same, but with at most `n` fill-ins, or else one all-together group. The rest wait. A negative limit is a panic. |
+| `sender.flush(limit: n)` | The same, but with at most `n` fill-ins, or else one all-together group. The rest wait. A limit that's negative or above 2^56 is a panic. |
 | `holes_in(trees)` | Names the holes in some trees, so that you can start their work. |
 | `sender.unfilled_holes()` | Names the holes that are left, oldest first, without those that are dropped. |
 | `sender.is_wanted(name)` | Says whether `unfilled_holes` would list a name, in one lookup. |
@@ -190,28 +190,32 @@ larger values. A tree that's built from several fills can be of any depth.
 
 ## What's proved, and what's tested
 Proved, for any page, and any fills, failures, late answers, giving up and flushes in any order,
-with any limits (proved.stet). A *delivery* here is one plain flush, or flushes with limits above 0
-until none is returned.
+with any limits (proved.stet). A *delivery* here means that the receiver has caught up: it has
+applied one plain flush, or flushes with limits above 0 until none was returned.
 - A message refers only to places that the receiver was given earlier, and fills each in only once.
   A receiver accepts every message from its sender.
 - After each delivery, `view` returns just what the rules under Trees and Failures say of your page
-  and your answers so far, with every value, fallback and notice in its spot. So at that point no
-  boundary is revealed that has an uncovered hole, groups keep their order or appear together, and
-  nothing is held back. What's shown depends on which holes are filled or have failed, and not on
-  their order. **Any limits end just as one plain flush would.**
+  and your answers so far, with every value, fallback and notice in its spot. So at that point:
+  - No boundary is revealed that has an uncovered hole, groups keep their order or appear together,
+    and nothing is held back.
+  - What's shown depends on which holes are filled or have failed, and not on their order.
+    **Any limits end just as one plain flush would.**
+  - A section that fails shows only its fallback or its notice, both before and after it fails
+    (`failed_content_was_never_shown`, in core/proofs/rules.stet).
+  - Each tree at the top of a revealed boundary's content shows something, unless it is or has an
+    empty group, a hole that's filled with no trees, or a further boundary (`no_blank_is_revealed`,
+    in the same file).
 - A flush with a limit fills in the first of the places that a plain flush would, and leaves the
-  rest in order. It takes as many whole batches as fit, or else just the first. A limit of 0 changes
-  nothing, and any other returns none only when a plain flush would (core/sender.stet).
-- A section that fails shows only its fallback or its notice, both before and after it fails
-  (`failed_content_was_never_shown`, in core/proofs/rules.stet).
+  rest in order. The sender keeps them in *batches* that it never splits, and takes as many as fit,
+  or else just the first. A limit of 0 changes nothing, and any other returns none only when a plain
+  flush would (core/sender.stet).
 - No message is sent while the page has an uncovered hole, and the outline comes with the first
   delivery after that.
-- When a boundary is revealed, each tree at the top of its content shows something, unless it is or
-  has an empty group, a hole that's filled with no trees, or a further boundary
-  (`no_blank_is_revealed`, in core/proofs/rules.stet).
-- **Every order of fills and failures ends in the same complete tree,** whether or not late answers
-  come. That's the page with each fill or stand-in in its hole's place, and each failed section's
-  notice in its own.
+- **Every order of the same fills and failures that completes the stream ends in the same tree,**
+  whether or not late answers come. That's the page with each fill or stand-in in its hole's place,
+  and each failed section's notice in its own. The order can still decide whether a fill is refused,
+  which leaves its hole unfilled. That happens if it comes before the fill that makes its hole, or
+  if another fill, even a late one, has taken one of its holes' names.
 - Both ends are complete after the first delivery that finds every hole filled or dropped, and
   never while a hole is left or a fill-in waits. So they are after the delivery that follows
   `give_up`, and then no fallback is left.
@@ -221,7 +225,8 @@ until none is returned.
   nothing.
 - Every call ends, and none panics, even if a receiver is given messages that no sender made. The
   exceptions are running out of stack in `new`, `fill`, `fail_hole`, `give_up` or `holes_in`,
-  running out of memory, and numbering 2^56 messages or places.
+  running out of memory, numbering 2^56 messages or places, and a limit that's negative or above
+  2^56.
 
 Where the proofs stop:
 - They're checked for trees of Text. The package never looks inside a value.
@@ -234,8 +239,9 @@ Only tested:
 - That `flush` returns none when there's nothing new, and sends no fallback that isn't needed.
 - That the messages carry each value of the complete tree once, and nothing else but fallbacks. So
   a failed section's content is never even sent, and nothing else that was shown is taken back.
-- That a batch is one fill-in, or else the children of one all-together group, and that what becomes
-  due later goes behind what's waiting.
+- That only an all-together group can take a message over its limit. The proofs don't say how large
+  a batch is.
+- That what becomes due later goes behind what's waiting.
 - What's shown while a limit leaves fill-ins waiting: that groups keep their rules in each message,
   and that each fill-in is just what a plain flush would have sent at that time.
 - That `fail_hole` lists its names oldest first.
