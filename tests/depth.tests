@@ -1,8 +1,8 @@
 // Fills that become due together share a message, so the order of the fills decides how deep a
 // message is. That mustn't decide whether the tree arrives.
-import json
-import treestream { Message, Node, Receiver, Sender }
-import ./helpers { slow, written }
+import json { Json }
+import treestream { Message, Node, Receiver, Sender, Tree }
+import ./helpers { json_levels, slow, written }
 
 // A value of 512 bytes, so that a recursion would run out of stack on a tree that's quick to test.
 data Reply { cells: [Int; 64] }
@@ -39,9 +39,14 @@ test "a thread that's deeper than the stack arrives, whether its post comes firs
   expect level.is_empty()
 }
 
-fn deliver_as_json(edit sender: Sender<Text>, edit receiver: Receiver<Text>) {
-  message = sender.flush() else return
-  receiver.apply(json.decode<Message<Text>>(json.encode_deep(message)))
+// Returns the line that was sent, if there was one.
+fn deliver_as_json<T: Json + Owned + Copy>(
+  edit sender: Sender<T>,
+  edit receiver: Receiver<T>,
+) -> Text? {
+  line = json.encode_deep(try sender.flush())
+  receiver.apply(json.decode<Message<T>>(line))
+  line
 }
 
 test "a thread of 300 replies arrives as JSON, whether its post comes first or last" {
@@ -51,12 +56,61 @@ test "a thread of 300 replies arrives as JSON, whether its post comes first or l
   if not is_post_last { sender.fill("post", [:leaf("post")]) }
   for n in 0..300 {
     sender.fill("{n}", [:node("reply", [slow("{n + 1}")])])
-    deliver_as_json(edit sender, edit receiver)
+    _ = deliver_as_json(edit sender, edit receiver)
   }
 
   sender.fill("300", [:leaf("end")])
   if is_post_last { sender.fill("post", [:leaf("post")]) }
-  deliver_as_json(edit sender, edit receiver)
+  _ = deliver_as_json(edit sender, edit receiver)
   expect receiver.is_complete()
   expect written(receiver.view()) == "post {"reply(".repeat(300)}end{")".repeat(300)}"
+}
+
+// A post, and then replies that are each inside the last.
+type Thread<T: Owned> { length: Int, post: T, reply: T, last_reply: T }
+
+fn text_thread(length: Int) -> Thread<Text> {
+  Thread { length, post: "P", reply: "r", last_reply: "r" }
+}
+
+type Arrival<T: Owned> { tree: List<Node<T>>, last_line: Text }
+
+// Delivers the outline, and then a message after each fill, until both ends are complete.
+fn Thread.send<T: Json + Owned + Copy>(self, is_post_last: Bool) -> Arrival<T> {
+  var fills = List<(Text, Tree<T>)>()
+  for n in 1..@length {
+    fills.push(("{n}", :node(@reply, [:boundary([], [:hole("{n + 1}")])])))
+  }
+
+  fills.push(("{@length}", :leaf(@last_reply)))
+  fills.insert(if is_post_last { fills.size } else { 0 }, ("post", :leaf(@post)))
+
+  page: Tree<T> = :in_order([:boundary([], [:hole("post")]), :boundary([], [:hole("1")])])
+  var sender = Sender.new([page]), receiver = Receiver<T>.new()
+  var last_line = deliver_as_json(edit sender, edit receiver) else panic("no hole is uncovered")
+  for (name, tree) in fills {
+    sender.fill(name, [tree])
+    if deliver_as_json(edit sender, edit receiver) is some(line) { last_line = line }
+  }
+
+  expect sender.is_complete() and receiver.is_complete()
+  Arrival { tree: receiver.view(), last_line }
+}
+
+const nested_post = `{"number":1,"fill_ins":[{"place":1,"content":[{"node":["P",[]]}]},`
+
+test "a thread of 16 replies whose post comes last is nested, in 52 levels of JSON" {
+  line = text_thread(16).send(is_post_last: true).last_line
+  replies = `[{"node":["r",`.repeat(16) + "[]" + "]}]".repeat(16)
+  expect line == nested_post + `{"place":2,"content":` + replies + "}]}"
+  expect json_levels(line) == 52
+}
+
+test "a longer one is flat, in 7 levels, and ends as it does when its post comes first" {
+  thread = text_thread(each(17, 63, 100, 300))
+  arrival = thread.send(is_post_last: true)
+  expect json_levels(arrival.last_line) == 7
+  replies = `{"flat":[{"node":["r",0]}` + `,{"node":["r",1]}`.repeat(thread.length - 1) + "]}"
+  expect arrival.last_line == nested_post + `{"place":2,"content":` + replies + "}]}"
+  expect arrival.tree == thread.send(is_post_last: false).tree
 }

@@ -38,3 +38,24 @@ pub fn Link.fill(edit self, name: Str, take trees: List<Tree<Text>>) -> Text {
 
 // Fills a hole with its own name.
 pub fn Link.finish(edit self, name: Str) -> Text { @fill(name, [:leaf(name)]) }
+
+// The most brackets and braces that are open at once in some JSON.
+pub fn json_levels(line: Str) -> Int {
+  var open = 0, most = 0, is_quoted = false, is_escaped = false
+  for byte in line.bytes {
+    match byte {
+      _ if is_escaped => is_escaped = false
+      '\\' => is_escaped = true
+      '"' => is_quoted = not is_quoted
+      '[' | '{' if not is_quoted => open += 1
+      ']' | '}' if not is_quoted => open -= 1
+      else => {}
+    }
+
+    most = max(most, open)
+  }
+
+  most
+}
+
+expect json_levels(`[{"a":[]},"\"[[[","\\",[1]]`) == 3

@@ -1,6 +1,6 @@
 import json { Json }
 import treestream { Message, Node, Receiver, Sender, Tree }
-import ./helpers { slow }
+import ./helpers { slow, written }
 
 // A receiver in another language depends on this shape.
 test "a message is written as JSON" {
@@ -34,6 +34,14 @@ test "content over 100 levels deep is written as a flat list, with each node aft
       + `,{"node":["r",1]}`.repeat(97)
       + "]}"
   )
+}
+
+test "a fallback counts toward the 16 levels that are written in the nested form" {
+  (depth, is_flat) = each((14, false), (15, true))
+  outline = nested_outline<Text>(depth, "r", [slow("a")])
+  line = json.encode_deep(outline)
+  expect line.contains("flat") == is_flat
+  expect json.decode<Message<Text>>(line) == outline
 }
 
 test "a message of any depth can be written, and read back" {
@@ -70,6 +78,14 @@ test "content is read in either form, whatever its depth" {
     `{"flat":[` + List.filled_by(depth, n => `{"node":["r",` + "{min(n, 1)}]}").join(",") + "]}"
   expect json.decode<Message<Text>>(outline_text(each(nested, flat)))
     == nested_outline<Text>(depth, "r", [])
+}
+
+test "an earlier sender's line, with 100 levels in the nested form, is still applied" {
+  line = outline_text(`[{"node":["r",`.repeat(100) + "[]" + "]}]".repeat(100))
+  var receiver = Receiver<Text>.new()
+  receiver.apply(json.decode<Message<Text>>(line))
+  expect receiver.is_complete()
+  expect written(receiver.view()) == "{"r(".repeat(99)}r{")".repeat(99)}"
 }
 
 test "a flat list whose node counts children that aren't there is refused" {
