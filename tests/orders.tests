@@ -3,6 +3,7 @@
 import json
 import random
 import treestream { FillIn, Message, Node, Piece, Place, Receiver, Sender, Tree, holes_in }
+import ./helpers { json_levels }
 import ./model { Model }
 
 // A page, and the fill or the stand-in for each of its holes.
@@ -192,6 +193,9 @@ fn Run.receive(edit self, message: Message<Text>) {
   line = json.encode_deep(message)
   arrived = json.decode<Message<Text>>(line)
   expect arrived == message and not line.contains("\n")
+
+  // The values here are text, and add no levels.
+  expect json_levels(line) <= 52
   for fill_in in arrived.fill_ins { list_sent(fill_in.content, edit @sent) }
   @receiver.apply(arrived)
 }
@@ -248,6 +252,17 @@ test "so does every order of fills and failures, and giving up at any point" {
 
 test "so does a random order of many fills, failures and late answers" (seed: u32, order: u32) {
   try_random_order(random_script(seed, 80, has_failures: true), order, gives_up: true)
+}
+
+test "and of those in a tree whose content, fallbacks, notices and stand-ins are deep" (
+  seed: u32,
+  order: u32,
+) {
+  try_random_order(
+    random_script(seed, 12, max_chain: 20, has_failures: true),
+    order,
+    gives_up: true,
+  )
 }
 
 fn try_random_order(script: Script, order: u32, gives_up: Bool = false) {
