@@ -114,3 +114,19 @@ test "a longer one is flat, in 7 levels, and ends as it does when its post comes
   expect arrival.last_line == nested_post + `{"place":2,"content":` + replies + "}]}"
   expect arrival.tree == thread.send(is_post_last: false).tree
 }
+
+type Expr = literal(Int) | negation(Negation)
+data Negation { of: List<Expr> }
+
+Expr is Json
+
+test "a thread that ends in 80 negations arrives, whether its post comes first or last" {
+  var last_reply: Expr = :literal(2)
+  for _ in 0..80 { last_reply = :negation(Negation { of: [last_reply] }) }
+  length = each(16, 17, 100)
+  thread = Thread<Expr> { length, post: :literal(0), reply: :literal(1), last_reply }
+
+  var replies = Node { value: last_reply }
+  for _ in 1..length { replies = Node { value: thread.reply, children: [replies] } }
+  expect thread.send(is_post_last: each(false, true)).tree == [Node { value: thread.post }, replies]
+}
