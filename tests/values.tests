@@ -1,0 +1,73 @@
+// A value shares the 256 levels that Stet writes and reads with the nested content around it, and
+// its type decides how many of those each level of its JSON takes. The order of the fills decides
+// how much content that is, so these try every amount.
+import format
+import json { Json }
+import treestream { Message, Node, Receiver, Sender, Tree }
+import ./helpers { json_levels }
+
+// Reads a value from JSON that has `levels` of `open` and `close` around `core`.
+fn nested<T: Json + Owned>(levels: Int, open: Str, core: Str, close: Str) -> T {
+  text = open.repeat(levels) + core + close.repeat(levels)
+  expect json_levels(text) == levels
+  json.decode<T>(text)
+}
+
+fn expect_arrives<T: Json + Owned + Copy + Equal>(take page: Tree<T>, shown: Node<T>) {
+  var sender = Sender.new([page]), receiver = Receiver<T>.new()
+  outline = sender.flush() else panic("no hole is uncovered")
+  arrived = json.decode<Message<T>>(json.encode_deep(outline))
+  expect arrived == outline
+  receiver.apply(arrived)
+  expect receiver.view() == [shown]
+}
+
+// Sends such a value under each number of nodes: as content, as a fallback, and inside a fallback.
+fn expect_arrives_anywhere<T: Json + Owned + Copy + Equal>(
+  levels: Int,
+  open: Str,
+  core: Str,
+  close: Str,
+) {
+  (value, plain) = (nested<T>(levels, open, core, close), nested<T>(1, open, core, close))
+  var shown = Node { value }
+  var content: Tree<T> = :leaf(value), fallback: Tree<T> = :boundary([shown], [:hole("a")])
+  for _ in 0..=300 {
+    expect_arrives(content, shown)
+    expect_arrives(fallback, shown)
+    expect_arrives(:boundary([shown], [:hole("a")]), shown)
+
+    shown = Node { value: plain, children: [shown] }
+    content = :node(plain, [content])
+    fallback = :node(plain, [fallback])
+  }
+}
+
+data Record is Json { next: Box<Record>? = none }
+
+type Named = end | next(Named)
+Named is Json
+
+type Lists = end(Int) | next(List<Lists>)
+Lists is Json { tag = :untagged }
+
+data Step<T: Owned> { next: Box<T>? = none }
+
+type Untagged = end(Int) | step(Step<Untagged>)
+Untagged is Json { tag = :untagged }
+
+type Tagged = step(Step<Tagged>)
+Tagged is Json { tag = :member("type") }
+
+data Flattened is Json { body: format.Flat<Body> }
+type Body = step(Step<Flattened>)
+Body is Json { tag = :member("type") }
+
+test "a record or a variant of 100 levels of JSON arrives, wherever it is" {
+  expect_arrives_anywhere<Record>(100, `{"next":`, "null", "}")
+  expect_arrives_anywhere<Named>(100, `{"next":`, `"end"`, "}")
+  expect_arrives_anywhere<Lists>(100, "[", "1", "]")
+  expect_arrives_anywhere<Untagged>(100, `{"next":`, "1", "}")
+  expect_arrives_anywhere<Tagged>(100, `{"type":"step","next":`, "null", "}")
+  expect_arrives_anywhere<Flattened>(100, `{"type":"step","next":`, "null", "}")
+}
