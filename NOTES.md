@@ -25,6 +25,8 @@
    fallback is left. Neither end is complete while a fill-in waits.
 9. A flush with a limit takes its fill-ins from the front of those that a plain flush would list. A
    limit of 0 changes nothing, and any other returns none only when a plain flush would.
+10. Whatever the order of the fills, no message nests more than 52 levels of JSON, apart from what
+    its values add.
 
 ## Other rules
 - "In order" allows a tie: children that are ready at the same time come in one message, if its
@@ -32,6 +34,8 @@
 - An ordered group in a node covers its later children, even if the node is a child of an
   all-together group.
 - An empty tree still has an outline, so that its receiver learns that it's complete.
+- A receiver reads either written form whatever the content's depth, and the nested one to at least
+  240 levels of Text, since earlier senders wrote it deeper than 16.
 - A message doesn't name its sender. An old receiver refuses a new sender's outline, but accepts a
   later message whose number and places fit, and can then call a mix of two trees complete.
 - Of two fills that use the same name for a hole, the second is refused. So is a fill that comes

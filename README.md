@@ -168,13 +168,17 @@ client can patch its screen from `message.fill_ins` and never call `view`. A bou
 revealed along with its surroundings is sent without its fallback.
 
 Nested fills that become due together share a fill-in, so one can be as deep as the whole tree.
-JSON's readers limit nesting, so content over 100 levels deep is written as a flat list, in which
-each node comes just after its children and says how many it has. `json.decode` reads both forms,
-and a client in another language has to as well. The first line's content would be:
+JSON's readers limit nesting, so content over 16 levels deep, counting its placeholders and their
+fallbacks, is written as a flat list, in which each node comes just after its children and says how
+many it has. `json.decode` reads both forms, and a client in another language has to as well. The
+first line's content would be:
 
 ```json
 {"flat":[{"placeholder":[1,[{"value":"wait","child_count":0}]]},{"node":["page",1]}]}
 ```
+
+So whatever the order of the fills, **no message nests more than 52 levels of JSON,** apart from
+what its values add. Those are the brackets and braces that are open at once.
 
 ## Size
 Time and memory grow in step with the tree. Sending and receiving a million holes takes about a
@@ -235,7 +239,8 @@ Where the proofs stop:
 - They hand each message straight to the receiver, so they say nothing of JSON or a network.
 
 Only tested:
-- That messages survive JSON, in the nested form and the flat one, and how they look in it.
+- That messages survive JSON, in the nested form and the flat one, how they look in it, and that
+  they nest no more than 52 levels.
 - That `flush` returns none when there's nothing new, and sends no fallback that isn't needed.
 - That the messages carry each value of the complete tree once, and nothing else but fallbacks. So
   a failed section's content is never even sent, and nothing else that was shown is taken back.

@@ -5,8 +5,9 @@ import json { Json }
 import ./message { FillIn, Piece, Place }
 import ./tree { Node }
 
-// Stet's formats nest 256 levels deep, and this leaves over half of those for the values.
-const max_nesting = 100
+// A message has four levels of JSON around its content, and each level of that takes three more, so
+// this keeps it within 52. It also leaves the values 240 of the 256 levels that Stet can write.
+const max_nesting = 16
 
 pub data WrittenFillIn<T: Owned> { place: Place, content: Content<T> }
 

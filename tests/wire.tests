@@ -23,15 +23,15 @@ fn outline_text(content: Str) -> Text {
   `{"number":0,"fill_ins":[{"place":0,"content":` + content + "}]}"
 }
 
-test "content over 100 levels deep is written as a flat list, with each node after its children" {
+test "content over 16 levels deep is written as a flat list, with each node after its children" {
   fallback: List<Node<Text>> = [Node { value: "f", children: [Node { value: "g" }] }]
   inner: List<Tree<Text>> = [:node("p", [:leaf("a"), :boundary(fallback, [:hole("b")])])]
-  expect not json.encode_deep(nested_outline<Text>(96, "r", inner)).contains("flat")
-  expect json.encode_deep(nested_outline<Text>(97, "r", inner)) == outline_text(
+  expect not json.encode_deep(nested_outline<Text>(12, "r", inner)).contains("flat")
+  expect json.encode_deep(nested_outline<Text>(13, "r", inner)) == outline_text(
     `{"flat":[{"node":["a",0]},`
       + `{"placeholder":[1,[{"value":"g","child_count":0},{"value":"f","child_count":1}]]},`
       + `{"node":["p",2]}`
-      + `,{"node":["r",1]}`.repeat(97)
+      + `,{"node":["r",1]}`.repeat(13)
       + "]}"
   )
 }
@@ -54,7 +54,7 @@ test "a message of any depth can be written, and read back" {
 data Quote is Json { text: Node<Int> }
 
 test "a value is too deep for JSON only past 140 levels, and one that's written can be read" {
-  depth = each(0, 99, 100, 300)
+  depth = each(0, 15, 16, 99, 100, 300)
   var text = Node<Int> { value: 1 }
   for levels in 1..=300 {
     message =
