@@ -71,3 +71,12 @@ test "a record or a variant of 100 levels of JSON arrives, wherever it is" {
   expect_arrives_anywhere<Tagged>(100, `{"type":"step","next":`, "null", "}")
   expect_arrives_anywhere<Flattened>(100, `{"type":"step","next":`, "null", "}")
 }
+
+// The limit that README.md gives.
+const max_levels = 140
+
+test "a JSON document that's as deep as README.md allows arrives" {
+  var document = json.from_int(1)
+  for _ in 0..max_levels { document = :list([document]) }
+  expect_arrives<json.Tree>(:leaf(document), Node { value: document })
+}
