@@ -63,17 +63,50 @@ data Flattened is Json { body: format.Flat<Body> }
 type Body = step(Step<Flattened>)
 Body is Json { tag = :member("type") }
 
-test "a record or a variant of 100 levels of JSON arrives, wherever it is" {
-  expect_arrives_anywhere<Record>(100, `{"next":`, "null", "}")
-  expect_arrives_anywhere<Named>(100, `{"next":`, `"end"`, "}")
-  expect_arrives_anywhere<Lists>(100, "[", "1", "]")
-  expect_arrives_anywhere<Untagged>(100, `{"next":`, "1", "}")
-  expect_arrives_anywhere<Tagged>(100, `{"type":"step","next":`, "null", "}")
-  expect_arrives_anywhere<Flattened>(100, `{"type":"step","next":`, "null", "}")
+type Keyed = end(Int) | members(Map<Text, Keyed>)
+Keyed is Json { tag = :untagged }
+
+data Open is Json { rest: json.Unknown }
+
+// Each of these takes at most two of Stet's levels for a level of JSON.
+fn expect_usual_types_arrive(levels: Int) {
+  expect_arrives_anywhere<Record>(levels, `{"next":`, "null", "}")
+  expect_arrives_anywhere<Named>(levels, `{"next":`, `"end"`, "}")
+  expect_arrives_anywhere<Lists>(levels, "[", "1", "]")
+  expect_arrives_anywhere<Untagged>(levels, `{"next":`, "1", "}")
+  expect_arrives_anywhere<Tagged>(levels, `{"type":"step","next":`, "null", "}")
+  expect_arrives_anywhere<Flattened>(levels, `{"type":"step","next":`, "null", "}")
+  expect_arrives_anywhere<Keyed>(levels, `{"next":`, "1", "}")
+  expect_arrives_anywhere<Open>(levels, `{"next":`, "1", "}")
+  expect_arrives_anywhere<json.RawJson>(levels, "[", "1", "]")
+  expect_arrives_anywhere<json.Tree>(levels, "[", "1", "]")
+  expect_arrives_anywhere<json.Tree>(levels, `{"next":`, "1", "}")
 }
+
+test "a value of 100 levels of JSON arrives wherever it is, if its type stacks no tags" {
+  expect_usual_types_arrive(100)
+}
+
+// This takes four for each, which is the most that a type can. Stet allows one object no more than
+// two tags, and doesn't let an untagged variant hold another.
+type Stacked = end(Int) | typed(Typed)
+Stacked is Json { tag = :untagged }
+
+type Typed = outer(Subtyped)
+Typed is Json { tag = :member("type") }
+
+type Subtyped = inner(Step<Stacked>)
+Subtyped is Json { tag = :member("subtype") }
+
+const stacked_level = `{"type":"outer","subtype":"inner","next":`
 
 // The limit that README.md gives.
 const max_levels = 140
+
+test "a value of any type that's as deep as README.md allows arrives, wherever it is" {
+  expect_arrives_anywhere<Stacked>(max_levels, stacked_level, "1", "}")
+  expect_usual_types_arrive(max_levels)
+}
 
 test "a JSON document that's as deep as README.md allows arrives" {
   var document = json.from_int(1)
