@@ -1,6 +1,10 @@
 # Notes
 
 ## Open questions
+- Should README.md's limit on a value be 100, as the owner expects, with an exception? It has to be
+  true for every type, and 100 isn't: Stet can't write 64 levels of an untagged variant around two
+  tagged ones, even outside a message. So **for now it's 59,** and README.md adds that JSON
+  documents, and all types that don't stack tags, have room for 100.
 - May a limit split an all-together group? Each child of one has its own fill-in, so a strict limit
   would break rule 4, which the ticket for limits doesn't name. For now the rule wins. A message
   stops short of a group that doesn't fit, and a group that's first in line goes whole and alone,
@@ -27,6 +31,8 @@
    limit of 0 changes nothing, and any other returns none only when a plain flush would.
 10. Whatever the order of the fills, no message nests more than 52 levels of JSON, apart from what
     its values add.
+11. If every value is within README.md's limit, every message can be written and read back the same,
+    in every order of the fills.
 
 ## Other rules
 - "In order" allows a tie: children that are ready at the same time come in one message, if its

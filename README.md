@@ -180,13 +180,23 @@ first line's content would be:
 So whatever the order of the fills, **no message nests more than 52 levels of JSON,** apart from
 what its values add. Those are the brackets and braces that are open at once.
 
+### Deep values
+**A value may nest 59 levels of JSON,** counted in the same way. That's true for every type of
+value, wherever the value is and whatever the order of the fills. A deeper one may fail in writing,
+with `TooDeep`, or be written and then fail in reading. The stream can't go on after that, since the
+receiver refuses every later message as out of sequence.
+
+Nearly every type has room for 100 levels, **including arbitrary JSON documents** (`json.Tree`). The
+exception is a type in which a variant with a `tag` option directly holds another that has one.
+Stet may be unable to write 64 levels of that even outside a message. If you write a type's JSON
+reader or writer by hand, any limit of its own applies too.
+
 ## Size
 Time and memory grow in step with the tree. Sending and receiving a million holes takes about a
 second and a half (bench/main.stet), and failing a million sections, side by side or nested, about
 two. A backlog of a million takes no longer when it's sent one fill-in at a time. A failed section's
 content is freed when its notice is sent. Each call of `view` copies the whole tree, so on a long
-stream, patch from the fill-ins instead. Over JSON, one value can nest 140 levels deep, and a deeper
-one may fail with `TooDeep`.
+stream, patch from the fill-ins instead.
 
 The stack limits how deep the trees given to one call can be, including notices and stand-ins, and
 running out of it is a panic. A native program has room for 50,000 levels of Text, and fewer of
@@ -241,6 +251,7 @@ Where the proofs stop:
 Only tested:
 - That messages survive JSON, in the nested form and the flat one, how they look in it, and that
   they nest no more than 52 levels.
+- That a value within the limit arrives. It's sent under 0 to 300 nodes, in eleven kinds of type.
 - That `flush` returns none when there's nothing new, and sends no fallback that isn't needed.
 - That the messages carry each value of the complete tree once, and nothing else but fallbacks. So
   a failed section's content is never even sent, and nothing else that was shown is taken back.

@@ -1,6 +1,6 @@
 // A value shares the 256 levels that Stet writes and reads with the nested content around it, and
 // its type decides how many of those each level of its JSON takes. The order of the fills decides
-// how much content that is, so these try every amount.
+// how much content that is, so these try every amount. The limits here are README.md's.
 import format
 import json { Json }
 import treestream { Message, Node, Receiver, Sender, Tree }
@@ -100,16 +100,25 @@ Subtyped is Json { tag = :member("subtype") }
 
 const stacked_level = `{"type":"outer","subtype":"inner","next":`
 
-// The limit that README.md gives.
-const max_levels = 140
-
-test "a value of any type that's as deep as README.md allows arrives, wherever it is" {
-  expect_arrives_anywhere<Stacked>(max_levels, stacked_level, "1", "}")
-  expect_usual_types_arrive(max_levels)
+test "a value of 59 levels of JSON arrives wherever it is, whatever its type" {
+  expect_arrives_anywhere<Stacked>(59, stacked_level, "1", "}")
+  expect_usual_types_arrive(59)
 }
 
-test "a JSON document that's as deep as README.md allows arrives" {
-  var document = json.from_int(1)
-  for _ in 0..max_levels { document = :list([document]) }
-  expect_arrives<json.Tree>(:leaf(document), Node { value: document })
+// So no form of message could have room for 100 levels of every type.
+test "Stet can't write 64 levels of stacked tags, even by themselves" {
+  deepest = nested<Stacked>(63, stacked_level, "1", "}")
+  deeper: Stacked = :typed(:outer(:inner(Step { next: Box.of(deepest) })))
+  expect json.encode_deep(deeper) fails TooDeep { .. }
+}
+
+test "a document of 101 levels is written but can't be read, and the stream can't go on" {
+  var sender = Sender<json.Tree>.new([:in_order([:hole("a"), :hole("b")])])
+  sender.fill("a", [:leaf(:list([nested<json.Tree>(100, "[", "1", "]")]))])
+  line = json.encode_deep(sender.flush() else panic("the first child is ready"))
+  expect json.decode<Message<json.Tree>>(line) fails json.Error { .. }
+
+  var receiver = Receiver<json.Tree>.new()
+  sender.fill("b", [:leaf(:null)])
+  expect receiver.apply(sender.flush() else panic("no hole is left")) fails :out_of_sequence(0, 1)
 }

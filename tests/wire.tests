@@ -53,7 +53,7 @@ test "a message of any depth can be written, and read back" {
 
 data Quote is Json { text: Node<Int> }
 
-test "a value is too deep for JSON only past 140 levels, and one that's written can be read" {
+test "a value made of nodes is too deep only past 140 of them, and one that's written can be read" {
   depth = each(0, 15, 16, 99, 100, 300)
   var text = Node<Int> { value: 1 }
   for levels in 1..=300 {
