@@ -1,0 +1,6 @@
+#!/bin/sh
+# Checks README.md's depths in both kinds of build for the browser, whose stacks are small.
+set -e
+for kind in --js --wasm; do
+  stet test tests/stack.tests "$kind"
+done
