@@ -2,5 +2,7 @@
 # Checks README.md's depths in both kinds of build for the browser, whose stacks are small.
 set -e
 for kind in --js --wasm; do
-  stet test tests/stack.tests "$kind"
+  for file in stack depth values; do
+    stet test "tests/$file.tests" "$kind"
+  done
 done

@@ -1,12 +1,54 @@
 // The stack limits how deep one call's trees can be. A build for the browser has the least room, so
 // test/browser.sh runs these as JavaScript and as Wasm.
-import treestream { Tree }
+import treestream { Node, Tree, holes_in }
 import ./watch { Watch }
 
 const browser_levels = 1000
 
-test "a page that's as deep as a browser has room for arrives" {
-  var page: Tree<Text> = :leaf("r")
-  for _ in 1..browser_levels { page = :node("r", [page]) }
-  expect Watch.new([page]).is_complete()
+type Kind = node | boundary | section | in_order | together
+
+fn deep_tree(kind: Kind) -> Tree<Text> {
+  var tree: Tree<Text> = :hole("bottom")
+  for _ in 1..browser_levels {
+    tree = match kind {
+      :node => :node("r", [tree])
+      :boundary => :boundary([], [tree])
+      :section => :section([], [], [tree])
+      :in_order => :in_order([tree])
+      :together => :together([tree])
+    }
+  }
+
+  tree
+}
+
+fn deep_nodes() -> List<Node<Text>> {
+  var nodes = List<Node<Text>>()
+  for _ in 0..browser_levels { nodes = [Node { value: "r", children: nodes }] }
+  nodes
+}
+
+test "a page or a fill of each kind arrives, if it's as deep as a browser has room for" {
+  tree = deep_tree(each(Kind.all))
+  expect holes_in([tree]) == ["bottom"]
+  is_fill = each(false, true)
+  var watch = Watch.new([if is_fill { :hole("top") } else { tree }])
+  if is_fill { watch.fill("top", [tree]) }
+  watch.finish("bottom")
+  expect watch.is_complete() and watch.has_sent("BOTTOM")
+}
+
+test "so do a fallback and a notice" {
+  var watch = Watch.new([:section(deep_nodes(), deep_nodes(), [:hole("a")])])
+  expect watch.receiver.view() == deep_nodes()
+  _ = watch.fail_hole("a")
+  expect watch.is_complete() and watch.receiver.view() == deep_nodes()
+}
+
+test "so does a stand-in, for one hole or for all that are left" {
+  var watch = Watch.new([:hole("a"), :hole("b")])
+  _ = watch.sender.fail_hole("a", deep_nodes())
+  _ = watch.sender.give_up(deep_nodes())
+  watch.deliver()
+  expect watch.is_complete() and watch.receiver.view() == deep_nodes() + deep_nodes()
 }

@@ -22,7 +22,7 @@ pub fn Watch.new(take page: List<Tree<Text>>) -> Watch {
   watch
 }
 
-fn Watch.deliver(edit self) {
+pub fn Watch.deliver(edit self) {
   message = @sender.flush() else return
   @sent.push(json.encode_deep(message))
   @receiver.apply(message)
