@@ -199,8 +199,12 @@ content is freed when its notice is sent. Each call of `view` copies the whole t
 stream, patch from the fill-ins instead.
 
 The stack limits how deep the trees given to one call can be, including notices and stand-ins, and
-running out of it is a panic. A native program has room for 50,000 levels of Text, and fewer of
-larger values. A tree that's built from several fills can be of any depth.
+running out of it is a panic. A native program has room for 50,000 levels of Text, and **a build for
+the browser has room for 500,** whether it's JavaScript or Wasm. Larger values may leave room for
+fewer. A tree that's built from several fills can be of any depth.
+
+The browser's figure was measured in Node 22, in development and release builds. Wasm ran out first,
+a little past 700 levels, and JavaScript past 1,500. Another engine's stack may differ.
 
 ## What's proved, and what's tested
 Proved, for any page, and any fills, failures, late answers, giving up and flushes in any order,
@@ -261,7 +265,8 @@ Only tested:
 - What's shown while a limit leaves fill-ins waiting: that groups keep their rules in each message,
   and that each fill-in is just what a plain flush would have sent at that time.
 - That `fail_hole` lists its names oldest first.
-- Which error a refusal gives, and the sizes and times above.
+- Which error a refusal gives, and the sizes and times above. test/browser.sh checks the depths as
+  JavaScript and as Wasm.
 
 The main test sends drawn trees through JSON, and compares the receiver with a plain model after
 every fill, in every order for 1,000 trees of up to five holes, and in random orders for larger and

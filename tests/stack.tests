@@ -3,7 +3,8 @@
 import treestream { Node, Tree, holes_in }
 import ./watch { Watch }
 
-const browser_levels = 1000
+// README.md gives this figure.
+const browser_levels = 500
 
 type Kind = node | boundary | section | in_order | together
 
