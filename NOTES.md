@@ -5,10 +5,6 @@
   true for every type, and 100 isn't: Stet can't write 64 levels of an untagged variant around two
   tagged ones, even outside a message. So **for now it's 59,** and README.md adds that JSON
   documents, and all types that don't stack tags, have room for 100.
-- May a limit split an all-together group? Each child of one has its own fill-in, so a strict limit
-  would break rule 4, which the ticket for limits doesn't name. For now the rule wins. A message
-  stops short of a group that doesn't fit, and a group that's first in line goes whole and alone,
-  **even if that's over the limit.**
 
 ## Rules that must always hold
 1. A message never refers to a place that the receiver hasn't been given yet.
