@@ -36,8 +36,8 @@
 - An ordered group in a node covers its later children, even if the node is a child of an
   all-together group.
 - An empty tree still has an outline, so that its receiver learns that it's complete.
-- A receiver reads either written form whatever the content's depth, and the nested one to at least
-  240 levels of Text, since earlier senders wrote it deeper than 16.
+- A receiver reads the flat form at any depth. It reads the nested one to at least 240 levels of
+  Text, since earlier senders wrote that deeper than 16.
 - A message doesn't name its sender. An old receiver refuses a new sender's outline, but accepts a
   later message whose number and places fit, and can then call a mix of two trees complete.
 - Of two fills that use the same name for a hole, the second is refused. So is a fill that comes
