@@ -1,5 +1,6 @@
 import treestream { FillIn, Message, Node, Receiver, Sender, Tree }
-import ./helpers { Link, slow, waiting }
+import ./helpers { slow, waiting }
+import ./link { Link }
 
 test "the outline comes first, and then a fill-in for each boundary" {
   var sender = Sender<Text>.new([:node("page", [slow("a")])])
@@ -27,34 +28,34 @@ test "temporary content is shown whole, and in its own order" {
   fallback: List<Node<Text>> = [Node { value: "head" }, Node { value: "row", children: cells }]
   table: Tree<Text> = :boundary(fallback, [:hole("a")])
   middle = each(table, :in_order([table]), :together([table]))
-  var link = Link.new([:node("page", [:leaf("top"), middle, :leaf("end")])])
+  var link = Link.start([:node("page", [:leaf("top"), middle, :leaf("end")])])
   expect link.shown() == "page(top head row(x y(z)) end)"
-  expect link.finish("a") == "page(top a end)"
+  expect link.finish("a") == "page(top A end)"
 }
 
 test "a boundary can have no temporary content" {
-  var link = Link.new([:leaf("top"), :boundary([], [:hole("a")]), :leaf("end")])
+  var link = Link.start([:leaf("top"), :boundary([], [:hole("a")]), :leaf("end")])
   expect link.shown() == "top end" and not link.receiver.is_complete()
-  expect link.finish("a") == "top a end"
+  expect link.finish("a") == "top A end"
 }
 
 test "an empty tree still has an outline" {
-  var link = Link.new([])
+  var link = Link.start([])
   expect link.shown() == "" and link.receiver.is_complete()
 }
 
 test "a hole outside every boundary holds back the outline" {
   var link = Link.new([:node("page", [:hole("title"), slow("a"), slow("b")])])
   expect link.finish("a") == ""
-  expect link.finish("title") == "page(title a wait)"
+  expect link.finish("title") == "page(TITLE A wait)"
 }
 
 test "a fill's uncovered hole holds its boundary back, and a covered one doesn't" {
   var link = Link.new([slow("post")])
   expect link.fill("post", [:node("post", [:hole("author"), slow("replies")])]) == "wait"
   expect link.sender.unfilled_holes() == ["author", "replies"]
-  expect link.finish("author") == "post(author wait)"
-  expect link.fill("replies", []) == "post(author)" and link.receiver.is_complete()
+  expect link.finish("author") == "post(AUTHOR wait)"
+  expect link.fill("replies", []) == "post(AUTHOR)" and link.receiver.is_complete()
 }
 
 test "an inner boundary that's ready first is sent with the outer one, and without its fallback" {
@@ -68,15 +69,15 @@ test "an inner boundary that's ready first is sent with the outer one, and witho
 }
 
 test "fills between two flushes share a message" {
-  var link = Link.new([slow("a"), slow("b"), slow("c")])
+  var link = Link.start([slow("a"), slow("b"), slow("c")])
   expect link.shown() == "wait wait wait"
-  link.sender.fill("c", [:leaf("c")])
-  expect link.finish("a") == "a wait c" and link.receiver.next_number == 2
+  link.sender.fill("c", [:leaf("C")])
+  expect link.finish("a") == "A wait C" and link.receiver.next_number == 2
 }
 
 test "a fill that's refused changes nothing" {
   var link = Link.new([slow("a"), slow("b"), slow("c")])
-  expect link.finish("a") == "a wait wait"
+  expect link.finish("a") == "A wait wait"
   expect link.finish("z") fails :unknown_hole("z")
   expect link.sender.fill("a", []) fails :already_filled("a")
   expect link.sender.fill("b", [:hole("new"), slow("a")]) fails :duplicate_name("a")
@@ -84,7 +85,7 @@ test "a fill that's refused changes nothing" {
   expect link.sender.fill("b", [:hole("new"), slow("c")]) fails :duplicate_name("c")
   expect link.sender.fill("b", [:hole("new"), slow("new")]) fails :duplicate_name("new")
   expect link.sender.unfilled_holes() == ["b", "c"] and link.sender.flush() is none
-  expect link.fill("b", [:leaf("b"), slow("new")]) == "a b wait wait"
+  expect link.fill("b", [:leaf("B"), slow("new")]) == "A B wait wait"
 }
 
 expect Sender<Text>.new([:hole("a"), slow("a")]) fails :duplicate_name("a")

@@ -1,4 +1,10 @@
-import treestream { Node, Receiver, Sender, Tree }
+// The trees that many tests build, and two ways to describe what arrives.
+import treestream { Node, Tree }
+
+pub const stand_in: List<Node<Text>> = [Node { value: "?" }]
+
+// The hole a is filled with the leaf "A".
+pub fn usual_fill(name: Str) -> List<Tree<Text>> { [:leaf(name.upper_ascii())] }
 
 // A boundary whose temporary content is "wait".
 pub fn waiting(take content: List<Tree<Text>>) -> Tree<Text> {
@@ -8,6 +14,14 @@ pub fn waiting(take content: List<Tree<Text>>) -> Tree<Text> {
 // A boundary around one hole.
 pub fn slow(name: Str) -> Tree<Text> { waiting([:hole(name)]) }
 
+// A boundary around one hole, whose fallback is as in "(a)".
+pub fn row(name: Str) -> Tree<Text> { :boundary([Node { value: "({name})" }], [:hole(name)]) }
+
+// Section 1 has the fallback "wait1" and the notice "sorry1".
+pub fn section(n: Int, take content: List<Tree<Text>>) -> Tree<Text> {
+  :section([Node { value: "wait{n}" }], [Node { value: "sorry{n}" }], content)
+}
+
 // Writes trees as in "page(title list(a b))".
 pub fn written(nodes: [Node<Text>]) -> Text {
   nodes
@@ -16,28 +30,6 @@ pub fn written(nodes: [Node<Text>]) -> Text {
     })
     .join(" ")
 }
-
-// A sender whose messages go straight to a receiver.
-pub data Link { sender: Sender<Text>, receiver: Receiver<Text> }
-
-pub fn Link.new(take trees: List<Tree<Text>>) -> Link {
-  Link { sender: Sender.new(trees), receiver: Receiver.new() }
-}
-
-// Delivers what's ready, and returns what the receiver then shows.
-pub fn Link.shown(edit self) -> Text {
-  if @sender.flush() is some(message) { @receiver.apply(message) }
-  expect @sender.is_complete() == @receiver.is_complete()
-  written(@receiver.view())
-}
-
-pub fn Link.fill(edit self, name: Str, take trees: List<Tree<Text>>) -> Text {
-  @sender.fill(name, trees)
-  @shown()
-}
-
-// Fills a hole with its own name.
-pub fn Link.finish(edit self, name: Str) -> Text { @fill(name, [:leaf(name)]) }
 
 // The most brackets and braces that are open at once in some JSON.
 pub fn json_levels(line: Str) -> Int {

@@ -1,39 +1,12 @@
-import treestream { Message, Node, Piece, Tree }
-import ./helpers { Link, written }
-import ./watch { plain, stand_in }
+import treestream { Node, Piece, Tree }
+import ./helpers { row, stand_in }
+import ./link { Link }
 
-fn rows(names: Str) -> List<Tree<Text>> { names.words().map(name => plain(name)) }
-
-// Starts a page, and delivers its outline.
-fn start(take page: List<Tree<Text>>) -> Link {
-  var link = Link.new(page)
-  _ = link.shown()
-  link
-}
-
-// Fills the hole a with the leaf "A", and so on, and flushes nothing.
-fn fill(edit link: Link, names: Str) {
-  for name in names.words() { link.sender.fill(name, [:leaf(name.upper_ascii())]) }
-}
-
-// Delivers a message, which there has to be, and returns it.
-fn deliver(edit link: Link, limit: Size?) -> Message<Text> {
-  message = link.sender.flush(limit) else panic("nothing was flushed")
-  link.receiver.apply(message)
-  expect link.sender.is_complete() == link.receiver.is_complete()
-  message
-}
-
-fn shown(link: Link) -> Text { written(link.receiver.view()) }
-
-fn shown_after(edit link: Link, limit: Size) -> Text {
-  _ = deliver(edit link, limit)
-  shown(link)
-}
+fn rows(names: Str) -> List<Tree<Text>> { names.words().map(name => row(name)) }
 
 fn five_filled_rows() -> Link {
-  var link = start(rows("a b c d e"))
-  fill(edit link, "d b e a c")
+  var link = Link.start(rows("a b c d e"))
+  link.pile_up("d b e a c")
   link
 }
 
@@ -42,8 +15,8 @@ test "a limit takes what has been due longest, and the last message completes th
   expect link.sender.unfilled_holes().is_empty()
   for at, view in ["(a) B (c) D (e)", "A B (c) D E", "A B C D E"] {
     expect not link.sender.is_complete() and not link.receiver.is_complete()
-    expect deliver(edit link, 2).number == at + 1
-    expect shown(link) == view
+    expect link.deliver(limit: 2)?.number == at + 1
+    expect link.shown() == view
   }
 
   expect link.sender.is_complete() and link.receiver.is_complete()
@@ -53,84 +26,86 @@ test "a limit takes what has been due longest, and the last message completes th
 test "a limit of 0 sends nothing, and a plain flush sends what a limit has left" {
   var link = five_filled_rows()
   expect link.sender.flush(limit: 0) is none
-  expect deliver(edit link, 1).number == 1
-  expect shown(link) == "(a) (b) (c) D (e)"
+  expect link.deliver(limit: 1)?.number == 1
+  expect link.shown() == "(a) (b) (c) D (e)"
 
-  rest = deliver(edit link, none)
-  expect rest.number == 2 and rest.fill_ins.size == 4 and shown(link) == "A B C D E"
+  rest = link.deliver() else panic("four rows are left")
+  expect rest.number == 2 and rest.fill_ins.size == 4 and link.shown() == "A B C D E"
 }
 
 test "a limit that everything fits in gives the plain message" {
   var limited = five_filled_rows(), unlimited = five_filled_rows()
-  expect deliver(edit limited, each(5, 1000)) == deliver(edit unlimited, none)
+  plain = unlimited.deliver() else panic("five rows are due")
+  expect limited.deliver(limit: each(5, 1000)) == plain
 }
 
 test "an ordered group's backlog is sent in order" {
-  var link = start([:in_order(rows("a b c"))])
-  fill(edit link, "c b")
+  var link = Link.start([:in_order(rows("a b c"))])
+  link.pile_up("c b")
   expect link.sender.flush(limit: 1) is none
 
-  fill(edit link, "a")
-  for view in ["A (b) (c)", "A B (c)", "A B C"] { expect shown_after(edit link, 1) == view }
+  link.pile_up("a")
+  for view in ["A (b) (c)", "A B (c)", "A B C"] { expect link.advance(limit: 1) == view }
 }
 
 test "a fill-in that had to wait carries all that's ready by the time it's sent" {
-  var link = start(rows("a b c"))
-  fill(edit link, "a")
-  link.sender.fill("b", [:leaf("B"), plain("x")])
-  expect shown_after(edit link, 1) == "A (b) (c)"
+  var link = Link.start(rows("a b c"))
+  link.pile_up("a")
+  link.sender.fill("b", [:leaf("B"), row("x")])
+  expect link.advance(limit: 1) == "A (b) (c)"
 
-  fill(edit link, "c x")
+  link.pile_up("c x")
   content: List<Piece<Text>> = [:node("B", []), :node("X", [])]
-  expect deliver(edit link, 1).fill_ins.map(fill_in => fill_in.content) == [content]
-  expect shown(link) == "A B X (c)"
-  expect shown_after(edit link, 1) == "A B X C" and link.sender.is_complete()
+  message = link.deliver(limit: 1) else panic("two rows are left")
+  expect message.fill_ins.map(fill_in => fill_in.content) == [content]
+  expect link.shown() == "A B X (c)"
+  expect link.advance(limit: 1) == "A B X C" and link.sender.is_complete()
 }
 
 test "the outline is one fill-in, and a limit of 0 holds it back too" {
   var link = Link.new(rows("a b c"))
-  fill(edit link, "a b")
+  link.pile_up("a b")
   expect link.sender.flush(limit: 0) is none
-  expect deliver(edit link, 1).number == 0
-  expect shown(link) == "A B (c)"
+  expect link.deliver(limit: 1)?.number == 0
+  expect link.shown() == "A B (c)"
   expect link.sender.flush(limit: 1) is none
 }
 
 test "after giving up, the stream isn't complete until its last fill-in is flushed" {
   section: Tree<Text> = :section([Node { value: "wait" }], [Node { value: "sorry" }], [:hole("b")])
-  var link = start([plain("a"), section, plain("c")])
+  var link = Link.start([row("a"), section, row("c")])
   expect link.sender.give_up(stand_in) == ["a", "b", "c"]
-  expect shown_after(edit link, 2) == "? sorry (c)" and not link.sender.is_complete()
+  expect link.advance(limit: 2) == "? sorry (c)" and not link.sender.is_complete()
 
-  fill(edit link, "c")
-  expect shown_after(edit link, 2) == "? sorry ?" and link.sender.is_complete()
+  link.pile_up("c")
+  expect link.advance(limit: 2) == "? sorry ?" and link.sender.is_complete()
 }
 
 test "a message stops short of an all-together group that doesn't fit, and nothing overtakes it" {
-  var link = start([plain("a"), :together(rows("b c")), plain("d")])
-  fill(edit link, "a b c d")
+  var link = Link.start([row("a"), :together(rows("b c")), row("d")])
+  link.pile_up("a b c d")
   var roomier = copy link
-  expect shown_after(edit roomier, 3) == "A B C (d)"
-  for view in ["A (b) (c) (d)", "A B C (d)", "A B C D"] { expect shown_after(edit link, 2) == view }
+  expect roomier.advance(limit: 3) == "A B C (d)"
+  for view in ["A (b) (c) (d)", "A B C (d)", "A B C D"] { expect link.advance(limit: 2) == view }
 }
 
 test "an all-together group that's larger than the limit goes whole and alone" {
-  var link = start([:together([plain("a"), :hole("b"), :in_order(rows("c d"))]), plain("e")])
-  fill(edit link, "b")
-  _ = link.shown()
-  fill(edit link, "a c d e")
+  var link = Link.start([:together([row("a"), :hole("b"), :in_order(rows("c d"))]), row("e")])
+  link.pile_up("b")
+  link.deliver()
+  link.pile_up("a c d e")
   expect link.sender.flush(limit: 0) is none
-  expect shown_after(edit link, each(1, 2, 3)) == "A B C D (e)"
-  expect shown_after(edit link, 1) == "A B C D E"
+  expect link.advance(limit: each(1, 2, 3)) == "A B C D (e)"
+  expect link.advance(limit: 1) == "A B C D E"
 }
 
 test "a limit parts all-together groups that become due at once, and a group from what's in it" {
-  var link = start([:in_order([:together(rows("a b")), :together(rows("c d"))])])
-  fill(edit link, "d c")
-  link.sender.fill("b", [plain("x")])
-  fill(edit link, "a")
-  expect shown_after(edit link, 1) == "A (x) (c) (d)"
+  var link = Link.start([:in_order([:together(rows("a b")), :together(rows("c d"))])])
+  link.pile_up("d c")
+  link.sender.fill("b", [row("x")])
+  link.pile_up("a")
+  expect link.advance(limit: 1) == "A (x) (c) (d)"
 
-  fill(edit link, "x")
-  for view in ["A (x) C D", "A X C D"] { expect shown_after(edit link, 1) == view }
+  link.pile_up("x")
+  for view in ["A (x) C D", "A X C D"] { expect link.advance(limit: 1) == view }
 }

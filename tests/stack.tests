@@ -1,7 +1,7 @@
 // The stack limits how deep one call's trees can be. A build for the browser has the least room, so
 // test/browser.sh runs these as JavaScript and as Wasm.
 import treestream { Node, Tree, holes_in }
-import ./watch { Watch }
+import ./link { Link }
 
 // README.md gives this figure.
 const browser_levels = 500
@@ -33,23 +33,23 @@ test "a page or a fill of each kind arrives, if it's as deep as a browser has ro
   tree = deep_tree(each(Kind.all))
   expect holes_in([tree]) == ["bottom"]
   is_fill = each(false, true)
-  var watch = Watch.new([if is_fill { :hole("top") } else { tree }])
-  if is_fill { watch.fill("top", [tree]) }
-  watch.finish("bottom")
-  expect watch.is_complete() and watch.has_sent("BOTTOM")
+  var link = Link.start([if is_fill { :hole("top") } else { tree }])
+  if is_fill { link.fill("top", [tree]) }
+  link.finish("bottom")
+  expect link.is_complete() and link.has_sent("BOTTOM")
 }
 
 test "so do a fallback and a notice" {
-  var watch = Watch.new([:section(deep_nodes(), deep_nodes(), [:hole("a")])])
-  expect watch.receiver.view() == deep_nodes()
-  _ = watch.fail_hole("a")
-  expect watch.is_complete() and watch.receiver.view() == deep_nodes()
+  var link = Link.start([:section(deep_nodes(), deep_nodes(), [:hole("a")])])
+  expect link.receiver.view() == deep_nodes()
+  _ = link.fail_hole("a")
+  expect link.is_complete() and link.receiver.view() == deep_nodes()
 }
 
 test "so does a stand-in, for one hole or for all that are left" {
-  var watch = Watch.new([:hole("a"), :hole("b")])
-  _ = watch.sender.fail_hole("a", deep_nodes())
-  _ = watch.sender.give_up(deep_nodes())
-  watch.deliver()
-  expect watch.is_complete() and watch.receiver.view() == deep_nodes() + deep_nodes()
+  var link = Link.start([:hole("a"), :hole("b")])
+  _ = link.sender.fail_hole("a", deep_nodes())
+  _ = link.sender.give_up(deep_nodes())
+  link.deliver()
+  expect link.is_complete() and link.receiver.view() == deep_nodes() + deep_nodes()
 }
