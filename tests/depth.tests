@@ -1,15 +1,17 @@
 // Fills that become due together share a message, so the order of the fills decides how deep a
 // message is. That mustn't decide whether the tree arrives.
 import json { Json }
-import treestream { Message, Node, Receiver, Sender, Tree }
-import ./helpers { json_levels, slow, written }
+import treestream { Node, Receiver, Sender, Tree }
+import ./helpers { json_levels, slow }
+import ./link { Link, deliver }
 
 // A value of 512 bytes, so that a recursion would run out of stack on a tree that's quick to test.
 data Reply { cells: [Int; 64] }
 
 fn reply(n: Int) -> Reply { Reply { cells: [n; 64] } }
 
-fn deliver(edit sender: Sender<Reply>, edit receiver: Receiver<Reply>) {
+// This thread is too large to write as JSON in a quick test.
+fn hand_over(edit sender: Sender<Reply>, edit receiver: Receiver<Reply>) {
   if sender.flush() is some(message) { receiver.apply(message) }
 }
 
@@ -21,12 +23,12 @@ test "a thread that's deeper than the stack arrives, whether its post comes firs
   if not is_post_last { sender.fill("post", []) }
   for n in 0..depth {
     sender.fill("{n}", [:node(reply(n), [:boundary([], [:hole("{n + 1}")])])])
-    deliver(edit sender, edit receiver)
+    hand_over(edit sender, edit receiver)
   }
 
   sender.fill("{depth}", [])
   if is_post_last { sender.fill("post", []) }
-  deliver(edit sender, edit receiver)
+  hand_over(edit sender, edit receiver)
   expect receiver.is_complete()
 
   var level = receiver.view()
@@ -39,31 +41,17 @@ test "a thread that's deeper than the stack arrives, whether its post comes firs
   expect level.is_empty()
 }
 
-// Returns the line that was sent, if there was one.
-fn deliver_as_json<T: Json + Owned + Copy>(
-  edit sender: Sender<T>,
-  edit receiver: Receiver<T>,
-) -> Text? {
-  line = json.encode_deep(try sender.flush())
-  receiver.apply(json.decode<Message<T>>(line))
-  line
-}
-
 test "a thread of 300 replies arrives as JSON, whether its post comes first or last" {
   is_post_last = each(false, true)
-  var sender = Sender<Text>.new([:in_order([slow("post"), slow("0")])])
-  var receiver = Receiver<Text>.new()
-  if not is_post_last { sender.fill("post", [:leaf("post")]) }
-  for n in 0..300 {
-    sender.fill("{n}", [:node("reply", [slow("{n + 1}")])])
-    _ = deliver_as_json(edit sender, edit receiver)
-  }
+  var link = Link.new([:in_order([slow("post"), slow("0")])])
+  if not is_post_last { link.pile_up("post") }
+  for n in 0..300 { link.fill("{n}", [:node("reply", [slow("{n + 1}")])]) }
 
-  sender.fill("300", [:leaf("end")])
-  if is_post_last { sender.fill("post", [:leaf("post")]) }
-  _ = deliver_as_json(edit sender, edit receiver)
-  expect receiver.is_complete()
-  expect written(receiver.view()) == "post {"reply(".repeat(300)}end{")".repeat(300)}"
+  link.sender.fill("300", [:leaf("end")])
+  if is_post_last { link.pile_up("post") }
+  link.deliver()
+  expect link.is_complete()
+  expect link.shown() == "POST {"reply(".repeat(300)}end{")".repeat(300)}"
 }
 
 // A post, and then replies that are each inside the last.
@@ -76,7 +64,7 @@ fn text_thread(length: Int) -> Thread<Text> {
 type Arrival<T: Owned> { tree: List<Node<T>>, last_line: Text }
 
 // Delivers the outline, and then a message after each fill, until both ends are complete.
-fn Thread.send<T: Json + Owned + Copy>(self, is_post_last: Bool) -> Arrival<T> {
+fn Thread.send<T: Json + Owned + Copy + Equal>(self, is_post_last: Bool) -> Arrival<T> {
   var fills = List<(Text, Tree<T>)>()
   for n in 1..@length {
     fills.push(("{n}", :node(@reply, [:boundary([], [:hole("{n + 1}")])])))
@@ -87,14 +75,14 @@ fn Thread.send<T: Json + Owned + Copy>(self, is_post_last: Bool) -> Arrival<T> {
 
   page: Tree<T> = :in_order([:boundary([], [:hole("post")]), :boundary([], [:hole("1")])])
   var sender = Sender.new([page]), receiver = Receiver<T>.new()
-  var last_line = deliver_as_json(edit sender, edit receiver) else panic("no hole is uncovered")
+  var last = deliver(edit sender, edit receiver) else panic("no hole is uncovered")
   for (name, tree) in fills {
     sender.fill(name, [tree])
-    if deliver_as_json(edit sender, edit receiver) is some(line) { last_line = line }
+    if deliver(edit sender, edit receiver) is some(trip) { last = trip }
   }
 
   expect sender.is_complete() and receiver.is_complete()
-  Arrival { tree: receiver.view(), last_line }
+  Arrival { tree: receiver.view(), last_line: last.line }
 }
 
 const nested_post = `{"number":1,"fill_ins":[{"place":1,"content":[{"node":["P",[]]}]},`

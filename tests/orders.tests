@@ -1,9 +1,9 @@
 // Sends random trees, and compares the receiver with the model after every message. The messages
 // travel as JSON, one to a line, as a server would send them.
-import json
 import random
 import treestream { FillIn, Message, Node, Piece, Place, Receiver, Sender, Tree, holes_in }
 import ./helpers { json_levels }
+import ./link { deliver }
 import ./model { Model }
 
 // A page, and the fill or the stand-in for each of its holes.
@@ -174,7 +174,7 @@ fn Run.give_up(take self, script: Script) {
 }
 
 fn Run.deliver(edit self, script: Script) {
-  if @sender.flush() is some(message) { @receive(message) }
+  _ = @receive()
   expect @sender.flush() is none
   expect @receiver.view() == @model.view(script.page)
   expect @sender.is_complete() == @unfilled.is_empty()
@@ -189,15 +189,14 @@ fn Run.deliver(edit self, script: Script) {
   }
 }
 
-fn Run.receive(edit self, message: Message<Text>) {
-  line = json.encode_deep(message)
-  arrived = json.decode<Message<Text>>(line)
-  expect arrived == message and not line.contains("\n")
+// Delivers one flush, and notes the values in its message.
+fn Run.receive(edit self, limit: Size? = none) -> Message<Text>? {
+  trip = try deliver(edit @sender, edit @receiver, limit)
 
   // The values here are text, and add no levels.
-  expect json_levels(line) <= 52
-  for fill_in in arrived.fill_ins { list_sent(fill_in.content, edit @sent) }
-  @receiver.apply(arrived)
+  expect json_levels(trip.line) <= 52
+  for fill_in in trip.message.fill_ins { list_sent(fill_in.content, edit @sent) }
+  trip.message
 }
 
 fn list_sent(pieces: [Piece<Text>], edit values: List<Text>) {
@@ -291,7 +290,7 @@ fn Run.deliver_some(edit self, script: Script, limit: Size, has_together: Bool) 
   due = @peek()
   expect due.map(fill_in => fill_in.place).first_items(@waiting.size) == @waiting
   first_batch = @peek(1).size
-  message = @sender.flush(limit) else {
+  message = @receive(limit) else {
     expect (limit == 0 or due.is_empty()) and @peek() == due
     return false
   }
@@ -305,7 +304,6 @@ fn Run.deliver_some(edit self, script: Script, limit: Size, has_together: Bool) 
     expect count == min(limit, due.size)
   }
 
-  @receive(message)
   @waiting = due[count..].map(fill_in => fill_in.place)
   expect @model.keeps_groups(script.page, Set.of(@sent))
   is_last = @unfilled.is_empty() and @waiting.is_empty()

@@ -5,6 +5,7 @@ import format
 import json { Json }
 import treestream { Message, Node, Receiver, Sender, Tree }
 import ./helpers { json_levels }
+import ./link { deliver }
 
 // Reads a value from JSON that has `levels` of `open` and `close` around `core`.
 fn nested<T: Json + Owned>(levels: Int, open: Str, core: Str, close: Str) -> T {
@@ -15,10 +16,7 @@ fn nested<T: Json + Owned>(levels: Int, open: Str, core: Str, close: Str) -> T {
 
 fn expect_arrives<T: Json + Owned + Copy + Equal>(take page: Tree<T>, shown: Node<T>) {
   var sender = Sender.new([page]), receiver = Receiver<T>.new()
-  outline = sender.flush() else panic("no hole is uncovered")
-  arrived = json.decode<Message<T>>(json.encode_deep(outline))
-  expect arrived == outline
-  receiver.apply(arrived)
+  deliver(edit sender, edit receiver)
   expect receiver.view() == [shown]
 }
 

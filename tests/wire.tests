@@ -1,12 +1,11 @@
 import json { Json }
 import treestream { Message, Node, Receiver, Sender, Tree }
 import ./helpers { slow, written }
+import ./link { Link, deliver, round_trip }
 
 // A receiver in another language depends on this shape.
 test "a message is written as JSON" {
-  var sender = Sender<Text>.new([:node("page", [slow("a")])])
-  outline = sender.flush() else panic("no hole is uncovered")
-  expect json.encode_deep(outline)
+  expect Link.start([:node("page", [slow("a")])]).sent[0]
     == `{"number":0,"fill_ins":[{"place":0,"content":[`
       + `{"node":["page",[{"placeholder":[1,[{"value":"wait","children":[]}]]}]]}]}]}`
 }
@@ -39,15 +38,12 @@ test "content over 16 levels deep is written as a flat list, with each node afte
 test "a fallback counts toward the 16 levels that are written in the nested form" {
   (depth, is_flat) = each((14, false), (15, true))
   outline = nested_outline<Text>(depth, "r", [slow("a")])
-  line = json.encode_deep(outline)
-  expect line.contains("flat") == is_flat
-  expect json.decode<Message<Text>>(line) == outline
+  expect round_trip(outline).line.contains("flat") == is_flat
 }
 
 test "a message of any depth can be written, and read back" {
   for depth in 0..=300 {
-    message = nested_outline<Text>(depth, "reply", [slow("a")])
-    expect json.decode<Message<Text>>(json.encode_deep(message)) == message
+    round_trip(nested_outline<Text>(depth, "reply", [slow("a")]))
   }
 }
 
@@ -115,17 +111,11 @@ test "a tree of the user's own values arrives through JSON" {
     == [Node<Cell> { value: :label("total") }, Node<Cell> { value: :amount(42) }]
 }
 
-fn deliver(edit sender: Sender<Cell>, edit receiver: Receiver<Cell>) {
-  message = sender.flush() else return
-  receiver.apply(json.decode<Message<Cell>>(json.encode_deep(message)))
-}
-
 test "any message is either applied, or refused with nothing changed" (
   messages: List<Message<Text>>,
 ) {
-  var sender = Sender<Text>.new([slow("a"), slow("b"), slow("c")])
-  var receiver = Receiver<Text>.new()
-  receiver.apply(sender.flush() else panic("no hole is uncovered"))
+  var receiver = Link.start([slow("a"), slow("b"), slow("c")]).receiver
+  expect receiver.next_number == 1
   for message in messages {
     view = receiver.view()
     number = receiver.next_number
