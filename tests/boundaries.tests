@@ -1,5 +1,5 @@
 import treestream { FillIn, Message, Node, Receiver, Sender, Tree }
-import ./helpers { slow, waiting }
+import ./helpers { row, slow, waiting }
 import ./link { Link }
 
 test "the outline comes first, and then a fill-in for each boundary" {
@@ -89,6 +89,23 @@ test "a fill that's refused changes nothing" {
 }
 
 expect Sender<Text>.new([:hole("a"), slow("a")]) fails :duplicate_name("a")
+
+test "a fill of an unknown or filled hole is refused for that, even if it also reuses a name" {
+  var link = Link.new([row("a")])
+  expect link.finish("b") fails :unknown_hole("b")
+  link.fill("a", [:hole("b")])
+  expect link.sender.fill("a", [:hole("b")]) fails :already_filled("a")
+  expect link.sender.fill("z", [:hole("b")]) fails :unknown_hole("z")
+  expect link.finish("b") == "B" and link.is_complete()
+}
+
+test "a hole's name can be empty, and names that differ in case are different" {
+  var link = Link.new([:hole(""), :hole("a"), :hole("A")])
+  link.sender.fill("A", [:leaf("3")])
+  link.sender.fill("", [:leaf("1")])
+  expect link.sender.flush() is none and link.sender.unfilled_holes() == ["a"]
+  expect link.fill("a", [:leaf("2")]) == "1 2 3" and link.is_complete()
+}
 
 test "a tree that's 50,000 levels deep goes in one message" {
   var tree: Tree<Text> = :hole("bottom")

@@ -38,3 +38,11 @@ test "giving up doesn't name or reopen a hole that failed or was dropped earlier
   link.finish("c")
   expect link.shown() == "sorry1 ?"
 }
+
+test "giving up on an empty page names nothing, and its outline still has to be flushed" {
+  var link = Link.new([])
+  expect link.sender.give_up([]).is_empty() and not link.sender.is_complete()
+  link.deliver(limit: 1)
+  expect link.sent == [`{"number":0,"fill_ins":[{"place":0,"content":[]}]}`]
+  expect link.is_complete() and link.sender.flush() is none
+}

@@ -22,6 +22,13 @@ pub fn section(n: Int, take content: List<Tree<Text>>) -> Tree<Text> {
   :section([Node { value: "wait{n}" }], [Node { value: "sorry{n}" }], content)
 }
 
+// This many nodes, each inside the last.
+pub fn chain(depth: Int) -> List<Node<Text>> {
+  var nodes = List<Node<Text>>()
+  for _ in 0..depth { nodes = [Node { value: "r", children: nodes }] }
+  nodes
+}
+
 // Writes trees as in "page(title list(a b))".
 pub fn written(nodes: [Node<Text>]) -> Text {
   nodes

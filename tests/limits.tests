@@ -1,5 +1,5 @@
 import treestream { Node, Piece, Tree }
-import ./helpers { row, stand_in }
+import ./helpers { row, stand_in, waiting }
 import ./link { Link }
 
 fn rows(names: Str) -> List<Tree<Text>> { names.words().map(name => row(name)) }
@@ -46,6 +46,14 @@ test "an ordered group's backlog is sent in order" {
 
   link.pile_up("a")
   for view in ["A (b) (c)", "A B (c)", "A B C"] { expect link.advance(limit: 1) == view }
+}
+
+test "a limit can't part rows whose placeholders haven't been sent" {
+  bare: List<Tree<Text>> = [:hole("a"), :hole("b"), :hole("c")]
+  var link = Link.start([waiting([:in_order(each(bare, bare[..1] + rows("b c")))])])
+  link.pile_up("c b a")
+  expect link.deliver(limit: 1)?.fill_ins.size == 1
+  expect link.shown() == "A B C" and link.is_complete()
 }
 
 test "a fill-in that had to wait carries all that's ready by the time it's sent" {

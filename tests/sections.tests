@@ -102,6 +102,19 @@ test "a list fails its section only until it has a first row" {
   expect link.fail_hole("b").is_empty() and link.shown() == "row ? footer"
 }
 
+test "once a list's first child is filled with no trees, a later failure only gets its stand-in" {
+  is_empty = each(true, false)
+  stand_in: List<Node<Text>> = if is_empty { [] } else { [Node { value: "?" }] }
+  list: Tree<Text> = :in_order([:hole("a"), :hole("b")])
+  var link = Link.start([:section([Node { value: "wait" }], [Node { value: "sorry" }], [list])])
+  is_fill_first = each(true, false)
+  if is_fill_first { expect link.fill("a", []) == "" }
+  expect link.sender.fail_hole("b", stand_in).is_empty()
+  link.deliver()
+  if not is_fill_first { link.fill("a", []) }
+  expect link.is_complete() and link.receiver.view() == stand_in and not link.has_sent("sorry")
+}
+
 fn nested() -> Link {
   Link.start([section(1, [:hole("a"), section(2, [:hole("b"), :hole("c")])])])
 }

@@ -1,6 +1,7 @@
 // The stack limits how deep one call's trees can be. A build for the browser has the least room, so
 // test/browser.sh runs these as JavaScript and as Wasm.
 import treestream { Node, Tree, holes_in }
+import ./helpers { chain }
 import ./link { Link }
 
 // README.md gives this figure.
@@ -23,11 +24,7 @@ fn deep_tree(kind: Kind) -> Tree<Text> {
   tree
 }
 
-fn deep_nodes() -> List<Node<Text>> {
-  var nodes = List<Node<Text>>()
-  for _ in 0..browser_levels { nodes = [Node { value: "r", children: nodes }] }
-  nodes
-}
+fn deep_nodes() -> List<Node<Text>> { chain(browser_levels) }
 
 test "a page or a fill of each kind arrives, if it's as deep as a browser has room for" {
   tree = deep_tree(each(Kind.all))

@@ -1,6 +1,6 @@
 import json { Json }
 import treestream { Message, Node, Receiver, Sender, Tree }
-import ./helpers { slow, written }
+import ./helpers { chain, json_levels, row, slow, written }
 import ./link { Link, deliver, round_trip }
 
 // A receiver in another language depends on this shape.
@@ -39,6 +39,16 @@ test "a fallback counts toward the 16 levels that are written in the nested form
   (depth, is_flat) = each((14, false), (15, true))
   outline = nested_outline<Text>(depth, "r", [slow("a")])
   expect round_trip(outline).line.contains("flat") == is_flat
+}
+
+test "a notice's depth decides the form of its own message, and not the outline's" {
+  (depth, is_flat, levels) = each((16, false, 52), (17, true, 7))
+  var link = Link.start([:section([Node { value: "wait" }], chain(depth), [:hole("a")])])
+  expect not link.sent[0].contains("flat")
+
+  expect link.fail_hole("a").is_empty()
+  expect link.sent[1].contains("flat") == is_flat and json_levels(link.sent[1]) == levels
+  expect link.is_complete() and link.receiver.view() == chain(depth)
 }
 
 test "a message of any depth can be written, and read back" {
@@ -125,4 +135,17 @@ test "any message is either applied, or refused with nothing changed" (
       expect receiver.view() == view and receiver.next_number == number
     }
   }
+}
+
+test "a receiver refuses a second sender's outline, but accepts a later message that fits" {
+  var first = Link.start([row("a"), row("b")]), second = Link.new([row("a"), row("b")])
+  first.finish("a")
+  outline = second.deliver() else panic("no hole is uncovered")
+  second.fill("a", [:leaf("X")])
+  second.sender.fill("b", [:leaf("Y")])
+  last = second.deliver() else panic("no hole is left")
+
+  expect first.receiver.apply(outline) fails :out_of_sequence(2, 0)
+  first.receiver.apply(last)
+  expect first.receiver.is_complete() and first.shown() == "A Y"
 }
