@@ -7,7 +7,7 @@ import ./link { deliver }
 import ./model { Model }
 
 // A page, and the fill or the stand-in for each of its holes.
-type Script { page: List<Tree<Text>>, answers: Model }
+type Script { page: List<Tree<Text>>, answers: Model, may_have_together: Bool }
 
 type Generator {
   rng: random.Rng,
@@ -15,7 +15,7 @@ type Generator {
   // Some trees, and some nodes of temporary content, go inside a chain of up to this many nodes.
   max_chain: Int,
   has_failures: Bool,
-  has_together: Bool,
+  may_have_together: Bool,
   hole_count: Int = 0,
   value_count: Int = 0,
 }
@@ -25,18 +25,19 @@ fn random_script(
   max_holes: Int,
   max_chain: Int = 0,
   has_failures: Bool = false,
-  has_together: Bool = true,
+  may_have_together: Bool = true,
 ) -> Script {
   var generator = Generator {
     rng: random.new(seed),
     max_holes,
     max_chain,
     has_failures,
-    has_together,
+    may_have_together,
   }
 
   first = if has_failures and seed % 2 == 0 { generator.section(3) } else { generator.tree(4) }
-  var script = Script { page: [first, generator.tree(3)], answers: Model {} }, count = 0
+  var script = Script { page: [first, generator.tree(3)], answers: Model {}, may_have_together }
+  var count = 0
   while count < generator.hole_count {
     count += 1
     if has_failures and generator.rng.below(3) == 0 {
@@ -81,7 +82,7 @@ fn Generator.tree(edit self, depth: Int) -> Tree<Text> {
     3 => :node(value, @trees(depth - 1))
     4 | 5 if @has_failures and @rng.below(4) > 0 => @section(depth - 1)
     4 | 5 => :boundary(@finished(2), @trees(depth - 1))
-    8 if @has_together => :together(@trees(depth - 1))
+    8 if @may_have_together => :together(@trees(depth - 1))
     else => :in_order(@trees(depth - 1))
   }
 }
@@ -102,6 +103,9 @@ fn Generator.finished(edit self, depth: Int) -> List<Node<Text>> {
 }
 
 type Run {
+  script: Frozen<Script>,
+  // The tree that the receiver has to end with.
+  ending: List<Node<Text>>,
   sender: Sender<Text>,
   receiver: Receiver<Text>,
   model: Model,
@@ -116,6 +120,8 @@ type Run {
 
 fn Run.new(script: Script) -> Run {
   Run {
+    script: Frozen.of(script),
+    ending: script.answers.complete(script.page),
     sender: Sender.new(script.page),
     receiver: Receiver.new(),
     model: Model {},
@@ -124,12 +130,12 @@ fn Run.new(script: Script) -> Run {
 }
 
 // Gives a hole its answer from the script, and returns the names that the sender drops.
-fn Run.answer(edit self, script: Script, name: Str) -> List<Text> {
-  if script.answers.stand_ins.get(name) is some(stand_in) {
+fn Run.tell_sender(edit self, name: Str) -> List<Text> {
+  if @script.answers.stand_ins.get(name) is some(stand_in) {
     return @sender.fail_hole(name, stand_in)
   }
 
-  @sender.fill(name, script.answers.fills[name])
+  @sender.fill(name, @script.answers.fills[name])
   []
 }
 
@@ -137,50 +143,48 @@ fn Script.holes_from(self, name: Str) -> List<Text> {
   if @answers.fills.get(name) is some(trees) { holes_in(trees) } else { [] }
 }
 
-fn Run.fill(edit self, script: Script, choice: Int) {
+// Fills or fails one of the unfilled holes, as the script says.
+fn Run.answer(edit self, choice: Int) {
   name = @unfilled.remove(choice)
-  match script.answers.stand_ins.get(name) {
+  match @script.answers.stand_ins.get(name) {
     some(stand_in) => @model.stand_ins[name] = stand_in
-    none => @model.fills[name] = script.answers.fills[name]
+    none => @model.fills[name] = @script.answers.fills[name]
   }
 
-  wanted = Set.of(@model.wanted(script.page))
-  dropped = @answer(script, name)
+  wanted = Set.of(@model.wanted(@script.page))
+  dropped = @tell_sender(name)
   expect dropped == @unfilled.filter(other => not wanted.has(other))
   @dropped.append(dropped)
-  @unfilled = @unfilled.filter(other => wanted.has(other)) + script.holes_from(name)
+  @unfilled = @unfilled.filter(other => wanted.has(other)) + @script.holes_from(name)
   expect @sender.unfilled_holes() == @unfilled
   expect @unfilled.all(other => @sender.is_wanted(other))
   expect not @sender.is_wanted(name) and not @dropped.any(other => @sender.is_wanted(other))
 }
 
-fn Run.answer_late(edit self, script: Script, choice: Int) {
+fn Run.answer_late(edit self, choice: Int) {
   name = @dropped.remove(choice)
-  expect @answer(script, name).is_empty()
-  expect @answer(script, name) fails :already_filled(_)
-  @dropped.append(script.holes_from(name))
+  expect @tell_sender(name).is_empty()
+  expect @tell_sender(name) fails :already_filled(_)
+  @dropped.append(@script.holes_from(name))
   expect @sender.unfilled_holes() == @unfilled
 }
 
-// Ends a run early, and then gives every late answer.
-fn Run.give_up(take self, script: Script) {
-  stand_in: List<Node<Text>> = [Node { value: "too", children: [Node { value: "slow" }] }]
+fn Run.give_up(edit self, stand_in: [Node<Text>]) {
   expect @sender.give_up(stand_in) == @unfilled
   for name in @unfilled { @model.stand_ins[name] = stand_in }
   @dropped.append(replace(edit @unfilled, []))
-  @deliver(Script { page: script.page, answers: @model })
-  while not @dropped.is_empty() { @answer_late(script, 0) }
-  expect @sender.flush() is none and @sender.is_complete()
+  @ending = @model.complete(@script.page)
 }
 
-fn Run.deliver(edit self, script: Script) {
+// Delivers all that's due, and compares the receiver with the model.
+fn Run.deliver(edit self) {
   _ = @receive()
   expect @sender.flush() is none
-  expect @receiver.view() == @model.view(script.page)
+  expect @receiver.view() == @model.view(@script.page)
   expect @sender.is_complete() == @unfilled.is_empty()
   expect @receiver.is_complete() == @unfilled.is_empty()
   if @unfilled.is_empty() {
-    expect @receiver.view() == script.answers.complete(script.page)
+    expect @receiver.view() == @ending
 
     // Nothing was sent in vain or taken back, and no fallback is left.
     var shown = List<Text>()
@@ -214,20 +218,28 @@ fn list_shown(nodes: [Node<Text>], edit values: List<Text>) {
   }
 }
 
-fn try_every_order(script: Script, take run: Run, gives_up: Bool = false) {
-  run.deliver(script)
-  if gives_up { (copy run).give_up(script) }
+// Ends a run early, and then gives every late answer.
+fn try_giving_up(take run: Run) {
+  run.give_up([Node { value: "too", children: [Node { value: "slow" }] }])
+  run.deliver()
+  while not run.dropped.is_empty() { run.answer_late(0) }
+  expect run.sender.flush() is none and run.sender.is_complete()
+}
+
+fn try_every_order(take run: Run, gives_up: Bool = false) {
+  run.deliver()
+  if gives_up { try_giving_up(run) }
   for choice in 0..run.unfilled.size {
     var next = copy run
-    next.fill(script, choice)
-    try_every_order(script, next, gives_up)
+    next.answer(choice)
+    try_every_order(next, gives_up)
   }
 }
 
 test "every order of filling up to five holes shows what the model does" {
   for seed in 0..1000 {
     script = random_script(u32(seed), 5)
-    try_every_order(script, Run.new(script))
+    try_every_order(Run.new(script))
   }
 }
 
@@ -245,7 +257,7 @@ test "so does a random order in a tree that's deeper than JSON can nest" (seed: 
 test "so does every order of fills and failures, and giving up at any point" {
   for seed in 0..1000 {
     script = random_script(u32(seed), 5, has_failures: true)
-    try_every_order(script, Run.new(script), gives_up: true)
+    try_every_order(Run.new(script), gives_up: true)
   }
 }
 
@@ -267,15 +279,15 @@ test "and of those in a tree whose content, fallbacks, notices and stand-ins are
 fn try_random_order(script: Script, order: u32, gives_up: Bool = false) {
   var run = Run.new(script), rng = random.new(order)
   while not run.unfilled.is_empty() {
-    if rng.below(3) > 0 { run.deliver(script) }
-    if gives_up and rng.below(8) == 0 { (copy run).give_up(script) }
-    run.fill(script, rng.below(run.unfilled.size))
+    if rng.below(3) > 0 { run.deliver() }
+    if gives_up and rng.below(8) == 0 { try_giving_up(run) }
+    run.answer(rng.below(run.unfilled.size))
     while not run.dropped.is_empty() and rng.below(2) == 0 {
-      run.answer_late(script, rng.below(run.dropped.size))
+      run.answer_late(rng.below(run.dropped.size))
     }
   }
 
-  run.deliver(script)
+  run.deliver()
 }
 
 // The fill-ins that a flush would return now.
@@ -286,7 +298,7 @@ fn Run.peek(self, limit: Size? = none) -> List<FillIn<Text>> {
 }
 
 // Delivers a flush with a limit, and returns whether there was a message.
-fn Run.deliver_some(edit self, script: Script, limit: Size, has_together: Bool) -> Bool {
+fn Run.deliver_some(edit self, limit: Size) -> Bool {
   due = @peek()
   expect due.map(fill_in => fill_in.place).first_items(@waiting.size) == @waiting
   first_batch = @peek(1).size
@@ -297,7 +309,7 @@ fn Run.deliver_some(edit self, script: Script, limit: Size, has_together: Bool) 
 
   count = message.fill_ins.size
   expect limit > 0 and message.fill_ins == due.first_items(count)
-  if has_together {
+  if @script.may_have_together {
     expect count <= limit or count == first_batch
     expect count == due.size or count + @peek(1).size > limit
   } else {
@@ -305,48 +317,54 @@ fn Run.deliver_some(edit self, script: Script, limit: Size, has_together: Bool) 
   }
 
   @waiting = due[count..].map(fill_in => fill_in.place)
-  expect @model.keeps_groups(script.page, Set.of(@sent))
+  expect @model.keeps_groups(@script.page, Set.of(@sent))
   is_last = @unfilled.is_empty() and @waiting.is_empty()
   expect @sender.is_complete() == is_last and @receiver.is_complete() == is_last
   true
 }
 
 // Flushes with limits until none is returned, which has to leave a plain flush nothing to do.
-fn Run.drain(edit self, script: Script, edit rng: random.Rng, has_together: Bool) {
-  while @deliver_some(script, 1 + rng.below(3), has_together) {}
+fn Run.drain(edit self, edit rng: random.Rng) {
+  while @deliver_some(1 + rng.below(3)) {}
   expect @peek().is_empty()
-  @deliver(script)
+  @deliver()
 }
 
-fn try_limits(seed: u32, order: u32, has_together: Bool) {
-  script = random_script(seed, 40, has_failures: seed % 3 == 0, has_together: has_together)
+fn try_limits(script: Script, order: u32) {
   var run = Run.new(script), rng = random.new(order)
   while not run.unfilled.is_empty() {
     match rng.below(24) {
-      0..=5 => _ = run.deliver_some(script, rng.below(3), has_together)
-      6 => run.drain(script, edit rng, has_together)
-      7 if not run.dropped.is_empty() => run.answer_late(script, rng.below(run.dropped.size))
+      0..=5 => _ = run.deliver_some(rng.below(3))
+      6 => run.drain(edit rng)
+      7 if not run.dropped.is_empty() => run.answer_late(rng.below(run.dropped.size))
       8 => {
         // The stand-in is empty, since the model can't tell copies of a value apart.
         var ended = copy run
-        for name in ended.sender.give_up([]) { ended.model.stand_ins[name] = [] }
-        ended.unfilled = []
-        ended.drain(Script { page: script.page, answers: ended.model }, edit rng, has_together)
+        ended.give_up([])
+        ended.drain(edit rng)
       }
-      else => run.fill(script, rng.below(run.unfilled.size))
+      else => run.answer(rng.below(run.unfilled.size))
     }
   }
 
-  run.drain(script, edit rng, has_together)
+  run.drain(edit rng)
 }
 
 test "flushes with limits take from the front, keep the groups' rules, and end as a plain one does" {
-  has_together = each(true, false)
-  for seed in 0..500 { try_limits(u32(seed), u32(seed), has_together) }
+  may_have_together = each(true, false)
+  for seed in 0..500 {
+    script = random_script(
+      u32(seed),
+      40,
+      has_failures: seed % 3 == 0,
+      may_have_together: may_have_together,
+    )
+    try_limits(script, u32(seed))
+  }
 }
 
 test "so do flushes with limits in a drawn tree and order" (seed: u32, order: u32) {
-  try_limits(seed, order, has_together: true)
+  try_limits(random_script(seed, 40, has_failures: seed % 3 == 0), order)
 }
 
 test "the model notices a group that's split or out of order" {
