@@ -1,6 +1,8 @@
 import treestream { Node, Receiver, Sender }
+import ./generator { random_script }
 import ./helpers { slow, waiting }
 import ./link { Link }
+import ./runner { Run, try_every_order, try_random_order }
 
 test "a stand-in of any number of trees fills a hole that fails" {
   var link = Link.new([waiting([:hole("a"), :hole("b"), :leaf("end")])])
@@ -44,4 +46,29 @@ test "only giving up needs values that can be copied" {
   expect message.fill_ins[0].content is [:node(a, _), :node(b, _)] and a.code == 2 and b.code == 1
   receiver.apply(message)
   expect receiver.is_complete()
+}
+
+test "every order of fills and failures, and giving up at any point, shows what the model does" {
+  for seed in 0..1000 {
+    script = random_script(u32(seed), 5, has_failures: true)
+    try_every_order(Run.new(script), gives_up: true)
+  }
+}
+
+test "many fills, failures and late answers in a random order show what the model does" (
+  seed: u32,
+  order: u32,
+) {
+  try_random_order(random_script(seed, 80, has_failures: true), order, gives_up: true)
+}
+
+test "failures with deep content, fallbacks, notices and stand-ins show what the model does" (
+  seed: u32,
+  order: u32,
+) {
+  try_random_order(
+    random_script(seed, 12, max_chain: 20, has_failures: true),
+    order,
+    gives_up: true,
+  )
 }

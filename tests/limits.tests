@@ -1,6 +1,9 @@
+import random
 import treestream { Node, Piece, Tree }
+import ./generator { Script, random_script }
 import ./helpers { row, stand_in, waiting }
 import ./link { Link }
+import ./runner { Run }
 
 fn rows(names: Str) -> List<Tree<Text>> { names.words().map(name => row(name)) }
 
@@ -116,4 +119,41 @@ test "a limit parts all-together groups that become due at once, and a group fro
 
   link.pile_up("x")
   for view in ["A (x) C D", "A X C D"] { expect link.advance(limit: 1) == view }
+}
+
+fn try_limits(script: Script, order: u32) {
+  var run = Run.new(script), rng = random.new(order)
+  while not run.unfilled.is_empty() {
+    match rng.below(24) {
+      0..=5 => _ = run.deliver_some(rng.below(3))
+      6 => run.drain(edit rng)
+      7 if not run.dropped.is_empty() => run.answer_late(rng.below(run.dropped.size))
+      8 => {
+        // The stand-in is empty, since the model can't tell copies of a value apart.
+        var ended = copy run
+        ended.give_up([])
+        ended.drain(edit rng)
+      }
+      else => run.answer(rng.below(run.unfilled.size))
+    }
+  }
+
+  run.drain(edit rng)
+}
+
+test "flushes with limits take from the front, keep the groups' rules, and end as a plain one does" {
+  may_have_together = each(true, false)
+  for seed in 0..500 {
+    script = random_script(
+      u32(seed),
+      40,
+      has_failures: seed % 3 == 0,
+      may_have_together: may_have_together,
+    )
+    try_limits(script, u32(seed))
+  }
+}
+
+test "flushes with limits keep their rules in a drawn tree and order" (seed: u32, order: u32) {
+  try_limits(random_script(seed, 40, has_failures: seed % 3 == 0), order)
 }

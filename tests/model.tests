@@ -197,3 +197,12 @@ fn Model.parts_of(self, tree: Tree<Text>) -> List<Tree<Text>> {
     :node(_, parts) | :boundary(_, parts) | :in_order(parts) | :together(parts) => parts
   }
 }
+
+test "the model notices a group that's split or out of order" {
+  children: List<Tree<Text>> = [:leaf("a"), :boundary([], [:leaf("b")])]
+  (a, b) = (each(true, false), each(true, false))
+  sent = Set<Text>.of([if a { "a" } else { "" }, if b { "b" } else { "" }])
+  model = Model {}
+  expect model.keeps_groups([:together(children)], sent) == (a == b)
+  expect model.keeps_groups([:in_order(children)], sent) == (a or not b)
+}
