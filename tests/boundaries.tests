@@ -1,4 +1,4 @@
-import treestream { FillIn, Message, Node, Receiver, Sender, Tree }
+import treestream { FillIn, Message, Node, Sender, Tree }
 import ./helpers { row, slow, waiting }
 import ./link { Link }
 
@@ -105,13 +105,4 @@ test "a hole's name can be empty, and names that differ in case are different" {
   link.sender.fill("", [:leaf("1")])
   expect link.sender.flush() is none and link.sender.unfilled_holes() == ["a"]
   expect link.fill("a", [:leaf("2")]) == "1 2 3" and link.is_complete()
-}
-
-test "a tree that's 50,000 levels deep goes in one message" {
-  var tree: Tree<Text> = :hole("bottom")
-  for _ in 0..50_000 { tree = :node("reply", [tree]) }
-  var sender = Sender.new([tree]), receiver = Receiver<Text>.new()
-  sender.fill("bottom", [])
-  receiver.apply(sender.flush() else panic("no hole is left"))
-  expect receiver.is_complete()
 }

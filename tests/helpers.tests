@@ -1,5 +1,5 @@
 // The trees that many tests build, and two ways to describe what arrives.
-import treestream { Node, Tree }
+import treestream { Message, Node, Sender, Tree }
 
 pub const stand_in: List<Node<Text>> = [Node { value: "?" }]
 
@@ -27,6 +27,18 @@ pub fn chain(depth: Int) -> List<Node<Text>> {
   var nodes = List<Node<Text>>()
   for _ in 0..depth { nodes = [Node { value: "r", children: nodes }] }
   nodes
+}
+
+// The outline of a tree that's inside this many nodes.
+pub fn nested_outline<T: Owned + Copy>(
+  depth: Int,
+  value: T,
+  take inner: List<Tree<T>>,
+) -> Message<T> {
+  var trees = inner
+  for _ in 0..depth { trees = [:node(value, trees)] }
+  var sender = Sender.new(trees)
+  sender.flush() else panic("no hole is uncovered")
 }
 
 // Writes trees as in "page(title list(a b))".

@@ -4,7 +4,7 @@
 import format
 import json { Json }
 import treestream { Message, Node, Receiver, Sender, Tree }
-import ./helpers { json_levels }
+import ./helpers { json_levels, nested_outline }
 import ./link { deliver }
 
 // Reads a value from JSON that has `levels` of `open` and `close` around `core`.
@@ -108,6 +108,27 @@ test "Stet can't write 64 levels of stacked tags, even by themselves" {
   deepest = nested<Stacked>(63, stacked_level, "1", "}")
   deeper: Stacked = :typed(:outer(:inner(Step { next: Box.of(deepest) })))
   expect json.encode_deep(deeper) fails TooDeep { .. }
+}
+
+data Quote is Json { text: Node<Int> }
+
+test "a value made of nodes is read back, unless it's far past the limit and can't be written" {
+  depth = each(0, 15, 16, 99, 100, 300)
+  var text = Node<Int> { value: 1 }
+  for count in 1..=300 {
+    message =
+      nested_outline<Quote>(depth, Quote { text: Node { value: 0 } }, [:leaf(Quote { text })])
+    text = Node { value: count + 1, children: [text] }
+    line = json.encode_deep(message) catch _ {
+      // Each node is two levels of JSON, so this is well over what README.md promises.
+      expect count > 140
+      continue
+    }
+
+    expect json.decode<Message<Quote>>(line) == message
+  }
+
+  expect json.encode_deep(nested_outline(1, Quote { text }, [])) fails TooDeep { .. }
 }
 
 test "a document of 101 levels is written but can't be read, and the stream can't go on" {

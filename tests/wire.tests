@@ -1,6 +1,6 @@
 import json { Json }
 import treestream { Message, Node, Receiver, Sender, Tree }
-import ./helpers { chain, json_levels, row, slow, written }
+import ./helpers { chain, json_levels, nested_outline, row, slow, written }
 import ./link { Link, deliver, round_trip }
 
 // A receiver in another language depends on this shape.
@@ -8,14 +8,6 @@ test "a message is written as JSON" {
   expect Link.start([:node("page", [slow("a")])]).sent[0]
     == `{"number":0,"fill_ins":[{"place":0,"content":[`
       + `{"node":["page",[{"placeholder":[1,[{"value":"wait","children":[]}]]}]]}]}]}`
-}
-
-// The outline of a tree that's inside this many nodes.
-fn nested_outline<T: Owned + Copy>(depth: Int, value: T, take inner: List<Tree<T>>) -> Message<T> {
-  var trees = inner
-  for _ in 0..depth { trees = [:node(value, trees)] }
-  var sender = Sender.new(trees)
-  sender.flush() else panic("no hole is uncovered")
 }
 
 fn outline_text(content: Str) -> Text {
@@ -55,26 +47,6 @@ test "a message of any depth can be written, and read back" {
   for depth in 0..=300 {
     round_trip(nested_outline<Text>(depth, "reply", [slow("a")]))
   }
-}
-
-data Quote is Json { text: Node<Int> }
-
-test "a value made of nodes is too deep only past 140 of them, and one that's written can be read" {
-  depth = each(0, 15, 16, 99, 100, 300)
-  var text = Node<Int> { value: 1 }
-  for levels in 1..=300 {
-    message =
-      nested_outline<Quote>(depth, Quote { text: Node { value: 0 } }, [:leaf(Quote { text })])
-    text = Node { value: levels + 1, children: [text] }
-    line = json.encode_deep(message) catch _ {
-      expect levels > 140
-      continue
-    }
-
-    expect json.decode<Message<Quote>>(line) == message
-  }
-
-  expect json.encode_deep(nested_outline(1, Quote { text }, [])) fails TooDeep { .. }
 }
 
 test "content is read in either form, whatever its depth" {
