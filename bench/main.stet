@@ -5,46 +5,57 @@ const hole_count = 1_000_000
 
 fn slow(n: Int) -> Tree<Int> { :boundary([Node { value: -1 }], [:hole("{n}")]) }
 
+fn section(n: Int, take content: List<Tree<Int>>) -> Tree<Int> {
+  :section([Node { value: -1 }], [Node { value: n }], content)
+}
+
+// Both ends of a stream, and the time when it began.
+type Link { start: MonotonicTime, sender: Sender<Int>, receiver: Receiver<Int> }
+
+fn Link.new(take page: List<Tree<Int>>) -> Link {
+  start = Clock.monotonic()
+  Link { start, sender: Sender.new(page), receiver: Receiver.new() }
+}
+
+fn Link.deliver(edit self) {
+  if @sender.flush() is some(message) { @receiver.apply(message) }
+}
+
+// Prints the time so far, which includes one call of `view`, and checks the values that are shown.
+fn Link.report(self, title: Str, expected: [Int]) {
+  view = @receiver.view()
+  elapsed = Clock.monotonic() - @start
+  if view.map(node => node.value) != expected { panic("the wrong tree arrived") }
+  Console.print("{title}: {@receiver.next_number} messages in {elapsed.ms()} ms")
+}
+
 // Fills the holes in the given order, delivering each message as soon as there is one.
 fn measure(title: Str, take page: Tree<Int>, order: [Int], fill: fn(Int) -> List<Tree<Int>>) {
-  start = Clock.monotonic()
-  var sender = Sender<Int>.new([page]), receiver = Receiver<Int>.new()
-  if sender.flush() is some(message) { receiver.apply(message) }
+  expected = order.sorted()
+  var link = Link.new([page])
+  link.deliver()
   for n in order {
-    sender.fill("{n}", fill(n))
-    if sender.flush() is some(message) { receiver.apply(message) }
+    link.sender.fill("{n}", fill(n))
+    link.deliver()
   }
 
-  view = receiver.view()
-  elapsed = Clock.monotonic() - start
-  if view.map(node => node.value) != order.sorted() { panic("the wrong tree arrived") }
-  Console.print("{title}: {receiver.next_number} messages in {elapsed.ms()} ms")
+  link.report(title, expected)
 }
 
 // Makes every call but `view` after each fill, while only a few holes are ever left. So no call may
 // slow down as the filled ones pile up, even behind an old hole that's still unfilled.
 fn measure_every_call() {
-  start = Clock.monotonic()
-  var sender = Sender<Int>.new([slow(-1), :in_order([:hole("0")])]), receiver = Receiver<Int>.new()
+  // The old hole's fallback comes before the rows.
+  expected = List.filled_by(hole_count + 1, n => n - 1)
+  var link = Link.new([slow(-1), :in_order([:hole("0")])])
   for n in 0..hole_count {
-    sender.fill("{n}", [:leaf(n), :hole("{n + 1}")])
-    receiver.apply(sender.flush() else panic("a row is held back"))
-    if sender.unfilled_holes() != ["-1", "{n + 1}"] { panic("the wrong holes are left") }
-    if sender.is_complete() or receiver.is_complete() { panic("it's complete too soon") }
+    link.sender.fill("{n}", [:leaf(n), :hole("{n + 1}")])
+    link.receiver.apply(link.sender.flush() else panic("a row is held back"))
+    if link.sender.unfilled_holes() != ["-1", "{n + 1}"] { panic("the wrong holes are left") }
+    if link.sender.is_complete() or link.receiver.is_complete() { panic("it's complete too soon") }
   }
 
-  elapsed = Clock.monotonic() - start
-  Console.print("every call after each fill: {receiver.next_number} messages in {elapsed.ms()} ms")
-}
-
-fn section(n: Int, take content: List<Tree<Int>>) -> Tree<Int> {
-  :section([Node { value: -1 }], [Node { value: n }], content)
-}
-
-type Link { sender: Sender<Int>, receiver: Receiver<Int> }
-
-fn Link.deliver(edit self) {
-  if @sender.flush() is some(message) { @receiver.apply(message) }
+  link.report("every call after each fill", expected)
 }
 
 // Starts a million sections, each around a hole of its own and, if they're nested, the next
@@ -56,7 +67,7 @@ fn start_sections(is_nested: Bool) -> Link {
     List.filled_by(hole_count, n => section(n, [:hole("{n}")]))
   }
 
-  var link = Link { sender: Sender.new(page), receiver: Receiver.new() }
+  var link = Link.new(page)
   if is_nested {
     for n in 0..hole_count {
       link.sender.fill("in {n}", [section(n, [:hole("{n}"), :hole("in {n + 1}")])])
@@ -70,7 +81,7 @@ fn start_sections(is_nested: Bool) -> Link {
 // Fails the given sections one by one, and then gives up on the rest with a large stand-in, which
 // none of them uses.
 fn measure_failures(title: Str, is_nested: Bool, order: [Int]) {
-  start = Clock.monotonic()
+  notices = List.filled_by(if is_nested { 1 } else { hole_count }, n => Int(n))
   var link = start_sections(is_nested)
   for n in order {
     if not link.sender.is_wanted("{n}") { panic("a hole is dropped too soon") }
@@ -80,18 +91,14 @@ fn measure_failures(title: Str, is_nested: Bool, order: [Int]) {
 
   _ = link.sender.give_up(List.filled(10_000, Node { value: -2 }))
   link.deliver()
-  view = link.receiver.view()
-  elapsed = Clock.monotonic() - start
-  notices = List.filled_by(if is_nested { 1 } else { hole_count }, n => Int(n))
-  if view.map(node => node.value) != notices { panic("the wrong tree arrived") }
-  Console.print("{title}: {link.receiver.next_number} messages in {elapsed.ms()} ms")
+  link.report(title, notices)
 }
 
 // Fills the holes in the given order and gives up on the rest, and only then sends the backlog, one
 // fill-in at a time.
 fn measure_backlog(title: Str, take page: List<Tree<Int>>, order: [Int], message_count: Int) {
-  start = Clock.monotonic()
-  var link = Link { sender: Sender.new(page), receiver: Receiver.new() }
+  expected = order.sorted()
+  var link = Link.new(page)
   link.deliver()
   for n in order { link.sender.fill("{n}", [:leaf(n)]) }
   _ = link.sender.give_up([])
@@ -99,11 +106,8 @@ fn measure_backlog(title: Str, take page: List<Tree<Int>>, order: [Int], message
     link.receiver.apply(link.sender.flush(limit: 1) else panic("a fill-in is lost"))
   }
 
-  view = link.receiver.view()
-  elapsed = Clock.monotonic() - start
-  if view.map(node => node.value) != order.sorted() { panic("the wrong tree arrived") }
   if link.receiver.next_number != message_count { panic("the limit wasn't kept") }
-  Console.print("{title}: {link.receiver.next_number} messages in {elapsed.ms()} ms")
+  link.report(title, expected)
 }
 
 fn main() {
