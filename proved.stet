@@ -4,12 +4,12 @@ import ./core/message { are_distinct, count_one_more, root }
 import ./core/receiver { shows }
 import ./core/rules {
   can_reveal, content_of, drafts, every_hole_has_a_name, has_no_hole, is_among, no_hole_shows_all,
-  only_used_fills_matter, page_view, shapes, shapes_lose_nothing, wants,
+  only_used_answers_matter, page_view, shapes, shapes_lose_nothing, wants,
 }
 import ./core/sender {
   allows, has_answered, present, present_keeps_rules, stands_for, wants_the_unfilled,
 }
-import ./core/tree { Answer, Fills, failure, hole_names, names_are_real }
+import ./core/tree { Answer, Answers, failure, hole_names, names_are_real }
 import ./treestream { HoleError, MessageError, Node, Place, Receiver, Sender, Tree }
 
 pub type Step =
@@ -41,12 +41,12 @@ pub fn send(take page: List<Tree<Text>>, steps: [Step], limit: Limit? = none) ->
 
   // It shows just what the rules say of this page and these answers: no more, and no less.
   claim if succeeds {
-    shapes(result.view) == page_view(drafts(old page, made.fills))
+    shapes(result.view) == page_view(drafts(old page, made.answers))
   }
 
   // No message is sent while the page has an uncovered hole, even one that would show nothing.
   claim if succeeds {
-    result.has_started == can_reveal(drafts(old page, made.fills))
+    result.has_started == can_reveal(drafts(old page, made.answers))
   }
 
   // The sender knows which holes are left.
@@ -64,7 +64,7 @@ pub fn send(take page: List<Tree<Text>>, steps: [Step], limit: Limit? = none) ->
     result.is_sent == made.is_finished() and result.is_received == made.is_finished()
   }
 
-  claim if succeeds and result.is_received { has_no_hole(drafts(old page, made.fills)) }
+  claim if succeeds and result.is_received { has_no_hole(drafts(old page, made.answers)) }
   claim if succeeds and any step in steps { step is :give_up(_) } { result.is_sent }
   claim never panics except [count_one_more, "deep recursion"]
   claim terminates
@@ -85,11 +85,11 @@ pub fn send(take page: List<Tree<Text>>, steps: [Step], limit: Limit? = none) ->
     some(most) => drain(edit sender, edit receiver, most)
   }
 
-  proof wants_the_unfilled(sender, made.fills)
-  proof if made.is_finished() { every_hole_has_a_name(old page, made.fills) }
+  proof wants_the_unfilled(sender, made.answers)
+  proof if made.is_finished() { every_hole_has_a_name(old page, made.answers) }
 
   // The ends agree about every future that the sender allows, and the present is one of those.
-  proof present_keeps_rules(sender, made.fills)
+  proof present_keeps_rules(sender, made.answers)
   prove shows(receiver, present(sender))
   Ending {
     view: receiver.view(),
@@ -104,30 +104,30 @@ pub fn send(take page: List<Tree<Text>>, steps: [Step], limit: Limit? = none) ->
 // with each hole's fill or stand-in in its place, and each failed section's notice.
 pub proof fn ends_with_the_complete_tree(
   page: List<Tree<Text>>,
-  fills: Fills<Text>,
+  answers: Answers<Text>,
   steps: [Step],
 ) {
-  require only_use(steps, fills)
+  require only_use(steps, answers)
   claim if send(page, steps) returns ending and ending.is_received {
-    shapes(ending.view) == content_of(drafts(page, fills))
+    shapes(ending.view) == content_of(drafts(page, answers))
   }
 
   made = progress(page, steps)
-  accepts_only_what_it_is_given(page, fills, steps)
-  if has_no_hole(drafts(page, made.fills)) {
-    no_hole_shows_all(drafts(page, made.fills))
-    only_used_fills_matter(page, made.fills, fills)
+  accepts_only_what_it_is_given(page, answers, steps)
+  if has_no_hole(drafts(page, made.answers)) {
+    no_hole_shows_all(drafts(page, made.answers))
+    only_used_answers_matter(page, made.answers, answers)
   }
 }
 
 // The same, in words that take nothing from core/rules.stet.
 pub proof fn any_two_orders_agree(
   page: List<Tree<Text>>,
-  fills: Fills<Text>,
+  answers: Answers<Text>,
   a: [Step],
   b: [Step],
 ) {
-  require only_use(a, fills) and only_use(b, fills)
+  require only_use(a, answers) and only_use(b, answers)
   claim if send(page, a) returns one
       and send(page, b) returns other
       and one.is_received
@@ -136,10 +136,10 @@ pub proof fn any_two_orders_agree(
   }
 
   // One run ends with the complete tree.
-  ends_with_the_complete_tree(page, fills, a)
+  ends_with_the_complete_tree(page, answers, a)
 
   // So does the other.
-  ends_with_the_complete_tree(page, fills, b)
+  ends_with_the_complete_tree(page, answers, b)
   if send(page, a) returns one and send(page, b) returns other {
     shapes_lose_nothing(one.view, other.view)
   }
@@ -147,7 +147,7 @@ pub proof fn any_two_orders_agree(
 
 // After giving up, and whatever follows, one delivery leaves both ends complete, with no fallback.
 pub proof fn giving_up_ends_the_stream(page: List<Tree<Text>>, steps: [Step]) {
-  spec tree = drafts(page, progress(page, steps).fills)
+  spec tree = drafts(page, progress(page, steps).answers)
 
   require any step in steps { step is :give_up(_) }
 
@@ -189,23 +189,23 @@ proof fn flushes_answer_nothing(page: [Tree<Text>], steps: [Step], with_flushes:
 
 // The steps may give these answers in any order, repeat them, leave out those that would be late,
 // and deliver at any time.
-pub spec fn only_use(steps: [Step], fills: Fills<Text>) -> Bool {
+pub spec fn only_use(steps: [Step], answers: Answers<Text>) -> Bool {
   every step in steps {
     match step {
-      :fill(name, trees) => fills.get(name) == Answer { trees }
-      :fail_hole(name, stand_in) => fills.get(name) == failure(stand_in)
+      :fill(name, trees) => answers.get(name) == Answer { trees }
+      :fail_hole(name, stand_in) => answers.get(name) == failure(stand_in)
       :give_up(_) => false
       :deliver | :deliver_some(_) => true
     }
   }
 }
 
-proof fn accepts_only_what_it_is_given(page: [Tree<Text>], fills: Fills<Text>, steps: [Step]) {
-  require only_use(steps, fills)
-  claim is_among(progress(page, steps).fills, fills)
+proof fn accepts_only_what_it_is_given(page: [Tree<Text>], answers: Answers<Text>, steps: [Step]) {
+  require only_use(steps, answers)
+  claim is_among(progress(page, steps).answers, answers)
 
   if steps.size > 0 {
-    accepts_only_what_it_is_given(page, fills, steps[..steps.size - 1])
+    accepts_only_what_it_is_given(page, answers, steps[..steps.size - 1])
   }
 }
 
@@ -227,7 +227,7 @@ fn take_step(
   claim if step is :give_up(_) or wants_nothing(old sender) { wants_nothing(sender) }
   claim never panics except [count_one_more, "deep recursion"]
 
-  proof wants_the_unfilled(sender, made.fills)
+  proof wants_the_unfilled(sender, made.answers)
   match step {
     :fill(name, trees) => {
       sender.fill(name, trees) catch _ {}
@@ -260,7 +260,7 @@ proof fn answers_alike(
   claim has_made(now, made.after_answer(name, answer))
 
   names_are_real(answer.trees)
-  wants_the_unfilled(before, made.fills)
+  wants_the_unfilled(before, made.answers)
   prove every other in hole_names(answer.trees) { before.is_taken(other) == made.taken.has(other) }
 }
 
@@ -302,7 +302,7 @@ pub spec data Progress {
   page: List<Tree<Text>>,
   // The holes, oldest first, and their answers. Late answers and their holes are left out.
   names: List<Text>,
-  fills: Fills<Text>,
+  answers: Answers<Text>,
   // Every name that has been used, and those that can still be filled or failed.
   taken: List<Text>,
   unanswered: List<Text>,
@@ -313,7 +313,7 @@ pub spec fn progress(page: [Tree<Text>], steps: [Step]) -> Progress {
 
   names = hole_names(page)
   last = steps.last()
-    else return Progress { page, names, fills: SpecMap(), taken: names, unanswered: names }
+    else return Progress { page, names, answers: SpecMap(), taken: names, unanswered: names }
   progress(page, steps[..steps.size - 1]).after(last)
 }
 
@@ -321,7 +321,7 @@ spec fn Progress.after(self, step: Step) -> Progress {
   match step {
     :fill(name, trees) => @after_answer(name, Answer { trees })
     :fail_hole(name, stand_in) => @after_answer(name, failure(stand_in))
-    :give_up(stand_in) => Progress { ..self, fills: @giving_up(@names, failure(stand_in)) }
+    :give_up(stand_in) => Progress { ..self, answers: @giving_up(@names, failure(stand_in)) }
     :deliver | :deliver_some(_) => self
   }
 }
@@ -342,19 +342,19 @@ spec fn Progress.after_answer(self, name: Text, answer: Answer<Text>) -> Progres
   }
 
   if not @wants(name) { return late }
-  Progress { ..late, names: @names + inner, fills: @fills.with_entry(name, answer) }
+  Progress { ..late, names: @names + inner, answers: @answers.with_entry(name, answer) }
 }
 
 // The answers, once each of these holes that's wanted has had this one.
-spec fn Progress.giving_up(self, names: [Text], answer: Answer<Text>) -> Fills<Text> {
+spec fn Progress.giving_up(self, names: [Text], answer: Answer<Text>) -> Answers<Text> {
   claim every name: Text {
     identical(
       result.get(name),
-      if names.has(name) and @wants(name) { some(answer) } else { @fills.get(name) },
+      if names.has(name) and @wants(name) { some(answer) } else { @answers.get(name) },
     )
   }
 
-  last = names.last() else return @fills
+  last = names.last() else return @answers
   earlier = @giving_up(names[..names.size - 1], answer)
 
   // A proof's text has no limit on its size, but every real name does.
@@ -365,7 +365,7 @@ spec fn Progress.giving_up(self, names: [Text], answer: Answer<Text>) -> Fills<T
   }
 }
 
-pub spec fn Progress.wants(self, name: Text) -> Bool { wants(drafts(@page, @fills), name) }
+pub spec fn Progress.wants(self, name: Text) -> Bool { wants(drafts(@page, @answers), name) }
 
 pub spec fn Progress.is_finished(self) -> Bool {
   every name: Text { not @wants(name) }
@@ -374,7 +374,7 @@ pub spec fn Progress.is_finished(self) -> Bool {
 spec fn has_made(sender: Sender<Text>, made: Progress) -> Bool {
   sender.page() == made.page
     and sender.names() == made.names
-    and stands_for(sender, made.fills)
+    and stands_for(sender, made.answers)
     and every name: Text {
       sender.is_taken(name) == made.taken.has(name)
         and sender.can_answer(name) == made.unanswered.has(name)

@@ -5,13 +5,13 @@ import ./held { Held }
 import ./message { FillIn, Piece, placeholders }
 import ./rules { Shape, shapes }
 import ./schedule { GateId, HoleId, Schedule }
-import ./tree { Fills, Node }
+import ./tree { Answers, Node }
 
-// How things may stand, now or after some more fills. Each part of the package says which futures
+// How things may stand, now or after some more answers. Each part of the package says which futures
 // agree with what it holds.
 pub spec data Future<T: Owned> {
-  // The caller's fills, up to then.
-  fills: Fills<T>,
+  // The caller's fills and failures, up to then.
+  answers: Answers<T>,
   // Whether each gate is open.
   opened: List<Bool>,
   // Whether each section has failed.

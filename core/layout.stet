@@ -24,18 +24,18 @@ import ./schedule {
   root_hole,
 }
 import ./sections { Nesting, SectionId, Sections, is_lost }
-import ./tree { Answer, Fills, Tree, hole_names, holes_in }
+import ./tree { Answer, Answers, Tree, hole_names, holes_in }
 
 pub type Layout<T: Owned> {
   // Every name that has been used. A filled hole stays, so that its name can't be used again.
   holes: Map<Text, Hole> = Map(),
-  // The page, and the fills that have been accepted, as the caller gave them.
+  // The page, and the answers that have been accepted, as the caller gave them.
   pub readonly page: ProofOnly<List<Tree<T>>>,
-  pub readonly fills: ProofOnly<Fills<T>> = proof_only(SpecMap()),
+  pub readonly answers: ProofOnly<Answers<T>> = proof_only(SpecMap()),
   // Each section, by its id.
   sections: ProofOnly<List<Section<T>>> = proof_only([]),
 }
-  claim every name, _ in @fills { @holes.has(name) }
+  claim every name, _ in @answers { @holes.has(name) }
   // Every hole but the root has a name.
   claim every i, entry in @holes.entry_list() { entry.value.id == i + 1 }
 
@@ -87,7 +87,7 @@ internal fn Layout.start(edit schedule: Schedule, take trees: List<Tree<T>>) -> 
     result.0.matches(schedule)
       and result.1.is_entered(schedule, old schedule)
       and result.0.names() == hole_names(old trees)
-      and result.0.fills.is_empty()
+      and result.0.answers.is_empty()
       and identical(result.0.page, old trees)
       and result.1.hole == root_hole
       and result.0.ledger(schedule.sections).is_settled()
@@ -144,7 +144,7 @@ internal fn Layout.fill(
 
   hole = @unfilled_hole(schedule, name)
   @check_names(trees, dropped)
-  @fills = proof_only(@fills.with_entry(name, answer))
+  @answers = proof_only(@answers.with_entry(name, answer))
   spec marked = @stage(schedule)
   fill = @fill_hole(edit schedule, hole, trees)
   proof fill_keeps_rules(
@@ -176,11 +176,11 @@ internal fn Layout.unfilled_hole(self, schedule: Schedule, name: Str) -> Hole fa
 // Returns the names of the holes that are still to be filled, oldest first.
 internal fn Layout.unfilled_holes(self, schedule: Schedule) -> List<Text> {
   proved require @matches(schedule)
-  claim result == @names().filter(name => not @fills.has(name))
+  claim result == @names().filter(name => not @answers.has(name))
   claim result.is_empty() == schedule.is_all_filled() by { every_id_has_a_name(self) }
 
   ids = schedule.unfilled_holes()
-  proof names_the_unfilled(@names(), @fills, ids)
+  proof names_the_unfilled(@names(), @answers, ids)
   ids.map(id => @name_of(id))
 }
 
@@ -392,7 +392,7 @@ fn Spot.outside_group(self, outer: GateId?) -> GateId? {
   if self is :inside(around) { outer else around } else { outer }
 }
 
-// A node or a hole that's a group's child gets a boundary, with no temporary content.
+// A node or a hole that's a group's child gets a boundary, with no fallback.
 fn Spot.wrap<T: Owned>(self, gate: GateId, take held: Held<T>) -> Held<T> {
   if self is :inside(_) { held } else { :boundary(gate, [], [held]) }
 }
@@ -403,7 +403,7 @@ fn Spot.wrap<T: Owned>(self, gate: GateId, take held: Held<T>) -> Held<T> {
 pub spec fn Layout.names(self) -> [Text] { @holes.keys() }
 
 pub spec fn Layout.is_unfilled(self, name: Str) -> Bool {
-  @names().has(name) and not @fills.has(name)
+  @names().has(name) and not @answers.has(name)
 }
 
 // These names are all different, and none is taken.
@@ -422,19 +422,19 @@ pub spec fn Layout.matches(self, schedule: Schedule) -> Bool {
     and @is_all_placed()
     and every future: Future<T> {
       if @allows(future, schedule) {
-        future.opens(root_gate) == can_reveal(drafts(@page, future.fills))
+        future.opens(root_gate) == can_reveal(drafts(@page, future.answers))
       }
     }
 }
 
-// This future has the fills so far and perhaps more, and its gates and holes follow from those.
+// This future has the answers so far and perhaps more, and its gates and holes follow from those.
 pub spec fn Layout.allows(self, future: Future<T>, schedule: Schedule) -> Bool {
   @stage(schedule).allows(future)
 }
 
 // What each hole shows now, by its id.
 pub spec fn Layout.hole_views(self) -> [[Shape<T>]] {
-  [revealed(drafts(@page, @fills))] + @holes.entry_list().map(entry => {
-    draft_of_hole(entry.key, @fills).view(entry.value.spot.is_in_group())
+  [revealed(drafts(@page, @answers))] + @holes.entry_list().map(entry => {
+    draft_of_hole(entry.key, @answers).view(entry.value.spot.is_in_group())
   })
 }

@@ -47,7 +47,7 @@ pub fn Receiver.new() -> Receiver<T> {
   Receiver { contents: [none], awaited_count: 1, next_number: 0 }
 }
 
-// Whether the whole tree has arrived, so that no temporary content is left.
+// Whether the whole tree has arrived, so that no fallback is left.
 pub fn Receiver.is_complete(self) -> Bool {
   claim result == every place in 0..@place_count() { not @awaits(place) }
 
@@ -171,7 +171,7 @@ fn check_numbering<T: Owned>(pieces: [Piece<T>], first: Place) -> Place fails Me
 // A step that's left to do in building a view.
 type ViewStep<T: Owned> = show(read Piece<T>) | close(value: T, earlier_siblings: List<Node<T>>)
 
-// Returns a copy of the tree as it should be shown now, with temporary content wherever a fill-in
+// Returns a copy of the tree as it should be shown now, with a fallback wherever a fill-in
 // is still to come. It's empty until the outline has arrived.
 pub fn Receiver.view<T: Owned + Copy>(self) -> List<Node<T>> {
   claim every future: Future<T> {

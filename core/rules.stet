@@ -4,7 +4,7 @@
 
 part proofs/rules
 
-import ./tree { Answer, Fills, Node, Tree, hole_names }
+import ./tree { Answer, Answers, Node, Tree, hole_names }
 
 // A `Node`, with no limit on its size.
 pub spec data Shape<T: Owned> { value: T, children: List<Shape<T>> }
@@ -22,45 +22,45 @@ pub spec type Draft<T: Owned> =
   | in_order(List<Draft<T>>)
   | together(List<Draft<T>>)
 
-pub spec fn drafts<T: Owned>(trees: [Tree<T>], fills: Fills<T>) -> [Draft<T>] {
+pub spec fn drafts<T: Owned>(trees: [Tree<T>], answers: Answers<T>) -> [Draft<T>] {
   claim result.size == trees.size
-  claim every i, tree in trees { identical(result[i], draft(tree, fills)) }
-  decreases (fills.size(), trees.sum(tree => tree.size()), 1)
+  claim every i, tree in trees { identical(result[i], draft(tree, answers)) }
+  decreases (answers.size(), trees.sum(tree => tree.size()), 1)
 
   last = trees.last() else return []
-  drafts(trees[..trees.size - 1], fills) + [draft(last, fills)]
+  drafts(trees[..trees.size - 1], answers) + [draft(last, answers)]
 }
 
-pub spec fn draft<T: Owned>(tree: Tree<T>, fills: Fills<T>) -> Draft<T> {
-  decreases (fills.size(), tree.size(), 0)
+pub spec fn draft<T: Owned>(tree: Tree<T>, answers: Answers<T>) -> Draft<T> {
+  decreases (answers.size(), tree.size(), 0)
 
   match tree {
     :leaf(value) => :node(value, [])
-    :node(value, children) => :node(value, drafts(children, fills))
-    :hole(name) => draft_of_hole(name, fills)
-    :boundary(fallback, content) => :boundary(fallback, drafts(content, fills))
+    :node(value, children) => :node(value, drafts(children, answers))
+    :hole(name) => draft_of_hole(name, answers)
+    :boundary(fallback, content) => :boundary(fallback, drafts(content, answers))
     :section(fallback, notice, content) => {
-      parts = drafts(content, fills)
+      parts = drafts(content, answers)
       :boundary(fallback, if fails_section(parts) { finished(notice) } else { parts })
     }
-    :in_order(children) => :in_order(drafts(children, fills))
-    :together(children) => :together(drafts(children, fills))
+    :in_order(children) => :in_order(drafts(children, answers))
+    :together(children) => :together(drafts(children, answers))
   }
 }
 
-pub spec fn draft_of_hole<T: Owned>(name: Text, fills: Fills<T>) -> Draft<T> {
-  decreases (fills.size(), 0, 0)
+pub spec fn draft_of_hole<T: Owned>(name: Text, answers: Answers<T>) -> Draft<T> {
+  decreases (answers.size(), 0, 0)
 
   // A fill can't be inside itself. Leaving it out shows that this recursion ends.
-  answer = fills.get(name) else return :hole(name)
-  :filled(drafts(answer.trees, fills.without(name)), answer.has_failed)
+  answer = answers.get(name) else return :hole(name)
+  :filled(drafts(answer.trees, answers.without(name)), answer.has_failed)
 }
 
 pub spec fn finished<T: Owned>(nodes: [Node<T>]) -> [Draft<T>] {
   nodes.map(node => Draft<T>.node(node.value, finished(node.children)))
 }
 
-// The complete tree: the content alone, with no boundaries, groups or temporary content.
+// The complete tree: the content alone, with no boundaries, groups or fallbacks.
 pub spec fn content_of<T: Owned>(trees: [Draft<T>]) -> [Shape<T>] {
   trees.flat_map(tree => tree.content())
 }

@@ -11,7 +11,7 @@ import ./layout {
 import ./message { Message, Place, are_distinct, count_one_more, new_places, root, targets }
 import ./rules { drafts, page_view, wants }
 import ./schedule { HoleId, Schedule, takes_front }
-import ./tree { Answer, Fills, Node, Tree, failure, hole_names, holes_in, trees_of }
+import ./tree { Answer, Answers, Node, Tree, failure, hole_names, holes_in, trees_of }
 
 pub type Sender<T: Owned> { state: State<T>, pub readonly next_number: Size }
   claim @state.ledger().is_settled()
@@ -228,7 +228,7 @@ pub spec fn Sender.is_flushed(self) -> Bool { @state.schedule.has_nothing_due() 
 pub spec fn Sender.page(self) -> [Tree<T>] { @state.layout.page }
 
 // The sender has these fills and failures, apart from what's in the sections that have failed.
-pub spec fn stands_for<T: Owned>(sender: Sender<T>, given: Fills<T>) -> Bool {
+pub spec fn stands_for<T: Owned>(sender: Sender<T>, given: Answers<T>) -> Bool {
   sender.state.ledger().stands_for(given)
 }
 
@@ -255,7 +255,7 @@ pub spec fn has_answered<T: Owned>(
 ) -> Bool {
   sender.state.has_answered(name, hole_names(answer.trees), before.state)
     and if before.is_unfilled(name) {
-      sender.names() == before.names() + hole_names(answer.trees) and every given: Fills<T> {
+      sender.names() == before.names() + hole_names(answer.trees) and every given: Answers<T> {
         if stands_for(before, given) { stands_for(sender, given.with_entry(name, answer)) }
       }
     } else {
@@ -267,7 +267,7 @@ pub spec fn Sender.has_given_up(self, stand_in: [Node<T>], before: Sender<T>) ->
   @state.has_given_up(failure(stand_in), before.state)
 }
 
-// This future has the sender's fills and perhaps more, and its places show what they were given
+// This future has the sender's answers and perhaps more, and its places show what they were given
 // for.
 pub spec fn allows<T: Owned>(sender: Sender<T>, future: Future<T>) -> Bool {
   sender.state.allows(future)

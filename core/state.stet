@@ -83,14 +83,14 @@ fn State.drop_holes(edit self, lost: [HoleId]) -> List<Text> {
   proved require @ledger().has_lost_all(lost)
   claim @follows(old self) and @awaits_late(result, old self)
   claim @ledger().has_dropped(result, (old self).ledger())
-  claim every hole in lost { @layout.fills.has(@layout.names()[hole - 1]) }
+  claim every hole in lost { @layout.answers.has(@layout.names()[hole - 1]) }
   claim never panics except ["deep recursion"]
 
   var names = List<Text>()
   for at, hole in lost {
     invariant @follows(old self) and @awaits_late(names, old self)
     invariant @ledger().has_dropped(names, (old self).ledger())
-    invariant every done in lost[..at] { @layout.fills.has(@layout.names()[done - 1]) }
+    invariant every done in lost[..at] { @layout.answers.has(@layout.names()[done - 1]) }
 
     proof ids_stand_for_names(@layout, @schedule)
     if @schedule.is_filled(hole) { continue }

@@ -1,6 +1,6 @@
 // The trees that a user builds: finished ones, and ones that still have holes.
 
-// A finished tree. A receiver shows these, and temporary content is made of them.
+// A finished tree. A receiver shows these, and fallbacks are made of them.
 pub data Node<T: Owned> { value: T, children: List<Node<T>> = [] }
 
 // A tree whose branches may not all be ready.
@@ -24,7 +24,7 @@ pub type Tree<T: Owned> =
 
 // A hole's fill, or else its stand-in, and those of all the holes by name. Only claims use these.
 pub data Answer<T: Owned> { trees: List<Tree<T>>, has_failed: Bool = false }
-pub type Fills<T: Owned> = SpecMap<Text, Answer<T>>
+pub type Answers<T: Owned> = SpecMap<Text, Answer<T>>
 
 internal fn Tree.is_boundary_or_group(self) -> Bool {
   match self {

@@ -44,7 +44,7 @@ internal fn from_written<T: Owned>(take written: WrittenFillIn<T>) -> FillIn<T>?
   }
 }
 
-// Whether these nest no deeper than `levels`, counting their temporary content.
+// Whether these nest no deeper than `levels`, counting their fallbacks.
 fn pieces_fit<T: Owned>(pieces: [Piece<T>], levels: Size) -> Bool {
   pieces.all(
     piece => levels > 0 and match piece {

@@ -20,7 +20,7 @@ test "the outline comes first, and then a fill-in for each boundary" {
   expect sender.is_complete() and sender.flush() is none
 }
 
-test "temporary content is shown whole, and in its own order" {
+test "a fallback is shown whole, and in its own order" {
   cells: List<Node<Text>> = [
     Node { value: "x" },
     Node { value: "y", children: [Node { value: "z" }] },
@@ -33,7 +33,7 @@ test "temporary content is shown whole, and in its own order" {
   expect link.finish("a") == "page(top A end)"
 }
 
-test "a boundary can have no temporary content" {
+test "a boundary can have no fallback" {
   var link = Link.start([:leaf("top"), :boundary([], [:hole("a")]), :leaf("end")])
   expect link.shown() == "top end" and not link.receiver.is_complete()
   expect link.finish("a") == "top A end"

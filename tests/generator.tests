@@ -13,7 +13,7 @@ pub fn Script.holes_from(self, name: Str) -> List<Text> {
 type Generator {
   rng: random.Rng,
   max_holes: Int,
-  // Some trees, and some nodes of temporary content, go inside a chain of up to this many nodes.
+  // Some trees, and some finished nodes, go inside a chain of up to this many nodes.
   max_chain: Int,
   has_failures: Bool,
   may_have_together: Bool,

@@ -6,7 +6,7 @@ pub const stand_in: List<Node<Text>> = [Node { value: "?" }]
 // The hole a is filled with the leaf "A".
 pub fn usual_fill(name: Str) -> List<Tree<Text>> { [:leaf(name.upper_ascii())] }
 
-// A boundary whose temporary content is "wait".
+// A boundary whose fallback is "wait".
 pub fn waiting(take content: List<Tree<Text>>) -> Tree<Text> {
   :boundary([Node { value: "wait" }], content)
 }

@@ -16,7 +16,7 @@ pub spec fn Ledger.has_lost(self, name: Str) -> Bool {
 spec fn Ledger.has_failed(self, id: SectionId) -> Bool { @failed.get(id) == true }
 
 spec fn Ledger.blames(self, name: Text, id: SectionId) -> Bool {
-  @layout.fills.get(name) is some(answer)
+  @layout.answers.get(name) is some(answer)
     and answer.has_failed
     and @layout.scope_of(name).needed_by() == id
 }
@@ -25,25 +25,25 @@ spec fn Ledger.blames(self, name: Text, id: SectionId) -> Bool {
 pub spec fn Ledger.is_settled(self) -> Bool {
   opaque
 
-  (every name: Text { @layout.fills.has(name) or not @has_lost(name) }) and every id: SectionId {
+  (every name: Text { @layout.answers.has(name) or not @has_lost(name) }) and every id: SectionId {
     @has_failed(id) == any name: Text { @blames(name, id) }
   }
 }
 
 // The layout has this answer for the hole, or else the hole is lost and has a stub.
 pub spec fn Ledger.agrees(self, name: Text, answer: Answer<T>?) -> Bool {
-  identical(@layout.fills.get(name), answer)
-    or (@has_lost(name) and @layout.fills.get(name) is some(stub) and is_stub_of(stub, answer))
+  identical(@layout.answers.get(name), answer)
+    or (@has_lost(name) and @layout.answers.get(name) is some(stub) and is_stub_of(stub, answer))
 }
 
-pub spec fn Ledger.stands_for(self, given: Fills<T>) -> Bool {
+pub spec fn Ledger.stands_for(self, given: Answers<T>) -> Bool {
   every name: Text { @agrees(name, given.get(name)) }
 }
 
 // The only change since `before` is that this answer has been entered.
 pub spec fn Ledger.has_entered(self, name: Str, answer: Answer<T>, before: Ledger<T>) -> Bool {
   @layout.names() == before.layout.names() + hole_names(answer.trees)
-    and identical(@layout.fills, before.layout.fills.with_entry(name, answer))
+    and identical(@layout.answers, before.layout.answers.with_entry(name, answer))
     and (every id: SectionId { @has_failed(id) == before.has_failed(id) })
     and every other: Text {
       if hole_names(answer.trees).has(other) {
@@ -67,13 +67,13 @@ pub spec fn Ledger.has_dropped(self, names: [Text], before: Ledger<T>) -> Bool {
       if names.has(name) {
         before.layout.is_unfilled(name) and @has_stub(name)
       } else {
-        identical(@layout.fills.get(name), before.layout.fills.get(name))
+        identical(@layout.answers.get(name), before.layout.answers.get(name))
       }
     }
 }
 
 pub spec fn Ledger.has_stub(self, name: Text) -> Bool {
-  @has_lost(name) and @layout.fills.get(name) is some(stub) and is_stub_of(stub, none)
+  @has_lost(name) and @layout.answers.get(name) is some(stub) and is_stub_of(stub, none)
 }
 
 pub spec fn Ledger.has_lost_all(self, holes: [HoleId]) -> Bool {
@@ -102,12 +102,12 @@ pub spec fn Ledger.has_failed_hole(
   @layout.names() == before.layout.names()
     and (before.layout.section_that_needs(name) is none or @has_lost(name))
     and (every other: Text { @has_lost(other) or not before.has_lost(other) })
-    and identical(@layout.fills.get(name), some(answer))
+    and identical(@layout.answers.get(name), some(answer))
     and every other: Text {
       if dropped.has(other) {
         other != name and before.layout.is_unfilled(other) and @has_stub(other)
       } else {
-        other == name or identical(@layout.fills.get(other), before.layout.fills.get(other))
+        other == name or identical(@layout.answers.get(other), before.layout.answers.get(other))
       }
     }
 }
@@ -121,7 +121,7 @@ pub proof fn fill_settles<T: Owned>(
   require before.is_settled() and before.layout.is_unfilled(name)
   require now.has_entered(name, Answer { trees }, before)
   claim now.is_settled()
-  claim every given: Fills<T> {
+  claim every given: Answers<T> {
     if before.stands_for(given) { now.stands_for(given.with_entry(name, Answer { trees })) }
   }
 
@@ -147,7 +147,7 @@ pub proof fn failure_settles<T: Owned>(
   require answer.has_failed and hole_names(answer.trees).size == 0
   require filled.has_entered(name, answer, marked) and now.has_dropped(dropped, filled)
   require every other in marked.layout.names() {
-    now.layout.fills.has(other) or before.has_lost(other) or not marked.has_lost(other)
+    now.layout.answers.has(other) or before.has_lost(other) or not marked.has_lost(other)
   }
 
   claim now.is_settled() and now.has_failed_hole(name, answer, dropped, before)
@@ -170,7 +170,7 @@ proof fn enters_in_ledger<T: Owned>(
 ) {
   require before.plan().matches(earlier.nesting) and now.plan().matches(sections.nesting)
   require now.has_holes_of(before) and now.names() == before.names() + hole_names(answer.trees)
-  require identical(now.fills, before.fills.with_entry(name, answer))
+  require identical(now.answers, before.answers.with_entry(name, answer))
   require sections.has_grown(before.scope_of(name).section, earlier)
   require earlier.nesting.holes.size == before.holes.size + 1
   claim now.ledger(sections).has_entered(name, answer, before.ledger(earlier))
@@ -199,7 +199,7 @@ pub proof fn ids_stand_for_names<T: Owned>(layout: Layout<T>, schedule: Schedule
       around is none
     } else {
       name = layout.names()[id - 1]
-      around == layout.scope_of(name).section and schedule.filled()[id] == layout.fills.has(name)
+      around == layout.scope_of(name).section and schedule.filled()[id] == layout.answers.has(name)
     }
   }
 }
@@ -235,21 +235,21 @@ proof fn fill_is_placed<T: Owned>(ledger: Ledger<T>, name: Text) {
 
   require ledger.is_sound()
 
-  claim if layout.fills.get(name) is some(answer) {
+  claim if layout.answers.get(name) is some(answer) {
     layout.holes.get(name) is some(hole)
       and layout.plan().places_all(answer.trees, hole.scope, hole.spot.grouping())
       and layout.are_from(layout.age(name) + 1, answer.trees)
       and identical(
-        draft_of_hole(name, layout.fills),
-        :filled(drafts(answer.trees, layout.fills), answer.has_failed),
+        draft_of_hole(name, layout.answers),
+        :filled(drafts(answer.trees, layout.answers), answer.has_failed),
       )
       and if answer.has_failed and hole.scope.needed_by() is some(id) { ledger.has_failed(id) }
   } else {
     not ledger.has_lost(name)
   }
 
-  if layout.fills.get(name) is some(answer) {
-    fill_ignores_itself(layout, name, answer.trees, layout.fills)
+  if layout.answers.get(name) is some(answer) {
+    fill_ignores_itself(layout, name, answer.trees, layout.answers)
   }
 }
 
@@ -275,8 +275,8 @@ proof fn uncovered_is_needed<T: Owned>(
   require ledger.is_sound() and layout.are_from(age, trees)
   require layout.plan().places_all(trees, Scope { section: id }, grouping)
 
-  claim if have_uncovered_failure(drafts(trees, layout.fills), grouping) { ledger.has_failed(id) }
-  claim if have_uncovered_hole(drafts(trees, layout.fills), grouping) {
+  claim if have_uncovered_failure(drafts(trees, layout.answers), grouping) { ledger.has_failed(id) }
+  claim if have_uncovered_hole(drafts(trees, layout.answers), grouping) {
     not is_lost(ledger.lost, id)
   }
 
@@ -284,7 +284,7 @@ proof fn uncovered_is_needed<T: Owned>(
 
   prove every at, tree in trees {
     if at == 0 or grouping is not :in_order {
-      own = draft(tree, layout.fills)
+      own = draft(tree, layout.answers)
       (ledger.has_failed(id) or not own.has_uncovered_failure(grouping))
         and not (is_lost(ledger.lost, id) and own.has_uncovered_hole(grouping))
     }
@@ -293,7 +293,7 @@ proof fn uncovered_is_needed<T: Owned>(
     match tree {
       :hole(name) => {
         fill_is_placed(ledger, name)
-        if layout.fills.get(name) is some(answer) {
+        if layout.answers.get(name) is some(answer) {
           uncovered_is_needed(ledger, answer.trees, id, grouping, layout.age(name) + 1)
         }
       }
@@ -307,7 +307,7 @@ proof fn uncovered_is_needed<T: Owned>(
 
 // Whether the rules say that each section has failed, by its id.
 spec fn Layout.outcomes(self) -> [Bool] {
-  @sections.map(section => fails_section(drafts(section.content, @fills)))
+  @sections.map(section => fails_section(drafts(section.content, @answers)))
 }
 
 // A failure here fails the section that needs it, and unless it's lost, its holes are the page's.
@@ -317,14 +317,14 @@ spec fn Ledger.counts(self, own: Draft<T>, scope: Scope, grouping: Grouping) -> 
   })
     and every name: Text {
       if own.has_hole_named(name) and not is_lost(@lost, scope.section) {
-        wants(drafts(@layout.page, @layout.fills), name)
+        wants(drafts(@layout.page, @layout.answers), name)
       }
     }
 }
 
 spec fn Ledger.counts_hole(self, name: Text) -> Bool {
   @layout.holes.get(name) is some(hole)
-    and @counts(draft_of_hole(name, @layout.fills), hole.scope, hole.spot.grouping())
+    and @counts(draft_of_hole(name, @layout.answers), hole.scope, hole.spot.grouping())
 }
 
 // If some trees count, so does each hole in them.
@@ -339,7 +339,7 @@ proof fn counts_within<T: Owned>(
 
   require ledger.is_sound() and layout.plan().places_all(trees, scope, grouping)
   require every at, tree in trees {
-    ledger.counts(draft(tree, layout.fills), scope.of_child(at, grouping), grouping)
+    ledger.counts(draft(tree, layout.answers), scope.of_child(at, grouping), grouping)
   }
 
   claim if hole_names(trees).has(name) { ledger.counts_hole(name) }
@@ -361,7 +361,7 @@ proof fn counts_within_one<T: Owned>(
   spec layout = ledger.layout
 
   require ledger.is_sound() and layout.plan().places(tree, scope, grouping)
-  require ledger.counts(draft(tree, layout.fills), scope, grouping)
+  require ledger.counts(draft(tree, layout.answers), scope, grouping)
 
   claim if tree.names().has(name) { ledger.counts_hole(name) }
 
@@ -396,7 +396,7 @@ proof fn every_hole_counts<T: Owned>(ledger: Ledger<T>, name: Text) {
   decreases ledger.layout.age(name)
 
   counts_within(ledger, layout.page, Scope {}, :ungrouped, name)
-  prove every outer, answer in layout.fills {
+  prove every outer, answer in layout.answers {
     if hole_names(answer.trees).has(name) { ledger.counts_hole(name) }
   } by {
     fill_is_placed(ledger, outer)
@@ -412,9 +412,9 @@ proof fn fails_by_the_rules<T: Owned>(ledger: Ledger<T>, id: SectionId) {
 
   require ledger.is_sound() and id < layout.sections.size
 
-  claim ledger.has_failed(id) == fails_section(drafts(layout.sections[id].content, layout.fills))
+  claim ledger.has_failed(id) == fails_section(drafts(layout.sections[id].content, layout.answers))
   claim if ledger.has_failed(id) {
-    can_reveal(drafts(layout.sections[id].content, layout.fills))
+    can_reveal(drafts(layout.sections[id].content, layout.answers))
   }
 
   uncovered_is_needed(ledger, layout.sections[id].content, id, :ungrouped, 0)
@@ -425,20 +425,20 @@ proof fn fails_by_the_rules<T: Owned>(ledger: Ledger<T>, id: SectionId) {
   }
 }
 
-// These are the layout's fills and the caller's, less some that are older than this.
-spec fn Ledger.stands_for_from(self, age: Int, own: Fills<T>, given: Fills<T>) -> Bool {
+// These are the layout's answers and the caller's, less some that are older than this.
+spec fn Ledger.stands_for_from(self, age: Int, own: Answers<T>, given: Answers<T>) -> Bool {
   keeps_failures(own, given) and every name: Text {
     if @layout.age(name) >= age {
-      identical(own.get(name), @layout.fills.get(name)) and @agrees(name, given.get(name))
+      identical(own.get(name), @layout.answers.get(name)) and @agrees(name, given.get(name))
     }
   }
 }
 
-// Outside the sections that have failed, the layout's fills and the caller's make the same tree.
+// Outside the sections that have failed, the layout's answers and the caller's make the same tree.
 proof fn stubs_are_hidden<T: Owned>(
   ledger: Ledger<T>,
-  own: Fills<T>,
-  given: Fills<T>,
+  own: Answers<T>,
+  given: Answers<T>,
   trees: [Tree<T>],
   scope: Scope,
   grouping: Grouping,
@@ -481,11 +481,11 @@ proof fn stubs_are_hidden<T: Owned>(
       :section(_, _, parts) => if fails_section(drafts(parts, own)) {
         failure_stays(parts, :ungrouped, own, given)
       } else {
-        prove every name in hole_names(parts) { has_same_draft(name, own, layout.fills) } by {
-          older_fills_are_ignored(layout, name, own)
+        prove every name in hole_names(parts) { has_same_draft(name, own, layout.answers) } by {
+          older_answers_are_ignored(layout, name, own)
         }
 
-        only_holes_matter(parts, own, layout.fills)
+        only_holes_matter(parts, own, layout.answers)
         prove every id: SectionId {
           if layout.plan().has_section(id, scope.section, parts) {
             identical(drafts(parts, own), drafts(parts, given))
@@ -512,7 +512,8 @@ pub proof fn present_is_settled<T: Owned>(
   present: Future<T>,
 ) {
   require layout.matches(schedule) and layout.ledger(schedule.sections).is_settled()
-  require identical(present.fills, layout.fills) and present.failed == schedule.sections.failed()
+  require identical(present.answers, layout.answers)
+    and present.failed == schedule.sections.failed()
   claim layout.plan().settles(present)
 
   prove every id: SectionId {
@@ -523,14 +524,18 @@ pub proof fn present_is_settled<T: Owned>(
 }
 
 // The layout has the caller's tree, and its unfilled holes are that tree's.
-pub proof fn has_the_given_tree<T: Owned>(layout: Layout<T>, schedule: Schedule, given: Fills<T>) {
+pub proof fn has_the_given_tree<T: Owned>(
+  layout: Layout<T>,
+  schedule: Schedule,
+  given: Answers<T>,
+) {
   spec ledger = layout.ledger(schedule.sections)
 
   require layout.matches(schedule) and ledger.is_settled() and ledger.stands_for(given)
 
-  claim identical(drafts(layout.page, layout.fills), drafts(layout.page, given))
+  claim identical(drafts(layout.page, layout.answers), drafts(layout.page, given))
   claim every name: Text {
-    layout.is_unfilled(name) == wants(drafts(layout.page, layout.fills), name)
+    layout.is_unfilled(name) == wants(drafts(layout.page, layout.answers), name)
   } by {
     if layout.is_unfilled(name) {
       every_hole_counts(ledger, name)
@@ -540,7 +545,7 @@ pub proof fn has_the_given_tree<T: Owned>(layout: Layout<T>, schedule: Schedule,
   }
 
   settled_is_sound(layout, schedule)
-  stubs_are_hidden(ledger, layout.fills, given, layout.page, Scope {}, :ungrouped, 0)
+  stubs_are_hidden(ledger, layout.answers, given, layout.page, Scope {}, :ungrouped, 0)
 }
 
 proof fn only_unfilled_is_wanted<T: Owned>(
@@ -556,11 +561,11 @@ proof fn only_unfilled_is_wanted<T: Owned>(
     and layout.are_from(age, trees)
     and not layout.is_unfilled(name)
 
-  claim not wants(drafts(trees, layout.fills), name)
+  claim not wants(drafts(trees, layout.answers), name)
 
   decreases (ledger.layout.holes.size + 1 - age, trees.sum(tree => tree.size()))
 
-  prove every tree in trees { not draft(tree, layout.fills).has_hole_named(name) } by {
+  prove every tree in trees { not draft(tree, layout.answers).has_hole_named(name) } by {
     prove every other in tree.names() { layout.age(other) >= age }
     if tree is :section(_, notice, _) {
       notice_is_ready(notice)
@@ -569,7 +574,7 @@ proof fn only_unfilled_is_wanted<T: Owned>(
 
     match tree {
       :leaf(_) => {}
-      :hole(other) => if layout.fills.get(other) is some(answer) {
+      :hole(other) => if layout.answers.get(other) is some(answer) {
         fill_is_placed(ledger, other)
         only_unfilled_is_wanted(ledger, answer.trees, name, layout.age(other) + 1)
       }

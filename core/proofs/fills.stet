@@ -2,12 +2,12 @@
 
 part of layout
 
-// In this future, the holes that are filled now have the same fills.
-spec fn Layout.has_fills_of(self, future: Future<T>) -> Bool {
-  every name, answer in @fills {
+// In this future, the holes that are filled now have the same answers.
+spec fn Layout.has_answers_of(self, future: Future<T>) -> Bool {
+  every name, answer in @answers {
     identical(
-      draft_of_hole(name, future.fills),
-      :filled(drafts(answer.trees, future.fills), answer.has_failed),
+      draft_of_hole(name, future.answers),
+      :filled(drafts(answer.trees, future.answers), answer.has_failed),
     )
   }
 }
@@ -16,9 +16,9 @@ spec fn Stage.allows(self, future: Future<T>) -> Bool {
   opaque
 
   @predicts(future, 0)
-    and @layout.has_fills_of(future)
+    and @layout.has_answers_of(future)
     and @layout.plan().settles(future)
-    and identical(future.of_hole(root_hole), revealed(drafts(@layout.page, future.fills)))
+    and identical(future.of_hole(root_hole), revealed(drafts(@layout.page, future.answers)))
 }
 
 // This is what `fill_hole` does, from a stage at which the hole has just been marked as filled.
@@ -40,7 +40,7 @@ proof fn page_keeps_rules<T: Owned>(content: [Held<T>], empty: Stage<T>, now: St
   claim now.is_ordered()
   claim every future: Future<T> {
     if now.allows(future) {
-      future.opens(root_gate) == can_reveal(drafts(now.layout.page, future.fills))
+      future.opens(root_gate) == can_reveal(drafts(now.layout.page, future.answers))
         and future.shows_fill(root_hole, content, [root_gate])
     }
   }
@@ -58,11 +58,11 @@ proof fn fill_keeps_rules<T: Owned>(
   marked: Stage<T>,
   now: Stage<T>,
 ) {
-  require before.layout.holes.get(name) == hole and not before.layout.fills.has(name)
+  require before.layout.holes.get(name) == hole and not before.layout.answers.has(name)
   require before.layout.is_wired(hole_gates, before.links) and before.is_ordered()
   require marked.links == before.links and identical(marked.layout.plan(), before.layout.plan())
   require identical(marked.layout.page, before.layout.page)
-  require identical(marked.layout.fills, before.layout.fills.with_entry(name, answer))
+  require identical(marked.layout.answers, before.layout.answers.with_entry(name, answer))
   require now.has_entered(marked, hole.spot, hole.outer, content, answer.trees)
   claim now.is_ordered()
   claim every future: Future<T> {
@@ -71,10 +71,10 @@ proof fn fill_keeps_rules<T: Owned>(
     }
   } by {
     settled_earlier(before.layout.plan(), now.layout.plan(), future)
-    parts = drafts(answer.trees, future.fills)
-    tree = draft_of_hole(name, future.fills)
+    parts = drafts(answer.trees, future.answers)
+    tree = draft_of_hole(name, future.answers)
     wanted = outcome_of_first(parts.size, parts, hole.spot)
-    prove now.predicts(future, 0) and now.layout.has_fills_of(future)
+    prove now.predicts(future, 0) and now.layout.has_answers_of(future)
     prove identical(tree, :filled(parts, answer.has_failed))
     prove passes(tree, hole.spot.is_in_group()) == wanted.passes
     prove tree.has_uncovered_hole(hole.spot.grouping()) == wanted.has_uncovered_hole
@@ -93,7 +93,7 @@ proof fn fill_keeps_rules<T: Owned>(
       not before.reaches(hole.gate(), future) and not before.reaches(hole.spot.gate(), future)
     }
 
-    prove before.layout.shows_holes(future) and before.layout.has_fills_of(future)
+    prove before.layout.shows_holes(future) and before.layout.has_answers_of(future)
     prove before.predicts(future, 0)
     prove identical(future.of_hole(hole.id), wanted.view)
     prove if future.opens(hole_gates[hole.id]) { marked.gives_turn(hole.spot, future) }
@@ -105,7 +105,7 @@ proof fn fill_keeps_rules<T: Owned>(
 spec fn Layout.is_nested(self) -> Bool {
   opaque
 
-  every name, answer in @fills {
+  every name, answer in @answers {
     every inner in hole_names(answer.trees) { @holes.has(inner) and @age(name) < @age(inner) }
   }
 }
@@ -117,7 +117,7 @@ spec fn Layout.age(self, name: Text) -> Int {
 proof fn stays_nested<T: Owned>(name: Text, answer: Answer<T>, before: Layout<T>, now: Layout<T>) {
   require before.is_nested() and before.holes.has(name)
   require now.has_holes_of(before) and now.names() == before.names() + hole_names(answer.trees)
-  require identical(now.fills, before.fills.with_entry(name, answer))
+  require identical(now.answers, before.answers.with_entry(name, answer))
   claim now.is_nested()
 
   prove every other, hole in before.holes { now.holes.get(other) == hole }
@@ -129,20 +129,24 @@ proof fn stays_nested<T: Owned>(name: Text, answer: Answer<T>, before: Layout<T>
   }
 }
 
-// A hole's draft depends only on its own fill, and those of newer holes.
-proof fn older_fills_are_ignored<T: Owned>(layout: Layout<T>, name: Text, some_fills: Fills<T>) {
+// A hole's draft depends only on its own answer, and those of newer holes.
+proof fn older_answers_are_ignored<T: Owned>(
+  layout: Layout<T>,
+  name: Text,
+  some_answers: Answers<T>,
+) {
   require layout.is_nested()
   require every other: Text {
     layout.age(other) < layout.age(name)
-      or identical(some_fills.get(other), layout.fills.get(other))
+      or identical(some_answers.get(other), layout.answers.get(other))
   }
 
-  claim has_same_draft(name, some_fills, layout.fills)
+  claim has_same_draft(name, some_answers, layout.answers)
   decreases (layout.holes.size - layout.age(name), 1)
 
-  if layout.fills.get(name) is some(answer) {
-    fill_ignores_itself(layout, name, answer.trees, some_fills)
-    fill_ignores_itself(layout, name, answer.trees, layout.fills)
+  if layout.answers.get(name) is some(answer) {
+    fill_ignores_itself(layout, name, answer.trees, some_answers)
+    fill_ignores_itself(layout, name, answer.trees, layout.answers)
   }
 }
 
@@ -150,24 +154,26 @@ proof fn fill_ignores_itself<T: Owned>(
   layout: Layout<T>,
   name: Text,
   trees: [Tree<T>],
-  some_fills: Fills<T>,
+  some_answers: Answers<T>,
 ) {
-  require layout.is_nested() and layout.fills.get(name) is some(own) and identical(own.trees, trees)
+  require layout.is_nested()
+    and layout.answers.get(name) is some(own)
+    and identical(own.trees, trees)
   require every other: Text {
     layout.age(other) < layout.age(name)
-      or identical(some_fills.get(other), layout.fills.get(other))
+      or identical(some_answers.get(other), layout.answers.get(other))
   }
 
-  claim identical(drafts(trees, some_fills.without(name)), drafts(trees, layout.fills))
+  claim identical(drafts(trees, some_answers.without(name)), drafts(trees, layout.answers))
   decreases (layout.holes.size - layout.age(name), 0)
 
   prove every inner in hole_names(trees) {
-    has_same_draft(inner, some_fills.without(name), layout.fills)
+    has_same_draft(inner, some_answers.without(name), layout.answers)
   } by {
-    older_fills_are_ignored(layout, inner, some_fills.without(name))
+    older_answers_are_ignored(layout, inner, some_answers.without(name))
   }
 
-  only_holes_matter(trees, some_fills.without(name), layout.fills)
+  only_holes_matter(trees, some_answers.without(name), layout.answers)
 }
 
 pub proof fn present_is_allowed<T: Owned>(
@@ -176,18 +182,18 @@ pub proof fn present_is_allowed<T: Owned>(
   present: Future<T>,
 ) {
   require layout.matches(schedule)
-  require identical(present.fills, layout.fills) and present.opened == schedule.opened()
+  require identical(present.answers, layout.answers) and present.opened == schedule.opened()
   require identical(present.holes, layout.hole_views()) and layout.plan().settles(present)
   claim layout.allows(present, schedule)
 
-  prove layout.has_fills_of(present) by {
-    prove every name, answer in layout.fills {
+  prove layout.has_answers_of(present) by {
+    prove every name, answer in layout.answers {
       identical(
-        drafts(answer.trees, layout.fills.without(name)),
-        drafts(answer.trees, layout.fills),
+        drafts(answer.trees, layout.answers.without(name)),
+        drafts(answer.trees, layout.answers),
       )
     } by {
-      fill_ignores_itself(layout, name, answer.trees, layout.fills)
+      fill_ignores_itself(layout, name, answer.trees, layout.answers)
     }
   }
 
@@ -208,7 +214,7 @@ proof fn opens_as_predicted<T: Owned>(
   present: Future<T>,
 ) {
   require layout.matches(schedule) and gate < schedule.gate_count()
-  require identical(present.fills, layout.fills) and present.opened == schedule.opened()
+  require identical(present.answers, layout.answers) and present.opened == schedule.opened()
   claim present.opens(gate)
     == (layout.stage(schedule).reaches(gate, present) and layout.clears(gate, present))
 

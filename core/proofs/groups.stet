@@ -33,19 +33,19 @@ spec fn Hole.lets_open<T: Owned>(self, gate: GateId, tree: Draft<T>) -> Bool {
 
 // In this future, none of the holes that are unfilled now holds the gate back.
 spec fn Layout.clears(self, gate: GateId, future: Future<T>) -> Bool {
-  all_let_open(@holes, @fills, gate, future)
+  all_let_open(@holes, @answers, gate, future)
 }
 
 spec fn all_let_open<T: Owned>(
   holes: Map<Text, Hole>,
-  fills: Fills<T>,
+  answers: Answers<T>,
   gate: GateId,
   future: Future<T>,
 ) -> Bool {
   opaque
 
   every name, hole in holes {
-    fills.has(name) or hole.lets_open(gate, draft_of_hole(name, future.fills))
+    answers.has(name) or hole.lets_open(gate, draft_of_hole(name, future.answers))
   }
 }
 
@@ -54,7 +54,7 @@ spec fn Layout.shows_holes(self, future: Future<T>) -> Bool {
   every name, hole in @holes {
     identical(
       future.of_hole(hole.id),
-      draft_of_hole(name, future.fills).view(hole.spot.is_in_group()),
+      draft_of_hole(name, future.answers).view(hole.spot.is_in_group()),
     )
   }
 }
@@ -70,7 +70,7 @@ spec fn Plan.settles(self, future: Future<T>) -> Bool {
 }
 
 spec fn Section.is_settled(self, id: SectionId, future: Future<T>) -> Bool {
-  content = drafts(@content, future.fills)
+  content = drafts(@content, future.answers)
   future.has_failed(id) == fails_section(content)
     and if fails_section(content) { can_reveal(content) }
 }
@@ -193,7 +193,7 @@ spec fn Stage.holds(
   opaque
 
   @keeps_order(before, spot.gate(), outer) and every future: Future<T> {
-    wanted = outcome(draft(tree, future.fills), spot)
+    wanted = outcome(draft(tree, future.answers), spot)
     not @layout.plan().settles(future)
       or @keeps_rules(before, spot, outer, future.of_held(held), wanted, future)
   }
@@ -211,7 +211,7 @@ spec fn Stage.holds_all(
   opaque
 
   @keeps_order(before, spot.gate(), outer) and every future: Future<T> {
-    wanted = outcome_of_first(held.size, drafts(trees, future.fills), spot)
+    wanted = outcome_of_first(held.size, drafts(trees, future.answers), spot)
     not @layout.plan().settles(future)
       or @keeps_rules(before, spot, outer, future.of_content(held), wanted, future)
   }
@@ -228,7 +228,7 @@ spec fn is_gate_for<T: Owned>(
 ) -> Bool {
   count = before.links.size
   identical(gated.layout.holes, before.layout.holes)
-    and identical(gated.layout.fills, before.layout.fills)
+    and identical(gated.layout.answers, before.layout.answers)
     and spot.gate() < count
     and (outer else root_gate) < count
     and (every _, hole in before.layout.holes {
@@ -326,8 +326,8 @@ spec fn has_hole<T: Owned>(
 ) -> Bool {
   now.layout.holes.entry_list().last() is some(entry)
     and now.layout.holes.entry_list() == gated.layout.holes.entry_list() + [entry]
-    and identical(now.layout.fills, gated.layout.fills)
-    and not now.layout.fills.has(name)
+    and identical(now.layout.answers, gated.layout.answers)
+    and not now.layout.answers.has(name)
     and entry.key == name
     and entry.value.id == id
     and entry.value.outer == outer
@@ -359,7 +359,7 @@ proof fn holds_by_parts<T: Owned>(
   keeps_order_by_parts(tree, held, spot, outer, gate, before, gated, now)
   prove every future: Future<T> {
     if now.layout.plan().settles(future) {
-      wanted = outcome(draft(tree, future.fills), spot)
+      wanted = outcome(draft(tree, future.answers), spot)
       now.keeps_rules(before, spot, outer, future.of_held(held), wanted, future)
     }
   } by {
@@ -434,7 +434,7 @@ proof fn hole_keeps_rules<T: Owned>(
   future: Future<T>,
 ) {
   spec shown = if spot is :inside(_) or future.opens(gate) { future.of_hole(id) } else { [] }
-  spec tree = draft_of_hole(name, future.fills)
+  spec tree = draft_of_hole(name, future.answers)
 
   require is_gate_for(gate, false, spot, outer, before, gated)
     and has_hole(name, id, spot, outer, gate, gated, now)
@@ -463,7 +463,7 @@ proof fn parts_keep_rules<T: Owned>(
 ) {
   spec gate = inner.gate()
   spec is_own = gate == before.links.size
-  spec wanted = outcome_of_first(parts.size, drafts(parts, future.fills), inner)
+  spec wanted = outcome_of_first(parts.size, drafts(parts, future.answers), inner)
 
   require is_gate_for(gate, is_boundary_or_group, spot, outer, before, gated)
   require has_parts(parts, content, inner, outer, gated, now)
@@ -506,12 +506,12 @@ proof fn holds_one_more<T: Owned>(
   keeps_order_twice(spot.gate(), outer, next_outer, before, earlier, now)
   prove every future: Future<T> {
     if now.layout.plan().settles(future) {
-      wanted = outcome_of_first(held.size + 1, drafts(trees, future.fills), spot)
+      wanted = outcome_of_first(held.size + 1, drafts(trees, future.answers), spot)
       now.keeps_rules(before, spot, outer, future.of_content(held + [next]), wanted, future)
     }
   } by {
     settled_earlier(earlier.layout.plan(), now.layout.plan(), future)
-    all = drafts(trees, future.fills)
+    all = drafts(trees, future.answers)
     outcome_of_one_more(held.size, all, spot)
   }
 }

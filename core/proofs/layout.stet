@@ -29,7 +29,7 @@ spec fn Layout.is_wired(self, hole_gates: [GateId], links: [GateId?]) -> Bool {
         and (hole.outer else root_gate) < links.size
     })
     and every name, hole in @holes {
-      if hole.spot is :in_order(end) and not @fills.has(name) {
+      if hole.spot is :in_order(end) and not @answers.has(name) {
         links[end] is some(after)
           and after == hole.gate()
           and every other, rival in @holes { other == name or rival.spot != hole.spot }
@@ -46,7 +46,7 @@ spec fn Layout.has_outer_gates(self, outer_gates: [GateId?]) -> Bool {
 // The root hole is filled, and so are just those that have a fill.
 spec fn Layout.has_filled(self, filled: [Bool]) -> Bool {
   filled.get(root_hole) == true
-    and every name, hole in @holes { filled.get(hole.id) == @fills.has(name) }
+    and every name, hole in @holes { filled.get(hole.id) == @answers.has(name) }
 }
 
 // Trees can still be added at this spot.
@@ -56,7 +56,7 @@ spec fn Layout.is_free(self, spot: Spot, schedule: Schedule) -> Bool {
     and schedule.is_closed(spot.gate())
     and if spot is :in_order(end) {
       schedule.can_insert_before(end)
-        and every name, hole in @holes { @fills.has(name) or hole.spot != spot }
+        and every name, hole in @holes { @answers.has(name) or hole.spot != spot }
     }
 }
 
@@ -76,7 +76,7 @@ spec fn Layout.can_hold(
 spec fn Layout.has_added(self, names: [Text], before: Layout<T>) -> Bool {
   @names() == before.names() + names
     and @has_holes_of(before)
-    and identical(@fills, before.fills)
+    and identical(@answers, before.answers)
     and identical(@page, before.page)
 }
 
@@ -116,18 +116,18 @@ proof fn every_id_has_a_name<T: Owned>(layout: Layout<T>) {
 }
 
 // If these are the ids of the names that have no fill, in order, then they pick out just those.
-proof fn names_the_unfilled<T: Owned>(names: [Text], fills: Fills<T>, ids: [HoleId]) {
+proof fn names_the_unfilled<T: Owned>(names: [Text], answers: Answers<T>, ids: [HoleId]) {
   require every id in ids { 1 <= id <= names.size }
-  require every i, name in names { ids.any(id => id == i + 1) == not fills.has(name) }
+  require every i, name in names { ids.any(id => id == i + 1) == not answers.has(name) }
   require every j in 0..ids.size {
     every i in 0..j { ids[i] < ids[j] }
   }
 
-  claim ids.map(id => names.get(id - 1) else "") == names.filter(name => not fills.has(name))
+  claim ids.map(id => names.get(id - 1) else "") == names.filter(name => not answers.has(name))
   decreases names.size
 
   if names.size > 0 {
     earlier = if ids.last() is some(id) and id == names.size { ids[..ids.size - 1] } else { ids }
-    names_the_unfilled(names[..names.size - 1], fills, earlier)
+    names_the_unfilled(names[..names.size - 1], answers, earlier)
   }
 }

@@ -2,7 +2,7 @@
 
 part of rules
 
-// A boundary with an uncovered hole shows only its temporary content, wherever it stands.
+// A boundary with an uncovered hole shows only its fallback, wherever it stands.
 pub proof fn boundary_waits<T: Owned>(tree: Draft<T>, is_in_group: Bool) {
   claim if tree is :boundary(fallback, content)
       and any item in content { item.has_uncovered_hole(:ungrouped) } {
@@ -89,7 +89,7 @@ pub proof fn ready_children_appear<T: Owned>(children: [Draft<T>], count: Int) {
   if count > 0 { ready_children_appear(children, count - 1) }
 }
 
-// With no hole left, nothing is held back, and no temporary content is left.
+// With no hole left, nothing is held back, and no fallback is left.
 pub proof fn no_hole_shows_all<T: Owned>(page: [Draft<T>]) {
   require has_no_hole(page)
   claim identical(page_view(page), content_of(page))
@@ -128,8 +128,12 @@ proof fn list_is_all_shown<T: Owned>(trees: [Draft<T>], count: Int) {
   if count > 0 { list_is_all_shown(trees, count - 1) }
 }
 
-// Once no hole is left, only the fills that were used matter, and not the order they were made in.
-pub proof fn only_used_fills_matter<T: Owned>(trees: [Tree<T>], used: Fills<T>, all: Fills<T>) {
+// Once no hole is left, only the answers that were used matter, and not the order they came in.
+pub proof fn only_used_answers_matter<T: Owned>(
+  trees: [Tree<T>],
+  used: Answers<T>,
+  all: Answers<T>,
+) {
   require has_no_hole(drafts(trees, used)) and is_among(used, all)
   claim identical(drafts(trees, used), drafts(trees, all))
   decreases (used.size(), trees.sum(tree => tree.size()))
@@ -139,22 +143,22 @@ pub proof fn only_used_fills_matter<T: Owned>(trees: [Tree<T>], used: Fills<T>, 
     match tree {
       :leaf(_) => {}
       :hole(name) => if used.get(name) is some(answer) {
-        only_used_fills_matter(answer.trees, used.without(name), all.without(name))
+        only_used_answers_matter(answer.trees, used.without(name), all.without(name))
       }
       :section(_, _, parts) => if fails_section(drafts(parts, used)) {
         failure_stays(parts, :ungrouped, used, all)
       } else {
-        only_used_fills_matter(parts, used, all)
+        only_used_answers_matter(parts, used, all)
       }
       :node(_, parts) | :boundary(_, parts) | :in_order(parts) | :together(parts) => {
-        only_used_fills_matter(parts, used, all)
+        only_used_answers_matter(parts, used, all)
       }
     }
   }
 }
 
 // `b` has every failure that `a` has, and every fill that could lead to one.
-pub spec fn keeps_failures<T: Owned>(a: Fills<T>, b: Fills<T>) -> Bool {
+pub spec fn keeps_failures<T: Owned>(a: Answers<T>, b: Answers<T>) -> Bool {
   every name: Text {
     if a.get(name) is some(own) {
       identical(b.get(name), some(own)) or is_stub_of(own, b.get(name))
@@ -170,8 +174,8 @@ pub spec fn is_stub_of<T: Owned>(stub: Answer<T>, answer: Answer<T>?) -> Bool {
 pub proof fn failure_stays<T: Owned>(
   trees: [Tree<T>],
   grouping: Grouping,
-  a: Fills<T>,
-  b: Fills<T>,
+  a: Answers<T>,
+  b: Answers<T>,
 ) {
   require keeps_failures(a, b)
   claim if have_uncovered_failure(drafts(trees, a), grouping) {
@@ -201,8 +205,8 @@ pub proof fn failure_stays<T: Owned>(
 // ever shown, and its notice takes back only its fallback.
 pub proof fn failed_content_was_never_shown<T: Owned>(
   tree: Tree<T>,
-  earlier: Fills<T>,
-  later: Fills<T>,
+  earlier: Answers<T>,
+  later: Answers<T>,
   is_in_group: Bool,
 ) {
   spec shown = draft(tree, earlier).view(is_in_group)
@@ -222,8 +226,8 @@ pub proof fn failed_content_was_never_shown<T: Owned>(
 proof fn failure_was_a_hole<T: Owned>(
   trees: [Tree<T>],
   grouping: Grouping,
-  a: Fills<T>,
-  b: Fills<T>,
+  a: Answers<T>,
+  b: Answers<T>,
 ) {
   require is_among(a, b)
   claim if have_uncovered_failure(drafts(trees, b), grouping) {
@@ -260,27 +264,27 @@ pub proof fn notice_is_ready<T: Owned>(notice: [Node<T>]) {
   }
 }
 
-pub proof fn every_hole_has_a_name<T: Owned>(trees: [Tree<T>], fills: Fills<T>) {
-  require every name: Text { not wants(drafts(trees, fills), name) }
-  claim has_no_hole(drafts(trees, fills))
-  decreases (fills.size(), trees.sum(tree => tree.size()))
+pub proof fn every_hole_has_a_name<T: Owned>(trees: [Tree<T>], answers: Answers<T>) {
+  require every name: Text { not wants(drafts(trees, answers), name) }
+  claim has_no_hole(drafts(trees, answers))
+  decreases (answers.size(), trees.sum(tree => tree.size()))
 
-  prove every tree in trees { not draft(tree, fills).has_hole() } by {
+  prove every tree in trees { not draft(tree, answers).has_hole() } by {
     match tree {
       :leaf(_) => {}
       :hole(name) => {
-        prove not draft(tree, fills).has_hole_named(name)
-        if fills.get(name) is some(answer) {
-          every_hole_has_a_name(answer.trees, fills.without(name))
+        prove not draft(tree, answers).has_hole_named(name)
+        if answers.get(name) is some(answer) {
+          every_hole_has_a_name(answer.trees, answers.without(name))
         }
       }
-      :section(_, notice, parts) => if fails_section(drafts(parts, fills)) {
+      :section(_, notice, parts) => if fails_section(drafts(parts, answers)) {
         notice_is_ready(notice)
       } else {
-        every_hole_has_a_name(parts, fills)
+        every_hole_has_a_name(parts, answers)
       }
       :node(_, parts) | :boundary(_, parts) | :in_order(parts) | :together(parts) => {
-        every_hole_has_a_name(parts, fills)
+        every_hole_has_a_name(parts, answers)
       }
     }
   }
@@ -301,17 +305,17 @@ pub proof fn only_holes_are_wanted<T: Owned>(trees: [Draft<T>], name: Text) {
   }
 }
 
-pub spec fn is_among<T: Owned>(used: Fills<T>, all: Fills<T>) -> Bool {
+pub spec fn is_among<T: Owned>(used: Answers<T>, all: Answers<T>) -> Bool {
   every name: Text {
     not used.has(name) or identical(used.get(name), all.get(name))
   }
 }
 
-pub spec fn has_same_draft<T: Owned>(name: Text, a: Fills<T>, b: Fills<T>) -> Bool {
+pub spec fn has_same_draft<T: Owned>(name: Text, a: Answers<T>, b: Answers<T>) -> Bool {
   identical(draft_of_hole(name, a), draft_of_hole(name, b))
 }
 
-pub proof fn only_holes_matter<T: Owned>(trees: [Tree<T>], a: Fills<T>, b: Fills<T>) {
+pub proof fn only_holes_matter<T: Owned>(trees: [Tree<T>], a: Answers<T>, b: Answers<T>) {
   require every name in hole_names(trees) { has_same_draft(name, a, b) }
   claim identical(drafts(trees, a), drafts(trees, b))
   decreases trees.sum(tree => tree.size())

@@ -134,12 +134,13 @@ spec fn Layout.is_all_placed(self) -> Bool {
   @plan().places_all(@page, Scope {}, :ungrouped)
     and @plan().places_sections(0)
     and hole_names(@page).is_prefix_of(@names())
-    and (every name, answer in @fills {
+    and (every name, answer in @answers {
       @holes.get(name) is some(hole)
         and @plan().places_all(answer.trees, hole.scope, hole.spot.grouping())
     })
     and every name in @names() {
-      hole_names(@page).has(name) or any _, answer in @fills { hole_names(answer.trees).has(name) }
+      hole_names(@page).has(name)
+        or any _, answer in @answers { hole_names(answer.trees).has(name) }
     }
 }
 
@@ -149,9 +150,11 @@ proof fn stays_all_placed<T: Owned>(
   before: Layout<T>,
   now: Layout<T>,
 ) {
-  require before.is_all_placed() and not before.fills.has(name) and identical(now.page, before.page)
+  require before.is_all_placed()
+    and not before.answers.has(name)
+    and identical(now.page, before.page)
   require now.has_holes_of(before) and now.names() == before.names() + hole_names(answer.trees)
-  require identical(now.fills, before.fills.with_entry(name, answer))
+  require identical(now.answers, before.answers.with_entry(name, answer))
   require now.plan().places_sections(before.sections.size)
   require before.holes.get(name) is some(hole)
     and now.plan().places_all(answer.trees, hole.scope, hole.spot.grouping())

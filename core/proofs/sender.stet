@@ -55,7 +55,7 @@ spec fn State.has_given_up(self, answer: Answer<T>, before: State<T>) -> Bool {
       if before.layout.is_unfilled(name) and not @layout.is_unfilled(name) {
         @ledger().agrees(name, answer) and @dropped.get(name) is some(:may_come)
       } else {
-        identical(@layout.fills.get(name), before.layout.fills.get(name))
+        identical(@layout.answers.get(name), before.layout.answers.get(name))
           and @dropped.get(name) == before.dropped.get(name)
       }
     }
@@ -66,7 +66,7 @@ pub spec fn present<T: Owned>(sender: Sender<T>) -> Future<T> {
   opaque
 
   start = Future<T> {
-    fills: sender.state.layout.fills,
+    answers: sender.state.layout.answers,
     failed: sender.state.schedule.sections.failed(),
     opened: sender.state.schedule.opened(),
     holes: sender.state.layout.hole_views(),
@@ -77,12 +77,12 @@ pub spec fn present<T: Owned>(sender: Sender<T>) -> Future<T> {
 }
 
 // The root's place shows what the rules say, and those that a flush left waiting show nothing.
-pub proof fn present_keeps_rules<T: Owned>(sender: Sender<T>, given: Fills<T>) {
+pub proof fn present_keeps_rules<T: Owned>(sender: Sender<T>, given: Answers<T>) {
   spec now = present(sender)
 
   require stands_for(sender, given)
 
-  claim identical(drafts(sender.page(), now.fills), drafts(sender.page(), given))
+  claim identical(drafts(sender.page(), now.answers), drafts(sender.page(), given))
   claim allows(sender, now)
   claim identical(now.of_place(root) else [], page_view(drafts(sender.page(), given)))
   claim every place: Place {
@@ -95,7 +95,7 @@ pub proof fn present_keeps_rules<T: Owned>(sender: Sender<T>, given: Fills<T>) {
   prove sender.state.backlog.has_places_of(now)
 }
 
-pub proof fn wants_the_unfilled<T: Owned>(sender: Sender<T>, given: Fills<T>) {
+pub proof fn wants_the_unfilled<T: Owned>(sender: Sender<T>, given: Answers<T>) {
   require stands_for(sender, given)
   claim every name: Text {
     sender.is_unfilled(name) == wants(drafts(sender.page(), given), name)
