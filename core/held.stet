@@ -29,9 +29,9 @@ pub data Fill<T: Owned> { hole: HoleId, content: List<Held<T>> }
 // The claims about held trees are written in these terms.
 
 // The holes that aren't inside any of this tree's boundaries.
-pub spec fn Held.uncovered(self) -> [HoleId] {
+pub spec fn Held.outside_boundaries(self) -> [HoleId] {
   match self {
-    :node(_, children) | :group(children) => children.flat_map(child => child.uncovered())
+    :node(_, children) | :group(children) => children.flat_map(child => child.outside_boundaries())
     :hole(hole) => [hole]
     :boundary(_, _, _) | :section(_, _, _) => []
   }
@@ -57,7 +57,7 @@ pub spec fn is_gated<T: Owned>(held: Held<T>, wiring: Wiring) -> Bool {
 }
 
 pub spec fn Held.holds_back(self, gate: GateId, wiring: Wiring) -> Bool {
-  every hole in @uncovered() { wiring.hole_gates.get(hole) == gate }
+  every hole in @outside_boundaries() { wiring.hole_gates.get(hole) == gate }
 }
 
 pub spec fn are_behind<T: Owned>(content: [Held<T>], gate: GateId, wiring: Wiring) -> Bool {

@@ -159,7 +159,7 @@ internal fn Layout.fill(
   )
   proof stays_nested(name, answer, old self, self)
   proof enters_in_ledger(name, answer, old self, (old schedule).sections, self, schedule.sections)
-  proof stays_all_placed(name, answer, old self, self)
+  proof stays_all_scoped(name, answer, old self, self)
   fill
 }
 
@@ -206,13 +206,13 @@ fn Layout.fill_hole(
 ) -> Fill<T> {
   proved require @can_hold(hole_names(trees), hole.spot, hole.outer, schedule)
   proved require hole.is_entered(schedule.hole_gates()) and not schedule.is_filled(hole.id)
-  proved require @plan().can_place(hole.scope, hole.spot, hole.outer, schedule.sections.nesting)
+  proved require @plan().can_enter(hole.scope, hole.spot, hole.outer, schedule.sections.nesting)
   proved require schedule.sections.nesting.holes.get(hole.id) == some(hole.scope.section)
   proved require @has_filled(schedule.filled().with_item_at(hole.id, true))
   claim @is_wired(schedule.hole_gates(), schedule.links()) and @has_filled(schedule.filled())
   claim @has_outer_gates(schedule.outer_gates())
   claim @plan().has_grown(hole.scope, schedule.sections, (old self).plan(), (old schedule).sections)
-  claim @plan().places_all(old trees, hole.scope, hole.spot.grouping())
+  claim @plan().has_scoped_all(old trees, hole.scope, hole.spot.grouping())
   claim result.hole == hole.id and result.is_entered(schedule, old schedule)
   claim @stage(schedule)
     .has_entered((old self).stage(old schedule), hole.spot, hole.outer, result.content, old trees)
@@ -250,9 +250,9 @@ fn Layout.hold_all(
   spec before = (old self).stage(old schedule)
 
   proved require @can_hold(hole_names(trees), spot, outer, schedule)
-  proved require @plan().can_place(scope, spot, outer, schedule.sections.nesting)
+  proved require @plan().can_enter(scope, spot, outer, schedule.sections.nesting)
   claim @plan().has_grown(scope, schedule.sections, (old self).plan(), (old schedule).sections)
-  claim @plan().places_all(old trees, scope, spot.grouping())
+  claim @plan().has_scoped_all(old trees, scope, spot.grouping())
   claim are_in(result, scope.section, schedule.sections.nesting)
   claim @has_added(hole_names(old trees), old self) and has_grown(schedule, spot, old schedule)
   claim @is_free(spot, schedule)
@@ -271,7 +271,7 @@ fn Layout.hold_all(
     invariant @stage(schedule).holds_all(before, spot, outer, held, old trees)
     invariant @plan()
       .has_grown(scope, schedule.sections, (old self).plan(), (old schedule).sections)
-    invariant @plan().places_all((old trees)[..at], scope, spot.grouping())
+    invariant @plan().has_scoped_all((old trees)[..at], scope, spot.grouping())
     invariant are_in(held, scope.section, schedule.sections.nesting)
 
     prove hole_names(old trees)
@@ -303,9 +303,9 @@ fn Layout.hold(
   scope: Scope,
 ) -> Held<T> {
   proved require @can_hold(tree.names(), spot, outer, schedule)
-  proved require @plan().can_place(scope, spot, outer, schedule.sections.nesting)
+  proved require @plan().can_enter(scope, spot, outer, schedule.sections.nesting)
   claim @plan().has_grown(scope, schedule.sections, (old self).plan(), (old schedule).sections)
-  claim @plan().places(old tree, scope, spot.grouping())
+  claim @plan().has_scoped(old tree, scope, spot.grouping())
   claim result.is_in(scope.section, schedule.sections.nesting)
   claim @has_added((old tree).names(), old self) and has_grown(schedule, spot, old schedule)
   claim @is_free(spot, schedule)
@@ -419,7 +419,7 @@ pub spec fn Layout.matches(self, schedule: Schedule) -> Bool {
     and @stage(schedule).is_ordered()
     and @is_nested()
     and @plan().matches(schedule.sections.nesting)
-    and @is_all_placed()
+    and @is_all_scoped()
     and every future: Future<T> {
       if @allows(future, schedule) {
         future.opens(root_gate) == can_reveal(drafts(@page, future.answers))

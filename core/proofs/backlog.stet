@@ -265,7 +265,7 @@ proof fn sends_show<T: Owned>(
 }
 
 spec fn is_ready<T: Owned>(held: Held<T>, schedule: Schedule) -> Bool {
-  is_gated(held, schedule.wiring()) and every hole in held.uncovered() {
+  is_gated(held, schedule.wiring()) and every hole in held.outside_boundaries() {
     hole < schedule.hole_gates().size and schedule.is_open(schedule.hole_gates()[hole])
   }
 }

@@ -218,7 +218,7 @@ pub proof fn can_still_fail<T: Owned>(layout: Layout<T>, schedule: Schedule, nam
 spec fn Ledger.is_sound(self) -> Bool {
   opaque
 
-  @is_settled() and @layout.is_nested() and @layout.is_all_placed() and every id: SectionId {
+  @is_settled() and @layout.is_nested() and @layout.is_all_scoped() and every id: SectionId {
     if @layout.sections.get(id) is some(section) {
       is_lost(@lost, id) == (@has_failed(id) or is_lost(@lost, section.around))
     }
@@ -230,14 +230,14 @@ spec fn Layout.are_from(self, age: Int, trees: [Tree<T>]) -> Bool {
   age <= @holes.size + 1 and every name in hole_names(trees) { @age(name) >= age }
 }
 
-proof fn fill_is_placed<T: Owned>(ledger: Ledger<T>, name: Text) {
+proof fn fill_is_scoped<T: Owned>(ledger: Ledger<T>, name: Text) {
   spec layout = ledger.layout
 
   require ledger.is_sound()
 
   claim if layout.answers.get(name) is some(answer) {
     layout.holes.get(name) is some(hole)
-      and layout.plan().places_all(answer.trees, hole.scope, hole.spot.grouping())
+      and layout.plan().has_scoped_all(answer.trees, hole.scope, hole.spot.grouping())
       and layout.are_from(layout.age(name) + 1, answer.trees)
       and identical(
         draft_of_hole(name, layout.answers),
@@ -253,10 +253,10 @@ proof fn fill_is_placed<T: Owned>(ledger: Ledger<T>, name: Text) {
   }
 }
 
-proof fn section_is_placed<T: Owned>(ledger: Ledger<T>, id: SectionId) {
+proof fn section_is_scoped<T: Owned>(ledger: Ledger<T>, id: SectionId) {
   require ledger.is_sound()
   claim if ledger.layout.sections.get(id) is some(section) {
-    ledger.layout.plan().places_all(section.content, Scope { section: id }, :ungrouped)
+    ledger.layout.plan().has_scoped_all(section.content, Scope { section: id }, :ungrouped)
       and is_lost(ledger.lost, id)
         == (ledger.has_failed(id) or is_lost(ledger.lost, section.around))
   }
@@ -273,7 +273,7 @@ proof fn uncovered_is_needed<T: Owned>(
   spec layout = ledger.layout
 
   require ledger.is_sound() and layout.are_from(age, trees)
-  require layout.plan().places_all(trees, Scope { section: id }, grouping)
+  require layout.plan().has_scoped_all(trees, Scope { section: id }, grouping)
 
   claim if have_uncovered_failure(drafts(trees, layout.answers), grouping) { ledger.has_failed(id) }
   claim if have_uncovered_hole(drafts(trees, layout.answers), grouping) {
@@ -289,10 +289,10 @@ proof fn uncovered_is_needed<T: Owned>(
         and not (is_lost(ledger.lost, id) and own.has_uncovered_hole(grouping))
     }
   } by {
-    prove layout.plan().places(tree, Scope { section: id }, grouping)
+    prove layout.plan().has_scoped(tree, Scope { section: id }, grouping)
     match tree {
       :hole(name) => {
-        fill_is_placed(ledger, name)
+        fill_is_scoped(ledger, name)
         if layout.answers.get(name) is some(answer) {
           uncovered_is_needed(ledger, answer.trees, id, grouping, layout.age(name) + 1)
         }
@@ -337,7 +337,7 @@ proof fn counts_within<T: Owned>(
 ) {
   spec layout = ledger.layout
 
-  require ledger.is_sound() and layout.plan().places_all(trees, scope, grouping)
+  require ledger.is_sound() and layout.plan().has_scoped_all(trees, scope, grouping)
   require every at, tree in trees {
     ledger.counts(draft(tree, layout.answers), scope.of_child(at, grouping), grouping)
   }
@@ -360,7 +360,7 @@ proof fn counts_within_one<T: Owned>(
 ) {
   spec layout = ledger.layout
 
-  require ledger.is_sound() and layout.plan().places(tree, scope, grouping)
+  require ledger.is_sound() and layout.plan().has_scoped(tree, scope, grouping)
   require ledger.counts(draft(tree, layout.answers), scope, grouping)
 
   claim if tree.names().has(name) { ledger.counts_hole(name) }
@@ -399,7 +399,7 @@ proof fn every_hole_counts<T: Owned>(ledger: Ledger<T>, name: Text) {
   prove every outer, answer in layout.answers {
     if hole_names(answer.trees).has(name) { ledger.counts_hole(name) }
   } by {
-    fill_is_placed(ledger, outer)
+    fill_is_scoped(ledger, outer)
     every_hole_counts(ledger, outer)
     if layout.holes.get(outer) is some(hole) {
       counts_within(ledger, answer.trees, hole.scope, hole.spot.grouping(), name)
@@ -449,7 +449,7 @@ proof fn stubs_are_hidden<T: Owned>(
   require ledger.is_sound()
     and ledger.stands_for_from(age, own, given)
     and not is_lost(ledger.lost, scope.section)
-  require layout.plan().places_all(trees, scope, grouping) and layout.are_from(age, trees)
+  require layout.plan().has_scoped_all(trees, scope, grouping) and layout.are_from(age, trees)
 
   claim identical(drafts(trees, own), drafts(trees, given))
 
@@ -457,12 +457,12 @@ proof fn stubs_are_hidden<T: Owned>(
 
   prove every at, tree in trees { identical(draft(tree, own), draft(tree, given)) } by {
     here = scope.of_child(at, grouping)
-    prove layout.plan().places(tree, here, grouping)
+    prove layout.plan().has_scoped(tree, here, grouping)
     prove every name in tree.names() { layout.age(name) >= age }
     match tree {
       :leaf(_) => {}
       :hole(name) => if own.get(name) is some(answer) {
-        fill_is_placed(ledger, name)
+        fill_is_scoped(ledger, name)
         stubs_are_hidden(
           ledger,
           own.without(name),
@@ -491,7 +491,7 @@ proof fn stubs_are_hidden<T: Owned>(
             identical(drafts(parts, own), drafts(parts, given))
           }
         } by {
-          section_is_placed(ledger, id)
+          section_is_scoped(ledger, id)
           fails_by_the_rules(ledger, id)
           stubs_are_hidden(ledger, own, given, parts, Scope { section: id }, :ungrouped, age)
         }
@@ -575,7 +575,7 @@ proof fn only_unfilled_is_wanted<T: Owned>(
     match tree {
       :leaf(_) => {}
       :hole(other) => if layout.answers.get(other) is some(answer) {
-        fill_is_placed(ledger, other)
+        fill_is_scoped(ledger, other)
         only_unfilled_is_wanted(ledger, answer.trees, name, layout.age(other) + 1)
       }
       :node(_, parts)

@@ -107,7 +107,7 @@ spec fn fits<T: Owned>(held: Held<T>, spot: Spot, wiring: Wiring) -> Bool {
     and if spot is :inside(gate) {
       held.holds_back(gate, wiring)
     } else {
-      held.uncovered().size == 0
+      held.outside_boundaries().size == 0
     }
 }
 

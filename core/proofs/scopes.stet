@@ -33,7 +33,7 @@ spec fn Plan.matches(self, nesting: Nesting) -> Bool {
     }
 }
 
-spec fn Plan.can_place(self, scope: Scope, spot: Spot, outer: GateId?, nesting: Nesting) -> Bool {
+spec fn Plan.can_enter(self, scope: Scope, spot: Spot, outer: GateId?, nesting: Nesting) -> Bool {
   @matches(nesting) and scope.is_wired(spot, outer, nesting)
 }
 
@@ -42,7 +42,7 @@ spec fn Scope.of_child(self, at: Int, grouping: Grouping) -> Scope {
 }
 
 // This tree's holes and sections were entered with the right scopes, if this one is the tree's own.
-spec fn Plan.places(self, tree: Tree<T>, scope: Scope, grouping: Grouping) -> Bool {
+spec fn Plan.has_scoped(self, tree: Tree<T>, scope: Scope, grouping: Grouping) -> Bool {
   decreases (tree.size(), 0)
 
   match tree {
@@ -50,18 +50,18 @@ spec fn Plan.places(self, tree: Tree<T>, scope: Scope, grouping: Grouping) -> Bo
     :hole(name) => {
       @holes.get(name) is some(hole) and hole.scope == scope and hole.spot.grouping() == grouping
     }
-    :node(_, parts) => @places_all(parts, scope, :ungrouped)
-    :boundary(_, parts) => @places_all(parts, scope.covered(), :ungrouped)
+    :node(_, parts) => @has_scoped_all(parts, scope, :ungrouped)
+    :boundary(_, parts) => @has_scoped_all(parts, scope.covered(), :ungrouped)
     :section(_, _, parts) => any id: SectionId { @has_section(id, scope.section, parts) }
-    :in_order(parts) => @places_all(parts, scope, grouping.within_ordered_group())
-    :together(parts) => @places_all(parts, scope, :together)
+    :in_order(parts) => @has_scoped_all(parts, scope, grouping.within_ordered_group())
+    :together(parts) => @has_scoped_all(parts, scope, :together)
   }
 }
 
-spec fn Plan.places_all(self, trees: [Tree<T>], scope: Scope, grouping: Grouping) -> Bool {
+spec fn Plan.has_scoped_all(self, trees: [Tree<T>], scope: Scope, grouping: Grouping) -> Bool {
   decreases (trees.sum(tree => tree.size()), 1)
 
-  every at, tree in trees { @places(tree, scope.of_child(at, grouping), grouping) }
+  every at, tree in trees { @has_scoped(tree, scope.of_child(at, grouping), grouping) }
 }
 
 spec fn Plan.has_section(self, id: SectionId, around: SectionId?, content: [Tree<T>]) -> Bool {
@@ -70,12 +70,12 @@ spec fn Plan.has_section(self, id: SectionId, around: SectionId?, content: [Tree
     and identical(section.content, content)
 }
 
-spec fn Plan.places_sections(self, first: Int) -> Bool {
+spec fn Plan.has_scoped_sections(self, first: Int) -> Bool {
   opaque
 
   every id: SectionId {
     if first <= id < @sections.size {
-      @places_all(@sections[id].content, Scope { section: id }, :ungrouped)
+      @has_scoped_all(@sections[id].content, Scope { section: id }, :ungrouped)
     }
   }
 }
@@ -89,31 +89,31 @@ spec fn Plan.has_grown(
   earlier: Sections,
 ) -> Bool {
   @matches(sections.nesting)
-    and @places_sections(before.sections.size)
+    and @has_scoped_sections(before.sections.size)
     and sections.has_grown(scope.section, earlier)
 }
 
-proof fn stays_placed<T: Owned>(
+proof fn stays_scoped<T: Owned>(
   tree: Tree<T>,
   scope: Scope,
   grouping: Grouping,
   before: Plan<T>,
   now: Plan<T>,
 ) {
-  about before.places(tree, scope, grouping), now.places(tree, scope, grouping)
-  claim if before.places(tree, scope, grouping) and now.extends(before) {
-    now.places(tree, scope, grouping)
+  about before.has_scoped(tree, scope, grouping), now.has_scoped(tree, scope, grouping)
+  claim if before.has_scoped(tree, scope, grouping) and now.extends(before) {
+    now.has_scoped(tree, scope, grouping)
   }
 
   if tree is :node(_, parts) | :boundary(_, parts) | :in_order(parts) | :together(parts) {
     inner = grouping_in(tree, grouping)
     own = if tree is :boundary(_, _) { scope.covered() } else { scope }
     prove every at, part in parts {
-      if before.places_all(parts, own, inner) and now.extends(before) {
-        now.places(part, own.of_child(at, inner), inner)
+      if before.has_scoped_all(parts, own, inner) and now.extends(before) {
+        now.has_scoped(part, own.of_child(at, inner), inner)
       }
     } by {
-      stays_placed(part, own.of_child(at, inner), inner, before, now)
+      stays_scoped(part, own.of_child(at, inner), inner, before, now)
     }
   }
 }
@@ -127,16 +127,16 @@ spec fn grouping_in<T: Owned>(tree: Tree<T>, grouping: Grouping) -> Grouping {
   }
 }
 
-// The page, the fills and the sections are all placed, and each hole is in the page or in a fill.
-spec fn Layout.is_all_placed(self) -> Bool {
+// The page, the fills and the sections are all scoped, and each hole is in the page or in a fill.
+spec fn Layout.is_all_scoped(self) -> Bool {
   opaque
 
-  @plan().places_all(@page, Scope {}, :ungrouped)
-    and @plan().places_sections(0)
+  @plan().has_scoped_all(@page, Scope {}, :ungrouped)
+    and @plan().has_scoped_sections(0)
     and hole_names(@page).is_prefix_of(@names())
     and (every name, answer in @answers {
       @holes.get(name) is some(hole)
-        and @plan().places_all(answer.trees, hole.scope, hole.spot.grouping())
+        and @plan().has_scoped_all(answer.trees, hole.scope, hole.spot.grouping())
     })
     and every name in @names() {
       hole_names(@page).has(name)
@@ -144,21 +144,21 @@ spec fn Layout.is_all_placed(self) -> Bool {
     }
 }
 
-proof fn stays_all_placed<T: Owned>(
+proof fn stays_all_scoped<T: Owned>(
   name: Text,
   answer: Answer<T>,
   before: Layout<T>,
   now: Layout<T>,
 ) {
-  require before.is_all_placed()
+  require before.is_all_scoped()
     and not before.answers.has(name)
     and identical(now.page, before.page)
   require now.has_holes_of(before) and now.names() == before.names() + hole_names(answer.trees)
   require identical(now.answers, before.answers.with_entry(name, answer))
-  require now.plan().places_sections(before.sections.size)
+  require now.plan().has_scoped_sections(before.sections.size)
   require before.holes.get(name) is some(hole)
-    and now.plan().places_all(answer.trees, hole.scope, hole.spot.grouping())
-  claim now.is_all_placed()
+    and now.plan().has_scoped_all(answer.trees, hole.scope, hole.spot.grouping())
+  claim now.is_all_scoped()
 
   prove every other, entered in before.holes { now.holes.get(other) == entered }
 }
