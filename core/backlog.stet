@@ -145,7 +145,8 @@ fn Backlog.release(edit self, edit schedule: Schedule, take held: List<Held<T>>)
 }
 
 // Adds a piece, or else adds the steps for a tree's parts. A boundary becomes a placeholder if its
-// own gate is closed, and otherwise is sent as just its content.
+// own gate is closed, and otherwise is sent as just its content. A section that has failed is sent
+// as its notice, and its content is freed.
 fn Backlog.take_step(edit self, edit schedule: Schedule, edit builder: Builder<T>) {
   spec earlier = (old self).work(old schedule, old builder)
 
@@ -177,23 +178,7 @@ fn Backlog.take_step(edit self, edit schedule: Schedule, edit builder: Builder<T
     } else {
       builder.siblings.push(:placeholder(@put_off(edit schedule, gate, content), fallback))
     }
-    :send(:section(notice, fallback, content)) => if not schedule.is_open(notice.gate) {
-      // It may yet fail, so the notice is kept with the content.
-      gate = notice.gate
-      spec whole = Held.section(notice, fallback, content)
-      spec kept = Held.section(notice, [], content)
-      place = @put_off(edit schedule, gate, [:section(notice, [], content)])
-      prove every future: Future<T> {
-        if @has_places_of(future) {
-          identical(future.of_piece(:placeholder(place, fallback)), future.of_held(whole))
-        }
-      } by {
-        prove identical(@promises[place], Promise { gate, content: [kept] })
-        prove identical(future.of_content([kept]), future.of_held(kept))
-      }
-
-      builder.siblings.push(:placeholder(place, fallback))
-    } else if schedule.sections.has_failed(notice.section) {
+    :send(:fallible(section, notice, content)) => if schedule.sections.has_failed(section) {
       @discard(schedule, content)
       builder.siblings.append(take notice.pieces)
     } else {
@@ -246,7 +231,7 @@ fn Backlog.discard(edit self, schedule: Schedule, take content: List<Held<T>>) {
 
     proof parts_are_lost(held, schedule)
     content.append(match take held {
-      :node(_, parts) | :group(parts) | :boundary(_, _, parts) | :section(_, _, parts) => parts
+      :node(_, parts) | :group(parts) | :boundary(_, _, parts) | :fallible(_, _, parts) => parts
       :hole(hole) => @take_fill(schedule, hole)
     })
   }

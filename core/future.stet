@@ -49,14 +49,8 @@ pub spec fn Future.of_held(self, held: Held<T>) -> [Shape<T>] {
     :boundary(gate, fallback, content) => {
       if @opens(gate) { @of_content(content) } else { shapes(fallback) }
     }
-    :section(notice, fallback, content) => {
-      if not @opens(notice.gate) {
-        shapes(fallback)
-      } else if @has_failed(notice.section) {
-        shapes(notice.nodes)
-      } else {
-        @of_content(content)
-      }
+    :fallible(section, notice, content) => {
+      if @has_failed(section) { shapes(notice.nodes) } else { @of_content(content) }
     }
     :group(children) => @of_content(children)
   }

@@ -1,9 +1,9 @@
 // The form in which a sender keeps the content that it hasn't sent.
 
 import ./future { show_just }
-import ./message { Piece }
+import ./message { Piece, pieces_of }
 import ./schedule { GateId, HoleId, Schedule, Wiring }
-import ./sections { Nesting, SectionId }
+import ./sections { Member, Nesting, SectionId }
 import ./tree { Node }
 
 // A tree whose holes and boundaries have been entered in the schedule.
@@ -11,16 +11,15 @@ pub type Held<T: Owned> =
   | node(value: T, children: List<Held<T>>)
   | hole(HoleId)
   | boundary(gate: GateId, fallback: List<Node<T>>, content: List<Held<T>>)
-  // The box keeps this case from making all the others larger.
-  | section(notice: Box<Notice<T>>, fallback: List<Node<T>>, content: List<Held<T>>)
+  // A section is a boundary around one of these, so this is reached only once its gate is open.
+  | fallible(section: SectionId, notice: Notice<T>, content: List<Held<T>>)
   | group(List<Held<T>>)
 
-// What's sent when a section's gate opens, if it has failed.
-pub data Notice<T: Owned> {
-  section: SectionId,
-  gate: GateId,
-  pieces: List<Piece<T>>,
-  nodes: ProofOnly<List<Node<T>>>,
+// What's sent in place of a section's content, if it has failed.
+pub data Notice<T: Owned> { pieces: List<Piece<T>>, nodes: ProofOnly<List<Node<T>>> }
+
+internal fn Notice.of(take nodes: List<Node<T>>) -> Notice<T> {
+  Notice { nodes: proof_only(nodes), pieces: pieces_of(nodes) }
 }
 
 // What a hole was filled with.
@@ -28,36 +27,35 @@ pub data Fill<T: Owned> { hole: HoleId, content: List<Held<T>> }
 
 // The claims about held trees are written in these terms.
 
-// The holes that aren't inside any of this tree's boundaries.
-pub spec fn Held.outside_boundaries(self) -> [HoleId] {
+// The holes and sections that aren't inside any of this tree's boundaries.
+pub spec fn Held.outside_boundaries(self) -> [Member] {
   match self {
-    :node(_, children) | :group(children) => children.flat_map(child => child.outside_boundaries())
-    :hole(hole) => [hole]
-    :boundary(_, _, _) | :section(_, _, _) => []
+    :node(_, parts) | :group(parts) => parts.flat_map(part => part.outside_boundaries())
+    :hole(hole) => [Member.hole(hole)]
+    :boundary(_, _, _) => []
+    :fallible(section, _, parts) =>
+      [Member.section(section)] + parts.flat_map(part => part.outside_boundaries())
   }
 }
 
-// Each boundary in this tree has a gate that its uncovered holes hold back.
+// Each boundary in this tree has the same gate as the holes and sections that are directly in it.
+// Each section has its own notice, and its own members.
 pub spec fn is_gated<T: Owned>(held: Held<T>, wiring: Wiring) -> Bool {
   match held {
     :node(_, children) | :group(children) => every child in children { is_gated(child, wiring) }
     :hole(_) => true
     :boundary(gate, _, content) => gate < wiring.gate_count
       and every item in content { is_gated(item, wiring) and item.holds_back(gate, wiring) }
-    :section(notice, _, content) => {
-      notice.gate < wiring.gate_count
-        and wiring.nesting.gates.get(notice.section) == notice.gate
-        and show_just(notice.pieces, notice.nodes)
-        and are_in(content, notice.section, wiring.nesting)
-        and every item in content {
-          is_gated(item, wiring) and item.holds_back(notice.gate, wiring)
-        }
+    :fallible(section, notice, content) => {
+      show_just(notice.pieces, notice.nodes)
+        and are_in(content, section, wiring.nesting)
+        and every item in content { is_gated(item, wiring) }
     }
   }
 }
 
 pub spec fn Held.holds_back(self, gate: GateId, wiring: Wiring) -> Bool {
-  every hole in @outside_boundaries() { wiring.hole_gates.get(hole) == gate }
+  every member in @outside_boundaries() { wiring.gate_of(member) == gate }
 }
 
 pub spec fn are_behind<T: Owned>(content: [Held<T>], gate: GateId, wiring: Wiring) -> Bool {
@@ -71,7 +69,7 @@ pub spec fn Held.is_in(self, section: SectionId?, nesting: Nesting) -> Bool {
       every part in parts { part.is_in(section, nesting) }
     }
     :hole(hole) => nesting.holes.get(hole) == some(section)
-    :section(notice, _, _) => nesting.sections.get(notice.section) == some(section)
+    :fallible(own, _, _) => nesting.sections.get(own) == some(section)
   }
 }
 
@@ -88,7 +86,7 @@ pub spec fn Held.count(self, hole: HoleId) -> Int {
   claim result >= 0
 
   match self {
-    :node(_, parts) | :group(parts) | :boundary(_, _, parts) | :section(_, _, parts) =>
+    :node(_, parts) | :group(parts) | :boundary(_, _, parts) | :fallible(_, _, parts) =>
       parts.sum(part => part.count(hole))
     :hole(other) => if other == hole { 1 } else { 0 }
   }
@@ -104,7 +102,7 @@ pub spec fn Held.size(self) -> Int {
   claim result > 0
 
   match self {
-    :node(_, parts) | :group(parts) | :boundary(_, _, parts) | :section(_, _, parts) =>
+    :node(_, parts) | :group(parts) | :boundary(_, _, parts) | :fallible(_, _, parts) =>
       1 + parts.sum(part => part.size())
     :hole(_) => 1
   }
@@ -134,6 +132,11 @@ pub spec fn Fill.is_entered(self, schedule: Schedule, before: Schedule) -> Bool 
 pub proof fn stays_in<T: Owned>(held: Held<T>, section: SectionId?, before: Nesting, now: Nesting) {
   about held.is_in(section, before), held.is_in(section, now)
   claim if held.is_in(section, before) and now.extends(before) { held.is_in(section, now) }
+}
+
+pub proof fn still_holds_back<T: Owned>(held: Held<T>, gate: GateId, before: Wiring, now: Wiring) {
+  about held.holds_back(gate, before), held.holds_back(gate, now)
+  claim if held.holds_back(gate, before) and now.extends(before) { held.holds_back(gate, now) }
 }
 
 pub proof fn stays_gated<T: Owned>(held: Held<T>, before: Wiring, now: Wiring) {

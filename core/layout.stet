@@ -12,7 +12,7 @@ part proofs/layout, proofs/groups, proofs/outer, proofs/fills, proofs/scopes, pr
 
 import ./future { Future }
 import ./held { Fill, Held, Notice, are_behind, are_in, has_holes, is_gated }
-import ./message { are_distinct, pieces_of }
+import ./message { are_distinct }
 import ./rules {
   Draft, Grouping, Shape, are_ready, can_reveal, draft, draft_of_hole, drafts, has_no_hole,
   has_same_draft, have_uncovered_hole, fails_section, failure_stays, finished,
@@ -349,11 +349,8 @@ fn Layout.hold(
       section = schedule.add_section(scope.section, gate)
       @sections = proof_only(@sections + [Section { around: scope.section, content }])
       spec gated = @stage(schedule)
-      :section(
-        Box.of(Notice { section, gate, nodes: proof_only(notice), pieces: pieces_of(notice) }),
-        fallback,
-        @hold_all(edit schedule, content, :inside(gate), none, Scope { section }),
-      )
+      parts = @hold_all(edit schedule, content, :inside(gate), none, Scope { section })
+      :boundary(gate, fallback, [:fallible(section, Notice.of(notice), parts)])
     }
     :together(children) => {
       :group(@hold_all(edit schedule, children, :together(gate), spot.outside_group(outer), scope))

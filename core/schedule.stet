@@ -10,7 +10,7 @@
 part proofs/schedule
 
 import ./message { Place, are_distinct, count_one_more, counts_up, root }
-import ./sections { Nesting, SectionId, Sections, is_lost }
+import ./sections { Member, Nesting, SectionId, Sections, is_lost }
 
 pub type GateId = Size
 pub type HoleId = Size
@@ -292,6 +292,13 @@ pub spec data Wiring { hole_gates: List<GateId>, gate_count: Int, nesting: Nesti
 
 pub spec fn Schedule.wiring(self) -> Wiring {
   Wiring { hole_gates: @hole_gates(), gate_count: @gate_count(), nesting: @sections.nesting }
+}
+
+pub spec fn Wiring.gate_of(self, member: Member) -> GateId? {
+  match member {
+    :hole(id) => @hole_gates.get(id)
+    :section(id) => @nesting.gates.get(id)
+  }
 }
 
 pub spec fn Wiring.extends(self, before: Wiring) -> Bool {

@@ -121,7 +121,7 @@ spec fn is_all_lost<T: Owned>(held: Held<T>, sections: Sections) -> Bool {
 proof fn parts_are_lost<T: Owned>(held: Held<T>, schedule: Schedule) {
   require is_gated(held, schedule.wiring()) and is_all_lost(held, schedule.sections)
   claim match held {
-    :node(_, parts) | :group(parts) | :boundary(_, _, parts) | :section(_, _, parts) => {
+    :node(_, parts) | :group(parts) | :boundary(_, _, parts) | :fallible(_, _, parts) => {
       held.size() == 1 + size_of(parts)
         and (every hole: HoleId { held.count(hole) == mentions(parts, hole) })
         and every part in parts {
@@ -265,15 +265,15 @@ proof fn sends_show<T: Owned>(
 }
 
 spec fn is_ready<T: Owned>(held: Held<T>, schedule: Schedule) -> Bool {
-  is_gated(held, schedule.wiring()) and every hole in held.outside_boundaries() {
-    hole < schedule.hole_gates().size and schedule.is_open(schedule.hole_gates()[hole])
+  is_gated(held, schedule.wiring()) and every member in held.outside_boundaries() {
+    schedule.wiring().gate_of(member) is some(gate) and schedule.opened().get(gate) == true
   }
 }
 
 proof fn parts_are_ready<T: Owned>(held: Held<T>, schedule: Schedule) {
   require is_ready(held, schedule)
   claim match held {
-    :node(_, parts) | :group(parts) | :boundary(_, _, parts) | :section(_, _, parts) => held.size()
+    :node(_, parts) | :group(parts) | :boundary(_, _, parts) | :fallible(_, _, parts) => held.size()
         == 1 + size_of(parts)
       and every hole: HoleId { held.count(hole) == mentions(parts, hole) }
     :hole(hole) => held.count(hole) == 1 and schedule.filled().get(hole) == true
@@ -282,18 +282,24 @@ proof fn parts_are_ready<T: Owned>(held: Held<T>, schedule: Schedule) {
   }
 
   claim match held {
-    :node(_, parts) | :group(parts) => every part in parts { is_ready(part, schedule) }
+    :node(_, parts) | :group(parts) | :fallible(_, _, parts) => every part in parts {
+      is_ready(part, schedule)
+    }
     :boundary(gate, _, parts) => every part in parts {
       if gate < schedule.gate_count() and schedule.is_open(gate) { is_ready(part, schedule) }
-    }
-    :section(notice, _, parts) => every part in parts {
-      if schedule.opened().get(notice.gate) == true { is_ready(part, schedule) }
     }
     :hole(_) => true
   }
 
-  claim if held is :section(notice, _, parts)
-      and schedule.sections.failed().get(notice.section) == true {
+  // A section's gate is open by now, so it's too late for it to fail.
+  claim every future: Future<T> {
+    if held is :fallible(section, _, _) and future.keeps_outcomes(schedule) {
+      schedule.sections.failed().get(section) == future.has_failed(section)
+    }
+  }
+
+  claim if held is :fallible(section, _, parts)
+      and schedule.sections.failed().get(section) == true {
     every part in parts { is_all_lost(part, schedule.sections) }
   }
 }

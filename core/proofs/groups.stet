@@ -283,10 +283,10 @@ spec fn is_made_of_parts<T: Owned>(
         and has_parts(parts, content, :inside(gate), none, gated, now)
     }
     :section(fallback, nodes, parts) => {
-      held is :section(notice, own, content)
-        and notice.gate == gate
+      held is :boundary(own_gate, own, [:fallible(id, notice, content)])
+        and own_gate == gate
         and identical(notice.nodes, nodes)
-        and now.layout.sections.get(notice.section) is some(section)
+        and now.layout.sections.get(id) is some(section)
         and identical(section.content, parts)
         and identical(own, fallback)
         and has_parts(parts, content, :inside(gate), none, gated, now)
@@ -365,6 +365,7 @@ proof fn holds_by_parts<T: Owned>(
   } by {
     if tree is :section(_, notice, _) { notice_is_ready(notice) }
     prove gate < before.links.size or before.layout.clears(gate, future)
+    inside = Spot.inside(gate)
     outside = spot.outside_group(outer)
     match tree {
       :leaf(_) => {}
@@ -372,33 +373,13 @@ proof fn holds_by_parts<T: Owned>(
         hole_keeps_rules(name, id, spot, outer, gate, before, gated, now, future)
       }
       :node(_, parts) => if spot.wraps(gate, held) is some(:node(_, content)) {
-        parts_keep_rules(
-          parts,
-          content,
-          false,
-          spot,
-          outer,
-          :inside(gate),
-          before,
-          gated,
-          now,
-          future,
-        )
+        parts_keep_rules(parts, content, false, spot, outer, inside, before, gated, now, future)
       }
-      :boundary(_, parts) | :section(_, _, parts) => if held is :boundary(_, _, content)
-          | :section(_, _, content) {
-        parts_keep_rules(
-          parts,
-          content,
-          true,
-          spot,
-          none,
-          :inside(gate),
-          before,
-          gated,
-          now,
-          future,
-        )
+      :boundary(_, parts) => if held is :boundary(_, _, content) {
+        parts_keep_rules(parts, content, true, spot, none, inside, before, gated, now, future)
+      }
+      :section(_, _, parts) => if held is :boundary(_, _, [:fallible(_, _, content)]) {
+        parts_keep_rules(parts, content, true, spot, none, inside, before, gated, now, future)
       }
       :together(parts) => if held is :group(content) {
         parts_keep_rules(
