@@ -10,6 +10,7 @@
 
 part proofs/layout, proofs/groups, proofs/outer, proofs/fills, proofs/scopes, proofs/failures
 
+import ./dropped { Dropped }
 import ./future { Future }
 import ./held { Fill, Held, Notice, are_behind, are_in, has_holes, is_gated }
 import ./message { are_distinct }
@@ -56,10 +57,6 @@ type Spot =
   // Among the children that share this gate.
   | together(GateId)
 
-// The dropped holes, including those from late fills, which the layout never enters.
-pub type Dropped = Map<Text, LateAnswer>
-pub type LateAnswer = may_come | has_come
-
 // Why a tree, a fill or a failure was refused. Each case has the hole's name.
 pub type HoleError =
   | unknown_hole(Text)
@@ -102,7 +99,7 @@ internal fn Layout.start(edit schedule: Schedule, take trees: List<Tree<T>>) -> 
 
   var layout = Layout<T> { page: proof_only(trees) }
   spec empty = layout.stage(schedule)
-  layout.check_names(trees, Map())
+  layout.check_names(trees, Dropped.new())
   fill = layout.fill_hole(edit schedule, Hole { id: root_hole, spot: :inside(root_gate) }, trees)
   proof page_keeps_rules(fill.content, empty, layout.stage(schedule))
   (layout, fill)
@@ -142,7 +139,7 @@ internal fn Layout.fill(
 
   claim never panics except ["deep recursion"]
 
-  hole = @unfilled_hole(schedule, name)
+  hole = @unfilled_hole(schedule, name) else fail @refusal(name)
   @check_names(trees, dropped)
   @answers = proof_only(@answers.with_entry(name, answer))
   spec marked = @stage(schedule)
@@ -163,14 +160,18 @@ internal fn Layout.fill(
   fill
 }
 
-internal fn Layout.unfilled_hole(self, schedule: Schedule, name: Str) -> Hole fails HoleError {
+fn Layout.unfilled_hole(self, schedule: Schedule, name: Str) -> Hole? {
   proved require @matches(schedule)
-  claim succeeds == @is_unfilled(name)
-  claim if succeeds { @holes.get(name) == result }
+  claim (result is not none) == @is_unfilled(name)
+  claim if result is not none { @holes.get(name) == result }
 
-  hole = @holes.get(name) else fail :unknown_hole(name)
-  if schedule.is_filled(hole.id) { fail :already_filled(name) }
-  hole
+  hole = try @holes.get(name)
+  if schedule.is_filled(hole.id) { none } else { hole }
+}
+
+// Why there's no unfilled hole of this name.
+internal fn Layout.refusal(self, name: Str) -> HoleError {
+  if @holes.has(name) { :already_filled(name) } else { :unknown_hole(name) }
 }
 
 // Returns the names of the holes that are still to be filled, oldest first.
@@ -405,7 +406,7 @@ pub spec fn Layout.is_unfilled(self, name: Str) -> Bool {
 
 // These names are all different, and none is taken.
 pub spec fn Layout.has_room_for(self, names: [Text], dropped: Dropped) -> Bool {
-  are_distinct(@names() + names) and every name in names { not dropped.has(name) }
+  are_distinct(@names() + names) and every name in names { not dropped.answers.has(name) }
 }
 
 // This is the schedule that the layout's trees were entered in.

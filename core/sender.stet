@@ -3,10 +3,11 @@
 part state, proofs/sender
 
 import ./backlog { Backlog, empty_only_when_filled }
+import ./dropped { Dropped }
 import ./future { Future }
 import ./layout {
-  Dropped, HoleError, LateAnswer, Layout, Ledger, all_are_dropped, can_still_fail, failure_settles,
-  fill_settles, has_the_given_tree, ids_stand_for_names, present_is_allowed, present_is_settled,
+  HoleError, Layout, Ledger, all_are_dropped, can_still_fail, failure_settles, fill_settles,
+  has_the_given_tree, ids_stand_for_names, present_is_allowed, present_is_settled,
 }
 import ./message { Message, Place, are_distinct, count_one_more, new_places, root, targets }
 import ./rules { drafts, page_view, wants }
@@ -59,9 +60,7 @@ pub fn Sender.fill(edit self, name: Str, take trees: List<Tree<T>>) fails HoleEr
   claim never panics except ["deep recursion"]
   claim terminates
 
-  if @state.dropped.has(name) { return @state.answer_late(name, trees) }
   @state.fill(name, trees)
-  proof fill_settles(name, old trees, (old @state).ledger(), @state.ledger())
 }
 
 // Says that a hole's work has failed. If the nearest boundary around it is a section, and it's
@@ -83,12 +82,6 @@ pub fn Sender.fail_hole(edit self, name: Str, take stand_in: List<Node<T>>) -> L
   claim never panics except ["deep recursion"]
   claim terminates
 
-  if @state.dropped.has(name) {
-    @state.answer_late(name, [])
-    return []
-  }
-
-  _ = @state.layout.unfilled_hole(@state.schedule, name)
   @state.fail_hole(name, stand_in)
 }
 
@@ -235,7 +228,7 @@ pub spec fn stands_for<T: Owned>(sender: Sender<T>, given: Answers<T>) -> Bool {
 pub spec fn Sender.is_unfilled(self, name: Str) -> Bool { @state.layout.is_unfilled(name) }
 pub spec fn Sender.is_taken(self, name: Str) -> Bool { @state.is_taken(name) }
 pub spec fn Sender.can_answer(self, name: Str) -> Bool { @state.can_answer(name) }
-pub spec fn Sender.has_dropped_nothing(self) -> Bool { @state.dropped.is_empty() }
+pub spec fn Sender.has_dropped_nothing(self) -> Bool { @state.dropped.answers.is_empty() }
 
 pub spec fn Sender.has_room_for(self, names: [Text]) -> Bool {
   are_distinct(names) and every name in names { not @is_taken(name) }

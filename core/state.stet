@@ -7,16 +7,43 @@ type State<T: Owned> {
   schedule: Schedule,
   layout: Layout<T>,
   backlog: Backlog<T>,
-  dropped: Dropped = Map(),
+  dropped: Dropped = Dropped.new(),
 }
   claim @layout.matches(@schedule) and @backlog.matches(@schedule)
   // The fills that the backlog keeps are the ones that the layout was given.
   claim every future: Future<T> {
     if @layout.allows(future, @schedule) { @backlog.has_fills_of(future, @schedule.hole_gates()) }
   }
-  claim every name: Text { not (@dropped.has(name) and @layout.is_unfilled(name)) }
+  claim every name: Text {
+    not (@dropped.answers.has(name) and @layout.is_unfilled(name))
+  }
 
-fn State.fill(edit self, name: Str, take trees: List<Tree<T>>, has_failed: Bool = false)
+// These two take a caller's answer, which is late if its hole has been dropped. The sender's calls
+// of the same names have their claims.
+fn State.fill(edit self, name: Str, take trees: List<Tree<T>>) fails HoleError {
+  proved require @ledger().is_settled()
+
+  if @dropped.has(name) { return @answer_late(name, trees) }
+  @enter(name, trees)
+  proof fill_settles(name, old trees, (old self).ledger(), @ledger())
+}
+
+fn State.fail_hole(edit self, name: Str, take stand_in: List<Node<T>>) -> List<Text>
+    fails HoleError {
+  proved require @ledger().is_settled()
+
+  if @dropped.has(name) {
+    @answer_late(name, [])
+    return []
+  }
+
+  // A section fails before the stand-in is entered, so a refusal has to come before both.
+  if not @layout.is_wanted(@schedule, name) { fail @layout.refusal(name) }
+  @enter_failure(name, stand_in)
+}
+
+// Puts a fill or a stand-in in an unfilled hole.
+fn State.enter(edit self, name: Str, take trees: List<Tree<T>>, has_failed: Bool = false)
     fails HoleError {
   claim succeeds
     == ((old @layout).is_unfilled(name)
@@ -26,6 +53,7 @@ fn State.fill(edit self, name: Str, take trees: List<Tree<T>>, has_failed: Bool 
     @ledger().has_entered(name, Answer { trees: old trees, has_failed }, (old self).ledger())
   }
 
+  claim if succeeds { @has_answered(name, hole_names(old trees), old self) }
   claim @follows(old self) and identical(@dropped, old @dropped)
   claim never panics except ["deep recursion"]
 
@@ -35,7 +63,7 @@ fn State.fill(edit self, name: Str, take trees: List<Tree<T>>, has_failed: Bool 
 }
 
 // Fails an unfilled hole, and returns the names of those that it drops.
-fn State.fail_hole(edit self, name: Str, take stand_in: List<Node<T>>) -> List<Text> {
+fn State.enter_failure(edit self, name: Str, take stand_in: List<Node<T>>) -> List<Text> {
   proved require @ledger().is_settled() and @layout.is_unfilled(name)
   claim @ledger().is_settled() and @follows(old self)
   claim @ledger().has_failed_hole(name, failure(old stand_in), result, (old self).ledger())
@@ -44,7 +72,7 @@ fn State.fail_hole(edit self, name: Str, take stand_in: List<Node<T>>) -> List<T
 
   lost = @fail_section_of(name)
   spec marked = @ledger()
-  @fill(name, trees_of(stand_in), has_failed: true) catch _ { panic("a stand-in has no holes") }
+  @enter(name, trees_of(stand_in), has_failed: true) catch _ { panic("a stand-in has no holes") }
   spec filled = @ledger()
   names = @drop_holes(lost)
   proof failure_settles(
@@ -109,8 +137,8 @@ fn State.drop_hole(edit self, name: Text) {
   claim @ledger().has_dropped([name], (old self).ledger())
   claim never panics except ["deep recursion"]
 
-  @fill(name, []) catch _ { panic("an empty fill has no holes") }
-  @dropped[name] = :may_come
+  @enter(name, []) catch _ { panic("an empty fill has no holes") }
+  @dropped.add(name)
 }
 
 // Fails a hole, unless it's already dropped, and leaves it open to a late answer.
@@ -129,8 +157,8 @@ fn State.abandon<T: Owned + Copy>(edit self, name: Text, stand_in: [Node<T>]) {
   claim never panics except ["deep recursion"]
 
   if not @layout.is_wanted(@schedule, name) { return }
-  _ = @fail_hole(name, copy stand_in)
-  @dropped[name] = :may_come
+  _ = @enter_failure(name, copy stand_in)
+  @dropped.add(name)
 }
 
 // Takes a dropped hole's one answer, and drops the holes in it.
@@ -145,20 +173,7 @@ fn State.answer_late(edit self, name: Str, trees: [Tree<T>]) fails HoleError {
   claim if succeeds { @has_answered(name, hole_names(trees), old self) }
   claim never panics except ["deep recursion"]
 
-  if @dropped[name] is :has_come { fail :already_filled(name) }
+  if not @dropped.awaits(name) { fail :already_filled(name) }
   @layout.check_names(trees, @dropped)
-  @dropped[name] = :has_come
-  spec answered = @dropped
-  for at, inner in holes_in(trees) {
-    invariant every other: Text {
-      @dropped.get(other)
-        == if hole_names(trees)[..at].has(other) {
-          some(LateAnswer.may_come)
-        } else {
-          answered.get(other)
-        }
-    }
-
-    @dropped[inner] = :may_come
-  }
+  @dropped.mark_answered(name, holes_in(trees))
 }

@@ -20,10 +20,12 @@ spec fn State.follows(self, before: State<T>) -> Bool {
     }
 }
 
-spec fn State.is_taken(self, name: Str) -> Bool { @layout.names().has(name) or @dropped.has(name) }
+spec fn State.is_taken(self, name: Str) -> Bool {
+  @layout.names().has(name) or @dropped.answers.has(name)
+}
 
 spec fn State.can_answer(self, name: Str) -> Bool {
-  @layout.is_unfilled(name) or @dropped.get(name) is some(:may_come)
+  @layout.is_unfilled(name) or @dropped.answers.get(name) is some(:may_come)
 }
 
 // Since `before`, this hole has had its answer, which took these names.
@@ -38,9 +40,9 @@ spec fn State.has_answered(self, name: Str, names: [Text], before: State<T>) -> 
 spec fn State.awaits_late(self, names: [Text], before: State<T>) -> Bool {
   every name: Text {
     if names.has(name) {
-      @dropped.get(name) is some(:may_come)
+      @dropped.answers.get(name) is some(:may_come)
     } else {
-      @dropped.get(name) == before.dropped.get(name)
+      @dropped.answers.get(name) == before.dropped.answers.get(name)
     }
   }
 }
@@ -53,10 +55,10 @@ spec fn State.has_given_up(self, answer: Answer<T>, before: State<T>) -> Bool {
     })
     and every name: Text {
       if before.layout.is_unfilled(name) and not @layout.is_unfilled(name) {
-        @ledger().agrees(name, answer) and @dropped.get(name) is some(:may_come)
+        @ledger().agrees(name, answer) and @dropped.answers.get(name) is some(:may_come)
       } else {
         identical(@layout.answers.get(name), before.layout.answers.get(name))
-          and @dropped.get(name) == before.dropped.get(name)
+          and @dropped.answers.get(name) == before.dropped.answers.get(name)
       }
     }
 }
