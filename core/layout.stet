@@ -1,13 +1,9 @@
 // Knows the holes by name, and enters the trees that fill them in the schedule.
 //
-// An uncovered hole in a group holds back what's around the group, which may be the child of
-// another group, and so on. Each of those gates comes after the next one out, so the hole only has
-// to hold back the outermost, however deep it is. That gate is called `outer` here. It's none where
-// a hole would hold back just the nearest gate.
-//
 // Its functions are internal, as are the backlog's and the schedule's. A `proved require` on a pub
 // function would have to be proved again by every program that imports the package.
 
+part position
 part proofs/layout, proofs/groups, proofs/outer, proofs/fills, proofs/scopes, proofs/failures
 
 import ./dropped { Dropped }
@@ -40,22 +36,10 @@ pub type Layout<T: Owned> {
   // Every hole but the root has a name.
   claim every i, entry in @holes.entry_list() { entry.value.id == i + 1 }
 
-// A hole, and the spot where the trees that fill it will stand.
-internal type Hole { id: HoleId, spot: Spot, outer: GateId? = none, scope: Scope = Scope {} }
-
-// The nearest section around a tree, and whether a hole in the tree's place is covered there.
-type Scope { section: SectionId? = none, is_covered: Bool = false }
+// A hole, and where the trees that fill it will stand.
+type Hole { id: HoleId, position: Position }
 
 spec data Section<T: Owned> { around: SectionId?, content: List<Tree<T>> }
-
-// Where a tree stands, which decides what it waits for.
-type Spot =
-  // In the content of the boundary that has this gate.
-  | inside(GateId)
-  // Among an ordered group's children, whose chain of gates grows just before `end`.
-  | in_order(end: GateId)
-  // Among the children that share this gate.
-  | together(GateId)
 
 // Why a tree, a fill or a failure was refused. Each case has the hole's name.
 pub type HoleError =
@@ -100,7 +84,8 @@ internal fn Layout.start(edit schedule: Schedule, take trees: List<Tree<T>>) -> 
   var layout = Layout<T> { page: proof_only(trees) }
   spec empty = layout.stage(schedule)
   layout.check_names(trees, Dropped.new())
-  fill = layout.fill_hole(edit schedule, Hole { id: root_hole, spot: :inside(root_gate) }, trees)
+  root = Hole { id: root_hole, position: Position { spot: :inside(root_gate) } }
+  fill = layout.fill_hole(edit schedule, root, trees)
   proof page_keeps_rules(fill.content, empty, layout.stage(schedule))
   (layout, fill)
 }
@@ -189,7 +174,7 @@ internal fn Layout.name_of(self, hole: HoleId) -> Text { @holes.key_at(hole - 1)
 
 // Returns the section that fails if this hole does.
 internal fn Layout.section_that_needs(self, name: Str) -> SectionId? {
-  (try @holes.get(name)).scope.needed_by()
+  (try @holes.get(name)).position.scope.needed_by()
 }
 
 internal fn Layout.is_wanted(self, schedule: Schedule, name: Str) -> Bool {
@@ -205,21 +190,22 @@ fn Layout.fill_hole(
   hole: Hole,
   take trees: List<Tree<T>>,
 ) -> Fill<T> {
-  proved require @can_hold(hole_names(trees), hole.spot, hole.outer, schedule)
+  proved require @can_hold(hole_names(trees), hole.position, schedule)
   proved require hole.is_entered(schedule.hole_gates()) and not schedule.is_filled(hole.id)
-  proved require @plan().can_enter(hole.scope, hole.spot, hole.outer, schedule.sections.nesting)
-  proved require schedule.sections.nesting.holes.get(hole.id) == some(hole.scope.section)
+  proved require @plan().can_enter(hole.position, schedule.sections.nesting)
+  proved require schedule.sections.nesting.holes.get(hole.id) == some(hole.position.scope.section)
   proved require @has_filled(schedule.filled().with_item_at(hole.id, true))
   claim @is_wired(schedule.hole_gates(), schedule.links()) and @has_filled(schedule.filled())
   claim @has_outer_gates(schedule.outer_gates())
-  claim @plan().has_grown(hole.scope, schedule.sections, (old self).plan(), (old schedule).sections)
-  claim @plan().has_scoped_all(old trees, hole.scope, hole.spot.grouping())
+  claim @plan()
+    .has_grown(hole.position.scope, schedule.sections, (old self).plan(), (old schedule).sections)
+  claim @plan().has_scoped_all(old trees, hole.position.scope, hole.position.spot.grouping())
   claim result.hole == hole.id and result.is_entered(schedule, old schedule)
   claim @stage(schedule)
-    .has_entered((old self).stage(old schedule), hole.spot, hole.outer, result.content, old trees)
+    .has_entered((old self).stage(old schedule), hole.position, result.content, old trees)
   claim never panics except ["deep recursion"]
 
-  content = @hold_all(edit schedule, trees, hole.spot, hole.outer, hole.scope)
+  content = @hold_all(edit schedule, trees, hole.position)
 
   // This comes last, so that the gate can't open before the new holes are counted.
   schedule.fill(hole.id)
@@ -244,155 +230,126 @@ fn Layout.hold_all(
   edit self,
   edit schedule: Schedule,
   take trees: List<Tree<T>>,
-  spot: Spot,
-  outer: GateId?,
-  scope: Scope,
+  position: Position,
 ) -> List<Held<T>> {
   spec before = (old self).stage(old schedule)
 
-  proved require @can_hold(hole_names(trees), spot, outer, schedule)
-  proved require @plan().can_enter(scope, spot, outer, schedule.sections.nesting)
-  claim @plan().has_grown(scope, schedule.sections, (old self).plan(), (old schedule).sections)
-  claim @plan().has_scoped_all(old trees, scope, spot.grouping())
-  claim are_in(result, scope.section, schedule.sections.nesting)
-  claim @has_added(hole_names(old trees), old self) and has_grown(schedule, spot, old schedule)
-  claim @is_free(spot, schedule)
+  proved require @can_hold(hole_names(trees), position, schedule)
+  proved require @plan().can_enter(position, schedule.sections.nesting)
+  claim @plan()
+    .has_grown(position.scope, schedule.sections, (old self).plan(), (old schedule).sections)
+  claim @plan().has_scoped_all(old trees, position.scope, position.spot.grouping())
+  claim are_in(result, position.scope.section, schedule.sections.nesting)
+  claim @has_added(hole_names(old trees), old self)
+    and has_grown(schedule, position.spot, old schedule)
+  claim @is_free(position.spot, schedule)
   claim has_holes(result, (old schedule).hole_count(), schedule.hole_count())
-  claim every item in result { fits(item, spot, schedule.wiring()) }
+  claim every item in result { fits(item, position.spot, schedule.wiring()) }
   claim result.size == (old trees).size
-  claim @stage(schedule).holds_all(before, spot, outer, result, old trees)
+  claim @stage(schedule).holds_all(before, position.spot, position.outer, result, old trees)
   claim never panics except ["deep recursion"]
 
   var held = List<Held<T>>()
   for at, tree in take trees {
     invariant @has_added(hole_names((old trees)[..at]), old self)
-    invariant has_grown(schedule, spot, old schedule) and @is_free(spot, schedule)
+    invariant has_grown(schedule, position.spot, old schedule) and @is_free(position.spot, schedule)
     invariant has_holes(held, (old schedule).hole_count(), schedule.hole_count())
-    invariant held.size == at and every item in held { fits(item, spot, schedule.wiring()) }
-    invariant @stage(schedule).holds_all(before, spot, outer, held, old trees)
+    invariant held.size == at
+      and every item in held { fits(item, position.spot, schedule.wiring()) }
+    invariant @stage(schedule).holds_all(before, position.spot, position.outer, held, old trees)
     invariant @plan()
-      .has_grown(scope, schedule.sections, (old self).plan(), (old schedule).sections)
-    invariant @plan().has_scoped_all((old trees)[..at], scope, spot.grouping())
-    invariant are_in(held, scope.section, schedule.sections.nesting)
+      .has_grown(position.scope, schedule.sections, (old self).plan(), (old schedule).sections)
+    invariant @plan().has_scoped_all((old trees)[..at], position.scope, position.spot.grouping())
+    invariant are_in(held, position.scope.section, schedule.sections.nesting)
 
     prove hole_names(old trees)
       == hole_names((old trees)[..at]) + tree.names() + hole_names((old trees)[at + 1..])
 
     spec earlier = @stage(schedule)
 
-    // An ordered group covers the holes in every child but its first.
-    is_covered = spot is :in_order(_) and at > 0
-    next_outer = if is_covered { none } else { outer }
-    next_scope = if is_covered { scope.covered() } else { scope }
-
     // allow(deep-input): it goes only as deep as the tree that the caller built.
-    next = @hold(edit schedule, tree, spot, next_outer, next_scope)
-    proof holds_one_more(old trees, held, next, spot, outer, before, earlier, @stage(schedule))
+    next = @hold(edit schedule, tree, position.of_sibling(at))
+    proof holds_one_more(old trees, held, next, position, before, earlier, @stage(schedule))
     held.push(next)
   }
 
   held
 }
 
-// Enters a tree's holes, boundaries and groups in the schedule.
+// Enters a tree in the schedule. Its position decides its gate, and where its parts stand.
 fn Layout.hold(
   edit self,
   edit schedule: Schedule,
   take tree: Tree<T>,
-  spot: Spot,
-  outer: GateId?,
-  scope: Scope,
+  position: Position,
 ) -> Held<T> {
-  proved require @can_hold(tree.names(), spot, outer, schedule)
-  proved require @plan().can_enter(scope, spot, outer, schedule.sections.nesting)
-  claim @plan().has_grown(scope, schedule.sections, (old self).plan(), (old schedule).sections)
-  claim @plan().has_scoped(old tree, scope, spot.grouping())
-  claim result.is_in(scope.section, schedule.sections.nesting)
-  claim @has_added((old tree).names(), old self) and has_grown(schedule, spot, old schedule)
-  claim @is_free(spot, schedule)
+  spec before = (old self).stage(old schedule)
+
+  proved require @can_hold(tree.names(), position, schedule)
+  proved require @plan().can_enter(position, schedule.sections.nesting)
+  claim @plan()
+    .has_grown(position.scope, schedule.sections, (old self).plan(), (old schedule).sections)
+  claim @plan().has_scoped(old tree, position.scope, position.spot.grouping())
+  claim result.is_in(position.scope.section, schedule.sections.nesting)
+  claim @has_added((old tree).names(), old self)
+    and has_grown(schedule, position.spot, old schedule)
+  claim @is_free(position.spot, schedule)
   claim has_holes([result], (old schedule).hole_count(), schedule.hole_count())
-  claim fits(result, spot, schedule.wiring())
-  claim @stage(schedule).holds((old self).stage(old schedule), spot, outer, result, old tree)
+  claim fits(result, position.spot, schedule.wiring())
+  claim @stage(schedule).holds(before, position.spot, position.outer, result, old tree)
   claim never panics except ["deep recursion"]
   claim terminates
 
-  gate = match spot {
-    :inside(around) => if tree.is_boundary_or_group() { schedule.add_gate(around) } else { around }
-    :in_order(end) => schedule.insert_gate(end)
-    :together(shared) => shared
-  }
-
+  gate = position.spot.choose_gate(edit schedule, tree)
   spec var gated = @stage(schedule)
-  held = match take tree {
-    :leaf(value) => spot.wrap(gate, Held.node(value, []))
+  held: Held<T> = match take tree {
+    :leaf(value) => position.spot.wrap(gate, Held.node(value, []))
     :node(value, children) => {
-      content = @hold_all(edit schedule, children, :inside(gate), outer, scope)
+      content = @hold_all(edit schedule, children, position.in_node(gate))
       prove are_behind([Held.node(value, content)], gate, schedule.wiring())
-      spot.wrap(gate, Held.node(value, content))
+      position.spot.wrap(gate, Held.node(value, content))
     }
     :hole(name) => {
-      id = schedule.add_hole(gate, outer, scope.section)
-
-      // In an ordered group, the fill's trees get a chain of their own, between the hole's gate and
-      // the next child's.
-      fill_spot = if spot is :in_order(end) { :in_order(schedule.insert_gate(end)) } else { spot }
-      @holes[name] = Hole { id, spot: fill_spot, outer, scope }
-      spot.wrap(gate, Held<T>.hole(id))
+      hole = Hole.enter(edit schedule, gate, position)
+      @holes[name] = hole
+      position.spot.wrap(gate, Held<T>.hole(hole.id))
     }
     :boundary(fallback, content) => {
-      :boundary(
-        gate,
-        fallback,
-        @hold_all(edit schedule, content, :inside(gate), none, scope.covered()),
-      )
+      :boundary(gate, fallback, @hold_all(edit schedule, content, position.in_boundary(gate)))
     }
     :section(fallback, notice, content) => {
-      section = schedule.add_section(scope.section, gate)
-      @sections = proof_only(@sections + [Section { around: scope.section, content }])
+      section = schedule.add_section(position.scope.section, gate)
+      @sections = proof_only(@sections + [Section { around: position.scope.section, content }])
       spec gated = @stage(schedule)
-      parts = @hold_all(edit schedule, content, :inside(gate), none, Scope { section })
+      parts = @hold_all(edit schedule, content, Position.in_section(gate, section))
       :boundary(gate, fallback, [:fallible(section, Notice.of(notice), parts)])
     }
-    :together(children) => {
-      :group(@hold_all(edit schedule, children, :together(gate), spot.outside_group(outer), scope))
-    }
-
-    // Children that appear all at once are in order too.
-    :in_order(children) => {
-      inner: Spot = if spot is :together(_) { spot } else { :in_order(gate) }
-      :group(@hold_all(edit schedule, children, inner, spot.outside_group(outer), scope))
-    }
+    :together(parts) => :group(@hold_all(edit schedule, parts, position.in_together_group(gate)))
+    :in_order(parts) => :group(@hold_all(edit schedule, parts, position.in_ordered_group(gate)))
   }
 
-  prove held.is_in(scope.section, schedule.sections.nesting) by { cases old tree }
-  prove fits(held, spot, schedule.wiring()) by { cases old tree }
-  proof holds_by_parts(
-    old tree,
-    held,
-    spot,
-    outer,
-    gate,
-    (old self).stage(old schedule),
-    gated,
-    @stage(schedule),
-  )
+  prove held.is_in(position.scope.section, schedule.sections.nesting) by { cases old tree }
+  prove @is_free(position.spot, schedule) by { cases old tree }
+  prove has_grown(schedule, position.spot, old schedule) by { cases old tree }
+  prove @plan().has_scoped_sections(old @sections.size) by { cases old tree }
+  prove fits(held, position.spot, schedule.wiring()) by { cases old tree }
+  proof holds_by_parts(old tree, held, position, gate, before, gated, @stage(schedule))
   held
 }
 
-fn Scope.needed_by(self) -> SectionId? {
-  if @is_covered { none } else { @section }
-}
+// Enters a hole that stands at this position, behind this gate.
+fn Hole.enter(edit schedule: Schedule, gate: GateId, position: Position) -> Hole {
+  proved require schedule.sections.nesting.has(position.scope.section)
+  proved require if position.spot is :in_order(end) { schedule.can_insert_before(end) }
+  claim has_grown(schedule, position.spot, old schedule)
+  claim schedule.sections.has_grown(position.scope.section, (old schedule).sections)
 
-fn Scope.covered(self) -> Scope { Scope { ..self, is_covered: true } }
+  id = schedule.add_hole(gate, position.outer, position.scope.section)
 
-// The outer gate for the children of a group that stands at this spot.
-fn Spot.outside_group(self, outer: GateId?) -> GateId? {
-  if self is :inside(around) { outer else around } else { outer }
-}
-
-// A node or a hole that's a group's child gets a boundary, with no fallback.
-fn Spot.wrap<T: Owned>(self, gate: GateId, take held: Held<T>) -> Held<T> {
-  if self is :inside(_) { held } else { :boundary(gate, [], [held]) }
+  // In an ordered group, the fill's trees get a chain of their own, between the hole's gate and the
+  // next child's.
+  :in_order(end) = position.spot else return Hole { id, position }
+  Hole { id, position: Position { ..position, spot: :in_order(schedule.insert_gate(end)) } }
 }
 
 // The claims above are written in these terms.
@@ -433,6 +390,6 @@ pub spec fn Layout.allows(self, future: Future<T>, schedule: Schedule) -> Bool {
 // What each hole shows now, by its id.
 pub spec fn Layout.hole_views(self) -> [[Shape<T>]] {
   [revealed(drafts(@page, @answers))] + @holes.entry_list().map(entry => {
-    draft_of_hole(entry.key, @answers).view(entry.value.spot.is_in_group())
+    draft_of_hole(entry.key, @answers).view(entry.value.position.spot.is_in_group())
   })
 }

@@ -237,13 +237,16 @@ proof fn fill_is_scoped<T: Owned>(ledger: Ledger<T>, name: Text) {
 
   claim if layout.answers.get(name) is some(answer) {
     layout.holes.get(name) is some(hole)
-      and layout.plan().has_scoped_all(answer.trees, hole.scope, hole.spot.grouping())
+      and layout.plan()
+        .has_scoped_all(answer.trees, hole.position.scope, hole.position.spot.grouping())
       and layout.are_from(layout.age(name) + 1, answer.trees)
       and identical(
         draft_of_hole(name, layout.answers),
         :filled(drafts(answer.trees, layout.answers), answer.has_failed),
       )
-      and if answer.has_failed and hole.scope.needed_by() is some(id) { ledger.has_failed(id) }
+      and if answer.has_failed and hole.position.scope.needed_by() is some(id) {
+        ledger.has_failed(id)
+      }
   } else {
     not ledger.has_lost(name)
   }
@@ -324,7 +327,11 @@ spec fn Ledger.counts(self, own: Draft<T>, scope: Scope, grouping: Grouping) -> 
 
 spec fn Ledger.counts_hole(self, name: Text) -> Bool {
   @layout.holes.get(name) is some(hole)
-    and @counts(draft_of_hole(name, @layout.answers), hole.scope, hole.spot.grouping())
+    and @counts(
+      draft_of_hole(name, @layout.answers),
+      hole.position.scope,
+      hole.position.spot.grouping(),
+    )
 }
 
 // If some trees count, so does each hole in them.
@@ -402,7 +409,7 @@ proof fn every_hole_counts<T: Owned>(ledger: Ledger<T>, name: Text) {
     fill_is_scoped(ledger, outer)
     every_hole_counts(ledger, outer)
     if layout.holes.get(outer) is some(hole) {
-      counts_within(ledger, answer.trees, hole.scope, hole.spot.grouping(), name)
+      counts_within(ledger, answer.trees, hole.position.scope, hole.position.spot.grouping(), name)
     }
   }
 }

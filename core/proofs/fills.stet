@@ -25,18 +25,17 @@ spec fn Stage.allows(self, future: Future<T>) -> Bool {
 spec fn Stage.has_entered(
   self,
   marked: Stage<T>,
-  spot: Spot,
-  outer: GateId?,
+  position: Position,
   content: [Held<T>],
   trees: [Tree<T>],
 ) -> Bool {
-  has_parts(trees, content, spot, outer, marked, self)
+  has_parts(trees, content, position.spot, position.outer, marked, self)
     and @layout.has_added(hole_names(trees), marked.layout)
 }
 
 proof fn page_keeps_rules<T: Owned>(content: [Held<T>], empty: Stage<T>, now: Stage<T>) {
   require empty.layout.holes.is_empty() and empty.links == [none]
-  require now.has_entered(empty, :inside(root_gate), none, content, empty.layout.page)
+  require now.has_entered(empty, Position { spot: :inside(root_gate) }, content, empty.layout.page)
   claim now.is_ordered()
   claim every future: Future<T> {
     if now.allows(future) {
@@ -63,7 +62,7 @@ proof fn fill_keeps_rules<T: Owned>(
   require marked.links == before.links and identical(marked.layout.plan(), before.layout.plan())
   require identical(marked.layout.page, before.layout.page)
   require identical(marked.layout.answers, before.layout.answers.with_entry(name, answer))
-  require now.has_entered(marked, hole.spot, hole.outer, content, answer.trees)
+  require now.has_entered(marked, hole.position, content, answer.trees)
   claim now.is_ordered()
   claim every future: Future<T> {
     if now.allows(future) {
@@ -73,13 +72,20 @@ proof fn fill_keeps_rules<T: Owned>(
     settled_earlier(before.layout.plan(), now.layout.plan(), future)
     parts = drafts(answer.trees, future.answers)
     tree = draft_of_hole(name, future.answers)
-    wanted = outcome_of_first(parts.size, parts, hole.spot)
+    wanted = outcome_of_first(parts.size, parts, hole.position.spot)
     prove now.predicts(future, 0) and now.layout.has_answers_of(future)
     prove identical(tree, :filled(parts, answer.has_failed))
-    prove passes(tree, hole.spot.is_in_group()) == wanted.passes
-    prove tree.has_uncovered_hole(hole.spot.grouping()) == wanted.has_uncovered_hole
-    prove identical(tree.view(hole.spot.is_in_group()), wanted.view)
-    prove now.keeps_rules(marked, hole.spot, hole.outer, future.of_content(content), wanted, future)
+    prove passes(tree, hole.position.spot.is_in_group()) == wanted.passes
+    prove tree.has_uncovered_hole(hole.position.spot.grouping()) == wanted.has_uncovered_hole
+    prove identical(tree.view(hole.position.spot.is_in_group()), wanted.view)
+    prove now.keeps_rules(
+      marked,
+      hole.position.spot,
+      hole.position.outer,
+      future.of_content(content),
+      wanted,
+      future,
+    )
     prove now.predicts(future, before.links.size)
     prove every gate: GateId {
       before.layout.clears(gate, future)
@@ -87,17 +93,20 @@ proof fn fill_keeps_rules<T: Owned>(
     }
 
     prove now.follows_links(future) and before.follows_links(future)
-    prove before.waits_for(hole.gate(), hole.outer, future)
-    prove before.waits_for(hole.spot.gate(), hole.outer, future)
-    prove if wanted.holds_back(hole.outer) {
-      not before.reaches(hole.gate(), future) and not before.reaches(hole.spot.gate(), future)
+    prove before.waits_for(hole.gate(), hole.position.outer, future)
+    prove before.waits_for(hole.position.spot.gate(), hole.position.outer, future)
+    prove if wanted.holds_back(hole.position.outer) {
+      not before.reaches(hole.gate(), future)
+        and not before.reaches(hole.position.spot.gate(), future)
     }
 
     prove before.layout.shows_holes(future) and before.layout.has_answers_of(future)
     prove before.predicts(future, 0)
     prove identical(future.of_hole(hole.id), wanted.view)
-    prove if future.opens(hole_gates[hole.id]) { marked.gives_turn(hole.spot, future) }
-    prove if hole.spot is :together(gate) | :inside(gate) and future.opens(gate) { wanted.passes }
+    prove if future.opens(hole_gates[hole.id]) { marked.gives_turn(hole.position.spot, future) }
+    prove if hole.position.spot is :together(gate) | :inside(gate) and future.opens(gate) {
+      wanted.passes
+    }
   }
 }
 

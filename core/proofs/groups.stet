@@ -27,8 +27,8 @@ spec fn passes<T: Owned>(tree: Draft<T>, is_in_group: Bool) -> Bool {
 // Whether a hole lets a gate open, if this is what it comes to.
 spec fn Hole.lets_open<T: Owned>(self, gate: GateId, tree: Draft<T>) -> Bool {
   (gate != @gate() or tree is not :hole(_))
-    and (gate != @spot.gate() or passes(tree, @spot.is_in_group()))
-    and (@outer != gate or not tree.has_uncovered_hole(@spot.grouping()))
+    and (gate != @position.spot.gate() or passes(tree, @position.spot.is_in_group()))
+    and (@position.outer != gate or not tree.has_uncovered_hole(@position.spot.grouping()))
 }
 
 // In this future, none of the holes that are unfilled now holds the gate back.
@@ -54,7 +54,7 @@ spec fn Layout.shows_holes(self, future: Future<T>) -> Bool {
   every name, hole in @holes {
     identical(
       future.of_hole(hole.id),
-      draft_of_hole(name, future.answers).view(hole.spot.is_in_group()),
+      draft_of_hole(name, future.answers).view(hole.position.spot.is_in_group()),
     )
   }
 }
@@ -232,7 +232,7 @@ spec fn is_gate_for<T: Owned>(
     and spot.gate() < count
     and (outer else root_gate) < count
     and (every _, hole in before.layout.holes {
-      hole.spot.gate() < count and (hole.outer else root_gate) < count
+      hole.position.spot.gate() < count and (hole.position.outer else root_gate) < count
     })
     and match spot {
       :inside(around) if is_boundary_or_group =>
@@ -330,14 +330,14 @@ spec fn has_hole<T: Owned>(
     and not now.layout.answers.has(name)
     and entry.key == name
     and entry.value.id == id
-    and entry.value.outer == outer
+    and entry.value.position.outer == outer
     and if spot is :in_order(end) {
-      entry.value.spot is :in_order(own_end)
+      entry.value.position.spot is :in_order(own_end)
         and own_end == gate + 1
         and end < gated.links.size
         and now.links == gated.links.with_item_at(end, some(own_end)) + [some(gate)]
     } else {
-      entry.value.spot == spot and now.links == gated.links
+      entry.value.position.spot == spot and now.links == gated.links
     }
 }
 
@@ -345,15 +345,18 @@ spec fn has_hole<T: Owned>(
 proof fn holds_by_parts<T: Owned>(
   tree: Tree<T>,
   held: Held<T>,
-  spot: Spot,
-  outer: GateId?,
+  position: Position,
   gate: GateId,
   before: Stage<T>,
   gated: Stage<T>,
   now: Stage<T>,
 ) {
+  spec spot = position.spot
+  spec outer = position.outer
+
   require is_gate_for(gate, tree.is_boundary_or_group(), spot, outer, before, gated)
   require is_made_of_parts(tree, held, spot, outer, gate, gated, now)
+
   claim now.holds(before, spot, outer, held, tree)
 
   keeps_order_by_parts(tree, held, spot, outer, gate, before, gated, now)
@@ -469,12 +472,13 @@ proof fn holds_one_more<T: Owned>(
   trees: [Tree<T>],
   held: [Held<T>],
   next: Held<T>,
-  spot: Spot,
-  outer: GateId?,
+  position: Position,
   before: Stage<T>,
   earlier: Stage<T>,
   now: Stage<T>,
 ) {
+  spec spot = position.spot
+  spec outer = position.outer
   spec next_outer = if spot is :in_order(_) and held.size > 0 { none } else { outer }
 
   require held.size < trees.size and spot.gate() < before.links.size <= earlier.links.size

@@ -12,7 +12,7 @@ spec fn Spot.gate(self) -> GateId {
 // The gate that the hole itself holds back. In an ordered group, it's added just before the end of
 // the fill's chain.
 spec fn Hole.gate(self) -> Int {
-  if @spot is :in_order(end) { end - 1 } else { @spot.gate() }
+  if @position.spot is :in_order(end) { end - 1 } else { @position.spot.gate() }
 }
 
 spec fn Hole.is_entered(self, hole_gates: [GateId]) -> Bool {
@@ -25,21 +25,21 @@ spec fn Layout.is_wired(self, hole_gates: [GateId], links: [GateId?]) -> Bool {
   @holes.size + 1 == hole_gates.size
     and (every _, hole in @holes {
       hole.is_entered(hole_gates)
-        and hole.spot.gate() < links.size
-        and (hole.outer else root_gate) < links.size
+        and hole.position.spot.gate() < links.size
+        and (hole.position.outer else root_gate) < links.size
     })
     and every name, hole in @holes {
-      if hole.spot is :in_order(end) and not @answers.has(name) {
-        links[end] is some(after)
-          and after == hole.gate()
-          and every other, rival in @holes { other == name or rival.spot != hole.spot }
+      if hole.position.spot is :in_order(end) and not @answers.has(name) {
+        links[end] is some(after) and after == hole.gate() and every other, rival in @holes {
+          other == name or rival.position.spot != hole.position.spot
+        }
       }
     }
 }
 
 spec fn Layout.has_outer_gates(self, outer_gates: [GateId?]) -> Bool {
   every _, hole in @holes {
-    hole.id < outer_gates.size and outer_gates[hole.id] == hole.outer
+    hole.id < outer_gates.size and outer_gates[hole.id] == hole.position.outer
   }
 }
 
@@ -56,20 +56,14 @@ spec fn Layout.is_free(self, spot: Spot, schedule: Schedule) -> Bool {
     and schedule.is_closed(spot.gate())
     and if spot is :in_order(end) {
       schedule.can_insert_before(end)
-        and every name, hole in @holes { @answers.has(name) or hole.spot != spot }
+        and every name, hole in @holes { @answers.has(name) or hole.position.spot != spot }
     }
 }
 
-spec fn Layout.can_hold(
-  self,
-  names: [Text],
-  spot: Spot,
-  outer: GateId?,
-  schedule: Schedule,
-) -> Bool {
-  @is_free(spot, schedule)
+spec fn Layout.can_hold(self, names: [Text], position: Position, schedule: Schedule) -> Bool {
+  @is_free(position.spot, schedule)
     and are_distinct(@names() + names)
-    and if outer is some(gate) { schedule.is_closed(gate) }
+    and if position.outer is some(gate) { schedule.is_closed(gate) }
 }
 
 // These are the holes that have been added since `before`, and none has been filled.

@@ -13,7 +13,7 @@ spec fn Stage.waits_for(self, gate: Int, outer: GateId?, future: Future<T>) -> B
 }
 
 spec fn Stage.holes_wait(self, future: Future<T>) -> Bool {
-  every _, hole in @layout.holes { @waits_for(hole.gate(), hole.outer, future) }
+  every _, hole in @layout.holes { @waits_for(hole.gate(), hole.position.outer, future) }
 }
 
 // Each hole's gate comes after its outer gate, perhaps by way of others.

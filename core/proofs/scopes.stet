@@ -13,12 +13,12 @@ spec fn Plan.extends(self, before: Plan<T>) -> Bool {
     and identical(@sections[..before.sections.size], before.sections)
 }
 
-spec fn Layout.scope_of(self, name: Str) -> Scope { @holes.get(name)?.scope else Scope {} }
+spec fn Layout.scope_of(self, name: Str) -> Scope { @holes.get(name)?.position.scope else Scope {} }
 
 // A hole that a section needs holds back that section's gate.
-spec fn Scope.is_wired(self, spot: Spot, outer: GateId?, nesting: Nesting) -> Bool {
-  nesting.has(@section)
-    and if @needed_by() is some(id) { nesting.gates.get(id) == spot.outside_group(outer) }
+spec fn Position.is_wired(self, nesting: Nesting) -> Bool {
+  nesting.has(@scope.section)
+    and if @scope.needed_by() is some(id) { nesting.gates.get(id) == @spot.outside_group(@outer) }
 }
 
 spec fn Plan.matches(self, nesting: Nesting) -> Bool {
@@ -28,14 +28,16 @@ spec fn Plan.matches(self, nesting: Nesting) -> Bool {
     and nesting.holes.get(root_hole) is some(none)
     and (every id, section in @sections { nesting.sections[id] == section.around })
     and every _, hole in @holes {
-      nesting.holes.get(hole.id) == some(hole.scope.section)
-        and hole.scope.is_wired(hole.spot, hole.outer, nesting)
+      nesting.holes.get(hole.id) == some(hole.position.scope.section)
+        and hole.position.is_wired(nesting)
     }
 }
 
-spec fn Plan.can_enter(self, scope: Scope, spot: Spot, outer: GateId?, nesting: Nesting) -> Bool {
-  @matches(nesting) and scope.is_wired(spot, outer, nesting)
+spec fn Plan.can_enter(self, position: Position, nesting: Nesting) -> Bool {
+  @matches(nesting) and position.is_wired(nesting)
 }
+
+spec fn Scope.covered(self) -> Scope { Scope { ..self, is_covered: true } }
 
 spec fn Scope.of_child(self, at: Int, grouping: Grouping) -> Scope {
   if grouping is :in_order and at > 0 { @covered() } else { self }
@@ -48,7 +50,9 @@ spec fn Plan.has_scoped(self, tree: Tree<T>, scope: Scope, grouping: Grouping) -
   match tree {
     :leaf(_) => true
     :hole(name) => {
-      @holes.get(name) is some(hole) and hole.scope == scope and hole.spot.grouping() == grouping
+      @holes.get(name) is some(hole)
+        and hole.position.scope == scope
+        and hole.position.spot.grouping() == grouping
     }
     :node(_, parts) => @has_scoped_all(parts, scope, :ungrouped)
     :boundary(_, parts) => @has_scoped_all(parts, scope.covered(), :ungrouped)
@@ -136,7 +140,7 @@ spec fn Layout.is_all_scoped(self) -> Bool {
     and hole_names(@page).is_prefix_of(@names())
     and (every name, answer in @answers {
       @holes.get(name) is some(hole)
-        and @plan().has_scoped_all(answer.trees, hole.scope, hole.spot.grouping())
+        and @plan().has_scoped_all(answer.trees, hole.position.scope, hole.position.spot.grouping())
     })
     and every name in @names() {
       hole_names(@page).has(name)
@@ -157,7 +161,7 @@ proof fn stays_all_scoped<T: Owned>(
   require identical(now.answers, before.answers.with_entry(name, answer))
   require now.plan().has_scoped_sections(before.sections.size)
   require before.holes.get(name) is some(hole)
-    and now.plan().has_scoped_all(answer.trees, hole.scope, hole.spot.grouping())
+    and now.plan().has_scoped_all(answer.trees, hole.position.scope, hole.position.spot.grouping())
   claim now.is_all_scoped()
 
   prove every other, entered in before.holes { now.holes.get(other) == entered }
