@@ -1,4 +1,5 @@
 // Takes a tree and the answers for its holes, and makes the messages that reveal it.
+// The README.md in this folder says how its layout, schedule and backlog fit together.
 
 part state, proofs/sender
 
