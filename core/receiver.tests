@@ -80,7 +80,7 @@ test "messages can nest a tree deeper than the stack" {
   expect levels == depth + 1
 }
 
-test "so can a single message" {
+test "a single message can nest a tree deeper than the stack" {
   var piece = placeholder(1)
   for _ in 0..2_000_000 { piece = :node("", [piece]) }
   var receiver = Receiver<Text>.new()
